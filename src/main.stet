@@ -2,6 +2,7 @@
 import cli
 import net
 import tasks
+import server/config
 import server/listener
 import ./hub { Hub }
 import ./talk
@@ -13,13 +14,14 @@ data Options is cli.Cli {
 // The exit code is 2 for a bad setting, and 1 for any other failure.
 fn main() {
   Options { listen: address } = cli.read<Options>("dispatch")
+  tokens = config.tokens_from_env("TOKENS")
   with Hub = hub.new() {
     has_listened = listener.serve(
       address.host,
       address.port,
       talk.options,
       port => Console.line("listening on {address.line_with_port(port)}"),
-      connection => talk.handle_connection(edit connection),
+      connection => talk.handle_connection(edit connection, tokens),
       talk.send_goodbye,
     )
     if not has_listened { tasks.quit(1) }

@@ -7,6 +7,17 @@ pub type CourierId = Text where 1 <= it.size <= 64
 
 // ## From a gateway
 
+// The first line of a connection.
+type Greeting = hello(Hello)
+data Hello { token: Text }
+
+Greeting is Json { tag = :member("type") }
+
+pub fn parse_token(line: [u8]) -> Text? {
+  :hello(hello) = json.decode_strict<Greeting>(line) catch _ { return none }
+  hello.token
+}
+
 pub type Request = available(Sighting) | status
 
 pub data Sighting { courier: CourierId, at: Point }
@@ -18,10 +29,14 @@ pub fn parse(line: [u8]) -> Request fails json.Error { json.decode_strict<Reques
 
 // ## To a gateway
 
-pub type Message = status(Status) | invalid(Invalid)
+pub type Message = welcome | status(Status) | invalid(Invalid) | goodbye(Goodbye)
 
 pub data Status { couriers: Size }
 pub data Invalid { detail: Text }
+pub data Goodbye { reason: Parting }
+
+// Why the server is closing a connection.
+pub type Parting = unauthorized | try_later | idle | line_too_long | shutting_down
 
 pub Message is Json { tag = :member("type") }
 

@@ -1,9 +1,11 @@
 // Handles one gateway's connection: it reads each line, parses it, and sends what's due.
 import net
 import tasks
+import server/auth_throttle
+import server/config
 import server/listener
 import ./hub { Hub }
-import ./protocol { Invalid }
+import ./protocol { Goodbye, Invalid, Parting }
 
 const max_line_size = 4096
 
@@ -13,16 +15,48 @@ pub const options: listener.Options = listener.Options {
   limits: tasks.Limits { cpu: :per_slice(10s), memory: (1 << 20) + 16 * max_line_size },
 }
 
-pub fn handle_connection(edit connection: listener.Connection) {
+pub fn handle_connection(edit connection: listener.Connection, tokens: config.Tokens) {
+  // Nobody reaches the orders or the couriers without a valid token.
+  claim before serve_gateway { auth_throttle.verify_token_text returned :valid(_) }
+
+  connection.mark_idle()
+  token = protocol.parse_token(connection.read_line(max_line_size))
+    else return connection.send(goodbye(:unauthorized))
+
+  match auth_throttle.verify_token_text(connection.socket, token, tokens) {
+    :valid(_) => serve_gateway(edit connection)
+    :invalid => connection.send(goodbye(:unauthorized))
+    :try_later => connection.send(goodbye(:try_later))
+  }
+}
+
+fn serve_gateway(edit connection: listener.Connection) {
+  connection.send(protocol.to_line(:welcome))
   loop {
     connection.mark_idle()
     line = connection.read_line(max_line_size)
+
+    // One bad line doesn't close the connection, which carries many other customers' calls.
     request = protocol.parse(line) catch e {
-      return connection.send(protocol.to_line(:invalid(Invalid { detail: "{e}" })))
+      connection.send(protocol.to_line(:invalid(Invalid { detail: "{e}" })))
+      continue
     }
 
     if Hub.handle(request) is some(reply) { connection.send(protocol.to_line(reply)) }
   }
 }
 
-pub fn send_goodbye(_socket: net.Conn, _reason: listener.EndReason) {}
+fn goodbye(reason: Parting) -> Text { protocol.to_line(:goodbye(Goodbye { reason })) }
+
+// The listener calls this whenever a connection ends, unless handle_connection returned normally.
+pub fn send_goodbye(socket: net.Conn, reason: listener.EndReason) {
+  parting: Parting = match reason {
+    :full => :try_later
+    :idle => :idle
+    :too_long => :line_too_long
+    :draining => :shutting_down
+    :stopped(_) | :closed | :aborted => return
+  }
+
+  _ = Net.write(socket, goodbye(parting))
+}
