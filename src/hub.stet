@@ -1,25 +1,69 @@
-// The state that all connections share. Each call runs without interruption, so of two requests
-// that race, one simply comes first.
+// The state that all connections share: the Dispatch, and an outbox for each gateway. Each call
+// runs without interruption, so of two requests that race, one simply comes first, and every
+// message about it is queued before the other begins.
 //
 // The state is edited in place, where a panic would end the process, so none may happen here.
 must only panic explicitly
 
-import ./dispatch { Dispatch }
+import tasks
+import ./dispatch { Dispatch, GatewayId, Letter }
 import ./protocol { Message, Request }
 
-pub shared port Hub = State { handle }
+// A round sends a gateway two messages for each order at most, so this is many rounds' worth.
+const max_outbox_size = 50_000
 
-pub type State { dispatch: Dispatch = Dispatch() }
+const message_added = tasks.Notify.new()
+
+pub shared port Hub = State { join, leave, handle, has_messages, take_outbox }
+
+// What a gateway has yet to be sent. Once it has overflowed, nothing more is added, so what the
+// gateway does get has no gaps.
+pub data Outbox { messages: List<Message> = [], has_overflowed: Bool = false }
+
+pub type State {
+  dispatch: Dispatch = Dispatch(),
+  outboxes: Map<GatewayId, Outbox> = Map(),
+  next_gateway: GatewayId = 0,
+}
 
 pub fn new() -> State { State {} }
 
-// Carries out a request, and returns its reply if it has one.
-fn State.handle(edit self, request: Request) -> Message? {
-  match request {
-    :available(sighting) => {
-      @dispatch.add_courier(sighting)
-      none
+// What a gateway's task waits on for its next message.
+pub fn doorbell(gateway: GatewayId) -> tasks.Notify { message_added.derive(gateway) }
+
+fn State.join(edit self) -> GatewayId {
+  gateway = @next_gateway
+  @next_gateway += 1
+  @outboxes[gateway] = Outbox {}
+  gateway
+}
+
+fn State.leave(edit self, gateway: GatewayId) { @outboxes.swap_remove(gateway) }
+
+fn State.handle(edit self, from: GatewayId, request: Request) {
+  letters = @dispatch.handle(from, request, Clock.monotonic())
+  @post(letters)
+}
+
+fn State.post(edit self, take letters: List<Letter>) {
+  for letter in take letters {
+    edit outbox = @outboxes.get(letter.to) else continue
+    if outbox.messages.size < max_outbox_size {
+      outbox.messages.push(letter.message)
+    } else {
+      outbox.has_overflowed = true
     }
-    :status => :status(@dispatch.status())
+
+    doorbell(letter.to).wake_all()
   }
+}
+
+fn State.has_messages(self, gateway: GatewayId) -> Bool {
+  @outboxes.get(gateway) is some(outbox) and not outbox.messages.is_empty()
+}
+
+// Returns none if the gateway has left.
+fn State.take_outbox(edit self, gateway: GatewayId) -> Outbox? {
+  edit outbox = try @outboxes.get(gateway)
+  replace(edit outbox, Outbox {})
 }

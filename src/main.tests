@@ -1,8 +1,8 @@
 // These tests run the real main on a simulated network and clock.
 import json
 import server/scenarios { wait, write_bytes }
-import ./city { Coordinate, Point }
-import ./protocol { CourierId, Goodbye, Message, Request, Sighting, Status }
+import ./fixtures { available, cancel, order, status, unassigned }
+import ./protocol { Goodbye, Message, Request }
 
 const hello = `{"type":"hello","token":"0123456789abcdef"}`
 
@@ -35,19 +35,12 @@ fn send(gateway: Str, request: Request) -> List<Message> {
 
 fn receive(gateway: Str) -> List<Message> { to_messages(send_text(gateway, "")) }
 
-// Most tests happen along one street.
-fn east(x: Coordinate) -> Point { Point { x, y: 0 } }
-
-fn available(courier: CourierId, x: Coordinate) -> Request {
-  :available(Sighting { courier, at: east(x) })
-}
-
 test "gateways share their couriers, and each counts once" with scenarios {
   with_server(() => {
     expect send("north", available("ann", 0)) == []
     expect send("north", available("ann", 10)) == []
     expect send("south", available("bo", 0)) == []
-    expect send("south", :status) == [:status(Status { couriers: 2 })]
+    expect send("south", :status) == [status(0, 2)]
   })
 }
 
@@ -57,7 +50,7 @@ test "a place off the map is refused, and the connection carries on" with scenar
       "north",
       `{"type":"available","courier":"ann","at":{"x":1000001,"y":0}}` + "\n",
     ) == `{"type":"invalid","detail":"\"at.x\": must be -1000000 to 1000000"}` + "\n"
-    expect send("north", :status) == [:status(Status { couriers: 0 })]
+    expect send("north", :status) == [status(0, 0)]
   })
 }
 
@@ -67,7 +60,7 @@ test "a stranger is turned away, and changes nothing" with scenarios {
     reply = write_bytes("stranger", "{first_line}\n{json.encode(available("ann", 0))}\n", 1s)
     expect to_messages(reply.bytes().utf8_lossy()) == [:goodbye(Goodbye { reason: :unauthorized })]
     expect reply.is_closed()
-    expect send("north", :status) == [:status(Status { couriers: 0 })]
+    expect send("north", :status) == [status(0, 0)]
   })
 }
 
@@ -77,5 +70,22 @@ test "a gateway is told why it's cut off" with scenarios {
       == [:goodbye(Goodbye { reason: :line_too_long })]
     wait(61s)
     expect receive("south") == [:goodbye(Goodbye { reason: :idle })]
+  })
+}
+
+test "a call stays open until it's canceled, from any gateway" with scenarios {
+  with_server(() => {
+    expect send("north", order("soup", 0)) == []
+    expect send("south", :status) == [status(1, 0)]
+    expect send("south", cancel("soup")) == [unassigned("soup", :canceled)]
+    expect receive("north") == [unassigned("soup", :canceled)]
+  })
+}
+
+test "the answer to a bad order names it" with scenarios {
+  with_server(() => {
+    expect to_messages(send_text("north", `{"type":"order","order":"soup"}` + "\n"))
+        is [:invalid(invalid)]
+      and invalid.order == "soup"
   })
 }

@@ -3,7 +3,12 @@
 import json { Json }
 import ./city { Point }
 
+pub type OrderId = Text where 1 <= it.size <= 64
 pub type CourierId = Text where 1 <= it.size <= 64
+pub type Seconds = Int where 0 <= it <= 86_400
+
+pub data OrderRef { order: OrderId }
+pub data CourierRef { courier: CourierId }
 
 // ## From a gateway
 
@@ -18,7 +23,18 @@ pub fn parse_token(line: [u8]) -> Text? {
   hello.token
 }
 
-pub type Request = available(Sighting) | status
+pub type Request =
+  | order(OrderCall)  // opens a call, which `assigned` or `unassigned` finishes
+  | cancel(OrderRef)
+  | available(Sighting)  // the courier is free for a job
+  | status
+
+pub data OrderCall {
+  order: OrderId,
+  kitchen: Point,
+  customer: Point,
+  ready_in: Seconds,  // the cooking time that's left
+}
 
 pub data Sighting { courier: CourierId, at: Point }
 
@@ -29,15 +45,37 @@ pub fn parse(line: [u8]) -> Request fails json.Error { json.decode_strict<Reques
 
 // ## To a gateway
 
-pub type Message = welcome | status(Status) | invalid(Invalid) | goodbye(Goodbye)
+pub type Message =
+  | welcome
+  | unassigned(Unassigned)  // finishes an order's call
+  | no_such_order(OrderRef)
+  | no_room(CourierRef)
+  | status(Status)
+  | invalid(Invalid)
+  | goodbye(Goodbye)
 
-pub data Status { couriers: Size }
-pub data Invalid { detail: Text }
+pub data Unassigned { order: OrderId, reason: UnassignedReason }
+
+pub type UnassignedReason =
+  | canceled
+  | full   // the server has no room for it now
+  | moved  // another connection sent the same order, and has the call now
+
+pub data Status { orders: Size, couriers: Size }
+
+// `order` is the one that the bad line named, if any, so that its caller needn't wait in vain.
+pub data Invalid { detail: Text, order: OrderId? }
+
+pub fn Invalid.of(line: [u8], error: json.Error) -> Invalid {
+  Invalid { detail: "{error}", order: json.try_decode<OrderRef>(line.utf8_lossy())?.order }
+}
+
 pub data Goodbye { reason: Parting }
 
 // Why the server is closing a connection.
-pub type Parting = unauthorized | try_later | idle | line_too_long | shutting_down
+pub type Parting = unauthorized | try_later | idle | line_too_long | too_far_behind | shutting_down
 
+OrderRef is Json
 pub Message is Json { tag = :member("type") }
 
 pub fn to_line(message: Message) -> Text { "{json.encode(message)}\n" }

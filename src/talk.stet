@@ -4,6 +4,7 @@ import tasks
 import server/auth_throttle
 import server/config
 import server/listener
+import ./dispatch { GatewayId }
 import ./hub { Hub }
 import ./protocol { Goodbye, Invalid, Parting }
 
@@ -12,7 +13,8 @@ const max_line_size = 4096
 pub const options: listener.Options = listener.Options {
   shutdown_timeout: 4s,
   files_per_connection: 0,
-  limits: tasks.Limits { cpu: :per_slice(10s), memory: (1 << 20) + 16 * max_line_size },
+  // A connection holds a whole outbox while it sends it.
+  limits: tasks.Limits { cpu: :per_slice(10s), memory: 64 << 20 },
 }
 
 pub fn handle_connection(edit connection: listener.Connection, tokens: config.Tokens) {
@@ -30,19 +32,32 @@ pub fn handle_connection(edit connection: listener.Connection, tokens: config.To
   }
 }
 
+// However the connection ends, even in a panic, this is dropped and the gateway leaves.
+unique type Membership { gateway: GatewayId } cleanup Hub.leave(gateway)
+
 fn serve_gateway(edit connection: listener.Connection) {
+  membership = Membership { gateway: Hub.join() }
+  gateway = membership.gateway
   connection.send(protocol.to_line(:welcome))
   loop {
+    outbox = Hub.take_outbox(gateway) else panic("a gateway has an outbox until it leaves")
+    for message in outbox.messages { connection.send(protocol.to_line(message)) }
+    if outbox.has_overflowed { return connection.send(goodbye(:too_far_behind)) }
+
     connection.mark_idle()
-    line = connection.read_line(max_line_size)
+    line = connection.read_line_or(
+      max_line_size,
+      hub.doorbell(gateway),
+      () => Hub.has_messages(gateway),
+    ) else continue
 
     // One bad line doesn't close the connection, which carries many other customers' calls.
     request = protocol.parse(line) catch e {
-      connection.send(protocol.to_line(:invalid(Invalid { detail: "{e}" })))
+      connection.send(protocol.to_line(:invalid(Invalid.of(line, e))))
       continue
     }
 
-    if Hub.handle(request) is some(reply) { connection.send(protocol.to_line(reply)) }
+    Hub.handle(gateway, request)
   }
 }
 
