@@ -1,0 +1,76 @@
+import random
+
+fn table(take rows: List<List<Cost?>>) -> Costs { Costs { courier_count: rows[0].size, rows } }
+
+fn couriers(costs: Costs) -> List<(Size, Size)> {
+  best_matching(costs).map(pair => (pair.order, pair.courier))
+}
+
+test "the first order gives up its nearest courier if that's cheaper overall" {
+  expect couriers(table([[1, 2], [2, 100]])) == [(0, 1), (1, 0)]
+}
+
+test "serving one more order beats any saving" {
+  expect couriers(table([[-10_000_000, 10_000_000], [10_000_000, none]])) == [(0, 1), (1, 0)]
+}
+
+test "when couriers are short, the cheapest order is served, or the first of equals" {
+  expect couriers(table([[5], [3], [3], [none]])) == [(1, 0)]
+}
+
+test "there may be nothing to match" {
+  expect best_matching(Costs { courier_count: 3, rows: [] }) == []
+  expect best_matching(each(table([[], []]), table([[none, none]]))) == []
+}
+
+// Tries every matching of `rows`, and returns the best as (minus its size, its cost).
+fn by_brute_force(rows: [List<Cost?>], used: List<Int>) -> (Int, Int) {
+  row = rows.first() else return (0, 0)
+  var best = by_brute_force(rows[1..], used)
+  for courier, cell in row {
+    if cell is some(cost) and not used.has(courier) {
+      rest = by_brute_force(rows[1..], used + [courier])
+      if (rest.0 - 1, rest.1 + cost) < best { best = (rest.0 - 1, rest.1 + cost) }
+    }
+  }
+
+  best
+}
+
+fn expect_best(costs: Costs) {
+  pairs = best_matching(costs)
+  expect Set.of(pairs.map(pair => pair.order)).size == pairs.size
+  expect Set.of(pairs.map(pair => pair.courier)).size == pairs.size
+  total = pairs.sum(pair => Int(costs.rows[pair.order][pair.courier] else panic("not allowed")))
+  expect (-pairs.size, total) == by_brute_force(costs.rows, [])
+}
+
+test "agrees with brute force on every 3 by 3 table of a few values" {
+  values: List<Cost?> = [none, 0, 1]
+  for code in 0..3.pow(9) {
+    expect_best(table(List.filled_by(3, order => {
+      List.filled_by(3, courier => values[code / 3.pow(3 * order + courier) % 3])
+    })))
+  }
+}
+
+test "agrees with brute force on tables of any shape, sparse or full of ties" {
+  var rng = random.new(1)
+  for _ in 0..2_000 {
+    courier_count = rng.below(7)
+    spread = [1, 10, max_cost][rng.below(3)]
+    forbidden_tenths = rng.below(9)
+    var rows = List<List<Cost?>>()
+    for _ in 0..rng.below(7) {
+      var row = List<Cost?>()
+      for _ in 0..courier_count {
+        cost = Cost(rng.below(2 * spread + 1) - spread)
+        row.push(if rng.below(10) < forbidden_tenths { none } else { cost })
+      }
+
+      rows.push(row)
+    }
+
+    expect_best(Costs { courier_count, rows })
+  }
+}
