@@ -74,3 +74,18 @@ test "agrees with brute force on tables of any shape, sparse or full of ties" {
     expect_best(Costs { courier_count, rows })
   }
 }
+
+test "the check refuses a wrong answer" {
+  costs = table([[1, 2], [2, 100]])
+  right = hungarian.solve(costs)
+  expect is_certified(costs, right)
+
+  wrong = each([(0, 0), (1, 1)], [(0, 0)], [(0, 1), (0, 1)], [(0, 1), (1, 2)])
+  pairs = wrong.map(((order, courier)) => Pair { order, courier })
+  expect not is_certified(costs, Solution { ..right, pairs })
+  expect not is_certified(costs, Solution {
+    pairs: [],
+    order_prices: [0, 0],
+    courier_prices: [0, 0],
+  })
+}
