@@ -1,0 +1,46 @@
+// What it costs to send a courier to an order. Only the differences between costs matter, so a cost
+// can be negative.
+import ./city { Ride }
+import ./matching { Cost }
+import ./protocol { Seconds }
+
+// The seconds that a customer has waited: up to a day before the call, and a day during it.
+pub type Wait = Int where 0 <= it <= 172_800
+
+// A second of a customer's time counts as three of a courier's.
+const customer_weight = 3
+
+pub fn cost(ride: Ride, ready_in: Seconds, waited: Wait) -> Cost {
+  pickup_in = max(ride, ready_in)
+  Cost(ride + customer_weight * (pickup_in - waited))
+}
+
+expect cost(100, 0, 0) == 400
+expect cost(100, 600, 0) == 1900
+expect cost(100, 600, 1000) == -1100
+
+// When couriers are short, the cheaper order is served first. So these say who is never passed
+// over.
+pub proof fn waiting_moves_an_order_up(ride: Ride, ready_in: Seconds, shorter: Wait, longer: Wait) {
+  claim if shorter < longer { cost(ride, ready_in, longer) < cost(ride, ready_in, shorter) }
+}
+
+pub proof fn readier_food_never_costs_more(
+  ride: Ride,
+  sooner: Seconds,
+  later: Seconds,
+  waited: Wait,
+) {
+  claim if sooner < later { cost(ride, sooner, waited) <= cost(ride, later, waited) }
+}
+
+pub proof fn nearer_courier_costs_less(
+  nearer: Ride,
+  farther: Ride,
+  ready_in: Seconds,
+  waited: Wait,
+) {
+  claim if nearer < farther {
+    cost(nearer, ready_in, waited) < cost(farther, ready_in, waited)
+  }
+}
