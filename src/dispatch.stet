@@ -1,30 +1,42 @@
 // The open orders, the free couriers, and the rules for changing them. Nothing here waits or uses a
 // port: each method is told the time, and returns the messages that are to be sent.
 import ./city { Point }
+import ./offers { Offer, Offers }
+import ./pricing
 import ./protocol {
-  CourierId, Message, OrderCall, OrderId, OrderRef, Request, Sighting, Status, Unassigned,
-  UnassignedReason, CourierRef,
+  CourierId, CourierRef, GatewayId, Job, Match, Message, OrderCall, OrderId, OrderRef, Request,
+  Seconds, Sighting, Status, Unassigned, UnassignedReason, Withdrawn, WithdrawnReason,
 }
+import ./round { FreeCourier, Snapshot, WaitingOrder }
 
 pub const max_orders = 2_000
 pub const max_couriers = 5_000
 const max_known_orders = 500_000  // This counts the open ones, and those that are remembered.
 
-// A gateway is one connection, so one that reconnects has a new id.
-pub type GatewayId = Int
-
 pub data Letter { to: GatewayId, message: Message }
 
-data Order { gateway: GatewayId }
+data Order {
+  gateway: GatewayId,
+  kitchen: Point,
+  customer: Point,
+  placed_at: MonotonicTime,
+  ready_at: MonotonicTime,
+}
+
+// The cooking time that's left, in seconds.
+fn Order.ready_in(self, now: MonotonicTime) -> Int { max(@ready_at - now, 0s).seconds() }
+
+// A courier who accepts a job is removed, until their gateway says that they're free again.
 data Courier { gateway: GatewayId, at: Point }
 
 // How an order ended. It's remembered, so that a gateway that missed it can ask again.
-type Outcome = canceled
+type Outcome = assigned(CourierId) | canceled
 data Ending { outcome: Outcome, at: MonotonicTime }
 
 pub type Dispatch {
   orders: Map<OrderId, Order> = Map(),
   couriers: Map<CourierId, Courier> = Map(),
+  offers: Offers = Offers(),
   endings: Map<OrderId, Ending> = Map(),
 }
 
@@ -37,16 +49,21 @@ pub fn Dispatch.handle(
   now: MonotonicTime,
 ) -> List<Letter> {
   match request {
-    :order(call) => @open(from, call)
+    :order(call) => @open(from, call, now)
     :cancel(target) => @cancel(from, target.order, now)
     :available(sighting) => @add_courier(from, sighting)
-    :status => tell(from, :status(Status { orders: @orders.size, couriers: @couriers.size }))
+    :accept(answer) => @accept(from, answer, now)
+    :status => tell(from, :status(@status()))
   }
+}
+
+fn Dispatch.status(self) -> Status {
+  Status { orders: @orders.size, couriers: @couriers.size, offers: @offers.by_order.size }
 }
 
 // ## Orders
 
-fn Dispatch.open(edit self, from: GatewayId, call: OrderCall) -> List<Letter> {
+fn Dispatch.open(edit self, from: GatewayId, call: OrderCall, now: MonotonicTime) -> List<Letter> {
   id = call.order
   if @endings.get(id) is some(ending) { return tell(from, announcement(id, ending.outcome)) }
 
@@ -60,16 +77,24 @@ fn Dispatch.open(edit self, from: GatewayId, call: OrderCall) -> List<Letter> {
     return tell(from, unassigned(id, :full))
   }
 
-  @orders[id] = Order { gateway: from }
+  @orders[id] = Order {
+    gateway: from,
+    kitchen: call.kitchen,
+    customer: call.customer,
+    placed_at: now - call.waited * 1s,
+    ready_at: now + call.ready_in * 1s,
+  }
+
   []
 }
 
 fn Dispatch.cancel(edit self, from: GatewayId, id: OrderId, now: MonotonicTime) -> List<Letter> {
   if @endings.get(id) is some(ending) { return tell(from, announcement(id, ending.outcome)) }
 
+  withdrawal = @withdraw(id, :canceled)
   order = @orders.swap_remove(id) else return tell(from, :no_such_order(OrderRef { order: id }))
   @endings[id] = Ending { outcome: :canceled, at: now }
-  tell_both(order.gateway, from, announcement(id, :canceled))
+  withdrawal + tell_both(order.gateway, from, announcement(id, :canceled))
 }
 
 // ## Couriers
@@ -82,6 +107,80 @@ fn Dispatch.add_courier(edit self, from: GatewayId, sighting: Sighting) -> List<
 
   @couriers[id] = Courier { gateway: from, at: sighting.at }
   []
+}
+
+// ## Rounds
+
+// The orders and couriers that have no offer. The longest wait comes first, so it wins a tie.
+pub fn Dispatch.snapshot(self, now: MonotonicTime) -> Snapshot {
+  var orders = List<WaitingOrder>(), couriers = List<FreeCourier>()
+  for id, order in @orders {
+    if @offers.by_order.has(id) { continue }
+    orders.push(WaitingOrder {
+      id,
+      kitchen: order.kitchen,
+      ready_in: Seconds(order.ready_in(now)),
+      waited: pricing.Wait((now - order.placed_at).seconds()),
+    })
+  }
+
+  for id, courier in @couriers {
+    if not @offers.by_courier.has(id) { couriers.push(FreeCourier { id, at: courier.at }) }
+  }
+
+  orders.sort_by(order => -order.waited)
+  Snapshot { orders, couriers }
+}
+
+// Makes an offer that a round chose, unless its order or courier went while the round was solved.
+pub fn Dispatch.offer(
+  edit self,
+  chosen: Match,
+  now: MonotonicTime,
+  timeout: Duration,
+) -> List<Letter> {
+  order = @orders.get(chosen.order) else return []
+  courier = @couriers.get(chosen.courier) else return []
+  offer = Offer { courier: chosen.courier, gateway: courier.gateway, expires_at: now + timeout }
+  if not @offers.add(chosen.order, offer) { return [] }
+
+  job = Job {
+    order: chosen.order,
+    courier: chosen.courier,
+    kitchen: order.kitchen,
+    customer: order.customer,
+    ready_in: order.ready_in(now),
+    expires_in_ms: timeout.ms(),
+  }
+
+  tell(courier.gateway, :offer(job))
+}
+
+// ## Offers
+
+fn Dispatch.accept(edit self, from: GatewayId, answer: Match, now: MonotonicTime) -> List<Letter> {
+  Match { order: id, courier } = answer
+  if @endings.get(id)?.outcome == Outcome.assigned(courier) {
+    return tell(from, :confirmed(answer))
+  }
+
+  offer = @live_offer(answer) else return tell(from, :no_such_offer(answer))
+  _ = @offers.remove(id)
+  order = @orders.swap_remove(id) else panic("only an open order has an offer")
+  @couriers.swap_remove(courier)
+  @endings[id] = Ending { outcome: :assigned(courier), at: now }
+  tell_both(offer.gateway, from, :confirmed(answer)) + tell(order.gateway, :assigned(answer))
+}
+
+fn Dispatch.live_offer(self, answer: Match) -> Offer? {
+  offer = try @offers.by_order.get(answer.order)
+  if offer.courier == answer.courier { offer } else { none }
+}
+
+// Takes back the order's offer, if it has one.
+fn Dispatch.withdraw(edit self, id: OrderId, reason: WithdrawnReason) -> List<Letter> {
+  offer = @offers.remove(id) else return []
+  tell(offer.gateway, :withdrawn(Withdrawn { order: id, courier: offer.courier, reason }))
 }
 
 // ## Messages
@@ -100,6 +199,7 @@ fn unassigned(order: OrderId, reason: UnassignedReason) -> Message {
 // The message that finishes an order's call.
 fn announcement(order: OrderId, outcome: Outcome) -> Message {
   match outcome {
+    :assigned(courier) => :assigned(Match { order, courier })
     :canceled => unassigned(order, :canceled)
   }
 }

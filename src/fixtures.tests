@@ -1,8 +1,8 @@
 // Short ways for tests to write requests and messages.
 import ./city { Coordinate, Point }
 import ./protocol {
-  CourierId, Message, OrderCall, OrderId, OrderRef, Request, Sighting, Status, Unassigned,
-  UnassignedReason,
+  CourierId, Job, Match, Message, OrderCall, OrderId, OrderRef, Request, Sighting, Status,
+  Unassigned, UnassignedReason, Withdrawn, WithdrawnReason,
 }
 
 // Most tests happen along one street.
@@ -21,7 +21,33 @@ pub fn available(courier: CourierId, x: Coordinate) -> Request {
   :available(Sighting { courier, at: east(x) })
 }
 
-pub fn status(orders: Size, couriers: Size) -> Message { :status(Status { orders, couriers }) }
+pub fn accept(id: OrderId, courier: CourierId) -> Request { :accept(Match { order: id, courier }) }
+
+pub fn status(orders: Size, couriers: Size, offers: Size = 0) -> Message {
+  :status(Status { orders, couriers, offers })
+}
+
+// The offer for `order(id, x)`.
+pub fn offer(id: OrderId, x: Coordinate, courier: CourierId) -> Message {
+  OrderCall { kitchen, customer, .. } = call(id, x)
+  :offer(Job { order: id, courier, kitchen, customer, ready_in: 0, expires_in_ms: 20_000 })
+}
+
+pub fn confirmed(id: OrderId, courier: CourierId) -> Message {
+  :confirmed(Match { order: id, courier })
+}
+
+pub fn withdrawn(id: OrderId, courier: CourierId, reason: WithdrawnReason) -> Message {
+  :withdrawn(Withdrawn { order: id, courier, reason })
+}
+
+pub fn no_such_offer(id: OrderId, courier: CourierId) -> Message {
+  :no_such_offer(Match { order: id, courier })
+}
+
+pub fn assigned(id: OrderId, courier: CourierId) -> Message {
+  :assigned(Match { order: id, courier })
+}
 
 pub fn unassigned(id: OrderId, reason: UnassignedReason) -> Message {
   :unassigned(Unassigned { order: id, reason })

@@ -6,15 +6,24 @@
 must only panic explicitly
 
 import tasks
-import ./dispatch { Dispatch, GatewayId, Letter }
-import ./protocol { Message, Request }
+import ./dispatch { Dispatch, Letter }
+import ./protocol { GatewayId, Match, Message, Request }
+import ./round { Snapshot }
 
 // A round sends a gateway two messages for each order at most, so this is many rounds' worth.
 const max_outbox_size = 50_000
 
 const message_added = tasks.Notify.new()
 
-pub shared port Hub = State { join, leave, handle, has_messages, take_outbox }
+pub shared port Hub = State {
+  join,
+  leave,
+  handle,
+  begin_round,
+  end_round,
+  has_messages,
+  take_outbox,
+}
 
 // What a gateway has yet to be sent. Once it has overflowed, nothing more is added, so what the
 // gateway does get has no gaps.
@@ -43,6 +52,16 @@ fn State.leave(edit self, gateway: GatewayId) { @outboxes.swap_remove(gateway) }
 fn State.handle(edit self, from: GatewayId, request: Request) {
   letters = @dispatch.handle(from, request, Clock.monotonic())
   @post(letters)
+}
+
+fn State.begin_round(self) -> Snapshot { @dispatch.snapshot(Clock.monotonic()) }
+
+fn State.end_round(edit self, matches: [Match], offer_timeout: Duration) {
+  now = Clock.monotonic()
+  for chosen in matches {
+    letters = @dispatch.offer(chosen, now, offer_timeout)
+    @post(letters)
+  }
 }
 
 fn State.post(edit self, take letters: List<Letter>) {

@@ -6,14 +6,19 @@ import server/config
 import server/listener
 import ./hub { Hub }
 import ./talk
+import ./timers
+
+type Period = Duration where it > 0s, "must be more than 0s"
 
 data Options is cli.Cli {
-  listen: net.Address,  // where gateways connect
+  listen: net.Address,          // where gateways connect
+  round_interval: Period = 2s,  // the pause between rounds
+  offer_timeout: Period = 20s,  // how long a courier has to answer
 }
 
 // The exit code is 2 for a bad setting, and 1 for any other failure.
 fn main() {
-  Options { listen: address } = cli.read<Options>("dispatch")
+  Options { listen: address, round_interval, offer_timeout } = cli.read<Options>("dispatch")
   tokens = config.tokens_from_env("TOKENS")
   with Hub = hub.new() {
     has_listened = listener.serve(
@@ -23,6 +28,7 @@ fn main() {
       port => Console.line("listening on {address.line_with_port(port)}"),
       connection => talk.handle_connection(edit connection, tokens),
       talk.send_goodbye,
+      background: () => timers.hold_rounds(round_interval, offer_timeout),
     )
     if not has_listened { tasks.quit(1) }
   }

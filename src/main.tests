@@ -1,7 +1,11 @@
 // These tests run the real main on a simulated network and clock.
 import json
+import tasks
 import server/scenarios { wait, write_bytes }
-import ./fixtures { available, cancel, order, status, unassigned }
+import ./fixtures {
+  accept, assigned, available, cancel, confirmed, no_such_offer, offer, order, status, unassigned,
+  withdrawn,
+}
 import ./protocol { Goodbye, Message, Request }
 
 const hello = `{"type":"hello","token":"0123456789abcdef"}`
@@ -87,5 +91,49 @@ test "the answer to a bad order names it" with scenarios {
     expect to_messages(send_text("north", `{"type":"order","order":"soup"}` + "\n"))
         is [:invalid(invalid)]
       and invalid.order == "soup"
+  })
+}
+
+test "orders are held, matched together, and finished by their couriers" with scenarios {
+  with_server(() => {
+    _ = send("south", available("ann", 400))
+    _ = send("south", available("bo", -600))
+    _ = send("north", order("soup", 0))
+    _ = send("north", order("pie", 1000))
+    expect receive("south") == []
+
+    wait(2s)
+    expect receive("south") == [offer("soup", 0, "bo"), offer("pie", 1000, "ann")]
+    expect send("south", accept("pie", "ann")) == [confirmed("pie", "ann")]
+    expect receive("north") == [assigned("pie", "ann")]
+    expect send("north", :status) == [status(1, 1, offers: 1)]
+  })
+}
+
+// North's soup is on offer to south's Ann.
+fn offer_soup_to_ann() {
+  _ = send("south", available("ann", 100))
+  _ = send("north", order("soup", 0))
+  wait(2s)
+  expect receive("south") == [offer("soup", 0, "ann")]
+}
+
+test "an acceptance races a cancellation, and both sides are told the same" with scenarios {
+  with_server(() => {
+    offer_soup_to_ann()
+    (customer, courier) = simulate(
+      only: [],
+      () => tasks.all(
+        () => send("north", cancel("soup")),
+        () => send("south", accept("soup", "ann")),
+      ),
+    )
+    if courier == [confirmed("soup", "ann")] {
+      // One finishes the call, and the other answers the cancellation.
+      expect customer == [assigned("soup", "ann"), assigned("soup", "ann")]
+    } else {
+      expect courier == [withdrawn("soup", "ann", :canceled), no_such_offer("soup", "ann")]
+      expect customer == [unassigned("soup", :canceled)]
+    }
   })
 }

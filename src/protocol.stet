@@ -7,8 +7,15 @@ pub type OrderId = Text where 1 <= it.size <= 64
 pub type CourierId = Text where 1 <= it.size <= 64
 pub type Seconds = Int where 0 <= it <= 86_400
 
+// A gateway is one connection, so one that reconnects has a new id. It's never sent.
+pub type GatewayId = Int
+
 pub data OrderRef { order: OrderId }
 pub data CourierRef { courier: CourierId }
+
+// An order and a courier name an offer. With a serial number instead, an answer from before a
+// restart could land on someone else's.
+pub data Match { order: OrderId, courier: CourierId }
 
 // ## From a gateway
 
@@ -27,13 +34,15 @@ pub type Request =
   | order(OrderCall)  // opens a call, which `assigned` or `unassigned` finishes
   | cancel(OrderRef)
   | available(Sighting)  // the courier is free for a job
+  | accept(Match)
   | status
 
 pub data OrderCall {
   order: OrderId,
   kitchen: Point,
   customer: Point,
-  ready_in: Seconds,  // the cooking time that's left
+  ready_in: Seconds,    // the cooking time that's left
+  waited: Seconds = 0,  // how long the customer had waited before this call
 }
 
 pub data Sighting { courier: CourierId, at: Point }
@@ -47,7 +56,12 @@ pub fn parse(line: [u8]) -> Request fails json.Error { json.decode_strict<Reques
 
 pub type Message =
   | welcome
+  | assigned(Match)         // finishes an order's call
   | unassigned(Unassigned)  // finishes an order's call
+  | offer(Job)              // a callback, which `confirmed` or `withdrawn` finishes
+  | confirmed(Match)
+  | withdrawn(Withdrawn)
+  | no_such_offer(Match)
   | no_such_order(OrderRef)
   | no_room(CourierRef)
   | status(Status)
@@ -61,7 +75,20 @@ pub type UnassignedReason =
   | full   // the server has no room for it now
   | moved  // another connection sent the same order, and has the call now
 
-pub data Status { orders: Size, couriers: Size }
+pub data Job {
+  order: OrderId,
+  courier: CourierId,
+  kitchen: Point,
+  customer: Point,
+  ready_in: Int,
+  expires_in_ms: Int,
+}
+
+pub data Withdrawn { order: OrderId, courier: CourierId, reason: WithdrawnReason }
+
+pub type WithdrawnReason = canceled
+
+pub data Status { orders: Size, couriers: Size, offers: Size }
 
 // `order` is the one that the bad line named, if any, so that its caller needn't wait in vain.
 pub data Invalid { detail: Text, order: OrderId? }

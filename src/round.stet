@@ -2,7 +2,7 @@
 import ./city { Point }
 import ./matching { Cost, Costs }
 import ./pricing
-import ./protocol { CourierId, OrderId, Seconds }
+import ./protocol { CourierId, Match, OrderId, Seconds }
 
 pub data WaitingOrder {
   id: OrderId,
@@ -15,8 +15,6 @@ pub data WaitingOrder {
 pub data FreeCourier { id: CourierId, at: Point }
 
 pub data Snapshot { orders: List<WaitingOrder>, couriers: List<FreeCourier> }
-
-pub data Match { order: OrderId, courier: CourierId }
 
 pub fn plan(snapshot: Snapshot) -> List<Match> {
   Snapshot { orders, couriers } = snapshot

@@ -4,9 +4,8 @@ import tasks
 import server/auth_throttle
 import server/config
 import server/listener
-import ./dispatch { GatewayId }
 import ./hub { Hub }
-import ./protocol { Goodbye, Invalid, Parting }
+import ./protocol { GatewayId, Goodbye, Invalid, Parting }
 
 const max_line_size = 4096
 
