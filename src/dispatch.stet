@@ -12,6 +12,7 @@ import ./round { FreeCourier, Snapshot, WaitingOrder }
 pub const max_orders = 2_000
 pub const max_couriers = 5_000
 const max_known_orders = 500_000  // This counts the open ones, and those that are remembered.
+const memory_span = 1h            // How long an order is remembered once it has ended.
 
 pub data Letter { to: GatewayId, message: Message }
 
@@ -21,6 +22,8 @@ data Order {
   customer: Point,
   placed_at: MonotonicTime,
   ready_at: MonotonicTime,
+  deadline: MonotonicTime,
+  declined_by: Set<CourierId> = Set(),  // those who refused it, or let its offer expire
 }
 
 // The cooking time that's left, in seconds.
@@ -30,7 +33,7 @@ fn Order.ready_in(self, now: MonotonicTime) -> Int { max(@ready_at - now, 0s).se
 data Courier { gateway: GatewayId, at: Point }
 
 // How an order ended. It's remembered, so that a gateway that missed it can ask again.
-type Outcome = assigned(CourierId) | canceled
+type Outcome = assigned(CourierId) | canceled | timed_out
 data Ending { outcome: Outcome, at: MonotonicTime }
 
 pub type Dispatch {
@@ -53,6 +56,7 @@ pub fn Dispatch.handle(
     :cancel(target) => @cancel(from, target.order, now)
     :available(sighting) => @add_courier(from, sighting)
     :accept(answer) => @accept(from, answer, now)
+    :refuse(answer) => @refuse(from, answer, now)
     :status => tell(from, :status(@status()))
   }
 }
@@ -83,6 +87,7 @@ fn Dispatch.open(edit self, from: GatewayId, call: OrderCall, now: MonotonicTime
     customer: call.customer,
     placed_at: now - call.waited * 1s,
     ready_at: now + call.ready_in * 1s,
+    deadline: now + call.timeout * 1s,
   }
 
   []
@@ -115,12 +120,13 @@ fn Dispatch.add_courier(edit self, from: GatewayId, sighting: Sighting) -> List<
 pub fn Dispatch.snapshot(self, now: MonotonicTime) -> Snapshot {
   var orders = List<WaitingOrder>(), couriers = List<FreeCourier>()
   for id, order in @orders {
-    if @offers.by_order.has(id) { continue }
+    if @offers.by_order.has(id) or now >= order.deadline { continue }
     orders.push(WaitingOrder {
       id,
       kitchen: order.kitchen,
       ready_in: Seconds(order.ready_in(now)),
       waited: pricing.Wait((now - order.placed_at).seconds()),
+      declined_by: order.declined_by,
     })
   }
 
@@ -141,6 +147,8 @@ pub fn Dispatch.offer(
 ) -> List<Letter> {
   order = @orders.get(chosen.order) else return []
   courier = @couriers.get(chosen.courier) else return []
+  if now >= order.deadline or order.declined_by.has(chosen.courier) { return [] }
+
   offer = Offer { courier: chosen.courier, gateway: courier.gateway, expires_at: now + timeout }
   if not @offers.add(chosen.order, offer) { return [] }
 
@@ -164,7 +172,7 @@ fn Dispatch.accept(edit self, from: GatewayId, answer: Match, now: MonotonicTime
     return tell(from, :confirmed(answer))
   }
 
-  offer = @live_offer(answer) else return tell(from, :no_such_offer(answer))
+  offer = @live_offer(answer, now) else return tell(from, :no_such_offer(answer))
   _ = @offers.remove(id)
   order = @orders.swap_remove(id) else panic("only an open order has an offer")
   @couriers.swap_remove(courier)
@@ -172,15 +180,58 @@ fn Dispatch.accept(edit self, from: GatewayId, answer: Match, now: MonotonicTime
   tell_both(offer.gateway, from, :confirmed(answer)) + tell(order.gateway, :assigned(answer))
 }
 
-fn Dispatch.live_offer(self, answer: Match) -> Offer? {
+fn Dispatch.refuse(edit self, from: GatewayId, answer: Match, now: MonotonicTime) -> List<Letter> {
+  Match { order: id, courier } = answer
+
+  // A courier can't back out of a job here, since its call has finished.
+  if @endings.get(id)?.outcome == Outcome.assigned(courier) {
+    return tell(from, :confirmed(answer))
+  }
+
+  offer = @live_offer(answer, now) else return tell(from, :no_such_offer(answer))
+  _ = @withdraw(id, :refused)
+  tell_both(offer.gateway, from, withdrawn(id, courier, :refused))
+}
+
+// An offer can't be answered once its time is up, even if `expire` has yet to withdraw it.
+fn Dispatch.live_offer(self, answer: Match, now: MonotonicTime) -> Offer? {
   offer = try @offers.by_order.get(answer.order)
-  if offer.courier == answer.courier { offer } else { none }
+  if offer.courier == answer.courier and now < offer.expires_at { offer } else { none }
 }
 
 // Takes back the order's offer, if it has one.
 fn Dispatch.withdraw(edit self, id: OrderId, reason: WithdrawnReason) -> List<Letter> {
   offer = @offers.remove(id) else return []
-  tell(offer.gateway, :withdrawn(Withdrawn { order: id, courier: offer.courier, reason }))
+  if reason is :refused | :expired { @orders[id].declined_by.add(offer.courier) }
+  tell(offer.gateway, withdrawn(id, offer.courier, reason))
+}
+
+// ## Time
+
+// Withdraws the offers whose time is up, and then finishes the calls whose time is. A courier who
+// is still deciding gets to finish, even past the order's deadline.
+pub fn Dispatch.expire(edit self, now: MonotonicTime) -> List<Letter> {
+  var letters = List<Letter>()
+  for id in keys_where(@offers.by_order, offer => now >= offer.expires_at) {
+    letters += @withdraw(id, :expired)
+  }
+
+  for id in keys_where(@orders, order => now >= order.deadline) {
+    if not @offers.by_order.has(id) and @orders.swap_remove(id) is some(order) {
+      @endings[id] = Ending { outcome: :timed_out, at: now }
+      letters += tell(order.gateway, announcement(id, :timed_out))
+    }
+  }
+
+  letters
+}
+
+pub fn Dispatch.forget_old_orders(edit self, now: MonotonicTime) {
+  @endings.retain((_, ending) => now - ending.at < memory_span)
+}
+
+fn keys_where<K: Key + Copy + Owned, V>(map: Map<K, V>, matches: fn(V) -> Bool) -> List<K> {
+  map.filter_map((key, value) => if matches(value) { some(copy key) } else { none })
 }
 
 // ## Messages
@@ -196,10 +247,15 @@ fn unassigned(order: OrderId, reason: UnassignedReason) -> Message {
   :unassigned(Unassigned { order, reason })
 }
 
+fn withdrawn(order: OrderId, courier: CourierId, reason: WithdrawnReason) -> Message {
+  :withdrawn(Withdrawn { order, courier, reason })
+}
+
 // The message that finishes an order's call.
 fn announcement(order: OrderId, outcome: Outcome) -> Message {
   match outcome {
     :assigned(courier) => :assigned(Match { order, courier })
     :canceled => unassigned(order, :canceled)
+    :timed_out => unassigned(order, :timed_out)
   }
 }

@@ -1,4 +1,5 @@
-import ./fixtures { accept, assigned, available, cancel, confirmed, no_such_offer, order }
+import tasks
+import ./fixtures { accept, assigned, available, cancel, confirmed, no_such_offer, order, refuse }
 
 const north = 0
 const south = 1
@@ -65,7 +66,8 @@ test "a full fleet refuses a new courier, but not one that it has" {
 test "an accepted order stays assigned, however it's asked about" {
   var dispatch = soup_offered_to_ann()
   _ = dispatch.ask(south, accept("soup", "ann"))
-  expect dispatch.ask(south, accept("soup", "ann")) == tell(south, confirmed("soup", "ann"))
+  expect dispatch.ask(south, each(accept("soup", "ann"), refuse("soup", "ann")))
+    == tell(south, confirmed("soup", "ann"))
   expect dispatch.ask(south, accept("soup", "bo")) == tell(south, no_such_offer("soup", "bo"))
   expect dispatch.ask(north, each(cancel("soup"), order("soup", 0)))
     == tell(north, assigned("soup", "ann"))
@@ -95,4 +97,56 @@ test "an order that's canceled while its round is solved isn't offered" {
   matches = round.plan(dispatch.snapshot(Clock.monotonic()))
   _ = dispatch.ask(north, cancel("soup"))
   expect dispatch.offer(matches[0], Clock.monotonic(), 20s) == []
+}
+
+test "a courier who refuses an order isn't asked again, but gets others" {
+  var dispatch = soup_offered_to_ann()
+  expect dispatch.ask(south, refuse("soup", "ann"))
+    == tell(south, withdrawn("soup", "ann", :refused))
+  expect dispatch.hold_round() == []
+  _ = dispatch.ask(north, order("pie", 0))
+  expect dispatch.hold_round() == tell(south, fixtures.offer("pie", 0, "ann"))
+}
+
+test "an offer can be accepted until the instant that it expires" {
+  var dispatch = soup_offered_to_ann()
+  expiry = dispatch.offers.by_order["soup"].expires_at
+  expect dispatch.handle(south, accept("soup", "ann"), expiry)
+    == tell(south, no_such_offer("soup", "ann"))
+  expect dispatch.expire(expiry - 1us) == []
+  expect dispatch.handle(south, accept("soup", "ann"), expiry - 1us).size == 2
+}
+
+test "a call outlasts its timeout only while a courier is deciding" {
+  var dispatch = Dispatch()
+  _ = dispatch.ask(north, :order(OrderCall { ..fixtures.call("soup", 0), timeout: 5 }))
+  _ = dispatch.ask(south, available("ann", 0))
+  _ = dispatch.hold_round()
+  expect dispatch.expire(Clock.monotonic() + 19s) == []
+  expect dispatch.expire(Clock.monotonic() + 20s)
+    == tell(south, withdrawn("soup", "ann", :expired)) + tell(north, unassigned("soup", :timed_out))
+}
+
+test "the longest waits and rides that can be asked for are priced" {
+  var dispatch = Dispatch()
+  call = OrderCall {
+    ..fixtures.call("soup", -1_000_000),
+    ready_in: 86_400,
+    waited: 86_400,
+    timeout: 86_400,
+  }
+
+  _ = dispatch.ask(north, :order(call))
+  _ = dispatch.ask(south, available("ann", 1_000_000))
+  _ = tasks.sleep(each(0s, 86_399s))
+  expect dispatch.hold_round().size == 1
+}
+
+test "an order is remembered for an hour" {
+  var dispatch = soup_offered_to_ann()
+  _ = dispatch.ask(north, cancel("soup"))
+  dispatch.forget_old_orders(Clock.monotonic() + 3599s)
+  expect dispatch.ask(north, order("soup", 0)) == tell(north, unassigned("soup", :canceled))
+  dispatch.forget_old_orders(Clock.monotonic() + 3601s)
+  expect dispatch.ask(north, order("soup", 0)) == []
 }

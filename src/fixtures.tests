@@ -23,6 +23,8 @@ pub fn available(courier: CourierId, x: Coordinate) -> Request {
 
 pub fn accept(id: OrderId, courier: CourierId) -> Request { :accept(Match { order: id, courier }) }
 
+pub fn refuse(id: OrderId, courier: CourierId) -> Request { :refuse(Match { order: id, courier }) }
+
 pub fn status(orders: Size, couriers: Size, offers: Size = 0) -> Message {
   :status(Status { orders, couriers, offers })
 }

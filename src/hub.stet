@@ -21,6 +21,8 @@ pub shared port Hub = State {
   handle,
   begin_round,
   end_round,
+  expire,
+  forget_old_orders,
   has_messages,
   take_outbox,
 }
@@ -63,6 +65,13 @@ fn State.end_round(edit self, matches: [Match], offer_timeout: Duration) {
     @post(letters)
   }
 }
+
+fn State.expire(edit self) {
+  letters = @dispatch.expire(Clock.monotonic())
+  @post(letters)
+}
+
+fn State.forget_old_orders(edit self) { @dispatch.forget_old_orders(Clock.monotonic()) }
 
 fn State.post(edit self, take letters: List<Letter>) {
   for letter in take letters {

@@ -28,7 +28,7 @@ fn main() {
       port => Console.line("listening on {address.line_with_port(port)}"),
       connection => talk.handle_connection(edit connection, tokens),
       talk.send_goodbye,
-      background: () => timers.hold_rounds(round_interval, offer_timeout),
+      background: () => timers.run(round_interval, offer_timeout),
     )
     if not has_listened { tasks.quit(1) }
   }

@@ -3,10 +3,10 @@ import json
 import tasks
 import server/scenarios { wait, write_bytes }
 import ./fixtures {
-  accept, assigned, available, cancel, confirmed, no_such_offer, offer, order, status, unassigned,
-  withdrawn,
+  accept, assigned, available, cancel, confirmed, no_such_offer, offer, order, refuse, status,
+  unassigned, withdrawn,
 }
-import ./protocol { Goodbye, Message, Request }
+import ./protocol { Goodbye, Message, OrderCall, Request }
 
 const hello = `{"type":"hello","token":"0123456789abcdef"}`
 
@@ -135,5 +135,39 @@ test "an acceptance races a cancellation, and both sides are told the same" with
       expect courier == [withdrawn("soup", "ann", :canceled), no_such_offer("soup", "ann")]
       expect customer == [unassigned("soup", :canceled)]
     }
+  })
+}
+
+test "an order moves on after a refusal, and again after silence" with scenarios {
+  with_server(() => {
+    offer_soup_to_ann()
+    _ = send("south", available("bo", 200))
+    _ = send("south", available("cy", 300))
+    expect send("south", refuse("soup", "ann")) == [withdrawn("soup", "ann", :refused)]
+    wait(2s)
+    expect receive("south") == [offer("soup", 0, "bo")]
+
+    wait(18s)
+    expect receive("south") == []
+    wait(4s)
+    expect receive("south") == [withdrawn("soup", "bo", :expired), offer("soup", 0, "cy")]
+    expect send("south", accept("soup", "bo")) == [no_such_offer("soup", "bo")]
+    expect send("south", accept("soup", "cy")) == [confirmed("soup", "cy")]
+    expect receive("north") == [assigned("soup", "cy")]
+  })
+}
+
+test "a call with no courier times out, and is forgotten an hour later" with scenarios {
+  with_server(() => {
+    _ = send("north", :order(OrderCall { ..fixtures.call("soup", 0), timeout: 10 }))
+    wait(9s)
+    expect receive("north") == []
+    wait(2s)
+    expect receive("north") == [unassigned("soup", :timed_out)]
+    expect send("north", order("soup", 0)) == [unassigned("soup", :timed_out)]
+
+    wait(62m)
+    sign_in("later")
+    expect send("later", order("soup", 0)) == []
   })
 }

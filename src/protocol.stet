@@ -35,14 +35,16 @@ pub type Request =
   | cancel(OrderRef)
   | available(Sighting)  // the courier is free for a job
   | accept(Match)
+  | refuse(Match)
   | status
 
 pub data OrderCall {
   order: OrderId,
   kitchen: Point,
   customer: Point,
-  ready_in: Seconds,    // the cooking time that's left
-  waited: Seconds = 0,  // how long the customer had waited before this call
+  ready_in: Seconds,        // the cooking time that's left
+  waited: Seconds = 0,      // how long the customer had waited before this call
+  timeout: Seconds = 1800,  // how long to look for a courier
 }
 
 pub data Sighting { courier: CourierId, at: Point }
@@ -72,6 +74,7 @@ pub data Unassigned { order: OrderId, reason: UnassignedReason }
 
 pub type UnassignedReason =
   | canceled
+  | timed_out
   | full   // the server has no room for it now
   | moved  // another connection sent the same order, and has the call now
 
@@ -86,7 +89,7 @@ pub data Job {
 
 pub data Withdrawn { order: OrderId, courier: CourierId, reason: WithdrawnReason }
 
-pub type WithdrawnReason = canceled
+pub type WithdrawnReason = refused | expired | canceled
 
 pub data Status { orders: Size, couriers: Size, offers: Size }
 

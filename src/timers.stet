@@ -4,12 +4,18 @@ import tasks
 import ./hub { Hub }
 import ./round
 
-// Holds a round after each pause of `interval`, until it's canceled.
-pub fn hold_rounds(interval: Duration, offer_timeout: Duration) {
-  while tasks.sleep(interval) is :woke {
-    tasks.isolated(() => hold_round(offer_timeout)) catch stop {
-      Log.line("a round failed, so its orders will wait for the next: {stop}")
-    }
+// Runs until it's canceled. Each job has its own task, so a slow round doesn't delay an expiry.
+pub fn run(round_interval: Duration, offer_timeout: Duration) {
+  _ = tasks.all(
+    () => repeat(round_interval, () => hold_round(offer_timeout)),
+    () => repeat(250ms, () => Hub.expire()),
+    () => repeat(1m, () => Hub.forget_old_orders()),
+  )
+}
+
+fn repeat(pause: Duration, job: concurrent fn()) {
+  while tasks.sleep(pause) is :woke {
+    tasks.isolated(job) catch stop { Log.line("a timed job failed, and will run again: {stop}") }
   }
 }
 
