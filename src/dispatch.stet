@@ -55,6 +55,8 @@ pub fn Dispatch.handle(
     :order(call) => @open(from, call, now)
     :cancel(target) => @cancel(from, target.order, now)
     :available(sighting) => @add_courier(from, sighting)
+    :position(sighting) => @move_courier(sighting)
+    :unavailable(target) => @remove_courier(target.courier, :unavailable)
     :accept(answer) => @accept(from, answer, now)
     :refuse(answer) => @refuse(from, answer, now)
     :status => tell(from, :status(@status()))
@@ -110,8 +112,40 @@ fn Dispatch.add_courier(edit self, from: GatewayId, sighting: Sighting) -> List<
     return tell(from, :no_room(CourierRef { courier: id }))
   }
 
+  // An offer that went to an old connection may never have arrived, so it's made afresh.
+  letters = if @couriers.get(id)?.gateway == from { [] } else { @remove_courier(id, :moved) }
   @couriers[id] = Courier { gateway: from, at: sighting.at }
+  letters
+}
+
+// This never frees a courier, since a report may have crossed with their acceptance.
+fn Dispatch.move_courier(edit self, sighting: Sighting) -> List<Letter> {
+  if edit @couriers.get(sighting.courier) is some(courier) { courier.at = sighting.at }
   []
+}
+
+fn Dispatch.remove_courier(edit self, id: CourierId, reason: WithdrawnReason) -> List<Letter> {
+  letters = if @offers.by_courier.get(id) is some(order) { @withdraw(order, reason) } else { [] }
+  @couriers.swap_remove(id)
+  letters
+}
+
+// ## Gateways
+
+// Drops all that a gateway held. Its orders aren't remembered as ended, so they can be sent again.
+pub fn Dispatch.disconnect(edit self, gateway: GatewayId) -> List<Letter> {
+  var letters = List<Letter>()
+  for id in keys_where(@couriers, courier => courier.gateway == gateway) {
+    letters += @remove_courier(id, :disconnected)
+  }
+
+  for id in keys_where(@orders, order => order.gateway == gateway) {
+    letters += @withdraw(id, :disconnected)
+    @orders.swap_remove(id)
+    letters += tell(gateway, unassigned(id, :disconnected))
+  }
+
+  letters
 }
 
 // ## Rounds

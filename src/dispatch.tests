@@ -1,5 +1,8 @@
 import tasks
-import ./fixtures { accept, assigned, available, cancel, confirmed, no_such_offer, order, refuse }
+import ./fixtures {
+  accept, assigned, available, cancel, confirmed, no_such_offer, order, position, refuse,
+  unavailable,
+}
 
 const north = 0
 const south = 1
@@ -149,4 +152,32 @@ test "an order is remembered for an hour" {
   expect dispatch.ask(north, order("soup", 0)) == tell(north, unassigned("soup", :canceled))
   dispatch.forget_old_orders(Clock.monotonic() + 3601s)
   expect dispatch.ask(north, order("soup", 0)) == []
+}
+
+test "a position moves a free courier, and doesn't free a busy one" {
+  var dispatch = soup_offered_to_ann()
+  _ = dispatch.ask(south, accept("soup", "ann"))
+  _ = dispatch.ask(south, available("bo", 500))
+  _ = dispatch.ask(south, available("cy", 900))
+  _ = dispatch.ask(south, position("ann", 0))
+  _ = dispatch.ask(south, position("cy", 100))
+  _ = dispatch.ask(north, order("pie", 0))
+  expect dispatch.hold_round() == tell(south, fixtures.offer("pie", 0, "cy"))
+}
+
+test "a courier who leaves loses the offer, and may get it again" {
+  var dispatch = soup_offered_to_ann()
+  expect dispatch.ask(south, unavailable("ann"))
+    == tell(south, withdrawn("soup", "ann", :unavailable))
+  expect dispatch.hold_round() == []
+  _ = dispatch.ask(south, available("ann", 0))
+  expect dispatch.hold_round() == tell(south, fixtures.offer("soup", 0, "ann"))
+}
+
+test "an offer follows its courier to a new connection, which outlives the old one" {
+  var dispatch = soup_offered_to_ann()
+  expect dispatch.ask(south, available("ann", 50)) == []
+  expect dispatch.ask(north, available("ann", 0)) == tell(south, withdrawn("soup", "ann", :moved))
+  expect dispatch.disconnect(south) == []
+  expect dispatch.hold_round() == tell(north, fixtures.offer("soup", 0, "ann"))
 }

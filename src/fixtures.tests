@@ -1,8 +1,8 @@
 // Short ways for tests to write requests and messages.
 import ./city { Coordinate, Point }
 import ./protocol {
-  CourierId, Job, Match, Message, OrderCall, OrderId, OrderRef, Request, Sighting, Status,
-  Unassigned, UnassignedReason, Withdrawn, WithdrawnReason,
+  CourierId, CourierRef, Job, Match, Message, OrderCall, OrderId, OrderRef, Request, Sighting,
+  Status, Unassigned, UnassignedReason, Withdrawn, WithdrawnReason,
 }
 
 // Most tests happen along one street.
@@ -20,6 +20,12 @@ pub fn cancel(id: OrderId) -> Request { :cancel(OrderRef { order: id }) }
 pub fn available(courier: CourierId, x: Coordinate) -> Request {
   :available(Sighting { courier, at: east(x) })
 }
+
+pub fn position(courier: CourierId, x: Coordinate) -> Request {
+  :position(Sighting { courier, at: east(x) })
+}
+
+pub fn unavailable(courier: CourierId) -> Request { :unavailable(CourierRef { courier }) }
 
 pub fn accept(id: OrderId, courier: CourierId) -> Request { :accept(Match { order: id, courier }) }
 

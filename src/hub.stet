@@ -49,7 +49,14 @@ fn State.join(edit self) -> GatewayId {
   gateway
 }
 
-fn State.leave(edit self, gateway: GatewayId) { @outboxes.swap_remove(gateway) }
+// Returns the gateway's last messages, which finish all of its calls and offers. It's safe to
+// repeat.
+fn State.leave(edit self, gateway: GatewayId) -> List<Message> {
+  letters = @dispatch.disconnect(gateway)
+  @post(letters)
+  outbox = @outboxes.swap_remove(gateway) else return []
+  outbox.messages
+}
 
 fn State.handle(edit self, from: GatewayId, request: Request) {
   letters = @dispatch.handle(from, request, Clock.monotonic())

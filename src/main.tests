@@ -1,7 +1,7 @@
 // These tests run the real main on a simulated network and clock.
 import json
 import tasks
-import server/scenarios { wait, write_bytes }
+import server/scenarios { checkpoint, close, send_sigterm, wait, write_bytes }
 import ./fixtures {
   accept, assigned, available, cancel, confirmed, no_such_offer, offer, order, refuse, status,
   unassigned, withdrawn,
@@ -169,5 +169,71 @@ test "a call with no courier times out, and is forgotten an hour later" with sce
     wait(62m)
     sign_in("later")
     expect send("later", order("soup", 0)) == []
+  })
+}
+
+test "a lost connection's order is withdrawn, and can be sent again" with scenarios {
+  with_server(() => {
+    offer_soup_to_ann()
+    close("north")
+    expect receive("south") == [withdrawn("soup", "ann", :disconnected)]
+
+    sign_in("north")
+    expect send("north", order("soup", 0)) == []
+    wait(2s)
+    expect receive("south") == [offer("soup", 0, "ann")]
+  })
+}
+
+test "a lost connection's couriers are gone, and their orders wait on" with scenarios {
+  with_server(() => {
+    offer_soup_to_ann()
+    close("south")
+    wait(10ms)
+    expect send("north", :status) == [status(1, 0)]
+  })
+}
+
+test "a gateway that missed an acceptance doesn't get a second courier" with scenarios {
+  with_server(() => {
+    offer_soup_to_ann()
+    _ = send("south", available("bo", 0))
+    expect send("south", accept("soup", "ann")) == [confirmed("soup", "ann")]
+    close("north")
+    sign_in("north")
+    expect send("north", order("soup", 0)) == [assigned("soup", "ann")]
+    wait(2s)
+    expect receive("south") == []
+  })
+}
+
+test "a shutdown finishes every call and offer, without delay" with scenarios {
+  with_server(() => {
+    offer_soup_to_ann()
+    since = checkpoint()
+    send_sigterm()
+    expect since.exit_codes() == [0]
+    expect checkpoint().at - since.at < 1000
+
+    goodbye: Message = :goodbye(Goodbye { reason: :shutting_down })
+    expect receive("north") == [unassigned("soup", :disconnected), goodbye]
+    expect receive("south") == [withdrawn("soup", "ann", :disconnected), goodbye]
+  })
+}
+
+test "an acceptance races a shutdown, and both sides are told the same" with scenarios {
+  with_server(() => {
+    offer_soup_to_ann()
+    (answer, _) = simulate(
+      only: [],
+      () => tasks.all(() => send("south", accept("soup", "ann")), () => send_sigterm()),
+    )
+    is_assigned = receive("north")[0] == assigned("soup", "ann")
+    expect answer[0]
+      == if is_assigned {
+        confirmed("soup", "ann")
+      } else {
+        withdrawn("soup", "ann", :disconnected)
+      }
   })
 }

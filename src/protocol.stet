@@ -34,6 +34,8 @@ pub type Request =
   | order(OrderCall)  // opens a call, which `assigned` or `unassigned` finishes
   | cancel(OrderRef)
   | available(Sighting)  // the courier is free for a job
+  | position(Sighting)   // the courier has moved, and may or may not be free
+  | unavailable(CourierRef)
   | accept(Match)
   | refuse(Match)
   | status
@@ -75,8 +77,9 @@ pub data Unassigned { order: OrderId, reason: UnassignedReason }
 pub type UnassignedReason =
   | canceled
   | timed_out
-  | full   // the server has no room for it now
-  | moved  // another connection sent the same order, and has the call now
+  | full          // the server has no room for it now
+  | moved         // another connection sent the same order, and has the call now
+  | disconnected  // this connection is ending
 
 pub data Job {
   order: OrderId,
@@ -89,7 +92,13 @@ pub data Job {
 
 pub data Withdrawn { order: OrderId, courier: CourierId, reason: WithdrawnReason }
 
-pub type WithdrawnReason = refused | expired | canceled
+pub type WithdrawnReason =
+  | refused
+  | expired
+  | canceled
+  | unavailable
+  | moved         // another connection reported the courier as available
+  | disconnected  // the order's connection is ending, or the courier's
 
 pub data Status { orders: Size, couriers: Size, offers: Size }
 

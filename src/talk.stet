@@ -5,7 +5,7 @@ import server/auth_throttle
 import server/config
 import server/listener
 import ./hub { Hub }
-import ./protocol { GatewayId, Goodbye, Invalid, Parting }
+import ./protocol { GatewayId, Goodbye, Invalid, Message, Parting }
 
 const max_line_size = 4096
 
@@ -36,11 +36,28 @@ unique type Membership { gateway: GatewayId } cleanup Hub.leave(gateway)
 
 fn serve_gateway(edit connection: listener.Connection) {
   membership = Membership { gateway: Hub.join() }
-  gateway = membership.gateway
   connection.send(protocol.to_line(:welcome))
+  exchange_messages(edit connection, membership.gateway) catch reason {
+    // Whatever was decided up to now is still sent, as the other side has been told it.
+    last_messages = Hub.leave(membership.gateway)
+    if reason is not :aborted {
+      send_all(edit connection, last_messages)
+      connection.flush()
+      connection.mark_idle()
+    }
+
+    fail reason
+  }
+}
+
+fn send_all(edit connection: listener.Connection, messages: [Message]) {
+  if not messages.is_empty() { connection.send(messages.map(protocol.to_line).join("")) }
+}
+
+fn exchange_messages(edit connection: listener.Connection, gateway: GatewayId) {
   loop {
     outbox = Hub.take_outbox(gateway) else panic("a gateway has an outbox until it leaves")
-    for message in outbox.messages { connection.send(protocol.to_line(message)) }
+    send_all(edit connection, outbox.messages)
     if outbox.has_overflowed { return connection.send(goodbye(:too_far_behind)) }
 
     connection.mark_idle()
