@@ -4,8 +4,8 @@ import ./city { Point }
 import ./offers { Offer, Offers }
 import ./pricing
 import ./protocol {
-  CourierId, CourierRef, GatewayId, Job, Match, Message, OrderCall, OrderId, OrderRef, Request,
-  Seconds, Sighting, Status, Unassigned, UnassignedReason, Withdrawn, WithdrawnReason,
+  CourierId, CourierRef, Estimate, GatewayId, Job, Match, Message, OrderCall, OrderId, OrderRef,
+  Request, Seconds, Sighting, Status, Unassigned, UnassignedReason, Withdrawn, WithdrawnReason,
 }
 import ./round { FreeCourier, Snapshot, WaitingOrder }
 
@@ -13,6 +13,7 @@ pub const max_orders = 2_000
 pub const max_couriers = 5_000
 const max_known_orders = 500_000  // This counts the open ones, and those that are remembered.
 const memory_span = 1h            // How long an order is remembered once it has ended.
+const least_revision = 10s        // A smaller change to an estimate isn't worth a message.
 
 pub data Letter { to: GatewayId, message: Message }
 
@@ -24,10 +25,17 @@ data Order {
   ready_at: MonotonicTime,
   deadline: MonotonicTime,
   declined_by: Set<CourierId> = Set(),  // those who refused it, or let its offer expire
+  estimate: MonotonicTime? = none,      // the arrival that its gateway was last told
 }
 
 // The cooking time that's left, in seconds.
 fn Order.ready_in(self, now: MonotonicTime) -> Int { max(@ready_at - now, 0s).seconds() }
+
+// When the food would reach the customer, if a courier set out now.
+fn Order.arrival(self, from: Point, now: MonotonicTime) -> MonotonicTime {
+  pickup = max(now + city.ride(from, @kitchen) * 1s, @ready_at)
+  pickup + city.ride(@kitchen, @customer) * 1s
+}
 
 // A courier who accepts a job is removed, until their gateway says that they're free again.
 data Courier { gateway: GatewayId, at: Point }
@@ -75,8 +83,9 @@ fn Dispatch.open(edit self, from: GatewayId, call: OrderCall, now: MonotonicTime
 
   // A gateway may reconnect before its old connection is known to be dead.
   if edit @orders.get(id) is some(order) {
-    previous = replace(edit order.gateway, from)
-    return if previous == from { [] } else { tell(previous, unassigned(id, :moved)) }
+    if order.gateway == from { return [] }
+    order.estimate = none
+    return tell(replace(edit order.gateway, from), unassigned(id, :moved))
   }
 
   if @orders.size >= max_orders or @orders.size + @endings.size >= max_known_orders {
@@ -196,6 +205,30 @@ pub fn Dispatch.offer(
   }
 
   tell(courier.gateway, :offer(job))
+}
+
+// An order has an estimate while it's on offer, which supposes that the courier accepts now.
+pub fn Dispatch.revise_estimates(edit self, now: MonotonicTime) -> List<Letter> {
+  var letters = List<Letter>()
+  for id in @orders.keys() {
+    edit order = @orders[id]
+    arrival = @offers.by_order.get(id).map(offer => order.arrival(@couriers[offer.courier].at, now))
+    if is_news(order.estimate, arrival) {
+      order.estimate = arrival
+      estimate = Estimate { order: id, arrives_in: arrival.map(time => (time - now).seconds()) }
+      letters += tell(order.gateway, :estimate(estimate))
+    }
+  }
+
+  letters
+}
+
+fn is_news(told: MonotonicTime?, latest: MonotonicTime?) -> Bool {
+  if told is some(before) and latest is some(after) {
+    return (after - before).abs() >= least_revision
+  }
+
+  told != latest
 }
 
 // ## Offers

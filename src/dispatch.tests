@@ -1,6 +1,6 @@
 import tasks
 import ./fixtures {
-  accept, assigned, available, cancel, confirmed, no_such_offer, order, position, refuse,
+  accept, assigned, available, cancel, confirmed, estimate, no_such_offer, order, position, refuse,
   unavailable,
 }
 
@@ -180,4 +180,18 @@ test "an offer follows its courier to a new connection, which outlives the old o
   expect dispatch.ask(north, available("ann", 0)) == tell(south, withdrawn("soup", "ann", :moved))
   expect dispatch.disconnect(south) == []
   expect dispatch.hold_round() == tell(north, fixtures.offer("soup", 0, "ann"))
+}
+
+test "an estimate waits for the kitchen, and is sent again when its call moves" {
+  var dispatch = Dispatch()
+  roast: Request = :order(OrderCall { ..fixtures.call("roast", 0), ready_in: 600 })
+  _ = dispatch.ask(north, roast)
+  _ = dispatch.ask(south, available("ann", 100))
+  _ = dispatch.hold_round()
+  now = Clock.monotonic()
+  expect dispatch.revise_estimates(now) == tell(north, estimate("roast", 700))
+  expect dispatch.revise_estimates(now + 15s) == []
+
+  _ = dispatch.ask(south, roast)
+  expect dispatch.revise_estimates(now + 15s) == tell(south, estimate("roast", 685))
 }

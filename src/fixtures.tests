@@ -1,8 +1,8 @@
 // Short ways for tests to write requests and messages.
 import ./city { Coordinate, Point }
 import ./protocol {
-  CourierId, CourierRef, Job, Match, Message, OrderCall, OrderId, OrderRef, Request, Sighting,
-  Status, Unassigned, UnassignedReason, Withdrawn, WithdrawnReason,
+  CourierId, CourierRef, Estimate, Job, Match, Message, OrderCall, OrderId, OrderRef, Request,
+  Sighting, Status, Unassigned, UnassignedReason, Withdrawn, WithdrawnReason,
 }
 
 // Most tests happen along one street.
@@ -51,6 +51,10 @@ pub fn withdrawn(id: OrderId, courier: CourierId, reason: WithdrawnReason) -> Me
 
 pub fn no_such_offer(id: OrderId, courier: CourierId) -> Message {
   :no_such_offer(Match { order: id, courier })
+}
+
+pub fn estimate(id: OrderId, arrives_in: Int?) -> Message {
+  :estimate(Estimate { order: id, arrives_in })
 }
 
 pub fn assigned(id: OrderId, courier: CourierId) -> Message {

@@ -71,6 +71,9 @@ fn State.end_round(edit self, matches: [Match], offer_timeout: Duration) {
     letters = @dispatch.offer(chosen, now, offer_timeout)
     @post(letters)
   }
+
+  estimates = @dispatch.revise_estimates(now)
+  @post(estimates)
 }
 
 fn State.expire(edit self) {

@@ -3,8 +3,8 @@ import json
 import tasks
 import server/scenarios { checkpoint, close, send_sigterm, wait, write_bytes }
 import ./fixtures {
-  accept, assigned, available, cancel, confirmed, no_such_offer, offer, order, refuse, status,
-  unassigned, withdrawn,
+  accept, assigned, available, cancel, confirmed, estimate, no_such_offer, offer, order, position,
+  refuse, status, unassigned, withdrawn,
 }
 import ./protocol { Goodbye, Message, OrderCall, Request }
 
@@ -104,6 +104,7 @@ test "orders are held, matched together, and finished by their couriers" with sc
 
     wait(2s)
     expect receive("south") == [offer("soup", 0, "bo"), offer("pie", 1000, "ann")]
+    expect receive("north") == [estimate("soup", 220), estimate("pie", 220)]
     expect send("south", accept("pie", "ann")) == [confirmed("pie", "ann")]
     expect receive("north") == [assigned("pie", "ann")]
     expect send("north", :status) == [status(1, 1, offers: 1)]
@@ -116,6 +117,7 @@ fn offer_soup_to_ann() {
   _ = send("north", order("soup", 0))
   wait(2s)
   expect receive("south") == [offer("soup", 0, "ann")]
+  expect receive("north") == [estimate("soup", 120)]
 }
 
 test "an acceptance races a cancellation, and both sides are told the same" with scenarios {
@@ -153,7 +155,14 @@ test "an order moves on after a refusal, and again after silence" with scenarios
     expect receive("south") == [withdrawn("soup", "bo", :expired), offer("soup", 0, "cy")]
     expect send("south", accept("soup", "bo")) == [no_such_offer("soup", "bo")]
     expect send("south", accept("soup", "cy")) == [confirmed("soup", "cy")]
-    expect receive("north") == [assigned("soup", "cy")]
+
+    // Bo's estimate slipped while he stood still.
+    expect receive("north") == [
+      estimate("soup", 140),
+      estimate("soup", 140),
+      estimate("soup", 160),
+      assigned("soup", "cy"),
+    ]
   })
 }
 
@@ -235,5 +244,22 @@ test "an acceptance races a shutdown, and both sides are told the same" with sce
       } else {
         withdrawn("soup", "ann", :disconnected)
       }
+  })
+}
+
+test "an estimate follows the courier, and is taken back if they refuse" with scenarios {
+  with_server(() => {
+    offer_soup_to_ann()
+    _ = send("south", position("ann", 110))
+    wait(2s)
+    expect receive("north") == []
+
+    _ = send("south", position("ann", 600))
+    wait(2s)
+    expect receive("north") == [estimate("soup", 220)]
+
+    _ = send("south", refuse("soup", "ann"))
+    wait(4s)
+    expect receive("north") == [estimate("soup", none)]
   })
 }

@@ -60,6 +60,7 @@ pub fn parse(line: [u8]) -> Request fails json.Error { json.decode_strict<Reques
 
 pub type Message =
   | welcome
+  | estimate(Estimate)
   | assigned(Match)         // finishes an order's call
   | unassigned(Unassigned)  // finishes an order's call
   | offer(Job)              // a callback, which `confirmed` or `withdrawn` finishes
@@ -71,6 +72,9 @@ pub type Message =
   | status(Status)
   | invalid(Invalid)
   | goodbye(Goodbye)
+
+// The seconds until the food reaches the customer, or none if the last estimate no longer holds.
+pub data Estimate { order: OrderId, arrives_in: Int? }
 
 pub data Unassigned { order: OrderId, reason: UnassignedReason }
 

@@ -21,6 +21,7 @@ fn repeat(pause: Duration, job: concurrent fn()) {
 
 // Gateways are still served while the round is solved on another thread.
 fn hold_round(offer_timeout: Duration) {
+  Hub.expire()  // An offer that has only just run out shouldn't keep its order from this round.
   snapshot = Hub.begin_round()
   matches = cores.compute(() => round.plan(snapshot)) else return
   Hub.end_round(matches, offer_timeout)
