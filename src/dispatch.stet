@@ -50,6 +50,38 @@ pub type Dispatch {
   offers: Offers = Offers(),
   endings: Map<OrderId, Ending> = Map(),
 }
+  // An offer is for an open order, to a free courier who hasn't declined it.
+  claim every id, offer in @offers.by_order {
+    @orders.has(id)
+      and @couriers.has(offer.courier)
+      and not @orders[id].declined_by.has(offer.courier)
+  }
+
+  // A refusal stands for as long as its order is open.
+  claim every method {
+    every id, order in old @orders {
+      if @orders.has(id) {
+        every courier in order.declined_by { @orders[id].declined_by.has(courier) }
+      }
+    }
+  }
+
+  // **One outcome.** An order that has ended isn't open, and how it ended never changes.
+  claim every id, _ in @orders { not @endings.has(id) }
+  claim every method except [forget_old_orders] {
+    every id, ending in old @endings { @endings.get(id) == ending }
+  }
+
+// Whether a message that says how an order ended agrees with the record.
+spec fn is_truthful(endings: Map<OrderId, Ending>, message: Message) -> Bool {
+  match message {
+    :assigned(m) | :confirmed(m) => endings.get(m.order)?.outcome == Outcome.assigned(m.courier)
+    :unassigned(m) if m.reason is :canceled => endings.get(m.order)?.outcome == Outcome.canceled
+    :withdrawn(m) if m.reason is :canceled => endings.get(m.order)?.outcome == Outcome.canceled
+    :unassigned(m) if m.reason is :timed_out => endings.get(m.order)?.outcome == Outcome.timed_out
+    else => true
+  }
+}
 
 pub fn Dispatch.new() -> Dispatch { Dispatch {} }
 
@@ -59,6 +91,14 @@ pub fn Dispatch.handle(
   request: Request,
   now: MonotonicTime,
 ) -> List<Letter> {
+  // Whatever is asked, and in whatever order, nobody is told of an outcome but the one on record.
+  claim every letter in result { is_truthful(@endings, letter.message) }
+
+  // Only `available` frees a courier, so one who is out on a job gets no offer until then.
+  claim every id, _ in @couriers {
+    (old @couriers).has(id) or (request is :available(sighting) and sighting.courier == id)
+  }
+
   match request {
     :order(call) => @open(from, call, now)
     :cancel(target) => @cancel(from, target.order, now)
@@ -105,6 +145,16 @@ fn Dispatch.open(edit self, from: GatewayId, call: OrderCall, now: MonotonicTime
 }
 
 fn Dispatch.cancel(edit self, from: GatewayId, id: OrderId, now: MonotonicTime) -> List<Letter> {
+  // An open order can always be canceled. Its caller is told, and so is a courier who was deciding.
+  claim if (old @orders).get(id) is some(order) {
+    @endings.get(id)?.outcome == Outcome.canceled
+      and result.has(Letter { to: order.gateway, message: unassigned(id, :canceled) })
+  }
+
+  claim if (old @offers.by_order).get(id) is some(offer) {
+    result.has(Letter { to: offer.gateway, message: withdrawn(id, offer.courier, :canceled) })
+  }
+
   if @endings.get(id) is some(ending) { return tell(from, announcement(id, ending.outcome)) }
 
   withdrawal = @withdraw(id, :canceled)
@@ -234,6 +284,19 @@ fn is_news(told: MonotonicTime?, latest: MonotonicTime?) -> Bool {
 // ## Offers
 
 fn Dispatch.accept(edit self, from: GatewayId, answer: Match, now: MonotonicTime) -> List<Letter> {
+  // The courier who was asked gets the job if they answer in time, and both sides are told. Any
+  // other acceptance changes nothing.
+  claim if (old @offers.by_order).get(answer.order) is some(offer)
+      and offer.courier == answer.courier
+      and now < offer.expires_at {
+    @endings.get(answer.order)?.outcome == Outcome.assigned(answer.courier)
+      and not @couriers.has(answer.courier)
+      and result.has(Letter { to: offer.gateway, message: :confirmed(answer) })
+      and result.has(Letter { to: (old @orders)[answer.order].gateway, message: :assigned(answer) })
+  } else {
+    identical(self, old self)
+  }
+
   Match { order: id, courier } = answer
   if @endings.get(id)?.outcome == Outcome.assigned(courier) {
     return tell(from, :confirmed(answer))
@@ -268,6 +331,10 @@ fn Dispatch.live_offer(self, answer: Match, now: MonotonicTime) -> Offer? {
 
 // Takes back the order's offer, if it has one.
 fn Dispatch.withdraw(edit self, id: OrderId, reason: WithdrawnReason) -> List<Letter> {
+  claim if (old @offers.by_order).get(id) is some(offer) and reason is :refused | :expired {
+    @orders[id].declined_by.has(offer.courier)
+  }
+
   offer = @offers.remove(id) else return []
   if reason is :refused | :expired { @orders[id].declined_by.add(offer.courier) }
   tell(offer.gateway, withdrawn(id, offer.courier, reason))
@@ -294,6 +361,10 @@ pub fn Dispatch.expire(edit self, now: MonotonicTime) -> List<Letter> {
 }
 
 pub fn Dispatch.forget_old_orders(edit self, now: MonotonicTime) {
+  claim every id, ending in old @endings {
+    if now - ending.at < 1h { @endings.get(id) == ending }
+  }
+
   @endings.retain((_, ending) => now - ending.at < memory_span)
 }
 

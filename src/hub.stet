@@ -2,9 +2,8 @@
 // runs without interruption, so of two requests that race, one simply comes first, and every
 // message about it is queued before the other begins.
 //
-// The state is edited in place, where a panic would end the process, so none may happen here.
-must only panic explicitly
-
+// The state is edited in place, and not on a draft as in shared_state, since the rules can be
+// proved of plain Maps. A panic in an edit would end the process, so each one claims to have none.
 import tasks
 import ./dispatch { Dispatch, Letter }
 import ./protocol { GatewayId, Match, Message, Request }
@@ -31,11 +30,7 @@ pub shared port Hub = State {
 // gateway does get has no gaps.
 pub data Outbox { messages: List<Message> = [], has_overflowed: Bool = false }
 
-pub type State {
-  dispatch: Dispatch = Dispatch(),
-  outboxes: Map<GatewayId, Outbox> = Map(),
-  next_gateway: GatewayId = 0,
-}
+pub type State { dispatch: Dispatch = Dispatch(), outboxes: Map<GatewayId, Outbox> = Map() }
 
 pub fn new() -> State { State {} }
 
@@ -43,8 +38,9 @@ pub fn new() -> State { State {} }
 pub fn doorbell(gateway: GatewayId) -> tasks.Notify { message_added.derive(gateway) }
 
 fn State.join(edit self) -> GatewayId {
-  gateway = @next_gateway
-  @next_gateway += 1
+  claim never panics
+
+  gateway = tasks.Notify.new().to_int()  // These never repeat.
   @outboxes[gateway] = Outbox {}
   gateway
 }
@@ -52,6 +48,8 @@ fn State.join(edit self) -> GatewayId {
 // Returns the gateway's last messages, which finish all of its calls and offers. It's safe to
 // repeat.
 fn State.leave(edit self, gateway: GatewayId) -> List<Message> {
+  claim never panics
+
   letters = @dispatch.disconnect(gateway)
   @post(letters)
   outbox = @outboxes.swap_remove(gateway) else return []
@@ -59,6 +57,8 @@ fn State.leave(edit self, gateway: GatewayId) -> List<Message> {
 }
 
 fn State.handle(edit self, from: GatewayId, request: Request) {
+  claim never panics
+
   letters = @dispatch.handle(from, request, Clock.monotonic())
   @post(letters)
 }
@@ -66,6 +66,8 @@ fn State.handle(edit self, from: GatewayId, request: Request) {
 fn State.begin_round(self) -> Snapshot { @dispatch.snapshot(Clock.monotonic()) }
 
 fn State.end_round(edit self, matches: [Match], offer_timeout: Duration) {
+  claim never panics
+
   now = Clock.monotonic()
   for chosen in matches {
     letters = @dispatch.offer(chosen, now, offer_timeout)
@@ -77,11 +79,17 @@ fn State.end_round(edit self, matches: [Match], offer_timeout: Duration) {
 }
 
 fn State.expire(edit self) {
+  claim never panics
+
   letters = @dispatch.expire(Clock.monotonic())
   @post(letters)
 }
 
-fn State.forget_old_orders(edit self) { @dispatch.forget_old_orders(Clock.monotonic()) }
+fn State.forget_old_orders(edit self) {
+  claim never panics
+
+  @dispatch.forget_old_orders(Clock.monotonic())
+}
 
 fn State.post(edit self, take letters: List<Letter>) {
   for letter in take letters {
@@ -102,6 +110,8 @@ fn State.has_messages(self, gateway: GatewayId) -> Bool {
 
 // Returns none if the gateway has left.
 fn State.take_outbox(edit self, gateway: GatewayId) -> Outbox? {
+  claim never panics
+
   edit outbox = try @outboxes.get(gateway)
   replace(edit outbox, Outbox {})
 }
