@@ -1,0 +1,237 @@
+// Random traffic from two gateways, judged by an auditor who sees only the requests and messages.
+// The auditor is written from README.md, and shares no rule with the code.
+import random
+import ./city { Point }
+import ./dispatch { Dispatch, Letter }
+import ./protocol { CourierRef, GatewayId, Match, Message, OrderCall, OrderRef, Request, Sighting }
+import ./round
+
+const offer_seconds = 20
+
+// Times are seconds from the start of the test.
+data Call { gateway: GatewayId, details: OrderCall, opened: Int, declined_by: Set<Text> = Set() }
+data Rider { gateway: GatewayId, at: Point }
+data Callback { courier: Text, gateway: GatewayId, made: Int }
+
+type Auditor {
+  now: Int = 0,
+  calls: Map<Text, Call> = Map(),
+  riders: Map<Text, Rider> = Map(),
+  callbacks: Map<Text, Callback> = Map(),  // by order
+  outcomes: Map<Text, Message> = Map(),
+}
+
+// ## What the gateways hear
+
+// Checks the messages of one step.
+fn Auditor.hear(edit self, letters: [Letter]) {
+  for Letter { to, message } in letters {
+    match message {
+      :offer(job) => {
+        expect @is_waiting(job.order) and @is_free(job.courier)
+        expect not @calls[job.order].declined_by.has(job.courier)
+        expect to == @riders[job.courier].gateway
+        @callbacks[job.order] = Callback { courier: job.courier, gateway: to, made: @now }
+      }
+      :withdrawn(end) => if @end_callback(end.order, end.courier, to) {
+        if end.reason is :refused | :expired { @calls[end.order].declined_by.add(end.courier) }
+      }
+      :confirmed(end) => {
+        if @end_callback(end.order, end.courier, to) { @riders.swap_remove(end.courier) }
+        @settle(end.order, :assigned(end))
+      }
+      :assigned(end) => {
+        @settle(end.order, message)
+        @end_call(end.order, to)
+      }
+      :unassigned(end) => {
+        if end.reason is :canceled | :timed_out { @settle(end.order, message) }
+        if end.reason is not :moved { @end_call(end.order, to) }
+      }
+      :estimate(estimate) => {
+        expect @calls[estimate.order].gateway == to
+        expect estimate.arrives_in == @arrives_in(estimate.order)
+      }
+      else => {}
+    }
+  }
+
+  // Nobody is left waiting on something that the other side has been told is over.
+  for order, _ in @calls { expect not @outcomes.has(order) }
+  for order, _ in @callbacks { expect @calls.has(order) }
+}
+
+// Nobody ever hears of two outcomes for one order.
+fn Auditor.settle(edit self, order: Str, outcome: Message) {
+  expect @outcomes.get_or_insert(order, outcome) == outcome
+}
+
+fn Auditor.end_call(edit self, order: Str, to: GatewayId) {
+  if @calls.get(order)?.gateway == to { @calls.swap_remove(order) }
+}
+
+fn Auditor.end_callback(edit self, order: Str, courier: Str, to: GatewayId) -> Bool {
+  callback = @callbacks.get(order) else return false
+  if callback.gateway != to { return false }
+  expect callback.courier == courier
+  @callbacks.swap_remove(order)
+  true
+}
+
+// Checks a request and all that came of it.
+fn Auditor.hear_request(edit self, from: GatewayId, request: Request, letters: [Letter]) {
+  var must_settle: Message? = none
+  if request is :accept(answer) and @callbacks.get(answer.order) is some(callback) {
+    if callback.courier == answer.courier and @now < callback.made + offer_seconds {
+      must_settle = :assigned(answer)
+    }
+  }
+
+  if request is :cancel(target) and @calls.has(target.order) {
+    must_settle = :unassigned(protocol.Unassigned { order: target.order, reason: :canceled })
+  }
+
+  outcome_count = @outcomes.size
+  @hear(letters)
+  expect @outcomes.values()[outcome_count..]
+    == if must_settle is some(outcome) { [outcome][..] } else { [] }
+
+  match request {
+    :order(details) => if not @outcomes.has(details.order) {
+      @calls.get_or_insert(details.order, Call { gateway: from, details, opened: @now }).gateway =
+        from
+    }
+    :available(seen) => @riders[seen.courier] = Rider { gateway: from, at: seen.at }
+    :position(seen) => if edit @riders.get(seen.courier) is some(rider) { rider.at = seen.at }
+    :unavailable(target) => { @riders.swap_remove(target.courier) }
+    :cancel(_) | :accept(_) | :refuse(_) | :status => {}
+  }
+
+  for _, callback in @callbacks { expect @riders[callback.courier].gateway == callback.gateway }
+}
+
+// ## What a round should do
+
+fn ride(a: Point, b: Point) -> Int { ((a.x - b.x).abs() + (a.y - b.y).abs() + 4) / 5 }
+
+fn Auditor.is_waiting(self, order: Str) -> Bool {
+  call = @calls.get(order) else return false
+  not @callbacks.has(order) and @now < call.opened + call.details.timeout
+}
+
+fn Auditor.is_free(self, courier: Str) -> Bool {
+  @riders.has(courier) and not @callbacks.any((_, callback) => callback.courier == courier)
+}
+
+fn Auditor.pickup_in(self, call: Call, courier: Str) -> Int {
+  max(ride(@riders[courier].at, call.details.kitchen), call.opened + call.details.ready_in - @now)
+}
+
+fn Auditor.arrives_in(self, order: Str) -> Int? {
+  call = @calls[order]
+  @pickup_in(call, (try @callbacks.get(order)).courier)
+    + ride(call.details.kitchen, call.details.customer)
+}
+
+fn Auditor.cost(self, order: Str, courier: Str) -> Int {
+  call = @calls[order]
+  waited = call.details.waited + @now - call.opened
+  ride(@riders[courier].at, call.details.kitchen) + 3 * @pickup_in(call, courier) - 3 * waited
+}
+
+// Tries every way to serve `orders`, and returns the best as (minus its size, its cost).
+fn Auditor.best(self, orders: [Text], couriers: [Text]) -> (Int, Int) {
+  order = orders.first() else return (0, 0)
+  var best = @best(orders[1..], couriers)
+  for courier in couriers {
+    if @calls[order].declined_by.has(courier) { continue }
+    rest = @best(orders[1..], couriers.filter(other => other != courier))
+    candidate = (rest.0 - 1, rest.1 + @cost(order, courier))
+    if candidate < best { best = candidate }
+  }
+
+  best
+}
+
+fn Auditor.hear_plan(self, plan: [Match]) {
+  orders = @calls.keys().filter(order => @is_waiting(order))
+  couriers = @riders.keys().filter(courier => @is_free(courier))
+  expect (-plan.size, plan.sum(each => @cost(each.order, each.courier))) == @best(orders, couriers)
+}
+
+fn Auditor.can_offer(self, chosen: Match) -> Bool {
+  @is_waiting(chosen.order) and @is_free(chosen.courier)
+}
+
+// ## The traffic
+
+fn random_point(edit rng: random.Rng) -> Point { Point { x: rng.below(2000), y: -rng.below(2000) } }
+
+// The ids come from a small set, so that requests often collide.
+fn random_request(edit rng: random.Rng, auditor: Auditor) -> Request {
+  order = "order {auditor.outcomes.size + 3 - rng.below(7)}"
+  courier = "courier {rng.below(5)}"
+  asked = auditor.callbacks.get(order)?.courier else courier
+  answer = Match { order, courier: if rng.below(5) == 0 { courier } else { asked } }
+  match rng.below(16) {
+    0..=3 => :order(OrderCall {
+      order,
+      kitchen: random_point(edit rng),
+      customer: random_point(edit rng),
+      ready_in: rng.below(400),
+      waited: rng.below(200),
+      timeout: rng.below(120),
+    })
+    4 => :cancel(OrderRef { order })
+    5..=7 => :available(Sighting { courier, at: random_point(edit rng) })
+    8 => :position(Sighting { courier, at: random_point(edit rng) })
+    9 => :unavailable(CourierRef { courier })
+    10..=12 => :accept(answer)
+    else => :refuse(answer)
+  }
+}
+
+test "whatever gateways do, every call, offer and round keeps the rules" {
+  var rng = random.new(each(0..100))
+  var dispatch = Dispatch(), auditor = Auditor {}, plan: List<Match>? = none
+  start = Clock.monotonic()
+  for _ in 0..1_000 {
+    now = start + auditor.now * 1s
+    gateway = rng.below(2)
+    match rng.below(100) {
+      0 => {
+        auditor.hear(dispatch.disconnect(gateway))
+        auditor.riders.retain((_, rider) => rider.gateway != gateway)
+        expect auditor.calls.all((_, call) => call.gateway != gateway)
+        expect auditor.callbacks.all((_, callback) => callback.gateway != gateway)
+      }
+      1..=8 => auditor.now += rng.below(11)
+      9..=12 => {
+        auditor.hear(dispatch.expire(now))
+        expect auditor.callbacks.all((_, each) => auditor.now < each.made + offer_seconds)
+        expect auditor.calls.all((id, _) => auditor.is_waiting(id) or auditor.callbacks.has(id))
+      }
+
+      // A round is planned in one step and carried out in a later one, as in the server.
+      13..=32 => if plan.take() is some(matches) {
+        for chosen in matches {
+          letters = dispatch.offer(chosen, now, offer_seconds * 1s)
+          expect letters.is_empty() != auditor.can_offer(chosen)
+          auditor.hear(letters)
+        }
+
+        auditor.hear(dispatch.revise_estimates(now))
+      } else {
+        matches = round.plan(dispatch.snapshot(now))
+        auditor.hear_plan(matches)
+        plan = matches
+      }
+      else => {
+        request = random_request(edit rng, auditor)
+        auditor.hear_request(gateway, request, dispatch.handle(gateway, request, now))
+      }
+    }
+  }
+
+  expect auditor.outcomes.any((_, outcome) => outcome is :assigned(_))
+}
