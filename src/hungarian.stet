@@ -1,5 +1,5 @@
 // The Hungarian method, by shortest augmenting paths. It takes time in proportion to
-// orders × couriers × the smaller of the two, at worst.
+// orders × the square of the number of pairs at worst, once each order's couriers are sorted.
 //
 // A pair earns the reward less its cost. Each order and courier has a price, which is never
 // negative, and is zero for one that's left out. A pair's slack is its two prices less what it
@@ -19,18 +19,18 @@ type Solver {
   courier_prices: List<Int>,
   courier_of: List<Size?>,
   order_of: List<Size?>,
+
+  // Each order's allowed couriers, with the cheapest last. Busy ones are dropped from the end as
+  // they're met, since a courier who has an order is never without one again.
+  choices: List<List<u32>>,
 }
 
-// A search for the chain of swaps that makes room for a new order with the least total slack.
-type Search {
-  distances: List<Int>,        // for each courier, the least slack of a chain that takes them
-  taken_by: List<Size>,        // for each courier, the order that takes them in that chain
-  unsettled: List<Size>,       // the couriers whose distance may still fall
-  reached: List<(Size, Int)>,  // the orders that would have to move, each with its distance
-}
+// The best way found so far to take a busy courier from their order. `distance` is the total slack
+// of the chain of swaps that leads to it.
+data Lead { courier: Size, price: Int, distance: Int, taken_by: Size }
 
-// A chain ends with a courier who had no order, or with an order that's left without a courier.
-type ChainEnd = free_courier(Size) | unserved_order(Size)
+// A chain's last order takes a free courier, or else goes without.
+data ChainEnd { order: Size, courier: Size?, length: Int }
 
 pub fn solve(costs: Costs) -> Solution {
   var solver = Solver {
@@ -39,6 +39,7 @@ pub fn solve(costs: Costs) -> Solution {
     courier_prices: List.filled(costs.courier_count, 0),
     courier_of: List.filled(costs.rows.size, none),
     order_of: List.filled(costs.courier_count, none),
+    choices: costs.rows.map(row => dearest_first(row)),
   }
 
   for order in 0..costs.rows.size { solver.add_order(costs, order) }
@@ -51,81 +52,102 @@ pub fn solve(costs: Costs) -> Solution {
   Solution { pairs, order_prices: solver.order_prices, courier_prices: solver.courier_prices }
 }
 
+fn dearest_first(row: [Cost?]) -> List<u32> {
+  var allowed = List<(Cost, u32)>()
+  for courier, cell in row {
+    if cell is some(cost) { allowed.push((cost, u32(courier))) }
+  }
+
+  allowed.sort_by_int(choice => Int(choice.0))
+  allowed.reverse()
+  allowed.map(choice => choice.1)
+}
+
 fn Solver.add_order(edit self, costs: Costs, newcomer: Size) {
   @order_prices[newcomer] = @reward + matching.max_cost  // No pair earns more than this.
-  var search = Search {
-    distances: List.filled(costs.courier_count, unreached),
-    taken_by: List.filled(costs.courier_count, newcomer),
-    unsettled: List.filled_by(costs.courier_count, courier => courier),
-    reached: [],
+  (end, followed) = @shortest_chain(costs, newcomer)
+
+  // These prices leave no slack anywhere along the chain.
+  @order_prices[newcomer] -= end.length
+  for lead in followed {
+    @order_prices[@holder(lead.courier)] -= end.length - lead.distance
+    @courier_prices[lead.courier] += end.length - lead.distance
   }
 
-  (end, length) = @find_chain(costs, edit search, newcomer)
-  for (order, distance) in search.reached {
-    @order_prices[order] -= length - distance
-    if @courier_of[order] is some(courier) { @courier_prices[courier] += length - distance }
-  }
-
-  // Walk back along the chain, which begins at the only order in it that had no courier.
-  var vacancy: Size? = match end {
-    :free_courier(courier) => courier
-    :unserved_order(order) => @courier_of[order].take()
-  }
-
-  while vacancy is some(courier) {
-    order = search.taken_by[courier]
-    @order_of[courier] = order
-    vacancy = replace(edit @courier_of[order], courier)
+  // Make the swaps from the last to the first. Each frees the courier that the one before it takes.
+  var freed = @assign(end.order, end.courier)
+  for _, lead in reverse followed {
+    if freed == lead.courier { freed = @assign(lead.taken_by, lead.courier) }
   }
 }
 
-// Dijkstra's algorithm. Returns the end of the shortest chain, and its length. Leaving an order
-// unserved adds its price to a chain.
-fn Solver.find_chain(self, costs: Costs, edit search: Search, newcomer: Size) -> (ChainEnd, Int) {
+// Returns the courier that the order had.
+fn Solver.assign(edit self, order: Size, courier: Size?) -> Size? {
+  if courier is some(taken) { @order_of[taken] = order }
+  replace(edit @courier_of[order], courier)
+}
+
+fn Solver.holder(self, courier: Size) -> Size {
+  @order_of[courier] else panic("a lead is to a busy courier")
+}
+
+// Finds the chain of swaps that makes room for the newcomer with the least slack, by Dijkstra's
+// algorithm. Returns its end, and the leads that were followed, nearest first.
+fn Solver.shortest_chain(edit self, costs: Costs, newcomer: Size) -> (ChainEnd, List<Lead>) {
+  var leads = List<Lead>(), followed = List<Lead>()
+  for courier, holder in @order_of {
+    if holder is none { continue }
+    price = @courier_prices[courier]
+    leads.push(Lead { courier, price, distance: unreached, taken_by: newcomer })
+  }
+
   var order = newcomer, distance = 0
-  var unserved = newcomer, unserved_length = @order_prices[newcomer]
+  var best = ChainEnd { order, courier: none, length: unreached }
   loop {
-    search.reached.push((order, distance))
-    if distance + @order_prices[order] < unserved_length {
-      unserved = order
-      unserved_length = distance + @order_prices[order]
-    }
+    end = @end_at(costs.rows[order], order, distance)
+    if end.length < best.length { best = end }
 
-    nearest = @extend_chains(costs.rows[order], edit search, order, distance)
-    if nearest is not some(at) or search.distances[search.unsettled[at]] >= unserved_length {
-      return (:unserved_order(unserved), unserved_length)
-    }
+    base = distance + @order_prices[order] - @reward
+    nearest = shorten(edit leads, costs.rows[order], order, base) else break
+    if leads[nearest].distance >= best.length { break }
 
-    courier = search.unsettled.swap_remove(at)
-    distance = search.distances[courier]
-    order = @order_of[courier] else return (:free_courier(courier), distance)
+    lead = leads.swap_remove(nearest)
+    followed.push(lead)
+    order = @holder(lead.courier)
+    distance = lead.distance
   }
+
+  (best, followed)
 }
 
-// Tries giving `order` each unsettled courier, and returns where the nearest is in `unsettled`. A
-// free courier wins a tie, since that ends the search.
-fn Solver.extend_chains(
-  self,
-  row: [Cost?],
-  edit search: Search,
-  order: Size,
-  distance: Int,
-) -> Size? {
-  base = distance + @order_prices[order] - @reward
-  var nearest: Size? = none, least = unreached
-  for at, courier in search.unsettled {
-    if row[courier] is some(cost) {
-      length = base + @courier_prices[courier] + cost
-      if length < search.distances[courier] {
-        search.distances[courier] = length
-        search.taken_by[courier] = order
-      }
+// The best way to end a chain at this order. Free couriers have no price, so only the cheapest
+// matters, and any of them is better than going without.
+fn Solver.end_at(edit self, row: [Cost?], order: Size, distance: Int) -> ChainEnd {
+  unserved_length = distance + @order_prices[order]
+  while @choices[order].last() is some(courier) {
+    if @order_of[courier] is none and row[courier] is some(cost) {
+      return ChainEnd { order, courier: Size(courier), length: unserved_length - @reward + cost }
     }
 
-    best = search.distances[courier]
-    if best < least or (best == least and @order_of[courier] is none) {
+    _ = @choices[order].pop()
+  }
+
+  ChainEnd { order, courier: none, length: unserved_length }
+}
+
+// Updates each lead that's shorter by way of `order`, and returns where the nearest is.
+fn shorten(edit leads: [Lead], row: [Cost?], order: Size, base: Int) -> Size? {
+  var nearest: Size? = none, least = unreached
+  for at in 0..leads.size {
+    edit lead = leads[at]
+    if row[lead.courier] is some(cost) and base + lead.price + cost < lead.distance {
+      lead.distance = base + lead.price + cost
+      lead.taken_by = order
+    }
+
+    if lead.distance < least {
       nearest = at
-      least = best
+      least = lead.distance
     }
   }
 
