@@ -263,3 +263,26 @@ test "an estimate follows the courier, and is taken back if they refuse" with sc
     expect receive("north") == [estimate("soup", none)]
   })
 }
+
+test "a gateway that stops reading delays nobody else, and is cut off" with scenarios {
+  with_server(() => {
+    for gateway in ["north", "south"] {
+      requests = List.filled_by(600, n => if gateway == "north" {
+        order("{n}", 0)
+      } else {
+        available("{n}", 0)
+      })
+
+      _ = send_text(gateway, requests.map(request => "{json.encode(request)}\n").join(""))
+    }
+
+    // South never reads its offers, which are more than its socket holds.
+    wait(3s)
+    expect receive("north").size == 600
+    expect send("north", cancel("0")) == [unassigned("0", :canceled)]
+    wait(40s)
+    expect send("north", :status).last() is some(:status(now)) and now.couriers == 600
+    wait(25s)
+    expect send("north", :status).last() == status(599, 0)
+  })
+}

@@ -50,8 +50,9 @@ fn serve_gateway(edit connection: listener.Connection) {
   }
 }
 
+// Batches save writes, and keep a full outbox from being held again as text.
 fn send_all(edit connection: listener.Connection, messages: [Message]) {
-  if not messages.is_empty() { connection.send(messages.map(protocol.to_line).join("")) }
+  for batch in messages.chunks(100) { connection.send(batch.map(protocol.to_line).join("")) }
 }
 
 fn exchange_messages(edit connection: listener.Connection, gateway: GatewayId) {
