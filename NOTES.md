@@ -4,9 +4,12 @@
 SPEC.md is a brief, so these were decided here, and the owner may want them otherwise.
 
 - **What are the weights?** SPEC.md names travel, cooking time and waiting, but gives no numbers.
+  README.md has the ones that were chosen.
 - **Is any courier too far away, or any order too early?** "As many orders as possible" is taken
   literally, so no. A courier who finds a job not worth it can refuse it.
-- **Must anything survive a restart?** SPEC.md doesn't say so, and nothing is saved.
+- **Must anything survive a restart?** SPEC.md doesn't say so, and nothing is saved. A
+  gateway that missed an `assigned` just before a crash, and sends the order again, gets a second
+  courier for it.
 
 ## Rules that must always hold
 1. My dinner is never on offer to two couriers at once.
@@ -15,5 +18,21 @@ SPEC.md is a brief, so these were decided here, and the owner may want them othe
    less.
 4. If I cancel just as a courier accepts, only one of us wins, and we're both told the same thing.
 5. My order's call finishes exactly once, and asking again doesn't change how it ended.
-6. A job that I refused, or let expire, doesn't come back to me, and goes to someone else.
+6. A job that I refused, or let expire, doesn't come back to me while its call is open.
 7. Waiting longer never puts me further back in line.
+
+## Other rules
+- Every gateway is trusted alike. Any may cancel an order or answer an offer, and then both it and the
+  gateway that holds the call or the offer are told.
+- An order is known by its id alone. Sending it again doesn't change its details or its timeout.
+- A `cancel` that loses the race gets `assigned` as its reply, after the one that finished the call.
+- An answer that comes too late gets `no_such_offer`, and the offer's `withdrawn` says why it ended.
+- A courier can't back out here. A `refuse` after their `confirmed` gets `confirmed` again.
+- A call outlasts its timeout while a courier is deciding, and they may still accept.
+- An order that's dropped with its connection starts afresh when it's sent again. Its refusals are
+  forgotten, and `waited` keeps its place in line.
+- An order has an estimate only while it's on offer. That supposes that the courier accepts at once,
+  and is revised after a round if it has moved by 10 s or more.
+- If an order or a courier goes while a round is being solved, its partner waits for the next round.
+- Between orders of equal cost, the longer wait wins.
+- A misspelled or unknown field makes a line invalid.

@@ -1,4 +1,125 @@
 # Finding each dinner a courier
 
-A dispatch server for a delivery company. Gateways connect over TCP, and exchange one JSON object
-per line.
+A dispatch server for a delivery company. A gateway opens a call for each order, and reports where
+its couriers are. Every two seconds, the server matches all the waiting orders with free couriers at
+once. It offers each job by a callback, streams arrival estimates, and finishes the call when a
+courier accepts.
+
+## Running it
+
+    stet build
+    TOKENS=gateway:0123456789abcdef tmp/main --listen 127.0.0.1:7400
+
+`TOKENS` has a `name:token` pair for each gateway, separated by commas. Make real ones from 16
+random bytes. `--round-interval 2s` sets the pause between rounds, and `--offer-timeout 20s` sets
+how long a courier has to answer. There's no TLS, so keep it on a private network. Nothing is saved.
+
+To play the gateway, in bash:
+
+```bash
+exec 3<>/dev/tcp/127.0.0.1/7400
+cat >&3 <<'END'
+{"type":"hello","token":"0123456789abcdef"}
+{"type":"available","courier":"ann","at":{"x":400,"y":0}}
+{"type":"order","order":"soup","kitchen":{"x":0,"y":0},"customer":{"x":0,"y":500},"ready_in":0}
+END
+head -n 3 <&3
+echo '{"type":"accept","order":"soup","courier":"ann"}' >&3
+head -n 2 <&3
+```
+
+That prints:
+
+    {"type":"welcome"}
+    {"type":"offer","order":"soup","courier":"ann","kitchen":{"x":0,"y":0},"customer":{"x":0,"y":500},"ready_in":0,"expires_in_ms":20000}
+    {"type":"estimate","order":"soup","arrives_in":180}
+    {"type":"confirmed","order":"soup","courier":"ann"}
+    {"type":"assigned","order":"soup","courier":"ann"}
+
+## The protocol
+
+Each message is a JSON object on one line, over TCP, and its `type` says what it is. A connection
+carries any number of calls, and all connections share the same orders and couriers. An id is 1 to
+64 bytes of text. A place is `x` and `y` in whole meters, within ±1,000,000. A time is in whole
+seconds, and a gateway may send 0 to 86,400.
+
+| A gateway sends | With | Meaning |
+|-|-|-|
+| `hello` | `token` | The first line. The reply is `welcome`. |
+| `order` | `order`, `kitchen`, `customer`, `ready_in`, and optionally `waited` (0) and `timeout` (1800) | Opens a call. `waited` is how long the customer has waited already. |
+| `cancel` | `order` | The reply is the order's outcome, which is `assigned` if a courier got there first. |
+| `available` | `courier`, `at` | The courier is free. Send it when a shift begins, and after each delivery. |
+| `position` | `courier`, `at` | The courier has moved. It's ignored if they aren't free. |
+| `unavailable` | `courier` | The courier is no longer free. |
+| `accept`, `refuse` | `order`, `courier` | Answers an offer. A courier has the job only once it's `confirmed`. |
+| `status` | | The reply counts `orders`, `couriers` and `offers`. Use it as a heartbeat, since a connection that's silent for 60 s is closed. |
+
+| The server sends | With | Meaning |
+|-|-|-|
+| `estimate` | `order`, `arrives_in` | When the food should reach the customer. Without `arrives_in`, the last estimate no longer holds. |
+| `assigned` | `order`, `courier` | Finishes a call. |
+| `unassigned` | `order`, `reason` | Finishes a call: `canceled`, `timed_out`, `full`, `moved` or `disconnected`. |
+| `offer` | `order`, `courier`, `kitchen`, `customer`, `ready_in`, `expires_in_ms` | A callback, to the connection that reported the courier as available. |
+| `confirmed` | `order`, `courier` | Finishes an offer. The job is theirs, and they're no longer free. |
+| `withdrawn` | `order`, `courier`, `reason` | Finishes an offer: `refused`, `expired`, `canceled`, `unavailable`, `moved` or `disconnected`. |
+| `no_such_order`, `no_such_offer`, `no_room` | the request's ids | A `cancel`, an answer or an `available` did nothing. |
+| `invalid` | `detail`, and `order` if the line named one | A line wasn't understood, and did nothing. |
+| `goodbye` | `reason` | The connection is closing: `unauthorized`, `try_later`, `idle`, `line_too_long`, `too_far_behind` or `shutting_down`. |
+
+**If a connection is lost,** its open orders and its couriers are dropped. But an order that was
+assigned, was canceled or timed out is remembered for an hour, and repeating its `order`, its
+`cancel` or its winning `accept` gets that outcome again. So after reconnecting, first repeat each
+`accept` and `cancel` that had no reply, then send the unfinished orders, and report only the
+couriers who are still free. If the old connection is still open, they move to the new one, and the
+old one is told `moved`.
+
+**Limits.** There's room for 2,000 open orders, 5,000 free couriers and 500,000 orders an hour. A
+line may have 4,096 bytes, and a gateway may fall 50,000 messages behind. With the first two full, a
+round took 0.4 s, or up to 8 s if every order came from one kitchen. Requests are still answered
+meanwhile.
+
+## The cost
+
+A round serves as many orders as it can. Of the ways to do that, it picks one with the least total
+of
+
+    ride + 3 × max(ride, cooking time left) − 3 × time the customer has waited
+
+in seconds, where `ride` takes the courier to the kitchen along a grid of streets at 5 m/s. A
+courier who refused an order, or let its offer expire, isn't considered for it again.
+
+## What's proved
+
+- An order has at most one live offer, and so does a courier. It's always for an open order, to a
+  free courier with no refusal of it on record. No request but `available` makes a courier free.
+- An order's recorded outcome never changes until it's forgotten, which takes at least an hour. No
+  message that a request causes says that an order was assigned, was canceled or timed out, unless
+  that's the outcome on record.
+- An acceptance in time always wins the order, and produces a message for each side. Any other
+  changes nothing. Canceling an open order always succeeds, and produces a message for its caller
+  and for the courier who was deciding.
+- With all else equal, an order costs less the longer its customer has waited, and the nearer the
+  courier is. Food that's ready sooner never costs more.
+- No edit of the shared state can panic, and no connection is served without a valid token.
+
+**Checked in every round:** the solver's answer is a matching, no matching is larger, and none as
+large is cheaper. The solver isn't proved, but the check is. A round that failed it would make no
+offers.
+
+**Only tested:** that each request reaches the right rule, and refusals are recorded; filling the
+solver's table from the orders and couriers, and turning its answer into offers; that each call and
+offer is finished, and its messages are delivered; expiry, timeouts and estimates; lost connections
+and shutdown; and the JSON. The tests compare rounds with brute force, audit random traffic, race an
+acceptance against a cancellation in the simulated server, and run the real one at its quotas of
+open orders and couriers.
+
+## The code
+
+| In src/ | |
+|-|-|
+| main, talk, timers | Start the server, serve each connection, and run rounds and expiry |
+| hub | The state that those share, with an outbox for each gateway |
+| dispatch, offers | The rules for orders, couriers and offers |
+| round, pricing, city | Turn who is waiting into a table of costs |
+| hungarian, matching | Solve that table, and check the answer |
+| protocol | The messages |

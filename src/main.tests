@@ -286,3 +286,21 @@ test "a gateway that stops reading delays nobody else, and is cut off" with scen
     expect send("north", :status).last() == status(599, 0)
   })
 }
+
+test "README.md's example, as it is on the wire" with scenarios {
+  with_server(() => {
+    requests = [
+      `{"type":"available","courier":"ann","at":{"x":400,"y":0}}`,
+      `{"type":"order","order":"soup","kitchen":{"x":0,"y":0},"customer":{"x":0,"y":500},"ready_in":0}`,
+    ]
+    expect send_text("north", requests.join("\n") + "\n") == ""
+    wait(2s)
+    expect send_text("north", `{"type":"accept","order":"soup","courier":"ann"}` + "\n").lines()
+      == [
+        `{"type":"offer","order":"soup","courier":"ann","kitchen":{"x":0,"y":0},"customer":{"x":0,"y":500},"ready_in":0,"expires_in_ms":20000}`,
+        `{"type":"estimate","order":"soup","arrives_in":180}`,
+        `{"type":"confirmed","order":"soup","courier":"ann"}`,
+        `{"type":"assigned","order":"soup","courier":"ann"}`,
+      ]
+  })
+}
