@@ -19,6 +19,7 @@ pub const options: listener.Options = listener.Options {
 pub fn handle_connection(edit connection: listener.Connection, tokens: config.Tokens) {
   // Nobody reaches the orders or the couriers without a valid token.
   claim before serve_gateway { auth_throttle.verify_token_text returned :valid(_) }
+  claim before Hub.handle { auth_throttle.verify_token_text returned :valid(_) }
 
   connection.mark_idle()
   token = protocol.parse_token(connection.read_line(max_line_size))
