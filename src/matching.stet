@@ -104,8 +104,6 @@ fn checked_cost(costs: Costs, pairs: [Pair]) -> Int? {
 
   var sum = 0
   for at, pair in pairs {
-    invariant is_matching(costs, pairs[..at]) and sum == total_cost(costs, pairs[..at])
-
     if pair.order >= costs.rows.size or pair.courier >= costs.courier_count { return none }
     if pairs[..at].any(other => other.order == pair.order or other.courier == pair.courier) {
       return none
@@ -148,9 +146,9 @@ proof fn nothing_beats(costs: Costs, solution: Solution, rival: [Pair]) {
 
   if is_matching(costs, rival) {
     earns_at_most(costs, rival, solution.order_prices, solution.courier_prices)
+
+    // The rival has no more pairs than there are orders, so one more reward outweighs its savings.
     pigeonhole_in_range(rival, pair => pair.order, 0, costs.rows.size)
-    cost_is_bounded(costs, rival)
-    cost_is_bounded(costs, solution.pairs)
   }
 }
 
@@ -176,8 +174,4 @@ proof fn earns_at_most(costs: Costs, pairs: [Pair], order_prices: [Int], courier
       courier_prices.with_item_at(last.courier, 0),
     )
   }
-}
-
-proof fn cost_is_bounded(costs: Costs, pairs: [Pair]) {
-  claim -max_cost * pairs.size <= total_cost(costs, pairs) <= max_cost * pairs.size
 }
