@@ -1,9 +1,13 @@
-// Random traffic from two gateways, judged by an auditor who sees only the requests and messages.
+// Random traffic from three gateways, judged by an auditor who sees only the requests and messages.
 // The auditor is written from README.md, and shares no rule with the code.
 import random
 import ./city { Point }
 import ./dispatch { Dispatch, Letter }
-import ./protocol { CourierRef, GatewayId, Match, Message, OrderCall, OrderRef, Request, Sighting }
+import ./fixtures
+import ./protocol {
+  CourierRef, GatewayId, Job, Match, Message, OrderCall, OrderRef, Request, Sighting, Unassigned,
+  Withdrawn,
+}
 import ./round
 
 const offer_seconds = 20
@@ -31,6 +35,7 @@ fn Auditor.hear(edit self, letters: [Letter]) {
         expect @is_waiting(job.order) and @is_free(job.courier)
         expect not @calls[job.order].declined_by.has(job.courier)
         expect to == @riders[job.courier].gateway
+        expect job == @job(job.order, job.courier)
         @callbacks[job.order] = Callback { courier: job.courier, gateway: to, made: @now }
       }
       :withdrawn(end) => if @end_callback(end.order, end.courier, to) {
@@ -78,17 +83,54 @@ fn Auditor.end_callback(edit self, order: Str, courier: Str, to: GatewayId) -> B
   true
 }
 
+fn Auditor.job(self, order: Str, courier: Str) -> Job {
+  Call { details, opened, .. } = @calls[order]
+  Job {
+    order,
+    courier,
+    kitchen: details.kitchen,
+    customer: details.customer,
+    ready_in: max(opened + details.ready_in - @now, 0),
+    expires_in_ms: offer_seconds * 1000,
+  }
+}
+
+fn Auditor.is_in_time(self, answer: Match) -> Bool {
+  callback = @callbacks.get(answer.order) else return false
+  callback.courier == answer.courier and @now < callback.made + offer_seconds
+}
+
+// What the gateway that sends a request has to be told, whoever holds the call or the offer.
+fn Auditor.reply(self, request: Request) -> Message? {
+  match request {
+    :order(OrderCall { order, .. }) => @outcomes.get(order)
+    :cancel(OrderRef { order }) if @calls.has(order) => canceled(order)
+    :cancel(target) => @outcomes.get(target.order) else :no_such_order(target)
+    :accept(answer) if @is_in_time(answer) => :confirmed(answer)
+    :refuse(answer) if @is_in_time(answer) => {
+      :withdrawn(Withdrawn { order: answer.order, courier: answer.courier, reason: :refused })
+    }
+    :accept(answer) | :refuse(answer) => {
+      has_won = @outcomes.get(answer.order) == Message.assigned(answer)
+      if has_won { :confirmed(answer) } else { :no_such_offer(answer) }
+    }
+    :status => fixtures.status(@calls.size, @riders.size, @callbacks.size)
+    :available(_) | :position(_) | :unavailable(_) => none
+  }
+}
+
+fn canceled(order: Str) -> Message { :unassigned(Unassigned { order, reason: :canceled }) }
+
 // Checks a request and all that came of it.
 fn Auditor.hear_request(edit self, from: GatewayId, request: Request, letters: [Letter]) {
-  var must_settle: Message? = none
-  if request is :accept(answer) and @callbacks.get(answer.order) is some(callback) {
-    if callback.courier == answer.courier and @now < callback.made + offer_seconds {
-      must_settle = :assigned(answer)
-    }
+  if @reply(request) is some(message) {
+    expect letters.count(letter => letter == Letter { to: from, message }) == 1
   }
 
-  if request is :cancel(target) and @calls.has(target.order) {
-    must_settle = :unassigned(protocol.Unassigned { order: target.order, reason: :canceled })
+  must_settle: Message? = match request {
+    :accept(answer) if @is_in_time(answer) => :assigned(answer)
+    :cancel(target) if @calls.has(target.order) => canceled(target.order)
+    else => none
   }
 
   outcome_count = @outcomes.size
@@ -173,7 +215,7 @@ fn random_request(edit rng: random.Rng, auditor: Auditor) -> Request {
   courier = "courier {rng.below(5)}"
   asked = auditor.callbacks.get(order)?.courier else courier
   answer = Match { order, courier: if rng.below(5) == 0 { courier } else { asked } }
-  match rng.below(16) {
+  match rng.below(17) {
     0..=3 => :order(OrderCall {
       order,
       kitchen: random_point(edit rng),
@@ -187,7 +229,8 @@ fn random_request(edit rng: random.Rng, auditor: Auditor) -> Request {
     8 => :position(Sighting { courier, at: random_point(edit rng) })
     9 => :unavailable(CourierRef { courier })
     10..=12 => :accept(answer)
-    else => :refuse(answer)
+    13..=15 => :refuse(answer)
+    else => :status
   }
 }
 
@@ -197,7 +240,7 @@ test "whatever gateways do, every call, offer and round keeps the rules" {
   start = Clock.monotonic()
   for _ in 0..1_000 {
     now = start + auditor.now * 1s
-    gateway = rng.below(2)
+    gateway = rng.below(3)
     match rng.below(100) {
       0 => {
         auditor.hear(dispatch.disconnect(gateway))

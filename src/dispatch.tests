@@ -6,6 +6,7 @@ import ./fixtures {
 
 const north = 0
 const south = 1
+const west = 2
 
 fn Dispatch.ask(edit self, from: GatewayId, request: Request) -> List<Letter> {
   @handle(from, request, Clock.monotonic())
@@ -74,6 +75,29 @@ test "an accepted order stays assigned, however it's asked about" {
   expect dispatch.ask(south, accept("soup", "bo")) == tell(south, no_such_offer("soup", "bo"))
   expect dispatch.ask(north, each(cancel("soup"), order("soup", 0)))
     == tell(north, assigned("soup", "ann"))
+}
+
+test "an acceptance from a third gateway is told to all three" {
+  var dispatch = soup_offered_to_ann()
+  expect dispatch.ask(west, accept("soup", "ann"))
+    == tell(south, confirmed("soup", "ann"))
+      + tell(west, confirmed("soup", "ann"))
+      + tell(north, assigned("soup", "ann"))
+}
+
+test "a refusal from another gateway is told to it, and to the one that holds the offer" {
+  var dispatch = soup_offered_to_ann()
+  refused = withdrawn("soup", "ann", :refused)
+  expect dispatch.ask(west, refuse("soup", "ann")) == tell(south, refused) + tell(west, refused)
+}
+
+test "an offer says how long the food has left to cook" {
+  var dispatch = Dispatch()
+  _ = dispatch.ask(north, :order(OrderCall { ..fixtures.call("roast", 0), ready_in: 600 }))
+  _ = dispatch.ask(south, available("ann", 0))
+  (elapsed, left) = each((0s, 600), (45s, 555), (600s, 0), (900s, 0))
+  _ = tasks.sleep(elapsed)
+  expect dispatch.hold_round() is [Letter { message: :offer(job), .. }] and job.ready_in == left
 }
 
 test "only the courier who was asked can accept" {
