@@ -34,5 +34,6 @@ SPEC.md is a brief, so these were decided here, and the owner may want them othe
 - An order has an estimate only while it's on offer. That supposes that the courier accepts at once,
   and is revised after a round if it has moved by 10 s or more.
 - If an order or a courier goes while a round is being solved, its partner waits for the next round.
-- Between orders of equal cost, the longer wait wins.
+- Where a round could serve either of two orders for the same total cost, the longer wait wins, even
+  by less than a second.
 - A misspelled or unknown field makes a line invalid.

@@ -212,7 +212,8 @@ pub fn Dispatch.disconnect(edit self, gateway: GatewayId) -> List<Letter> {
 // The orders and couriers that have no offer. The longest wait comes first, so it wins a tie.
 pub fn Dispatch.snapshot(self, now: MonotonicTime) -> Snapshot {
   var orders = List<WaitingOrder>(), couriers = List<FreeCourier>()
-  for id, order in @orders {
+  for id in @orders.keys().sorted_by(id => @orders[id].placed_at) {
+    order = @orders[id]
     if @offers.by_order.has(id) or now >= order.deadline { continue }
     orders.push(WaitingOrder {
       id,
@@ -227,7 +228,6 @@ pub fn Dispatch.snapshot(self, now: MonotonicTime) -> Snapshot {
     if not @offers.by_courier.has(id) { couriers.push(FreeCourier { id, at: courier.at }) }
   }
 
-  orders.sort_by(order => -order.waited)
   Snapshot { orders, couriers }
 }
 

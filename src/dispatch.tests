@@ -126,6 +126,30 @@ test "an order that's canceled while its round is solved isn't offered" {
   expect dispatch.offer(matches[0], Clock.monotonic(), 20s) == []
 }
 
+// All three orders cost 0, since each extra second of waiting makes up for one of cooking.
+test "between orders of equal cost, the longer wait wins" {
+  var dispatch = Dispatch()
+  for seconds in each([10, 20, 30], [30, 20, 10], [10, 30, 20]) {
+    call = OrderCall { ..fixtures.call("{seconds}", 0), ready_in: seconds, waited: seconds }
+    _ = dispatch.ask(north, :order(call))
+  }
+
+  _ = dispatch.ask(south, available("ann", 0))
+  expect dispatch.hold_round() is [Letter { message: :offer(job), .. }] and job.order == "30"
+}
+
+test "an order that came a moment earlier stays ahead when another is canceled" {
+  var dispatch = Dispatch()
+  for id in ["tea", "soup", "pie"] {
+    _ = dispatch.ask(north, order(id, 0))
+    _ = tasks.sleep(100ms)
+  }
+
+  _ = dispatch.ask(north, cancel("tea"))
+  _ = dispatch.ask(south, available("ann", 0))
+  expect dispatch.hold_round() == tell(south, fixtures.offer("soup", 0, "ann"))
+}
+
 test "a courier who refuses an order isn't asked again, but gets others" {
   var dispatch = soup_offered_to_ann()
   expect dispatch.ask(south, refuse("soup", "ann"))

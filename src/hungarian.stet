@@ -32,6 +32,12 @@ data Lead { courier: Size, price: Int, distance: Int, taken_by: Size }
 // A chain's last order takes a free courier, or else goes without.
 data ChainEnd { order: Size, courier: Size?, length: Int }
 
+// Of two equally short chains that each leave an order without, the better leaves the later one.
+fn ChainEnd.beats(self, other: ChainEnd) -> Bool {
+  @length < other.length or (@length == other.length and @courier is none and @order > other.order)
+}
+
+// Where it could serve either of two orders for the same total, it serves the earlier.
 pub fn solve(costs: Costs) -> Solution {
   var solver = Solver {
     reward: costs.reward(),
@@ -105,11 +111,15 @@ fn Solver.shortest_chain(edit self, costs: Costs, newcomer: Size) -> (ChainEnd, 
   var best = ChainEnd { order, courier: none, length: unreached }
   loop {
     end = @end_at(costs.rows[order], order, distance)
-    if end.length < best.length { best = end }
+    if end.beats(best) { best = end }
 
     base = distance + @order_prices[order] - @reward
     nearest = shorten(edit leads, costs.rows[order], order, base) else break
-    if leads[nearest].distance >= best.length { break }
+
+    // A lead that can only tie is still worth following if it might spare an earlier order.
+    displaces = best.courier is none and best.order != newcomer
+    reach = leads[nearest].distance
+    if reach > best.length or (reach == best.length and not displaces) { break }
 
     lead = leads.swap_remove(nearest)
     followed.push(lead)

@@ -18,19 +18,25 @@ test "when couriers are short, the cheapest order is served, or the first of equ
   expect couriers(table([[5], [3], [3], [none]])) == [(1, 0)]
 }
 
+test "a cheaper order takes the place of the last of two equals" {
+  expect couriers(table([[5, 5], [5, 5], [0, 0]])).map(pair => pair.0) == [0, 2]
+}
+
 test "there may be nothing to match" {
   expect best_matching(Costs { courier_count: 3, rows: [] }) == []
   expect best_matching(each(table([[], []]), table([[none, none]]))) == []
 }
 
-// Tries every matching of `rows`, and returns the best as (minus its size, its cost).
-fn by_brute_force(rows: [List<Cost?>], used: List<Int>) -> (Int, Int) {
-  row = rows.first() else return (0, 0)
-  var best = by_brute_force(rows[1..], used)
+// Tries every matching of the rows from `order` on, and returns the best as (minus its size, its
+// cost, the orders that it serves). So of two that cost the same, it serves the earlier orders.
+fn by_brute_force(rows: [List<Cost?>], order: Size, used: List<Int>) -> (Int, Int, List<Int>) {
+  row = rows.get(order) else return (0, 0, [])
+  var best = by_brute_force(rows, order + 1, used)
   for courier, cell in row {
     if cell is some(cost) and not used.has(courier) {
-      rest = by_brute_force(rows[1..], used + [courier])
-      if (rest.0 - 1, rest.1 + cost) < best { best = (rest.0 - 1, rest.1 + cost) }
+      rest = by_brute_force(rows, order + 1, used + [courier])
+      candidate = (rest.0 - 1, rest.1 + cost, [Int(order)] + rest.2)
+      if candidate < best { best = candidate }
     }
   }
 
@@ -42,7 +48,8 @@ fn expect_best(costs: Costs) {
   expect Set.of(pairs.map(pair => pair.order)).size == pairs.size
   expect Set.of(pairs.map(pair => pair.courier)).size == pairs.size
   total = pairs.sum(pair => Int(costs.rows[pair.order][pair.courier] else panic("not allowed")))
-  expect (-pairs.size, total) == by_brute_force(costs.rows, [])
+  served = pairs.map(pair => Int(pair.order)).sorted()
+  expect (-pairs.size, total, served) == by_brute_force(costs.rows, 0, [])
 }
 
 test "agrees with brute force on every 3 by 3 table of a few values" {
