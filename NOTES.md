@@ -27,6 +27,7 @@ SPEC.md is a brief, so these were decided here, and the owner may want them othe
 - An order is known by its id alone. Sending it again doesn't change its details or its timeout.
 - A `cancel` that loses the race gets `assigned` as its reply, after the one that finished the call.
 - An answer that comes too late gets `no_such_offer`, and the offer's `withdrawn` says why it ended.
+- A courier who leaves or reconnects once an offer's time is up has let it expire.
 - A courier can't back out here. A `refuse` after their `confirmed` gets `confirmed` again.
 - A call outlasts its timeout while a courier is deciding, and they may still accept.
 - An order that's dropped with its connection starts afresh when it's sent again. Its refusals are

@@ -38,8 +38,13 @@ fn Auditor.hear(edit self, letters: [Letter]) {
         expect job == @job(job.order, job.courier)
         @callbacks[job.order] = Callback { courier: job.courier, gateway: to, made: @now }
       }
-      :withdrawn(end) => if @end_callback(end.order, end.courier, to) {
-        if end.reason is :refused | :expired { @calls[end.order].declined_by.add(end.courier) }
+      :withdrawn(end) => {
+        was_in_time = @is_in_time(Match { order: end.order, courier: end.courier })
+        if end.reason is :expired { expect not was_in_time }
+        if @end_callback(end.order, end.courier, to)
+            and (end.reason is :refused or not was_in_time) {
+          @calls[end.order].declined_by.add(end.courier)
+        }
       }
       :confirmed(end) => {
         if @end_callback(end.order, end.courier, to) { @riders.swap_remove(end.courier) }
@@ -243,7 +248,7 @@ test "whatever gateways do, every call, offer and round keeps the rules" {
     gateway = rng.below(3)
     match rng.below(100) {
       0 => {
-        auditor.hear(dispatch.disconnect(gateway))
+        auditor.hear(dispatch.disconnect(gateway, now))
         auditor.riders.retain((_, rider) => rider.gateway != gateway)
         expect auditor.calls.all((_, call) => call.gateway != gateway)
         expect auditor.callbacks.all((_, callback) => callback.gateway != gateway)

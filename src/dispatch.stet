@@ -102,9 +102,9 @@ pub fn Dispatch.handle(
   match request {
     :order(call) => @open(from, call, now)
     :cancel(target) => @cancel(from, target.order, now)
-    :available(sighting) => @add_courier(from, sighting)
+    :available(sighting) => @add_courier(from, sighting, now)
     :position(sighting) => @move_courier(sighting)
-    :unavailable(target) => @remove_courier(target.courier, :unavailable)
+    :unavailable(target) => @remove_courier(target.courier, :unavailable, now)
     :accept(answer) => @accept(from, answer, now)
     :refuse(answer) => @refuse(from, answer, now)
     :status => tell(from, :status(@status()))
@@ -165,14 +165,19 @@ fn Dispatch.cancel(edit self, from: GatewayId, id: OrderId, now: MonotonicTime) 
 
 // ## Couriers
 
-fn Dispatch.add_courier(edit self, from: GatewayId, sighting: Sighting) -> List<Letter> {
+fn Dispatch.add_courier(
+  edit self,
+  from: GatewayId,
+  sighting: Sighting,
+  now: MonotonicTime,
+) -> List<Letter> {
   id = sighting.courier
   if @couriers.size >= max_couriers and not @couriers.has(id) {
     return tell(from, :no_room(CourierRef { courier: id }))
   }
 
   // An offer that went to an old connection may never have arrived, so it's made afresh.
-  letters = if @couriers.get(id)?.gateway == from { [] } else { @remove_courier(id, :moved) }
+  letters = if @couriers.get(id)?.gateway == from { [] } else { @remove_courier(id, :moved, now) }
   @couriers[id] = Courier { gateway: from, at: sighting.at }
   letters
 }
@@ -183,8 +188,19 @@ fn Dispatch.move_courier(edit self, sighting: Sighting) -> List<Letter> {
   []
 }
 
-fn Dispatch.remove_courier(edit self, id: CourierId, reason: WithdrawnReason) -> List<Letter> {
-  letters = if @offers.by_courier.get(id) is some(order) { @withdraw(order, reason) } else { [] }
+// An offer whose time is up has expired, even if its courier goes before `expire` gets to it.
+fn Dispatch.remove_courier(
+  edit self,
+  id: CourierId,
+  reason: WithdrawnReason,
+  now: MonotonicTime,
+) -> List<Letter> {
+  letters = if @offers.by_courier.get(id) is some(order) {
+    @withdraw(order, if now < @offers.by_order[order].expires_at { reason } else { :expired })
+  } else {
+    []
+  }
+
   @couriers.swap_remove(id)
   letters
 }
@@ -192,10 +208,10 @@ fn Dispatch.remove_courier(edit self, id: CourierId, reason: WithdrawnReason) ->
 // ## Gateways
 
 // Drops all that a gateway held. Its orders aren't remembered as ended, so they can be sent again.
-pub fn Dispatch.disconnect(edit self, gateway: GatewayId) -> List<Letter> {
+pub fn Dispatch.disconnect(edit self, gateway: GatewayId, now: MonotonicTime) -> List<Letter> {
   var letters = List<Letter>()
   for id in keys_where(@couriers, courier => courier.gateway == gateway) {
-    letters += @remove_courier(id, :disconnected)
+    letters += @remove_courier(id, :disconnected, now)
   }
 
   for id in keys_where(@orders, order => order.gateway == gateway) {

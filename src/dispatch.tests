@@ -222,11 +222,25 @@ test "a courier who leaves loses the offer, and may get it again" {
   expect dispatch.hold_round() == tell(south, fixtures.offer("soup", 0, "ann"))
 }
 
+test "a courier who leaves once their time is up has let the offer expire" {
+  var dispatch = soup_offered_to_ann()
+  _ = tasks.sleep(20s)
+  letters = match each(0..3) {
+    0 => dispatch.ask(south, unavailable("ann"))
+    1 => dispatch.ask(west, available("ann", 0))
+    else => dispatch.disconnect(south, Clock.monotonic())
+  }
+
+  _ = dispatch.ask(south, available("ann", 0))
+  expect dispatch.hold_round() == []
+  expect letters == tell(south, withdrawn("soup", "ann", :expired))
+}
+
 test "an offer follows its courier to a new connection, which outlives the old one" {
   var dispatch = soup_offered_to_ann()
   expect dispatch.ask(south, available("ann", 50)) == []
   expect dispatch.ask(north, available("ann", 0)) == tell(south, withdrawn("soup", "ann", :moved))
-  expect dispatch.disconnect(south) == []
+  expect dispatch.disconnect(south, Clock.monotonic()) == []
   expect dispatch.hold_round() == tell(north, fixtures.offer("soup", 0, "ann"))
 }
 

@@ -50,7 +50,7 @@ fn State.join(edit self) -> GatewayId {
 fn State.leave(edit self, gateway: GatewayId) -> List<Message> {
   claim never panics
 
-  letters = @dispatch.disconnect(gateway)
+  letters = @dispatch.disconnect(gateway, Clock.monotonic())
   @post(letters)
   outbox = @outboxes.swap_remove(gateway) else return []
   outbox.messages
