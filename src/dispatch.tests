@@ -53,15 +53,27 @@ test "a repeated order is still one call, which moves to the gateway that sent i
 
 test "an order that finds no room can be sent again" {
   var dispatch = Dispatch()
-  for n in 0..max_orders { expect dispatch.ask(north, order("{n}", 0)) == [] }
+  for n in 0..2_000 { expect dispatch.ask(north, order("{n}", 0)) == [] }
   expect dispatch.ask(north, order("soup", 0)) == tell(north, unassigned("soup", :full))
   _ = dispatch.ask(north, cancel("0"))
   expect dispatch.ask(north, order("soup", 0)) == []
 }
 
+test "open and remembered orders together fill the room, until some are forgotten" {
+  var dispatch = Dispatch()
+  ending = Ending { outcome: :canceled, at: Clock.monotonic() }
+  dispatch.endings = Map.of(List.filled_by(499_999, n => n), n => (OrderId("{n}"), ending))
+  expect dispatch.ask(north, order("soup", 0)) == []
+  expect dispatch.ask(north, order("pie", 0)) == tell(north, unassigned("pie", :full))
+  expect dispatch.ask(north, order("0", 0)) == tell(north, unassigned("0", :canceled))
+
+  dispatch.forget_old_orders(Clock.monotonic() + 1h)
+  expect dispatch.ask(north, order("pie", 0)) == []
+}
+
 test "a full fleet refuses a new courier, but not one that it has" {
   var dispatch = Dispatch()
-  for n in 0..max_couriers { expect dispatch.ask(north, available("{n}", 0)) == [] }
+  for n in 0..5_000 { expect dispatch.ask(north, available("{n}", 0)) == [] }
   expect dispatch.ask(north, available("ann", 0))
     == tell(north, :no_room(CourierRef { courier: "ann" }))
   expect dispatch.ask(north, available("0", 9)) == []

@@ -30,9 +30,13 @@ pub shared port Hub = State {
 // gateway does get has no gaps.
 pub data Outbox { messages: List<Message> = [], has_overflowed: Bool = false }
 
-pub type State { dispatch: Dispatch = Dispatch(), outboxes: Map<GatewayId, Outbox> = Map() }
+pub type State {
+  dispatch: Dispatch = Dispatch(),
+  outboxes: Map<GatewayId, Outbox> = Map(),
+  outbox_room: Size,
+}
 
-pub fn new() -> State { State {} }
+pub fn new(outbox_room: Size = max_outbox_size) -> State { State { outbox_room } }
 
 // What a gateway's task waits on for its next message.
 pub fn doorbell(gateway: GatewayId) -> tasks.Notify { message_added.derive(gateway) }
@@ -94,7 +98,7 @@ fn State.forget_old_orders(edit self) {
 fn State.post(edit self, take letters: List<Letter>) {
   for letter in take letters {
     edit outbox = @outboxes.get(letter.to) else continue
-    if outbox.messages.size < max_outbox_size {
+    if outbox.messages.size < @outbox_room {
       outbox.messages.push(letter.message)
     } else {
       outbox.has_overflowed = true

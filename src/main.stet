@@ -17,10 +17,12 @@ data Options is cli.Cli {
 }
 
 // The exit code is 2 for a bad setting, and 1 for any other failure.
-fn main() {
+fn main() { serve(hub.new()) }
+
+fn serve(take state: hub.State) {
   Options { listen: address, round_interval, offer_timeout } = cli.read<Options>("dispatch")
   tokens = config.tokens_from_env("TOKENS")
-  with Hub = hub.new() {
+  with Hub = take state {
     has_listened = listener.serve(
       address.host,
       address.port,

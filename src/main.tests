@@ -10,9 +10,10 @@ import ./protocol { Goodbye, Message, OrderCall, Request }
 
 const hello = `{"type":"hello","token":"0123456789abcdef"}`
 
+const settings: List<Text> = ["TOKENS=gateway:0123456789abcdef", "--listen", "127.0.0.1:8090"]
+
 // Runs a scenario in which two gateways, "north" and "south", have signed in.
 fn with_server(scenario: fn()) {
-  settings = ["TOKENS=gateway:0123456789abcdef", "--listen", "127.0.0.1:8090"]
   scenarios.run(main, settings: settings, () => {
     sign_in("north")
     sign_in("south")
@@ -284,6 +285,34 @@ test "a gateway that stops reading delays nobody else, and is cut off" with scen
     expect send("north", :status).last() is some(:status(now)) and now.couriers == 600
     wait(25s)
     expect send("north", :status).last() == status(599, 0)
+  })
+}
+
+fn main_with_small_outboxes() -> u8 {
+  serve(hub.new(outbox_room: 2)) catch _ { return 1 }
+  0
+}
+
+test "a gateway whose outbox overflows gets what fitted, and is told" with scenarios {
+  scenarios.run(main_with_small_outboxes, settings: settings, () => {
+    for gateway in ["north", "west", "south"] { sign_in(gateway) }
+    for (gateway, id, x) in [("north", "soup", 0), ("north", "pie", 1000), ("west", "tea", 2000)] {
+      _ = send(gateway, order(id, x))
+      _ = send("south", available("near {id}", x))
+    }
+
+    wait(2s)
+    reply = write_bytes("south", "", 5s)
+    expect to_messages(reply.bytes().utf8_lossy()) == [
+      offer("soup", 0, "near soup"),
+      offer("pie", 1000, "near pie"),
+      :goodbye(Goodbye { reason: :too_far_behind }),
+    ]
+    expect reply.is_closed()
+
+    // North's outbox was just full, which is allowed.
+    expect receive("north") == [estimate("soup", 100), estimate("pie", 100)]
+    expect send("north", :status) == [status(3, 0)]
   })
 }
 
