@@ -1,37 +1,13 @@
 // Runs the built server at its quotas, over real sockets: 2,000 orders and 5,000 couriers.
 import exec
-import json
 import net
 import random
-import settings
 import tasks
 import server/listener
+import ./support/gateway { Heard, hear, say, sign_in }
 
 const order_count = 2_000
 const courier_count = 5_000
-
-data Heard { kind: Text, order: Text, courier: Text }
-
-fn hear(edit gateway: listener.Connection) -> Heard {
-  line = gateway.read_line(4096)
-  message = json.parse(line)
-  Heard {
-    kind: message.at("type").text(),
-    order: message.at("order").opt_text() else "",
-    courier: message.at("courier").opt_text() else "",
-  }
-}
-
-fn say(edit gateway: listener.Connection, kind: Str, fields: Str) {
-  gateway.send("\{\"type\":\"{kind}\"{fields}}\n")
-}
-
-fn sign_in(socket: net.Conn) -> listener.Connection {
-  var gateway = listener.wrap_outgoing(socket.id(), 60s)
-  say(edit gateway, "hello", `,"token":"0123456789abcdef"`)
-  if hear(edit gateway).kind != "welcome" { panic("couldn't sign in") }
-  gateway
-}
 
 fn somewhere(edit rng: random.Rng) -> Text {
   "\{\"x\":{rng.below(20_000)},\"y\":{rng.below(20_000)}}"
@@ -59,7 +35,7 @@ fn fill(
 fn serve_all(edit orders: listener.Connection, edit fleet: listener.Connection) {
   var confirmed = Map<Text, Text>()
   while confirmed.size < order_count {
-    Heard { kind, order, courier } = hear(edit fleet)
+    Heard { kind, order, courier, .. } = hear(edit fleet)
     match kind {
       "offer" => say(edit fleet, "accept", ",\"order\":\"{order}\",\"courier\":\"{courier}\"")
       "confirmed" => confirmed[order] = courier
@@ -69,7 +45,7 @@ fn serve_all(edit orders: listener.Connection, edit fleet: listener.Connection) 
 
   if Set.of(confirmed.values()).size != order_count { panic("a courier has two jobs") }
   while not confirmed.is_empty() {
-    Heard { kind, order, courier } = hear(edit orders)
+    Heard { kind, order, courier, .. } = hear(edit orders)
     if kind == "estimate" { continue }
     if kind != "assigned" or confirmed.swap_remove(order) != courier {
       panic("the two sides disagree")
@@ -78,18 +54,7 @@ fn serve_all(edit orders: listener.Connection, edit fleet: listener.Connection) 
 }
 
 fn main() {
-  program = Env.get("PROGRAM") else panic("PROGRAM isn't set")
-  port = settings.port("PORT") else panic("PORT isn't set")
-  command = exec.any_program(program, ["--listen", "127.0.0.1:{port}"])
-  start = exec.Start {
-    output: :pipe,
-    error: :inherit,
-    env: [exec.Variable { name: "TOKENS", value: "test:0123456789abcdef" }],
-  }
-
-  :started(server) = exec.start(command, start) else panic("the server didn't start")
-  if Exec.stream(server, :output)?.next() is none { panic("the server didn't start") }
-
+  (server, port) = gateway.start_server([])
   sockets = [net.connect("127.0.0.1", port), net.connect("127.0.0.1", port)]
   var orders = sign_in(sockets[0]), fleet = sign_in(sockets[1])
 
