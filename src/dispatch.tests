@@ -1,4 +1,5 @@
 import tasks
+import ./city { Coordinate }
 import ./fixtures {
   accept, assigned, available, cancel, confirmed, estimate, no_such_offer, order, position, refuse,
   unavailable,
@@ -254,6 +255,17 @@ test "an offer follows its courier to a new connection, which outlives the old o
   expect dispatch.ask(north, available("ann", 0)) == tell(south, withdrawn("soup", "ann", :moved))
   expect dispatch.disconnect(south, Clock.monotonic()) == []
   expect dispatch.hold_round() == tell(north, fixtures.offer("soup", 0, "ann"))
+}
+
+test "an estimate is revised once it has moved by 10 s either way" {
+  var dispatch = soup_offered_to_ann()
+  now = Clock.monotonic()
+  expect dispatch.revise_estimates(now) == tell(north, estimate("soup", 120))
+  (too_near, far_enough, arrives_in) = each((145, 150, 130), (55, 50, 110))
+  _ = dispatch.ask(south, position("ann", Coordinate(too_near)))
+  expect dispatch.revise_estimates(now) == []
+  _ = dispatch.ask(south, position("ann", Coordinate(far_enough)))
+  expect dispatch.revise_estimates(now) == tell(north, estimate("soup", arrives_in))
 }
 
 test "an estimate waits for the kitchen, and is sent again when its call moves" {

@@ -69,6 +69,28 @@ test "a stranger is turned away, and changes nothing" with scenarios {
   })
 }
 
+test "a near guess tells a stranger nothing of the token or the orders" with scenarios {
+  with_server(() => {
+    offer_soup_to_ann()
+    guess = each("0123456789abcde", "0123456789abcdee", "0123456789abcdef0", "gateway", "")
+    reply = send_text(
+      "stranger",
+      "\{\"type\":\"hello\",\"token\":\"{guess}\"}\n{json.encode(cancel("soup"))}\n",
+    )
+    expect reply == `{"type":"goodbye","reason":"unauthorized"}` + "\n"
+    expect send("north", :status) == [status(1, 1, offers: 1)]
+  })
+}
+
+test "a line may have 4,096 bytes, and no more" with scenarios {
+  with_server(() => {
+    line = `{"type":"status"}`
+    expect to_messages(send_text("north", line.pad_end(4096) + "\n")) == [status(0, 0)]
+    expect to_messages(send_text("north", line.pad_end(4097) + "\n"))
+      == [:goodbye(Goodbye { reason: :line_too_long })]
+  })
+}
+
 test "a gateway is told why it's cut off" with scenarios {
   with_server(() => {
     expect to_messages(send_text("north", "x".repeat(5000)))
@@ -165,6 +187,29 @@ test "an order moves on after a refusal, and again after silence" with scenarios
       assigned("soup", "cy"),
     ]
   })
+}
+
+test "flags set when rounds are held and when offers expire" with scenarios {
+  scenarios.run(
+    main,
+    settings: settings + ["--round-interval", "10s", "--offer-timeout", "3s"],
+    () => {
+      sign_in("north")
+      sign_in("south")
+      _ = send("south", available("ann", 100))
+      _ = send("north", order("soup", 0))
+      wait(8s)
+      expect receive("south") == []
+      wait(2s)
+      expect receive("south") is [:offer(job)] and job.expires_in_ms == 3000
+      wait(1s)
+      expect receive("south") == []
+
+      // This doesn't wait for the next round.
+      wait(2s)
+      expect receive("south") == [withdrawn("soup", "ann", :expired)]
+    },
+  )
 }
 
 test "a call with no courier times out, and is forgotten an hour later" with scenarios {
