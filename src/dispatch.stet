@@ -1,5 +1,7 @@
 // The open orders, the free couriers, and the rules for changing them. Nothing here waits or uses a
 // port: each method is told the time, and returns the messages that are to be sent.
+part promises
+
 import ./city { Point }
 import ./offers { Offer, Offers }
 import ./pricing
@@ -72,17 +74,6 @@ pub type Dispatch {
     every id, ending in old @endings { @endings.get(id) == ending }
   }
 
-// Whether a message that says how an order ended agrees with the record.
-spec fn is_truthful(endings: Map<OrderId, Ending>, message: Message) -> Bool {
-  match message {
-    :assigned(m) | :confirmed(m) => endings.get(m.order)?.outcome == Outcome.assigned(m.courier)
-    :unassigned(m) if m.reason is :canceled => endings.get(m.order)?.outcome == Outcome.canceled
-    :withdrawn(m) if m.reason is :canceled => endings.get(m.order)?.outcome == Outcome.canceled
-    :unassigned(m) if m.reason is :timed_out => endings.get(m.order)?.outcome == Outcome.timed_out
-    else => true
-  }
-}
-
 pub fn Dispatch.new() -> Dispatch { Dispatch {} }
 
 pub fn Dispatch.handle(
@@ -93,6 +84,15 @@ pub fn Dispatch.handle(
 ) -> List<Letter> {
   // Whatever is asked, and in whatever order, nobody is told of an outcome but the one on record.
   claim every letter in result { is_truthful(@endings, letter.message) }
+
+  claim if request is :accept(answer) {
+    settles_acceptance(old self, self, from, answer, now, result)
+  }
+
+  claim if request is :refuse(answer) { settles_refusal(old self, self, from, answer, now, result) }
+  claim if request is :cancel(target) {
+    settles_cancellation(old self, self, from, target.order, now, result)
+  }
 
   // Only `available` frees a courier, so one who is out on a job gets no offer until then.
   claim every id, _ in @couriers {
@@ -145,16 +145,6 @@ fn Dispatch.open(edit self, from: GatewayId, call: OrderCall, now: MonotonicTime
 }
 
 fn Dispatch.cancel(edit self, from: GatewayId, id: OrderId, now: MonotonicTime) -> List<Letter> {
-  // An open order can always be canceled. Its caller is told, and so is a courier who was deciding.
-  claim if (old @orders).get(id) is some(order) {
-    @endings.get(id)?.outcome == Outcome.canceled
-      and result.has(Letter { to: order.gateway, message: unassigned(id, :canceled) })
-  }
-
-  claim if (old @offers.by_order).get(id) is some(offer) {
-    result.has(Letter { to: offer.gateway, message: withdrawn(id, offer.courier, :canceled) })
-  }
-
   if @endings.get(id) is some(ending) { return tell(from, announcement(id, ending.outcome)) }
 
   withdrawal = @withdraw(id, :canceled)
@@ -209,6 +199,8 @@ fn Dispatch.remove_courier(
 
 // Drops all that a gateway held. Its orders aren't remembered as ended, so they can be sent again.
 pub fn Dispatch.disconnect(edit self, gateway: GatewayId, now: MonotonicTime) -> List<Letter> {
+  claim every letter in result { is_truthful(@endings, letter.message) }
+
   var letters = List<Letter>()
   for id in keys_where(@couriers, courier => courier.gateway == gateway) {
     letters += @remove_courier(id, :disconnected, now)
@@ -254,6 +246,8 @@ pub fn Dispatch.offer(
   now: MonotonicTime,
   timeout: Duration,
 ) -> List<Letter> {
+  claim every letter in result { is_truthful(@endings, letter.message) }
+
   order = @orders.get(chosen.order) else return []
   courier = @couriers.get(chosen.courier) else return []
   if now >= order.deadline or order.declined_by.has(chosen.courier) { return [] }
@@ -275,6 +269,8 @@ pub fn Dispatch.offer(
 
 // An order has an estimate while it's on offer, which supposes that the courier accepts now.
 pub fn Dispatch.revise_estimates(edit self, now: MonotonicTime) -> List<Letter> {
+  claim every letter in result { is_truthful(@endings, letter.message) }
+
   var letters = List<Letter>()
   for id in @orders.keys() {
     edit order = @orders[id]
@@ -300,19 +296,6 @@ fn is_news(told: MonotonicTime?, latest: MonotonicTime?) -> Bool {
 // ## Offers
 
 fn Dispatch.accept(edit self, from: GatewayId, answer: Match, now: MonotonicTime) -> List<Letter> {
-  // The courier who was asked gets the job if they answer in time, and both sides are told. Any
-  // other acceptance changes nothing.
-  claim if (old @offers.by_order).get(answer.order) is some(offer)
-      and offer.courier == answer.courier
-      and now < offer.expires_at {
-    @endings.get(answer.order)?.outcome == Outcome.assigned(answer.courier)
-      and not @couriers.has(answer.courier)
-      and result.has(Letter { to: offer.gateway, message: :confirmed(answer) })
-      and result.has(Letter { to: (old @orders)[answer.order].gateway, message: :assigned(answer) })
-  } else {
-    identical(self, old self)
-  }
-
   Match { order: id, courier } = answer
   if @endings.get(id)?.outcome == Outcome.assigned(courier) {
     return tell(from, :confirmed(answer))
@@ -361,6 +344,8 @@ fn Dispatch.withdraw(edit self, id: OrderId, reason: WithdrawnReason) -> List<Le
 // Withdraws the offers whose time is up, and then finishes the calls whose time is. A courier who
 // is still deciding gets to finish, even past the order's deadline.
 pub fn Dispatch.expire(edit self, now: MonotonicTime) -> List<Letter> {
+  claim every letter in result { is_truthful(@endings, letter.message) }
+
   var letters = List<Letter>()
   for id in keys_where(@offers.by_order, offer => now >= offer.expires_at) {
     letters += @withdraw(id, :expired)

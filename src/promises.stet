@@ -1,0 +1,143 @@
+// What Dispatch's claims mean. None of this runs. It's written from README.md, and it builds no
+// message with the code's helpers, so that a slip in one of those can't change both.
+part of dispatch
+
+// ## Outcomes
+
+// Whether a message that says how an order ended agrees with the record.
+spec fn is_truthful(endings: Map<OrderId, Ending>, message: Message) -> Bool {
+  match message {
+    :assigned(m) | :confirmed(m) => endings.get(m.order)?.outcome == Outcome.assigned(m.courier)
+    :unassigned(m) if m.reason is :canceled => endings.get(m.order)?.outcome == Outcome.canceled
+    :withdrawn(m) if m.reason is :canceled => endings.get(m.order)?.outcome == Outcome.canceled
+    :unassigned(m) if m.reason is :timed_out => endings.get(m.order)?.outcome == Outcome.timed_out
+    else => true
+  }
+}
+
+spec fn is_told(letters: [Letter], to: GatewayId, message: Message) -> Bool {
+  letters.has(Letter { to, message })
+}
+
+spec fn is_in_time(state: Dispatch, answer: Match, now: MonotonicTime) -> Bool {
+  state.offers.by_order.get(answer.order) is some(offer)
+    and offer.courier == answer.courier
+    and now < offer.expires_at
+}
+
+// The reply to an answer that changes nothing.
+spec fn late_reply(state: Dispatch, answer: Match) -> Message {
+  has_won = state.endings.get(answer.order)?.outcome == Outcome.assigned(answer.courier)
+  if has_won { :confirmed(answer) } else { :no_such_offer(answer) }
+}
+
+// The courier who was asked gets the job if they answer in time. The sender is told, and so are the
+// gateways that hold the offer and the call. Any other acceptance changes nothing.
+spec fn settles_acceptance(
+  was: Dispatch,
+  after: Dispatch,
+  from: GatewayId,
+  answer: Match,
+  now: MonotonicTime,
+  letters: [Letter],
+) -> Bool {
+  if not is_in_time(was, answer, now) {
+    return identical(after, was) and is_told(letters, from, late_reply(was, answer))
+  }
+
+  after.endings.get(answer.order) == Ending { outcome: :assigned(answer.courier), at: now }
+    and not after.couriers.has(answer.courier)
+    and is_told(letters, from, :confirmed(answer))
+    and is_told(letters, was.offers.by_order[answer.order].gateway, :confirmed(answer))
+    and is_told(letters, was.orders[answer.order].gateway, :assigned(answer))
+}
+
+// A refusal in time is put on record, and the order stays open. The sender is told, and so is the
+// gateway that holds the offer. Any other refusal changes nothing.
+spec fn settles_refusal(
+  was: Dispatch,
+  after: Dispatch,
+  from: GatewayId,
+  answer: Match,
+  now: MonotonicTime,
+  letters: [Letter],
+) -> Bool {
+  if not is_in_time(was, answer, now) {
+    return identical(after, was) and is_told(letters, from, late_reply(was, answer))
+  }
+
+  refused = Withdrawn { order: answer.order, courier: answer.courier, reason: :refused }
+  after.orders.get(answer.order) is some(order)
+    and order.declined_by.has(answer.courier)
+    and is_told(letters, from, :withdrawn(refused))
+    and is_told(letters, was.offers.by_order[answer.order].gateway, :withdrawn(refused))
+}
+
+// An open order can always be canceled. The sender is told, and so are its caller and a courier who
+// was deciding. Otherwise nothing changes, and the sender hears how the order ended.
+spec fn settles_cancellation(
+  was: Dispatch,
+  after: Dispatch,
+  from: GatewayId,
+  id: OrderId,
+  now: MonotonicTime,
+  letters: [Letter],
+) -> Bool {
+  order = was.orders.get(id)
+    else return identical(after, was) and is_told(letters, from, recalled(was, id))
+
+  canceled = Unassigned { order: id, reason: :canceled }
+  after.endings.get(id) == Ending { outcome: :canceled, at: now }
+    and is_told(letters, from, :unassigned(canceled))
+    and is_told(letters, order.gateway, :unassigned(canceled))
+    and if was.offers.by_order.get(id) is some(offer) {
+      withdrawal = Withdrawn { order: id, courier: offer.courier, reason: :canceled }
+      is_told(letters, offer.gateway, :withdrawn(withdrawal))
+    }
+}
+
+// What there is to say of an order that isn't open.
+spec fn recalled(state: Dispatch, order: OrderId) -> Message {
+  ending = state.endings.get(order) else return :no_such_order(OrderRef { order })
+  match ending.outcome {
+    :assigned(courier) => :assigned(Match { order, courier })
+    :canceled => :unassigned(Unassigned { order, reason: :canceled })
+    :timed_out => :unassigned(Unassigned { order, reason: :timed_out })
+  }
+}
+
+// **The race.** A courier accepts in time, and the customer cancels, through any gateways.
+// Whichever is handled first wins, and both senders are told so. Nothing calls this: it's here to
+// be proved.
+pub fn race_has_one_winner(
+  edit state: Dispatch,
+  answer: Match,
+  courier_side: GatewayId,
+  customer_side: GatewayId,
+  accepts_first: Bool,
+  earlier: MonotonicTime,
+  later: MonotonicTime,
+) -> ProofOnly<Bool> {
+  proved require is_in_time(state, answer, earlier)
+  claim result
+
+  acceptance: Request = :accept(answer)
+  cancellation: Request = :cancel(OrderRef { order: answer.order })
+  if accepts_first {
+    first = state.handle(courier_side, acceptance, earlier)
+    second = state.handle(customer_side, cancellation, later)
+    return proof_only(
+      is_told(first, courier_side, :confirmed(answer))
+        and is_told(second, customer_side, :assigned(answer))
+    )
+  }
+
+  first = state.handle(customer_side, cancellation, earlier)
+  second = state.handle(courier_side, acceptance, later)
+  proof_only(
+    is_told(first, customer_side, :unassigned(Unassigned {
+      order: answer.order,
+      reason: :canceled,
+    })) and is_told(second, courier_side, :no_such_offer(answer))
+  )
+}
