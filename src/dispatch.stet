@@ -85,6 +85,15 @@ pub fn Dispatch.handle(
   // Whatever is asked, and in whatever order, nobody is told of an outcome but the one on record.
   claim every letter in result { is_truthful(@endings, letter.message) }
 
+  // **Each call finishes once.** A gateway gets one last word for each time that it asks for one.
+  claim every gateway: GatewayId {
+    every id: OrderId {
+      finishes(result, gateway, id) + open_calls(self, gateway, id)
+        == open_calls(old self, gateway, id)
+          + if gateway == from { asks(old self, from, request, id) } else { 0 }
+    }
+  }
+
   claim if request is :accept(answer) {
     settles_acceptance(old self, self, from, answer, now, result)
   }
@@ -200,19 +209,30 @@ fn Dispatch.remove_courier(
 // Drops all that a gateway held. Its orders aren't remembered as ended, so they can be sent again.
 pub fn Dispatch.disconnect(edit self, gateway: GatewayId, now: MonotonicTime) -> List<Letter> {
   claim every letter in result { is_truthful(@endings, letter.message) }
+  claim balances_calls(old self, self, result)
 
   var letters = List<Letter>()
   for id in keys_where(@couriers, courier => courier.gateway == gateway) {
+    invariant balances_calls(old self, self, letters)
+
     letters += @remove_courier(id, :disconnected, now)
   }
 
   for id in keys_where(@orders, order => order.gateway == gateway) {
-    letters += @withdraw(id, :disconnected)
-    @orders.swap_remove(id)
-    letters += tell(gateway, unassigned(id, :disconnected))
+    invariant balances_calls(old self, self, letters)
+
+    letters += @drop_order(id)
   }
 
   letters
+}
+
+fn Dispatch.drop_order(edit self, id: OrderId) -> List<Letter> {
+  claim balances_calls(old self, self, result)
+
+  withdrawal = @withdraw(id, :disconnected)
+  order = @orders.swap_remove(id) else return []
+  withdrawal + tell(order.gateway, unassigned(id, :disconnected))
 }
 
 // ## Rounds
@@ -247,6 +267,7 @@ pub fn Dispatch.offer(
   timeout: Duration,
 ) -> List<Letter> {
   claim every letter in result { is_truthful(@endings, letter.message) }
+  claim balances_calls(old self, self, result)
 
   order = @orders.get(chosen.order) else return []
   courier = @couriers.get(chosen.courier) else return []
@@ -270,6 +291,7 @@ pub fn Dispatch.offer(
 // An order has an estimate while it's on offer, which supposes that the courier accepts now.
 pub fn Dispatch.revise_estimates(edit self, now: MonotonicTime) -> List<Letter> {
   claim every letter in result { is_truthful(@endings, letter.message) }
+  claim balances_calls(old self, self, result)
 
   var letters = List<Letter>()
   for id in @orders.keys() {
@@ -345,6 +367,7 @@ fn Dispatch.withdraw(edit self, id: OrderId, reason: WithdrawnReason) -> List<Le
 // is still deciding gets to finish, even past the order's deadline.
 pub fn Dispatch.expire(edit self, now: MonotonicTime) -> List<Letter> {
   claim every letter in result { is_truthful(@endings, letter.message) }
+  claim balances_calls(old self, self, result)
 
   var letters = List<Letter>()
   for id in keys_where(@offers.by_order, offer => now >= offer.expires_at) {

@@ -141,3 +141,45 @@ pub fn race_has_one_winner(
     })) and is_told(second, courier_side, :no_such_offer(answer))
   )
 }
+
+// ## Calls
+
+pub spec fn finishes_call(message: Message, id: OrderId) -> Bool {
+  match message {
+    :assigned(m) => m.order == id
+    :unassigned(m) => m.order == id
+    else => false
+  }
+}
+
+pub spec fn finishes(letters: [Letter], gateway: GatewayId, id: OrderId) -> Int {
+  letters.count(letter => letter.to == gateway and finishes_call(letter.message, id))
+}
+
+// This is 1 if the gateway has a call open for the order, and otherwise 0.
+pub spec fn open_calls(state: Dispatch, gateway: GatewayId, id: OrderId) -> Int {
+  if state.orders.get(id) is some(order) and order.gateway == gateway { 1 } else { 0 }
+}
+
+// This is 1 if the request earns its sender an `assigned` or an `unassigned`, now or later. For a
+// call that it already has open, the one that finishes that call does for both.
+pub spec fn asks(state: Dispatch, from: GatewayId, request: Request, id: OrderId) -> Int {
+  is_about_it = match request {
+    :order(call) => call.order == id
+    :cancel(target) => target.order == id and (state.orders.has(id) or state.endings.has(id))
+    else => false
+  }
+
+  if is_about_it { 1 - open_calls(state, from, id) } else { 0 }
+}
+
+// A call that has ended was finished by exactly one letter, and no other call was finished or
+// begun.
+pub spec fn balances_calls(was: Dispatch, after: Dispatch, letters: [Letter]) -> Bool {
+  every gateway: GatewayId {
+    every id: OrderId {
+      finishes(letters, gateway, id) + open_calls(after, gateway, id)
+        == open_calls(was, gateway, id)
+    }
+  }
+}
