@@ -68,6 +68,15 @@ pub type Dispatch {
     }
   }
 
+  // Only a request frees a courier, and only a round makes an offer.
+  claim every method except [handle, add_courier] {
+    every id, _ in @couriers { (old @couriers).has(id) }
+  }
+
+  claim every method except [offer] {
+    every id, offer in @offers.by_order { (old @offers.by_order).get(id) == offer }
+  }
+
   // **One outcome.** An order that has ended isn't open, and how it ended never changes.
   claim every id, _ in @orders { not @endings.has(id) }
   claim every method except [forget_old_orders] {
@@ -91,6 +100,16 @@ pub fn Dispatch.handle(
       finishes(result, gateway, id) + open_calls(self, gateway, id)
         == open_calls(old self, gateway, id)
           + if gateway == from { asks(old self, from, request, id) } else { 0 }
+    }
+  }
+
+  // The same goes for each offer, and no request causes a new one.
+  claim every letter in result { letter.message is not :offer(_) }
+  claim every gateway: GatewayId {
+    every pair: Match {
+      offer_endings(result, gateway, pair) + live_offers(self, gateway, pair)
+        == live_offers(old self, gateway, pair)
+          + if gateway == from { answers(old self, from, request, now, pair) } else { 0 }
     }
   }
 
@@ -210,16 +229,17 @@ fn Dispatch.remove_courier(
 pub fn Dispatch.disconnect(edit self, gateway: GatewayId, now: MonotonicTime) -> List<Letter> {
   claim every letter in result { is_truthful(@endings, letter.message) }
   claim balances_calls(old self, self, result)
+  claim balances_offers(old self, self, result)
 
   var letters = List<Letter>()
   for id in keys_where(@couriers, courier => courier.gateway == gateway) {
-    invariant balances_calls(old self, self, letters)
+    invariant balances_calls(old self, self, letters) and balances_offers(old self, self, letters)
 
     letters += @remove_courier(id, :disconnected, now)
   }
 
   for id in keys_where(@orders, order => order.gateway == gateway) {
-    invariant balances_calls(old self, self, letters)
+    invariant balances_calls(old self, self, letters) and balances_offers(old self, self, letters)
 
     letters += @drop_order(id)
   }
@@ -229,6 +249,7 @@ pub fn Dispatch.disconnect(edit self, gateway: GatewayId, now: MonotonicTime) ->
 
 fn Dispatch.drop_order(edit self, id: OrderId) -> List<Letter> {
   claim balances_calls(old self, self, result)
+  claim balances_offers(old self, self, result)
 
   withdrawal = @withdraw(id, :disconnected)
   order = @orders.swap_remove(id) else return []
@@ -268,6 +289,7 @@ pub fn Dispatch.offer(
 ) -> List<Letter> {
   claim every letter in result { is_truthful(@endings, letter.message) }
   claim balances_calls(old self, self, result)
+  claim makes_offer(old self, self, chosen, now, timeout, result)
 
   order = @orders.get(chosen.order) else return []
   courier = @couriers.get(chosen.courier) else return []
@@ -292,6 +314,7 @@ pub fn Dispatch.offer(
 pub fn Dispatch.revise_estimates(edit self, now: MonotonicTime) -> List<Letter> {
   claim every letter in result { is_truthful(@endings, letter.message) }
   claim balances_calls(old self, self, result)
+  claim balances_offers(old self, self, result)
 
   var letters = List<Letter>()
   for id in @orders.keys() {
@@ -368,6 +391,7 @@ fn Dispatch.withdraw(edit self, id: OrderId, reason: WithdrawnReason) -> List<Le
 pub fn Dispatch.expire(edit self, now: MonotonicTime) -> List<Letter> {
   claim every letter in result { is_truthful(@endings, letter.message) }
   claim balances_calls(old self, self, result)
+  claim balances_offers(old self, self, result)
 
   var letters = List<Letter>()
   for id in keys_where(@offers.by_order, offer => now >= offer.expires_at) {

@@ -183,3 +183,91 @@ pub spec fn balances_calls(was: Dispatch, after: Dispatch, letters: [Letter]) ->
     }
   }
 }
+
+// ## Offers
+
+pub spec fn ends_offer(message: Message, pair: Match) -> Bool {
+  match message {
+    :confirmed(m) => m == pair
+    :withdrawn(m) => m.order == pair.order and m.courier == pair.courier
+    else => false
+  }
+}
+
+pub spec fn offer_endings(letters: [Letter], gateway: GatewayId, pair: Match) -> Int {
+  letters.count(letter => letter.to == gateway and ends_offer(letter.message, pair))
+}
+
+// This is 1 if the gateway holds an offer of this order to this courier, and otherwise 0.
+pub spec fn live_offers(state: Dispatch, gateway: GatewayId, pair: Match) -> Int {
+  offer = state.offers.by_order.get(pair.order) else return 0
+  if offer.courier == pair.courier and offer.gateway == gateway { 1 } else { 0 }
+}
+
+// This is 1 if the request earns its sender a `confirmed` or a `withdrawn` for an offer that it
+// doesn't hold.
+pub spec fn answers(
+  state: Dispatch,
+  from: GatewayId,
+  request: Request,
+  now: MonotonicTime,
+  pair: Match,
+) -> Int {
+  is_about_it = request == Request.accept(pair) or request == Request.refuse(pair)
+  counts = is_in_time(state, pair, now) or late_reply(state, pair) is :confirmed(_)
+  if is_about_it and counts { 1 - live_offers(state, from, pair) } else { 0 }
+}
+
+// An offer that has ended was finished by exactly one letter, and no other was finished or made.
+pub spec fn balances_offers(was: Dispatch, after: Dispatch, letters: [Letter]) -> Bool {
+  (every letter in letters { letter.message is not :offer(_) }) and every gateway: GatewayId {
+    every pair: Match {
+      offer_endings(letters, gateway, pair) + live_offers(after, gateway, pair)
+        == live_offers(was, gateway, pair)
+    }
+  }
+}
+
+spec fn is_waiting(state: Dispatch, id: OrderId, now: MonotonicTime) -> Bool {
+  state.orders.get(id) is some(order) and now < order.deadline and not state.offers.by_order.has(id)
+}
+
+spec fn is_free(state: Dispatch, id: CourierId) -> Bool {
+  state.couriers.has(id) and every _, offer in state.offers.by_order { offer.courier != id }
+}
+
+spec fn can_offer(state: Dispatch, pair: Match, now: MonotonicTime) -> Bool {
+  is_waiting(state, pair.order, now)
+    and is_free(state, pair.courier)
+    and not state.orders[pair.order].declined_by.has(pair.courier)
+}
+
+spec fn cooking_left(order: Order, now: MonotonicTime) -> Int {
+  if now < order.ready_at { (order.ready_at - now).seconds() } else { 0 }
+}
+
+// If the pair can still be offered, that's recorded, and the courier's gateway is sent the order's
+// details. Otherwise nothing happens.
+spec fn makes_offer(
+  was: Dispatch,
+  after: Dispatch,
+  pair: Match,
+  now: MonotonicTime,
+  timeout: Duration,
+  letters: [Letter],
+) -> Bool {
+  if not can_offer(was, pair, now) { return identical(after, was) and letters.is_empty() }
+
+  order = was.orders[pair.order]
+  gateway = was.couriers[pair.courier].gateway
+  after.offers.by_order.get(pair.order)
+      == Offer { courier: pair.courier, gateway, expires_at: now + timeout }
+    and (every id, offer in was.offers.by_order { after.offers.by_order.get(id) == offer })
+    and after.offers.by_order.size == was.offers.by_order.size + 1
+    and letters is [Letter { to, message: :offer(job) }]
+    and to == gateway
+    and (job.order, job.courier) == (pair.order, pair.courier)
+    and (job.kitchen, job.customer) == (order.kitchen, order.customer)
+    and job.ready_in == cooking_left(order, now)
+    and job.expires_in_ms == timeout.ms()
+}
