@@ -68,6 +68,22 @@ pub type Dispatch {
     }
   }
 
+  // The quotas in README.md.
+  claim @orders.size <= 2_000 and @couriers.size <= 5_000
+  claim @orders.size + @endings.size <= 500_000
+
+  // An order keeps its details and its place in line, and only a lost connection drops it with no
+  // outcome.
+  claim every method {
+    every id, order in old @orders {
+      if @orders.get(id) is some(later) { has_same_details(order, later) }
+    }
+  }
+
+  claim every method except [disconnect, drop_order] {
+    every id, _ in old @orders { @orders.has(id) or @endings.has(id) }
+  }
+
   // Only a request frees a courier, and only a round makes an offer.
   claim every method except [handle, add_courier] {
     every id, _ in @couriers { (old @couriers).has(id) }
@@ -113,6 +129,10 @@ pub fn Dispatch.handle(
     }
   }
 
+  claim records_lapses(old self, self, now)
+  claim if request is :order(call) { admits_order(old self, self, from, call, now, result) }
+  claim if request is :available(seen) { admits_courier(old self, self, from, seen, result) }
+  claim if request is :unavailable(target) { not @couriers.has(target.courier) }
   claim if request is :accept(answer) {
     settles_acceptance(old self, self, from, answer, now, result)
   }
@@ -230,15 +250,24 @@ pub fn Dispatch.disconnect(edit self, gateway: GatewayId, now: MonotonicTime) ->
   claim every letter in result { is_truthful(@endings, letter.message) }
   claim balances_calls(old self, self, result)
   claim balances_offers(old self, self, result)
+  claim records_lapses(old self, self, now)
+
+  // Its calls are all finished, and nobody else's is.
+  claim every id, order in old @orders { @orders.has(id) == (order.gateway != gateway) }
+  claim every id, courier in old @couriers { @couriers.has(id) == (courier.gateway != gateway) }
 
   var letters = List<Letter>()
-  for id in keys_where(@couriers, courier => courier.gateway == gateway) {
+  its_couriers = keys_where(@couriers, courier => courier.gateway == gateway)
+  for at, id in its_couriers {
+    invariant every key, _ in old @couriers { @couriers.has(key) != its_couriers[..at].has(key) }
     invariant balances_calls(old self, self, letters) and balances_offers(old self, self, letters)
 
     letters += @remove_courier(id, :disconnected, now)
   }
 
-  for id in keys_where(@orders, order => order.gateway == gateway) {
+  its_orders = keys_where(@orders, order => order.gateway == gateway)
+  for at, id in its_orders {
+    invariant every key, _ in old @orders { @orders.has(key) != its_orders[..at].has(key) }
     invariant balances_calls(old self, self, letters) and balances_offers(old self, self, letters)
 
     letters += @drop_order(id)
@@ -392,13 +421,41 @@ pub fn Dispatch.expire(edit self, now: MonotonicTime) -> List<Letter> {
   claim every letter in result { is_truthful(@endings, letter.message) }
   claim balances_calls(old self, self, result)
   claim balances_offers(old self, self, result)
+  claim records_lapses(old self, self, now)
+
+  // All that's overdue ends, and nothing else does.
+  claim every id, offer in old @offers.by_order {
+    @offers.by_order.has(id) == (now < offer.expires_at)
+  }
+
+  claim every id, order in old @orders {
+    if now < order.deadline or @offers.by_order.has(id) {
+      @orders.has(id)
+    } else {
+      @endings.get(id) == Ending { outcome: :timed_out, at: now }
+    }
+  }
 
   var letters = List<Letter>()
-  for id in keys_where(@offers.by_order, offer => now >= offer.expires_at) {
+  lapsed = keys_where(@offers.by_order, offer => now >= offer.expires_at)
+  for at, id in lapsed {
+    invariant every key, _ in old @offers.by_order {
+      @offers.by_order.has(key) != lapsed[..at].has(key)
+    }
+
     letters += @withdraw(id, :expired)
   }
 
-  for id in keys_where(@orders, order => now >= order.deadline) {
+  overdue = keys_where(@orders, order => now >= order.deadline)
+  for at, id in overdue {
+    invariant every key, _ in old @orders {
+      if overdue[..at].has(key) and not @offers.by_order.has(key) {
+        @endings.get(key) == Ending { outcome: :timed_out, at: now }
+      } else {
+        @orders.has(key)
+      }
+    }
+
     if not @offers.by_order.has(id) and @orders.swap_remove(id) is some(order) {
       @endings[id] = Ending { outcome: :timed_out, at: now }
       letters += tell(order.gateway, announcement(id, :timed_out))
@@ -417,6 +474,11 @@ pub fn Dispatch.forget_old_orders(edit self, now: MonotonicTime) {
 }
 
 fn keys_where<K: Key + Copy + Owned, V>(map: Map<K, V>, matches: fn(V) -> Bool) -> List<K> {
+  claim every key in result { map.get(key) is some(value) and matches(value) }
+  claim every key, value in map {
+    if matches(value) { result.has(key) }
+  }
+
   map.filter_map((key, value) => if matches(value) { some(copy key) } else { none })
 }
 

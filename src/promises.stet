@@ -2,6 +2,67 @@
 // message with the code's helpers, so that a slip in one of those can't change both.
 part of dispatch
 
+// ## Orders and couriers
+
+spec fn has_same_details(order: Order, later: Order) -> Bool {
+  (later.kitchen, later.customer) == (order.kitchen, order.customer)
+    and later.placed_at == order.placed_at
+    and later.ready_at == order.ready_at
+    and later.deadline == order.deadline
+}
+
+// An order that has ended gets the same outcome again, and one that's open is now the sender's. A
+// new one is taken just as it was sent, unless a quota is full.
+spec fn admits_order(
+  was: Dispatch,
+  after: Dispatch,
+  from: GatewayId,
+  call: OrderCall,
+  now: MonotonicTime,
+  letters: [Letter],
+) -> Bool {
+  id = call.order
+  if was.endings.has(id) {
+    return identical(after, was) and is_told(letters, from, recalled(was, id))
+  }
+
+  if was.orders.has(id) { return open_calls(after, from, id) == 1 }
+  if was.orders.size >= 2_000 or was.orders.size + was.endings.size >= 500_000 {
+    full = Unassigned { order: id, reason: :full }
+    return identical(after, was) and is_told(letters, from, :unassigned(full))
+  }
+
+  after.orders.get(id) is some(order)
+    and (order.gateway, order.kitchen, order.customer) == (from, call.kitchen, call.customer)
+    and order.placed_at == now - call.waited * 1s
+    and order.ready_at == now + call.ready_in * 1s
+    and order.deadline == now + call.timeout * 1s
+    and order.declined_by.is_empty()
+}
+
+spec fn admits_courier(
+  was: Dispatch,
+  after: Dispatch,
+  from: GatewayId,
+  seen: Sighting,
+  letters: [Letter],
+) -> Bool {
+  if was.couriers.has(seen.courier) or was.couriers.size < 5_000 {
+    after.couriers.get(seen.courier) == Courier { gateway: from, at: seen.at }
+  } else {
+    identical(after, was) and is_told(letters, from, :no_room(CourierRef { courier: seen.courier }))
+  }
+}
+
+// However an offer goes once its time is up, it counts as declined while its order stays open.
+spec fn records_lapses(was: Dispatch, after: Dispatch, now: MonotonicTime) -> Bool {
+  every id, offer in was.offers.by_order {
+    if now >= offer.expires_at and after.orders.get(id) is some(order) {
+      after.offers.by_order.get(id) == offer or order.declined_by.has(offer.courier)
+    }
+  }
+}
+
 // ## Outcomes
 
 // Whether a message that says how an order ended agrees with the record.
