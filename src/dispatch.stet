@@ -9,7 +9,7 @@ import ./protocol {
   CourierId, CourierRef, Estimate, GatewayId, Job, Match, Message, OrderCall, OrderId, OrderRef,
   Request, Seconds, Sighting, Status, Unassigned, UnassignedReason, Withdrawn, WithdrawnReason,
 }
-import ./round { FreeCourier, Snapshot, WaitingOrder }
+import ./round { Snapshot, WaitingOrder }
 
 pub const max_orders = 2_000
 pub const max_couriers = 5_000
@@ -287,26 +287,47 @@ fn Dispatch.drop_order(edit self, id: OrderId) -> List<Letter> {
 
 // ## Rounds
 
-// The orders and couriers that have no offer. The longest wait comes first, so it wins a tie.
 pub fn Dispatch.snapshot(self, now: MonotonicTime) -> Snapshot {
-  var orders = List<WaitingOrder>(), couriers = List<FreeCourier>()
-  for id in @orders.keys().sorted_by(id => @orders[id].placed_at) {
+  claim shows_who_waits(self, now, result)
+
+  Snapshot { orders: @waiting_orders(now), couriers: @free_couriers() }
+}
+
+// The longest wait comes first, so it wins a tie.
+fn Dispatch.waiting_orders(self, now: MonotonicTime) -> Map<OrderId, WaitingOrder> {
+  claim shows_orders(self, now, result)
+
+  var orders = Map<OrderId, WaitingOrder>()
+  line = @orders.keys().sorted_by(id => @orders[id].placed_at)
+  for at, id in line {
+    invariant every key in line[..at] {
+      if is_waiting(self, key, now) { orders.has(key) }
+    }
+
     order = @orders[id]
     if @offers.by_order.has(id) or now >= order.deadline { continue }
-    orders.push(WaitingOrder {
-      id,
+    orders[id] = WaitingOrder {
       kitchen: order.kitchen,
       ready_in: Seconds(order.ready_in(now)),
       waited: pricing.Wait((now - order.placed_at).seconds()),
       declined_by: order.declined_by,
-    })
+    }
   }
 
+  orders
+}
+
+fn Dispatch.free_couriers(self) -> Map<CourierId, Point> {
+  claim shows_couriers(self, result)
+
+  var couriers = Map<CourierId, Point>()
   for id, courier in @couriers {
-    if not @offers.by_courier.has(id) { couriers.push(FreeCourier { id, at: courier.at }) }
+    invariant every key, at in couriers { is_free(self, key) and at == @couriers[key].at }
+
+    if not @offers.by_courier.has(id) { couriers[id] = courier.at }
   }
 
-  Snapshot { orders, couriers }
+  couriers
 }
 
 // Makes an offer that a round chose, unless its order or courier went while the round was solved.

@@ -332,3 +332,37 @@ spec fn makes_offer(
     and job.ready_in == cooking_left(order, now)
     and job.expires_in_ms == timeout.ms()
 }
+
+// ## Rounds
+
+spec fn describes(order: Order, now: MonotonicTime, shown: WaitingOrder) -> Bool {
+  shown.kitchen == order.kitchen
+    and shown.ready_in == cooking_left(order, now)
+    and shown.waited == (now - order.placed_at).seconds()
+    and identical(shown.declined_by, order.declined_by)
+}
+
+spec fn shows_orders(
+  state: Dispatch,
+  now: MonotonicTime,
+  orders: Map<OrderId, WaitingOrder>,
+) -> Bool {
+  (every id, _ in state.orders {
+    if is_waiting(state, id, now) { orders.has(id) }
+  })
+    and every id, shown in orders {
+      is_waiting(state, id, now) and describes(state.orders[id], now, shown)
+    }
+}
+
+spec fn shows_couriers(state: Dispatch, couriers: Map<CourierId, Point>) -> Bool {
+  (every id, _ in state.couriers {
+    if is_free(state, id) { couriers.has(id) }
+  }) and every id, at in couriers { is_free(state, id) and at == state.couriers[id].at }
+}
+
+// A round is given every order that's waiting and every courier who is free, as they are now, and
+// no others.
+pub spec fn shows_who_waits(state: Dispatch, now: MonotonicTime, snapshot: Snapshot) -> Bool {
+  shows_orders(state, now, snapshot.orders) and shows_couriers(state, snapshot.couriers)
+}

@@ -1,29 +1,93 @@
 // Plans one round, from a snapshot of who is waiting and who is free.
+part round_proofs
+
 import ./city { Point }
-import ./matching { Cost, Costs }
+import ./matching { Cost, Costs, Pair }
 import ./pricing
 import ./protocol { CourierId, Match, OrderId, Seconds }
 
 pub data WaitingOrder {
-  id: OrderId,
   kitchen: Point,
   ready_in: Seconds,
   waited: pricing.Wait,
   declined_by: Set<CourierId> = Set(),
 }
 
-pub data FreeCourier { id: CourierId, at: Point }
+// Of two orders that tie, the one that comes first here is served.
+pub data Snapshot { orders: Map<OrderId, WaitingOrder>, couriers: Map<CourierId, Point> }
 
-pub data Snapshot { orders: List<WaitingOrder>, couriers: List<FreeCourier> }
+// ## What a best plan is
 
-pub fn plan(snapshot: Snapshot) -> List<Match> {
-  Snapshot { orders, couriers } = snapshot
-  rows = orders.map(order => couriers.map(courier => cost_of(order, courier)))
-  matching.best_matching(Costs { courier_count: couriers.size, rows })
-    .map(pair => Match { order: orders[pair.order].id, courier: couriers[pair.courier].id })
+pub spec fn can_pair(snapshot: Snapshot, pair: Match) -> Bool {
+  snapshot.orders.get(pair.order) is some(order)
+    and snapshot.couriers.has(pair.courier)
+    and not order.declined_by.has(pair.courier)
 }
 
-fn cost_of(order: WaitingOrder, courier: FreeCourier) -> Cost? {
-  if order.declined_by.has(courier.id) { return none }
-  pricing.cost(city.ride(courier.at, order.kitchen), order.ready_in, order.waited)
+// Every pair is allowed, and no order or courier is in two.
+pub spec fn is_plan(snapshot: Snapshot, pairs: [Match]) -> Bool {
+  (every pair in pairs { can_pair(snapshot, pair) }) and every i in 0..pairs.size {
+    every j in 0..i {
+      pairs[i].order != pairs[j].order and pairs[i].courier != pairs[j].courier
+    }
+  }
+}
+
+// README.md's formula. It calls neither `city` nor `pricing`, so that it checks them both.
+spec fn price(order: WaitingOrder, at: Point) -> Int {
+  meters = (at.x - order.kitchen.x).abs() + (at.y - order.kitchen.y).abs()
+  ride = (meters + 4) / 5
+  ride + 3 * max(ride, order.ready_in) - 3 * order.waited
+}
+
+spec fn pair_price(snapshot: Snapshot, pair: Match) -> Int {
+  order = snapshot.orders.get(pair.order) else return 0
+  at = snapshot.couriers.get(pair.courier) else return 0
+  price(order, at)
+}
+
+spec fn total_price(snapshot: Snapshot, pairs: [Match]) -> Int {
+  pairs.sum(pair => pair_price(snapshot, pair))
+}
+
+spec fn is_no_better(snapshot: Snapshot, rival: [Match], pairs: [Match]) -> Bool {
+  rival.size < pairs.size
+    or (rival.size == pairs.size and total_price(snapshot, rival) >= total_price(snapshot, pairs))
+}
+
+pub spec fn is_best_plan(snapshot: Snapshot, pairs: [Match]) -> Bool {
+  is_plan(snapshot, pairs) and every rival: List<Match> {
+    if is_plan(snapshot, rival) { is_no_better(snapshot, rival, pairs) }
+  }
+}
+
+// ## Planning
+
+pub fn plan(snapshot: Snapshot) -> List<Match> {
+  claim is_best_plan(snapshot, result)
+
+  costs = cost_table(snapshot)
+  pairs = matching.best_matching(costs)
+  matches = pairs.map(pair => Match {
+    order: snapshot.orders.key_at(pair.order),
+    courier: snapshot.couriers.key_at(pair.courier),
+  })
+
+  proof best_matching_is_best_plan(snapshot, costs, pairs, matches)
+  matches
+}
+
+fn cost_table(snapshot: Snapshot) -> Costs {
+  claim tabulates(snapshot, result)
+
+  Snapshot { orders, couriers } = snapshot
+  rows = orders.map((_, order) => couriers.map((courier, at) => cost_of(order, courier, at)))
+  Costs { courier_count: couriers.size, rows }
+}
+
+fn cost_of(order: WaitingOrder, courier: CourierId, at: Point) -> Cost? {
+  claim is_priced(order, courier, at, result)
+
+  if order.declined_by.has(courier) { return none }
+  pricing.cost(city.ride(at, order.kitchen), order.ready_in, order.waited)
 }

@@ -6,14 +6,18 @@ fn waiting(
   x: Coordinate,
   ready_in: Seconds = 0,
   waited: pricing.Wait = 0,
-) -> WaitingOrder {
-  WaitingOrder { id, kitchen: east(x), ready_in, waited }
+) -> (OrderId, WaitingOrder) {
+  (id, WaitingOrder { kitchen: east(x), ready_in, waited })
 }
 
-fn free(id: CourierId, x: Coordinate) -> FreeCourier { FreeCourier { id, at: east(x) } }
+fn free(id: CourierId, x: Coordinate) -> (CourierId, Point) { (id, east(x)) }
 
-fn planned(take orders: List<WaitingOrder>, take couriers: List<FreeCourier>) -> List<Text> {
-  plan(Snapshot { orders, couriers }).map(each => "{each.order}: {each.courier}")
+fn planned(
+  take orders: List<(OrderId, WaitingOrder)>,
+  take couriers: List<(CourierId, Point)>,
+) -> List<Text> {
+  snapshot = Snapshot { orders: Map.of_pairs(orders), couriers: Map.of_pairs(couriers) }
+  plan(snapshot).map(each => "{each.order}: {each.courier}")
 }
 
 test "the nearest courier isn't sent if that leaves the next dinner to go cold" {
@@ -34,7 +38,8 @@ test "a long wait outweighs a longer ride" {
 }
 
 test "both orders are served, though it takes two long rides to avoid a refusal" {
-  pie = WaitingOrder { ..waiting("pie", 9000), declined_by: Set.of<CourierId>(["bo"]) }
+  var pie = waiting("pie", 9000)
+  pie.1.declined_by.add("bo")
   expect planned([waiting("soup", 0), pie], [free("ann", 0), free("bo", 9000)])
     == ["soup: bo", "pie: ann"]
 }

@@ -1,0 +1,73 @@
+// Why the best matching of a round's table is its best plan.
+part of round
+
+spec fn is_priced(order: WaitingOrder, courier: CourierId, at: Point, cell: Cost?) -> Bool {
+  if cell is some(cost) {
+    not order.declined_by.has(courier) and cost == price(order, at)
+  } else {
+    order.declined_by.has(courier)
+  }
+}
+
+// The table has a row for each order and a column for each courier, in the snapshot's order.
+spec fn tabulates(snapshot: Snapshot, costs: Costs) -> Bool {
+  costs.rows.size == snapshot.orders.size
+    and costs.courier_count == snapshot.couriers.size
+    and every row in 0..costs.rows.size {
+      every column in 0..costs.courier_count {
+        is_priced(
+          snapshot.orders.value_at(row),
+          snapshot.couriers.key_at(column),
+          snapshot.couriers.value_at(column),
+          costs.rows[row][column],
+        )
+      }
+    }
+}
+
+// The two lists say the same thing, by positions and by ids.
+spec fn corresponds(snapshot: Snapshot, pairs: [Pair], matches: [Match]) -> Bool {
+  pairs.size == matches.size and every i in 0..pairs.size {
+    pairs[i].order < snapshot.orders.size
+      and pairs[i].courier < snapshot.couriers.size
+      and snapshot.orders.key_at(pairs[i].order) == matches[i].order
+      and snapshot.couriers.key_at(pairs[i].courier) == matches[i].courier
+  }
+}
+
+spec fn positions(snapshot: Snapshot, matches: [Match]) -> [Pair] {
+  matches.map(pair => Pair {
+    order: Size(snapshot.orders.position(pair.order) else 0),
+    courier: Size(snapshot.couriers.position(pair.courier) else 0),
+  })
+}
+
+proof fn table_agrees(snapshot: Snapshot, costs: Costs, pairs: [Pair], matches: [Match]) {
+  require tabulates(snapshot, costs) and corresponds(snapshot, pairs, matches)
+  claim matching.is_matching(costs, pairs) == is_plan(snapshot, matches)
+  claim if is_plan(snapshot, matches) {
+    matching.total_cost(costs, pairs) == total_price(snapshot, matches)
+  }
+}
+
+proof fn best_matching_is_best_plan(
+  snapshot: Snapshot,
+  costs: Costs,
+  pairs: [Pair],
+  matches: [Match],
+) {
+  require tabulates(snapshot, costs) and corresponds(snapshot, pairs, matches)
+  require matching.is_matching(costs, pairs)
+  require every rival: List<Pair> {
+    if matching.is_matching(costs, rival) { matching.is_no_better(costs, rival, pairs) }
+  }
+
+  claim is_best_plan(snapshot, matches)
+
+  table_agrees(snapshot, costs, pairs, matches)
+  prove every rival: List<Match> {
+    if is_plan(snapshot, rival) { is_no_better(snapshot, rival, matches) }
+  } by {
+    table_agrees(snapshot, costs, positions(snapshot, rival), rival)
+  }
+}
