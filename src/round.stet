@@ -91,3 +91,57 @@ fn cost_of(order: WaitingOrder, courier: CourierId, at: Point) -> Cost? {
   if order.declined_by.has(courier) { return none }
   pricing.cost(city.ride(at, order.kitchen), order.ready_in, order.waited)
 }
+
+// ## Who is served
+
+spec fn serves(pairs: [Match], id: OrderId) -> Bool {
+  any pair in pairs { pair.order == id }
+}
+
+// Nobody is passed over for an order from the same kitchen that has waited less and is ready no
+// sooner, unless its courier has declined them.
+pub proof fn nobody_jumps_the_line(snapshot: Snapshot, pairs: [Match], at: Size, id: OrderId) {
+  require is_best_plan(snapshot, pairs) and at < pairs.size and snapshot.orders.has(id)
+
+  spec mine = snapshot.orders[id]
+  spec theirs = snapshot.orders[pairs[at].order]
+  claim if mine.kitchen == theirs.kitchen
+      and mine.ready_in <= theirs.ready_in
+      and mine.waited > theirs.waited
+      and not mine.declined_by.has(pairs[at].courier) {
+    serves(pairs, id)
+  }
+
+  spec swapped = pairs.with_item_at(at, Match { order: id, courier: pairs[at].courier })
+  prove if not serves(pairs, id) and not mine.declined_by.has(pairs[at].courier) {
+    is_plan(snapshot, swapped)
+  }
+}
+
+// The two are the same, except that one order has waited longer in the second.
+spec fn has_waited_longer(first: Snapshot, second: Snapshot, id: OrderId) -> Bool {
+  first.orders.get(id) is some(shorter)
+    and second.orders.get(id) is some(longer)
+    and longer.waited > shorter.waited
+    and identical(longer, WaitingOrder { ..shorter, waited: longer.waited })
+    and identical(first.couriers, second.couriers)
+    and every other: OrderId {
+      other == id or identical(first.orders.get(other), second.orders.get(other))
+    }
+}
+
+// An order that a round serves would also be served if it had waited longer, whoever else waits.
+pub proof fn waiting_never_loses_a_courier(
+  first: Snapshot,
+  second: Snapshot,
+  id: OrderId,
+  first_plan: [Match],
+  second_plan: [Match],
+) {
+  require has_waited_longer(first, second, id)
+  require is_best_plan(first, first_plan) and is_best_plan(second, second_plan)
+  claim if serves(first_plan, id) { serves(second_plan, id) }
+
+  longer_wait_is_cheaper(first, second, id, first_plan)
+  longer_wait_is_cheaper(first, second, id, second_plan)
+}

@@ -71,3 +71,16 @@ proof fn best_matching_is_best_plan(
     table_agrees(snapshot, costs, positions(snapshot, rival), rival)
   }
 }
+
+// A longer wait allows the same plans, and lowers the price of just those that serve that order.
+proof fn longer_wait_is_cheaper(first: Snapshot, second: Snapshot, id: OrderId, pairs: [Match]) {
+  require has_waited_longer(first, second, id)
+  claim is_plan(first, pairs) == is_plan(second, pairs)
+  claim if is_plan(first, pairs) {
+    if serves(pairs, id) {
+      total_price(second, pairs) < total_price(first, pairs)
+    } else {
+      total_price(second, pairs) == total_price(first, pairs)
+    }
+  }
+}
