@@ -53,6 +53,7 @@ fn State.join(edit self) -> GatewayId {
 // repeat.
 fn State.leave(edit self, gateway: GatewayId) -> List<Message> {
   claim never panics
+  claim after Dispatch.disconnect returned due { State.post(letters: due) called }
 
   letters = @dispatch.disconnect(gateway, Clock.monotonic())
   @post(letters)
@@ -62,6 +63,7 @@ fn State.leave(edit self, gateway: GatewayId) -> List<Message> {
 
 fn State.handle(edit self, from: GatewayId, request: Request) {
   claim never panics
+  claim after Dispatch.handle returned due { State.post(letters: due) called }
 
   letters = @dispatch.handle(from, request, Clock.monotonic())
   @post(letters)
@@ -71,6 +73,8 @@ fn State.begin_round(self) -> Snapshot { @dispatch.snapshot(Clock.monotonic()) }
 
 fn State.end_round(edit self, matches: [Match], offer_timeout: Duration) {
   claim never panics
+  claim after Dispatch.offer returned due { State.post(letters: due) called }
+  claim after Dispatch.revise_estimates returned due { State.post(letters: due) called }
 
   now = Clock.monotonic()
   for chosen in matches {
@@ -84,6 +88,7 @@ fn State.end_round(edit self, matches: [Match], offer_timeout: Duration) {
 
 fn State.expire(edit self) {
   claim never panics
+  claim after Dispatch.expire returned due { State.post(letters: due) called }
 
   letters = @dispatch.expire(Clock.monotonic())
   @post(letters)
@@ -95,8 +100,32 @@ fn State.forget_old_orders(edit self) {
   @dispatch.forget_old_orders(Clock.monotonic())
 }
 
+spec fn addressed_to(gateway: GatewayId, letters: [Letter]) -> [Message] {
+  letters.filter(letter => letter.to == gateway).map(letter => letter.message)
+}
+
+// The outbox gets all that's due, in order. Or else it's filled with the first of that, and marked.
+spec fn receives(was: Outbox, after: Outbox, due: [Message], room: Int) -> Bool {
+  if due.is_empty() or was.messages.size + due.size <= room {
+    after.messages == was.messages + due and after.has_overflowed == was.has_overflowed
+  } else {
+    after.messages == was.messages + due[..max(room - was.messages.size, 0)]
+      and after.has_overflowed
+  }
+}
+
 fn State.post(edit self, take letters: List<Letter>) {
-  for letter in take letters {
+  claim every gateway, was in old @outboxes {
+    @outboxes.get(gateway) is some(after)
+      and receives(was, after, addressed_to(gateway, old letters), @outbox_room)
+  }
+
+  for at, letter in take letters {
+    invariant every gateway, was in old @outboxes {
+      @outboxes.get(gateway) is some(after)
+        and receives(was, after, addressed_to(gateway, (old letters)[..at]), @outbox_room)
+    }
+
     edit outbox = @outboxes.get(letter.to) else continue
     if outbox.messages.size < @outbox_room {
       outbox.messages.push(letter.message)

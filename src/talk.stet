@@ -56,7 +56,16 @@ fn send_all(edit connection: listener.Connection, messages: [Message]) {
   for batch in messages.chunks(100) { connection.send(batch.map(protocol.to_line).join("")) }
 }
 
+spec fn has_lost_messages() -> Bool {
+  any Hub.take_outbox(_) returned taken { taken is some(outbox) and outbox.has_overflowed }
+}
+
 fn exchange_messages(edit connection: listener.Connection, gateway: GatewayId) {
+  // A gateway that has lost a message isn't served any further, and is told why.
+  claim before Hub.take_outbox { not has_lost_messages() }
+  claim before Hub.handle { not has_lost_messages() }
+  claim if succeeds { goodbye(:too_far_behind) called }
+
   loop {
     outbox = Hub.take_outbox(gateway) else panic("a gateway has an outbox until it leaves")
     send_all(edit connection, outbox.messages)
