@@ -1,5 +1,6 @@
 // The open orders, the free couriers, and the rules for changing them. Nothing here waits or uses a
-// port: each method is told the time, and returns the messages that are to be sent.
+// port: each method is told the time, and returns the messages that are to be sent. The terms that
+// the claims use are in promises.stet.
 part promises
 
 import ./city { Point }
@@ -127,6 +128,13 @@ pub fn Dispatch.handle(
         == live_offers(old self, gateway, pair)
           + if gateway == from { answers(old self, from, request, now, pair) } else { 0 }
     }
+  }
+
+  // A request ends no order but the one that it cancels or accepts.
+  claim every id, _ in old @orders {
+    @orders.has(id)
+      or (request is :cancel(target) and target.order == id)
+      or (request is :accept(answer) and answer.order == id)
   }
 
   claim records_lapses(old self, self, now)

@@ -1,5 +1,5 @@
-// What Dispatch's claims mean. None of this runs. It's written from README.md, and it builds no
-// message with the code's helpers, so that a slip in one of those can't change both.
+// What Dispatch's claims mean. The server runs none of this. It's written from README.md, and it
+// builds no message with the code's helpers, so that a slip in one of those can't change both.
 part of dispatch
 
 // ## Orders and couriers
