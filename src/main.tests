@@ -212,6 +212,15 @@ test "flags set when rounds are held and when offers expire" with scenarios {
   )
 }
 
+test "a call is finished within half a second of its timeout" with scenarios {
+  with_server(() => {
+    wait(each(0ms, 400ms, 800ms))
+    call: Request = :order(OrderCall { ..fixtures.call("soup", 0), timeout: 1 })
+    reply = write_bytes("north", "{json.encode(call)}\n", 1500ms)
+    expect to_messages(reply.bytes().utf8_lossy()) == [unassigned("soup", :timed_out)]
+  })
+}
+
 test "a call with no courier times out, and is forgotten an hour later" with scenarios {
   with_server(() => {
     _ = send("north", :order(OrderCall { ..fixtures.call("soup", 0), timeout: 10 }))
@@ -273,6 +282,18 @@ test "a shutdown finishes every call and offer, without delay" with scenarios {
     goodbye: Message = :goodbye(Goodbye { reason: :shutting_down })
     expect receive("north") == [unassigned("soup", :disconnected), goodbye]
     expect receive("south") == [withdrawn("soup", "ann", :disconnected), goodbye]
+  })
+}
+
+test "a gateway that's cut off hears the end of each of its calls and offers" with scenarios {
+  with_server(() => {
+    offer_soup_to_ann()
+    ids = List.filled_by(150, n => "{n}")
+    _ = send_text("south", ids.map(id => "{json.encode(order(id, 0))}\n").join(""))
+    expect to_messages(send_text("south", "x".repeat(5000)))
+      == [withdrawn("soup", "ann", :disconnected)]
+        + ids.map(id => unassigned(id, :disconnected))
+        + [Message.goodbye(Goodbye { reason: :line_too_long })]
   })
 }
 
