@@ -90,28 +90,53 @@ courier who refused an order, or let its offer expire, isn't considered for it a
 
 ## What's proved
 
-- An order has at most one live offer, and so does a courier. It's always for an open order, to a
-  free courier with no refusal of it on record. No request but `available` makes a courier free.
-- An order's recorded outcome never changes until it's forgotten, which takes at least an hour. No
-  message that a request causes says that an order was assigned, was canceled or timed out, unless
-  that's the outcome on record.
-- An acceptance in time always wins the order, and produces a message for each side. Any other
-  changes nothing. Canceling an open order always succeeds, and produces a message for its caller
-  and for the courier who was deciding.
-- With all else equal, an order costs less the longer its customer has waited, and the nearer the
-  courier is. Food that's ready sooner never costs more.
+Each of these is about one step: a request, an offer, an expiry or a lost connection. They hold for
+any order of steps, and take the time and the sender as given.
+
+- **One offer each.** An order has at most one live offer, and so does a courier. An `offer` is
+  produced exactly when a round's choice is still waiting, free and not declined, and it has the
+  order's places and the cooking time that's left. Only `available` makes a courier free. The server
+  believes it, so a gateway mustn't send it for someone who's out on a job.
+- **The race.** An acceptance in time always wins the order, and its sender and the gateways that
+  hold the offer and the call are each told. Canceling an open order always succeeds, and its
+  sender, its caller and a courier who was deciding are each told. Whichever comes second changes
+  nothing, and gets `assigned` or `no_such_offer`.
+- **One outcome.** An order's outcome never changes until it's forgotten, which takes at least an
+  hour, and sending the order again gets that outcome. No message says that an order was assigned,
+  was canceled or timed out, unless that's the outcome on record.
+- **Each call and offer finishes once.** When one ends, its gateway gets exactly one message that
+  finishes it. Any other such message is the one reply to that gateway's own request. Expiry ends
+  all that's overdue and nothing else, and a lost connection ends its own calls and no others.
+- **A declined job stays away.** A refusal in time is recorded, and so is any offer that goes once
+  its time is up. That courier gets no offer of that order while it stays open.
+- **A round is given the right problem.** It sees every waiting order and free courier, and no
+  others, and prices each pair by the formula above.
+- **Waiting never hurts.** An open order's waiting time is never reset. An order that a round serves
+  would also be served if it had waited longer, with all else the same. Nobody is passed over for an
+  order from the same kitchen that has waited fewer seconds and is ready no sooner, unless that
+  courier has declined them.
+- **Quotas.** The three quotas are never passed, and an `order` or an `available` is always taken if
+  there's room.
+- **No silent loss.** A connected gateway's messages go into its outbox in order, or else that's
+  marked as overflowed. A connection that finds the mark handles no further request.
 - No edit of the shared state can panic, and no connection is served without a valid token.
 
-**Checked in every round:** the solver's answer is a matching, no matching is larger, and none as
-large is cheaper. The solver isn't proved, but the check is. A round that failed it would make no
-offers.
+**Checked in every round:** no order or courier is chosen twice, no plan serves more of the round's
+orders, and none that serves as many costs less. The solver isn't proved, but the check is, and so
+is the translation to and from its table. A round that failed the check would make no offers.
 
-**Only tested:** that each request reaches the right rule, and refusals are recorded; filling the
-solver's table from the orders and couriers, and turning its answer into offers; that each call and
-offer is finished, and its messages are delivered; expiry, timeouts and estimates; lost connections
-and shutdown; and the JSON. The tests compare rounds with brute force, audit random traffic, race an
-acceptance against a cancellation in the simulated server, and run the real one at its quotas of
-open orders and couriers.
+**Only tested:**
+- that the solver's answer passes its check, and that the longer wait wins a tie
+- that rounds and expiry run on time, that every pair in a plan is put forward as an offer, and that
+  a connection's end reaches the rules
+- that the right time and sender are passed to the rules, and that outboxes reach the wire
+- the reason that a message gives, other than `canceled` and `timed_out` and the replies above; that
+  nobody is marked as declining without cause; `position`, `status` and estimates
+- shutdown, the flags and the JSON
+
+The tests compare rounds with brute force, audit random traffic, and race an acceptance against a
+cancellation in the simulated server. Scripts run the real one at its quotas of orders and couriers,
+and past its limits on known orders and unsent messages. Nothing checks the `try_later` goodbye.
 
 ## The code
 
@@ -120,6 +145,7 @@ open orders and couriers.
 | main, talk, timers | Start the server, serve each connection, and run rounds and expiry |
 | hub | The state that those share, with an outbox for each gateway |
 | dispatch, offers | The rules for orders, couriers and offers |
+| promises, round_proofs | The terms that dispatch's claims use, and the lemmas behind round's |
 | round, pricing, city | Turn who is waiting into a table of costs |
 | hungarian, matching | Solve that table, and check the answer |
 | protocol | The messages |
