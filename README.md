@@ -104,9 +104,10 @@ any order of steps, and take the time and the sender as given.
 - **One outcome.** An order's outcome never changes until it's forgotten, which takes at least an
   hour, and sending the order again gets that outcome. No message says that an order was assigned,
   was canceled or timed out, unless that's the outcome on record.
-- **Each call and offer finishes once.** When one ends, its gateway gets exactly one message that
-  finishes it. Any other such message is the one reply to that gateway's own request. Expiry ends
-  all that's overdue and nothing else, and a lost connection ends its own calls and no others.
+- **Each call and offer finishes once.** When one ends, exactly one message that finishes it is
+  addressed to its gateway. Any other such message is the one reply to a gateway's own request.
+  Expiry ends just the offers that are overdue, and the overdue calls that have no offer left. A
+  lost connection ends its own calls and no others.
 - **A declined job stays away.** A refusal in time is recorded, and so is any offer that goes once
   its time is up. That courier gets no offer of that order while it stays open.
 - **A round is given the right problem.** It sees every waiting order and free courier, and no
@@ -129,7 +130,8 @@ is the translation to and from its table. A round that failed the check would ma
 - that the solver's answer passes its check, and that the longer wait wins a tie
 - that rounds and expiry run on time, that every pair in a plan is put forward as an offer, and that
   a connection's end reaches the rules
-- that the right time and sender are passed to the rules, and that outboxes reach the wire
+- that each request is passed to the rules with the right time and sender, that outboxes reach the
+  wire, and that old orders are forgotten
 - the reason that a message gives, other than `canceled` and `timed_out` and the replies above; that
   nobody is marked as declining without cause; `position`, `status` and estimates
 - shutdown, the flags and the JSON
