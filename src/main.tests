@@ -285,6 +285,17 @@ test "a shutdown finishes every call and offer, without delay" with scenarios {
   })
 }
 
+test "a shutdown finishes more calls than one write holds" with scenarios {
+  with_server(() => {
+    ids = List.filled_by(101, n => "{n}")
+    _ = send_text("north", ids.map(id => "{json.encode(order(id, 0))}\n").join(""))
+    send_sigterm()
+    expect receive("north")
+      == ids.map(id => unassigned(id, :disconnected))
+        + [Message.goodbye(Goodbye { reason: :shutting_down })]
+  })
+}
+
 test "a gateway that's cut off hears the end of each of its calls and offers" with scenarios {
   with_server(() => {
     offer_soup_to_ann()
