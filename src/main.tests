@@ -1,12 +1,12 @@
 // These tests run the real main on a simulated network and clock.
 import json
 import tasks
-import server/scenarios { checkpoint, close, send_sigterm, wait, write_bytes }
+import server/scenarios { checkpoint, close, send_sigterm, wait, write_bytes, write_bytes_until }
 import ./fixtures {
   accept, assigned, available, cancel, confirmed, estimate, no_such_offer, offer, order, position,
   refuse, status, unassigned, withdrawn,
 }
-import ./protocol { Goodbye, Message, OrderCall, Request }
+import ./protocol { Goodbye, Message, OrderCall, Parting, Request }
 
 const hello = `{"type":"hello","token":"0123456789abcdef"}`
 
@@ -36,6 +36,10 @@ fn to_messages(text: Str) -> List<Message> {
 
 fn send(gateway: Str, request: Request) -> List<Message> {
   to_messages(send_text(gateway, "{json.encode(request)}\n"))
+}
+
+fn send_each(gateway: Str, requests: [Request]) -> List<Message> {
+  to_messages(send_text(gateway, requests.map(request => "{json.encode(request)}\n").join("")))
 }
 
 fn receive(gateway: Str) -> List<Message> { to_messages(send_text(gateway, "")) }
@@ -288,7 +292,7 @@ test "a shutdown finishes every call and offer, without delay" with scenarios {
 test "a shutdown finishes more calls than one write holds" with scenarios {
   with_server(() => {
     ids = List.filled_by(101, n => "{n}")
-    _ = send_text("north", ids.map(id => "{json.encode(order(id, 0))}\n").join(""))
+    _ = send_each("north", ids.map(id => order(id, 0)))
     send_sigterm()
     expect receive("north")
       == ids.map(id => unassigned(id, :disconnected))
@@ -300,11 +304,62 @@ test "a gateway that's cut off hears the end of each of its calls and offers" wi
   with_server(() => {
     offer_soup_to_ann()
     ids = List.filled_by(150, n => "{n}")
-    _ = send_text("south", ids.map(id => "{json.encode(order(id, 0))}\n").join(""))
+    _ = send_each("south", ids.map(id => order(id, 0)))
     expect to_messages(send_text("south", "x".repeat(5000)))
       == [withdrawn("soup", "ann", :disconnected)]
         + ids.map(id => unassigned(id, :disconnected))
         + [Message.goodbye(Goodbye { reason: :line_too_long })]
+  })
+}
+
+// Sends text, and returns all that arrives from then until the connection closes.
+fn hear_out(gateway: Str, text: Str) -> List<Message> {
+  to_messages(write_bytes_until(gateway, text, 2m, _ => false).bytes().utf8_lossy())
+}
+
+fn expect_no_loose_ends(heard: [Message], calls: [Text], offers: [Text], parting: Parting) {
+  expect heard.last() == Message.goodbye(Goodbye { reason: parting })
+  expect heard
+      .filter_map(each => if each is :unassigned(end) { some(copy end.order) } else { none })
+      .sorted()
+    == calls.sorted()
+  expect heard
+      .filter_map(each => if each is :withdrawn(end) { some(copy end.order) } else { none })
+      .sorted()
+    == offers.sorted()
+}
+
+// The most here is more than a socket holds, so the server has to wait for the gateway to read.
+test "however a connection ends, it hears the end of all that it holds" with scenarios {
+  with_server(() => {
+    ids = List.filled_by(each(1, 101, 450), n => n.zero_pad(64))
+    (caller, fleet) = each(("north", "south"), ("south", "north"), ("north", "north"))
+    (parting, last_text) = each(
+      (Parting.shutting_down, ""),
+      (Parting.shutting_down, "half a line"),
+      (Parting.idle, ""),
+      (Parting.line_too_long, "x".repeat(5000)[..]),
+    )
+
+    _ = send_each(caller, ids.map(id => order(id, 0)))
+    _ = send_each(fleet, ids.map(id => available(id, 0)))
+    wait(2s)
+    expect receive(fleet).count(message => message is :offer(_)) == ids.size
+
+    (north, south, _) = tasks.all(
+      () => hear_out("north", last_text),
+      () => hear_out("south", last_text),
+      () => if parting is :shutting_down {
+        wait(100ms)
+        send_sigterm()
+      },
+    )
+
+    for (gateway, heard) in [("north", north), ("south", south)] {
+      calls = if gateway == caller { ids[..] } else { [] }
+      offers = if gateway == fleet { ids[..] } else { [] }
+      expect_no_loose_ends(heard, calls, offers, parting)
+    }
   })
 }
 
@@ -351,7 +406,7 @@ test "a gateway that stops reading delays nobody else, and is cut off" with scen
         available("{n}", 0)
       })
 
-      _ = send_text(gateway, requests.map(request => "{json.encode(request)}\n").join(""))
+      _ = send_each(gateway, requests)
     }
 
     // South never reads its offers, which are more than its socket holds.
