@@ -38,3 +38,5 @@ SPEC.md is a brief, so these were decided here, and the owner may want them othe
 - Where a round could serve either of two orders for the same total cost, the longer wait wins, even
   by less than a second.
 - A misspelled or unknown field makes a line invalid.
+- At a shutdown, each gateway hears the end of all its calls and offers before its `goodbye`. One that
+  won't read them within a few seconds, or never pauses in sending, is reset instead.

@@ -317,16 +317,20 @@ fn hear_out(gateway: Str, text: Str) -> List<Message> {
   to_messages(write_bytes_until(gateway, text, 2m, _ => false).bytes().utf8_lossy())
 }
 
+// Each of these calls and offers is finished once, and so is each offer that's made meanwhile.
 fn expect_no_loose_ends(heard: [Message], calls: [Text], offers: [Text], parting: Parting) {
+  var open_calls = Set.of(calls), open_offers = Set.of(offers)
+  for message in heard {
+    match message {
+      :offer(job) => expect open_offers.add(job.order)
+      :withdrawn(end) => expect open_offers.swap_remove(end.order)
+      :unassigned(end) => expect open_calls.swap_remove(end.order)
+      else => {}
+    }
+  }
+
+  expect open_calls.is_empty() and open_offers.is_empty()
   expect heard.last() == Message.goodbye(Goodbye { reason: parting })
-  expect heard
-      .filter_map(each => if each is :unassigned(end) { some(copy end.order) } else { none })
-      .sorted()
-    == calls.sorted()
-  expect heard
-      .filter_map(each => if each is :withdrawn(end) { some(copy end.order) } else { none })
-      .sorted()
-    == offers.sorted()
 }
 
 // The most here is more than a socket holds, so the server has to wait for the gateway to read.
@@ -360,6 +364,16 @@ test "however a connection ends, it hears the end of all that it holds" with sce
       offers = if gateway == fleet { ids[..] } else { [] }
       expect_no_loose_ends(heard, calls, offers, parting)
     }
+  })
+}
+
+test "a gateway that doesn't read its last messages can't hold up a shutdown" with scenarios {
+  with_server(() => {
+    _ = send_each("north", List.filled_by(2_000, n => order(n.zero_pad(64), 0)))
+    since = checkpoint()
+    send_sigterm()
+    expect since.exit_codes() == [0]
+    expect checkpoint().at - since.at < 4000
   })
 }
 

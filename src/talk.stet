@@ -8,6 +8,7 @@ import ./hub { Hub }
 import ./protocol { GatewayId, Goodbye, Invalid, Message, Parting }
 
 const max_line_size = 4096
+const parting_time = 2s  // How long a gateway has to take its last messages at a shutdown.
 
 pub const options: listener.Options = listener.Options {
   shutdown_timeout: 4s,
@@ -51,8 +52,19 @@ fn serve_gateway(edit connection: listener.Connection) {
   }
 }
 
-// Batches save writes, and keep a full outbox from being held again as text.
+// A shutdown cancels a connection that's between requests, and a canceled task's writes fail. But
+// it may still have messages due, which the other side has been told.
 fn send_all(edit connection: listener.Connection, messages: [Message]) {
+  if not tasks.is_canceled() { return send_batches(edit connection, messages) }
+
+  tasks.uncanceled(parting_time, () => {
+    send_batches(edit connection, messages)
+    connection.flush()
+  })
+}
+
+// Batches save writes, and keep a full outbox from being held again as text.
+fn send_batches(edit connection: listener.Connection, messages: [Message]) {
   for batch in messages.chunks(100) { connection.send(batch.map(protocol.to_line).join("")) }
 }
 
