@@ -163,6 +163,23 @@ test "an order that came a moment earlier stays ahead when another is canceled" 
   expect dispatch.hold_round() == tell(south, fixtures.offer("soup", 0, "ann"))
 }
 
+// Soup and stew come from one kitchen, so it costs the same whichever of them gets Bo.
+test "of two orders from one kitchen, the longer wait gets the nearer courier" {
+  var dispatch = Dispatch()
+  _ = dispatch.ask(north, :order(OrderCall { ..fixtures.call("soup", 0), waited: 3000 }))
+  _ = dispatch.ask(north, order("stew", 0))
+  _ = dispatch.ask(north, order("pie", 1000))
+  for (courier, x) in [("ann", 400), ("bo", -500), ("cy", -9000)] {
+    _ = dispatch.ask(south, available(courier, Coordinate(x)))
+  }
+
+  expect dispatch.hold_round().map(letter => letter.message) == [
+    fixtures.offer("soup", 0, "bo"),
+    fixtures.offer("stew", 0, "cy"),
+    fixtures.offer("pie", 1000, "ann"),
+  ]
+}
+
 test "a courier who refuses an order isn't asked again, but gets others" {
   var dispatch = soup_offered_to_ann()
   expect dispatch.ask(south, refuse("soup", "ann"))
