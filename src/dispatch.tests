@@ -1,3 +1,4 @@
+import random
 import tasks
 import ./city { Coordinate }
 import ./fixtures {
@@ -178,6 +179,45 @@ test "of two orders from one kitchen, the longer wait gets the nearer courier" {
     fixtures.offer("stew", 0, "cy"),
     fixtures.offer("pie", 1000, "ann"),
   ]
+}
+
+// The ride of the courier that a round offers this order to, if any.
+fn ride_for(id: OrderId, calls: [OrderCall], places: [Point]) -> Int? {
+  var dispatch = Dispatch()
+  for call in calls { _ = dispatch.ask(north, :order(call)) }
+  for n, at in places {
+    _ = dispatch.ask(south, :available(Sighting { courier: "{n}", at }))
+  }
+
+  _ = dispatch.hold_round()
+  offer = try dispatch.offers.by_order.get(id)
+  city.ride(dispatch.couriers[offer.courier].at, dispatch.orders[id].kitchen)
+}
+
+// A town this small is full of ties.
+fn street_corner(edit rng: random.Rng) -> Point {
+  Point { x: 500 * rng.below(4), y: 500 * rng.below(4) }
+}
+
+test "waiting longer never loses an order its courier, or gets it a farther one" {
+  var rng = random.new(1)
+  for _ in 0..1_000 {
+    var places = List<Point>(), calls = List<OrderCall>()
+    for _ in 0..1 + rng.below(8) { places.push(street_corner(edit rng)) }
+    for n in 0..1 + rng.below(8) {
+      calls.push(OrderCall {
+        ..fixtures.call("{n}", 0),
+        kitchen: street_corner(edit rng),
+        ready_in: 200 * rng.below(3),
+        waited: 100 * rng.below(4),
+      })
+    }
+
+    mine = rng.below(calls.size)
+    before = ride_for(calls[mine].order, calls, places) else continue
+    calls[mine].waited += 1 + rng.below(400)
+    expect ride_for(calls[mine].order, calls, places) is some(after) and after <= before
+  }
 }
 
 test "a courier who refuses an order isn't asked again, but gets others" {

@@ -28,14 +28,19 @@ test "there may be nothing to match" {
 }
 
 // Tries every matching of the rows from `order` on, and returns the best as (minus its size, its
-// cost, the orders that it serves). So of two that cost the same, it serves the earlier orders.
-fn by_brute_force(rows: [List<Cost?>], order: Size, used: List<Int>) -> (Int, Int, List<Int>) {
-  row = rows.get(order) else return (0, 0, [])
+// cost, the orders that it serves, what each of those costs). So of two that cost the same, it
+// serves the earlier orders, and then gives the earlier ones the cheaper couriers.
+fn by_brute_force(
+  rows: [List<Cost?>],
+  order: Size,
+  used: List<Int>,
+) -> (Int, Int, List<Int>, List<Int>) {
+  row = rows.get(order) else return (0, 0, [], [])
   var best = by_brute_force(rows, order + 1, used)
   for courier, cell in row {
     if cell is some(cost) and not used.has(courier) {
       rest = by_brute_force(rows, order + 1, used + [courier])
-      candidate = (rest.0 - 1, rest.1 + cost, [Int(order)] + rest.2)
+      candidate = (rest.0 - 1, rest.1 + cost, [Int(order)] + rest.2, [Int(cost)] + rest.3)
       if candidate < best { best = candidate }
     }
   }
@@ -44,12 +49,12 @@ fn by_brute_force(rows: [List<Cost?>], order: Size, used: List<Int>) -> (Int, In
 }
 
 fn expect_best(costs: Costs) {
-  pairs = best_matching(costs)
+  pairs = best_matching(costs).sorted_by(pair => pair.order)
   expect Set.of(pairs.map(pair => pair.order)).size == pairs.size
   expect Set.of(pairs.map(pair => pair.courier)).size == pairs.size
-  total = pairs.sum(pair => Int(costs.rows[pair.order][pair.courier] else panic("not allowed")))
-  served = pairs.map(pair => Int(pair.order)).sorted()
-  expect (-pairs.size, total, served) == by_brute_force(costs.rows, 0, [])
+  served = pairs.map(pair => Int(pair.order))
+  paid = pairs.map(pair => Int(costs.rows[pair.order][pair.courier] else panic("not allowed")))
+  expect (-pairs.size, paid.sum(), served, paid) == by_brute_force(costs.rows, 0, [])
 }
 
 test "agrees with brute force on every 3 by 3 table of a few values" {
