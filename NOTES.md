@@ -36,7 +36,9 @@ SPEC.md is a brief, so these were decided here, and the owner may want them othe
   and is revised after a round if it has moved by 10 s or more.
 - If an order or a courier goes while a round is being solved, its partner waits for the next round.
 - Where a round could serve either of two orders for the same total cost, the longer wait wins, even
-  by less than a second.
+  by less than a second. Where the orders that it serves could trade couriers for the same total, the
+  longest wait gets the nearest that it can, then the next longest, and so on. Waits within a
+  microsecond of each other may count in either order.
 - A misspelled or unknown field makes a line invalid.
 - At a shutdown, each gateway hears the end of all its calls and offers before its `goodbye`. One that
   won't read them within a few seconds, or never pauses in sending, is reset instead.

@@ -85,8 +85,9 @@ of
 
     ride + 3 × max(ride, cooking time left) − 3 × time the customer has waited
 
-in seconds, where `ride` takes the courier to the kitchen along a grid of streets at 5 m/s. A
-courier who refused an order, or let its offer expire, isn't considered for it again.
+in seconds, where `ride` takes the courier to the kitchen along a grid of streets at 5 m/s. If
+several ways cost the same, the longer wait is served first, and gets the nearer courier. A courier
+who refused an order, or let its offer expire, isn't considered for it again.
 
 ## What's proved
 
@@ -127,7 +128,8 @@ orders, and none that serves as many costs less. The solver isn't proved, but th
 is the translation to and from its table. A round that failed the check would make no offers.
 
 **Only tested:**
-- that the solver's answer passes its check, and that the longer wait wins a tie
+- that the solver's answer passes its check, that the longer wait wins a tie, and that waiting
+  longer never gets an order a farther courier
 - that rounds and expiry run on time, that every pair in a plan is put forward as an offer, and that
   a connection's end reaches the rules
 - that each request is passed to the rules with the right time and sender, that outboxes reach the
@@ -149,5 +151,5 @@ and past its limits on known orders and unsent messages. Nothing checks the `try
 | dispatch, offers | The rules for orders, couriers and offers |
 | promises, round_proofs | The terms that dispatch's claims use, and the lemmas behind round's |
 | round, pricing, city | Turn who is waiting into a table of costs |
-| hungarian, matching | Solve that table, and check the answer |
+| hungarian, ties, matching | Solve that table, choose among equal answers, and check the answer |
 | protocol | The messages |

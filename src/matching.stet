@@ -1,6 +1,7 @@
 // The assignment problem: pair as many orders with couriers as possible, at the lowest total cost.
 // Orders and couriers are just positions in a table here.
 import ./hungarian { Solution }
+import ./ties
 
 pub const max_cost = 10_000_000
 pub type Cost = i32 where -max_cost <= it <= max_cost
@@ -49,7 +50,8 @@ pub fn best_matching(costs: Costs) -> List<Pair> {
     if is_matching(costs, rival) { is_no_better(costs, rival, result) }
   }
 
-  solution = hungarian.solve(costs)
+  var solution = hungarian.solve(costs)
+  ties.favor_earlier(costs, edit solution)
   if not is_certified(costs, solution) { panic("the solver's answer isn't the best matching") }
   prove every rival: List<Pair> {
     if is_matching(costs, rival) { is_no_better(costs, rival, solution.pairs) }

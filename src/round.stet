@@ -13,7 +13,7 @@ pub data WaitingOrder {
   declined_by: Set<CourierId> = Set(),
 }
 
-// Of two orders that tie, the one that comes first here is served.
+// Where plans tie, the order that comes first here is served first, and gets the nearer courier.
 pub data Snapshot { orders: Map<OrderId, WaitingOrder>, couriers: Map<CourierId, Point> }
 
 // ## What a best plan is
