@@ -2,6 +2,7 @@
 import json
 import tasks
 import server/scenarios { checkpoint, close, send_sigterm, wait, write_bytes, write_bytes_until }
+import ./city { Coordinate }
 import ./fixtures {
   accept, assigned, available, cancel, confirmed, estimate, no_such_offer, offer, order, position,
   refuse, status, unassigned, withdrawn,
@@ -324,7 +325,9 @@ fn expect_no_loose_ends(heard: [Message], calls: [Text], offers: [Text], parting
     match message {
       :offer(job) => expect open_offers.add(job.order)
       :withdrawn(end) => expect open_offers.swap_remove(end.order)
+      :confirmed(end) => expect open_offers.swap_remove(end.order)
       :unassigned(end) => expect open_calls.swap_remove(end.order)
+      :assigned(end) => expect open_calls.swap_remove(end.order)
       else => {}
     }
   }
@@ -391,6 +394,34 @@ test "an acceptance races a shutdown, and both sides are told the same" with sce
       } else {
         withdrawn("soup", "ann", :disconnected)
       }
+  })
+}
+
+// The requests come all at once, and may end in half a line, so that replies are held back.
+test "wherever a shutdown falls among requests, nothing that was decided goes unsaid"
+    with scenarios {
+  with_server(() => {
+    ids: List<Text> = ["soup", "pie", "tea"]
+    _ = send_each("north", List.filled_by(3, n => order(ids[n], Coordinate(1000 * n))))
+    _ = send_each("south", List.filled_by(3, n => available(ids[n], Coordinate(1000 * n))))
+    wait(2s)
+    expect receive("south").size == 3
+
+    text = ids[..each(1, 3)].map(id => "{json.encode(accept(id, id))}\n").join("")
+      + each("", "half a line")
+    (north, south, _) = simulate(
+      only: [],
+      () => tasks.all(
+        () => hear_out("north", ""),
+        () => hear_out("south", text),
+        () => send_sigterm(),
+      ),
+    )
+    expect_no_loose_ends(north, ids, [], :shutting_down)
+    expect_no_loose_ends(south, [], ids, :shutting_down)
+    for id in ids {
+      expect north.has(assigned(id, id)) == south.has(confirmed(id, id))
+    }
   })
 }
 
