@@ -41,4 +41,4 @@ SPEC.md is a brief, so these were decided here, and the owner may want them othe
   microsecond of each other may count in either order.
 - A misspelled or unknown field makes a line invalid.
 - At a shutdown, each gateway hears the end of all its calls and offers before its `goodbye`. One that
-  won't read them within a few seconds, or never pauses in sending, is reset instead.
+  won't read them is reset instead, and can hold the shutdown up for 9 s at most.

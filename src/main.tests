@@ -370,13 +370,14 @@ test "however a connection ends, it hears the end of all that it holds" with sce
   })
 }
 
-test "a gateway that doesn't read its last messages can't hold up a shutdown" with scenarios {
+test "a gateway that doesn't read its last messages holds up a shutdown for just 5 s"
+    with scenarios {
   with_server(() => {
     _ = send_each("north", List.filled_by(2_000, n => order(n.zero_pad(64), 0)))
     since = checkpoint()
     send_sigterm()
     expect since.exit_codes() == [0]
-    expect checkpoint().at - since.at < 4000
+    expect checkpoint().at - since.at < 5500
   })
 }
 

@@ -8,7 +8,6 @@ import ./hub { Hub }
 import ./protocol { GatewayId, Goodbye, Invalid, Message, Parting }
 
 const max_line_size = 4096
-const parting_time = 2s  // How long a gateway has to take its last messages at a shutdown.
 
 pub const options: listener.Options = listener.Options {
   shutdown_timeout: 4s,
@@ -44,7 +43,6 @@ fn serve_gateway(edit connection: listener.Connection) {
     last_messages = Hub.leave(membership.gateway)
     if reason is not :aborted {
       send_all(edit connection, last_messages)
-      connection.flush()
       connection.mark_idle()
     }
 
@@ -52,20 +50,14 @@ fn serve_gateway(edit connection: listener.Connection) {
   }
 }
 
-// A shutdown cancels a connection that's between requests, and a canceled task's writes fail. But
-// it may still have messages due, which the other side has been told.
+// A shutdown may cancel a connection at any moment, though it has messages due that the other side
+// has been told. As a cleanup, sending them goes on for up to 5 s more.
 fn send_all(edit connection: listener.Connection, messages: [Message]) {
-  if not tasks.is_canceled() { return send_batches(edit connection, messages) }
-
-  tasks.uncanceled(parting_time, () => {
-    send_batches(edit connection, messages)
-    connection.flush()
+  as_cleanup(() => {
+    // Batches save writes, and keep a full outbox from being held again as text.
+    for batch in messages.chunks(100) { connection.send(batch.map(protocol.to_line).join("")) }
+    connection.flush()  // The next read would do this too, but not as a cleanup.
   })
-}
-
-// Batches save writes, and keep a full outbox from being held again as text.
-fn send_batches(edit connection: listener.Connection, messages: [Message]) {
-  for batch in messages.chunks(100) { connection.send(batch.map(protocol.to_line).join("")) }
 }
 
 spec fn has_lost_messages() -> Bool {
