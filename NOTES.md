@@ -6,10 +6,21 @@ SPEC.md is a brief, so these were decided here, and the owner may want them othe
 - **What are the weights?** SPEC.md names travel, cooking time and waiting, but gives no numbers.
   README.md has the ones that were chosen.
 - **Is any courier too far away, or any order too early?** "As many orders as possible" is taken
-  literally, so no. A courier who finds a job not worth it can refuse it.
+  literally, so no: a courier 1,000 km away is offered food that's ready tomorrow. They can refuse it.
 - **Must anything survive a restart?** SPEC.md doesn't say so, and nothing is saved. A
   gateway that missed an `assigned` just before a crash, and sends the order again, gets a second
   courier for it.
+- **Should a cancellation of an unknown order be remembered?** It gets `no_such_order`, and isn't. So
+  if a customer cancels through one gateway while the order's own is reconnecting, the order is sent
+  again and gets a courier. Remembering it would stop that, but a mistaken `cancel` would then block
+  its id for an hour.
+- **Should `available` be believed of a courier who has just accepted?** It is, so rule 2 rests on
+  the gateways: one that repeats it after an `accept` gets that courier a second job. The alternative
+  is for `available` to name the order that they've delivered.
+- **Should a gateway be heard while it isn't reading?** Once its socket is full, its requests wait,
+  so its `cancel` can lose to a later `accept`, and its `accept` can come too late. One that writes
+  tens of thousands of requests before it reads a reply is stuck until it's cut off. The alternative
+  is to read and write each connection in separate tasks.
 
 ## Rules that must always hold
 1. My dinner is never on offer to two couriers at once.
@@ -33,7 +44,8 @@ SPEC.md is a brief, so these were decided here, and the owner may want them othe
 - An order that's dropped with its connection starts afresh when it's sent again. Its refusals are
   forgotten, and `waited` keeps its place in line.
 - An order has an estimate only while it's on offer. That supposes that the courier accepts at once,
-  and is revised after a round if it has moved by 10 s or more.
+  and is revised after a round if it has moved by 10 s or more. It's also only taken back after a
+  round, so it outlasts its offer until then.
 - If an order or a courier goes while a round is being solved, its partner waits for the next round.
 - Where a round could serve either of two orders for the same total cost, the longer wait wins, even
   by less than a second. Where the orders that it serves could trade couriers for the same total, the

@@ -63,7 +63,7 @@ seconds, and a gateway may send 0 to 86,400.
 | `confirmed` | `order`, `courier` | Finishes an offer. The job is theirs, and they're no longer free. |
 | `withdrawn` | `order`, `courier`, `reason` | Finishes an offer: `refused`, `expired`, `canceled`, `unavailable`, `moved` or `disconnected`. |
 | `no_such_order`, `no_such_offer`, `no_room` | the request's ids | A `cancel`, an answer or an `available` did nothing. |
-| `invalid` | `detail`, and `order` if the line named one | A line wasn't understood, and did nothing. |
+| `invalid` | `detail`, and `order` if the line was JSON with a valid id there | A line wasn't understood, and did nothing. |
 | `goodbye` | `reason` | The connection is closing: `unauthorized`, `try_later`, `idle`, `line_too_long`, `too_far_behind` or `shutting_down`. |
 
 **If a connection is lost,** its open orders and its couriers are dropped. But an order that was
@@ -74,9 +74,12 @@ couriers who are still free. If the old connection is still open, they move to t
 old one is told `moved`.
 
 **Limits.** There's room for 2,000 open orders, 5,000 free couriers and 500,000 orders an hour. A
-line may have 4,096 bytes, and a gateway may fall 50,000 messages behind. With the first two full, a
-round took 0.4 s, or up to 8 s if every order came from one kitchen. Requests are still answered
-meanwhile.
+line may have 4,096 bytes. With the first two full, a round took 0.4 s, or up to 8 s if every order
+came from one kitchen or one small district. Requests are still answered meanwhile.
+
+**Keep reading while you send.** Once a gateway's socket is full of unread messages, which can take
+just a few thousand, its own requests wait until it reads. It's cut off if it reads nothing for 60 s,
+or falls 50,000 messages behind. Its calls and offers then end with no message of their own.
 
 ## The cost
 
@@ -92,7 +95,8 @@ who refused an order, or let its offer expire, isn't considered for it again.
 ## What's proved
 
 Each of these is about one step: a request, an offer, an expiry or a lost connection. They hold for
-any order of steps, and take the time and the sender as given.
+any order of steps, and take the time and the sender as given. A request's time is when the server
+reads it, and a message counts as told once it's addressed, whether or not it arrives.
 
 - **One offer each.** An order has at most one live offer, and so does a courier. An `offer` is
   produced exactly when a round's choice is still waiting, free and not declined, and it has the
@@ -113,10 +117,11 @@ any order of steps, and take the time and the sender as given.
   its time is up. That courier gets no offer of that order while it stays open.
 - **A round is given the right problem.** It sees every waiting order and free courier, and no
   others, and prices each pair by the formula above.
-- **Waiting never hurts.** An open order's waiting time is never reset. An order that a round serves
-  would also be served if it had waited longer, with all else the same. Nobody is passed over for an
-  order from the same kitchen that has waited fewer seconds and is ready no sooner, unless that
-  courier has declined them.
+- **Waiting never costs an order its turn.** An open order's waiting time is never reset. An order
+  that a round serves would also be served if it had waited longer, with all else the same. Nobody
+  is left without a courier while one goes to an order from the same kitchen that has waited fewer
+  seconds and is ready no sooner, unless that courier has declined them. Which courier an order gets,
+  where plans tie, is only tested.
 - **Quotas.** The three quotas are never passed, and an `order` or an `available` is always taken if
   there's room.
 - **No silent loss.** A connected gateway's messages go into its outbox in order, or else that's
