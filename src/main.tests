@@ -276,6 +276,23 @@ test "a gateway that missed an acceptance doesn't get a second courier" with sce
   })
 }
 
+// South's Ann has accepted north's soup.
+fn send_ann_out_with_soup() {
+  offer_soup_to_ann()
+  expect send("south", accept("soup", "ann")) == [confirmed("soup", "ann")]
+  expect receive("north") == [assigned("soup", "ann")]
+}
+
+test "a repeated `available` doesn't get a busy courier a second job" with scenarios {
+  with_server(() => {
+    send_ann_out_with_soup()
+    _ = send("north", order("pie", 0))
+    _ = send("south", available("ann", 0))
+    wait(4s)
+    expect receive("south") == []
+  })
+}
+
 test "a shutdown finishes every call and offer, without delay" with scenarios {
   with_server(() => {
     offer_soup_to_ann()
