@@ -5,12 +5,13 @@ import ./city { Point }
 import ./dispatch { Dispatch, Letter }
 import ./fixtures
 import ./protocol {
-  CourierRef, GatewayId, Job, Match, Message, OrderCall, OrderRef, Request, Sighting, Unassigned,
-  Withdrawn,
+  Availability, CourierRef, GatewayId, Job, Match, Message, OrderCall, OrderId, OrderRef, Request,
+  Sighting, Unassigned, Withdrawn,
 }
 import ./round
 
 const offer_seconds = 20
+const memory_seconds = 3600
 
 // Times are seconds from the start of the test.
 data Call { gateway: GatewayId, details: OrderCall, opened: Int, declined_by: Set<Text> = Set() }
@@ -23,6 +24,9 @@ type Auditor {
   riders: Map<Text, Rider> = Map(),
   callbacks: Map<Text, Callback> = Map(),  // by order
   outcomes: Map<Text, Message> = Map(),
+  ended_at: Map<Text, Int> = Map(),
+  jobs: Map<Text, Text> = Map(),  // by courier
+  has_seen_assignment: Bool = false,
 }
 
 // ## What the gateways hear
@@ -33,6 +37,7 @@ fn Auditor.hear(edit self, letters: [Letter]) {
     match message {
       :offer(job) => {
         expect @is_waiting(job.order) and @is_free(job.courier)
+        expect not @jobs.has(job.courier)
         expect not @calls[job.order].declined_by.has(job.courier)
         expect to == @riders[job.courier].gateway
         expect job == @job(job.order, job.courier)
@@ -47,12 +52,17 @@ fn Auditor.hear(edit self, letters: [Letter]) {
         }
       }
       :confirmed(end) => {
-        if @end_callback(end.order, end.courier, to) { @riders.swap_remove(end.courier) }
+        if @end_callback(end.order, end.courier, to) {
+          @riders.swap_remove(end.courier)
+          @jobs[end.courier] = end.order
+        }
+
         @settle(end.order, :assigned(end))
       }
       :assigned(end) => {
         @settle(end.order, message)
         @end_call(end.order, to)
+        @has_seen_assignment = true
       }
       :unassigned(end) => {
         if end.reason is :canceled | :timed_out { @settle(end.order, message) }
@@ -74,6 +84,13 @@ fn Auditor.hear(edit self, letters: [Letter]) {
 // Nobody ever hears of two outcomes for one order.
 fn Auditor.settle(edit self, order: Str, outcome: Message) {
   expect @outcomes.get_or_insert(order, outcome) == outcome
+  if not @ended_at.has(order) { @ended_at[order] = @now }
+}
+
+fn Auditor.forget(edit self) {
+  @ended_at.retain((_, at) => @now < at + memory_seconds)
+  @outcomes.retain((order, _) => @ended_at.has(order))
+  @jobs.retain((_, order) => @ended_at.has(order))
 }
 
 fn Auditor.end_call(edit self, order: Str, to: GatewayId) {
@@ -120,7 +137,11 @@ fn Auditor.reply(self, request: Request) -> Message? {
       if has_won { :confirmed(answer) } else { :no_such_offer(answer) }
     }
     :status => fixtures.status(@calls.size, @riders.size, @callbacks.size)
-    :available(_) | :position(_) | :unavailable(_) => none
+    :available(report) => {
+      order = try @jobs.get(report.courier)
+      if report.delivered == order { none } else { fixtures.on_a_job(report.courier, order) }
+    }
+    :position(_) | :unavailable(_) => none
   }
 }
 
@@ -148,7 +169,11 @@ fn Auditor.hear_request(edit self, from: GatewayId, request: Request, letters: [
       @calls.get_or_insert(details.order, Call { gateway: from, details, opened: @now }).gateway =
         from
     }
-    :available(seen) => @riders[seen.courier] = Rider { gateway: from, at: seen.at }
+    :available(seen) => if @reply(request) is none {
+      expect letters.all(letter => letter.message is :withdrawn(_))
+      @jobs.swap_remove(seen.courier)
+      @riders[seen.courier] = Rider { gateway: from, at: seen.at }
+    }
     :position(seen) => if edit @riders.get(seen.courier) is some(rider) { rider.at = seen.at }
     :unavailable(target) => { @riders.swap_remove(target.courier) }
     :cancel(_) | :accept(_) | :refuse(_) | :status => {}
@@ -230,7 +255,15 @@ fn random_request(edit rng: random.Rng, auditor: Auditor) -> Request {
       timeout: rng.below(120),
     })
     4 => :cancel(OrderRef { order })
-    5..=7 => :available(Sighting { courier, at: random_point(edit rng) })
+    5..=7 => {
+      delivered: OrderId? = match rng.below(4) {
+        0 => none
+        1 => order
+        else => auditor.jobs.get(courier).map(job => OrderId(job))
+      }
+
+      :available(Availability { courier, at: random_point(edit rng), delivered })
+    }
     8 => :position(Sighting { courier, at: random_point(edit rng) })
     9 => :unavailable(CourierRef { courier })
     10..=12 => :accept(answer)
@@ -246,7 +279,7 @@ test "whatever gateways do, every call, offer and round keeps the rules" {
   for _ in 0..1_000 {
     now = start + auditor.now * 1s
     gateway = rng.below(3)
-    match rng.below(100) {
+    match rng.below(102) {
       0 => {
         auditor.hear(dispatch.disconnect(gateway, now))
         auditor.riders.retain((_, rider) => rider.gateway != gateway)
@@ -274,6 +307,13 @@ test "whatever gateways do, every call, offer and round keeps the rules" {
         auditor.hear_plan(matches)
         plan = matches
       }
+
+      // Now and then, enough time passes for some of the orders to be forgotten.
+      33 => if rng.below(2) == 0 { auditor.now += rng.below(memory_seconds) }
+      34 => {
+        dispatch.forget_old_orders(now)
+        auditor.forget()
+      }
       else => {
         request = random_request(edit rng, auditor)
         auditor.hear_request(gateway, request, dispatch.handle(gateway, request, now))
@@ -281,5 +321,5 @@ test "whatever gateways do, every call, offer and round keeps the rules" {
     }
   }
 
-  expect auditor.outcomes.any((_, outcome) => outcome is :assigned(_))
+  expect auditor.has_seen_assignment
 }

@@ -7,8 +7,9 @@ import ./city { Point }
 import ./offers { Offer, Offers }
 import ./pricing
 import ./protocol {
-  CourierId, CourierRef, Estimate, GatewayId, Job, Match, Message, OrderCall, OrderId, OrderRef,
-  Request, Seconds, Sighting, Status, Unassigned, UnassignedReason, Withdrawn, WithdrawnReason,
+  Availability, Busy, CourierId, CourierRef, Estimate, GatewayId, Job, Match, Message, OrderCall,
+  OrderId, OrderRef, Request, Seconds, Sighting, Status, Unassigned, UnassignedReason, Withdrawn,
+  WithdrawnReason,
 }
 import ./round { Snapshot, WaitingOrder }
 
@@ -52,6 +53,7 @@ pub type Dispatch {
   couriers: Map<CourierId, Courier> = Map(),
   offers: Offers = Offers(),
   endings: Map<OrderId, Ending> = Map(),
+  jobs: Map<CourierId, OrderId> = Map(),  // what each courier who is out has yet to deliver
 }
   // An offer is for an open order, to a free courier who hasn't declined it.
   claim every id, offer in @offers.by_order {
@@ -98,6 +100,31 @@ pub type Dispatch {
   claim every id, _ in @orders { not @endings.has(id) }
   claim every method except [forget_old_orders] {
     every id, ending in old @endings { @endings.get(id) == ending }
+  }
+
+  // **No second job.** A courier who is out has won that order, and is neither free nor on offer.
+  claim every courier, id in @jobs { @endings.get(id)?.outcome == Outcome.assigned(courier) }
+  claim every courier, _ in @jobs { not @couriers.has(courier) }
+  claim every _, offer in @offers.by_order { not @jobs.has(offer.courier) }
+
+  // Whoever wins an order is out on it from then, and a job begins at no other time.
+  claim every method {
+    every id, ending in @endings {
+      if not (old @endings).has(id) and ending.outcome is :assigned(courier) {
+        @jobs.get(courier) == id
+      }
+    }
+  }
+
+  claim every method {
+    every courier, id in @jobs { (old @jobs).get(courier) == id or not (old @endings).has(id) }
+  }
+
+  // While its order is remembered, only a request ends a job. `handle` says which.
+  claim every method except [handle, add_courier] {
+    every courier, id in old @jobs {
+      if @endings.has(id) { @jobs.get(courier) == id }
+    }
   }
 
 pub fn Dispatch.new() -> Dispatch { Dispatch {} }
@@ -150,15 +177,20 @@ pub fn Dispatch.handle(
     settles_cancellation(old self, self, from, target.order, now, result)
   }
 
-  // Only `available` frees a courier, so one who is out on a job gets no offer until then.
+  // Only `available` frees a courier, and one who is out stays out unless it names their order.
   claim every id, _ in @couriers {
-    (old @couriers).has(id) or (request is :available(sighting) and sighting.courier == id)
+    (old @couriers).has(id) or (request is :available(report) and report.courier == id)
+  }
+
+  claim every courier, id in old @jobs {
+    @jobs.get(courier) == id
+      or (request is :available(report) and report.courier == courier and report.delivered == id)
   }
 
   match request {
     :order(call) => @open(from, call, now)
     :cancel(target) => @cancel(from, target.order, now)
-    :available(sighting) => @add_courier(from, sighting, now)
+    :available(report) => @add_courier(from, report, now)
     :position(sighting) => @move_courier(sighting)
     :unavailable(target) => @remove_courier(target.courier, :unavailable, now)
     :accept(answer) => @accept(from, answer, now)
@@ -214,17 +246,17 @@ fn Dispatch.cancel(edit self, from: GatewayId, id: OrderId, now: MonotonicTime) 
 fn Dispatch.add_courier(
   edit self,
   from: GatewayId,
-  sighting: Sighting,
+  report: Availability,
   now: MonotonicTime,
 ) -> List<Letter> {
-  id = sighting.courier
+  id = report.courier
   if @couriers.size >= max_couriers and not @couriers.has(id) {
     return tell(from, :no_room(CourierRef { courier: id }))
   }
 
   // An offer that went to an old connection may never have arrived, so it's made afresh.
   letters = if @couriers.get(id)?.gateway == from { [] } else { @remove_courier(id, :moved, now) }
-  @couriers[id] = Courier { gateway: from, at: sighting.at }
+  @couriers[id] = Courier { gateway: from, at: report.at }
   letters
 }
 

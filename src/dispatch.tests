@@ -186,7 +186,7 @@ fn ride_for(id: OrderId, calls: [OrderCall], places: [Point]) -> Int? {
   var dispatch = Dispatch()
   for call in calls { _ = dispatch.ask(north, :order(call)) }
   for n, at in places {
-    _ = dispatch.ask(south, :available(Sighting { courier: "{n}", at }))
+    _ = dispatch.ask(south, :available(Availability { courier: "{n}", at }))
   }
 
   _ = dispatch.hold_round()

@@ -1,8 +1,8 @@
 // Short ways for tests to write requests and messages.
 import ./city { Coordinate, Point }
 import ./protocol {
-  CourierId, CourierRef, Estimate, Job, Match, Message, OrderCall, OrderId, OrderRef, Request,
-  Sighting, Status, Unassigned, UnassignedReason, Withdrawn, WithdrawnReason,
+  Availability, Busy, CourierId, CourierRef, Estimate, Job, Match, Message, OrderCall, OrderId,
+  OrderRef, Request, Sighting, Status, Unassigned, UnassignedReason, Withdrawn, WithdrawnReason,
 }
 
 // Most tests happen along one street.
@@ -17,8 +17,8 @@ pub fn order(id: OrderId, x: Coordinate) -> Request { :order(call(id, x)) }
 
 pub fn cancel(id: OrderId) -> Request { :cancel(OrderRef { order: id }) }
 
-pub fn available(courier: CourierId, x: Coordinate) -> Request {
-  :available(Sighting { courier, at: east(x) })
+pub fn available(courier: CourierId, x: Coordinate, delivered: OrderId? = none) -> Request {
+  :available(Availability { courier, at: east(x), delivered })
 }
 
 pub fn position(courier: CourierId, x: Coordinate) -> Request {
@@ -51,6 +51,10 @@ pub fn withdrawn(id: OrderId, courier: CourierId, reason: WithdrawnReason) -> Me
 
 pub fn no_such_offer(id: OrderId, courier: CourierId) -> Message {
   :no_such_offer(Match { order: id, courier })
+}
+
+pub fn on_a_job(courier: CourierId, id: OrderId) -> Message {
+  :on_a_job(Busy { courier, order: id })
 }
 
 pub fn estimate(id: OrderId, arrives_in: Int?) -> Message {

@@ -40,13 +40,20 @@ spec fn admits_order(
     and order.declined_by.is_empty()
 }
 
+// A courier who is out stays out, unless their order was delivered. Anyone else is now free, if
+// there's room.
 spec fn admits_courier(
   was: Dispatch,
   after: Dispatch,
   from: GatewayId,
-  seen: Sighting,
+  seen: Availability,
   letters: [Letter],
 ) -> Bool {
+  if was.jobs.get(seen.courier) is some(order) and seen.delivered != order {
+    busy = Busy { courier: seen.courier, order }
+    return identical(after, was) and is_told(letters, from, :on_a_job(busy))
+  }
+
   if was.couriers.has(seen.courier) or was.couriers.size < 5_000 {
     after.couriers.get(seen.courier) == Courier { gateway: from, at: seen.at }
   } else {

@@ -33,8 +33,8 @@ pub fn parse_token(line: [u8]) -> Text? {
 pub type Request =
   | order(OrderCall)  // opens a call, which `assigned` or `unassigned` finishes
   | cancel(OrderRef)
-  | available(Sighting)  // the courier is free for a job
-  | position(Sighting)   // the courier has moved, and may or may not be free
+  | available(Availability)  // the courier is free for a job
+  | position(Sighting)       // the courier has moved, and may or may not be free
   | unavailable(CourierRef)
   | accept(Match)
   | refuse(Match)
@@ -50,6 +50,9 @@ pub data OrderCall {
 }
 
 pub data Sighting { courier: CourierId, at: Point }
+
+// A courier who is out on a job is only freed if `delivered` names it.
+pub data Availability { courier: CourierId, at: Point, delivered: OrderId? = none }
 
 pub Request is Json { tag = :member("type") }
 
@@ -69,6 +72,7 @@ pub type Message =
   | no_such_offer(Match)
   | no_such_order(OrderRef)
   | no_room(CourierRef)
+  | on_a_job(Busy)
   | status(Status)
   | invalid(Invalid)
   | goodbye(Goodbye)
@@ -103,6 +107,9 @@ pub type WithdrawnReason =
   | unavailable
   | moved         // another connection reported the courier as available
   | disconnected  // the order's connection is ending, or the courier's
+
+// The order that a courier has to deliver before they're available again.
+pub data Busy { courier: CourierId, order: OrderId }
 
 pub data Status { orders: Size, couriers: Size, offers: Size }
 

@@ -1,8 +1,8 @@
 // The other tests write and read JSON with the server's own types, so they'd pass if a name on the
 // wire changed. These lines are from README.md.
 import ./fixtures {
-  accept, assigned, available, cancel, confirmed, estimate, no_such_offer, position, refuse, status,
-  unassigned, unavailable, withdrawn,
+  accept, assigned, available, cancel, confirmed, estimate, no_such_offer, on_a_job, position,
+  refuse, status, unassigned, unavailable, withdrawn,
 }
 
 const soup = `"order":"soup","kitchen":{"x":0,"y":0},"customer":{"x":0,"y":500}`
@@ -14,6 +14,8 @@ test "each request is read from its line" {
     == :order(OrderCall { ..call, waited: 86_400, timeout: 0 })
   expect parse(`{"type":"cancel","order":"soup"}`) == cancel("soup")
   expect parse(`{"type":"available","courier":"ann","at":{"x":4,"y":0}}`) == available("ann", 4)
+  expect parse(`{"type":"available","courier":"ann","at":{"x":4,"y":0},"delivered":"soup"}`)
+    == available("ann", 4, delivered: "soup")
   expect parse(`{"type":"position","courier":"ann","at":{"x":4,"y":0}}`) == position("ann", 4)
   expect parse(`{"type":"unavailable","courier":"ann"}`) == unavailable("ann")
   expect parse(`{"type":"accept","order":"soup","courier":"ann"}`) == accept("soup", "ann")
@@ -33,8 +35,18 @@ test "a field that's misspelled, missing or out of range makes an order invalid"
   expect parse("\{\"type\":\"order\",{soup}{rest}}") fails json.Error { .. }
 }
 
+test "only `available` can report a delivery" {
+  expect parse(
+    `{"type":"position","courier":"ann","at":{"x":4,"y":0},"delivered":"soup"}`
+  ) fails json.Error { .. }
+}
+
 test "an id has 1 to 64 bytes" {
-  start = each(`{"type":"cancel","order":`, `{"type":"unavailable","courier":`)
+  start = each(
+    `{"type":"cancel","order":`,
+    `{"type":"unavailable","courier":`,
+    `{"type":"available","courier":"ann","at":{"x":4,"y":0},"delivered":`,
+  )
   expect parse("{start}\"{each("a", "é".repeat(32))}\"}") succeeds
   expect parse("{start}\"{each("", "é".repeat(32) + "a")}\"}") fails json.Error { .. }
 }
@@ -55,6 +67,7 @@ test "each message is written as its line" {
   expect wire(:no_such_order(OrderRef { order: "soup" }))
     == `{"type":"no_such_order","order":"soup"}`
   expect wire(:no_room(CourierRef { courier: "ann" })) == `{"type":"no_room","courier":"ann"}`
+  expect wire(on_a_job("ann", "soup")) == `{"type":"on_a_job","courier":"ann","order":"soup"}`
   expect wire(status(3, 2, 1)) == `{"type":"status","orders":3,"couriers":2,"offers":1}`
   expect wire(:goodbye(Goodbye { reason: :too_far_behind }))
     == `{"type":"goodbye","reason":"too_far_behind"}`
