@@ -14,9 +14,6 @@ SPEC.md is a brief, so these were decided here, and the owner may want them othe
   if a customer cancels through one gateway while the order's own is reconnecting, the order is sent
   again and gets a courier. Remembering it would stop that, but a mistaken `cancel` would then block
   its id for an hour.
-- **Should `available` be believed of a courier who has just accepted?** It is, so rule 2 rests on
-  the gateways: one that repeats it after an `accept` gets that courier a second job. The alternative
-  is for `available` to name the order that they've delivered.
 - **Should a gateway be heard while it isn't reading?** Once its socket is full, its requests wait,
   so its `cancel` can lose to a later `accept`, and its `accept` can come too late. One that writes
   tens of thousands of requests before it reads a reply is stuck until it's cut off. The alternative
@@ -24,7 +21,9 @@ SPEC.md is a brief, so these were decided here, and the owner may want them othe
 
 ## Rules that must always hold
 1. My dinner is never on offer to two couriers at once.
-2. As a courier, I never have two offers at once, nor any while I'm out on a job.
+2. As a courier, I never have two offers at once. I get no offer between accepting a job and being
+   reported as having delivered it, for as long as its order is remembered, whatever else a gateway
+   sends or repeats.
 3. Each round finds couriers for as many orders as it can, and no way of serving that many costs
    less.
 4. If I cancel just as a courier accepts, only one of us wins, and we're both told the same thing.

@@ -48,7 +48,7 @@ seconds, and a gateway may send 0 to 86,400.
 | `hello` | `token` | The first line. The reply is `welcome`. |
 | `order` | `order`, `kitchen`, `customer`, `ready_in`, and optionally `waited` (0) and `timeout` (1800) | Opens a call. `waited` is how long the customer has waited already. |
 | `cancel` | `order` | The reply is the order's outcome, which is `assigned` if a courier got there first. |
-| `available` | `courier`, `at` | The courier is free. Send it when a shift begins, and after each delivery. |
+| `available` | `courier`, `at`, and optionally `delivered` | The courier is free. Send it when a shift begins, and after each delivery, with that order's id in `delivered`. |
 | `position` | `courier`, `at` | The courier has moved. It's ignored if they aren't free. |
 | `unavailable` | `courier` | The courier is no longer free. |
 | `accept`, `refuse` | `order`, `courier` | Answers an offer. A courier has the job only once it's `confirmed`. |
@@ -60,11 +60,18 @@ seconds, and a gateway may send 0 to 86,400.
 | `assigned` | `order`, `courier` | Finishes a call. |
 | `unassigned` | `order`, `reason` | Finishes a call: `canceled`, `timed_out`, `full`, `moved` or `disconnected`. |
 | `offer` | `order`, `courier`, `kitchen`, `customer`, `ready_in`, `expires_in_ms` | A callback, to the connection that reported the courier as available. |
-| `confirmed` | `order`, `courier` | Finishes an offer. The job is theirs, and they're no longer free. |
+| `confirmed` | `order`, `courier` | Finishes an offer. The job is theirs, and they're out on it. |
 | `withdrawn` | `order`, `courier`, `reason` | Finishes an offer: `refused`, `expired`, `canceled`, `unavailable`, `moved` or `disconnected`. |
 | `no_such_order`, `no_such_offer`, `no_room` | the request's ids | A `cancel`, an answer or an `available` did nothing. |
+| `on_a_job` | `courier`, `order` | An `available` did nothing, since the courier has yet to deliver this order. |
 | `invalid` | `detail`, and `order` if the line was JSON with a valid id there | A line wasn't understood, and did nothing. |
 | `goodbye` | `reason` | The connection is closing: `unauthorized`, `try_later`, `idle`, `line_too_long`, `too_far_behind` or `shutting_down`. |
+
+**A courier is out on a job** from their `confirmed`, until any gateway sends an `available` whose
+`delivered` names that order. If that gets `no_room`, they're still out, so send it again later. Any
+other `available` for them gets `on_a_job`, even if there's no room. For a courier who isn't out,
+`delivered` is ignored, so it's safe to repeat. A job is forgotten with its order, an hour after it
+was accepted, and a plain `available` is then believed.
 
 **If a connection is lost,** its open orders and its couriers are dropped. But an order that was
 assigned, was canceled or timed out is remembered for an hour, and repeating its `order`, its
@@ -100,8 +107,11 @@ reads it, and a message counts as told once it's addressed, whether or not it ar
 
 - **One offer each.** An order has at most one live offer, and so does a courier. An `offer` is
   produced exactly when a round's choice is still waiting, free and not declined, and it has the
-  order's places and the cooking time that's left. Only `available` makes a courier free. The server
-  believes it, so a gateway mustn't send it for someone who's out on a job.
+  order's places and the cooking time that's left. Only `available` makes a courier free.
+- **No second job.** A courier who wins an order is out on it, and is neither free nor on offer
+  until an `available` names it as delivered, or the order is forgotten. Any other `available` for
+  them changes nothing, and gets `on_a_job`. Only a new win begins a job, and none outlasts the
+  memory of its order.
 - **The race.** An acceptance in time always wins the order, and its sender and the gateways that
   hold the offer and the call are each told. Canceling an open order always succeeds, and its
   sender, its caller and a courier who was deciding are each told. Whichever comes second changes
@@ -123,7 +133,7 @@ reads it, and a message counts as told once it's addressed, whether or not it ar
   seconds and is ready no sooner, unless that courier has declined them. Which courier an order gets,
   where plans tie, is only tested.
 - **Quotas.** The three quotas are never passed, and an `order` or an `available` is always taken if
-  there's room.
+  there's room, unless the order has ended or the courier is still out.
 - **No silent loss.** A connected gateway's messages go into its outbox in order, or else that's
   marked as overflowed. A connection that finds the mark handles no further request.
 - No edit of the shared state can panic, and no connection is served without a valid token.

@@ -41,7 +41,7 @@ fn Order.arrival(self, from: Point, now: MonotonicTime) -> MonotonicTime {
   pickup + city.ride(@kitchen, @customer) * 1s
 }
 
-// A courier who accepts a job is removed, until their gateway says that they're free again.
+// A courier who accepts a job is removed, until a gateway says that they've delivered it.
 data Courier { gateway: GatewayId, at: Point }
 
 // How an order ended. It's remembered, so that a gateway that missed it can ask again.
@@ -250,12 +250,17 @@ fn Dispatch.add_courier(
   now: MonotonicTime,
 ) -> List<Letter> {
   id = report.courier
+  if @jobs.get(id) is some(order) and report.delivered != order {
+    return tell(from, :on_a_job(Busy { courier: id, order }))
+  }
+
   if @couriers.size >= max_couriers and not @couriers.has(id) {
     return tell(from, :no_room(CourierRef { courier: id }))
   }
 
   // An offer that went to an old connection may never have arrived, so it's made afresh.
   letters = if @couriers.get(id)?.gateway == from { [] } else { @remove_courier(id, :moved, now) }
+  @jobs.swap_remove(id)
   @couriers[id] = Courier { gateway: from, at: report.at }
   letters
 }
@@ -441,6 +446,7 @@ fn Dispatch.accept(edit self, from: GatewayId, answer: Match, now: MonotonicTime
   order = @orders.swap_remove(id) else panic("only an open order has an offer")
   @couriers.swap_remove(courier)
   @endings[id] = Ending { outcome: :assigned(courier), at: now }
+  @jobs[courier] = id
   tell_both(offer.gateway, from, :confirmed(answer)) + tell(order.gateway, :assigned(answer))
 }
 
@@ -532,6 +538,7 @@ pub fn Dispatch.forget_old_orders(edit self, now: MonotonicTime) {
   }
 
   @endings.retain((_, ending) => now - ending.at < memory_span)
+  @jobs.retain((_, id) => @endings.has(id))
 }
 
 fn keys_where<K: Key + Copy + Owned, V>(map: Map<K, V>, matches: fn(V) -> Bool) -> List<K> {

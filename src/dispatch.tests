@@ -2,8 +2,8 @@ import random
 import tasks
 import ./city { Coordinate }
 import ./fixtures {
-  accept, assigned, available, cancel, confirmed, estimate, no_such_offer, order, position, refuse,
-  unavailable,
+  accept, assigned, available, cancel, confirmed, estimate, no_such_offer, on_a_job, order,
+  position, refuse, unavailable,
 }
 
 const north = 0
@@ -127,8 +127,30 @@ test "a courier gets no offer while deciding, or while out on a job" {
   expect dispatch.hold_round() == []
   _ = dispatch.ask(south, accept("soup", "ann"))
   expect dispatch.hold_round() == []
-  _ = dispatch.ask(south, available("ann", 0))
+  _ = dispatch.ask(south, available("ann", 0, delivered: "soup"))
   expect dispatch.hold_round() == tell(south, fixtures.offer("pie", 0, "ann"))
+}
+
+test "a full fleet doesn't hide a job, or end one" {
+  var dispatch = soup_offered_to_ann()
+  _ = dispatch.ask(south, accept("soup", "ann"))
+  for n in 0..5_000 { expect dispatch.ask(north, available("{n}", 0)) == [] }
+  expect dispatch.ask(south, available("ann", 0)) == tell(south, on_a_job("ann", "soup"))
+  expect dispatch.ask(south, available("ann", 0, delivered: "soup"))
+    == tell(south, :no_room(CourierRef { courier: "ann" }))
+
+  _ = dispatch.ask(north, unavailable("0"))
+  expect dispatch.ask(south, available("ann", 0)) == tell(south, on_a_job("ann", "soup"))
+  expect dispatch.ask(south, available("ann", 0, delivered: "soup")) == []
+}
+
+test "a job is remembered for an hour" {
+  var dispatch = soup_offered_to_ann()
+  _ = dispatch.ask(south, accept("soup", "ann"))
+  dispatch.forget_old_orders(Clock.monotonic() + 3599s)
+  expect dispatch.ask(south, available("ann", 0)) == tell(south, on_a_job("ann", "soup"))
+  dispatch.forget_old_orders(Clock.monotonic() + 3601s)
+  expect dispatch.ask(south, available("ann", 0)) == []
 }
 
 test "an order that's canceled while its round is solved isn't offered" {

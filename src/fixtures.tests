@@ -53,6 +53,8 @@ pub fn no_such_offer(id: OrderId, courier: CourierId) -> Message {
   :no_such_offer(Match { order: id, courier })
 }
 
+pub fn no_such_order(id: OrderId) -> Message { :no_such_order(OrderRef { order: id }) }
+
 pub fn on_a_job(courier: CourierId, id: OrderId) -> Message {
   :on_a_job(Busy { courier, order: id })
 }

@@ -4,8 +4,8 @@ import tasks
 import server/scenarios { checkpoint, close, send_sigterm, wait, write_bytes, write_bytes_until }
 import ./city { Coordinate }
 import ./fixtures {
-  accept, assigned, available, cancel, confirmed, estimate, no_such_offer, offer, order, position,
-  refuse, status, unassigned, withdrawn,
+  accept, assigned, available, cancel, confirmed, estimate, no_such_offer, no_such_order, offer,
+  on_a_job, order, position, refuse, status, unassigned, unavailable, withdrawn,
 }
 import ./protocol { Goodbye, Message, OrderCall, Parting, Request }
 
@@ -287,9 +287,87 @@ test "a repeated `available` doesn't get a busy courier a second job" with scena
   with_server(() => {
     send_ann_out_with_soup()
     _ = send("north", order("pie", 0))
-    _ = send("south", available("ann", 0))
+    expect send("south", available("ann", 0)) == [on_a_job("ann", "soup")]
+    expect send("south", available("ann", 0, delivered: "tea")) == [on_a_job("ann", "soup")]
     wait(4s)
     expect receive("south") == []
+    expect send("south", :status) == [status(1, 0)]
+
+    delivery = available("ann", 0, delivered: "soup")
+    expect send("south", delivery) == []
+    wait(2s)
+    expect receive("south") == [offer("pie", 0, "ann")]
+    expect send("south", delivery) == []
+    expect send("south", accept("pie", "ann")) == [confirmed("pie", "ann")]
+    expect send("south", delivery) == [on_a_job("ann", "pie")]
+
+    nameless = `{"type":"available","courier":"ann","at":{"x":0,"y":0},"delivered":""}`
+    expect to_messages(send_text("south", "{nameless}\n")) is [:invalid(_)]
+  })
+}
+
+test "a job outlasts its connection, and doesn't begin again once it's delivered" with scenarios {
+  with_server(() => {
+    send_ann_out_with_soup()
+    expect send("south", unavailable("ann")) == []
+    close("south")
+
+    sign_in("west")
+    expect send("west", available("ann", 0)) == [on_a_job("ann", "soup")]
+    expect send("west", available("ann", 0, delivered: "soup")) == []
+    expect send("west", accept("soup", "ann")) == [confirmed("soup", "ann")]
+    expect send("west", :status) == [status(0, 1)]
+    expect send("west", available("ann", 0)) == []
+  })
+}
+
+// Lets this much time pass, in which the gateway is closed as idle, and signs it in again.
+fn come_back_after(pause: Duration, gateway: Str) {
+  wait(pause)
+  expect receive(gateway) == [:goodbye(Goodbye { reason: :idle })]
+  sign_in(gateway)
+}
+
+test "a job is forgotten with its own order, and not with an earlier one" with scenarios {
+  with_server(() => {
+    send_ann_out_with_soup()
+    come_back_after(20m, "south")
+    expect send("south", available("ann", 0, delivered: "soup")) == []
+
+    come_back_after(10m, "south")
+    expect send_each("south", [available("ann", 0), order("pie", 0)]) == []
+    wait(2s)
+    expect send("south", accept("pie", "ann")).has(confirmed("pie", "ann"))
+
+    come_back_after(35m, "south")
+    expect send("south", cancel("soup")) == [no_such_order("soup")]
+    expect send("south", available("ann", 0)) == [on_a_job("ann", "pie")]
+
+    come_back_after(30m, "south")
+    expect send("south", available("ann", 0)) == []
+    expect send("south", :status) == [status(0, 1)]
+  })
+}
+
+test "an acceptance races a repeated `available`, and the courier gets one job" with scenarios {
+  with_server(() => {
+    offer_soup_to_ann()
+    _ = send("north", order("pie", 0))
+    (answer, reply) = simulate(
+      only: [],
+      () => tasks.all(
+        () => send("south", accept("soup", "ann")),
+        () => send("north", available("ann", 0)),
+      ),
+    )
+    wait(2s)
+    if answer == [confirmed("soup", "ann")] {
+      expect reply == [assigned("soup", "ann"), on_a_job("ann", "soup")]
+      expect send("south", :status) == [status(1, 0)]
+    } else {
+      expect answer == [withdrawn("soup", "ann", :moved), no_such_offer("soup", "ann")]
+      expect send("south", :status) == [status(2, 1, offers: 1)]
+    }
   })
 }
 

@@ -18,10 +18,12 @@ fn fill(
   edit fleet: listener.Connection,
   batch: Str,
   kitchen_count: Size,
+  jobs: Map<Text, Text>,
 ) {
   var rng = random.new(1)
   for n in 0..courier_count {
-    say(edit fleet, "available", ",\"courier\":\"{n}\",\"at\":{somewhere(edit rng)}")
+    delivery = if jobs.get("{n}") is some(order) { ",\"delivered\":\"{order}\"" } else { "" }
+    say(edit fleet, "available", ",\"courier\":\"{n}\",\"at\":{somewhere(edit rng)}{delivery}")
   }
 
   kitchens = List.filled_by(kitchen_count, _ => somewhere(edit rng))
@@ -32,7 +34,8 @@ fn fill(
 }
 
 // Accepts every offer, and checks that each call finishes with the courier who was confirmed.
-fn serve_all(edit orders: listener.Connection, edit fleet: listener.Connection) {
+// Returns the order that each of those couriers is out on.
+fn serve_all(edit orders: listener.Connection, edit fleet: listener.Connection) -> Map<Text, Text> {
   var confirmed = Map<Text, Text>()
   while confirmed.size < order_count {
     Heard { kind, order, courier, .. } = hear(edit fleet)
@@ -43,7 +46,8 @@ fn serve_all(edit orders: listener.Connection, edit fleet: listener.Connection) 
     }
   }
 
-  if Set.of(confirmed.values()).size != order_count { panic("a courier has two jobs") }
+  jobs = Map.of(confirmed.entry_list(), entry => (entry.value, entry.key))
+  if jobs.size != order_count { panic("a courier has two jobs") }
   while not confirmed.is_empty() {
     Heard { kind, order, courier, .. } = hear(edit orders)
     if kind == "estimate" { continue }
@@ -51,23 +55,25 @@ fn serve_all(edit orders: listener.Connection, edit fleet: listener.Connection) 
       panic("the two sides disagree")
     }
   }
+
+  jobs
 }
 
 fn main() {
   (server, port) = gateway.start_server([])
   sockets = [net.connect("127.0.0.1", port), net.connect("127.0.0.1", port)]
-  var orders = sign_in(sockets[0]), fleet = sign_in(sockets[1])
+  var orders = sign_in(sockets[0]), fleet = sign_in(sockets[1]), jobs = Map<Text, Text>()
 
   // Orders from one kitchen all want the same couriers, which is the solver's hardest case.
   for (batch, kitchen_count) in [("spread", 500), ("crowded", 1)] {
     began = Clock.monotonic()
-    fill(edit orders, edit fleet, batch, kitchen_count)
-    serve_all(edit orders, edit fleet)
+    fill(edit orders, edit fleet, batch, kitchen_count, jobs)
+    jobs = serve_all(edit orders, edit fleet)
     Log.line("{batch}: {Clock.monotonic() - began}")
   }
 
   // A long round holds up neither a reply nor a shutdown.
-  fill(edit orders, edit fleet, "last", 1)
+  fill(edit orders, edit fleet, "last", 1, jobs)
   _ = tasks.sleep(2.5s)
   asked = Clock.monotonic()
   say(edit orders, "status", "")
