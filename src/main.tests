@@ -254,6 +254,21 @@ test "a lost connection's order is withdrawn, and can be sent again" with scenar
   })
 }
 
+test "a cancellation stands while the order's own gateway is reconnecting" with scenarios {
+  with_server(() => {
+    _ = send("north", order("soup", 0))
+    close("north")
+    _ = send("south", available("ann", 0))
+    expect send("south", :status) == [status(0, 1)]
+    _ = send("south", cancel("soup"))
+
+    sign_in("north")
+    _ = send("north", order("soup", 0))
+    wait(4s)
+    expect receive("south") == []
+  })
+}
+
 test "a lost connection's couriers are gone, and their orders wait on" with scenarios {
   with_server(() => {
     offer_soup_to_ann()
