@@ -25,7 +25,8 @@ type Auditor {
   callbacks: Map<Text, Callback> = Map(),  // by order
   outcomes: Map<Text, Message> = Map(),
   ended_at: Map<Text, Int> = Map(),
-  jobs: Map<Text, Text> = Map(),  // by courier
+  dropped_at: Map<Text, Int> = Map(),  // the latest time, even if it was sent again since
+  jobs: Map<Text, Text> = Map(),       // by courier
   has_seen_assignment: Bool = false,
 }
 
@@ -67,6 +68,7 @@ fn Auditor.hear(edit self, letters: [Letter]) {
       :unassigned(end) => {
         if end.reason is :canceled | :timed_out { @settle(end.order, message) }
         if end.reason is not :moved { @end_call(end.order, to) }
+        if end.reason is :disconnected { @dropped_at[end.order] = @now }
       }
       :estimate(estimate) => {
         expect @calls[estimate.order].gateway == to
@@ -89,6 +91,7 @@ fn Auditor.settle(edit self, order: Str, outcome: Message) {
 
 fn Auditor.forget(edit self) {
   @ended_at.retain((_, at) => @now < at + memory_seconds)
+  @dropped_at.retain((_, at) => @now < at + memory_seconds)
   @outcomes.retain((order, _) => @ended_at.has(order))
   @jobs.retain((_, order) => @ended_at.has(order))
 }
@@ -122,11 +125,16 @@ fn Auditor.is_in_time(self, answer: Match) -> Bool {
   callback.courier == answer.courier and @now < callback.made + offer_seconds
 }
 
+// A customer can cancel any order that was taken and has no outcome, wherever its call has gone.
+fn Auditor.can_cancel(self, order: Str) -> Bool {
+  (@calls.has(order) or @dropped_at.has(order)) and not @outcomes.has(order)
+}
+
 // What the gateway that sends a request has to be told, whoever holds the call or the offer.
 fn Auditor.reply(self, request: Request) -> Message? {
   match request {
     :order(OrderCall { order, .. }) => @outcomes.get(order)
-    :cancel(OrderRef { order }) if @calls.has(order) => canceled(order)
+    :cancel(OrderRef { order }) if @can_cancel(order) => canceled(order)
     :cancel(target) => @outcomes.get(target.order) else :no_such_order(target)
     :accept(answer) if @is_in_time(answer) => :confirmed(answer)
     :refuse(answer) if @is_in_time(answer) => {
@@ -155,7 +163,7 @@ fn Auditor.hear_request(edit self, from: GatewayId, request: Request, letters: [
 
   must_settle: Message? = match request {
     :accept(answer) if @is_in_time(answer) => :assigned(answer)
-    :cancel(target) if @calls.has(target.order) => canceled(target.order)
+    :cancel(target) if @can_cancel(target.order) => canceled(target.order)
     else => none
   }
 

@@ -53,7 +53,8 @@ pub type Dispatch {
   couriers: Map<CourierId, Courier> = Map(),
   offers: Offers = Offers(),
   endings: Map<OrderId, Ending> = Map(),
-  jobs: Map<CourierId, OrderId> = Map(),  // what each courier who is out has yet to deliver
+  dropped: Map<OrderId, MonotonicTime> = Map(),  // when each was lost with its connection
+  jobs: Map<CourierId, OrderId> = Map(),         // what each courier who is out has yet to deliver
 }
   // An offer is for an open order, to a free courier who hasn't declined it.
   claim every id, offer in @offers.by_order {
@@ -73,7 +74,7 @@ pub type Dispatch {
 
   // The quotas in README.md.
   claim @orders.size <= 2_000 and @couriers.size <= 5_000
-  claim @orders.size + @endings.size <= 500_000
+  claim @orders.size + @endings.size + @dropped.size <= 500_000
 
   // An order keeps its details and its place in line, and only a lost connection drops it with no
   // outcome.
@@ -85,6 +86,20 @@ pub type Dispatch {
 
   claim every method except [disconnect, drop_order] {
     every id, _ in old @orders { @orders.has(id) or @endings.has(id) }
+  }
+
+  // **No lost cancellation.** An order that was taken is known, in one way at a time, until it's
+  // old enough to forget. So a `cancel` always finds it.
+  claim every id, _ in @dropped { not @orders.has(id) and not @endings.has(id) }
+  claim every method except [forget_old_orders] {
+    every id: OrderId {
+      if knows(old self, id) { knows(self, id) }
+    }
+  }
+
+  // An order's hour runs from its latest drop, and nothing but that starts it again.
+  claim every method except [disconnect, drop_order] {
+    every id, at in @dropped { (old @dropped).get(id) == at }
   }
 
   // Only a request frees a courier, and only a round makes an offer.
@@ -164,6 +179,12 @@ pub fn Dispatch.handle(
       or (request is :accept(answer) and answer.order == id)
   }
 
+  claim every id, _ in old @dropped {
+    @dropped.has(id)
+      or (request is :cancel(target) and target.order == id)
+      or (request is :order(call) and call.order == id)
+  }
+
   claim records_lapses(old self, self, now)
   claim if request is :order(call) { admits_order(old self, self, from, call, now, result) }
   claim if request is :available(seen) { admits_courier(old self, self, from, seen, result) }
@@ -175,6 +196,13 @@ pub fn Dispatch.handle(
   claim if request is :refuse(answer) { settles_refusal(old self, self, from, answer, now, result) }
   claim if request is :cancel(target) {
     settles_cancellation(old self, self, from, target.order, now, result)
+  }
+
+  // Once an order that the server knows has been canceled, it has ended, and it has no courier
+  // unless it had one already.
+  claim if request is :cancel(target) and knows(old self, target.order) {
+    @endings.get(target.order) is some(ending)
+      and (ending.outcome is not :assigned(_) or (old @endings).get(target.order) == ending)
   }
 
   // Only `available` frees a courier, and one who is out stays out unless it names their order.
@@ -300,6 +328,12 @@ pub fn Dispatch.disconnect(edit self, gateway: GatewayId, now: MonotonicTime) ->
   // Its calls are all finished, and nobody else's is.
   claim every id, order in old @orders { @orders.has(id) == (order.gateway != gateway) }
   claim every id, courier in old @couriers { @couriers.has(id) == (courier.gateway != gateway) }
+
+  // They're remembered from now, and earlier drops keep their times.
+  claim every id, at in old @dropped { @dropped.get(id) == at }
+  claim every id, order in old @orders {
+    if order.gateway == gateway { @dropped.get(id) == now }
+  }
 
   var letters = List<Letter>()
   its_couriers = keys_where(@couriers, courier => courier.gateway == gateway)
@@ -536,6 +570,8 @@ pub fn Dispatch.forget_old_orders(edit self, now: MonotonicTime) {
   claim every id, ending in old @endings {
     if now - ending.at < 1h { @endings.get(id) == ending }
   }
+
+  claim every id, at in old @dropped { @dropped.has(id) == (now - at < 1h) }
 
   @endings.retain((_, ending) => now - ending.at < memory_span)
   @jobs.retain((_, id) => @endings.has(id))

@@ -4,6 +4,11 @@ part of dispatch
 
 // ## Orders and couriers
 
+// Whether the server has taken this order, and has yet to forget it.
+pub spec fn knows(state: Dispatch, id: OrderId) -> Bool {
+  state.orders.has(id) or state.endings.has(id) or state.dropped.has(id)
+}
+
 spec fn has_same_details(order: Order, later: Order) -> Bool {
   (later.kitchen, later.customer) == (order.kitchen, order.customer)
     and later.placed_at == order.placed_at
@@ -12,7 +17,8 @@ spec fn has_same_details(order: Order, later: Order) -> Bool {
 }
 
 // An order that has ended gets the same outcome again, and one that's open is now the sender's. A
-// new one is taken just as it was sent, unless a quota is full.
+// new or dropped one is taken just as it was sent, unless a quota is full. A dropped one has been
+// counted already.
 spec fn admits_order(
   was: Dispatch,
   after: Dispatch,
@@ -27,7 +33,8 @@ spec fn admits_order(
   }
 
   if was.orders.has(id) { return open_calls(after, from, id) == 1 }
-  if was.orders.size >= 2_000 or was.orders.size + was.endings.size >= 500_000 {
+  known = was.orders.size + was.endings.size + was.dropped.size
+  if was.orders.size >= 2_000 or (known >= 500_000 and not was.dropped.has(id)) {
     full = Unassigned { order: id, reason: :full }
     return identical(after, was) and is_told(letters, from, :unassigned(full))
   }
@@ -142,7 +149,8 @@ spec fn settles_refusal(
 }
 
 // An open order can always be canceled. The sender is told, and so are its caller and a courier who
-// was deciding. Otherwise nothing changes, and the sender hears how the order ended.
+// was deciding. So can a dropped one, which has neither. Otherwise nothing changes, and the sender
+// hears how the order ended.
 spec fn settles_cancellation(
   was: Dispatch,
   after: Dispatch,
@@ -151,20 +159,23 @@ spec fn settles_cancellation(
   now: MonotonicTime,
   letters: [Letter],
 ) -> Bool {
-  order = was.orders.get(id)
-    else return identical(after, was) and is_told(letters, from, recalled(was, id))
+  if not was.orders.has(id) and not was.dropped.has(id) {
+    return identical(after, was) and is_told(letters, from, recalled(was, id))
+  }
 
   canceled = Unassigned { order: id, reason: :canceled }
   after.endings.get(id) == Ending { outcome: :canceled, at: now }
     and is_told(letters, from, :unassigned(canceled))
-    and is_told(letters, order.gateway, :unassigned(canceled))
+    and (if was.orders.get(id) is some(order) {
+      is_told(letters, order.gateway, :unassigned(canceled))
+    })
     and if was.offers.by_order.get(id) is some(offer) {
       withdrawal = Withdrawn { order: id, courier: offer.courier, reason: :canceled }
       is_told(letters, offer.gateway, :withdrawn(withdrawal))
     }
 }
 
-// What there is to say of an order that isn't open.
+// What there is to say of an order that has ended, or isn't known.
 spec fn recalled(state: Dispatch, order: OrderId) -> Message {
   ending = state.endings.get(order) else return :no_such_order(OrderRef { order })
   match ending.outcome {
@@ -234,7 +245,7 @@ pub spec fn open_calls(state: Dispatch, gateway: GatewayId, id: OrderId) -> Int 
 pub spec fn asks(state: Dispatch, from: GatewayId, request: Request, id: OrderId) -> Int {
   is_about_it = match request {
     :order(call) => call.order == id
-    :cancel(target) => target.order == id and (state.orders.has(id) or state.endings.has(id))
+    :cancel(target) => target.order == id and knows(state, id)
     else => false
   }
 
