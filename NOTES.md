@@ -10,10 +10,6 @@ SPEC.md is a brief, so these were decided here, and the owner may want them othe
 - **Must anything survive a restart?** SPEC.md doesn't say so, and nothing is saved. A
   gateway that missed an `assigned` just before a crash, and sends the order again, gets a second
   courier for it.
-- **Should a cancellation of an unknown order be remembered?** It gets `no_such_order`, and isn't. So
-  if a customer cancels through one gateway while the order's own is reconnecting, the order is sent
-  again and gets a courier. Remembering it would stop that, but a mistaken `cancel` would then block
-  its id for an hour.
 - **Should a gateway be heard while it isn't reading?** Once its socket is full, its requests wait,
   so its `cancel` can lose to a later `accept`, and its `accept` can come too late. One that writes
   tens of thousands of requests before it reads a reply is stuck until it's cut off. The alternative
@@ -30,6 +26,8 @@ SPEC.md is a brief, so these were decided here, and the owner may want them othe
 5. My order's call finishes exactly once, and asking again doesn't change how it ended.
 6. A job that I refused, or let expire, doesn't come back to me while its call is open.
 7. Waiting longer never puts me further back in line.
+8. If I cancel an order that the server has taken and still remembers, and no courier has won it,
+   none ever does while it's remembered, whichever connections come and go.
 
 ## Other rules
 - Every gateway is trusted alike. Any may cancel an order or answer an offer, and then both it and the
@@ -40,8 +38,9 @@ SPEC.md is a brief, so these were decided here, and the owner may want them othe
 - A courier who leaves or reconnects once an offer's time is up has let it expire.
 - A courier can't back out here. A `refuse` after their `confirmed` gets `confirmed` again.
 - A call outlasts its timeout while a courier is deciding, and they may still accept.
-- An order that's dropped with its connection starts afresh when it's sent again. Its refusals are
-  forgotten, and `waited` keeps its place in line.
+- An order that's dropped with its connection starts afresh when it's sent again uncanceled. Its
+  refusals are forgotten, and `waited` keeps its place in line. If that gets `full`, its hour still
+  runs from the drop.
 - An order has an estimate only while it's on offer. That supposes that the courier accepts at once,
   and is revised after a round if it has moved by 10 s or more. It's also only taken back after a
   round, so it outlasts its offer until then.

@@ -80,9 +80,14 @@ assigned, was canceled or timed out is remembered for an hour, and repeating its
 couriers who are still free. If the old connection is still open, they move to the new one, and the
 old one is told `moved`.
 
-**Limits.** There's room for 2,000 open orders, 5,000 free couriers and 500,000 orders an hour. A
-line may have 4,096 bytes. With the first two full, a round took 0.4 s, or up to 8 s if every order
-came from one kitchen or one small district. Requests are still answered meanwhile.
+A dropped order isn't open, but it's remembered for an hour from its latest drop. Any gateway can
+`cancel` it in that time, even if it was sent again and got `full`, and `canceled` is then its
+outcome. A `cancel` of an id that the server doesn't know gets `no_such_order`, and isn't remembered.
+
+**Limits.** There's room for 2,000 open orders, 5,000 free couriers and 500,000 known orders, which
+are those that are open, or that ended or were dropped in the last hour. A line may have 4,096
+bytes. With the first two full, a round took 0.4 s, or up to 8 s if every order came from one
+kitchen or one small district. Requests are still answered meanwhile.
 
 **Keep reading while you send.** Once a gateway's socket is full of unread messages, which can take
 just a few thousand, its own requests wait until it reads. It's cut off if it reads nothing for 60 s,
@@ -119,6 +124,9 @@ reads it, and a message counts as told once it's addressed, whether or not it ar
 - **One outcome.** An order's outcome never changes until it's forgotten, which takes at least an
   hour, and sending the order again gets that outcome. No message says that an order was assigned,
   was canceled or timed out, unless that's the outcome on record.
+- **No lost cancellation.** An order that was taken stays known until at least an hour after it has
+  ended or was last dropped. Canceling a known order that has no outcome, open or dropped, makes
+  `canceled` its outcome, and the sender is told. So no courier wins it while it's remembered.
 - **Each call and offer finishes once.** When one ends, exactly one message that finishes it is
   addressed to its gateway. Any other such message is the one reply to a gateway's own request.
   Expiry ends just the offers that are overdue, and the overdue calls that have no offer left. A

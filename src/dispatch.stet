@@ -16,8 +16,8 @@ import ./round { Snapshot, WaitingOrder }
 pub const max_orders = 2_000
 pub const max_couriers = 5_000
 const max_known_orders = 500_000  // This counts the open ones, and those that are remembered.
-const memory_span = 1h            // How long an order is remembered once it has ended.
-const least_revision = 10s        // A smaller change to an estimate isn't worth a message.
+const memory_span = 1h  // How long an order is remembered once it has ended or been dropped.
+const least_revision = 10s  // A smaller change to an estimate isn't worth a message.
 
 pub data Letter { to: GatewayId, message: Message }
 
@@ -244,10 +244,12 @@ fn Dispatch.open(edit self, from: GatewayId, call: OrderCall, now: MonotonicTime
     return tell(replace(edit order.gateway, from), unassigned(id, :moved))
   }
 
-  if @orders.size >= max_orders or @orders.size + @endings.size >= max_known_orders {
+  known_orders = @orders.size + @endings.size + @dropped.size
+  if @orders.size >= max_orders or (known_orders >= max_known_orders and not @dropped.has(id)) {
     return tell(from, unassigned(id, :full))
   }
 
+  @dropped.swap_remove(id)
   @orders[id] = Order {
     gateway: from,
     kitchen: call.kitchen,
@@ -262,6 +264,12 @@ fn Dispatch.open(edit self, from: GatewayId, call: OrderCall, now: MonotonicTime
 
 fn Dispatch.cancel(edit self, from: GatewayId, id: OrderId, now: MonotonicTime) -> List<Letter> {
   if @endings.get(id) is some(ending) { return tell(from, announcement(id, ending.outcome)) }
+
+  // Its own gateway hears of this when it sends the order again.
+  if @dropped.swap_remove(id) is not none {
+    @endings[id] = Ending { outcome: :canceled, at: now }
+    return tell(from, announcement(id, :canceled))
+  }
 
   withdrawal = @withdraw(id, :canceled)
   order = @orders.swap_remove(id) else return tell(from, :no_such_order(OrderRef { order: id }))
@@ -318,7 +326,7 @@ fn Dispatch.remove_courier(
 
 // ## Gateways
 
-// Drops all that a gateway held. Its orders aren't remembered as ended, so they can be sent again.
+// Drops all that a gateway held. Its orders haven't ended, so they can be sent again or canceled.
 pub fn Dispatch.disconnect(edit self, gateway: GatewayId, now: MonotonicTime) -> List<Letter> {
   claim every letter in result { is_truthful(@endings, letter.message) }
   claim balances_calls(old self, self, result)
@@ -347,20 +355,22 @@ pub fn Dispatch.disconnect(edit self, gateway: GatewayId, now: MonotonicTime) ->
   its_orders = keys_where(@orders, order => order.gateway == gateway)
   for at, id in its_orders {
     invariant every key, _ in old @orders { @orders.has(key) != its_orders[..at].has(key) }
+    invariant every key in its_orders[..at] { @dropped.get(key) == now }
     invariant balances_calls(old self, self, letters) and balances_offers(old self, self, letters)
 
-    letters += @drop_order(id)
+    letters += @drop_order(id, now)
   }
 
   letters
 }
 
-fn Dispatch.drop_order(edit self, id: OrderId) -> List<Letter> {
+fn Dispatch.drop_order(edit self, id: OrderId, now: MonotonicTime) -> List<Letter> {
   claim balances_calls(old self, self, result)
   claim balances_offers(old self, self, result)
 
   withdrawal = @withdraw(id, :disconnected)
   order = @orders.swap_remove(id) else return []
+  @dropped[id] = now
   withdrawal + tell(order.gateway, unassigned(id, :disconnected))
 }
 
@@ -575,6 +585,7 @@ pub fn Dispatch.forget_old_orders(edit self, now: MonotonicTime) {
 
   @endings.retain((_, ending) => now - ending.at < memory_span)
   @jobs.retain((_, id) => @endings.has(id))
+  @dropped.retain((_, at) => now - at < memory_span)
 }
 
 fn keys_where<K: Key + Copy + Owned, V>(map: Map<K, V>, matches: fn(V) -> Bool) -> List<K> {

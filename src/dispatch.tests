@@ -2,8 +2,8 @@ import random
 import tasks
 import ./city { Coordinate }
 import ./fixtures {
-  accept, assigned, available, cancel, confirmed, estimate, no_such_offer, on_a_job, order,
-  position, refuse, unavailable,
+  accept, assigned, available, cancel, confirmed, estimate, no_such_offer, no_such_order, on_a_job,
+  order, position, refuse, unavailable,
 }
 
 const north = 0
@@ -71,6 +71,43 @@ test "open and remembered orders together fill the room, until some are forgotte
 
   dispatch.forget_old_orders(Clock.monotonic() + 1h)
   expect dispatch.ask(north, order("pie", 0)) == []
+}
+
+// North sent soup, and then lost its connection.
+fn Dispatch.drop_soup(edit self) {
+  expect @ask(north, order("soup", 0)) == []
+  expect @disconnect(north, Clock.monotonic()) == tell(north, unassigned("soup", :disconnected))
+}
+
+test "a dropped order counts once among those that are known" {
+  var dispatch = Dispatch()
+  ending = Ending { outcome: :canceled, at: Clock.monotonic() }
+  dispatch.endings = Map.of(List.filled_by(499_999, n => n), n => (OrderId("{n}"), ending))
+  for _ in 0..2 {
+    dispatch.drop_soup()
+    expect dispatch.ask(south, order("pie", 0)) == tell(south, unassigned("pie", :full))
+  }
+
+  expect dispatch.ask(south, cancel("soup")) == tell(south, unassigned("soup", :canceled))
+}
+
+test "a dropped order holds no place among the open ones, and can be canceled if it finds none" {
+  var dispatch = Dispatch()
+  dispatch.drop_soup()
+  for n in 0..2_000 { expect dispatch.ask(south, order("{n}", 0)) == [] }
+  expect dispatch.ask(west, order("soup", 0)) == tell(west, unassigned("soup", :full))
+  expect dispatch.ask(south, cancel("soup")) == tell(south, unassigned("soup", :canceled))
+}
+
+test "a dropped order is remembered for an hour from its latest drop" {
+  var dispatch = Dispatch()
+  dispatch.drop_soup()
+  _ = tasks.sleep(30m)
+  dispatch.drop_soup()
+  (elapsed, reply) = each((3599s, unassigned("soup", :canceled)), (3600s, no_such_order("soup")))
+  _ = tasks.sleep(elapsed)
+  dispatch.forget_old_orders(Clock.monotonic())
+  expect dispatch.ask(south, cancel("soup")) == tell(south, reply)
 }
 
 test "a full fleet refuses a new courier, but not one that it has" {

@@ -45,6 +45,13 @@ fn send_each(gateway: Str, requests: [Request]) -> List<Message> {
 
 fn receive(gateway: Str) -> List<Message> { to_messages(send_text(gateway, "")) }
 
+// Lets this much time pass, in which the gateway is closed as idle, and signs it in again.
+fn come_back_after(pause: Duration, gateway: Str) {
+  wait(pause)
+  expect receive(gateway) == [:goodbye(Goodbye { reason: :idle })]
+  sign_in(gateway)
+}
+
 test "gateways share their couriers, and each counts once" with scenarios {
   with_server(() => {
     expect send("north", available("ann", 0)) == []
@@ -260,12 +267,50 @@ test "a cancellation stands while the order's own gateway is reconnecting" with 
     close("north")
     _ = send("south", available("ann", 0))
     expect send("south", :status) == [status(0, 1)]
-    _ = send("south", cancel("soup"))
+    expect send("south", cancel("soup")) == [unassigned("soup", :canceled)]
 
     sign_in("north")
-    _ = send("north", order("soup", 0))
+    expect send("north", order("soup", 0)) == [unassigned("soup", :canceled)]
     wait(4s)
     expect receive("south") == []
+
+    // Canceling an order that was never sent doesn't block its id.
+    expect send("south", cancel("tea")) == [no_such_order("tea")]
+    expect send("north", order("tea", 0)) == []
+    wait(2s)
+    expect receive("south") == [offer("tea", 0, "ann")]
+  })
+}
+
+test "a dropped order can be canceled for an hour, and then stays canceled for another"
+    with scenarios {
+  with_server(() => {
+    _ = send_each("north", [order("soup", 0), order("pie", 0)])
+    close("north")
+    come_back_after(59m, "south")
+    expect send("south", cancel("soup")) == [unassigned("soup", :canceled)]
+    come_back_after(6m, "south")
+    expect send("south", cancel("pie")) == [no_such_order("pie")]
+    come_back_after(35m, "south")
+    expect send("south", order("soup", 0)) == [unassigned("soup", :canceled)]
+  })
+}
+
+test "a cancellation races a reconnection, and always stands" with scenarios {
+  with_server(() => {
+    _ = send("north", order("soup", 0))
+    sign_in("west")
+    (reply, resent, _) = simulate(
+      only: [],
+      () => tasks.all(
+        () => send("south", cancel("soup")),
+        () => send("west", order("soup", 0)),
+        () => close("north"),
+      ),
+    )
+    expect reply == [unassigned("soup", :canceled)]
+    expect resent + receive("west") == [unassigned("soup", :canceled)]
+    expect send("south", :status) == [status(0, 0)]
   })
 }
 
@@ -334,13 +379,6 @@ test "a job outlasts its connection, and doesn't begin again once it's delivered
     expect send("west", :status) == [status(0, 1)]
     expect send("west", available("ann", 0)) == []
   })
-}
-
-// Lets this much time pass, in which the gateway is closed as idle, and signs it in again.
-fn come_back_after(pause: Duration, gateway: Str) {
-  wait(pause)
-  expect receive(gateway) == [:goodbye(Goodbye { reason: :idle })]
-  sign_in(gateway)
 }
 
 test "a job is forgotten with its own order, and not with an earlier one" with scenarios {
