@@ -76,6 +76,9 @@ fn State.end_round(edit self, matches: [Match], offer_timeout: Duration) {
   claim after Dispatch.offer returned due { State.post(letters: due) called }
   claim after Dispatch.revise_estimates returned due { State.post(letters: due) called }
 
+  // Every pair is put forward, and `Dispatch.offer` says when that makes an offer.
+  claim every pair in matches { Dispatch.offer(chosen: pair) called }
+
   now = Clock.monotonic()
   for chosen in matches {
     letters = @dispatch.offer(chosen, now, offer_timeout)

@@ -201,6 +201,22 @@ test "an order moves on after a refusal, and again after silence" with scenarios
   })
 }
 
+test "one round makes 2,000 offers" with scenarios {
+  scenarios.run(main, settings: settings + ["--round-interval", "10s"], () => {
+    sign_in("north")
+    sign_in("south")
+    ids = List.filled_by(2_000, n => "{n}")
+    expect send_each("north", ids.map(id => order(id, 0))) == []
+    expect send_each("south", ids.map(id => available(id, 0))) == []
+    wait(10s)
+
+    // The next round is still some seconds away.
+    heard = send("south", :status)
+    expect heard.count(message => message is :offer(_)) == 2_000
+    expect heard.last() == status(2_000, 2_000, offers: 2_000)
+  })
+}
+
 test "flags set when rounds are held and when offers expire" with scenarios {
   scenarios.run(
     main,
