@@ -39,8 +39,12 @@ fn send(gateway: Str, request: Request) -> List<Message> {
   to_messages(send_text(gateway, "{json.encode(request)}\n"))
 }
 
+fn to_text(requests: [Request]) -> Text {
+  requests.map(request => "{json.encode(request)}\n").join("")
+}
+
 fn send_each(gateway: Str, requests: [Request]) -> List<Message> {
-  to_messages(send_text(gateway, requests.map(request => "{json.encode(request)}\n").join("")))
+  to_messages(send_text(gateway, to_text(requests)))
 }
 
 fn receive(gateway: Str) -> List<Message> { to_messages(send_text(gateway, "")) }
@@ -587,6 +591,74 @@ test "wherever a shutdown falls among requests, nothing that was decided goes un
     for id in ids {
       expect north.has(assigned(id, id)) == south.has(confirmed(id, id))
     }
+  })
+}
+
+// North holds three calls and south their offers, and south has accepted soup. It has left just
+// enough replies unread that its `confirmed` is stuck partway into the 64 KB that a socket holds.
+// Returns those replies.
+fn stall_while_confirming() -> List<Message> {
+  _ = send_each("north", [order("pie", 0), order("tea", 0), order("soup", 0)])
+  _ = send_each("south", [available("bo", 0), available("cy", 0), available("ann", 0)])
+  wait(2s)
+  expect receive("south") == [offer("pie", 0, "bo"), offer("tea", 0, "cy"), offer("soup", 0, "ann")]
+  _ = receive("north")
+
+  reply = status(3, 3, offers: 3)
+  count = 65_536 / protocol.to_line(reply).size
+  requests = List.filled(count, Request.status) + [accept("soup", "ann")]
+  _ = write_bytes("south", to_text(requests), 0s)
+  expect receive("north") == [assigned("soup", "ann")]
+  List.filled(count, reply)
+}
+
+// Shuts the server down, and returns what north and south hear. South only reads after a pause. A
+// connection that's still sending is canceled at 3.4 s, so with the longer pause the cancel lands
+// in the middle of a send in every run.
+fn shut_down_with_south_stalled() -> (List<Message>, List<Message>) {
+  pause = each(100ms, 4s)
+  since = checkpoint()
+  (north, south, elapsed_ms) = tasks.all(
+    () => hear_out("north", ""),
+    () => {
+      wait(pause)
+      hear_out("south", "")
+    },
+    () => {
+      send_sigterm()
+      checkpoint().at - since.at
+    },
+  )
+
+  expect elapsed_ms >= min(pause, 3s).ms()  // Otherwise no send was stuck.
+  (north, south)
+}
+
+test "a shutdown that lands while `confirmed` is being sent loses nothing" with scenarios {
+  with_server(() => {
+    unread = stall_while_confirming()
+    (north, south) = shut_down_with_south_stalled()
+    goodbye: Message = :goodbye(Goodbye { reason: :shutting_down })
+    expect north == [unassigned("pie", :disconnected), unassigned("tea", :disconnected), goodbye]
+    expect south.size == unread.size + 4 and south[..unread.size] == unread
+    expect south.last_items(4) == [
+      confirmed("soup", "ann"),
+      withdrawn("pie", "bo", :disconnected),
+      withdrawn("tea", "cy", :disconnected),
+      goodbye,
+    ]
+  })
+}
+
+// These are more than a socket holds. South is sent them before the shutdown if they're canceled,
+// and otherwise as its last messages.
+test "a gateway that's slow to read at a shutdown still hears every call end" with scenarios {
+  with_server(() => {
+    ids = List.filled_by(1_000, n => n.zero_pad(64))
+    _ = send_each("south", ids.map(id => order(id, 0)))
+    _ = send_each("north", ids[..each(0, 1_000)].map(id => cancel(id)))
+    (_, south) = shut_down_with_south_stalled()
+    expect_no_loose_ends(south, ids, [], :shutting_down)
   })
 }
 
