@@ -13,6 +13,8 @@ const hello = `{"type":"hello","token":"0123456789abcdef"}`
 
 const settings: List<Text> = ["TOKENS=gateway:0123456789abcdef", "--listen", "127.0.0.1:8090"]
 
+const socket_size = 65_536  // How much a simulated gateway can leave unread before a send waits.
+
 // Runs a scenario in which two gateways, "north" and "south", have signed in.
 fn with_server(scenario: fn()) {
   scenarios.run(main, settings: settings, () => {
@@ -595,7 +597,7 @@ test "wherever a shutdown falls among requests, nothing that was decided goes un
 }
 
 // North holds three calls and south their offers, and south has accepted soup. It has left just
-// enough replies unread that its `confirmed` is stuck partway into the 64 KB that a socket holds.
+// enough replies unread that its `confirmed` is stuck partway into its socket.
 // Returns those replies.
 fn stall_while_confirming() -> List<Message> {
   _ = send_each("north", [order("pie", 0), order("tea", 0), order("soup", 0)])
@@ -605,7 +607,7 @@ fn stall_while_confirming() -> List<Message> {
   _ = receive("north")
 
   reply = status(3, 3, offers: 3)
-  count = 65_536 / protocol.to_line(reply).size
+  count = socket_size / protocol.to_line(reply).size
   requests = List.filled(count, Request.status) + [accept("soup", "ann")]
   _ = write_bytes("south", to_text(requests), 0s)
   expect receive("north") == [assigned("soup", "ann")]
@@ -647,6 +649,17 @@ test "a shutdown that lands while `confirmed` is being sent loses nothing" with 
       withdrawn("tea", "cy", :disconnected),
       goodbye,
     ]
+  })
+}
+
+test "a shutdown that lands while `invalid` is being sent loses nothing" with scenarios {
+  with_server(() => {
+    offer_soup_to_ann()
+    reply_size = send_text("south", "nonsense\n").size
+    _ = write_bytes("south", "nonsense\n".repeat(socket_size / reply_size + 1), 0s)
+    wait(100ms)
+    (_, south) = shut_down_with_south_stalled()
+    expect_no_loose_ends(south, [], ["soup"], :shutting_down)
   })
 }
 
