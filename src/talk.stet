@@ -21,6 +21,9 @@ pub fn handle_connection(edit connection: listener.Connection, tokens: config.To
   claim before serve_gateway { auth_throttle.verify_token_text returned :valid(_) }
   claim before Hub.handle { auth_throttle.verify_token_text returned :valid(_) }
 
+  // A plain send that a shutdown cut short would reset the connection, with messages still due.
+  claim never uses listener.Connection.send except [send_all]
+
   connection.mark_idle()
   token = protocol.parse_token(connection.read_line(max_line_size))
     else return connection.send(goodbye(:unauthorized))
