@@ -26,12 +26,12 @@ pub fn handle_connection(edit connection: listener.Connection, tokens: config.To
 
   connection.mark_idle()
   token = protocol.parse_token(connection.read_line(max_line_size))
-    else return connection.send(goodbye(:unauthorized))
+    else return send_all(edit connection, [goodbye(:unauthorized)])
 
   match auth_throttle.verify_token_text(connection.socket, token, tokens) {
     :valid(_) => serve_gateway(edit connection)
-    :invalid => connection.send(goodbye(:unauthorized))
-    :try_later => connection.send(goodbye(:try_later))
+    :invalid => send_all(edit connection, [goodbye(:unauthorized)])
+    :try_later => send_all(edit connection, [goodbye(:try_later)])
   }
 }
 
@@ -40,7 +40,7 @@ unique type Membership { gateway: GatewayId } cleanup Hub.leave(gateway)
 
 fn serve_gateway(edit connection: listener.Connection) {
   membership = Membership { gateway: Hub.join() }
-  connection.send(protocol.to_line(:welcome))
+  send_all(edit connection, [:welcome])
   exchange_messages(edit connection, membership.gateway) catch reason {
     // Whatever was decided up to now is still sent, as the other side has been told it.
     last_messages = Hub.leave(membership.gateway)
@@ -76,7 +76,7 @@ fn exchange_messages(edit connection: listener.Connection, gateway: GatewayId) {
   loop {
     outbox = Hub.take_outbox(gateway) else panic("a gateway has an outbox until it leaves")
     send_all(edit connection, outbox.messages)
-    if outbox.has_overflowed { return connection.send(goodbye(:too_far_behind)) }
+    if outbox.has_overflowed { return send_all(edit connection, [goodbye(:too_far_behind)]) }
 
     connection.mark_idle()
     line = connection.read_line_or(
@@ -87,7 +87,7 @@ fn exchange_messages(edit connection: listener.Connection, gateway: GatewayId) {
 
     // One bad line doesn't close the connection, which carries many other customers' calls.
     request = protocol.parse(line) catch e {
-      connection.send(protocol.to_line(:invalid(Invalid.of(line, e))))
+      send_all(edit connection, [:invalid(Invalid.of(line, e))])
       continue
     }
 
@@ -95,7 +95,7 @@ fn exchange_messages(edit connection: listener.Connection, gateway: GatewayId) {
   }
 }
 
-fn goodbye(reason: Parting) -> Text { protocol.to_line(:goodbye(Goodbye { reason })) }
+fn goodbye(reason: Parting) -> Message { :goodbye(Goodbye { reason }) }
 
 // The listener calls this whenever a connection ends, unless handle_connection returned normally.
 pub fn send_goodbye(socket: net.Conn, reason: listener.EndReason) {
@@ -107,5 +107,5 @@ pub fn send_goodbye(socket: net.Conn, reason: listener.EndReason) {
     :stopped(_) | :closed | :aborted => return
   }
 
-  _ = Net.write(socket, goodbye(parting))
+  _ = Net.write(socket, protocol.to_line(goodbye(parting)))
 }
