@@ -163,7 +163,7 @@ is the translation to and from its table. A round that failed the check would ma
 
 The tests compare rounds with brute force, audit random traffic, and race an acceptance against a
 cancellation in the simulated server. Scripts run the real one at its quotas of orders and couriers,
-and past its limits on known orders and unsent messages. Nothing checks the `try_later` goodbye.
+and past its limits on known orders and unsent messages.
 
 ## The code
 

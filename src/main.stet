@@ -19,14 +19,14 @@ data Options is cli.Cli {
 // The exit code is 2 for a bad setting, and 1 for any other failure.
 fn main() { serve(hub.new()) }
 
-fn serve(take state: hub.State) {
+fn serve(take state: hub.State, options: listener.Options = talk.options) {
   Options { listen: address, round_interval, offer_timeout } = cli.read<Options>("dispatch")
   tokens = config.tokens_from_env("TOKENS")
   with Hub = take state {
     has_listened = listener.serve(
       address.host,
       address.port,
-      talk.options,
+      options,
       port => Console.line("listening on {address.line_with_port(port)}"),
       connection => talk.handle_connection(edit connection, tokens),
       talk.send_goodbye,

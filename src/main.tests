@@ -1,6 +1,7 @@
 // These tests run the real main on a simulated network and clock.
 import json
 import tasks
+import server/listener
 import server/scenarios { checkpoint, close, send_sigterm, wait, write_bytes, write_bytes_until }
 import ./city { Coordinate }
 import ./fixtures {
@@ -740,6 +741,27 @@ test "a gateway whose outbox overflows gets what fitted, and is told" with scena
     // North's outbox was just full, which is allowed.
     expect receive("north") == [estimate("soup", 100), estimate("pie", 100)]
     expect send("north", :status) == [status(3, 0)]
+  })
+}
+
+fn main_with_two_connections() -> u8 {
+  serve(hub.new(), listener.Options { ..talk.options, max_connections: 2 }) catch _ { return 1 }
+  0
+}
+
+test "a gateway that finds the server full is told to try later" with scenarios {
+  scenarios.run(main_with_two_connections, settings: settings, () => {
+    sign_in("north")
+    sign_in("south")
+    reply = write_bytes_until("west", "{hello}\n", 10s, _ => false)
+    expect reply.bytes().utf8_lossy() == `{"type":"goodbye","reason":"try_later"}` + "\n"
+    expect reply.is_closed()
+
+    // The others are still served, and there's room once one of them leaves.
+    offer_soup_to_ann()
+    close("north")
+    wait(1s)
+    sign_in("west")
   })
 }
 
