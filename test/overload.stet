@@ -1,5 +1,6 @@
 // Takes the built server past two of its limits: 50,000 unsent messages, and 500,000 known orders.
 import exec
+import json
 import net
 import server/listener
 import ./support/gateway { hear, say, sign_in }
@@ -73,7 +74,44 @@ fn fill_memory() {
   if exec.stop(server, :term, 10s) is not :exited(0) { panic("the server didn't stop cleanly") }
 }
 
+// Each connection is lost with as many open orders as there's room for.
+fn fill_memory_with_dropped_orders() {
+  (server, port) = gateway.start_server([])
+  socket = net.connect("127.0.0.1", port)
+  var other = sign_in(socket)
+  for first in 0..500_000 by 2_000 {
+    send_and_hang_up(port, first, 2_000)
+    while open_orders(edit other) > 0 {}
+  }
+
+  send_order(edit other, 500_000)
+  if hear(edit other).reason != "full" { panic("an order past the limit was taken") }
+  send_order(edit other, 0)
+  if open_orders(edit other) != 1 { panic("a dropped order couldn't be sent again") }
+  for first in 0..500_000 by batch_size {
+    for n in first..first + batch_size { say(edit other, "cancel", order_field(n)) }
+    for _ in 0..batch_size {
+      if hear(edit other).reason != "canceled" { panic("a cancellation was lost") }
+    }
+  }
+
+  if exec.stop(server, :term, 10s) is not :exited(0) { panic("the server didn't stop cleanly") }
+}
+
+fn send_and_hang_up(port: net.Port, first: Int, count: Int) {
+  socket = net.connect("127.0.0.1", port)
+  var lost = sign_in(socket)
+  for n in first..first + count { send_order(edit lost, n) }
+  if open_orders(edit lost) != count { panic("an order within the limit was refused") }
+}
+
+fn open_orders(edit asker: listener.Connection) -> Int {
+  say(edit asker, "status", "")
+  json.parse(asker.read_line(4096)).at("orders").int()
+}
+
 fn main() {
   fall_behind()
   fill_memory()
+  fill_memory_with_dropped_orders()
 }
