@@ -1,19 +1,7 @@
 # Notes
 
 ## Open questions
-SPEC.md is a brief, so these were decided here, and the owner may want them otherwise.
-
-- **What are the weights?** SPEC.md names travel, cooking time and waiting, but gives no numbers.
-  README.md has the ones that were chosen.
-- **Is any courier too far away, or any order too early?** "As many orders as possible" is taken
-  literally, so no: a courier 1,000 km away is offered food that's ready tomorrow. They can refuse it.
-- **Must anything survive a restart?** SPEC.md doesn't say so, and nothing is saved. A
-  gateway that missed an `assigned` just before a crash, and sends the order again, gets a second
-  courier for it.
-- **Should a gateway be heard while it isn't reading?** Once its socket is full, its requests wait,
-  so its `cancel` can lose to a later `accept`, and its `accept` can come too late. One that writes
-  tens of thousands of requests before it reads a reply is stuck until it's cut off. The alternative
-  is to read and write each connection in separate tasks.
+None.
 
 ## Rules that must always hold
 1. My dinner is never on offer to two couriers at once.
@@ -30,6 +18,8 @@ SPEC.md is a brief, so these were decided here, and the owner may want them othe
    none ever does while it's remembered, whichever connections come and go.
 
 ## Other rules
+- No courier is too far away, and no order too early. A courier 1,000 km away is offered food that's
+  ready tomorrow, and can refuse it.
 - Every gateway is trusted alike. Any may cancel an order or answer an offer, and then both it and the
   gateway that holds the call or the offer are told.
 - An order is known by its id alone. Sending it again doesn't change its details or its timeout.
@@ -50,5 +40,6 @@ SPEC.md is a brief, so these were decided here, and the owner may want them othe
   longest wait gets the nearest that it can, then the next longest, and so on. Waits within a
   microsecond of each other may count in either order.
 - A misspelled or unknown field makes a line invalid.
+- What's an hour old is forgotten once a minute, so it may be remembered for a minute longer.
 - At a shutdown, each gateway hears the end of all its calls and offers before its `goodbye`. One that
   won't read them is reset instead, and can hold the shutdown up for 9 s at most.

@@ -12,7 +12,10 @@ courier accepts.
 
 `TOKENS` has a `name:token` pair for each gateway, separated by commas. Make real ones from 16
 random bytes. `--round-interval 2s` sets the pause between rounds, and `--offer-timeout 20s` sets
-how long a courier has to answer. There's no TLS, so keep it on a private network. Nothing is saved.
+how long a courier has to answer. There's no TLS, so keep it on a private network.
+
+Nothing survives a restart. An order that's sent again after one may get a second courier, and a
+plain `available` is believed of a courier who was out on a job.
 
 To play the gateway, in bash:
 
@@ -77,8 +80,8 @@ was accepted, and a plain `available` is then believed.
 assigned, was canceled or timed out is remembered for an hour, and repeating its `order`, its
 `cancel` or its winning `accept` gets that outcome again. So after reconnecting, first repeat each
 `accept` and `cancel` that had no reply, then send the unfinished orders, and report only the
-couriers who are still free. If the old connection is still open, they move to the new one, and the
-old one is told `moved`.
+couriers who are still free, each with their last delivery. If the old connection is still open,
+they move to the new one, and the old one is told `moved`.
 
 A dropped order isn't open, but it's remembered for an hour from its latest drop. Any gateway can
 `cancel` it in that time, even if it was sent again and got `full`, and `canceled` is then its
@@ -134,7 +137,8 @@ reads it, and a message counts as told once it's addressed, whether or not it ar
 - **A declined job stays away.** A refusal in time is recorded, and so is any offer that goes once
   its time is up. That courier gets no offer of that order while it stays open.
 - **A round is given the right problem.** It sees every waiting order and free courier, and no
-  others, and prices each pair by the formula above.
+  others, and prices each pair by the formula above. When it ends, every pair that it chose is put
+  forward as an offer.
 - **Waiting never costs an order its turn.** An open order's waiting time is never reset. An order
   that a round serves would also be served if it had waited longer, with all else the same. Nobody
   is left without a courier while one goes to an order from the same kitchen that has waited fewer
@@ -153,17 +157,18 @@ is the translation to and from its table. A round that failed the check would ma
 **Only tested:**
 - that the solver's answer passes its check, that the longer wait wins a tie, and that waiting
   longer never gets an order a farther courier
-- that rounds and expiry run on time, that every pair in a plan is put forward as an offer, and that
-  a connection's end reaches the rules
+- that rounds and expiry run on time, that a solved round goes on to make its offers, and that a
+  connection's end reaches the rules
 - that each request is passed to the rules with the right time and sender, that outboxes reach the
   wire, and that old orders are forgotten
 - the reason that a message gives, other than `canceled` and `timed_out` and the replies above; that
   nobody is marked as declining without cause; `position`, `status` and estimates
-- shutdown, the flags and the JSON
+- shutdown, the goodbye of a full server, the flags and the JSON
 
-The tests compare rounds with brute force, audit random traffic, and race an acceptance against a
-cancellation in the simulated server. Scripts run the real one at its quotas of orders and couriers,
-and past its limits on known orders and unsent messages.
+The tests compare rounds with brute force and audit random traffic. In the simulated server, they
+race acceptances, cancellations and reconnections, and shut down in the middle of a send. Scripts
+run the real one at its quotas of orders and couriers, and past its limits on known orders and
+unsent messages.
 
 ## The code
 
