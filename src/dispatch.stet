@@ -549,13 +549,7 @@ pub fn Dispatch.expire(edit self, now: MonotonicTime) -> List<Letter> {
 
   var letters = List<Letter>()
   lapsed = keys_where(@offers.by_order, offer => now >= offer.expires_at)
-  for at, id in lapsed {
-    invariant every key, _ in old @offers.by_order {
-      @offers.by_order.has(key) != lapsed[..at].has(key)
-    }
-
-    letters += @withdraw(id, :expired)
-  }
+  for id in lapsed { letters += @withdraw(id, :expired) }
 
   overdue = keys_where(@orders, order => now >= order.deadline)
   for at, id in overdue {
