@@ -9,31 +9,44 @@ None.
    reported as having delivered it, for as long as its order is remembered, whatever else a gateway
    sends or repeats.
 3. Each round finds couriers for as many orders as it can, and no way of serving that many costs
-   less.
+   less. An order with `slack` takes part once it has 1,200 s or less left to cook, and may be held
+   though a courier was found for it.
 4. If I cancel just as a courier accepts, only one of us wins, and we're both told the same thing.
 5. My order's call finishes exactly once, and asking again doesn't change how it ended.
 6. A job that I refused, or let expire, doesn't come back to me while its call is open.
 7. Waiting longer never puts me further back in line.
 8. If I cancel an order that the server has taken and still remembers, and no courier has won it,
    none ever does while it's remembered, whichever connections come and go.
+9. As a courier, I'm never sent an offer that would have me stand for longer than its `slack`, by the
+   latest cooking time and position that the server has read.
+10. If my order has `slack`, it never times out while it's still cooking.
+11. If a delay races my acceptance, I either have the job or have the offer withdrawn, and never both.
 
 ## Other rules
-- No courier is too far away, and no order too early. A courier 1,000 km away is offered food that's
-  ready tomorrow, and can refuse it.
+- No courier is too far away, and no order without `slack` is too early. A courier 1,000 km away is
+  offered food that's ready tomorrow, and can refuse it.
 - Every gateway is trusted alike. Any may cancel an order or answer an offer, and then both it and the
   gateway that holds the call or the offer are told.
-- An order is known by its id alone. Sending it again doesn't change its details or its timeout.
+- An order is known by its id alone. Sending it again doesn't change its details, its `slack`, its
+  timeout or a time that `ready` gave it.
 - A `cancel` that loses the race gets `assigned` as its reply, after the one that finished the call.
 - An answer that comes too late gets `no_such_offer`, and the offer's `withdrawn` says why it ended.
 - A courier who leaves or reconnects once an offer's time is up has let it expire.
 - A courier can't back out here. A `refuse` after their `confirmed` gets `confirmed` again.
 - A call outlasts its timeout while a courier is deciding, and they may still accept.
+- A `ready` counts until the call is finished, even once its timeout is up. So it can still save an
+  order with `slack`, and a kitchen can keep one open by putting it off again and again.
+- Each `ready` that leaves a live offer standing brings an `updated`, even if the time is the same.
+  One that would have the courier stand too long withdraws it, even if the time is sooner.
+- An offer that stands after a `ready` of over 1,200 s is still an offer, with an offer's estimate.
 - An order that's dropped with its connection starts afresh when it's sent again uncanceled. Its
-  refusals are forgotten, and `waited` keeps its place in line. If that gets `full`, its hour still
-  runs from the drop.
-- An order has an estimate only while it's on offer. That supposes that the courier accepts at once,
-  and is revised after a round if it has moved by 10 s or more. It's also only taken back after a
-  round, so it outlasts its offer until then.
+  refusals and any time that `ready` gave it are forgotten, and `waited` keeps its place in line. If
+  that gets `full`, its hour still runs from the drop.
+- An order has an estimate only while it's on offer or held. An offer's supposes that the courier
+  accepts at once. Either is revised after a round if it has moved by 10 s or more. It's also only
+  taken back after a round, so it outlasts its offer or its hold until then.
+- The 1,200 s are whole seconds, as an offer gives them. An order that had more left when a round
+  began, by the kitchen's latest word, is held by that round however long it takes to solve.
 - If an order or a courier goes while a round is being solved, its partner waits for the next round.
 - Where a round could serve either of two orders for the same total cost, the longer wait wins, even
   by less than a second. Where the orders that it serves could trade couriers for the same total, the
