@@ -5,8 +5,8 @@ import ./city { Point }
 import ./dispatch { Dispatch, Letter }
 import ./fixtures
 import ./protocol {
-  Availability, CourierRef, GatewayId, Job, Match, Message, OrderCall, OrderId, OrderRef, Request,
-  Sighting, Unassigned, Withdrawn,
+  Availability, CourierRef, GatewayId, Job, Match, Message, OrderCall, OrderId, OrderRef, Readiness,
+  Request, Sighting, Unassigned, Withdrawn,
 }
 import ./round
 
@@ -14,7 +14,14 @@ const offer_seconds = 20
 const memory_seconds = 3600
 
 // Times are seconds from the start of the test.
-data Call { gateway: GatewayId, details: OrderCall, opened: Int, declined_by: Set<Text> = Set() }
+data Call {
+  gateway: GatewayId,
+  details: OrderCall,
+  opened: Int,
+  cooked: Int,  // by the kitchen's latest word
+  declined_by: Set<Text> = Set(),
+}
+
 data Rider { gateway: GatewayId, at: Point }
 data Callback { courier: Text, gateway: GatewayId, made: Int }
 
@@ -109,13 +116,13 @@ fn Auditor.end_callback(edit self, order: Str, courier: Str, to: GatewayId) -> B
 }
 
 fn Auditor.job(self, order: Str, courier: Str) -> Job {
-  Call { details, opened, .. } = @calls[order]
+  Call { details, cooked, .. } = @calls[order]
   Job {
     order,
     courier,
     kitchen: details.kitchen,
     customer: details.customer,
-    ready_in: max(opened + details.ready_in - @now, 0),
+    ready_in: max(cooked - @now, 0),
     expires_in_ms: offer_seconds * 1000,
   }
 }
@@ -136,6 +143,8 @@ fn Auditor.reply(self, request: Request) -> Message? {
     :order(OrderCall { order, .. }) => @outcomes.get(order)
     :cancel(OrderRef { order }) if @can_cancel(order) => canceled(order)
     :cancel(target) => @outcomes.get(target.order) else :no_such_order(target)
+    :ready(Readiness { order, .. }) if @calls.has(order) => none
+    :ready(Readiness { order, .. }) => @outcomes.get(order) else fixtures.no_such_order(order)
     :accept(answer) if @is_in_time(answer) => :confirmed(answer)
     :refuse(answer) if @is_in_time(answer) => {
       :withdrawn(Withdrawn { order: answer.order, courier: answer.courier, reason: :refused })
@@ -167,6 +176,7 @@ fn Auditor.hear_request(edit self, from: GatewayId, request: Request, letters: [
     else => none
   }
 
+  if request is :ready(word) and @calls.has(word.order) { @hear_kitchen(word, letters) }
   outcome_count = @outcomes.size
   @hear(letters)
   expect @outcomes.values()[outcome_count..]
@@ -174,8 +184,8 @@ fn Auditor.hear_request(edit self, from: GatewayId, request: Request, letters: [
 
   match request {
     :order(details) => if not @outcomes.has(details.order) {
-      @calls.get_or_insert(details.order, Call { gateway: from, details, opened: @now }).gateway =
-        from
+      call = Call { gateway: from, details, opened: @now, cooked: @now + details.ready_in }
+      @calls.get_or_insert(details.order, call).gateway = from
     }
     :available(seen) => if @reply(request) is none {
       expect letters.all(letter => letter.message is :withdrawn(_))
@@ -184,10 +194,22 @@ fn Auditor.hear_request(edit self, from: GatewayId, request: Request, letters: [
     }
     :position(seen) => if edit @riders.get(seen.courier) is some(rider) { rider.at = seen.at }
     :unavailable(target) => { @riders.swap_remove(target.courier) }
-    :cancel(_) | :accept(_) | :refuse(_) | :status => {}
+    :cancel(_) | :ready(_) | :accept(_) | :refuse(_) | :status => {}
   }
 
   for _, callback in @callbacks { expect @riders[callback.courier].gateway == callback.gateway }
+}
+
+// Takes an open order's new time, which only a courier who is still deciding hears of.
+fn Auditor.hear_kitchen(edit self, word: Readiness, letters: [Letter]) {
+  Readiness { order, ready_in } = word
+  if ready_in > 0 or @calls[order].cooked > @now { @calls[order].cooked = @now + ready_in }
+  if @callbacks.get(order) is some(Callback { courier, gateway, made })
+      and @now < made + offer_seconds {
+    expect letters == [Letter { to: gateway, message: fixtures.updated(order, courier, ready_in) }]
+  } else {
+    expect letters == []
+  }
 }
 
 // ## What a round should do
@@ -204,7 +226,7 @@ fn Auditor.is_free(self, courier: Str) -> Bool {
 }
 
 fn Auditor.pickup_in(self, call: Call, courier: Str) -> Int {
-  max(ride(@riders[courier].at, call.details.kitchen), call.opened + call.details.ready_in - @now)
+  max(ride(@riders[courier].at, call.details.kitchen), call.cooked - @now)
 }
 
 fn Auditor.arrives_in(self, order: Str) -> Int? {
@@ -253,7 +275,7 @@ fn random_request(edit rng: random.Rng, auditor: Auditor) -> Request {
   courier = "courier {rng.below(5)}"
   asked = auditor.callbacks.get(order)?.courier else courier
   answer = Match { order, courier: if rng.below(5) == 0 { courier } else { asked } }
-  match rng.below(17) {
+  match rng.below(20) {
     0..=3 => :order(OrderCall {
       order,
       kitchen: random_point(edit rng),
@@ -276,6 +298,7 @@ fn random_request(edit rng: random.Rng, auditor: Auditor) -> Request {
     9 => :unavailable(CourierRef { courier })
     10..=12 => :accept(answer)
     13..=15 => :refuse(answer)
+    16..=18 => fixtures.ready(order, if rng.below(3) == 0 { 0 } else { rng.below(400) })
     else => :status
   }
 }

@@ -8,8 +8,8 @@ import ./offers { Offer, Offers }
 import ./pricing
 import ./protocol {
   Availability, Busy, CourierId, CourierRef, Estimate, GatewayId, Job, Match, Message, OrderCall,
-  OrderId, OrderRef, Request, Seconds, Sighting, Status, Unassigned, UnassignedReason, Withdrawn,
-  WithdrawnReason,
+  OrderId, OrderRef, Readiness, Request, Seconds, Sighting, Status, Unassigned, UnassignedReason,
+  Update, Withdrawn, WithdrawnReason,
 }
 import ./round { Snapshot, WaitingOrder }
 
@@ -34,6 +34,11 @@ data Order {
 
 // The cooking time that's left, in seconds.
 fn Order.ready_in(self, now: MonotonicTime) -> Int { max(@ready_at - now, 0s).seconds() }
+
+// Food that's already ready keeps the moment when it was, unless there's more cooking to do.
+fn Order.set_ready_in(edit self, ready_in: Seconds, now: MonotonicTime) {
+  @ready_at = if ready_in == 0 { min(@ready_at, now) } else { now + ready_in * 1s }
+}
 
 // When the food would reach the customer, if a courier set out now.
 fn Order.arrival(self, from: Point, now: MonotonicTime) -> MonotonicTime {
@@ -81,6 +86,13 @@ pub type Dispatch {
   claim every method {
     every id, order in old @orders {
       if @orders.get(id) is some(later) { has_same_details(order, later) }
+    }
+  }
+
+  // Only a request changes an order's times. `handle` says which.
+  claim every method except [handle, reschedule] {
+    every id, order in old @orders {
+      if @orders.get(id) is some(later) { has_same_times(order, later) }
     }
   }
 
@@ -185,7 +197,15 @@ pub fn Dispatch.handle(
       or (request is :order(call) and call.order == id)
   }
 
+  // Nor does it change an order's times, unless it's a `ready` for that order.
+  claim every id, order in old @orders {
+    if @orders.get(id) is some(later) {
+      has_same_times(order, later) or (request is :ready(word) and word.order == id)
+    }
+  }
+
   claim records_lapses(old self, self, now)
+  claim if request is :ready(word) { takes_new_time(old self, self, from, word, now, result) }
   claim if request is :order(call) { admits_order(old self, self, from, call, now, result) }
   claim if request is :available(seen) { admits_courier(old self, self, from, seen, result) }
   claim if request is :unavailable(target) { not @couriers.has(target.courier) }
@@ -218,6 +238,7 @@ pub fn Dispatch.handle(
   match request {
     :order(call) => @open(from, call, now)
     :cancel(target) => @cancel(from, target.order, now)
+    :ready(word) => @reschedule(from, word, now)
     :available(report) => @add_courier(from, report, now)
     :position(sighting) => @move_courier(sighting)
     :unavailable(target) => @remove_courier(target.courier, :unavailable, now)
@@ -275,6 +296,24 @@ fn Dispatch.cancel(edit self, from: GatewayId, id: OrderId, now: MonotonicTime) 
   order = @orders.swap_remove(id) else return tell(from, :no_such_order(OrderRef { order: id }))
   @endings[id] = Ending { outcome: :canceled, at: now }
   withdrawal + tell_both(order.gateway, from, announcement(id, :canceled))
+}
+
+fn Dispatch.reschedule(
+  edit self,
+  from: GatewayId,
+  word: Readiness,
+  now: MonotonicTime,
+) -> List<Letter> {
+  Readiness { order: id, ready_in } = word
+  if @endings.get(id) is some(ending) { return tell(from, announcement(id, ending.outcome)) }
+
+  edit order = @orders.get(id) else return tell(from, :no_such_order(OrderRef { order: id }))
+  order.set_ready_in(ready_in, now)
+
+  // An offer whose time is up is left for `expire`, which counts it as declined.
+  offer = @offers.by_order.get(id) else return []
+  if now >= offer.expires_at { return [] }
+  tell(offer.gateway, :updated(Update { order: id, courier: offer.courier, ready_in }))
 }
 
 // ## Couriers

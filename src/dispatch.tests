@@ -3,7 +3,7 @@ import tasks
 import ./city { Coordinate }
 import ./fixtures {
   accept, assigned, available, cancel, confirmed, estimate, no_such_offer, no_such_order, on_a_job,
-  order, position, refuse, unavailable,
+  order, position, ready, refuse, unavailable, updated,
 }
 
 const north = 0
@@ -396,4 +396,24 @@ test "an estimate waits for the kitchen, and is sent again when its call moves" 
 
   _ = dispatch.ask(south, roast)
   expect dispatch.revise_estimates(now + 15s) == tell(south, estimate("roast", 685))
+}
+
+test "a kitchen's new time counts from now, and outlasts a repeated order" {
+  var dispatch = Dispatch()
+  roast: Request = :order(OrderCall { ..fixtures.call("roast", 0), ready_in: 600 })
+  _ = dispatch.ask(north, roast)
+  _ = tasks.sleep(100s)
+  (ready_in, left) = each((Seconds(0), 0), (Seconds(50), 40), (Seconds(86_400), 86_390))
+  expect dispatch.ask(west, ready("roast", ready_in)) == []
+  _ = tasks.sleep(10s)
+  expect dispatch.ask(north, roast) == []
+  _ = dispatch.ask(south, available("ann", 0))
+  expect dispatch.hold_round() is [Letter { message: :offer(job), .. }] and job.ready_in == left
+}
+
+test "an updated offer expires when it would have" {
+  var dispatch = soup_offered_to_ann()
+  _ = tasks.sleep(19s)
+  expect dispatch.ask(west, ready("soup", 600)) == tell(south, updated("soup", "ann", 600))
+  expect dispatch.expire(Clock.monotonic() + 1s) == tell(south, withdrawn("soup", "ann", :expired))
 }

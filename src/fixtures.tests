@@ -2,7 +2,8 @@
 import ./city { Coordinate, Point }
 import ./protocol {
   Availability, Busy, CourierId, CourierRef, Estimate, Job, Match, Message, OrderCall, OrderId,
-  OrderRef, Request, Sighting, Status, Unassigned, UnassignedReason, Withdrawn, WithdrawnReason,
+  OrderRef, Readiness, Request, Seconds, Sighting, Status, Unassigned, UnassignedReason, Update,
+  Withdrawn, WithdrawnReason,
 }
 
 // Most tests happen along one street.
@@ -16,6 +17,10 @@ pub fn call(id: OrderId, x: Coordinate) -> OrderCall {
 pub fn order(id: OrderId, x: Coordinate) -> Request { :order(call(id, x)) }
 
 pub fn cancel(id: OrderId) -> Request { :cancel(OrderRef { order: id }) }
+
+pub fn ready(id: OrderId, ready_in: Seconds) -> Request {
+  :ready(Readiness { order: id, ready_in })
+}
 
 pub fn available(courier: CourierId, x: Coordinate, delivered: OrderId? = none) -> Request {
   :available(Availability { courier, at: east(x), delivered })
@@ -39,6 +44,10 @@ pub fn status(orders: Size, couriers: Size, offers: Size = 0) -> Message {
 pub fn offer(id: OrderId, x: Coordinate, courier: CourierId) -> Message {
   OrderCall { kitchen, customer, .. } = call(id, x)
   :offer(Job { order: id, courier, kitchen, customer, ready_in: 0, expires_in_ms: 20_000 })
+}
+
+pub fn updated(id: OrderId, courier: CourierId, ready_in: Seconds) -> Message {
+  :updated(Update { order: id, courier, ready_in })
 }
 
 pub fn confirmed(id: OrderId, courier: CourierId) -> Message {

@@ -6,7 +6,7 @@ import server/scenarios { checkpoint, close, send_sigterm, wait, write_bytes, wr
 import ./city { Coordinate }
 import ./fixtures {
   accept, assigned, available, cancel, confirmed, estimate, no_such_offer, no_such_order, offer,
-  on_a_job, order, position, refuse, status, unassigned, unavailable, withdrawn,
+  on_a_job, order, position, ready, refuse, status, unassigned, unavailable, updated, withdrawn,
 }
 import ./protocol { Goodbye, Message, OrderCall, Parting, Request }
 
@@ -690,6 +690,35 @@ test "an estimate follows the courier, and is taken back if they refuse" with sc
     _ = send("south", refuse("soup", "ann"))
     wait(4s)
     expect receive("north") == [estimate("soup", none)]
+  })
+}
+
+test "without `slack`, a delay only updates the offer and the estimate" with scenarios {
+  with_server(() => {
+    offer_soup_to_ann()
+    expect send("north", ready("soup", 600)) == []
+    expect receive("south") == [updated("soup", "ann", 600)]
+    wait(2s)
+    expect receive("north") == [estimate("soup", 698)]
+    expect send("south", accept("soup", "ann")) == [confirmed("soup", "ann")]
+  })
+}
+
+test "a `ready` for an order that isn't open changes nothing, and says why" with scenarios {
+  with_server(() => {
+    send_ann_out_with_soup()
+    expect send("north", ready("soup", 600)) == [assigned("soup", "ann")]
+    expect send("south", available("ann", 0)) == [on_a_job("ann", "soup")]
+
+    _ = send_each("north", [order("pie", 0), cancel("pie"), order("tea", 0)])
+    expect send("south", ready("pie", 600)) == [unassigned("pie", :canceled)]
+    close("north")
+    expect send("south", :status) == [status(0, 0)]
+    expect send("south", ready("tea", 600)) == [no_such_order("tea")]
+    expect send("south", cancel("tea")) == [unassigned("tea", :canceled)]
+    expect send("south", ready("stew", 600)) == [no_such_order("stew")]
+    expect to_messages(send_text("south", `{"type":"ready","order":"soup"}` + "\n"))
+      is [:invalid(_)]
   })
 }
 

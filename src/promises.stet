@@ -12,8 +12,10 @@ pub spec fn knows(state: Dispatch, id: OrderId) -> Bool {
 spec fn has_same_details(order: Order, later: Order) -> Bool {
   (later.kitchen, later.customer) == (order.kitchen, order.customer)
     and later.placed_at == order.placed_at
-    and later.ready_at == order.ready_at
-    and later.deadline == order.deadline
+}
+
+spec fn has_same_times(order: Order, later: Order) -> Bool {
+  later.ready_at == order.ready_at and later.deadline == order.deadline
 }
 
 // An order that has ended gets the same outcome again, and one that's open is now the sender's. A
@@ -45,6 +47,44 @@ spec fn admits_order(
     and order.ready_at == now + call.ready_in * 1s
     and order.deadline == now + call.timeout * 1s
     and order.declined_by.is_empty()
+}
+
+// An open order gets the kitchen's new time, and keeps its gateway and its refusals. A courier who
+// is deciding hears of it. For any other order nothing changes, and the sender hears how it ended.
+spec fn takes_new_time(
+  was: Dispatch,
+  after: Dispatch,
+  from: GatewayId,
+  word: Readiness,
+  now: MonotonicTime,
+  letters: [Letter],
+) -> Bool {
+  id = word.order
+  order = was.orders.get(id)
+    else return identical(after, was) and is_told(letters, from, recalled(was, id))
+  later = after.orders.get(id) else return false
+  stays_ready = word.ready_in == 0 and order.ready_at <= now
+  later.ready_at == (if stays_ready { order.ready_at } else { now + word.ready_in * 1s })
+    and later.deadline == order.deadline
+    and later.gateway == order.gateway
+    and identical(later.declined_by, order.declined_by)
+    and passes_on_new_time(was, after, word, now, letters)
+}
+
+// Only an offer that has time left brings a message, and only to the gateway that holds it.
+spec fn passes_on_new_time(
+  was: Dispatch,
+  after: Dispatch,
+  word: Readiness,
+  now: MonotonicTime,
+  letters: [Letter],
+) -> Bool {
+  offer = was.offers.by_order.get(word.order) else return letters.is_empty()
+  if now >= offer.expires_at { return letters.is_empty() }
+
+  update = Update { order: word.order, courier: offer.courier, ready_in: word.ready_in }
+  after.offers.by_order.get(word.order) == offer
+    and letters == [Letter { to: offer.gateway, message: :updated(update) }]
 }
 
 // A courier who is out stays out, unless their order was delivered. Anyone else is now free, if
@@ -244,6 +284,7 @@ pub spec fn open_calls(state: Dispatch, gateway: GatewayId, id: OrderId) -> Int 
 // call that it already has open, the one that finishes that call does for both.
 pub spec fn asks(state: Dispatch, from: GatewayId, request: Request, id: OrderId) -> Int {
   is_about_it = match request {
+    :ready(word) => word.order == id and state.endings.has(id)
     :order(call) => call.order == id
     :cancel(target) => target.order == id and knows(state, id)
     else => false

@@ -33,6 +33,7 @@ pub fn parse_token(line: [u8]) -> Text? {
 pub type Request =
   | order(OrderCall)  // opens a call, which `assigned` or `unassigned` finishes
   | cancel(OrderRef)
+  | ready(Readiness)         // the kitchen has a new time
   | available(Availability)  // the courier is free for a job
   | position(Sighting)       // the courier has moved, and may or may not be free
   | unavailable(CourierRef)
@@ -48,6 +49,9 @@ pub data OrderCall {
   waited: Seconds = 0,      // how long the customer had waited before this call
   timeout: Seconds = 1800,  // how long to look for a courier
 }
+
+// The cooking time that's left, counted from now.
+pub data Readiness { order: OrderId, ready_in: Seconds }
 
 pub data Sighting { courier: CourierId, at: Point }
 
@@ -67,6 +71,7 @@ pub type Message =
   | assigned(Match)         // finishes an order's call
   | unassigned(Unassigned)  // finishes an order's call
   | offer(Job)              // a callback, which `confirmed` or `withdrawn` finishes
+  | updated(Update)         // doesn't finish the offer
   | confirmed(Match)
   | withdrawn(Withdrawn)
   | no_such_offer(Match)
@@ -97,6 +102,9 @@ pub data Job {
   ready_in: Int,
   expires_in_ms: Int,
 }
+
+// An offer still stands, but the kitchen has given a new time.
+pub data Update { order: OrderId, courier: CourierId, ready_in: Seconds }
 
 pub data Withdrawn { order: OrderId, courier: CourierId, reason: WithdrawnReason }
 

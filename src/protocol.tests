@@ -2,7 +2,7 @@
 // wire changed. These lines are from README.md.
 import ./fixtures {
   accept, assigned, available, cancel, confirmed, estimate, no_such_offer, on_a_job, position,
-  refuse, status, unassigned, unavailable, withdrawn,
+  ready, refuse, status, unassigned, unavailable, updated, withdrawn,
 }
 
 const soup = `"order":"soup","kitchen":{"x":0,"y":0},"customer":{"x":0,"y":500}`
@@ -13,6 +13,7 @@ test "each request is read from its line" {
   expect parse("\{\"type\":\"order\",{soup},\"ready_in\":5,\"waited\":86400,\"timeout\":0}")
     == :order(OrderCall { ..call, waited: 86_400, timeout: 0 })
   expect parse(`{"type":"cancel","order":"soup"}`) == cancel("soup")
+  expect parse(`{"type":"ready","order":"soup","ready_in":86400}`) == ready("soup", 86_400)
   expect parse(`{"type":"available","courier":"ann","at":{"x":4,"y":0}}`) == available("ann", 4)
   expect parse(`{"type":"available","courier":"ann","at":{"x":4,"y":0},"delivered":"soup"}`)
     == available("ann", 4, delivered: "soup")
@@ -33,6 +34,11 @@ test "a field that's misspelled, missing or out of range makes an order invalid"
     `,"ready_in":0,"timeout":86401`,
   )
   expect parse("\{\"type\":\"order\",{soup}{rest}}") fails json.Error { .. }
+}
+
+test "a `ready` needs a time from 0 to 86,400, and takes nothing else" {
+  rest = each("", `,"ready_in":-1`, `,"ready_in":86401`, `,"ready_in":0,"slack":0`)
+  expect parse("\{\"type\":\"ready\",\"order\":\"soup\"{rest}}") fails json.Error { .. }
 }
 
 test "only `available` can report a delivery" {
@@ -57,6 +63,8 @@ test "each message is written as its line" {
   expect wire(estimate("soup", 9)) == `{"type":"estimate","order":"soup","arrives_in":9}`
   expect wire(estimate("soup", none)) == `{"type":"estimate","order":"soup"}`
   expect wire(assigned("soup", "ann")) == `{"type":"assigned","order":"soup","courier":"ann"}`
+  expect wire(updated("soup", "ann", 600))
+    == `{"type":"updated","order":"soup","courier":"ann","ready_in":600}`
   expect wire(confirmed("soup", "ann")) == `{"type":"confirmed","order":"soup","courier":"ann"}`
   expect wire(unassigned("soup", :timed_out))
     == `{"type":"unassigned","order":"soup","reason":"timed_out"}`
