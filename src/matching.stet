@@ -3,7 +3,7 @@
 import ./hungarian { Solution }
 import ./ties
 
-pub const max_cost = 10_000_000
+pub const max_cost = 2_100_000_000
 pub type Cost = i32 where -max_cost <= it <= max_cost
 
 // `rows[order][courier]` is the cost of that pair, or none if it isn't allowed.

@@ -11,7 +11,7 @@ test "the first order gives up its nearest courier if that's cheaper overall" {
 }
 
 test "serving one more order beats any saving" {
-  expect couriers(table([[-10_000_000, 10_000_000], [10_000_000, none]])) == [(0, 1), (1, 0)]
+  expect couriers(table([[-max_cost, max_cost], [max_cost, none]])) == [(0, 1), (1, 0)]
 }
 
 test "when couriers are short, the cheapest order is served, or the first of equals" {

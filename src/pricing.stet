@@ -4,8 +4,9 @@ import ./city { Ride }
 import ./matching { Cost }
 import ./protocol { Seconds }
 
-// The seconds that a customer has waited: up to a day before the call, and a day during it.
-pub type Wait = Int where 0 <= it <= 172_800
+// The seconds that a customer has waited. A kitchen can keep a call open by putting it off, so the
+// protocol gives no limit. This is 22 years, which is about all that a Cost has room for.
+pub type Wait = Int where 0 <= it <= 700_000_000
 
 // A second of a customer's time counts as three of a courier's.
 const customer_weight = 3

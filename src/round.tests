@@ -37,6 +37,11 @@ test "a long wait outweighs a longer ride" {
     == ["far: ann"]
 }
 
+test "a second of waiting still counts after 22 years" {
+  orders = [waiting("soup", 0, waited: 699_999_999), waiting("pie", 0, waited: 700_000_000)]
+  expect planned(orders, [free("ann", 0)]) == ["pie: ann"]
+}
+
 test "both orders are served, though it takes two long rides to avoid a refusal" {
   var pie = waiting("pie", 9000)
   pie.1.declined_by.add("bo")
