@@ -6,7 +6,7 @@ import ./dispatch { Dispatch, Letter }
 import ./fixtures
 import ./protocol {
   Availability, CourierRef, GatewayId, Job, Match, Message, OrderCall, OrderId, OrderRef, Readiness,
-  Request, Sighting, Unassigned, Withdrawn,
+  Request, Seconds, Sighting, Slack, Unassigned, Withdrawn,
 }
 import ./round
 
@@ -47,6 +47,7 @@ fn Auditor.hear(edit self, letters: [Letter]) {
         expect @is_waiting(job.order) and @is_free(job.courier)
         expect not @jobs.has(job.courier)
         expect not @calls[job.order].declined_by.has(job.courier)
+        expect not @would_stand_too_long(job.order, job.courier)
         expect to == @riders[job.courier].gateway
         expect job == @job(job.order, job.courier)
         @callbacks[job.order] = Callback { courier: job.courier, gateway: to, made: @now }
@@ -218,7 +219,19 @@ fn ride(a: Point, b: Point) -> Int { ((a.x - b.x).abs() + (a.y - b.y).abs() + 4)
 
 fn Auditor.is_waiting(self, order: Str) -> Bool {
   call = @calls.get(order) else return false
-  not @callbacks.has(order) and @now < call.opened + call.details.timeout
+  not @callbacks.has(order) and @now < call.deadline() and not call.is_booked_ahead(@now)
+}
+
+fn Call.deadline(self) -> Int { @opened + @details.timeout }
+
+fn Call.is_booked_ahead(self, now: Int) -> Bool {
+  @details.slack is not none and @cooked > now + 1200
+}
+
+fn Auditor.would_stand_too_long(self, order: Str, courier: Str) -> Bool {
+  Call { details, cooked, .. } = @calls[order]
+  slack = details.slack else return false
+  @now + ride(@riders[courier].at, details.kitchen) + slack < cooked
 }
 
 fn Auditor.is_free(self, courier: Str) -> Bool {
@@ -262,12 +275,31 @@ fn Auditor.hear_plan(self, plan: [Match]) {
 }
 
 fn Auditor.can_offer(self, chosen: Match) -> Bool {
-  @is_waiting(chosen.order) and @is_free(chosen.courier)
+  @is_waiting(chosen.order)
+    and @is_free(chosen.courier)
+    and not @would_stand_too_long(chosen.order, chosen.courier)
 }
 
 // ## The traffic
 
 fn random_point(edit rng: random.Rng) -> Point { Point { x: rng.below(2000), y: -rng.below(2000) } }
+
+// Some are close to the 1,200 s at which an order with slack joins the rounds.
+fn random_cooking_time(edit rng: random.Rng) -> Seconds {
+  Seconds(match rng.below(8) {
+    0 => 0
+    1 => 1190 + rng.below(30)
+    else => rng.below(400)
+  })
+}
+
+fn random_slack(edit rng: random.Rng) -> Slack? {
+  match rng.below(6) {
+    0..=2 => none
+    3 => Slack(1200 - rng.below(300))
+    else => Slack(rng.below(100))
+  }
+}
 
 // The ids come from a small set, so that requests often collide.
 fn random_request(edit rng: random.Rng, auditor: Auditor) -> Request {
@@ -280,9 +312,10 @@ fn random_request(edit rng: random.Rng, auditor: Auditor) -> Request {
       order,
       kitchen: random_point(edit rng),
       customer: random_point(edit rng),
-      ready_in: rng.below(400),
+      ready_in: random_cooking_time(edit rng),
       waited: rng.below(200),
       timeout: rng.below(120),
+      slack: random_slack(edit rng),
     })
     4 => :cancel(OrderRef { order })
     5..=7 => {
@@ -298,7 +331,7 @@ fn random_request(edit rng: random.Rng, auditor: Auditor) -> Request {
     9 => :unavailable(CourierRef { courier })
     10..=12 => :accept(answer)
     13..=15 => :refuse(answer)
-    16..=18 => fixtures.ready(order, if rng.below(3) == 0 { 0 } else { rng.below(400) })
+    16..=18 => fixtures.ready(order, random_cooking_time(edit rng))
     else => :status
   }
 }
@@ -321,7 +354,9 @@ test "whatever gateways do, every call, offer and round keeps the rules" {
       9..=12 => {
         auditor.hear(dispatch.expire(now))
         expect auditor.callbacks.all((_, each) => auditor.now < each.made + offer_seconds)
-        expect auditor.calls.all((id, _) => auditor.is_waiting(id) or auditor.callbacks.has(id))
+        expect auditor.calls.all(
+          (id, call) => auditor.now < call.deadline() or auditor.callbacks.has(id)
+        )
       }
 
       // A round is planned in one step and carried out in a later one, as in the server.

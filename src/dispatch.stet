@@ -8,8 +8,8 @@ import ./offers { Offer, Offers }
 import ./pricing
 import ./protocol {
   Availability, Busy, CourierId, CourierRef, Estimate, GatewayId, Job, Match, Message, OrderCall,
-  OrderId, OrderRef, Readiness, Request, Seconds, Sighting, Status, Unassigned, UnassignedReason,
-  Update, Withdrawn, WithdrawnReason,
+  OrderId, OrderRef, Readiness, Request, Seconds, Sighting, Slack, Status, Unassigned,
+  UnassignedReason, Update, Withdrawn, WithdrawnReason,
 }
 import ./round { Snapshot, WaitingOrder }
 
@@ -17,6 +17,7 @@ pub const max_orders = 2_000
 pub const max_couriers = 5_000
 const max_known_orders = 500_000  // This counts the open ones, and those that are remembered.
 const memory_span = 1h  // How long an order is remembered once it has ended or been dropped.
+const horizon = 1_200  // An order with slack joins the rounds with this many seconds left to cook.
 const least_revision = 10s  // A smaller change to an estimate isn't worth a message.
 
 pub data Letter { to: GatewayId, message: Message }
@@ -28,12 +29,27 @@ data Order {
   placed_at: MonotonicTime,
   ready_at: MonotonicTime,
   deadline: MonotonicTime,
+  slack: Slack?,
   declined_by: Set<CourierId> = Set(),  // those who refused it, or let its offer expire
   estimate: MonotonicTime? = none,      // the arrival that its gateway was last told
 }
 
 // The cooking time that's left, in seconds.
 fn Order.ready_in(self, now: MonotonicTime) -> Int { max(@ready_at - now, 0s).seconds() }
+
+fn Order.is_too_early(self, now: MonotonicTime) -> Bool {
+  @slack is not none and @ready_in(now) > horizon
+}
+
+// Whether a courier who set out now would stand at the kitchen for longer than the slack.
+fn Order.exceeds_slack(self, from: Point, now: MonotonicTime) -> Bool {
+  @slack is some(slack) and @ready_in(now) - city.ride(from, @kitchen) > slack
+}
+
+// Whether it's too soon to send the courier that a round chose.
+fn Order.must_wait(self, from: Point, now: MonotonicTime) -> Bool {
+  @is_too_early(now) or @exceeds_slack(from, now)
+}
 
 // Food that's already ready keeps the moment when it was, unless there's more cooking to do.
 fn Order.set_ready_in(edit self, ready_in: Seconds, now: MonotonicTime) {
@@ -278,6 +294,7 @@ fn Dispatch.open(edit self, from: GatewayId, call: OrderCall, now: MonotonicTime
     placed_at: now - call.waited * 1s,
     ready_at: now + call.ready_in * 1s,
     deadline: now + call.timeout * 1s,
+    slack: call.slack,
   }
 
   []
@@ -433,7 +450,7 @@ fn Dispatch.waiting_orders(self, now: MonotonicTime) -> Map<OrderId, WaitingOrde
     }
 
     order = @orders[id]
-    if @offers.by_order.has(id) or now >= order.deadline { continue }
+    if @offers.by_order.has(id) or now >= order.deadline or order.is_too_early(now) { continue }
     orders[id] = WaitingOrder {
       kitchen: order.kitchen,
       ready_in: Seconds(order.ready_in(now)),
@@ -458,7 +475,8 @@ fn Dispatch.free_couriers(self) -> Map<CourierId, Point> {
   couriers
 }
 
-// Makes an offer that a round chose, unless its order or courier went while the round was solved.
+// Makes an offer that a round chose, unless it's too soon, or its order or courier has gone. That's
+// judged afresh, since requests are handled while a round is solved.
 pub fn Dispatch.offer(
   edit self,
   chosen: Match,
@@ -469,9 +487,17 @@ pub fn Dispatch.offer(
   claim balances_calls(old self, self, result)
   claim makes_offer(old self, self, chosen, now, timeout, result)
 
+  // **No standing about.** This goes by the cooking time in the message itself.
+  claim every letter in result {
+    if letter.message is :offer(job) and @orders[job.order].slack is some(slack) {
+      job.ready_in - riding_time(@couriers[job.courier].at, job.kitchen) <= slack
+    }
+  }
+
   order = @orders.get(chosen.order) else return []
   courier = @couriers.get(chosen.courier) else return []
   if now >= order.deadline or order.declined_by.has(chosen.courier) { return [] }
+  if order.must_wait(courier.at, now) { return [] }
 
   offer = Offer { courier: chosen.courier, gateway: courier.gateway, expires_at: now + timeout }
   if not @offers.add(chosen.order, offer) { return [] }

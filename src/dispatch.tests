@@ -3,7 +3,7 @@ import tasks
 import ./city { Coordinate }
 import ./fixtures {
   accept, assigned, available, cancel, confirmed, estimate, no_such_offer, no_such_order, on_a_job,
-  order, position, ready, refuse, unavailable, updated,
+  order, position, ready, refuse, timed_order, unavailable, updated,
 }
 
 const north = 0
@@ -416,4 +416,57 @@ test "an updated offer expires when it would have" {
   _ = tasks.sleep(19s)
   expect dispatch.ask(west, ready("soup", 600)) == tell(south, updated("soup", "ann", 600))
   expect dispatch.expire(Clock.monotonic() + 1s) == tell(south, withdrawn("soup", "ann", :expired))
+}
+
+test "a courier may stand for exactly the slack, in whole seconds" {
+  var dispatch = Dispatch()
+  slack = Slack(each(0, 120, 1_000))
+  _ = dispatch.ask(north, timed_order("soup", slack + 101, slack))
+  _ = dispatch.ask(south, available("ann", 500))
+  expect dispatch.hold_round() == []
+  _ = tasks.sleep(1ms)
+  expect dispatch.hold_round() == tell(south, fixtures.offer("soup", 0, "ann", slack + 100))
+}
+
+test "with over 1,200 s to cook, an order takes no courier from a round, however far away" {
+  var dispatch = Dispatch()
+  call = OrderCall { ..fixtures.call("soup", 0), ready_in: 1_201, waited: 86_400, slack: 0 }
+  _ = dispatch.ask(north, :order(call))
+  _ = dispatch.ask(north, order("pie", 0))
+  _ = dispatch.ask(south, available("ann", 10_000))
+  (elapsed, message) =
+    each((0s, fixtures.offer("pie", 0, "ann")), (1s, fixtures.offer("soup", 0, "ann", 1_200)))
+  _ = tasks.sleep(elapsed)
+  expect dispatch.hold_round() == tell(south, message)
+}
+
+test "a held order's courier gets nothing else in that round, and is promised to nobody" {
+  var dispatch = Dispatch()
+  call = OrderCall { ..fixtures.call("soup", 0), ready_in: 600, waited: 600, slack: 120 }
+  _ = dispatch.ask(north, :order(call))
+  _ = dispatch.ask(north, order("pie", 0))
+  _ = dispatch.ask(south, available("ann", 500))
+  expect dispatch.hold_round() == []
+  _ = dispatch.ask(north, :order(OrderCall { ..fixtures.call("tea", 0), waited: 3_000 }))
+  expect dispatch.hold_round() == tell(south, fixtures.offer("tea", 0, "ann"))
+}
+
+test "an offer goes by what was read while its round was solved" {
+  var dispatch = Dispatch()
+  _ = dispatch.ask(north, timed_order("soup", 600))
+  _ = dispatch.ask(south, available("ann", 10_000))
+  matches = round.plan(dispatch.snapshot(Clock.monotonic()))
+  _ = dispatch.ask(south, each(position("ann", 500), ready("soup", 1_201)))
+  expect dispatch.offer(matches[0], Clock.monotonic(), 20s) == []
+}
+
+test "sending an order again neither gives it a slack nor takes one away" {
+  var dispatch = Dispatch()
+  _ = dispatch.ask(north, timed_order("soup", 600))
+  _ = dispatch.ask(north, timed_order("pie", 600, slack: none))
+  for courier in ["ann", "bo"] { _ = dispatch.ask(south, available(courier, 0)) }
+  sender = each(north, west)
+  _ = dispatch.ask(sender, timed_order("soup", 600, slack: none))
+  _ = dispatch.ask(sender, timed_order("pie", 600))
+  expect dispatch.hold_round() is [Letter { message: :offer(job), .. }] and job.order == "pie"
 }

@@ -2,8 +2,8 @@
 import ./city { Coordinate, Point }
 import ./protocol {
   Availability, Busy, CourierId, CourierRef, Estimate, Job, Match, Message, OrderCall, OrderId,
-  OrderRef, Readiness, Request, Seconds, Sighting, Status, Unassigned, UnassignedReason, Update,
-  Withdrawn, WithdrawnReason,
+  OrderRef, Readiness, Request, Seconds, Sighting, Slack, Status, Unassigned, UnassignedReason,
+  Update, Withdrawn, WithdrawnReason,
 }
 
 // Most tests happen along one street.
@@ -15,6 +15,16 @@ pub fn call(id: OrderId, x: Coordinate) -> OrderCall {
 }
 
 pub fn order(id: OrderId, x: Coordinate) -> Request { :order(call(id, x)) }
+
+// An order from the kitchen at 0, whose courier is to be sent just in time.
+pub fn timed_order(
+  id: OrderId,
+  ready_in: Seconds,
+  slack: Slack? = 120,
+  timeout: Seconds = 1800,
+) -> Request {
+  :order(OrderCall { ..call(id, 0), ready_in, slack, timeout })
+}
 
 pub fn cancel(id: OrderId) -> Request { :cancel(OrderRef { order: id }) }
 
@@ -41,9 +51,9 @@ pub fn status(orders: Size, couriers: Size, offers: Size = 0) -> Message {
 }
 
 // The offer for `order(id, x)`.
-pub fn offer(id: OrderId, x: Coordinate, courier: CourierId) -> Message {
+pub fn offer(id: OrderId, x: Coordinate, courier: CourierId, ready_in: Seconds = 0) -> Message {
   OrderCall { kitchen, customer, .. } = call(id, x)
-  :offer(Job { order: id, courier, kitchen, customer, ready_in: 0, expires_in_ms: 20_000 })
+  :offer(Job { order: id, courier, kitchen, customer, ready_in, expires_in_ms: 20_000 })
 }
 
 pub fn updated(id: OrderId, courier: CourierId, ready_in: Seconds) -> Message {

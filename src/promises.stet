@@ -12,6 +12,7 @@ pub spec fn knows(state: Dispatch, id: OrderId) -> Bool {
 spec fn has_same_details(order: Order, later: Order) -> Bool {
   (later.kitchen, later.customer) == (order.kitchen, order.customer)
     and later.placed_at == order.placed_at
+    and later.slack == order.slack
 }
 
 spec fn has_same_times(order: Order, later: Order) -> Bool {
@@ -46,6 +47,7 @@ spec fn admits_order(
     and order.placed_at == now - call.waited * 1s
     and order.ready_at == now + call.ready_in * 1s
     and order.deadline == now + call.timeout * 1s
+    and order.slack == call.slack
     and order.declined_by.is_empty()
 }
 
@@ -349,7 +351,10 @@ pub spec fn balances_offers(was: Dispatch, after: Dispatch, letters: [Letter]) -
 }
 
 spec fn is_waiting(state: Dispatch, id: OrderId, now: MonotonicTime) -> Bool {
-  state.orders.get(id) is some(order) and now < order.deadline and not state.offers.by_order.has(id)
+  state.orders.get(id) is some(order)
+    and now < order.deadline
+    and not state.offers.by_order.has(id)
+    and not is_booked_ahead(order, now)
 }
 
 spec fn is_free(state: Dispatch, id: CourierId) -> Bool {
@@ -360,10 +365,24 @@ spec fn can_offer(state: Dispatch, pair: Match, now: MonotonicTime) -> Bool {
   is_waiting(state, pair.order, now)
     and is_free(state, pair.courier)
     and not state.orders[pair.order].declined_by.has(pair.courier)
+    and not stands_too_long(state.orders[pair.order], state.couriers[pair.courier].at, now)
 }
 
 spec fn cooking_left(order: Order, now: MonotonicTime) -> Int {
   if now < order.ready_at { (order.ready_at - now).seconds() } else { 0 }
+}
+
+spec fn is_booked_ahead(order: Order, now: MonotonicTime) -> Bool {
+  order.slack is not none and cooking_left(order, now) > 1_200
+}
+
+spec fn riding_time(from: Point, to: Point) -> Int {
+  ((from.x - to.x).abs() + (from.y - to.y).abs() + 4) / 5
+}
+
+spec fn stands_too_long(order: Order, courier_at: Point, now: MonotonicTime) -> Bool {
+  order.slack is some(slack)
+    and cooking_left(order, now) > riding_time(courier_at, order.kitchen) + slack
 }
 
 // If the pair can still be offered, that's recorded, and the courier's gateway is sent the order's

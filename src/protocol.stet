@@ -6,6 +6,7 @@ import ./city { Point }
 pub type OrderId = Text where 1 <= it.size <= 64
 pub type CourierId = Text where 1 <= it.size <= 64
 pub type Seconds = Int where 0 <= it <= 86_400
+pub type Slack = Int where 0 <= it <= 1_200
 
 // A gateway is one connection, so one that reconnects has a new id. It's never sent.
 pub type GatewayId = Int
@@ -48,6 +49,7 @@ pub data OrderCall {
   ready_in: Seconds,        // the cooking time that's left
   waited: Seconds = 0,      // how long the customer had waited before this call
   timeout: Seconds = 1800,  // how long to look for a courier
+  slack: Slack? = none,     // the longest that a courier should stand at the kitchen
 }
 
 // The cooking time that's left, counted from now.

@@ -12,6 +12,8 @@ test "each request is read from its line" {
   expect parse("\{\"type\":\"order\",{soup},\"ready_in\":5}") == :order(call)
   expect parse("\{\"type\":\"order\",{soup},\"ready_in\":5,\"waited\":86400,\"timeout\":0}")
     == :order(OrderCall { ..call, waited: 86_400, timeout: 0 })
+  expect parse("\{\"type\":\"order\",{soup},\"ready_in\":5,\"slack\":1200}")
+    == :order(OrderCall { ..call, slack: 1_200 })
   expect parse(`{"type":"cancel","order":"soup"}`) == cancel("soup")
   expect parse(`{"type":"ready","order":"soup","ready_in":86400}`) == ready("soup", 86_400)
   expect parse(`{"type":"available","courier":"ann","at":{"x":4,"y":0}}`) == available("ann", 4)
@@ -32,6 +34,8 @@ test "a field that's misspelled, missing or out of range makes an order invalid"
     `,"ready_in":86401`,
     `,"ready_in":0,"waited":86401`,
     `,"ready_in":0,"timeout":86401`,
+    `,"ready_in":0,"slack":-1`,
+    `,"ready_in":0,"slack":1201`,
   )
   expect parse("\{\"type\":\"order\",{soup}{rest}}") fails json.Error { .. }
 }
