@@ -74,6 +74,10 @@ fn Auditor.hear(edit self, letters: [Letter]) {
         @has_seen_assignment = true
       }
       :unassigned(end) => {
+        if end.reason is :timed_out and @calls.get(end.order) is some(call) {
+          expect @now >= call.deadline()
+        }
+
         if end.reason is :canceled | :timed_out { @settle(end.order, message) }
         if end.reason is not :moved { @end_call(end.order, to) }
         if end.reason is :disconnected { @dropped_at[end.order] = @now }
@@ -222,7 +226,9 @@ fn Auditor.is_waiting(self, order: Str) -> Bool {
   not @callbacks.has(order) and @now < call.deadline() and not call.is_booked_ahead(@now)
 }
 
-fn Call.deadline(self) -> Int { @opened + @details.timeout }
+fn Call.deadline(self) -> Int {
+  @details.timeout + if @details.slack is none { @opened } else { @cooked }
+}
 
 fn Call.is_booked_ahead(self, now: Int) -> Bool {
   @details.slack is not none and @cooked > now + 1200

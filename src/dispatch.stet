@@ -29,6 +29,7 @@ data Order {
   placed_at: MonotonicTime,
   ready_at: MonotonicTime,
   deadline: MonotonicTime,
+  timeout: Seconds,
   slack: Slack?,
   declined_by: Set<CourierId> = Set(),  // those who refused it, or let its offer expire
   estimate: MonotonicTime? = none,      // the arrival that its gateway was last told
@@ -54,6 +55,7 @@ fn Order.must_wait(self, from: Point, now: MonotonicTime) -> Bool {
 // Food that's already ready keeps the moment when it was, unless there's more cooking to do.
 fn Order.set_ready_in(edit self, ready_in: Seconds, now: MonotonicTime) {
   @ready_at = if ready_in == 0 { min(@ready_at, now) } else { now + ready_in * 1s }
+  if @slack is not none { @deadline = @ready_at + @timeout * 1s }
 }
 
 // When the food would reach the customer, if a courier set out now.
@@ -102,6 +104,22 @@ pub type Dispatch {
   claim every method {
     every id, order in old @orders {
       if @orders.get(id) is some(later) { has_same_details(order, later) }
+    }
+  }
+
+  // With slack, an order's timeout runs from when its food is ready.
+  claim every _, order in @orders {
+    if order.slack is not none { order.deadline == order.ready_at + order.timeout * 1s }
+  }
+
+  // **No timeout while it cooks.**
+  claim every method {
+    every id, order in old @orders {
+      if order.slack is not none
+          and @endings.get(id) is some(ending)
+          and ending.outcome is :timed_out {
+        ending.at >= order.ready_at
+      }
     }
   }
 
@@ -287,13 +305,16 @@ fn Dispatch.open(edit self, from: GatewayId, call: OrderCall, now: MonotonicTime
   }
 
   @dropped.swap_remove(id)
+  ready_at = now + call.ready_in * 1s
+  timeout_start = if call.slack is none { now } else { ready_at }
   @orders[id] = Order {
     gateway: from,
     kitchen: call.kitchen,
     customer: call.customer,
     placed_at: now - call.waited * 1s,
-    ready_at: now + call.ready_in * 1s,
-    deadline: now + call.timeout * 1s,
+    ready_at,
+    deadline: timeout_start + call.timeout * 1s,
+    timeout: call.timeout,
     slack: call.slack,
   }
 

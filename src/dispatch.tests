@@ -470,3 +470,43 @@ test "sending an order again neither gives it a slack nor takes one away" {
   _ = dispatch.ask(sender, timed_order("pie", 600))
   expect dispatch.hold_round() is [Letter { message: :offer(job), .. }] and job.order == "pie"
 }
+
+test "an order with slack and no time to spare lasts until the instant that it's cooked" {
+  var dispatch = Dispatch()
+  _ = dispatch.ask(north, timed_order("soup", 600, timeout: 0))
+  cooked = Clock.monotonic() + 600s
+  expect dispatch.expire(cooked - 1us) == []
+  expect dispatch.expire(cooked) == tell(north, unassigned("soup", :timed_out))
+}
+
+test "food that's ready sooner times out sooner" {
+  var dispatch = Dispatch()
+  _ = dispatch.ask(north, timed_order("soup", 600, timeout: 60))
+  ready_in = Seconds(each(0, 30))
+  _ = dispatch.ask(south, ready("soup", ready_in))
+  deadline = Clock.monotonic() + (ready_in + 60) * 1s
+  expect dispatch.expire(deadline - 1us) == []
+  expect dispatch.expire(deadline) == tell(north, unassigned("soup", :timed_out))
+}
+
+test "a delay saves a call whose time is up, if it has yet to be finished" {
+  var dispatch = Dispatch()
+  _ = dispatch.ask(north, timed_order("soup", 0, timeout: 60))
+  _ = tasks.sleep(60s)
+  expect dispatch.ask(south, ready("soup", 100)) == []
+  expect dispatch.expire(Clock.monotonic()) == []
+}
+
+test "an order that's put off every day for a year is still offered" {
+  var dispatch = Dispatch()
+  _ = dispatch.ask(north, timed_order("soup", 86_400))
+  _ = dispatch.ask(south, available("ann", 0))
+  for _ in 0..365 {
+    _ = tasks.sleep(24h)
+    expect dispatch.expire(Clock.monotonic()) == []
+    expect dispatch.ask(north, ready("soup", 86_400)) == []
+  }
+
+  _ = tasks.sleep(24h)
+  expect dispatch.hold_round() == tell(south, fixtures.offer("soup", 0, "ann"))
+}

@@ -6,9 +6,10 @@ import server/scenarios { checkpoint, close, send_sigterm, wait, write_bytes, wr
 import ./city { Coordinate }
 import ./fixtures {
   accept, assigned, available, cancel, confirmed, estimate, no_such_offer, no_such_order, offer,
-  on_a_job, order, position, ready, refuse, status, unassigned, unavailable, updated, withdrawn,
+  on_a_job, order, position, ready, refuse, status, timed_order, unassigned, unavailable, updated,
+  withdrawn,
 }
-import ./protocol { Goodbye, Message, OrderCall, Parting, Request }
+import ./protocol { Goodbye, Message, OrderCall, Parting, Request, Seconds, Slack }
 
 const hello = `{"type":"hello","token":"0123456789abcdef"}`
 
@@ -57,6 +58,22 @@ fn come_back_after(pause: Duration, gateway: Str) {
   wait(pause)
   expect receive(gateway) == [:goodbye(Goodbye { reason: :idle })]
   sign_in(gateway)
+}
+
+// Keeps the gateways alive until this many seconds after `start`, and returns all else that they
+// hear meanwhile, with north's first.
+fn listen_until(start: scenarios.Checkpoint, second: Int) -> List<Message> {
+  var north = List<Message>(), south = List<Message>()
+  loop {
+    left = Duration.from_ms(start.at + second * 1000 - checkpoint().at)
+    if left <= 0s {
+      return (north + south).filter(message => message is not :status(_))
+    }
+
+    wait(min(left, 50s))
+    north += send("north", :status)
+    south += send("south", :status)
+  }
 }
 
 test "gateways share their couriers, and each counts once" with scenarios {
@@ -719,6 +736,28 @@ test "a `ready` for an order that isn't open changes nothing, and says why" with
     expect send("south", ready("stew", 600)) == [no_such_order("stew")]
     expect to_messages(send_text("south", `{"type":"ready","order":"soup"}` + "\n"))
       is [:invalid(_)]
+  })
+}
+
+test "with `slack`, a timeout runs from the kitchen's latest time" with scenarios {
+  with_server(() => {
+    cases: List<(Slack?, Seconds, Int)> = [
+      (120, 0, 60),
+      (120, 100, 190),
+      (none, 0, 60),
+      (none, 100, 60),
+    ]
+    (slack, ready_in, timeout_at) = cases[each(0..cases.size)]
+    start = checkpoint()
+    soup = timed_order("soup", 0, slack, timeout: 60)
+    expect send("north", soup) == []
+    expect listen_until(start, 30) == []
+    expect send("south", ready("soup", ready_in)) == []
+    expect listen_until(start, 40) == []
+    expect send("north", soup) == []
+    expect listen_until(start, timeout_at - 1) == []
+    expect listen_until(start, timeout_at + 1) == [unassigned("soup", :timed_out)]
+    expect send("south", ready("soup", 600)) == [unassigned("soup", :timed_out)]
   })
 }
 

@@ -12,7 +12,7 @@ pub spec fn knows(state: Dispatch, id: OrderId) -> Bool {
 spec fn has_same_details(order: Order, later: Order) -> Bool {
   (later.kitchen, later.customer) == (order.kitchen, order.customer)
     and later.placed_at == order.placed_at
-    and later.slack == order.slack
+    and (later.timeout, later.slack) == (order.timeout, order.slack)
 }
 
 spec fn has_same_times(order: Order, later: Order) -> Bool {
@@ -46,8 +46,8 @@ spec fn admits_order(
     and (order.gateway, order.kitchen, order.customer) == (from, call.kitchen, call.customer)
     and order.placed_at == now - call.waited * 1s
     and order.ready_at == now + call.ready_in * 1s
-    and order.deadline == now + call.timeout * 1s
-    and order.slack == call.slack
+    and (order.timeout, order.slack) == (call.timeout, call.slack)
+    and (if call.slack is none { order.deadline == now + call.timeout * 1s })
     and order.declined_by.is_empty()
 }
 
@@ -67,7 +67,7 @@ spec fn takes_new_time(
   later = after.orders.get(id) else return false
   stays_ready = word.ready_in == 0 and order.ready_at <= now
   later.ready_at == (if stays_ready { order.ready_at } else { now + word.ready_in * 1s })
-    and later.deadline == order.deadline
+    and (if order.slack is none { later.deadline == order.deadline })
     and later.gateway == order.gateway
     and identical(later.declined_by, order.declined_by)
     and passes_on_new_time(was, after, word, now, letters)
