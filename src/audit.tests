@@ -197,7 +197,10 @@ fn Auditor.hear_request(edit self, from: GatewayId, request: Request, letters: [
       @jobs.swap_remove(seen.courier)
       @riders[seen.courier] = Rider { gateway: from, at: seen.at }
     }
-    :position(seen) => if edit @riders.get(seen.courier) is some(rider) { rider.at = seen.at }
+    :position(seen) => {
+      expect letters == []
+      if edit @riders.get(seen.courier) is some(rider) { rider.at = seen.at }
+    }
     :unavailable(target) => { @riders.swap_remove(target.courier) }
     :cancel(_) | :ready(_) | :accept(_) | :refuse(_) | :status => {}
   }
@@ -211,7 +214,13 @@ fn Auditor.hear_kitchen(edit self, word: Readiness, letters: [Letter]) {
   if ready_in > 0 or @calls[order].cooked > @now { @calls[order].cooked = @now + ready_in }
   if @callbacks.get(order) is some(Callback { courier, gateway, made })
       and @now < made + offer_seconds {
-    expect letters == [Letter { to: gateway, message: fixtures.updated(order, courier, ready_in) }]
+    message = if @would_stand_too_long(order, courier) {
+      fixtures.withdrawn(order, courier, :delayed)
+    } else {
+      fixtures.updated(order, courier, ready_in)
+    }
+
+    expect letters == [Letter { to: gateway, message }]
   } else {
     expect letters == []
   }

@@ -238,6 +238,9 @@ pub fn Dispatch.handle(
     }
   }
 
+  // A courier's moving never withdraws an offer.
+  claim if request is :position(_) { identical(@offers, old @offers) }
+
   claim records_lapses(old self, self, now)
   claim if request is :ready(word) { takes_new_time(old self, self, from, word, now, result) }
   claim if request is :order(call) { admits_order(old self, self, from, call, now, result) }
@@ -351,6 +354,7 @@ fn Dispatch.reschedule(
   // An offer whose time is up is left for `expire`, which counts it as declined.
   offer = @offers.by_order.get(id) else return []
   if now >= offer.expires_at { return [] }
+  if order.exceeds_slack(@couriers[offer.courier].at, now) { return @withdraw(id, :delayed) }
   tell(offer.gateway, :updated(Update { order: id, courier: offer.courier, ready_in }))
 }
 

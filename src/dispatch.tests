@@ -510,3 +510,34 @@ test "an order that's put off every day for a year is still offered" {
   _ = tasks.sleep(24h)
   expect dispatch.hold_round() == tell(south, fixtures.offer("soup", 0, "ann"))
 }
+
+// North's soup has a slack of 120, and is on offer to south's Ann, whose ride takes 100 s.
+fn timed_soup_offered_to_ann(ready_in: Seconds) -> Dispatch {
+  var dispatch = Dispatch()
+  _ = dispatch.ask(north, timed_order("soup", ready_in))
+  _ = dispatch.ask(south, available("ann", 500))
+  expect dispatch.hold_round() == tell(south, fixtures.offer("soup", 0, "ann", ready_in))
+  dispatch
+}
+
+test "an offer whose time is up is neither updated nor delayed, and doesn't come back" {
+  var dispatch = timed_soup_offered_to_ann(0)
+  _ = tasks.sleep(20s)
+  expect dispatch.ask(north, ready("soup", Seconds(each(100, 600)))) == []
+  expect dispatch.expire(Clock.monotonic()) == tell(south, withdrawn("soup", "ann", :expired))
+  _ = dispatch.ask(north, ready("soup", 0))
+  expect dispatch.hold_round() == []
+}
+
+test "moving closer withdraws no offer, but the kitchen's next word goes by it" {
+  var dispatch = timed_soup_offered_to_ann(220)
+  expect dispatch.ask(south, each(position("ann", 0), available("ann", 0))) == []
+  expect dispatch.ask(north, ready("soup", 121)) == tell(south, withdrawn("soup", "ann", :delayed))
+}
+
+test "an offer to a distant courier stands, even with over 1,200 s to cook" {
+  var dispatch = timed_soup_offered_to_ann(0)
+  _ = dispatch.ask(south, position("ann", 10_000))
+  expect dispatch.ask(north, ready("soup", 2_120)) == tell(south, updated("soup", "ann", 2_120))
+  expect dispatch.revise_estimates(Clock.monotonic()) == tell(north, estimate("soup", 2_220))
+}

@@ -761,6 +761,51 @@ test "with `slack`, a timeout runs from the kitchen's latest time" with scenario
   })
 }
 
+// South's soup is ready, and on offer to north's Ann, whose ride takes 100 s.
+fn offer_timed_soup_to_ann() {
+  _ = send("north", available("ann", 500))
+  _ = send("south", timed_order("soup", 0))
+  wait(2s)
+  expect receive("north") == [offer("soup", 0, "ann")]
+  expect receive("south") == [estimate("soup", 200)]
+}
+
+test "a delay past the slack withdraws the offer, which may be made again" with scenarios {
+  with_server(() => {
+    offer_timed_soup_to_ann()
+    expect send("south", ready("soup", 220)) == []
+    expect receive("north") == [updated("soup", "ann", 220)]
+    expect send("south", ready("soup", Seconds(each(600, 221)))) == []
+    expect receive("north") == [withdrawn("soup", "ann", :delayed)]
+    expect send("north", accept("soup", "ann")) == [no_such_offer("soup", "ann")]
+    expect send("south", ready("soup", 0)) == []
+    wait(2s)
+    expect receive("north") == [offer("soup", 0, "ann")]
+  })
+}
+
+test "a delay races an acceptance, and the courier has the job or loses the offer" with scenarios {
+  with_server(() => {
+    offer_timed_soup_to_ann()
+    (kitchen, courier) = simulate(
+      only: [],
+      () => tasks.all(
+        () => send("south", ready("soup", 600)),
+        () => send("north", accept("soup", "ann")),
+      ),
+    )
+    if courier == [confirmed("soup", "ann")] {
+      // One finishes the call, and the other answers the kitchen.
+      expect kitchen == [assigned("soup", "ann"), assigned("soup", "ann")]
+      expect send("north", :status) == [status(0, 0)]
+    } else {
+      expect courier == [withdrawn("soup", "ann", :delayed), no_such_offer("soup", "ann")]
+      expect kitchen == []
+      expect send("north", :status) == [status(1, 1)]
+    }
+  })
+}
+
 test "a gateway that stops reading delays nobody else, and is cut off" with scenarios {
   with_server(() => {
     for gateway in ["north", "south"] {

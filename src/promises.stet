@@ -73,7 +73,8 @@ spec fn takes_new_time(
     and passes_on_new_time(was, after, word, now, letters)
 }
 
-// Only an offer that has time left brings a message, and only to the gateway that holds it.
+// An offer that has time left is withdrawn if its courier would now stand too long, and otherwise
+// stands as it was. The gateway that holds it is told which, and nobody is told anything else.
 spec fn passes_on_new_time(
   was: Dispatch,
   after: Dispatch,
@@ -83,6 +84,14 @@ spec fn passes_on_new_time(
 ) -> Bool {
   offer = was.offers.by_order.get(word.order) else return letters.is_empty()
   if now >= offer.expires_at { return letters.is_empty() }
+
+  order = after.orders.get(word.order) else return false
+  courier = was.couriers.get(offer.courier) else return false
+  if stands_too_long(order, courier.at, now) {
+    delayed = Withdrawn { order: word.order, courier: offer.courier, reason: :delayed }
+    return not after.offers.by_order.has(word.order)
+      and letters == [Letter { to: offer.gateway, message: :withdrawn(delayed) }]
+  }
 
   update = Update { order: word.order, courier: offer.courier, ready_in: word.ready_in }
   after.offers.by_order.get(word.order) == offer
@@ -260,6 +269,42 @@ pub fn race_has_one_winner(
       order: answer.order,
       reason: :canceled,
     })) and is_told(second, courier_side, :no_such_offer(answer))
+  )
+}
+
+// **A delay's race.** A courier accepts in time, and the kitchen gives a new time, through any
+// gateways. The courier has the job or has the offer withdrawn, and never both. Nothing calls this
+// either.
+pub fn delay_has_one_outcome(
+  edit state: Dispatch,
+  answer: Match,
+  ready_in: Seconds,
+  courier_side: GatewayId,
+  kitchen_side: GatewayId,
+  accepts_first: Bool,
+  ready_time: MonotonicTime,
+  accept_time: MonotonicTime,
+) -> ProofOnly<Bool> {
+  proved require is_in_time(state, answer, accept_time)
+  claim result
+
+  holder = state.offers.by_order[answer.order].gateway
+  delay: Request = :ready(Readiness { order: answer.order, ready_in })
+  var letters = List<Letter>()
+  if not accepts_first { letters += state.handle(kitchen_side, delay, ready_time) }
+  letters += state.handle(courier_side, :accept(answer), accept_time)
+  if accepts_first { letters += state.handle(kitchen_side, delay, ready_time) }
+
+  has_job = state.jobs.get(answer.courier) == answer.order
+  delayed = Withdrawn { order: answer.order, courier: answer.courier, reason: :delayed }
+  proof_only(
+    offer_endings(letters, holder, answer) == 1
+      and is_told(letters, holder, if has_job { :confirmed(answer) } else { :withdrawn(delayed) })
+      and is_told(
+        letters,
+        courier_side,
+        if has_job { :confirmed(answer) } else { :no_such_offer(answer) },
+      )
   )
 }
 

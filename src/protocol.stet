@@ -115,6 +115,7 @@ pub type WithdrawnReason =
   | expired
   | canceled
   | unavailable
+  | delayed       // by the kitchen's new time, the courier would stand for longer than the slack
   | moved         // another connection reported the courier as available
   | disconnected  // the order's connection is ending, or the courier's
 

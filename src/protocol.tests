@@ -74,6 +74,8 @@ test "each message is written as its line" {
     == `{"type":"unassigned","order":"soup","reason":"timed_out"}`
   expect wire(withdrawn("soup", "ann", :expired))
     == `{"type":"withdrawn","order":"soup","courier":"ann","reason":"expired"}`
+  expect wire(withdrawn("soup", "ann", :delayed))
+    == `{"type":"withdrawn","order":"soup","courier":"ann","reason":"delayed"}`
   expect wire(no_such_offer("soup", "ann"))
     == `{"type":"no_such_offer","order":"soup","courier":"ann"}`
   expect wire(:no_such_order(OrderRef { order: "soup" }))
