@@ -20,6 +20,7 @@ data Call {
   opened: Int,
   cooked: Int,  // by the kitchen's latest word
   declined_by: Set<Text> = Set(),
+  arrival: Int? = none,  // by the last estimate that its gateway heard
 }
 
 data Rider { gateway: GatewayId, at: Point }
@@ -34,6 +35,7 @@ type Auditor {
   ended_at: Map<Text, Int> = Map(),
   dropped_at: Map<Text, Int> = Map(),  // the latest time, even if it was sent again since
   jobs: Map<Text, Text> = Map(),       // by courier
+  held: Set<Text> = Set(),             // by the latest round
   has_seen_assignment: Bool = false,
 }
 
@@ -85,6 +87,7 @@ fn Auditor.hear(edit self, letters: [Letter]) {
       :estimate(estimate) => {
         expect @calls[estimate.order].gateway == to
         expect estimate.arrives_in == @arrives_in(estimate.order)
+        @calls[estimate.order].arrival = estimate.arrives_in.map(seconds => @now + seconds)
       }
       else => {}
     }
@@ -190,7 +193,9 @@ fn Auditor.hear_request(edit self, from: GatewayId, request: Request, letters: [
   match request {
     :order(details) => if not @outcomes.has(details.order) {
       call = Call { gateway: from, details, opened: @now, cooked: @now + details.ready_in }
-      @calls.get_or_insert(details.order, call).gateway = from
+      edit open = @calls.get_or_insert(details.order, call)
+      if open.gateway != from { open.arrival = none }
+      open.gateway = from
     }
     :available(seen) => if @reply(request) is none {
       expect letters.all(letter => letter.message is :withdrawn(_))
@@ -259,8 +264,35 @@ fn Auditor.pickup_in(self, call: Call, courier: Str) -> Int {
 
 fn Auditor.arrives_in(self, order: Str) -> Int? {
   call = @calls[order]
-  @pickup_in(call, (try @callbacks.get(order)).courier)
-    + ride(call.details.kitchen, call.details.customer)
+  delivery = ride(call.details.kitchen, call.details.customer)
+  if @callbacks.get(order) is some(callback) {
+    return @pickup_in(call, callback.courier) + delivery
+  }
+
+  if @held.has(order) { max(call.cooked - @now, 0) + delivery } else { none }
+}
+
+// After a round, just the orders that are held or on offer have estimates, and none is 10 s out.
+fn Auditor.hear_estimates(edit self, plan: [Match], began: Int, letters: [Letter]) {
+  @held.clear()
+  for order, call in @calls {
+    if call.is_booked_ahead(began) { @held.add(order) }
+  }
+
+  for Match { order, courier } in plan {
+    if @calls.has(order) and @riders.has(courier) and @would_stand_too_long(order, courier) {
+      @held.add(order)
+    }
+  }
+
+  @hear(letters)
+  for order, call in @calls {
+    if @arrives_in(order) is some(seconds) {
+      expect call.arrival is some(told) and (@now + seconds - told).abs() < 10
+    } else {
+      expect call.arrival is none
+    }
+  }
 }
 
 fn Auditor.cost(self, order: Str, courier: Str) -> Int {
@@ -353,7 +385,7 @@ fn random_request(edit rng: random.Rng, auditor: Auditor) -> Request {
 
 test "whatever gateways do, every call, offer and round keeps the rules" {
   var rng = random.new(each(0..100))
-  var dispatch = Dispatch(), auditor = Auditor {}, plan: List<Match>? = none
+  var dispatch = Dispatch(), auditor = Auditor {}, plan: List<Match>? = none, began = 0
   start = Clock.monotonic()
   for _ in 0..1_000 {
     now = start + auditor.now * 1s
@@ -382,11 +414,13 @@ test "whatever gateways do, every call, offer and round keeps the rules" {
           auditor.hear(letters)
         }
 
-        auditor.hear(dispatch.revise_estimates(now))
+        estimates = dispatch.revise_estimates(matches, start + began * 1s, now)
+        auditor.hear_estimates(matches, began, estimates)
       } else {
         matches = round.plan(dispatch.snapshot(now))
         auditor.hear_plan(matches)
         plan = matches
+        began = auditor.now
       }
 
       // Now and then, enough time passes for some of the orders to be forgotten.

@@ -47,11 +47,6 @@ fn Order.exceeds_slack(self, from: Point, now: MonotonicTime) -> Bool {
   @slack is some(slack) and @ready_in(now) - city.ride(from, @kitchen) > slack
 }
 
-// Whether it's too soon to send the courier that a round chose.
-fn Order.must_wait(self, from: Point, now: MonotonicTime) -> Bool {
-  @is_too_early(now) or @exceeds_slack(from, now)
-}
-
 // Food that's already ready keeps the moment when it was, unless there's more cooking to do.
 fn Order.set_ready_in(edit self, ready_in: Seconds, now: MonotonicTime) {
   @ready_at = if ready_in == 0 { min(@ready_at, now) } else { now + ready_in * 1s }
@@ -522,7 +517,7 @@ pub fn Dispatch.offer(
   order = @orders.get(chosen.order) else return []
   courier = @couriers.get(chosen.courier) else return []
   if now >= order.deadline or order.declined_by.has(chosen.courier) { return [] }
-  if order.must_wait(courier.at, now) { return [] }
+  if order.is_too_early(now) or order.exceeds_slack(courier.at, now) { return [] }
 
   offer = Offer { courier: chosen.courier, gateway: courier.gateway, expires_at: now + timeout }
   if not @offers.add(chosen.order, offer) { return [] }
@@ -539,16 +534,22 @@ pub fn Dispatch.offer(
   tell(courier.gateway, :offer(job))
 }
 
-// An order has an estimate while it's on offer, which supposes that the courier accepts now.
-pub fn Dispatch.revise_estimates(edit self, now: MonotonicTime) -> List<Letter> {
+// Ends the round that began at `began` and chose `plan`, once its offers have been made.
+pub fn Dispatch.revise_estimates(
+  edit self,
+  plan: [Match],
+  began: MonotonicTime,
+  now: MonotonicTime,
+) -> List<Letter> {
   claim every letter in result { is_truthful(@endings, letter.message) }
   claim balances_calls(old self, self, result)
   claim balances_offers(old self, self, result)
 
   var letters = List<Letter>()
+  chosen = Map.of(plan, pair => (pair.order, pair.courier))
   for id in @orders.keys() {
+    arrival = @expected_arrival(id, chosen.get(id), began, now)
     edit order = @orders[id]
-    arrival = @offers.by_order.get(id).map(offer => order.arrival(@couriers[offer.courier].at, now))
     if is_news(order.estimate, arrival) {
       order.estimate = arrival
       estimate = Estimate { order: id, arrives_in: arrival.map(time => (time - now).seconds()) }
@@ -557,6 +558,28 @@ pub fn Dispatch.revise_estimates(edit self, now: MonotonicTime) -> List<Letter> 
   }
 
   letters
+}
+
+// An order has an estimate while it's on offer, which supposes that the courier accepts now, or
+// while it's held, which supposes that one is at the kitchen in time.
+fn Dispatch.expected_arrival(
+  self,
+  id: OrderId,
+  chosen: CourierId?,
+  began: MonotonicTime,
+  now: MonotonicTime,
+) -> MonotonicTime? {
+  order = @orders[id]
+  if @offers.by_order.get(id) is some(offer) {
+    return order.arrival(@couriers[offer.courier].at, now)
+  }
+
+  // One that only came due while the round was solved is still held, so that it keeps its estimate.
+  is_held = order.is_too_early(began)
+    or (chosen is some(name)
+      and @couriers.get(name) is some(courier)
+      and order.exceeds_slack(courier.at, now))
+  if is_held { order.arrival(order.kitchen, now) } else { none }
 }
 
 fn is_news(told: MonotonicTime?, latest: MonotonicTime?) -> Bool {

@@ -21,6 +21,11 @@ fn Dispatch.hold_round(edit self) -> List<Letter> {
   letters
 }
 
+// The estimates after a round that took no time, and chose nobody.
+fn Dispatch.estimates_at(edit self, now: MonotonicTime) -> List<Letter> {
+  @revise_estimates([], now, now)
+}
+
 // North's soup is on offer to south's Ann.
 fn soup_offered_to_ann() -> Dispatch {
   var dispatch = Dispatch()
@@ -376,12 +381,12 @@ test "an offer follows its courier to a new connection, which outlives the old o
 test "an estimate is revised once it has moved by 10 s either way" {
   var dispatch = soup_offered_to_ann()
   now = Clock.monotonic()
-  expect dispatch.revise_estimates(now) == tell(north, estimate("soup", 120))
+  expect dispatch.estimates_at(now) == tell(north, estimate("soup", 120))
   (too_near, far_enough, arrives_in) = each((145, 150, 130), (55, 50, 110))
   _ = dispatch.ask(south, position("ann", Coordinate(too_near)))
-  expect dispatch.revise_estimates(now) == []
+  expect dispatch.estimates_at(now) == []
   _ = dispatch.ask(south, position("ann", Coordinate(far_enough)))
-  expect dispatch.revise_estimates(now) == tell(north, estimate("soup", arrives_in))
+  expect dispatch.estimates_at(now) == tell(north, estimate("soup", arrives_in))
 }
 
 test "an estimate waits for the kitchen, and is sent again when its call moves" {
@@ -391,11 +396,11 @@ test "an estimate waits for the kitchen, and is sent again when its call moves" 
   _ = dispatch.ask(south, available("ann", 100))
   _ = dispatch.hold_round()
   now = Clock.monotonic()
-  expect dispatch.revise_estimates(now) == tell(north, estimate("roast", 700))
-  expect dispatch.revise_estimates(now + 15s) == []
+  expect dispatch.estimates_at(now) == tell(north, estimate("roast", 700))
+  expect dispatch.estimates_at(now + 15s) == []
 
   _ = dispatch.ask(south, roast)
-  expect dispatch.revise_estimates(now + 15s) == tell(south, estimate("roast", 685))
+  expect dispatch.estimates_at(now + 15s) == tell(south, estimate("roast", 685))
 }
 
 test "a kitchen's new time counts from now, and outlasts a repeated order" {
@@ -539,5 +544,27 @@ test "an offer to a distant courier stands, even with over 1,200 s to cook" {
   var dispatch = timed_soup_offered_to_ann(0)
   _ = dispatch.ask(south, position("ann", 10_000))
   expect dispatch.ask(north, ready("soup", 2_120)) == tell(south, updated("soup", "ann", 2_120))
-  expect dispatch.revise_estimates(Clock.monotonic()) == tell(north, estimate("soup", 2_220))
+  expect dispatch.estimates_at(Clock.monotonic()) == tell(north, estimate("soup", 2_220))
+}
+
+test "a held order's estimate follows the kitchen, and its call" {
+  var dispatch = Dispatch()
+  now = Clock.monotonic()
+  _ = dispatch.ask(north, timed_order("soup", 7_200))
+  expect dispatch.estimates_at(now) == tell(north, estimate("soup", 7_300))
+  _ = dispatch.ask(west, ready("soup", 7_209))
+  expect dispatch.estimates_at(now) == []
+  _ = dispatch.ask(west, ready("soup", 7_210))
+  expect dispatch.estimates_at(now) == tell(north, estimate("soup", 7_310))
+  expect dispatch.ask(south, timed_order("soup", 0)) == tell(north, unassigned("soup", :moved))
+  expect dispatch.estimates_at(now) == tell(south, estimate("soup", 7_310))
+}
+
+test "an order that comes due during a slow round keeps its estimate until the next" {
+  var dispatch = Dispatch()
+  began = Clock.monotonic()
+  _ = dispatch.ask(north, timed_order("soup", 1_201))
+  expect dispatch.estimates_at(began) == tell(north, estimate("soup", 1_301))
+  expect dispatch.revise_estimates([], began, began + 8s) == []
+  expect dispatch.estimates_at(began + 10s) == tell(north, estimate("soup", none))
 }

@@ -71,7 +71,7 @@ fn State.handle(edit self, from: GatewayId, request: Request) {
 
 fn State.begin_round(self) -> Snapshot { @dispatch.snapshot(Clock.monotonic()) }
 
-fn State.end_round(edit self, matches: [Match], offer_timeout: Duration) {
+fn State.end_round(edit self, matches: [Match], began: MonotonicTime, offer_timeout: Duration) {
   claim never panics
   claim after Dispatch.offer returned due { State.post(letters: due) called }
   claim after Dispatch.revise_estimates returned due { State.post(letters: due) called }
@@ -85,7 +85,7 @@ fn State.end_round(edit self, matches: [Match], offer_timeout: Duration) {
     @post(letters)
   }
 
-  estimates = @dispatch.revise_estimates(now)
+  estimates = @dispatch.revise_estimates(matches, began, now)
   @post(estimates)
 }
 

@@ -739,6 +739,116 @@ test "a `ready` for an order that isn't open changes nothing, and says why" with
   })
 }
 
+// The first round, which comes within 2 s of the order, expects it to arrive at this second.
+fn expect_estimate(heard: [Message], id: Str, second: Int) {
+  expect heard is [:estimate(told)]
+    and told.order == id
+    and told.arrives_in is some(seconds)
+    and second - 2 <= seconds <= second
+}
+
+// North's soup has 600 s to cook, and is held for south's Ann, whose ride takes 100 s. Returns when
+// it was sent.
+fn hold_soup_for_ann() -> scenarios.Checkpoint {
+  _ = send("south", available("ann", 500))
+  start = checkpoint()
+  expect send("north", timed_order("soup", 600)) == []
+  expect_estimate(listen_until(start, 2), "soup", 700)
+  expect send("north", :status) == [status(1, 1)]
+  start
+}
+
+test "a courier is sent just in time, and the first estimate holds" with scenarios {
+  with_server(() => {
+    start = hold_soup_for_ann()
+    expect listen_until(start, 378) == []
+    expect listen_until(start, 381) is [:offer(job)]
+      and job.courier == "ann"
+      and 219 <= job.ready_in <= 220
+  })
+}
+
+test "without `slack`, a courier is sent at once" with scenarios {
+  with_server(() => {
+    _ = send("south", available("ann", 500))
+    _ = send("north", timed_order("soup", 600, slack: none))
+    wait(2s)
+    expect receive("south") == [offer("soup", 0, "ann", 598)]
+  })
+}
+
+test "a held order goes to a nearer courier who comes later" with scenarios {
+  with_server(() => {
+    start = hold_soup_for_ann()
+    expect listen_until(start, 200) == []
+    expect send("south", available("bo", 50)) == []
+    expect listen_until(start, 468) == []
+    expect listen_until(start, 471) is [:offer(job)] and job.courier == "bo"
+  })
+}
+
+test "a held order is offered as soon as its courier has moved far enough away" with scenarios {
+  with_server(() => {
+    start = hold_soup_for_ann()
+    expect listen_until(start, 200) == []
+    expect send("south", position("ann", 2000)) == []
+    expect listen_until(start, 202) is [:offer(job)] and job.courier == "ann"
+  })
+}
+
+test "a held order loses its courier and its estimate to food that's ready" with scenarios {
+  with_server(() => {
+    start = hold_soup_for_ann()
+    expect listen_until(start, 100) == []
+    expect send("north", order("pie", 0)) == []
+    expect listen_until(start, 102)
+      == [estimate("soup", none), estimate("pie", 200), offer("pie", 0, "ann")]
+  })
+}
+
+test "a held order can be canceled, moved or dropped" with scenarios {
+  with_server(() => {
+    start = hold_soup_for_ann()
+    expect send("south", timed_order("soup", 0)) == []
+    expect receive("north") == [unassigned("soup", :moved)]
+    expect listen_until(start, 5) is [:estimate(_)]
+    if each(false, true) {
+      expect send("south", cancel("soup")) == [unassigned("soup", :canceled)]
+    } else {
+      close("south")
+    }
+
+    expect send("north", :status) is [:status(now)] and now.orders == 0
+  })
+}
+
+test "an order that's booked ahead ties nobody up, and outlasts its cooking" with scenarios {
+  with_server(() => {
+    _ = send("south", available("ann", 500))
+    start = checkpoint()
+    soup = OrderCall { ..fixtures.call("soup", 0), ready_in: 7200, waited: 86_400, slack: 120 }
+    expect send_each("north", [:order(soup), order("pie", 0)]) == []
+    heard = listen_until(start, 2)
+    expect_estimate(heard[..1], "soup", 7300)
+    expect heard[1..] == [estimate("pie", 200), offer("pie", 0, "ann")]
+    expect send("south", accept("pie", "ann")) == [confirmed("pie", "ann")]
+
+    expect listen_until(start, 5998) == [assigned("pie", "ann")]
+    expect listen_until(start, 6001) == [estimate("soup", none)]
+    expect listen_until(start, 8999) == []
+    expect listen_until(start, 9001) == [unassigned("soup", :timed_out)]
+  })
+}
+
+test "a slack of over 1,200 s makes an order invalid" with scenarios {
+  with_server(() => {
+    line = json.encode(timed_order("soup", 0, slack: 1200)).replace("1200", "1201")
+    expect to_messages(send_text("north", "{line}\n")) is [:invalid(invalid)]
+      and invalid.order == "soup"
+    expect send("north", :status) == [status(0, 0)]
+  })
+}
+
 test "with `slack`, a timeout runs from the kitchen's latest time" with scenarios {
   with_server(() => {
     cases: List<(Slack?, Seconds, Int)> = [
