@@ -19,6 +19,7 @@ fn fill(
   batch: Str,
   kitchen_count: Size,
   jobs: Map<Text, Text>,
+  is_held: Bool = false,
 ) {
   var rng = random.new(1)
   for n in 0..courier_count {
@@ -29,8 +30,54 @@ fn fill(
   kitchens = List.filled_by(kitchen_count, _ => somewhere(edit rng))
   for n in 0..order_count {
     places = "\"kitchen\":{kitchens[n % kitchen_count]},\"customer\":{somewhere(edit rng)}"
-    say(edit orders, "order", ",\"order\":\"{batch} {n}\",{places},\"ready_in\":{rng.below(900)}")
+    times = if is_held {
+      `"ready_in":86400,"waited":86400,"slack":0`
+    } else {
+      "\"ready_in\":{rng.below(900)}"
+    }
+
+    say(edit orders, "order", ",\"order\":\"{batch} {n}\",{places},{times}")
   }
+}
+
+fn reschedule_all(edit kitchen: listener.Connection, batch: Str, ready_in: Int) {
+  for n in 0..order_count {
+    say(edit kitchen, "ready", ",\"order\":\"{batch} {n}\",\"ready_in\":{ready_in}")
+  }
+
+  kitchen.flush()
+}
+
+// Checks that the next messages are one of this kind for each order.
+fn hear_of_all(edit listening: listener.Connection, kind: Str, reason: Str = "") {
+  var orders = Set<Text>()
+  for _ in 0..order_count {
+    heard = hear(edit listening)
+    if heard.kind != kind or heard.reason != reason or not orders.add(heard.order) {
+      panic("expected one `{kind}` for each order, and heard `{heard.kind}`")
+    }
+  }
+}
+
+// Every order is held, offered, updated, delayed and offered again. The kitchen has its own
+// connection, so that unread estimates can't hold up its requests.
+fn change_every_time(
+  edit orders: listener.Connection,
+  edit fleet: listener.Connection,
+  port: net.Port,
+  batch: Str,
+) {
+  socket = net.connect("127.0.0.1", port)
+  var kitchen = sign_in(socket)
+  fleet.flush()
+  hear_of_all(edit orders, "estimate")
+  reschedule_all(edit kitchen, batch, 0)
+  hear_of_all(edit fleet, "offer")
+  reschedule_all(edit kitchen, batch, 0)
+  hear_of_all(edit fleet, "updated")
+  reschedule_all(edit kitchen, batch, 86_400)
+  hear_of_all(edit fleet, "withdrawn", "delayed")
+  reschedule_all(edit kitchen, batch, 0)
 }
 
 // Accepts every offer, and checks that each call finishes with the courier who was confirmed.
@@ -71,6 +118,10 @@ fn main() {
     jobs = serve_all(edit orders, edit fleet)
     Log.line("{batch}: {Clock.monotonic() - began}")
   }
+
+  fill(edit orders, edit fleet, "held", 500, jobs, is_held: true)
+  change_every_time(edit orders, edit fleet, port, "held")
+  jobs = serve_all(edit orders, edit fleet)
 
   // A long round holds up neither a reply nor a shutdown.
   fill(edit orders, edit fleet, "last", 1, jobs)
