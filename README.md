@@ -3,7 +3,7 @@
 A dispatch server for a delivery company. A gateway opens a call for each order, and reports where
 its couriers are. Every two seconds, the server matches all the waiting orders with free couriers at
 once. It offers each job by a callback, streams arrival estimates, and finishes the call when a
-courier accepts.
+courier accepts. It can hold an order that's still cooking, so that its courier comes just in time.
 
 ## Running it
 
@@ -49,7 +49,8 @@ seconds, and a gateway may send 0 to 86,400.
 | A gateway sends | With | Meaning |
 |-|-|-|
 | `hello` | `token` | The first line. The reply is `welcome`. |
-| `order` | `order`, `kitchen`, `customer`, `ready_in`, and optionally `waited` (0) and `timeout` (1800) | Opens a call. `waited` is how long the customer has waited already. |
+| `order` | `order`, `kitchen`, `customer`, `ready_in`, and optionally `waited` (0), `timeout` (1800) and `slack` | Opens a call. `waited` is how long the customer has waited already. `slack`, from 0 to 1,200, is the longest that a courier should stand at the kitchen. |
+| `ready` | `order`, `ready_in` | The kitchen's new time, counted from now. There's no reply if the order is open, and the reply is its outcome if it has ended. |
 | `cancel` | `order` | The reply is the order's outcome, which is `assigned` if a courier got there first. |
 | `available` | `courier`, `at`, and optionally `delivered` | The courier is free. Send it when a shift begins, and after each delivery, with that order's id in `delivered`. |
 | `position` | `courier`, `at` | The courier has moved. It's ignored if they aren't free. |
@@ -63,12 +64,33 @@ seconds, and a gateway may send 0 to 86,400.
 | `assigned` | `order`, `courier` | Finishes a call. |
 | `unassigned` | `order`, `reason` | Finishes a call: `canceled`, `timed_out`, `full`, `moved` or `disconnected`. |
 | `offer` | `order`, `courier`, `kitchen`, `customer`, `ready_in`, `expires_in_ms` | A callback, to the connection that reported the courier as available. |
+| `updated` | `order`, `courier`, `ready_in` | The kitchen has a new time, and the offer still stands. |
 | `confirmed` | `order`, `courier` | Finishes an offer. The job is theirs, and they're out on it. |
-| `withdrawn` | `order`, `courier`, `reason` | Finishes an offer: `refused`, `expired`, `canceled`, `unavailable`, `moved` or `disconnected`. |
-| `no_such_order`, `no_such_offer`, `no_room` | the request's ids | A `cancel`, an answer or an `available` did nothing. |
+| `withdrawn` | `order`, `courier`, `reason` | Finishes an offer: `refused`, `expired`, `canceled`, `unavailable`, `delayed`, `moved` or `disconnected`. |
+| `no_such_order`, `no_such_offer`, `no_room` | the request's ids | A `cancel`, a `ready`, an answer or an `available` did nothing. |
 | `on_a_job` | `courier`, `order` | An `available` did nothing, since the courier has yet to deliver this order. |
 | `invalid` | `detail`, and `order` if the line was JSON with a valid id there | A line wasn't understood, and did nothing. |
 | `goodbye` | `reason` | The connection is closing: `unauthorized`, `try_later`, `idle`, `line_too_long`, `too_far_behind` or `shutting_down`. |
+
+**An order with `slack` is held** until it's time to send its courier, who would stand at the kitchen
+for the cooking time that's left, in whole seconds, less their ride.
+
+- While it has more than 1,200 s left to cook, it takes no part in rounds. A courier who is over 20
+  minutes away will therefore be late.
+- After that, it's planned with all the others. If the courier that a round chooses would stand for
+  longer than the `slack`, no offer is made. They get no other offer in that round, but stay free,
+  and the next round plans afresh.
+- A held order is open. Its estimate is its cooking time left plus the ride to the customer, and is
+  taken back after a round that leaves it neither held nor on offer.
+- Its `timeout` runs from when its food is ready, by the kitchen's latest word. Without `slack`, a
+  `timeout` runs from the call.
+
+**Any gateway may send `ready`,** for an order with or without `slack`. A 0 for food that's already
+ready leaves the moment when it was ready as it is. If the order is on offer, and that courier would
+now stand for longer than its `slack`, the offer is `withdrawn` as `delayed`, and they may be offered
+it again. Otherwise the offer is `updated`, and expires when it would have. One whose time is already
+up gets neither, and a courier's moving never withdraws one. A `ready` for a dropped or unknown order
+gets `no_such_order`.
 
 **A courier is out on a job** from their `confirmed`, until any gateway sends an `available` whose
 `delivered` names that order. If that gets `no_room`, they're still out, so send it again later. Any
@@ -90,7 +112,8 @@ outcome. A `cancel` of an id that the server doesn't know gets `no_such_order`, 
 **Limits.** There's room for 2,000 open orders, 5,000 free couriers and 500,000 known orders, which
 are those that are open, or that ended or were dropped in the last hour. A line may have 4,096
 bytes. With the first two full, a round took 0.4 s, or up to 8 s if every order came from one
-kitchen or one small district. Requests are still answered meanwhile.
+kitchen or one small district. Requests are still answered meanwhile. A held order is planned again
+in every round of its last 20 minutes.
 
 **Keep reading while you send.** Once a gateway's socket is full of unread messages, which can take
 just a few thousand, its own requests wait until it reads. It's cut off if it reads nothing for 60 s,
@@ -98,8 +121,8 @@ or falls 50,000 messages behind. Its calls and offers then end with no message o
 
 ## The cost
 
-A round serves as many orders as it can. Of the ways to do that, it picks one with the least total
-of
+A round serves as many of its orders as it can, counting those that it then holds. Of the ways to do
+that, it picks one with the least total of
 
     ride + 3 × max(ride, cooking time left) − 3 × time the customer has waited
 
@@ -114,8 +137,19 @@ any order of steps, and take the time and the sender as given. A request's time 
 reads it, and a message counts as told once it's addressed, whether or not it arrives.
 
 - **One offer each.** An order has at most one live offer, and so does a courier. An `offer` is
-  produced exactly when a round's choice is still waiting, free and not declined, and it has the
-  order's places and the cooking time that's left. Only `available` makes a courier free.
+  produced exactly when a round's choice is still waiting, free, not declined and not to be held,
+  and it has the order's places and the cooking time that's left. Only `available` makes a courier
+  free.
+- **No standing about.** No offer is made that would have its courier stand for longer than the
+  order's `slack`, by the cooking time and position on record, nor while such an order has over
+  1,200 s left to cook. Holding an order reserves nobody. An open order's `slack` never changes.
+- **No timeout while it cooks.** An order with `slack` never times out before its food is ready, and
+  its `timeout` runs from then.
+- **A new time.** A `ready` sets an open order's cooking time, which nothing else changes, and leaves
+  its gateway, its wait and its refusals alone. An offer with time left is withdrawn as `delayed`
+  exactly when its courier would now stand too long, and otherwise stands and is `updated`. A `ready`
+  for any other order changes nothing, and gets its outcome or `no_such_order`. If a delay races an
+  acceptance that's in time, the courier has the job or has the offer withdrawn, and never both.
 - **No second job.** A courier who wins an order is out on it, and is neither free nor on offer
   until an `available` names it as delivered, or the order is forgotten. Any other `available` for
   them changes nothing, and gets `on_a_job`. Only a new win begins a job, and none outlasts the
@@ -137,13 +171,14 @@ reads it, and a message counts as told once it's addressed, whether or not it ar
 - **A declined job stays away.** A refusal in time is recorded, and so is any offer that goes once
   its time is up. That courier gets no offer of that order while it stays open.
 - **A round is given the right problem.** It sees every waiting order and free courier, and no
-  others, and prices each pair by the formula above. When it ends, every pair that it chose is put
-  forward as an offer.
+  others, and prices each pair by the formula above. An order with `slack` and over 1,200 s left to
+  cook isn't waiting yet. When a round ends, every pair that it chose is put forward as an offer.
 - **Waiting never costs an order its turn.** An open order's waiting time is never reset. An order
-  that a round serves would also be served if it had waited longer, with all else the same. Nobody
-  is left without a courier while one goes to an order from the same kitchen that has waited fewer
-  seconds and is ready no sooner, unless that courier has declined them. Which courier an order gets,
-  where plans tie, is only tested.
+  that a round serves would also be served if it had waited longer, with all else the same. No
+  order in a round is left without a courier while one goes to an order from the same kitchen that
+  has waited fewer seconds and is ready no sooner, unless that courier has declined it. This is about
+  the round's plan, so an order that's served may still be held. Which courier an order gets, where
+  plans tie, is only tested.
 - **Quotas.** The three quotas are never passed, and an `order` or an `available` is always taken if
   there's room, unless the order has ended or the courier is still out.
 - **No silent loss.** A connected gateway's messages go into its outbox in order, or else that's
@@ -152,7 +187,8 @@ reads it, and a message counts as told once it's addressed, whether or not it ar
 
 **Checked in every round:** no order or courier is chosen twice, no plan serves more of the round's
 orders, and none that serves as many costs less. The solver isn't proved, but the check is, and so
-is the translation to and from its table. A round that failed the check would make no offers.
+is the translation to and from its table. A round that failed the check would make no offers, and so
+would one with an order that its kitchen had kept open for 22 years, which is too long to price.
 
 **Only tested:**
 - that the solver's answer passes its check, that the longer wait wins a tie, and that waiting
@@ -162,13 +198,14 @@ is the translation to and from its table. A round that failed the check would ma
 - that each request is passed to the rules with the right time and sender, that outboxes reach the
   wire, and that old orders are forgotten
 - the reason that a message gives, other than `canceled` and `timed_out` and the replies above; that
-  nobody is marked as declining without cause; `position`, `status` and estimates
+  nobody is marked as declining without cause; that `position` is recorded; `status`; and estimates,
+  including those of held orders
 - shutdown, the goodbye of a full server, the flags and the JSON
 
 The tests compare rounds with brute force and audit random traffic. In the simulated server, they
-race acceptances, cancellations and reconnections, and shut down in the middle of a send. Scripts
-run the real one at its quotas of orders and couriers, and past its limits on known orders and
-unsent messages.
+race acceptances, cancellations, delays and reconnections, and shut down in the middle of a send.
+Scripts run the real one at its quotas of orders and couriers, and past its limits on known orders
+and unsent messages.
 
 ## The code
 
