@@ -340,6 +340,8 @@ fn Dispatch.reschedule(
   word: Readiness,
   now: MonotonicTime,
 ) -> List<Letter> {
+  claim balances_offers(old self, self, result)
+
   Readiness { order: id, ready_in } = word
   if @endings.get(id) is some(ending) { return tell(from, announcement(id, ending.outcome)) }
 
