@@ -1,7 +1,9 @@
 # Notes
 
 ## Open questions
-None.
+- Should a dispatcher be able to pick a courier who refused that order or let it expire, or one who
+  would stand for longer than its `slack`? The ticket for `pick` names neither rule 6 nor rule 9, so
+  both stand, and such a pick gets `not_picked`.
 
 ## Rules that must always hold
 1. My dinner is never on offer to two couriers at once.
@@ -21,6 +23,9 @@ None.
    latest cooking time and position that the server has read.
 10. If my order has `slack`, it never times out while it's still cooking.
 11. If a delay races my acceptance, I either have the job or have the offer withdrawn, and never both.
+12. My `pick` gets exactly one `picked` or `not_picked`, and one that gets `not_picked` changes nothing.
+13. If a pick of somebody else races my acceptance, I either have the job or have the offer withdrawn,
+    and never both.
 
 ## Other rules
 - No courier is too far away, and no order without `slack` is too early. A courier 1,000 km away is
@@ -31,7 +36,8 @@ None.
   timeout or a time that `ready` gave it.
 - A `cancel` that loses the race gets `assigned` as its reply, after the one that finished the call.
 - An answer that comes too late gets `no_such_offer`, and the offer's `withdrawn` says why it ended.
-- A courier who leaves or reconnects once an offer's time is up has let it expire.
+- A courier who leaves, reconnects or is overruled once an offer's time is up has let it expire. So
+  its `withdrawn` says `expired`, and they can't be picked for that order.
 - A courier can't back out here. A `refuse` after their `confirmed` gets `confirmed` again.
 - A call outlasts its timeout while a courier is deciding, and they may still accept.
 - A `ready` counts until the call is finished, even once its timeout is up. So it can still save an
@@ -39,6 +45,13 @@ None.
 - Each `ready` that leaves a live offer standing brings an `updated`, even if the time is the same.
   One that would have the courier stand too long withdraws it, even if the time is sooner.
 - An offer that stands after a `ready` of over 1,200 s is still an offer, with an offer's estimate.
+- A pick of the courier who is still deciding on that order makes no new offer. So it gets `picked`
+  even if the order's timeout is up, or they've since moved near enough to stand too long.
+- The 1,200 s only keep an order out of rounds. A courier can be picked for it sooner, if they're far
+  enough away not to stand for longer than its `slack`.
+- A pick may take a courier from an order whose timeout is up, which then times out.
+- A gateway that sends a pick and also holds its couriers hears the `withdrawn` of the picked order
+  first, then that of the picked courier, then the `offer`, and then `picked`.
 - An order that's dropped with its connection starts afresh when it's sent again uncanceled. Its
   refusals and any time that `ready` gave it are forgotten, and `waited` keeps its place in line. If
   that gets `full`, its hour still runs from the drop.
@@ -47,7 +60,8 @@ None.
   taken back after a round, so it outlasts its offer or its hold until then.
 - The 1,200 s are whole seconds, as an offer gives them. An order that had more left when a round
   began, by the kitchen's latest word, is held by that round however long it takes to solve.
-- If an order or a courier goes while a round is being solved, its partner waits for the next round.
+- If an order or a courier goes while a round is being solved, or a pick has it on offer when the
+  round ends, its partner waits for the next round.
 - Where a round could serve either of two orders for the same total cost, the longer wait wins, even
   by less than a second. Where the orders that it serves could trade couriers for the same total, the
   longest wait gets the nearest that it can, then the next longest, and so on. Waits within a
