@@ -148,7 +148,7 @@ pub type Dispatch {
     every id, _ in @couriers { (old @couriers).has(id) }
   }
 
-  claim every method except [offer] {
+  claim every method except [offer, send_offer] {
     every id, offer in @offers.by_order { (old @offers.by_order).get(id) == offer }
   }
 
@@ -385,19 +385,13 @@ fn Dispatch.move_courier(edit self, sighting: Sighting) -> List<Letter> {
   []
 }
 
-// An offer whose time is up has expired, even if its courier goes before `expire` gets to it.
 fn Dispatch.remove_courier(
   edit self,
   id: CourierId,
   reason: WithdrawnReason,
   now: MonotonicTime,
 ) -> List<Letter> {
-  letters = if @offers.by_courier.get(id) is some(order) {
-    @withdraw(order, if now < @offers.by_order[order].expires_at { reason } else { :expired })
-  } else {
-    []
-  }
-
+  letters = @interrupt_courier(id, reason, now)
   @couriers.swap_remove(id)
   letters
 }
@@ -520,20 +514,7 @@ pub fn Dispatch.offer(
   courier = @couriers.get(chosen.courier) else return []
   if now >= order.deadline or order.declined_by.has(chosen.courier) { return [] }
   if order.is_too_early(now) or order.exceeds_slack(courier.at, now) { return [] }
-
-  offer = Offer { courier: chosen.courier, gateway: courier.gateway, expires_at: now + timeout }
-  if not @offers.add(chosen.order, offer) { return [] }
-
-  job = Job {
-    order: chosen.order,
-    courier: chosen.courier,
-    kitchen: order.kitchen,
-    customer: order.customer,
-    ready_in: order.ready_in(now),
-    expires_in_ms: timeout.ms(),
-  }
-
-  tell(courier.gateway, :offer(job))
+  @send_offer(chosen, now, timeout)
 }
 
 // Ends the round that began at `began` and chose `plan`, once its offers have been made.
@@ -594,6 +575,33 @@ fn is_news(told: MonotonicTime?, latest: MonotonicTime?) -> Bool {
 
 // ## Offers
 
+// Does nothing if the order or the courier already has an offer.
+fn Dispatch.send_offer(
+  edit self,
+  pair: Match,
+  now: MonotonicTime,
+  timeout: Duration,
+) -> List<Letter> {
+  proved require @orders.has(pair.order) and @couriers.has(pair.courier)
+  proved require not @orders[pair.order].declined_by.has(pair.courier)
+
+  gateway = @couriers[pair.courier].gateway
+  offer = Offer { courier: pair.courier, gateway, expires_at: now + timeout }
+  if not @offers.add(pair.order, offer) { return [] }
+
+  order = @orders[pair.order]
+  job = Job {
+    order: pair.order,
+    courier: pair.courier,
+    kitchen: order.kitchen,
+    customer: order.customer,
+    ready_in: order.ready_in(now),
+    expires_in_ms: timeout.ms(),
+  }
+
+  tell(gateway, :offer(job))
+}
+
 fn Dispatch.accept(edit self, from: GatewayId, answer: Match, now: MonotonicTime) -> List<Letter> {
   Match { order: id, courier } = answer
   if @endings.get(id)?.outcome == Outcome.assigned(courier) {
@@ -637,6 +645,27 @@ fn Dispatch.withdraw(edit self, id: OrderId, reason: WithdrawnReason) -> List<Le
   offer = @offers.remove(id) else return []
   if reason is :refused | :expired { @orders[id].declined_by.add(offer.courier) }
   tell(offer.gateway, withdrawn(id, offer.courier, reason))
+}
+
+// The same, but an offer whose time is up has expired, even if `expire` has yet to get to it.
+fn Dispatch.interrupt(
+  edit self,
+  id: OrderId,
+  reason: WithdrawnReason,
+  now: MonotonicTime,
+) -> List<Letter> {
+  offer = @offers.by_order.get(id) else return []
+  @withdraw(id, if now < offer.expires_at { reason } else { :expired })
+}
+
+fn Dispatch.interrupt_courier(
+  edit self,
+  id: CourierId,
+  reason: WithdrawnReason,
+  now: MonotonicTime,
+) -> List<Letter> {
+  order = @offers.by_courier.get(id) else return []
+  @interrupt(order, reason, now)
 }
 
 // ## Time
