@@ -166,7 +166,7 @@ fn Auditor.reply(self, request: Request) -> Message? {
       order = try @jobs.get(report.courier)
       if report.delivered == order { none } else { fixtures.on_a_job(report.courier, order) }
     }
-    :position(_) | :unavailable(_) => none
+    :position(_) | :unavailable(_) | :pick(_) => none
   }
 }
 
@@ -207,7 +207,7 @@ fn Auditor.hear_request(edit self, from: GatewayId, request: Request, letters: [
       if edit @riders.get(seen.courier) is some(rider) { rider.at = seen.at }
     }
     :unavailable(target) => { @riders.swap_remove(target.courier) }
-    :cancel(_) | :ready(_) | :accept(_) | :refuse(_) | :status => {}
+    :cancel(_) | :ready(_) | :accept(_) | :refuse(_) | :pick(_) | :status => {}
   }
 
   for _, callback in @callbacks { expect @riders[callback.courier].gateway == callback.gateway }
@@ -431,7 +431,11 @@ test "whatever gateways do, every call, offer and round keeps the rules" {
       }
       else => {
         request = random_request(edit rng, auditor)
-        auditor.hear_request(gateway, request, dispatch.handle(gateway, request, now))
+        auditor.hear_request(
+          gateway,
+          request,
+          dispatch.handle(gateway, request, now, offer_seconds * 1s),
+        )
       }
     }
   }

@@ -7,8 +7,8 @@ import ./city { Point }
 import ./offers { Offer, Offers }
 import ./pricing
 import ./protocol {
-  Availability, Busy, CourierId, CourierRef, Estimate, GatewayId, Job, Match, Message, OrderCall,
-  OrderId, OrderRef, Readiness, Request, Seconds, Sighting, Slack, Status, Unassigned,
+  Availability, Busy, CourierId, CourierRef, Estimate, GatewayId, Job, Match, Message, NotPicked,
+  OrderCall, OrderId, OrderRef, Readiness, Request, Seconds, Sighting, Slack, Status, Unassigned,
   UnassignedReason, Update, Withdrawn, WithdrawnReason,
 }
 import ./round { Snapshot, WaitingOrder }
@@ -190,6 +190,7 @@ pub fn Dispatch.handle(
   from: GatewayId,
   request: Request,
   now: MonotonicTime,
+  offer_timeout: Duration,
 ) -> List<Letter> {
   // Whatever is asked, and in whatever order, nobody is told of an outcome but the one on record.
   claim every letter in result { is_truthful(@endings, letter.message) }
@@ -276,6 +277,7 @@ pub fn Dispatch.handle(
     :unavailable(target) => @remove_courier(target.courier, :unavailable, now)
     :accept(answer) => @accept(from, answer, now)
     :refuse(answer) => @refuse(from, answer, now)
+    :pick(choice) => @pick(from, choice, now, offer_timeout)
     :status => tell(from, :status(@status()))
   }
 }
@@ -573,6 +575,52 @@ fn is_news(told: MonotonicTime?, latest: MonotonicTime?) -> Bool {
   told != latest
 }
 
+// ## Picks
+
+fn Dispatch.pick(
+  edit self,
+  from: GatewayId,
+  choice: Match,
+  now: MonotonicTime,
+  timeout: Duration,
+) -> List<Letter> {
+  if @live_offer(choice, now) is not none { return tell(from, :picked(choice)) }
+  if @obstacle(choice, now) is some(detail) { return tell(from, not_picked(choice, detail)) }
+  @send_offer(choice, now, timeout) + tell(from, :picked(choice))
+}
+
+// Why a pick can't make a new offer. A dispatcher overrules the cost, but not what couriers are
+// promised: that a job which they declined stays away, and that they won't stand too long.
+fn Dispatch.obstacle(self, choice: Match, now: MonotonicTime) -> Text? {
+  order = @orders.get(choice.order) else return @why_not_open(choice.order)
+  if now >= order.deadline { return "the order's timeout is up" }
+  if @jobs.has(choice.courier) { return "the courier is out on a job" }
+  courier = @couriers.get(choice.courier) else return "the courier isn't reported as available"
+  if order.declined_by.has(choice.courier) {
+    return "the courier refused this order, or let its offer expire"
+  }
+
+  if order.exceeds_slack(courier.at, now) {
+    return "the courier would stand at the kitchen for longer than the order's slack"
+  }
+
+  if @offers.by_order.has(choice.order) or @offers.by_courier.has(choice.courier) {
+    return "another offer is in the way"
+  }
+
+  none
+}
+
+fn Dispatch.why_not_open(self, id: OrderId) -> Text {
+  match @endings.get(id)?.outcome {
+    some(:assigned(_)) => "the order has been assigned"
+    some(:canceled) => "the order was canceled"
+    some(:timed_out) => "the order has timed out"
+    none if @dropped.has(id) => "the order was dropped with its connection"
+    none => "the order isn't known"
+  }
+}
+
 // ## Offers
 
 // Does nothing if the order or the courier already has an offer.
@@ -750,6 +798,10 @@ fn unassigned(order: OrderId, reason: UnassignedReason) -> Message {
 
 fn withdrawn(order: OrderId, courier: CourierId, reason: WithdrawnReason) -> Message {
   :withdrawn(Withdrawn { order, courier, reason })
+}
+
+fn not_picked(choice: Match, detail: Str) -> Message {
+  :not_picked(NotPicked { order: choice.order, courier: choice.courier, detail })
 }
 
 // The message that finishes an order's call.

@@ -3,7 +3,7 @@ import tasks
 import ./city { Coordinate }
 import ./fixtures {
   accept, assigned, available, cancel, confirmed, estimate, no_such_offer, no_such_order, on_a_job,
-  order, position, ready, refuse, timed_order, unavailable, updated,
+  order, pick, picked, position, ready, refuse, timed_order, unavailable, updated,
 }
 
 const north = 0
@@ -11,7 +11,7 @@ const south = 1
 const west = 2
 
 fn Dispatch.ask(edit self, from: GatewayId, request: Request) -> List<Letter> {
-  @handle(from, request, Clock.monotonic())
+  @handle(from, request, Clock.monotonic(), 20s)
 }
 
 fn Dispatch.hold_round(edit self) -> List<Letter> {
@@ -296,10 +296,10 @@ test "a courier who refuses an order isn't asked again, but gets others" {
 test "an offer can be accepted until the instant that it expires" {
   var dispatch = soup_offered_to_ann()
   expiry = dispatch.offers.by_order["soup"].expires_at
-  expect dispatch.handle(south, accept("soup", "ann"), expiry)
+  expect dispatch.handle(south, accept("soup", "ann"), expiry, 20s)
     == tell(south, no_such_offer("soup", "ann"))
   expect dispatch.expire(expiry - 1us) == []
-  expect dispatch.handle(south, accept("soup", "ann"), expiry - 1us).size == 2
+  expect dispatch.handle(south, accept("soup", "ann"), expiry - 1us, 20s).size == 2
 }
 
 test "a call outlasts its timeout only while a courier is deciding" {
@@ -567,4 +567,83 @@ test "an order that comes due during a slow round keeps its estimate until the n
   expect dispatch.estimates_at(began) == tell(north, estimate("soup", 1_301))
   expect dispatch.revise_estimates([], began, began + 8s) == []
   expect dispatch.estimates_at(began + 10s) == tell(north, estimate("soup", none))
+}
+
+// West's pick is turned down for this reason, and changes nothing.
+fn Dispatch.expect_not_picked(edit self, order: OrderId, courier: CourierId, detail: Str) {
+  var after = copy self
+  expect after.ask(west, pick(order, courier))
+    == tell(west, not_picked(Match { order, courier }, detail))
+  expect after == self
+}
+
+test "a dispatcher is told why an order isn't open" {
+  var dispatch = Dispatch()
+  dispatch.drop_soup()
+  _ = dispatch.ask(south, available("ann", 0))
+  _ = dispatch.ask(north, timed_order("pie", 0, timeout: 0))
+  _ = dispatch.ask(north, order("tea", 0))
+  _ = dispatch.ask(north, cancel("tea"))
+  dispatch.expect_not_picked("pie", "ann", "the order's timeout is up")
+  _ = dispatch.expire(Clock.monotonic())
+  dispatch.expect_not_picked("pie", "ann", "the order has timed out")
+  dispatch.expect_not_picked("tea", "ann", "the order was canceled")
+  dispatch.expect_not_picked("soup", "ann", "the order was dropped with its connection")
+  dispatch.expect_not_picked("stew", "ann", "the order isn't known")
+}
+
+const declined = "the courier refused this order, or let its offer expire"
+const would_stand = "the courier would stand at the kitchen for longer than the order's slack"
+
+test "a pick doesn't bring back a job that was refused or let expire" {
+  var dispatch = soup_offered_to_ann()
+  _ = match each(0..2) {
+    0 => dispatch.ask(south, refuse("soup", "ann"))
+    else => dispatch.expire(Clock.monotonic() + 20s)
+  }
+
+  dispatch.expect_not_picked("soup", "ann", declined)
+}
+
+// With the farther place, the order has too long left to cook to be in a round.
+test "a picked courier may stand for exactly the slack, and no longer" {
+  var dispatch = Dispatch()
+  (x, ready_in) = each((Coordinate(500), Seconds(220)), (Coordinate(10_000), Seconds(2_120)))
+  _ = dispatch.ask(north, timed_order("soup", ready_in + 1))
+  _ = dispatch.ask(south, available("ann", x))
+  dispatch.expect_not_picked("soup", "ann", would_stand)
+  _ = tasks.sleep(1ms)
+  expect dispatch.ask(west, pick("soup", "ann"))
+    == tell(south, fixtures.offer("soup", 0, "ann", ready_in)) + tell(west, picked("soup", "ann"))
+}
+
+test "a courier who is still deciding is picked, even if no new offer could be made" {
+  var dispatch = Dispatch()
+  (ready_in, timeout) = each((Seconds(0), Seconds(10)), (Seconds(220), Seconds(1_800)))
+  _ = dispatch.ask(north, timed_order("soup", ready_in, timeout: timeout))
+  _ = dispatch.ask(south, available("ann", 500))
+  expect dispatch.hold_round().size == 1
+  _ = dispatch.ask(south, position("ann", 0))
+  _ = tasks.sleep(15s)
+  var after = copy dispatch
+  expect after.ask(west, pick("soup", "ann")) == tell(west, picked("soup", "ann"))
+  expect after == dispatch
+}
+
+test "a pick is good for one offer" {
+  var dispatch = Dispatch()
+  _ = dispatch.ask(north, timed_order("soup", 0))
+  _ = dispatch.ask(south, available("ann", 500))
+  _ = dispatch.ask(south, available("bo", 2000))
+  _ = dispatch.ask(west, pick("soup", "bo"))
+  expect dispatch.hold_round() == []
+  (ending, reason) = match each(0..3) {
+    0 => (dispatch.expire(Clock.monotonic() + 20s), WithdrawnReason.expired)
+    1 => (dispatch.ask(west, available("bo", 2000)), WithdrawnReason.moved)
+    else => (dispatch.ask(north, ready("soup", 600)), WithdrawnReason.delayed)
+  }
+
+  expect ending == tell(south, withdrawn("soup", "bo", reason))
+  _ = dispatch.ask(north, ready("soup", 0))
+  expect dispatch.hold_round() == tell(south, fixtures.offer("soup", 0, "ann"))
 }

@@ -1,9 +1,9 @@
 // Short ways for tests to write requests and messages.
 import ./city { Coordinate, Point }
 import ./protocol {
-  Availability, Busy, CourierId, CourierRef, Estimate, Job, Match, Message, OrderCall, OrderId,
-  OrderRef, Readiness, Request, Seconds, Sighting, Slack, Status, Unassigned, UnassignedReason,
-  Update, Withdrawn, WithdrawnReason,
+  Availability, Busy, CourierId, CourierRef, Estimate, Job, Match, Message, NotPicked, OrderCall,
+  OrderId, OrderRef, Readiness, Request, Seconds, Sighting, Slack, Status, Unassigned,
+  UnassignedReason, Update, Withdrawn, WithdrawnReason,
 }
 
 // Most tests happen along one street.
@@ -46,6 +46,8 @@ pub fn accept(id: OrderId, courier: CourierId) -> Request { :accept(Match { orde
 
 pub fn refuse(id: OrderId, courier: CourierId) -> Request { :refuse(Match { order: id, courier }) }
 
+pub fn pick(id: OrderId, courier: CourierId) -> Request { :pick(Match { order: id, courier }) }
+
 pub fn status(orders: Size, couriers: Size, offers: Size = 0) -> Message {
   :status(Status { orders, couriers, offers })
 }
@@ -66,6 +68,12 @@ pub fn confirmed(id: OrderId, courier: CourierId) -> Message {
 
 pub fn withdrawn(id: OrderId, courier: CourierId, reason: WithdrawnReason) -> Message {
   :withdrawn(Withdrawn { order: id, courier, reason })
+}
+
+pub fn picked(id: OrderId, courier: CourierId) -> Message { :picked(Match { order: id, courier }) }
+
+pub fn not_picked(id: OrderId, courier: CourierId, detail: Str) -> Message {
+  :not_picked(NotPicked { order: id, courier, detail })
 }
 
 pub fn no_such_offer(id: OrderId, courier: CourierId) -> Message {

@@ -61,11 +61,11 @@ fn State.leave(edit self, gateway: GatewayId) -> List<Message> {
   outbox.messages
 }
 
-fn State.handle(edit self, from: GatewayId, request: Request) {
+fn State.handle(edit self, from: GatewayId, request: Request, offer_timeout: Duration) {
   claim never panics
   claim after Dispatch.handle returned due { State.post(letters: due) called }
 
-  letters = @dispatch.handle(from, request, Clock.monotonic())
+  letters = @dispatch.handle(from, request, Clock.monotonic(), offer_timeout)
   @post(letters)
 }
 

@@ -28,7 +28,7 @@ fn serve(take state: hub.State, options: listener.Options = talk.options) {
       address.port,
       options,
       port => Console.line("listening on {address.line_with_port(port)}"),
-      connection => talk.handle_connection(edit connection, tokens),
+      connection => talk.handle_connection(edit connection, tokens, offer_timeout),
       talk.send_goodbye,
       background: () => timers.run(round_interval, offer_timeout),
     )

@@ -5,9 +5,9 @@ import server/listener
 import server/scenarios { checkpoint, close, send_sigterm, wait, write_bytes, write_bytes_until }
 import ./city { Coordinate }
 import ./fixtures {
-  accept, assigned, available, cancel, confirmed, estimate, no_such_offer, no_such_order, offer,
-  on_a_job, order, position, ready, refuse, status, timed_order, unassigned, unavailable, updated,
-  withdrawn,
+  accept, assigned, available, cancel, confirmed, estimate, no_such_offer, no_such_order,
+  not_picked, offer, on_a_job, order, pick, picked, position, ready, refuse, status, timed_order,
+  unassigned, unavailable, updated, withdrawn,
 }
 import ./protocol { Goodbye, Message, OrderCall, Parting, Request, Seconds, Slack }
 
@@ -913,6 +913,85 @@ test "a delay races an acceptance, and the courier has the job or loses the offe
       expect kitchen == []
       expect send("north", :status) == [status(1, 1)]
     }
+  })
+}
+
+// North sends these orders, and reports Ann, who is near their kitchen, and Bo, who isn't.
+fn send_with_ann_and_bo(orders: [Request]) {
+  expect send_each("north", orders + [available("ann", 500), available("bo", 2000)]) == []
+}
+
+// The first round offers north's soup to Ann, and leaves Bo free. Returns when the server began.
+fn offer_soup_to_ann_over_bo(timeout: Seconds = 1800) -> scenarios.Checkpoint {
+  start = checkpoint()
+  send_with_ann_and_bo([timed_order("soup", 0, slack: none, timeout: timeout)])
+  expect listen_until(start, 2) == [offer("soup", 0, "ann"), estimate("soup", 200)]
+  start
+}
+
+test "a picked courier is offered the order at once, whatever the cost" with scenarios {
+  with_server(() => {
+    send_with_ann_and_bo([order("soup", 0)])
+    expect send("south", pick("soup", "bo")) == [picked("soup", "bo")]
+    expect receive("north") == [offer("soup", 0, "bo")]
+    wait(2s)
+    expect receive("north") == [estimate("soup", 500)]
+    expect send("north", accept("soup", "bo")) == [confirmed("soup", "bo"), assigned("soup", "bo")]
+    expect receive("south") == []
+  })
+}
+
+test "a picked courier has the time to answer that the flag sets" with scenarios {
+  scenarios.run(main, settings: settings + ["--offer-timeout", "3s"], () => {
+    sign_in("north")
+    send_with_ann_and_bo([order("soup", 0)])
+    expect send("north", pick("soup", "bo")) is [:offer(job), :picked(_)]
+      and job.expires_in_ms == 3000
+    wait(2.5s)
+    expect receive("north") == [estimate("soup", 500)]
+    wait(800ms)
+    expect receive("north") == [withdrawn("soup", "bo", :expired)]
+  })
+}
+
+test "a pick of the courier who is deciding gives them no more time" with scenarios {
+  with_server(() => {
+    start = offer_soup_to_ann_over_bo()
+    expect listen_until(start, 15) == [estimate("soup", 200)]
+    expect send("south", pick("soup", "ann")) == [picked("soup", "ann")]
+    expect listen_until(start, 21) == []
+    expect listen_until(start, 23).first() == withdrawn("soup", "ann", :expired)
+  })
+}
+
+test "a pick that can't be done says why, and leaves the offer alone" with scenarios {
+  with_server(() => {
+    _ = offer_soup_to_ann_over_bo()
+    expect send("south", pick("soup", "cy"))
+      == [not_picked("soup", "cy", "the courier isn't reported as available")]
+    expect send("north", accept("soup", "ann"))
+      == [confirmed("soup", "ann"), assigned("soup", "ann")]
+    expect send("south", pick("soup", "bo"))
+      == [not_picked("soup", "bo", "the order has been assigned")]
+
+    expect send("north", order("pie", 0)) == []
+    expect send("south", pick("pie", "ann"))
+      == [not_picked("pie", "ann", "the courier is out on a job")]
+    expect to_messages(send_text("south", `{"type":"pick","order":"pie"}` + "\n"))
+        is [:invalid(invalid)]
+      and invalid.order == "pie"
+  })
+}
+
+test "once an order's timeout is up, its last offer can't be overruled" with scenarios {
+  with_server(() => {
+    start = offer_soup_to_ann_over_bo(timeout: 10)
+    expect listen_until(start, 15) == [estimate("soup", 200)]
+    expect send("south", pick("soup", "bo"))
+      == [not_picked("soup", "bo", "the order's timeout is up")]
+    expect listen_until(start, 16) == []
+    expect send("north", accept("soup", "ann"))
+      == [confirmed("soup", "ann"), assigned("soup", "ann")]
   })
 }
 

@@ -247,6 +247,7 @@ pub fn race_has_one_winner(
   accepts_first: Bool,
   earlier: MonotonicTime,
   later: MonotonicTime,
+  offer_timeout: Duration,
 ) -> ProofOnly<Bool> {
   proved require is_in_time(state, answer, earlier)
   claim result
@@ -254,16 +255,16 @@ pub fn race_has_one_winner(
   acceptance: Request = :accept(answer)
   cancellation: Request = :cancel(OrderRef { order: answer.order })
   if accepts_first {
-    first = state.handle(courier_side, acceptance, earlier)
-    second = state.handle(customer_side, cancellation, later)
+    first = state.handle(courier_side, acceptance, earlier, offer_timeout)
+    second = state.handle(customer_side, cancellation, later, offer_timeout)
     return proof_only(
       is_told(first, courier_side, :confirmed(answer))
         and is_told(second, customer_side, :assigned(answer))
     )
   }
 
-  first = state.handle(customer_side, cancellation, earlier)
-  second = state.handle(courier_side, acceptance, later)
+  first = state.handle(customer_side, cancellation, earlier, offer_timeout)
+  second = state.handle(courier_side, acceptance, later, offer_timeout)
   proof_only(
     is_told(first, customer_side, :unassigned(Unassigned {
       order: answer.order,
@@ -284,6 +285,7 @@ pub fn delay_has_one_outcome(
   accepts_first: Bool,
   ready_time: MonotonicTime,
   accept_time: MonotonicTime,
+  offer_timeout: Duration,
 ) -> ProofOnly<Bool> {
   proved require is_in_time(state, answer, accept_time)
   claim result
@@ -291,9 +293,14 @@ pub fn delay_has_one_outcome(
   holder = state.offers.by_order[answer.order].gateway
   delay: Request = :ready(Readiness { order: answer.order, ready_in })
   var letters = List<Letter>()
-  if not accepts_first { letters += state.handle(kitchen_side, delay, ready_time) }
-  letters += state.handle(courier_side, :accept(answer), accept_time)
-  if accepts_first { letters += state.handle(kitchen_side, delay, ready_time) }
+  if not accepts_first {
+    letters += state.handle(kitchen_side, delay, ready_time, offer_timeout)
+  }
+
+  letters += state.handle(courier_side, :accept(answer), accept_time, offer_timeout)
+  if accepts_first {
+    letters += state.handle(kitchen_side, delay, ready_time, offer_timeout)
+  }
 
   has_job = state.jobs.get(answer.courier) == answer.order
   delayed = Withdrawn { order: answer.order, courier: answer.courier, reason: :delayed }

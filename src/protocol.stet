@@ -40,6 +40,7 @@ pub type Request =
   | unavailable(CourierRef)
   | accept(Match)
   | refuse(Match)
+  | pick(Match)  // a dispatcher wants this courier to be offered this order
   | status
 
 pub data OrderCall {
@@ -76,6 +77,8 @@ pub type Message =
   | updated(Update)         // doesn't finish the offer
   | confirmed(Match)
   | withdrawn(Withdrawn)
+  | picked(Match)
+  | not_picked(NotPicked)
   | no_such_offer(Match)
   | no_such_order(OrderRef)
   | no_room(CourierRef)
@@ -118,6 +121,9 @@ pub type WithdrawnReason =
   | delayed       // by the kitchen's new time, the courier would stand for longer than the slack
   | moved         // another connection reported the courier as available
   | disconnected  // the order's connection is ending, or the courier's
+
+// `detail` tells the dispatcher why.
+pub data NotPicked { order: OrderId, courier: CourierId, detail: Text }
 
 // The order that a courier has to deliver before they're available again.
 pub data Busy { courier: CourierId, order: OrderId }

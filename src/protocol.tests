@@ -1,8 +1,8 @@
 // The other tests write and read JSON with the server's own types, so they'd pass if a name on the
 // wire changed. These lines are from README.md.
 import ./fixtures {
-  accept, assigned, available, cancel, confirmed, estimate, no_such_offer, on_a_job, position,
-  ready, refuse, status, unassigned, unavailable, updated, withdrawn,
+  accept, assigned, available, cancel, confirmed, estimate, no_such_offer, not_picked, on_a_job,
+  pick, picked, position, ready, refuse, status, unassigned, unavailable, updated, withdrawn,
 }
 
 const soup = `"order":"soup","kitchen":{"x":0,"y":0},"customer":{"x":0,"y":500}`
@@ -23,6 +23,7 @@ test "each request is read from its line" {
   expect parse(`{"type":"unavailable","courier":"ann"}`) == unavailable("ann")
   expect parse(`{"type":"accept","order":"soup","courier":"ann"}`) == accept("soup", "ann")
   expect parse(`{"type":"refuse","order":"soup","courier":"ann"}`) == refuse("soup", "ann")
+  expect parse(`{"type":"pick","order":"soup","courier":"bo"}`) == pick("soup", "bo")
   expect parse(`{"type":"status"}`) == :status
 }
 
@@ -76,6 +77,9 @@ test "each message is written as its line" {
     == `{"type":"withdrawn","order":"soup","courier":"ann","reason":"expired"}`
   expect wire(withdrawn("soup", "ann", :delayed))
     == `{"type":"withdrawn","order":"soup","courier":"ann","reason":"delayed"}`
+  expect wire(picked("soup", "bo")) == `{"type":"picked","order":"soup","courier":"bo"}`
+  expect wire(not_picked("soup", "bo", "why"))
+    == `{"type":"not_picked","order":"soup","courier":"bo","detail":"why"}`
   expect wire(no_such_offer("soup", "ann"))
     == `{"type":"no_such_offer","order":"soup","courier":"ann"}`
   expect wire(:no_such_order(OrderRef { order: "soup" }))

@@ -16,7 +16,11 @@ pub const options: listener.Options = listener.Options {
   limits: tasks.Limits { cpu: :per_slice(10s), memory: 64 << 20 },
 }
 
-pub fn handle_connection(edit connection: listener.Connection, tokens: config.Tokens) {
+pub fn handle_connection(
+  edit connection: listener.Connection,
+  tokens: config.Tokens,
+  offer_timeout: Duration,
+) {
   // Nobody reaches the orders or the couriers without a valid token.
   claim before serve_gateway { auth_throttle.verify_token_text returned :valid(_) }
   claim before Hub.handle { auth_throttle.verify_token_text returned :valid(_) }
@@ -29,7 +33,7 @@ pub fn handle_connection(edit connection: listener.Connection, tokens: config.To
     else return send_all(edit connection, [goodbye(:unauthorized)])
 
   match auth_throttle.verify_token_text(connection.socket, token, tokens) {
-    :valid(_) => serve_gateway(edit connection)
+    :valid(_) => serve_gateway(edit connection, offer_timeout)
     :invalid => send_all(edit connection, [goodbye(:unauthorized)])
     :try_later => send_all(edit connection, [goodbye(:try_later)])
   }
@@ -38,10 +42,10 @@ pub fn handle_connection(edit connection: listener.Connection, tokens: config.To
 // However the connection ends, even in a panic, this is dropped and the gateway leaves.
 unique type Membership { gateway: GatewayId } cleanup Hub.leave(gateway)
 
-fn serve_gateway(edit connection: listener.Connection) {
+fn serve_gateway(edit connection: listener.Connection, offer_timeout: Duration) {
   membership = Membership { gateway: Hub.join() }
   send_all(edit connection, [:welcome])
-  exchange_messages(edit connection, membership.gateway) catch reason {
+  exchange_messages(edit connection, membership.gateway, offer_timeout) catch reason {
     // Whatever was decided up to now is still sent, as the other side has been told it.
     last_messages = Hub.leave(membership.gateway)
     if reason is not :aborted {
@@ -67,7 +71,11 @@ spec fn has_lost_messages() -> Bool {
   any Hub.take_outbox(_) returned taken { taken is some(outbox) and outbox.has_overflowed }
 }
 
-fn exchange_messages(edit connection: listener.Connection, gateway: GatewayId) {
+fn exchange_messages(
+  edit connection: listener.Connection,
+  gateway: GatewayId,
+  offer_timeout: Duration,
+) {
   // A gateway that has lost a message isn't served any further, and is told why.
   claim before Hub.take_outbox { not has_lost_messages() }
   claim before Hub.handle { not has_lost_messages() }
@@ -91,7 +99,7 @@ fn exchange_messages(edit connection: listener.Connection, gateway: GatewayId) {
       continue
     }
 
-    Hub.handle(gateway, request)
+    Hub.handle(gateway, request, offer_timeout)
   }
 }
 
