@@ -586,7 +586,11 @@ fn Dispatch.pick(
 ) -> List<Letter> {
   if @live_offer(choice, now) is not none { return tell(from, :picked(choice)) }
   if @obstacle(choice, now) is some(detail) { return tell(from, not_picked(choice, detail)) }
-  @send_offer(choice, now, timeout) + tell(from, :picked(choice))
+
+  var letters = @interrupt(choice.order, :overruled, now)
+  letters += @interrupt_courier(choice.courier, :overruled, now)
+  letters += @send_offer(choice, now, timeout)
+  letters + tell(from, :picked(choice))
 }
 
 // Why a pick can't make a new offer. A dispatcher overrules the cost, but not what couriers are
@@ -596,16 +600,15 @@ fn Dispatch.obstacle(self, choice: Match, now: MonotonicTime) -> Text? {
   if now >= order.deadline { return "the order's timeout is up" }
   if @jobs.has(choice.courier) { return "the courier is out on a job" }
   courier = @couriers.get(choice.courier) else return "the courier isn't reported as available"
-  if order.declined_by.has(choice.courier) {
+  has_lapsed = @offers.by_order.get(choice.order) is some(offer)
+    and offer.courier == choice.courier
+    and now >= offer.expires_at
+  if has_lapsed or order.declined_by.has(choice.courier) {
     return "the courier refused this order, or let its offer expire"
   }
 
   if order.exceeds_slack(courier.at, now) {
     return "the courier would stand at the kitchen for longer than the order's slack"
-  }
-
-  if @offers.by_order.has(choice.order) or @offers.by_courier.has(choice.courier) {
-    return "another offer is in the way"
   }
 
   none

@@ -647,3 +647,50 @@ test "a pick is good for one offer" {
   _ = dispatch.ask(north, ready("soup", 0))
   expect dispatch.hold_round() == tell(south, fixtures.offer("soup", 0, "ann"))
 }
+
+// South's Ann is deciding on soup, and north's Bo on pie.
+fn both_deciding() -> Dispatch {
+  var dispatch = soup_offered_to_ann()
+  _ = dispatch.ask(north, timed_order("pie", 0, timeout: 10))
+  _ = dispatch.ask(north, available("bo", 0))
+  expect dispatch.hold_round() == tell(north, fixtures.offer("pie", 0, "bo"))
+  dispatch
+}
+
+test "an offer is overruled until the instant that it expires, and from then has been declined" {
+  var dispatch = both_deciding()
+  (elapsed, reason) = each((20s - 1us, WithdrawnReason.overruled), (20s, WithdrawnReason.expired))
+  expect dispatch.handle(west, pick("soup", "bo"), Clock.monotonic() + elapsed, 20s)
+    == tell(south, withdrawn("soup", "ann", reason))
+      + tell(north, withdrawn("pie", "bo", reason))
+      + tell(north, fixtures.offer("soup", 0, "bo"))
+      + tell(west, picked("soup", "bo"))
+
+  for (order, courier) in [("soup", "ann"), ("pie", "bo")] {
+    expect dispatch.orders[order].declined_by.has(courier) == (reason is :expired)
+  }
+}
+
+test "a pick doesn't renew an offer whose time is up" {
+  var dispatch = soup_offered_to_ann()
+  _ = tasks.sleep(20s)
+  dispatch.expect_not_picked("soup", "ann", declined)
+}
+
+test "a pick that's turned down overrules nobody" {
+  var dispatch = both_deciding()
+  _ = dispatch.ask(north, timed_order("roast", 600))
+  _ = dispatch.ask(south, refuse("soup", "ann"))
+  _ = dispatch.ask(west, pick("soup", "bo"))
+  expect dispatch.hold_round() == tell(south, fixtures.offer("pie", 0, "ann"))
+  dispatch.expect_not_picked("soup", "ann", declined)
+  dispatch.expect_not_picked("roast", "bo", would_stand)
+}
+
+test "an order whose timeout is up times out once its courier is picked for another" {
+  var dispatch = both_deciding()
+  _ = tasks.sleep(15s)
+  expect dispatch.expire(Clock.monotonic()) == []
+  _ = dispatch.ask(west, pick("soup", "bo"))
+  expect dispatch.expire(Clock.monotonic()) == tell(north, unassigned("pie", :timed_out))
+}

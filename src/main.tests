@@ -941,6 +941,84 @@ test "a picked courier is offered the order at once, whatever the cost" with sce
   })
 }
 
+test "a pick overrules an offer, which is no refusal" with scenarios {
+  with_server(() => {
+    _ = offer_soup_to_ann_over_bo()
+    expect send("south", pick("soup", "bo")) == [picked("soup", "bo")]
+    expect receive("north") == [withdrawn("soup", "ann", :overruled), offer("soup", 0, "bo")]
+    expect send("north", accept("soup", "ann")) == [no_such_offer("soup", "ann")]
+    expect send("north", refuse("soup", "bo")) == [withdrawn("soup", "bo", :refused)]
+    wait(2s)
+    expect receive("north") == [offer("soup", 0, "ann")]
+  })
+}
+
+test "a pick overrules two offers, and their losers are in the next round" with scenarios {
+  with_server(() => {
+    send_with_ann_and_bo([order("soup", 0), order("pie", 0)])
+    wait(2s)
+    expect receive("north") == [
+      offer("soup", 0, "ann"),
+      offer("pie", 0, "bo"),
+      estimate("soup", 200),
+      estimate("pie", 500),
+    ]
+    expect send("south", pick("soup", "bo")) == [picked("soup", "bo")]
+    expect receive("north") == [
+      withdrawn("soup", "ann", :overruled),
+      withdrawn("pie", "bo", :overruled),
+      offer("soup", 0, "bo"),
+    ]
+    expect send("south", :status) == [status(2, 2, offers: 1)]
+    wait(2s)
+    expect receive("north") == [offer("pie", 0, "ann"), estimate("soup", 500), estimate("pie", 200)]
+  })
+}
+
+test "a pick races an acceptance, and the courier has the job or loses the offer" with scenarios {
+  with_server(() => {
+    _ = offer_soup_to_ann_over_bo()
+    (dispatcher, couriers) = simulate(
+      only: [],
+      () => tasks.all(
+        () => send("south", pick("soup", "bo")),
+        () => send("north", accept("soup", "ann")),
+      ),
+    )
+    if dispatcher == [picked("soup", "bo")] {
+      expect couriers == [
+        withdrawn("soup", "ann", :overruled),
+        offer("soup", 0, "bo"),
+        no_such_offer("soup", "ann"),
+      ]
+      expect send("south", :status) == [status(1, 2, offers: 1)]
+    } else {
+      expect dispatcher == [not_picked("soup", "bo", "the order has been assigned")]
+      expect couriers == [confirmed("soup", "ann"), assigned("soup", "ann")]
+      expect send("south", :status) == [status(0, 1)]
+    }
+  })
+}
+
+test "two dispatchers pick at once, and the later one stands" with scenarios {
+  with_server(() => {
+    sign_in("west")
+    send_with_ann_and_bo([order("soup", 0)])
+    replies = simulate(
+      only: [],
+      () => tasks.all(
+        () => send("south", pick("soup", "ann")),
+        () => send("west", pick("soup", "bo")),
+      ),
+    )
+    expect replies.0 == [picked("soup", "ann")] and replies.1 == [picked("soup", "bo")]
+    heard = receive("north")
+    (first, last) = if heard[0] == offer("soup", 0, "ann") { ("ann", "bo") } else { ("bo", "ann") }
+    expect heard
+      == [offer("soup", 0, first), withdrawn("soup", first, :overruled), offer("soup", 0, last)]
+  })
+}
+
 test "a picked courier has the time to answer that the flag sets" with scenarios {
   scenarios.run(main, settings: settings + ["--offer-timeout", "3s"], () => {
     sign_in("north")

@@ -119,6 +119,7 @@ pub type WithdrawnReason =
   | canceled
   | unavailable
   | delayed       // by the kitchen's new time, the courier would stand for longer than the slack
+  | overruled     // a dispatcher picked another courier for the order, or another order for them
   | moved         // another connection reported the courier as available
   | disconnected  // the order's connection is ending, or the courier's
 

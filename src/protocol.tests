@@ -77,6 +77,8 @@ test "each message is written as its line" {
     == `{"type":"withdrawn","order":"soup","courier":"ann","reason":"expired"}`
   expect wire(withdrawn("soup", "ann", :delayed))
     == `{"type":"withdrawn","order":"soup","courier":"ann","reason":"delayed"}`
+  expect wire(withdrawn("soup", "ann", :overruled))
+    == `{"type":"withdrawn","order":"soup","courier":"ann","reason":"overruled"}`
   expect wire(picked("soup", "bo")) == `{"type":"picked","order":"soup","courier":"bo"}`
   expect wire(not_picked("soup", "bo", "why"))
     == `{"type":"not_picked","order":"soup","courier":"bo","detail":"why"}`
