@@ -6,7 +6,7 @@ import ./dispatch { Dispatch, Letter }
 import ./fixtures
 import ./protocol {
   Availability, CourierRef, GatewayId, Job, Match, Message, OrderCall, OrderId, OrderRef, Readiness,
-  Request, Seconds, Sighting, Slack, Unassigned, Withdrawn,
+  Request, Seconds, Sighting, Slack, Unassigned, Withdrawn, WithdrawnReason,
 }
 import ./round
 
@@ -37,6 +37,7 @@ type Auditor {
   jobs: Map<Text, Text> = Map(),       // by courier
   held: Set<Text> = Set(),             // by the latest round
   has_seen_assignment: Bool = false,
+  has_seen_pick: Bool = false,
 }
 
 // ## What the gateways hear
@@ -46,7 +47,7 @@ fn Auditor.hear(edit self, letters: [Letter]) {
   for Letter { to, message } in letters {
     match message {
       :offer(job) => {
-        expect @is_waiting(job.order) and @is_free(job.courier)
+        expect @can_be_offered(job.order) and @is_free(job.courier)
         expect not @jobs.has(job.courier)
         expect not @calls[job.order].declined_by.has(job.courier)
         expect not @would_stand_too_long(job.order, job.courier)
@@ -185,6 +186,12 @@ fn Auditor.hear_request(edit self, from: GatewayId, request: Request, letters: [
   }
 
   if request is :ready(word) and @calls.has(word.order) { @hear_kitchen(word, letters) }
+  if request is :pick(choice) {
+    @hear_dispatcher(from, choice, letters)
+  } else {
+    expect letters.all(letter => letter.message is not :offer(_))
+  }
+
   outcome_count = @outcomes.size
   @hear(letters)
   expect @outcomes.values()[outcome_count..]
@@ -231,13 +238,53 @@ fn Auditor.hear_kitchen(edit self, word: Readiness, letters: [Letter]) {
   }
 }
 
+// Checks all that a pick brings. `hear` then judges its offer like any other.
+fn Auditor.hear_dispatcher(edit self, from: GatewayId, choice: Match, letters: [Letter]) {
+  Match { order, courier } = choice
+  reply = Letter { to: from, message: :picked(choice) }
+  if @is_in_time(choice) {
+    expect letters == [reply]
+    return
+  }
+
+  is_possible = @calls.get(order) is some(call)
+    and @now < call.deadline()
+    and @riders.has(courier)
+    and not call.declined_by.has(courier)
+    and @callbacks.get(order)?.courier != courier
+    and not @would_stand_too_long(order, courier)
+  if not is_possible {
+    expect letters is [Letter { to, message: :not_picked(refusal) }]
+      and (to, refusal.order, refusal.courier) == (from, order, courier)
+      and not refusal.detail.is_blank()
+    return
+  }
+
+  its_own = @callbacks.keys().filter(id => id == order)
+  others = @callbacks.keys().filter(id => @callbacks[id].courier == courier)
+  withdrawals = (its_own + others).map(id => @overruling(id))
+  offer = Letter { to: @riders[courier].gateway, message: :offer(@job(order, courier)) }
+  expect letters == withdrawals + [offer, reply]
+  @has_seen_pick = true
+}
+
+fn Auditor.overruling(self, order: Str) -> Letter {
+  Callback { courier, gateway, made } = @callbacks[order]
+  reason: WithdrawnReason = if @now < made + offer_seconds { :overruled } else { :expired }
+  Letter { to: gateway, message: fixtures.withdrawn(order, courier, reason) }
+}
+
 // ## What a round should do
 
 fn ride(a: Point, b: Point) -> Int { ((a.x - b.x).abs() + (a.y - b.y).abs() + 4) / 5 }
 
-fn Auditor.is_waiting(self, order: Str) -> Bool {
+fn Auditor.can_be_offered(self, order: Str) -> Bool {
   call = @calls.get(order) else return false
-  not @callbacks.has(order) and @now < call.deadline() and not call.is_booked_ahead(@now)
+  not @callbacks.has(order) and @now < call.deadline()
+}
+
+fn Auditor.is_waiting(self, order: Str) -> Bool {
+  @can_be_offered(order) and not @calls[order].is_booked_ahead(@now)
 }
 
 fn Call.deadline(self) -> Int {
@@ -324,6 +371,7 @@ fn Auditor.hear_plan(self, plan: [Match]) {
 fn Auditor.can_offer(self, chosen: Match) -> Bool {
   @is_waiting(chosen.order)
     and @is_free(chosen.courier)
+    and not @calls[chosen.order].declined_by.has(chosen.courier)
     and not @would_stand_too_long(chosen.order, chosen.courier)
 }
 
@@ -354,7 +402,7 @@ fn random_request(edit rng: random.Rng, auditor: Auditor) -> Request {
   courier = "courier {rng.below(5)}"
   asked = auditor.callbacks.get(order)?.courier else courier
   answer = Match { order, courier: if rng.below(5) == 0 { courier } else { asked } }
-  match rng.below(20) {
+  match rng.below(23) {
     0..=3 => :order(OrderCall {
       order,
       kitchen: random_point(edit rng),
@@ -379,6 +427,8 @@ fn random_request(edit rng: random.Rng, auditor: Auditor) -> Request {
     10..=12 => :accept(answer)
     13..=15 => :refuse(answer)
     16..=18 => fixtures.ready(order, random_cooking_time(edit rng))
+    19 => :pick(answer)
+    20..=21 => :pick(Match { order, courier })
     else => :status
   }
 }
@@ -440,5 +490,5 @@ test "whatever gateways do, every call, offer and round keeps the rules" {
     }
   }
 
-  expect auditor.has_seen_assignment
+  expect auditor.has_seen_assignment and auditor.has_seen_pick
 }
