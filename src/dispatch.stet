@@ -143,12 +143,12 @@ pub type Dispatch {
     every id, at in @dropped { (old @dropped).get(id) == at }
   }
 
-  // Only a request frees a courier, and only a round makes an offer.
+  // Only a request frees a courier, and only a round or a pick makes an offer.
   claim every method except [handle, add_courier] {
     every id, _ in @couriers { (old @couriers).has(id) }
   }
 
-  claim every method except [offer, send_offer] {
+  claim every method except [offer, handle, pick, send_offer] {
     every id, offer in @offers.by_order { (old @offers.by_order).get(id) == offer }
   }
 
@@ -204,14 +204,31 @@ pub fn Dispatch.handle(
     }
   }
 
-  // The same goes for each offer, and no request causes a new one.
-  claim every letter in result { letter.message is not :offer(_) }
+  // The same goes for each offer, and no request but a pick causes a new one.
+  claim if request is not :pick(_) {
+    (every letter in result { letter.message is not :offer(_) })
+      and every id, offer in @offers.by_order { (old @offers.by_order).get(id) == offer }
+  }
+
   claim every gateway: GatewayId {
     every pair: Match {
       offer_endings(result, gateway, pair) + live_offers(self, gateway, pair)
         == live_offers(old self, gateway, pair)
+          + (if request == Request.pick(pair) { offers_sent(result, gateway, pair) } else { 0 })
           + if gateway == from { answers(old self, from, request, now, pair) } else { 0 }
     }
+  }
+
+  // Whatever a dispatcher asks for, nobody is sent to stand about, or back to a job they declined.
+  claim every letter in result {
+    if letter.message is :offer(job) { is_fair_offer(old self, job) }
+  }
+
+  // **One reply to a pick.**
+  claim result.count(letter => answers_pick(letter.message))
+    == if request is :pick(_) { 1 } else { 0 }
+  claim every letter in result {
+    if letter.message is :not_picked(_) { identical(self, old self) and result.size == 1 }
   }
 
   // A request ends no order but the one that it cancels or accepts.
@@ -249,6 +266,10 @@ pub fn Dispatch.handle(
   claim if request is :refuse(answer) { settles_refusal(old self, self, from, answer, now, result) }
   claim if request is :cancel(target) {
     settles_cancellation(old self, self, from, target.order, now, result)
+  }
+
+  claim if request is :pick(choice) {
+    settles_pick(old self, self, from, choice, now, offer_timeout, result)
   }
 
   // Once an order that the server knows has been canceled, it has ended, and it has no courier
@@ -584,18 +605,53 @@ fn Dispatch.pick(
   now: MonotonicTime,
   timeout: Duration,
 ) -> List<Letter> {
+  claim settles_pick(old self, self, from, choice, now, timeout, result)
+  claim every letter in result { is_truthful(@endings, letter.message) }
+  claim balances_calls(old self, self, result)
+  claim records_lapses(old self, self, now)
+  claim every gateway: GatewayId {
+    every pair: Match {
+      offer_endings(result, gateway, pair) + live_offers(self, gateway, pair)
+        == live_offers(old self, gateway, pair)
+          + if pair == choice { offers_sent(result, gateway, pair) } else { 0 }
+    }
+  }
+
+  claim every letter in result {
+    if letter.message is :offer(job) { is_fair_offer(old self, job) }
+  }
+
+  claim result.count(letter => answers_pick(letter.message)) == 1
+  claim every letter in result {
+    if letter.message is :not_picked(_) { identical(self, old self) and result.size == 1 }
+  }
+
   if @live_offer(choice, now) is not none { return tell(from, :picked(choice)) }
   if @obstacle(choice, now) is some(detail) { return tell(from, not_picked(choice, detail)) }
 
-  var letters = @interrupt(choice.order, :overruled, now)
-  letters += @interrupt_courier(choice.courier, :overruled, now)
-  letters += @send_offer(choice, now, timeout)
-  letters + tell(from, :picked(choice))
+  withdrawals = @overrule(choice, now)
+  offer = @send_offer(choice, now, timeout)
+  withdrawals + offer + tell(from, :picked(choice))
+}
+
+// Takes back the order's offer and the courier's.
+fn Dispatch.overrule(edit self, choice: Match, now: MonotonicTime) -> List<Letter> {
+  claim clears_way(old self, self, choice, now, result)
+  claim not @offers.by_order.has(choice.order) and not @offers.by_courier.has(choice.courier)
+  claim balances_calls(old self, self, result)
+  claim balances_offers(old self, self, result)
+  claim records_lapses(old self, self, now)
+  claim if can_pick(old self, choice, now) { can_pick(self, choice, now) }
+
+  withdrawal = @interrupt(choice.order, :overruled, now)
+  withdrawal + @interrupt_courier(choice.courier, :overruled, now)
 }
 
 // Why a pick can't make a new offer. A dispatcher overrules the cost, but not what couriers are
 // promised: that a job which they declined stays away, and that they won't stand too long.
 fn Dispatch.obstacle(self, choice: Match, now: MonotonicTime) -> Text? {
+  claim if not is_in_time(self, choice, now) { (result is none) == can_pick(self, choice, now) }
+
   order = @orders.get(choice.order) else return @why_not_open(choice.order)
   if now >= order.deadline { return "the order's timeout is up" }
   if @jobs.has(choice.courier) { return "the courier is out on a job" }
@@ -705,6 +761,9 @@ fn Dispatch.interrupt(
   reason: WithdrawnReason,
   now: MonotonicTime,
 ) -> List<Letter> {
+  claim takes_back(old self, self, id, reason, now, result)
+  claim balances_offers(old self, self, result)
+
   offer = @offers.by_order.get(id) else return []
   @withdraw(id, if now < offer.expires_at { reason } else { :expired })
 }
@@ -715,6 +774,9 @@ fn Dispatch.interrupt_courier(
   reason: WithdrawnReason,
   now: MonotonicTime,
 ) -> List<Letter> {
+  claim not @offers.by_courier.has(id)
+  claim balances_offers(old self, self, result)
+
   order = @offers.by_courier.get(id) else return []
   @interrupt(order, reason, now)
 }

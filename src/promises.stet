@@ -315,6 +315,130 @@ pub fn delay_has_one_outcome(
   )
 }
 
+// ## Picks
+
+spec fn answers_pick(message: Message) -> Bool { message is :picked(_) | :not_picked(_) }
+
+// Whether a pick can make a new offer. Neither its cost nor anybody else's offer comes into it.
+spec fn can_pick(state: Dispatch, choice: Match, now: MonotonicTime) -> Bool {
+  state.orders.get(choice.order) is some(order)
+    and state.couriers.get(choice.courier) is some(courier)
+    and now < order.deadline
+    and not order.declined_by.has(choice.courier)
+    and state.offers.by_order.get(choice.order)?.courier != choice.courier
+    and not stands_too_long(order, courier.at, now)
+}
+
+// A pick of the courier who is still deciding changes nothing, and nor does one that can't be done.
+// Any other clears the way, and then makes an ordinary offer.
+spec fn settles_pick(
+  was: Dispatch,
+  after: Dispatch,
+  from: GatewayId,
+  choice: Match,
+  now: MonotonicTime,
+  timeout: Duration,
+  letters: [Letter],
+) -> Bool {
+  picked = Letter { to: from, message: :picked(choice) }
+  if is_in_time(was, choice, now) { return identical(after, was) and letters == [picked] }
+  if not can_pick(was, choice, now) {
+    return identical(after, was)
+      and letters is [Letter { to, message: :not_picked(reply) }]
+      and (to, reply.order, reply.courier) == (from, choice.order, choice.courier)
+  }
+
+  offer_at = letters.size - 2
+  offer_at >= 0
+    and clears_way(was, after, choice, now, letters[..offer_at])
+    and sends_offer(was, after, choice, now, timeout, letters[offer_at])
+    and letters.last() == picked
+}
+
+// The order's offer and the courier's are withdrawn, and all others stand. That's no refusal, so
+// every order stays as it was, unless its offer's time was already up.
+spec fn clears_way(
+  was: Dispatch,
+  after: Dispatch,
+  choice: Match,
+  now: MonotonicTime,
+  letters: [Letter],
+) -> Bool {
+  identical(after.couriers, was.couriers)
+    and (every letter in letters {
+      letter.message is :withdrawn(end) and end.reason is :overruled | :expired
+    })
+    and (every id, offer in was.offers.by_order {
+      if id == choice.order or offer.courier == choice.courier {
+        reason: WithdrawnReason = if now < offer.expires_at { :overruled } else { :expired }
+        withdrawal = Withdrawn { order: id, courier: offer.courier, reason }
+        is_told(letters, offer.gateway, :withdrawn(withdrawal))
+      } else {
+        after.offers.by_order.get(id) == offer
+      }
+    })
+    and (every id, offer in after.offers.by_order {
+      id == choice.order or was.offers.by_order.get(id) == offer
+    })
+    and every id, order in was.orders {
+      identical(after.orders.get(id), some(order))
+        or (was.offers.by_order.get(id) is some(offer) and now >= offer.expires_at)
+    }
+}
+
+// **A pick's race.** A courier accepts in time, and a dispatcher picks somebody else for the order,
+// or anybody for another, through any gateways. The courier has the job or has the offer withdrawn,
+// and never both. Nothing calls this either.
+pub fn pick_has_one_outcome(
+  edit state: Dispatch,
+  answer: Match,
+  choice: Match,
+  courier_side: GatewayId,
+  dispatcher_side: GatewayId,
+  accepts_first: Bool,
+  earlier: MonotonicTime,
+  later: MonotonicTime,
+  offer_timeout: Duration,
+) -> ProofOnly<Bool> {
+  proved require choice != answer and earlier <= later
+  proved require is_in_time(state, answer, if accepts_first { earlier } else { later })
+  claim result
+
+  holder = state.offers.by_order[answer.order].gateway
+  acceptance: Request = :accept(answer)
+  pick: Request = :pick(choice)
+  overruled = Withdrawn { order: answer.order, courier: answer.courier, reason: :overruled }
+  var letters = List<Letter>()
+  if accepts_first {
+    letters += state.handle(courier_side, acceptance, earlier, offer_timeout)
+    prove offer_endings(letters, holder, answer) == 1
+    letters += state.handle(dispatcher_side, pick, later, offer_timeout)
+    prove state.jobs.get(answer.courier) == answer.order
+    prove offer_endings(letters, holder, answer) == 1
+  } else {
+    letters += state.handle(dispatcher_side, pick, earlier, offer_timeout)
+    prove state.orders.has(answer.order) and state.couriers.has(answer.courier)
+    prove is_in_time(state, answer, later) or is_told(letters, holder, :withdrawn(overruled))
+    prove is_in_time(state, answer, later) == (live_offers(state, holder, answer) == 1)
+    prove offer_endings(letters, holder, answer) + live_offers(state, holder, answer) == 1
+    spec is_live = is_in_time(state, answer, later)
+    letters += state.handle(courier_side, acceptance, later, offer_timeout)
+    prove (state.jobs.get(answer.courier) == answer.order) == is_live
+    prove offer_endings(letters, holder, answer) == 1
+  }
+
+  has_job = state.jobs.get(answer.courier) == answer.order
+  proof_only(
+    offer_endings(letters, holder, answer) == 1
+      and is_told(letters, holder, if has_job { :confirmed(answer) } else { :withdrawn(overruled) })
+      and is_told(
+        letters,
+        courier_side,
+        if has_job { :confirmed(answer) } else { :no_such_offer(answer) },
+      )
+  )
+}
+
 // ## Calls
 
 pub spec fn finishes_call(message: Message, id: OrderId) -> Bool {
@@ -360,6 +484,10 @@ pub spec fn balances_calls(was: Dispatch, after: Dispatch, letters: [Letter]) ->
 
 // ## Offers
 
+pub spec fn begins_offer(message: Message, pair: Match) -> Bool {
+  message is :offer(job) and job.order == pair.order and job.courier == pair.courier
+}
+
 pub spec fn ends_offer(message: Message, pair: Match) -> Bool {
   match message {
     :confirmed(m) => m == pair
@@ -370,6 +498,10 @@ pub spec fn ends_offer(message: Message, pair: Match) -> Bool {
 
 pub spec fn offer_endings(letters: [Letter], gateway: GatewayId, pair: Match) -> Int {
   letters.count(letter => letter.to == gateway and ends_offer(letter.message, pair))
+}
+
+pub spec fn offers_sent(letters: [Letter], gateway: GatewayId, pair: Match) -> Int {
+  letters.count(letter => letter.to == gateway and begins_offer(letter.message, pair))
 }
 
 // This is 1 if the gateway holds an offer of this order to this courier, and otherwise 0.
@@ -400,6 +532,39 @@ pub spec fn balances_offers(was: Dispatch, after: Dispatch, letters: [Letter]) -
         == live_offers(was, gateway, pair)
     }
   }
+}
+
+// Just this order's offer is withdrawn, if it has one. The order changes only if that counts as
+// declining it, and then only by that.
+spec fn takes_back(
+  was: Dispatch,
+  after: Dispatch,
+  id: OrderId,
+  reason: WithdrawnReason,
+  now: MonotonicTime,
+  letters: [Letter],
+) -> Bool {
+  offer = was.offers.by_order.get(id) else return identical(after, was) and letters.is_empty()
+  why = if now < offer.expires_at { reason } else { WithdrawnReason.expired }
+  withdrawal = Withdrawn { order: id, courier: offer.courier, reason: why }
+  letters == [Letter { to: offer.gateway, message: :withdrawn(withdrawal) }]
+    and not after.offers.by_order.has(id)
+    and (every other: OrderId {
+      other == id
+        or (after.offers.by_order.get(other) == was.offers.by_order.get(other)
+          and identical(after.orders.get(other), was.orders.get(other)))
+    })
+    and was.orders.get(id) is some(order)
+    and after.orders.get(id) is some(later)
+    and if why is :refused | :expired {
+      identical(later, Order { ..order, declined_by: later.declined_by })
+        and every courier: CourierId {
+          later.declined_by.has(courier)
+            == (order.declined_by.has(courier) or courier == offer.courier)
+        }
+    } else {
+      identical(later, order)
+    }
 }
 
 spec fn is_waiting(state: Dispatch, id: OrderId, now: MonotonicTime) -> Bool {
@@ -437,8 +602,20 @@ spec fn stands_too_long(order: Order, courier_at: Point, now: MonotonicTime) -> 
     and cooking_left(order, now) > riding_time(courier_at, order.kitchen) + slack
 }
 
-// If the pair can still be offered, that's recorded, and the courier's gateway is sent the order's
-// details. Otherwise nothing happens.
+// The courier isn't out on a job, and has neither declined this one nor been offered it already. By
+// the cooking time in the message itself, they won't stand for longer than its slack.
+spec fn is_fair_offer(state: Dispatch, job: Job) -> Bool {
+  state.orders.get(job.order) is some(order)
+    and state.couriers.get(job.courier) is some(courier)
+    and not state.jobs.has(job.courier)
+    and not order.declined_by.has(job.courier)
+    and state.offers.by_order.get(job.order)?.courier != job.courier
+    and if order.slack is some(slack) {
+      job.ready_in - riding_time(courier.at, job.kitchen) <= slack
+    }
+}
+
+// If the pair can still be offered, just that offer is made. Otherwise nothing happens.
 spec fn makes_offer(
   was: Dispatch,
   after: Dispatch,
@@ -449,13 +626,27 @@ spec fn makes_offer(
 ) -> Bool {
   if not can_offer(was, pair, now) { return identical(after, was) and letters.is_empty() }
 
-  order = was.orders[pair.order]
-  gateway = was.couriers[pair.courier].gateway
-  after.offers.by_order.get(pair.order)
-      == Offer { courier: pair.courier, gateway, expires_at: now + timeout }
+  letters is [letter]
+    and sends_offer(was, after, pair, now, timeout, letter)
     and (every id, offer in was.offers.by_order { after.offers.by_order.get(id) == offer })
     and after.offers.by_order.size == was.offers.by_order.size + 1
-    and letters is [Letter { to, message: :offer(job) }]
+}
+
+// The offer is recorded, with the full time to answer, and the courier's gateway is sent the
+// order's details.
+spec fn sends_offer(
+  was: Dispatch,
+  after: Dispatch,
+  pair: Match,
+  now: MonotonicTime,
+  timeout: Duration,
+  letter: Letter,
+) -> Bool {
+  order = was.orders.get(pair.order) else return false
+  gateway = was.couriers.get(pair.courier)?.gateway else return false
+  after.offers.by_order.get(pair.order)
+      == Offer { courier: pair.courier, gateway, expires_at: now + timeout }
+    and letter is Letter { to, message: :offer(job) }
     and to == gateway
     and (job.order, job.courier) == (pair.order, pair.courier)
     and (job.kitchen, job.customer) == (order.kitchen, order.customer)
