@@ -386,6 +386,8 @@ fn Dispatch.add_courier(
   report: Availability,
   now: MonotonicTime,
 ) -> List<Letter> {
+  claim balances_calls(old self, self, result)
+
   id = report.courier
   if @jobs.get(id) is some(order) and report.delivered != order {
     return tell(from, :on_a_job(Busy { courier: id, order }))
@@ -414,6 +416,9 @@ fn Dispatch.remove_courier(
   reason: WithdrawnReason,
   now: MonotonicTime,
 ) -> List<Letter> {
+  claim balances_calls(old self, self, result)
+  claim balances_offers(old self, self, result)
+
   letters = @interrupt_courier(id, reason, now)
   @couriers.swap_remove(id)
   letters
@@ -725,6 +730,8 @@ fn Dispatch.accept(edit self, from: GatewayId, answer: Match, now: MonotonicTime
 }
 
 fn Dispatch.refuse(edit self, from: GatewayId, answer: Match, now: MonotonicTime) -> List<Letter> {
+  claim balances_calls(old self, self, result)
+
   Match { order: id, courier } = answer
 
   // A courier can't back out of a job here, since its call has finished.
