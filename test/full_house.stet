@@ -80,8 +80,45 @@ fn change_every_time(
   reschedule_all(edit kitchen, batch, 0)
 }
 
-// Accepts every offer, and checks that each call finishes with the courier who was confirmed.
-// Returns the order that each of those couriers is out on.
+fn expect_next(edit listening: listener.Connection, expected: Heard) {
+  heard = hear(edit listening)
+  if heard != expected { panic("expected `{expected}`, and heard `{heard}`") }
+}
+
+// Once every order is on offer, a dispatcher gives each to an idle courier, who accepts. Returns
+// the order that each of those couriers is out on.
+fn overrule_all(
+  edit orders: listener.Connection,
+  edit fleet: listener.Connection,
+  port: net.Port,
+) -> Map<Text, Text> {
+  socket = net.connect("127.0.0.1", port)
+  var dispatcher = sign_in(socket), offers = List<Heard>(), confirmed = Map<Text, Text>()
+  orders.flush()
+  for _ in 0..order_count { offers.push(hear(edit fleet)) }
+
+  // This reply shows that the whole fleet has been read.
+  say(edit fleet, "status", "")
+  expect_next(edit fleet, Heard { kind: "status", order: "", courier: "", reason: "" })
+
+  asked = Set.of(offers.map(offer => offer.courier))
+  idle = List.filled_by(courier_count, n => "{n}").filter(courier => not asked.has(courier))
+  for n, offer in offers {
+    picked = Heard { ..offer, kind: "picked", courier: idle[n] }
+    fields = ",\"order\":\"{picked.order}\",\"courier\":\"{picked.courier}\""
+    say(edit dispatcher, "pick", fields)
+    expect_next(edit dispatcher, picked)
+    expect_next(edit fleet, Heard { ..offer, kind: "withdrawn", reason: "overruled" })
+    expect_next(edit fleet, Heard { ..picked, kind: "offer" })
+    say(edit fleet, "accept", fields)
+    expect_next(edit fleet, Heard { ..picked, kind: "confirmed" })
+    confirmed[picked.order] = picked.courier
+  }
+
+  finish_calls(edit orders, confirmed)
+}
+
+// Accepts every offer. Returns the order that each of those couriers is out on.
 fn serve_all(edit orders: listener.Connection, edit fleet: listener.Connection) -> Map<Text, Text> {
   var confirmed = Map<Text, Text>()
   while confirmed.size < order_count {
@@ -93,6 +130,14 @@ fn serve_all(edit orders: listener.Connection, edit fleet: listener.Connection) 
     }
   }
 
+  finish_calls(edit orders, confirmed)
+}
+
+// Checks that each call finishes with the courier who was confirmed, and returns their jobs.
+fn finish_calls(
+  edit orders: listener.Connection,
+  take confirmed: Map<Text, Text>,
+) -> Map<Text, Text> {
   jobs = Map.of(confirmed.entry_list(), entry => (entry.value, entry.key))
   if jobs.size != order_count { panic("a courier has two jobs") }
   while not confirmed.is_empty() {
@@ -122,6 +167,9 @@ fn main() {
   fill(edit orders, edit fleet, "held", 500, jobs, is_held: true)
   change_every_time(edit orders, edit fleet, port, "held")
   jobs = serve_all(edit orders, edit fleet)
+
+  fill(edit orders, edit fleet, "picked", 500, jobs)
+  jobs = overrule_all(edit orders, edit fleet, port)
 
   // A long round holds up neither a reply nor a shutdown.
   fill(edit orders, edit fleet, "last", 1, jobs)
