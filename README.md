@@ -4,6 +4,7 @@ A dispatch server for a delivery company. A gateway opens a call for each order,
 its couriers are. Every two seconds, the server matches all the waiting orders with free couriers at
 once. It offers each job by a callback, streams arrival estimates, and finishes the call when a
 courier accepts. It can hold an order that's still cooking, so that its courier comes just in time.
+A dispatcher who knows better can pick the courier.
 
 ## Running it
 
@@ -56,6 +57,7 @@ seconds, and a gateway may send 0 to 86,400.
 | `position` | `courier`, `at` | The courier has moved. It's ignored if they aren't free. |
 | `unavailable` | `courier` | The courier is no longer free. |
 | `accept`, `refuse` | `order`, `courier` | Answers an offer. A courier has the job only once it's `confirmed`. |
+| `pick` | `order`, `courier` | Offers the order to that courier at once. The reply is `picked` or `not_picked`. |
 | `status` | | The reply counts `orders`, `couriers` and `offers`. Use it as a heartbeat, since a connection that's silent for 60 s is closed. |
 
 | The server sends | With | Meaning |
@@ -66,7 +68,9 @@ seconds, and a gateway may send 0 to 86,400.
 | `offer` | `order`, `courier`, `kitchen`, `customer`, `ready_in`, `expires_in_ms` | A callback, to the connection that reported the courier as available. |
 | `updated` | `order`, `courier`, `ready_in` | The kitchen has a new time, and the offer still stands. |
 | `confirmed` | `order`, `courier` | Finishes an offer. The job is theirs, and they're out on it. |
-| `withdrawn` | `order`, `courier`, `reason` | Finishes an offer: `refused`, `expired`, `canceled`, `unavailable`, `delayed`, `moved` or `disconnected`. |
+| `withdrawn` | `order`, `courier`, `reason` | Finishes an offer: `refused`, `expired`, `canceled`, `unavailable`, `delayed`, `overruled`, `moved` or `disconnected`. |
+| `picked` | `order`, `courier` | The order is on offer to the courier who was picked. |
+| `not_picked` | `order`, `courier`, `detail` | A `pick` did nothing, and `detail` says why, in words for the dispatcher. |
 | `no_such_order`, `no_such_offer`, `no_room` | the request's ids | A `cancel`, a `ready`, an answer or an `available` did nothing. |
 | `on_a_job` | `courier`, `order` | An `available` did nothing, since the courier has yet to deliver this order. |
 | `invalid` | `detail`, and `order` if the line was JSON with a valid id there | A line wasn't understood, and did nothing. |
@@ -76,7 +80,7 @@ seconds, and a gateway may send 0 to 86,400.
 for the cooking time that's left, in whole seconds, less their ride.
 
 - While it has more than 1,200 s left to cook, it takes no part in rounds. A courier who is over 20
-  minutes away will therefore be late.
+  minutes away will therefore be late, unless they're picked.
 - After that, it's planned with all the others. If the courier that a round chooses would stand for
   longer than the `slack`, no offer is made. They get no other offer in that round, but stay free,
   and the next round plans afresh.
@@ -91,6 +95,19 @@ now stand for longer than its `slack`, the offer is `withdrawn` as `delayed`, an
 it again. Otherwise the offer is `updated`, and expires when it would have. One whose time is already
 up gets neither, and a courier's moving never withdraws one. A `ready` for a dropped or unknown order
 gets `no_such_order`.
+
+**Any gateway may send `pick`.** The courier gets an ordinary `offer`, with the full time to answer,
+without waiting for a round and whatever the cost. Estimates still follow after rounds.
+
+- If the order is on offer to someone else, or the courier is deciding on another order, each such
+  offer is first `withdrawn` as `overruled`. That's no refusal, and whoever lost an offer is in the
+  next round as usual.
+- If the courier is already deciding on that order, the reply is `picked`, and the offer expires when
+  it would have.
+- A pick is good for one offer. If that ends without an acceptance, the order goes back to the rounds.
+- The reply is `not_picked` if the order isn't open, its `timeout` is up, or the courier isn't free.
+  So it is if they refused that order or let its offer expire, or would stand for longer than its
+  `slack`.
 
 **A courier is out on a job** from their `confirmed`, until any gateway sends an `available` whose
 `delivered` names that order. If that gets `no_room`, they're still out, so send it again later. Any
@@ -136,13 +153,14 @@ Each of these is about one step: a request, an offer, an expiry or a lost connec
 any order of steps, and take the time and the sender as given. A request's time is when the server
 reads it, and a message counts as told once it's addressed, whether or not it arrives.
 
-- **One offer each.** An order has at most one live offer, and so does a courier. An `offer` is
-  produced exactly when a round's choice is still waiting, free, not declined and not to be held,
-  and it has the order's places and the cooking time that's left. Only `available` makes a courier
-  free.
+- **One offer each.** An order has at most one live offer, and so does a courier. Only a round or a
+  `pick` makes one. A round's choice is offered exactly when it's still waiting, free, not declined
+  and not to be held. An `offer` has the order's places and the cooking time that's left. Only
+  `available` makes a courier free.
 - **No standing about.** No offer is made that would have its courier stand for longer than the
-  order's `slack`, by the cooking time and position on record, nor while such an order has over
-  1,200 s left to cook. Holding an order reserves nobody. An open order's `slack` never changes.
+  order's `slack`, by the cooking time and position on record, even by a `pick`. No round makes one
+  while such an order has over 1,200 s left to cook. Holding an order reserves nobody. An open
+  order's `slack` never changes.
 - **No timeout while it cooks.** An order with `slack` never times out before its food is ready, and
   its `timeout` runs from then.
 - **A new time.** A `ready` sets an open order's cooking time, which nothing else changes, and leaves
@@ -150,6 +168,13 @@ reads it, and a message counts as told once it's addressed, whether or not it ar
   exactly when its courier would now stand too long, and otherwise stands and is `updated`. A `ready`
   for any other order changes nothing, and gets its outcome or `no_such_order`. If a delay races an
   acceptance that's in time, the courier has the job or has the offer withdrawn, and never both.
+- **A pick.** A `pick` gets exactly one `picked` or `not_picked`, and the second changes nothing. Nor
+  does a pick of the courier who is still deciding, which gets `picked`. Any other gets `not_picked`
+  in just the cases listed above, and otherwise makes its offer, with the full time to answer. The
+  order's offer and the courier's are withdrawn before that, and no others. Each that had time left
+  is `overruled`, which leaves its order and its courier as they were. If a pick of somebody else,
+  or for another order, races an acceptance that's in time, the courier has the job or has the offer
+  withdrawn, and never both.
 - **No second job.** A courier who wins an order is out on it, and is neither free nor on offer
   until an `available` names it as delivered, or the order is forgotten. Any other `available` for
   them changes nothing, and gets `on_a_job`. Only a new win begins a job, and none outlasts the
@@ -195,17 +220,17 @@ would one with an order that its kitchen had kept open for 22 years, which is to
   longer never gets an order a farther courier
 - that rounds and expiry run on time, that a solved round goes on to make its offers, and that a
   connection's end reaches the rules
-- that each request is passed to the rules with the right time and sender, that outboxes reach the
-  wire, and that old orders are forgotten
-- the reason that a message gives, other than `canceled` and `timed_out` and the replies above; that
-  nobody is marked as declining without cause; that `position` is recorded; `status`; and estimates,
-  including those of held orders
+- that each request is passed to the rules with the right time, sender and `--offer-timeout`, that
+  outboxes reach the wire, and that old orders are forgotten
+- the reason that a message gives, other than `canceled` and `timed_out` and the replies above; the
+  `detail` of a `not_picked`; that nobody is marked as declining without cause; that `position` is
+  recorded; `status`; and estimates, including those of held orders
 - shutdown, the goodbye of a full server, the flags and the JSON
 
 The tests compare rounds with brute force and audit random traffic. In the simulated server, they
-race acceptances, cancellations, delays and reconnections, and shut down in the middle of a send.
-Scripts run the real one at its quotas of orders and couriers, and past its limits on known orders
-and unsent messages.
+race acceptances, cancellations, delays, picks and reconnections, and shut down in the middle of a
+send. Scripts run the real one at its quotas of orders and couriers, and past its limits on known
+orders and unsent messages.
 
 ## The code
 
