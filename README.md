@@ -168,13 +168,13 @@ reads it, and a message counts as told once it's addressed, whether or not it ar
   exactly when its courier would now stand too long, and otherwise stands and is `updated`. A `ready`
   for any other order changes nothing, and gets its outcome or `no_such_order`. If a delay races an
   acceptance that's in time, the courier has the job or has the offer withdrawn, and never both.
-- **A pick.** A `pick` gets exactly one `picked` or `not_picked`, and the second changes nothing. Nor
-  does a pick of the courier who is still deciding, which gets `picked`. Any other gets `not_picked`
-  in just the cases listed above, and otherwise makes its offer, with the full time to answer. The
-  order's offer and the courier's are withdrawn before that, and no others. Each that had time left
-  is `overruled`, which leaves its order and its courier as they were. If a pick of somebody else,
-  or for another order, races an acceptance that's in time, the courier has the job or has the offer
-  withdrawn, and never both.
+- **A pick.** A `pick` gets exactly one `picked` or `not_picked`, and one that gets `not_picked`
+  changes nothing. Nor does a pick of the courier who is still deciding on that order, which gets
+  `picked`. Any other gets `not_picked` in just the cases listed above, and otherwise makes its
+  offer, with the full time to answer. The order's offer and the courier's are withdrawn before that,
+  and no others. Each that had time left is `overruled`, which leaves its order and its courier as
+  they were. If a pick of somebody else, or for another order, races an acceptance that's in time,
+  the courier has the job or has the offer withdrawn, and never both.
 - **No second job.** A courier who wins an order is out on it, and is neither free nor on offer
   until an `available` names it as delivered, or the order is forgotten. Any other `available` for
   them changes nothing, and gets `on_a_job`. Only a new win begins a job, and none outlasts the

@@ -602,8 +602,8 @@ spec fn stands_too_long(order: Order, courier_at: Point, now: MonotonicTime) -> 
     and cooking_left(order, now) > riding_time(courier_at, order.kitchen) + slack
 }
 
-// The courier isn't out on a job, and has neither declined this one nor been offered it already. By
-// the cooking time in the message itself, they won't stand for longer than its slack.
+// The courier isn't out on a job, hasn't declined this one, and holds no offer of it, even a lapsed
+// one. By the cooking time in the message itself, they won't stand for longer than its slack.
 spec fn is_fair_offer(state: Dispatch, job: Job) -> Bool {
   state.orders.get(job.order) is some(order)
     and state.couriers.get(job.courier) is some(courier)
