@@ -343,6 +343,8 @@ fn Dispatch.open(edit self, from: GatewayId, call: OrderCall, now: MonotonicTime
 }
 
 fn Dispatch.cancel(edit self, from: GatewayId, id: OrderId, now: MonotonicTime) -> List<Letter> {
+  claim every letter in result { is_truthful(@endings, letter.message) }
+
   if @endings.get(id) is some(ending) { return tell(from, announcement(id, ending.outcome)) }
 
   // Its own gateway hears of this when it sends the order again.
@@ -386,6 +388,7 @@ fn Dispatch.add_courier(
   report: Availability,
   now: MonotonicTime,
 ) -> List<Letter> {
+  claim every letter in result { is_truthful(@endings, letter.message) }
   claim balances_calls(old self, self, result)
 
   id = report.courier
@@ -416,6 +419,7 @@ fn Dispatch.remove_courier(
   reason: WithdrawnReason,
   now: MonotonicTime,
 ) -> List<Letter> {
+  claim every letter in result { reason is :canceled or is_truthful(@endings, letter.message) }
   claim balances_calls(old self, self, result)
   claim balances_offers(old self, self, result)
 
@@ -465,6 +469,7 @@ pub fn Dispatch.disconnect(edit self, gateway: GatewayId, now: MonotonicTime) ->
 }
 
 fn Dispatch.drop_order(edit self, id: OrderId, now: MonotonicTime) -> List<Letter> {
+  claim every letter in result { is_truthful(@endings, letter.message) }
   claim balances_calls(old self, self, result)
   claim balances_offers(old self, self, result)
 
@@ -715,6 +720,8 @@ fn Dispatch.send_offer(
 }
 
 fn Dispatch.accept(edit self, from: GatewayId, answer: Match, now: MonotonicTime) -> List<Letter> {
+  claim every letter in result { is_truthful(@endings, letter.message) }
+
   Match { order: id, courier } = answer
   if @endings.get(id)?.outcome == Outcome.assigned(courier) {
     return tell(from, :confirmed(answer))
