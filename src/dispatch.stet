@@ -195,14 +195,8 @@ pub fn Dispatch.handle(
   // Whatever is asked, and in whatever order, nobody is told of an outcome but the one on record.
   claim every letter in result { is_truthful(@endings, letter.message) }
 
-  // **Each call finishes once.** A gateway gets one last word for each time that it asks for one.
-  claim every gateway: GatewayId {
-    every id: OrderId {
-      finishes(result, gateway, id) + open_calls(self, gateway, id)
-        == open_calls(old self, gateway, id)
-          + if gateway == from { asks(old self, from, request, id) } else { 0 }
-    }
-  }
+  // **Each call finishes once.**
+  claim settles_calls(old self, self, from, request, result)
 
   // The same goes for each offer, and no request but a pick causes a new one.
   claim if request is not :pick(_) {
@@ -310,6 +304,9 @@ fn Dispatch.status(self) -> Status {
 // ## Orders
 
 fn Dispatch.open(edit self, from: GatewayId, call: OrderCall, now: MonotonicTime) -> List<Letter> {
+  claim settles_calls(old self, self, from, :order(call), result)
+  claim balances_offers(old self, self, result)
+
   id = call.order
   if @endings.get(id) is some(ending) { return tell(from, announcement(id, ending.outcome)) }
 
@@ -344,6 +341,8 @@ fn Dispatch.open(edit self, from: GatewayId, call: OrderCall, now: MonotonicTime
 
 fn Dispatch.cancel(edit self, from: GatewayId, id: OrderId, now: MonotonicTime) -> List<Letter> {
   claim every letter in result { is_truthful(@endings, letter.message) }
+  claim settles_calls(old self, self, from, :cancel(OrderRef { order: id }), result)
+  claim balances_offers(old self, self, result)
 
   if @endings.get(id) is some(ending) { return tell(from, announcement(id, ending.outcome)) }
 
@@ -365,6 +364,7 @@ fn Dispatch.reschedule(
   word: Readiness,
   now: MonotonicTime,
 ) -> List<Letter> {
+  claim settles_calls(old self, self, from, :ready(word), result)
   claim balances_offers(old self, self, result)
 
   Readiness { order: id, ready_in } = word
@@ -390,6 +390,7 @@ fn Dispatch.add_courier(
 ) -> List<Letter> {
   claim every letter in result { is_truthful(@endings, letter.message) }
   claim balances_calls(old self, self, result)
+  claim balances_offers(old self, self, result)
 
   id = report.courier
   if @jobs.get(id) is some(order) and report.delivered != order {
@@ -422,6 +423,7 @@ fn Dispatch.remove_courier(
   claim every letter in result { reason is :canceled or is_truthful(@endings, letter.message) }
   claim balances_calls(old self, self, result)
   claim balances_offers(old self, self, result)
+  claim records_lapses(old self, self, now)
 
   letters = @interrupt_courier(id, reason, now)
   @couriers.swap_remove(id)
@@ -452,6 +454,7 @@ pub fn Dispatch.disconnect(edit self, gateway: GatewayId, now: MonotonicTime) ->
   for at, id in its_couriers {
     invariant every key, _ in old @couriers { @couriers.has(key) != its_couriers[..at].has(key) }
     invariant balances_calls(old self, self, letters) and balances_offers(old self, self, letters)
+    invariant records_lapses(old self, self, now)
 
     letters += @remove_courier(id, :disconnected, now)
   }
@@ -461,6 +464,7 @@ pub fn Dispatch.disconnect(edit self, gateway: GatewayId, now: MonotonicTime) ->
     invariant every key, _ in old @orders { @orders.has(key) != its_orders[..at].has(key) }
     invariant every key in its_orders[..at] { @dropped.get(key) == now }
     invariant balances_calls(old self, self, letters) and balances_offers(old self, self, letters)
+    invariant records_lapses(old self, self, now)
 
     letters += @drop_order(id, now)
   }
@@ -472,6 +476,7 @@ fn Dispatch.drop_order(edit self, id: OrderId, now: MonotonicTime) -> List<Lette
   claim every letter in result { is_truthful(@endings, letter.message) }
   claim balances_calls(old self, self, result)
   claim balances_offers(old self, self, result)
+  claim not @orders.has(id) and changes_no_other(old self, self, id)
 
   withdrawal = @withdraw(id, :disconnected)
   order = @orders.swap_remove(id) else return []
@@ -721,6 +726,8 @@ fn Dispatch.send_offer(
 
 fn Dispatch.accept(edit self, from: GatewayId, answer: Match, now: MonotonicTime) -> List<Letter> {
   claim every letter in result { is_truthful(@endings, letter.message) }
+  claim balances_calls(old self, self, result)
+  claim every letter in result { letter.message is not :offer(_) }
 
   Match { order: id, courier } = answer
   if @endings.get(id)?.outcome == Outcome.assigned(courier) {
@@ -738,6 +745,7 @@ fn Dispatch.accept(edit self, from: GatewayId, answer: Match, now: MonotonicTime
 
 fn Dispatch.refuse(edit self, from: GatewayId, answer: Match, now: MonotonicTime) -> List<Letter> {
   claim balances_calls(old self, self, result)
+  claim every letter in result { letter.message is not :offer(_) }
 
   Match { order: id, courier } = answer
 

@@ -471,6 +471,23 @@ pub spec fn asks(state: Dispatch, from: GatewayId, request: Request, id: OrderId
   if is_about_it { 1 - open_calls(state, from, id) } else { 0 }
 }
 
+// A gateway gets one last word for each time that it asks for one.
+pub spec fn settles_calls(
+  was: Dispatch,
+  after: Dispatch,
+  from: GatewayId,
+  request: Request,
+  letters: [Letter],
+) -> Bool {
+  every gateway: GatewayId {
+    every id: OrderId {
+      finishes(letters, gateway, id) + open_calls(after, gateway, id)
+        == open_calls(was, gateway, id)
+          + if gateway == from { asks(was, from, request, id) } else { 0 }
+    }
+  }
+}
+
 // A call that has ended was finished by exactly one letter, and no other call was finished or
 // begun.
 pub spec fn balances_calls(was: Dispatch, after: Dispatch, letters: [Letter]) -> Bool {
@@ -534,6 +551,15 @@ pub spec fn balances_offers(was: Dispatch, after: Dispatch, letters: [Letter]) -
   }
 }
 
+// Every order but this one is as it was, and so is its offer.
+spec fn changes_no_other(was: Dispatch, after: Dispatch, id: OrderId) -> Bool {
+  every other: OrderId {
+    other == id
+      or (after.offers.by_order.get(other) == was.offers.by_order.get(other)
+        and identical(after.orders.get(other), was.orders.get(other)))
+  }
+}
+
 // Just this order's offer is withdrawn, if it has one. The order changes only if that counts as
 // declining it, and then only by that.
 spec fn takes_back(
@@ -549,11 +575,7 @@ spec fn takes_back(
   withdrawal = Withdrawn { order: id, courier: offer.courier, reason: why }
   letters == [Letter { to: offer.gateway, message: :withdrawn(withdrawal) }]
     and not after.offers.by_order.has(id)
-    and (every other: OrderId {
-      other == id
-        or (after.offers.by_order.get(other) == was.offers.by_order.get(other)
-          and identical(after.orders.get(other), was.orders.get(other)))
-    })
+    and changes_no_other(was, after, id)
     and was.orders.get(id) is some(order)
     and after.orders.get(id) is some(later)
     and if why is :refused | :expired {
