@@ -149,82 +149,92 @@ who refused an order, or let its offer expire, isn't considered for it again.
 
 ## What's proved
 
-Each of these is about one step: a request, an offer, an expiry or a lost connection. They hold for
-any order of steps, and take the time and the sender as given. A request's time is when the server
-reads it, and a message counts as told once it's addressed, whether or not it arrives.
+These hold whatever the order of requests, rounds, expiries and lost connections. They share three
+limits:
+
+- They last only until a restart. An order is also forgotten an hour after it ends or is dropped,
+  even if its food is still cooking.
+- A request counts from when the server reads it, which may be long after it was sent if its gateway
+  has stopped reading.
+- "Told" and "gets" mean that a message is addressed to the gateway. Its arrival is only tested.
+
+The rules are:
 
 - **One offer each.** An order has at most one live offer, and so does a courier. Only a round or a
-  `pick` makes one. A round's choice is offered exactly when it's still waiting, free, not declined
-  and not to be held. An `offer` has the order's places and the cooking time that's left. Only
-  `available` makes a courier free.
+  `pick` makes one. A round offers each pair that it chose, unless the order is held or no longer
+  waiting, or the courier is no longer free or has declined it. An `offer` has the order's places and
+  the cooking time that's left. Only `available` makes a courier free.
 - **No standing about.** No offer is made that would have its courier stand for longer than the
   order's `slack`, by the cooking time and position on record, even by a `pick`. No round makes one
-  while such an order has over 1,200 s left to cook. Holding an order reserves nobody. An open
-  order's `slack` never changes.
+  while such an order has over 1,200 s left to cook. An open order's `slack` never changes.
 - **No timeout while it cooks.** An order with `slack` never times out before its food is ready, and
   its `timeout` runs from then.
 - **A new time.** A `ready` sets an open order's cooking time, which nothing else changes, and leaves
   its gateway, its wait and its refusals alone. An offer with time left is withdrawn as `delayed`
   exactly when its courier would now stand too long, and otherwise stands and is `updated`. A `ready`
-  for any other order changes nothing, and gets its outcome or `no_such_order`. If a delay races an
-  acceptance that's in time, the courier has the job or has the offer withdrawn, and never both.
+  for an order that isn't open changes nothing, and gets its outcome or `no_such_order`.
 - **A pick.** A `pick` gets exactly one `picked` or `not_picked`, and one that gets `not_picked`
-  changes nothing. Nor does a pick of the courier who is still deciding on that order, which gets
-  `picked`. Any other gets `not_picked` in just the cases listed above, and otherwise makes its
-  offer, with the full time to answer. The order's offer and the courier's are withdrawn before that,
-  and no others. Each that had time left is `overruled`, which leaves its order and its courier as
-  they were. If a pick of somebody else, or for another order, races an acceptance that's in time,
-  the courier has the job or has the offer withdrawn, and never both.
+  changes nothing. A pick of the courier who is still deciding on that order gets `picked`, and
+  changes nothing either. Any other makes its offer, with the full time to answer, except in the
+  cases listed under "Any gateway may send `pick`". It first withdraws the order's offer and the
+  courier's, and no others. One that had time left is `overruled`, which is no refusal.
 - **No second job.** A courier who wins an order is out on it, and is neither free nor on offer
   until an `available` names it as delivered, or the order is forgotten. Any other `available` for
-  them changes nothing, and gets `on_a_job`. Only a new win begins a job, and none outlasts the
-  memory of its order.
-- **The race.** An acceptance in time always wins the order, and its sender and the gateways that
-  hold the offer and the call are each told. Canceling an open order always succeeds, and its
-  sender, its caller and a courier who was deciding are each told. Whichever comes second changes
-  nothing, and gets `assigned` or `no_such_offer`.
-- **One outcome.** An order's outcome never changes until it's forgotten, which takes at least an
-  hour, and sending the order again gets that outcome. No message says that an order was assigned,
-  was canceled or timed out, unless that's the outcome on record.
+  them changes nothing, and gets `on_a_job`. Nobody is out on a job that they didn't win.
+- **A race has one winner.** Accepting a live offer in time always wins the order, and the sender
+  and the gateways that hold the offer and the call are each told. Canceling an open order always
+  succeeds, and the sender, the caller and a courier who was deciding are each told. Whichever comes
+  second changes nothing, and gets `assigned` or `no_such_offer`. If a delay or a pick races an
+  acceptance that's in time, the courier has the job or has the offer withdrawn, and never both.
+- **One outcome.** An order's outcome never changes while it's remembered, and sending the order
+  again gets that outcome. No `assigned` or `confirmed`, and no reason of `canceled` or `timed_out`,
+  ever disagrees with it.
 - **No lost cancellation.** An order that was taken stays known until at least an hour after it has
-  ended or was last dropped. Canceling a known order that has no outcome, open or dropped, makes
-  `canceled` its outcome, and the sender is told. So no courier wins it while it's remembered.
-- **Each call and offer finishes once.** When one ends, exactly one message that finishes it is
-  addressed to its gateway. Any other such message is the one reply to a gateway's own request.
-  Expiry ends just the offers that are overdue, and the overdue calls that have no offer left. A
-  lost connection ends its own calls and no others.
-- **A declined job stays away.** A refusal in time is recorded, and so is any offer that goes once
-  its time is up. That courier gets no offer of that order while it stays open.
-- **A round is given the right problem.** It sees every waiting order and free courier, and no
-  others, and prices each pair by the formula above. An order with `slack` and over 1,200 s left to
-  cook isn't waiting yet. When a round ends, every pair that it chose is put forward as an offer.
+  ended or was last dropped. Canceling one that has no outcome, open or dropped, makes `canceled` its
+  outcome, and the sender is told. So no courier wins it while it's remembered.
+- **Each call and offer finishes once.** When one ends, its gateway gets exactly one message that
+  finishes it. Any other such message is the one reply to a gateway's own request. Expiry ends just
+  the offers that are overdue, and the overdue calls that have no offer left. A lost connection ends
+  its own calls and no others.
+- **A declined job stays away.** A courier who refuses an offer in time, or lets it expire, gets no
+  other offer of that order while it stays open. One that's dropped and sent again starts afresh.
+- **A round weighs everyone.** The list that's drawn up for a round has every waiting order and free
+  courier, and no others, and each pair is priced by the formula above. An order with `slack` and
+  over 1,200 s left to cook isn't waiting yet.
 - **Waiting never costs an order its turn.** An open order's waiting time is never reset. An order
   that a round serves would also be served if it had waited longer, with all else the same. No
   order in a round is left without a courier while one goes to an order from the same kitchen that
-  has waited fewer seconds and is ready no sooner, unless that courier has declined it. This is about
-  the round's plan, so an order that's served may still be held. Which courier an order gets, where
-  plans tie, is only tested.
-- **Quotas.** The three quotas are never passed, and an `order` or an `available` is always taken if
-  there's room, unless the order has ended or the courier is still out.
-- **No silent loss.** A connected gateway's messages go into its outbox in order, or else that's
-  marked as overflowed. A connection that finds the mark handles no further request.
-- No edit of the shared state can panic, and no connection is served without a valid token.
+  has waited fewer seconds and is ready no sooner, unless that courier has declined it.
+- **Limits.** The limits on open orders, free couriers and known orders are never passed. An `order`
+  or an `available` is always taken if there's room, unless the order has ended or the courier is
+  still out.
+- **No gaps in the queue.** A connected gateway's messages are queued in order, and none is left out
+  unless the queue is full. Once its connection finds that one was, it handles no further request.
+- **No strangers.** No connection is served without a valid token.
+- **No crash from the rules.** No change to the orders, couriers, offers or queues can panic.
 
 **Checked in every round:** no order or courier is chosen twice, no plan serves more of the round's
-orders, and none that serves as many costs less. The solver isn't proved, but the check is, and so
-is the translation to and from its table. A round that failed the check would make no offers, and so
-would one with an order that its kitchen had kept open for 22 years, which is too long to price.
+orders, and none that serves as many costs less. The solver isn't proved, but the check is. A round
+that failed the check would make no offers, and so would one with an order that its kitchen had kept
+open for 22 years, which is too long to price.
+
+**Being served isn't always getting an offer.** A held order counts as served. It reserves nobody,
+but it can win the same courier in round after round, for up to 20 minutes before its food is ready.
+That courier is then idle, even if other food is ready and has nobody.
 
 **Only tested:**
 - that the solver's answer passes its check, that the longer wait wins a tie, and that waiting
   longer never gets an order a farther courier
-- that rounds and expiry run on time, that a solved round goes on to make its offers, and that a
-  connection's end reaches the rules
-- that each request is passed to the rules with the right time, sender and `--offer-timeout`, that
-  outboxes reach the wire, and that old orders are forgotten
-- the reason that a message gives, other than `canceled` and `timed_out` and the replies above; the
-  `detail` of a `not_picked`; that nobody is marked as declining without cause; that `position` is
-  recorded; `status`; and estimates, including those of held orders
+- that rounds and expiry run on time, that a round is handed its list and goes on to make its
+  offers, and that a connection's end reaches the rules
+- that each request reaches the rules with the right time, sender and `--offer-timeout`, that queued
+  messages are sent, and that old orders are forgotten
+- that `position` is recorded, and that no courier is moved, dropped or marked as declining without
+  cause
+- that no offer is withdrawn without cause (this is proved only of expiry, `ready`, `pick` and
+  `position`)
+- the reason that a message gives, other than those named above; the `detail` of a `not_picked`,
+  even where it says how an order ended; `status`; and estimates, including those of held orders
 - shutdown, the goodbye of a full server, the flags and the JSON
 
 The tests compare rounds with brute force and audit random traffic. In the simulated server, they
