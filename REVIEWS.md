@@ -57,3 +57,64 @@ allows it. The worst come first.
 10. **A courier can go missing unannounced.** North and then South report Ann, and South disconnects.
     Ann is no longer free, and North hears nothing, since `moved` is only sent about a call or an offer.
 11. **No courier is too far away.** One 1,000 km away was offered food that's ready tomorrow.
+
+## 2027-01-09, a second look
+
+**No bug found.** This looked where the review above didn't, and its eleven gaps still stand.
+
+### What was tried
+All of this was on the built server, in real time.
+
+- **Estimates, holds and timers.** Nine cities ran for 45 to 60 minutes each, with about 20,000
+  orders in all, beside a model that checked each estimate, offer, expiry, timeout and `status`, and
+  that each withdrawal had a cause. Nine of 74,000 estimates differed from it. In all six for which
+  the line in flight was logged, that was a `position` for the offer's courier, which the model had
+  counted before the server read it.
+- **A whole hour.** 500,000 known orders were forgotten on time, and no reply took over about 20 ms.
+  The room could then be filled again, in the same 71 MB. Memory stayed under 6 MB through 27,000
+  reconnections and 16 million requests.
+- **Middle-sized rounds.** About 900, of 8 to 60 orders and couriers, with up to 93% of the pairs
+  refused, agreed with a separate solver, ties included. Twelve more large layouts took 5.7 s at
+  worst, which was with 300,000 refusals.
+- **Connections.** 7,000 gateways were lost at once, and 7,000 all heard their ends at a shutdown.
+  SIGTERM and SIGINT in the middle of a line, a stream and a flood. Steady readers of 2 to 500
+  messages a second. A gateway that's always in mid-line, and one that sends only `position`.
+- **Text.** Ids with NUL, line breaks, half a surrogate pair or two spellings. Nulls, fractions,
+  exponents, a byte order mark, and a last line with no end.
+
+### For the owner to decide
+Each of these was seen, and could hurt a user. None is counted as a bug, since README.md or NOTES.md
+allows it, except that the last is the server library's timeout. The worst come first.
+
+12. **Two gateways that use the same id lose a dinner.** North opens order `1`, and South opens its
+    own `1`, from a kitchen 9 km away. South's courier is offered North's kitchen and customer, and
+    South is told `assigned`. North hears `moved`, and South's food has no courier. Should an `order`
+    with a known id and other places be refused?
+13. **An offer that never arrived counts as declined.** Ann's gateway reads nothing for 25 s, as on a
+    dead link, and then reconnects. Soup's offer to her has expired, so no round offers it again, and
+    a pick of her gets `not_picked`. She stood idle at the kitchen while soup timed out.
+14. **An order that has ended can't be tried again for an hour.** Soup times out, and Bo then comes
+    free. Sending soup again gets `timed_out`, and a pick gets `not_picked`. If Ann accepts and then
+    breaks down, her `unavailable` tells nobody, and both `cancel` and `order` get `assigned`. The
+    only way out is a new id, which README.md doesn't mention.
+15. **A delay can be lost in a reconnection.** `ready` has no reply, and README.md's steps for
+    reconnecting don't repeat it. Soup is sent as ready, with `slack` 60. While that connection is
+    still open, a new one sends soup with `ready_in` 900. The time is ignored without a word, and Ann,
+    at the kitchen, is offered it as ready. This is the reverse of 9.
+16. **A courier isn't told of a delay once they've accepted.** Ann accepts soup, which has `slack` 60.
+    A `ready` of 1,800 s then gets `assigned`, and her gateway hears nothing.
+17. **A late line on an old connection takes a call back.** Soup moves to a new connection, and the
+    old one's `order` for it is read after that. The new one hears `moved`, and soup is dropped with
+    no further word to it when the old one closes.
+18. **A held order can time out beside idle couriers.** With `ready_in` 5, `slack` 0 and `timeout` 0,
+    9 of 20 orders timed out with no offer, though 30 couriers were at the kitchen. The one second in
+    which they could be offered fell between two rounds.
+19. **An estimate can be promised with no courier in reach.** Cake has `ready_in` 1500 and `slack` 60,
+    and the only courier is 3,000 s away. Its estimate is 1,597 s, where 3,100 s is the soonest. It's
+    corrected only once cake joins the rounds.
+20. **`invalid` doesn't say which request it's about.** A `ready` with `ready_in` -1, or an `accept`
+    with no `courier`, gets an `invalid` that names soup, as a refused `order` does. A gateway that
+    takes it for the end of the call is wrong, since soup is still on offer.
+21. **A gateway that reads slowly can be cut off as if it read nothing.** With 2,000 to 32,000
+    estimates due, one that read 20 a second and sent heartbeats was reset after about 70 s. One that
+    read 50 a second wasn't. README.md says "if it reads nothing for 60 s".
