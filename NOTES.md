@@ -1,9 +1,7 @@
 # Notes
 
 ## Open questions
-- Should a dispatcher be able to pick a courier who refused that order or let it expire, or one who
-  would stand for longer than its `slack`? The ticket for `pick` names neither rule 6 nor rule 9, so
-  both stand, and such a pick gets `not_picked`.
+None.
 
 ## Rules that must always hold
 1. My dinner is never on offer to two couriers at once.
