@@ -3,7 +3,7 @@ import json
 import tasks
 import server/listener
 import server/scenarios { checkpoint, close, send_sigterm, wait, write_bytes, write_bytes_until }
-import ./city { Coordinate }
+import ./city { Coordinate, Point }
 import ./fixtures {
   accept, assigned, available, cancel, confirmed, estimate, no_such_offer, no_such_order,
   not_picked, offer, on_a_job, order, pick, picked, position, ready, refuse, status, timed_order,
@@ -1070,6 +1070,88 @@ test "once an order's timeout is up, its last offer can't be overruled" with sce
     expect listen_until(start, 16) == []
     expect send("north", accept("soup", "ann"))
       == [confirmed("soup", "ann"), assigned("soup", "ann")]
+  })
+}
+
+const distant_soup: OrderCall = OrderCall {
+  ..fixtures.call("soup", 0),
+  kitchen: fixtures.east(9000),
+}
+
+fn expect_id_in_use(gateway: Str, call: OrderCall) {
+  expect send_text(gateway, to_text([:order(call)]))
+    == "\{\"type\":\"id_in_use\",\"order\":\"{call.order}\"}\n"
+}
+
+test "an open order's id can't be used for other places" with scenarios {
+  with_server(() => {
+    soup = fixtures.call("soup", 0)
+    expect send("north", :order(soup)) == []
+    expect_id_in_use("south", distant_soup)
+    expect receive("north") == []
+    expect_id_in_use("north", OrderCall { ..soup, customer: Point { x: 0, y: 600 } })
+    expect send("north", :status) == [status(1, 0)]
+
+    _ = send("south", available("ann", 0))
+    wait(2s)
+    expect receive("south") == [offer("soup", 0, "ann")]
+    expect send("south", :order(OrderCall { ..soup, ready_in: 900 })) == []
+    expect receive("north") == [estimate("soup", 100), unassigned("soup", :moved)]
+  })
+}
+
+// North's soup is assigned, is canceled, times out or is dropped. Returns its outcome, if any.
+fn close_soup_in_each_way() -> Message? {
+  match each(0..4) {
+    0 => {
+      send_ann_out_with_soup()
+      assigned("soup", "ann")
+    }
+    1 => {
+      _ = send_each("north", [order("soup", 0), cancel("soup")])
+      unassigned("soup", :canceled)
+    }
+    2 => {
+      _ = send("north", timed_order("soup", 0, timeout: 0))
+      wait(1s)
+      unassigned("soup", :timed_out)
+    }
+    else => {
+      _ = send("north", order("soup", 0))
+      close("north")
+      none
+    }
+  }
+}
+
+test "an ended or dropped order's id can't be used for other places, even with no room"
+    with scenarios {
+  with_server(() => {
+    outcome = close_soup_in_each_way()
+    others = each(0, 2_000)
+    expect send_each("south", List.filled_by(others, n => order("{n}", 0))) == []
+    expect_id_in_use("south", distant_soup)
+
+    reply = send("south", order("soup", 0))
+    if outcome is some(message) {
+      expect reply == [message]
+    } else if others == 2_000 {
+      expect reply == [unassigned("soup", :full)]
+    } else {
+      expect reply == [] and send("south", :status) == [status(1, 0)]
+    }
+  })
+}
+
+test "once an order is forgotten, its id can be used for other places" with scenarios {
+  with_server(() => {
+    _ = close_soup_in_each_way()
+    come_back_after(59m, "south")
+    expect_id_in_use("south", distant_soup)
+    come_back_after(3m, "south")
+    expect send_each("south", [:order(distant_soup), available("bo", 0)]) == []
+    wait(2s)
+    expect receive("south") is [:offer(job), _] and job.kitchen == distant_soup.kitchen
   })
 }
 
