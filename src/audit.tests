@@ -17,6 +17,7 @@ const memory_seconds = 3600
 data Call {
   gateway: GatewayId,
   details: OrderCall,
+  sent: OrderCall,  // the latest `order` from its gateway that had no reply
   opened: Int,
   cooked: Int,  // by the kitchen's latest word
   declined_by: Set<Text> = Set(),
@@ -33,9 +34,10 @@ type Auditor {
   callbacks: Map<Text, Callback> = Map(),  // by order
   outcomes: Map<Text, Message> = Map(),
   ended_at: Map<Text, Int> = Map(),
-  dropped_at: Map<Text, Int> = Map(),  // the latest time, even if it was sent again since
-  jobs: Map<Text, Text> = Map(),       // by courier
-  held: Set<Text> = Set(),             // by the latest round
+  dropped_at: Map<Text, Int> = Map(),   // the latest time, even if it was sent again since
+  jobs: Map<Text, Text> = Map(),        // by courier
+  held: Set<Text> = Set(),              // by the latest round
+  last_offers: Map<Text, Job> = Map(),  // by order
   has_seen_assignment: Bool = false,
   has_seen_pick: Bool = false,
 }
@@ -54,6 +56,7 @@ fn Auditor.hear(edit self, letters: [Letter]) {
         expect to == @riders[job.courier].gateway
         expect job == @job(job.order, job.courier)
         @callbacks[job.order] = Callback { courier: job.courier, gateway: to, made: @now }
+        @last_offers[job.order] = job
       }
       :withdrawn(end) => {
         was_in_time = @is_in_time(Match { order: end.order, courier: end.courier })
@@ -72,6 +75,10 @@ fn Auditor.hear(edit self, letters: [Letter]) {
         @settle(end.order, :assigned(end))
       }
       :assigned(end) => {
+        if @calls.get(end.order) is some(call) and call.gateway == to {
+          @expect_offered(call.sent, end.courier)
+        }
+
         @settle(end.order, message)
         @end_call(end.order, to)
         @has_seen_assignment = true
@@ -97,6 +104,12 @@ fn Auditor.hear(edit self, letters: [Letter]) {
   // Nobody is left waiting on something that the other side has been told is over.
   for order, _ in @calls { expect not @outcomes.has(order) }
   for order, _ in @callbacks { expect @calls.has(order) }
+}
+
+// If my `order` gets `assigned`, its courier was offered the kitchen and customer that I sent.
+fn Auditor.expect_offered(self, sent: OrderCall, courier: Str) {
+  job = @last_offers[sent.order]
+  expect job.courier == courier and (job.kitchen, job.customer) == (sent.kitchen, sent.customer)
 }
 
 // Nobody ever hears of two outcomes for one order.
@@ -198,11 +211,10 @@ fn Auditor.hear_request(edit self, from: GatewayId, request: Request, letters: [
     == if must_settle is some(outcome) { [outcome][..] } else { [] }
 
   match request {
-    :order(details) => if not @outcomes.has(details.order) {
-      call = Call { gateway: from, details, opened: @now, cooked: @now + details.ready_in }
-      edit open = @calls.get_or_insert(details.order, call)
-      if open.gateway != from { open.arrival = none }
-      open.gateway = from
+    :order(sent) => match letters.first_where(letter => letter.to == from)?.message {
+      none => @hear_caller(from, sent)
+      some(:assigned(end)) => @expect_offered(sent, end.courier)
+      else => expect @reply(request) is not none
     }
     :available(seen) => if @reply(request) is none {
       expect letters.all(letter => letter.message is :withdrawn(_))
@@ -218,6 +230,15 @@ fn Auditor.hear_request(edit self, from: GatewayId, request: Request, letters: [
   }
 
   for _, callback in @callbacks { expect @riders[callback.courier].gateway == callback.gateway }
+}
+
+// An `order` that has no reply opens a call, or moves it to the sender.
+fn Auditor.hear_caller(edit self, from: GatewayId, sent: OrderCall) {
+  call = Call { gateway: from, details: sent, sent, opened: @now, cooked: @now + sent.ready_in }
+  edit open = @calls.get_or_insert(sent.order, call)
+  if open.gateway != from { open.arrival = none }
+  open.gateway = from
+  open.sent = sent
 }
 
 // Takes an open order's new time, which only a courier who is still deciding hears of.

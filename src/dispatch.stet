@@ -225,6 +225,13 @@ pub fn Dispatch.handle(
     if letter.message is :not_picked(_) { identical(self, old self) and result.size == 1 }
   }
 
+  // **No lost dinner.** A gateway only gets a call for the places that it sent.
+  claim if request is :order(call)
+      and open_calls(self, from, call.order) > open_calls(old self, from, call.order) {
+    order = @orders[call.order]
+    (order.kitchen, order.customer) == (call.kitchen, call.customer)
+  }
+
   // A request ends no order but the one that it cancels or accepts.
   claim every id, _ in old @orders {
     @orders.has(id)
