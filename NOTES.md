@@ -24,14 +24,14 @@ None.
 12. My `pick` gets exactly one `picked` or `not_picked`, and one that gets `not_picked` changes nothing.
 13. If a pick of somebody else races my acceptance, I either have the job or have the offer withdrawn,
     and never both.
+14. If my `order` gets `assigned`, its courier was offered the kitchen and customer that I sent.
 
 ## Other rules
 - No courier is too far away, and no order without `slack` is too early. A courier 1,000 km away is
   offered food that's ready tomorrow, and can refuse it.
 - Every gateway is trusted alike. Any may cancel an order or answer an offer, and then both it and the
   gateway that holds the call or the offer are told.
-- An order is known by its id alone. Sending it again doesn't change its details, its `slack`, its
-  timeout or a time that `ready` gave it.
+- Sending an open order again doesn't change its cooking time, its wait, its `slack` or its timeout.
 - A `cancel` that loses the race gets `assigned` as its reply, after the one that finished the call.
 - An answer that comes too late gets `no_such_offer`, and the offer's `withdrawn` says why it ended.
 - A courier who leaves, reconnects or is overruled once an offer's time is up has let it expire. So

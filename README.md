@@ -72,9 +72,15 @@ seconds, and a gateway may send 0 to 86,400.
 | `picked` | `order`, `courier` | The order is on offer to the courier who was picked. |
 | `not_picked` | `order`, `courier`, `detail` | A `pick` did nothing, and `detail` says why, in words for the dispatcher. |
 | `no_such_order`, `no_such_offer`, `no_room` | the request's ids | A `cancel`, a `ready`, an answer or an `available` did nothing. |
+| `id_in_use` | `order` | An `order` did nothing, since its id belongs to one with another `kitchen` or `customer`. It finishes no call. |
 | `on_a_job` | `courier`, `order` | An `available` did nothing, since the courier has yet to deliver this order. |
 | `invalid` | `detail`, and `order` if the line was JSON with a valid id there | A line wasn't understood, and did nothing. |
 | `goodbye` | `reason` | The connection is closing: `unauthorized`, `try_later`, `idle`, `line_too_long`, `too_far_behind` or `shutting_down`. |
+
+**An order's id must be unique across gateways.** An `order` whose id is open, dropped or ended is
+taken for that order again if it has the same `kitchen` and `customer`, and nothing else is compared.
+With other places, it gets `id_in_use`, and not an outcome or `full`. Any other request with that id,
+such as a `cancel`, is about the first order. Trying an ended order again takes a new id.
 
 **An order with `slack` is held** until it's time to send its courier, who would stand at the kitchen
 for the cooking time that's left, in whole seconds, less their ride.
@@ -189,6 +195,9 @@ The rules are:
 - **One outcome.** An order's outcome never changes while it's remembered, and sending the order
   again gets that outcome. No `assigned` or `confirmed`, and no reason of `canceled` or `timed_out`,
   ever disagrees with it.
+- **No lost dinner.** A known order's kitchen and customer never change, and an `order` with its id
+  and other places changes nothing, and gets just `id_in_use`. So if an `order` gets `assigned`, its
+  courier was offered the places that it gave.
 - **No lost cancellation.** An order that was taken stays known until at least an hour after it has
   ended or was last dropped. Canceling one that has no outcome, open or dropped, makes `canceled` its
   outcome, and the sender is told. So no courier wins it while it's remembered.
@@ -206,8 +215,8 @@ The rules are:
   order in a round is left without a courier while one goes to an order from the same kitchen that
   has waited fewer seconds and is ready no sooner, unless that courier has declined it.
 - **Limits.** The limits on open orders, free couriers and known orders are never passed. An `order`
-  or an `available` is always taken if there's room, unless the order has ended or the courier is
-  still out.
+  or an `available` is always taken if there's room, unless the order has ended, its id is in use,
+  or the courier is still out.
 - **No gaps in the queue.** A connected gateway's messages are queued in order, and none is left out
   unless the queue is full. Once its connection finds that one was, it handles no further request.
 - **No strangers.** No connection is served without a valid token.

@@ -38,6 +38,7 @@ type Auditor {
   jobs: Map<Text, Text> = Map(),        // by courier
   held: Set<Text> = Set(),              // by the latest round
   last_offers: Map<Text, Job> = Map(),  // by order
+  taken: Map<Text, OrderCall> = Map(),  // the line that last opened each order that's known
   has_seen_assignment: Bool = false,
   has_seen_pick: Bool = false,
 }
@@ -123,6 +124,7 @@ fn Auditor.forget(edit self) {
   @dropped_at.retain((_, at) => @now < at + memory_seconds)
   @outcomes.retain((order, _) => @ended_at.has(order))
   @jobs.retain((_, order) => @ended_at.has(order))
+  @taken.retain((order, _) => @calls.has(order) or @ended_at.has(order) or @dropped_at.has(order))
 }
 
 fn Auditor.end_call(edit self, order: Str, to: GatewayId) {
@@ -159,9 +161,15 @@ fn Auditor.can_cancel(self, order: Str) -> Bool {
   (@calls.has(order) or @dropped_at.has(order)) and not @outcomes.has(order)
 }
 
+fn Auditor.is_other_order(self, sent: OrderCall) -> Bool {
+  @taken.get(sent.order) is some(known)
+    and (known.kitchen != sent.kitchen or known.customer != sent.customer)
+}
+
 // What the gateway that sends a request has to be told, whoever holds the call or the offer.
 fn Auditor.reply(self, request: Request) -> Message? {
   match request {
+    :order(sent) if @is_other_order(sent) => :id_in_use(OrderRef { order: sent.order })
     :order(OrderCall { order, .. }) => @outcomes.get(order)
     :cancel(OrderRef { order }) if @can_cancel(order) => canceled(order)
     :cancel(target) => @outcomes.get(target.order) else :no_such_order(target)
@@ -214,7 +222,7 @@ fn Auditor.hear_request(edit self, from: GatewayId, request: Request, letters: [
     :order(sent) => match letters.first_where(letter => letter.to == from)?.message {
       none => @hear_caller(from, sent)
       some(:assigned(end)) => @expect_offered(sent, end.courier)
-      else => expect @reply(request) is not none
+      else => expect letters.size == 1 and @reply(request) is not none
     }
     :available(seen) => if @reply(request) is none {
       expect letters.all(letter => letter.message is :withdrawn(_))
@@ -239,6 +247,7 @@ fn Auditor.hear_caller(edit self, from: GatewayId, sent: OrderCall) {
   if open.gateway != from { open.arrival = none }
   open.gateway = from
   open.sent = sent
+  @taken[sent.order] = open.details
 }
 
 // Takes an open order's new time, which only a courier who is still deciding hears of.
@@ -417,6 +426,11 @@ fn random_slack(edit rng: random.Rng) -> Slack? {
   }
 }
 
+// A known order is mostly sent with the place that it had.
+fn usual_place(edit rng: random.Rng, known: Point?) -> Point {
+  if known is some(place) and rng.below(8) > 0 { place } else { random_point(edit rng) }
+}
+
 // The ids come from a small set, so that requests often collide.
 fn random_request(edit rng: random.Rng, auditor: Auditor) -> Request {
   order = "order {auditor.outcomes.size + 3 - rng.below(7)}"
@@ -426,8 +440,8 @@ fn random_request(edit rng: random.Rng, auditor: Auditor) -> Request {
   match rng.below(23) {
     0..=3 => :order(OrderCall {
       order,
-      kitchen: random_point(edit rng),
-      customer: random_point(edit rng),
+      kitchen: usual_place(edit rng, auditor.taken.get(order)?.kitchen),
+      customer: usual_place(edit rng, auditor.taken.get(order)?.customer),
       ready_in: random_cooking_time(edit rng),
       waited: rng.below(200),
       timeout: rng.below(120),
@@ -458,7 +472,7 @@ test "whatever gateways do, every call, offer and round keeps the rules" {
   var rng = random.new(each(0..100))
   var dispatch = Dispatch(), auditor = Auditor {}, plan: List<Match>? = none, began = 0
   start = Clock.monotonic()
-  for _ in 0..1_000 {
+  for _ in 0..2_000 {
     now = start + auditor.now * 1s
     gateway = rng.below(3)
     match rng.below(102) {

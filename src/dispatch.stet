@@ -22,6 +22,9 @@ const least_revision = 10s  // A smaller change to an estimate isn't worth a mes
 
 pub data Letter { to: GatewayId, message: Message }
 
+// What tells an order that's sent again from another with the same id.
+data Route { kitchen: Point, customer: Point }
+
 data Order {
   gateway: GatewayId,
   kitchen: Point,
@@ -34,6 +37,8 @@ data Order {
   declined_by: Set<CourierId> = Set(),  // those who refused it, or let its offer expire
   estimate: MonotonicTime? = none,      // the arrival that its gateway was last told
 }
+
+fn Order.route(self) -> Route { Route { kitchen: @kitchen, customer: @customer } }
 
 // The cooking time that's left, in seconds.
 fn Order.ready_in(self, now: MonotonicTime) -> Int { max(@ready_at - now, 0s).seconds() }
@@ -64,15 +69,18 @@ data Courier { gateway: GatewayId, at: Point }
 
 // How an order ended. It's remembered, so that a gateway that missed it can ask again.
 type Outcome = assigned(CourierId) | canceled | timed_out
-data Ending { outcome: Outcome, at: MonotonicTime }
+data Ending { outcome: Outcome, route: Route, at: MonotonicTime }
+
+// What's kept of an order that was lost with its connection.
+data Dropped { route: Route, at: MonotonicTime }
 
 pub type Dispatch {
   orders: Map<OrderId, Order> = Map(),
   couriers: Map<CourierId, Courier> = Map(),
   offers: Offers = Offers(),
   endings: Map<OrderId, Ending> = Map(),
-  dropped: Map<OrderId, MonotonicTime> = Map(),  // when each was lost with its connection
-  jobs: Map<CourierId, OrderId> = Map(),         // what each courier who is out has yet to deliver
+  dropped: Map<OrderId, Dropped> = Map(),
+  jobs: Map<CourierId, OrderId> = Map(),  // what each courier who is out has yet to deliver
 }
   // An offer is for an open order, to a free courier who hasn't declined it.
   claim every id, offer in @offers.by_order {
@@ -140,7 +148,14 @@ pub type Dispatch {
 
   // An order's hour runs from its latest drop, and nothing but that starts it again.
   claim every method except [disconnect, drop_order] {
-    every id, at in @dropped { (old @dropped).get(id) == at }
+    every id, lost in @dropped { (old @dropped).get(id) == lost }
+  }
+
+  // **No lost dinner.** While an id is known, it stands for one kitchen and one customer.
+  claim every method {
+    every id: OrderId {
+      if knows(old self, id) and knows(self, id) { places(self, id) == places(old self, id) }
+    }
   }
 
   // Only a request frees a courier, and only a round or a pick makes an offer.
@@ -225,11 +240,16 @@ pub fn Dispatch.handle(
     if letter.message is :not_picked(_) { identical(self, old self) and result.size == 1 }
   }
 
-  // **No lost dinner.** A gateway only gets a call for the places that it sent.
+  // A gateway only gets a call, or an outcome in place of one, for the places that it sent.
   claim if request is :order(call)
       and open_calls(self, from, call.order) > open_calls(old self, from, call.order) {
     order = @orders[call.order]
     (order.kitchen, order.customer) == (call.kitchen, call.customer)
+  }
+
+  claim if request is :order(call)
+      and result.any(letter => letter.to == from and letter.message is :assigned(_)) {
+    places(self, call.order) == (call.kitchen, call.customer)
   }
 
   // A request ends no order but the one that it cancels or accepts.
@@ -315,6 +335,11 @@ fn Dispatch.open(edit self, from: GatewayId, call: OrderCall, now: MonotonicTime
   claim balances_offers(old self, self, result)
 
   id = call.order
+  if @route(id) is some(known)
+      and known != Route { kitchen: call.kitchen, customer: call.customer } {
+    return tell(from, :id_in_use(OrderRef { order: id }))
+  }
+
   if @endings.get(id) is some(ending) { return tell(from, announcement(id, ending.outcome)) }
 
   // A gateway may reconnect before its old connection is known to be dead.
@@ -346,6 +371,12 @@ fn Dispatch.open(edit self, from: GatewayId, call: OrderCall, now: MonotonicTime
   []
 }
 
+// Returns none if the order isn't known.
+fn Dispatch.route(self, id: OrderId) -> Route? {
+  if @orders.get(id) is some(order) { return order.route() }
+  @endings.get(id)?.route else @dropped.get(id)?.route
+}
+
 fn Dispatch.cancel(edit self, from: GatewayId, id: OrderId, now: MonotonicTime) -> List<Letter> {
   claim every letter in result { is_truthful(@endings, letter.message) }
   claim settles_calls(old self, self, from, :cancel(OrderRef { order: id }), result)
@@ -354,14 +385,14 @@ fn Dispatch.cancel(edit self, from: GatewayId, id: OrderId, now: MonotonicTime) 
   if @endings.get(id) is some(ending) { return tell(from, announcement(id, ending.outcome)) }
 
   // Its own gateway hears of this when it sends the order again.
-  if @dropped.swap_remove(id) is not none {
-    @endings[id] = Ending { outcome: :canceled, at: now }
+  if @dropped.swap_remove(id) is some(lost) {
+    @endings[id] = Ending { outcome: :canceled, route: lost.route, at: now }
     return tell(from, announcement(id, :canceled))
   }
 
   withdrawal = @withdraw(id, :canceled)
   order = @orders.swap_remove(id) else return tell(from, :no_such_order(OrderRef { order: id }))
-  @endings[id] = Ending { outcome: :canceled, at: now }
+  @endings[id] = Ending { outcome: :canceled, route: order.route(), at: now }
   withdrawal + tell_both(order.gateway, from, announcement(id, :canceled))
 }
 
@@ -451,9 +482,9 @@ pub fn Dispatch.disconnect(edit self, gateway: GatewayId, now: MonotonicTime) ->
   claim every id, courier in old @couriers { @couriers.has(id) == (courier.gateway != gateway) }
 
   // They're remembered from now, and earlier drops keep their times.
-  claim every id, at in old @dropped { @dropped.get(id) == at }
+  claim every id, lost in old @dropped { @dropped.get(id) == lost }
   claim every id, order in old @orders {
-    if order.gateway == gateway { @dropped.get(id) == now }
+    if order.gateway == gateway { @dropped.get(id)?.at == now }
   }
 
   var letters = List<Letter>()
@@ -469,7 +500,7 @@ pub fn Dispatch.disconnect(edit self, gateway: GatewayId, now: MonotonicTime) ->
   its_orders = keys_where(@orders, order => order.gateway == gateway)
   for at, id in its_orders {
     invariant every key, _ in old @orders { @orders.has(key) != its_orders[..at].has(key) }
-    invariant every key in its_orders[..at] { @dropped.get(key) == now }
+    invariant every key in its_orders[..at] { @dropped.get(key)?.at == now }
     invariant balances_calls(old self, self, letters) and balances_offers(old self, self, letters)
     invariant records_lapses(old self, self, now)
 
@@ -487,7 +518,7 @@ fn Dispatch.drop_order(edit self, id: OrderId, now: MonotonicTime) -> List<Lette
 
   withdrawal = @withdraw(id, :disconnected)
   order = @orders.swap_remove(id) else return []
-  @dropped[id] = now
+  @dropped[id] = Dropped { route: order.route(), at: now }
   withdrawal + tell(order.gateway, unassigned(id, :disconnected))
 }
 
@@ -745,7 +776,7 @@ fn Dispatch.accept(edit self, from: GatewayId, answer: Match, now: MonotonicTime
   _ = @offers.remove(id)
   order = @orders.swap_remove(id) else panic("only an open order has an offer")
   @couriers.swap_remove(courier)
-  @endings[id] = Ending { outcome: :assigned(courier), at: now }
+  @endings[id] = Ending { outcome: :assigned(courier), route: order.route(), at: now }
   @jobs[courier] = id
   tell_both(offer.gateway, from, :confirmed(answer)) + tell(order.gateway, :assigned(answer))
 }
@@ -829,7 +860,7 @@ pub fn Dispatch.expire(edit self, now: MonotonicTime) -> List<Letter> {
     if now < order.deadline or @offers.by_order.has(id) {
       @orders.has(id)
     } else {
-      @endings.get(id) == Ending { outcome: :timed_out, at: now }
+      has_ended(self, id, :timed_out, now)
     }
   }
 
@@ -841,14 +872,14 @@ pub fn Dispatch.expire(edit self, now: MonotonicTime) -> List<Letter> {
   for at, id in overdue {
     invariant every key, _ in old @orders {
       if overdue[..at].has(key) and not @offers.by_order.has(key) {
-        @endings.get(key) == Ending { outcome: :timed_out, at: now }
+        has_ended(self, key, :timed_out, now)
       } else {
         @orders.has(key)
       }
     }
 
     if not @offers.by_order.has(id) and @orders.swap_remove(id) is some(order) {
-      @endings[id] = Ending { outcome: :timed_out, at: now }
+      @endings[id] = Ending { outcome: :timed_out, route: order.route(), at: now }
       letters += tell(order.gateway, announcement(id, :timed_out))
     }
   }
@@ -861,11 +892,11 @@ pub fn Dispatch.forget_old_orders(edit self, now: MonotonicTime) {
     if now - ending.at < 1h { @endings.get(id) == ending }
   }
 
-  claim every id, at in old @dropped { @dropped.has(id) == (now - at < 1h) }
+  claim every id, lost in old @dropped { @dropped.has(id) == (now - lost.at < 1h) }
 
   @endings.retain((_, ending) => now - ending.at < memory_span)
   @jobs.retain((_, id) => @endings.has(id))
-  @dropped.retain((_, at) => now - at < memory_span)
+  @dropped.retain((_, lost) => now - lost.at < memory_span)
 }
 
 fn keys_where<K: Key + Copy + Owned, V>(map: Map<K, V>, matches: fn(V) -> Bool) -> List<K> {

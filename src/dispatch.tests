@@ -66,10 +66,16 @@ test "an order that finds no room can be sent again" {
   expect dispatch.ask(north, order("soup", 0)) == []
 }
 
+// Makes it remember 499,999 canceled orders, whose ids are numbers.
+fn Dispatch.fill_all_but_one_place(edit self) {
+  OrderCall { kitchen, customer, .. } = fixtures.call("0", 0)
+  ending = Ending { outcome: :canceled, route: Route { kitchen, customer }, at: Clock.monotonic() }
+  @endings = Map.of(List.filled_by(499_999, n => n), n => (OrderId("{n}"), ending))
+}
+
 test "open and remembered orders together fill the room, until some are forgotten" {
   var dispatch = Dispatch()
-  ending = Ending { outcome: :canceled, at: Clock.monotonic() }
-  dispatch.endings = Map.of(List.filled_by(499_999, n => n), n => (OrderId("{n}"), ending))
+  dispatch.fill_all_but_one_place()
   expect dispatch.ask(north, order("soup", 0)) == []
   expect dispatch.ask(north, order("pie", 0)) == tell(north, unassigned("pie", :full))
   expect dispatch.ask(north, order("0", 0)) == tell(north, unassigned("0", :canceled))
@@ -86,8 +92,7 @@ fn Dispatch.drop_soup(edit self) {
 
 test "a dropped order counts once among those that are known" {
   var dispatch = Dispatch()
-  ending = Ending { outcome: :canceled, at: Clock.monotonic() }
-  dispatch.endings = Map.of(List.filled_by(499_999, n => n), n => (OrderId("{n}"), ending))
+  dispatch.fill_all_but_one_place()
   for _ in 0..2 {
     dispatch.drop_soup()
     expect dispatch.ask(south, order("pie", 0)) == tell(south, unassigned("pie", :full))

@@ -9,6 +9,18 @@ pub spec fn knows(state: Dispatch, id: OrderId) -> Bool {
   state.orders.has(id) or state.endings.has(id) or state.dropped.has(id)
 }
 
+// The kitchen and the customer of an order that the server knows.
+spec fn places(state: Dispatch, id: OrderId) -> (Point, Point)? {
+  if state.orders.get(id) is some(order) { return (order.kitchen, order.customer) }
+  if state.endings.get(id) is some(ending) { return (ending.route.kitchen, ending.route.customer) }
+  lost = try state.dropped.get(id)
+  (lost.route.kitchen, lost.route.customer)
+}
+
+pub spec fn reuses_id(state: Dispatch, call: OrderCall) -> Bool {
+  knows(state, call.order) and places(state, call.order) != (call.kitchen, call.customer)
+}
+
 spec fn has_same_details(order: Order, later: Order) -> Bool {
   (later.kitchen, later.customer) == (order.kitchen, order.customer)
     and later.placed_at == order.placed_at
@@ -19,9 +31,9 @@ spec fn has_same_times(order: Order, later: Order) -> Bool {
   later.ready_at == order.ready_at and later.deadline == order.deadline
 }
 
-// An order that has ended gets the same outcome again, and one that's open is now the sender's. A
-// new or dropped one is taken just as it was sent, unless a quota is full. A dropped one has been
-// counted already.
+// A known id with other places changes nothing. Otherwise an order that has ended gets the same
+// outcome again, and one that's open is now the sender's. A new or dropped one is taken just as it
+// was sent, unless a quota is full. A dropped one has been counted already.
 spec fn admits_order(
   was: Dispatch,
   after: Dispatch,
@@ -31,6 +43,11 @@ spec fn admits_order(
   letters: [Letter],
 ) -> Bool {
   id = call.order
+  if reuses_id(was, call) {
+    return identical(after, was)
+      and letters == [Letter { to: from, message: :id_in_use(OrderRef { order: id }) }]
+  }
+
   if was.endings.has(id) {
     return identical(after, was) and is_told(letters, from, recalled(was, id))
   }
@@ -130,6 +147,10 @@ spec fn records_lapses(was: Dispatch, after: Dispatch, now: MonotonicTime) -> Bo
 
 // ## Outcomes
 
+spec fn has_ended(state: Dispatch, id: OrderId, outcome: Outcome, at: MonotonicTime) -> Bool {
+  state.endings.get(id) is some(ending) and ending.outcome == outcome and ending.at == at
+}
+
 // Whether a message that says how an order ended agrees with the record.
 spec fn is_truthful(endings: Map<OrderId, Ending>, message: Message) -> Bool {
   match message {
@@ -171,7 +192,7 @@ spec fn settles_acceptance(
     return identical(after, was) and is_told(letters, from, late_reply(was, answer))
   }
 
-  after.endings.get(answer.order) == Ending { outcome: :assigned(answer.courier), at: now }
+  has_ended(after, answer.order, :assigned(answer.courier), now)
     and not after.couriers.has(answer.courier)
     and is_told(letters, from, :confirmed(answer))
     and is_told(letters, was.offers.by_order[answer.order].gateway, :confirmed(answer))
@@ -215,7 +236,7 @@ spec fn settles_cancellation(
   }
 
   canceled = Unassigned { order: id, reason: :canceled }
-  after.endings.get(id) == Ending { outcome: :canceled, at: now }
+  has_ended(after, id, :canceled, now)
     and is_told(letters, from, :unassigned(canceled))
     and (if was.orders.get(id) is some(order) {
       is_told(letters, order.gateway, :unassigned(canceled))
@@ -463,7 +484,7 @@ pub spec fn open_calls(state: Dispatch, gateway: GatewayId, id: OrderId) -> Int 
 pub spec fn asks(state: Dispatch, from: GatewayId, request: Request, id: OrderId) -> Int {
   is_about_it = match request {
     :ready(word) => word.order == id and state.endings.has(id)
-    :order(call) => call.order == id
+    :order(call) => call.order == id and not reuses_id(state, call)
     :cancel(target) => target.order == id and knows(state, id)
     else => false
   }

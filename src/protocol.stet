@@ -81,6 +81,7 @@ pub type Message =
   | not_picked(NotPicked)
   | no_such_offer(Match)
   | no_such_order(OrderRef)
+  | id_in_use(OrderRef)  // by an order with another kitchen or customer
   | no_room(CourierRef)
   | on_a_job(Busy)
   | status(Status)
