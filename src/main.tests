@@ -9,7 +9,9 @@ import ./fixtures {
   not_picked, offer, on_a_job, order, pick, picked, position, ready, refuse, status, timed_order,
   unassigned, unavailable, updated, withdrawn,
 }
-import ./protocol { Goodbye, Message, OrderCall, Parting, Request, Seconds, Slack }
+import ./protocol {
+  Availability, Goodbye, Message, OrderCall, OrderId, Parting, Request, Seconds, Slack,
+}
 
 const hello = `{"type":"hello","token":"0123456789abcdef"}`
 
@@ -1152,6 +1154,78 @@ test "once an order is forgotten, its id can be used for other places" with scen
     expect send_each("south", [:order(distant_soup), available("bo", 0)]) == []
     wait(2s)
     expect receive("south") is [:offer(job), _] and job.kitchen == distant_soup.kitchen
+  })
+}
+
+// An order that was booked long ago, from the kitchen at 0.
+fn booked(id: OrderId, ready_in: Seconds) -> Request {
+  :order(OrderCall { ..fixtures.call(id, 0), ready_in, slack: 60, waited: 2400 })
+}
+
+test "a held order's courier delivers ready food meanwhile, and comes back" with scenarios {
+  with_server(() => {
+    start = checkpoint()
+    _ = send("south", available("ann", 0))
+    _ = send_each("north", [booked("cake", 1200), order("soup", 0)])
+    heard = listen_until(start, 2)
+    expect heard[1..] == [estimate("soup", 100), offer("soup", 0, "ann")]
+    expect_estimate(heard[..1], "cake", 1300)
+    expect send("south", accept("soup", "ann")) == [confirmed("soup", "ann")]
+    expect listen_until(start, 110) == [assigned("soup", "ann"), estimate("cake", none)]
+
+    delivery = Availability { courier: "ann", at: Point { x: 0, y: 500 }, delivered: "soup" }
+    expect send("south", :available(delivery)) == []
+    expect listen_until(start, 1038) is [:estimate(_)]
+    expect listen_until(start, 1042) is [:offer(job)] and job.order == "cake"
+  })
+}
+
+// Ann's three rides take 200, 100 and 300 s. The first round begins just under 2 s after the
+// orders.
+test "a courier is lent only to ready food, and only if they could be back in time" with scenarios {
+  with_server(() => {
+    (cake_left, soup_left, has_refused, is_lent) = each(
+      (600, 0, false, true),
+      (599, 0, false, false),
+      (600, 0, true, false),
+      (600, 30, false, false),
+    )
+    soup = OrderCall {
+      order: "soup",
+      kitchen: fixtures.east(1000),
+      customer: fixtures.east(1500),
+      ready_in: Seconds(if soup_left == 0 { 0 } else { soup_left + 2 }),
+    }
+
+    _ = send("south", available("ann", 0))
+    _ = send_each("north", [booked("cake", Seconds(cake_left + 2)), :order(soup)])
+    if has_refused {
+      _ = send_each("south", [pick("soup", "ann"), refuse("soup", "ann")])
+    }
+
+    wait(2s)
+    expect receive("north").first() == estimate("cake", cake_left + 100)
+    heard = receive("south")
+    expect if is_lent { heard is [:offer(job)] and job.order == "soup" } else { heard == [] }
+  })
+}
+
+test "the longest waits borrow the couriers, and the longest gets the nearer" with scenarios {
+  with_server(() => {
+    _ = send_each("south", [available("ann", 0), available("bo", 500)])
+    _ = send_each("north", [booked("cake", 1200), booked("tart", 1200)])
+    for (id, waited) in [("pie", 0), ("tea", 100), ("soup", 300)] {
+      _ = send("north", :order(OrderCall { ..fixtures.call(id, 0), waited: Seconds(waited) }))
+    }
+
+    wait(2s)
+    expect receive("south") == [offer("soup", 0, "ann"), offer("tea", 0, "bo")]
+    expect receive("north") == [
+      estimate("cake", 1298),
+      estimate("tart", 1298),
+      estimate("tea", 200),
+      estimate("soup", 100),
+    ]
   })
 }
 
