@@ -1,3 +1,6 @@
+import random
+import ./city { Point }
+import ./protocol { Availability, CourierId, OrderCall, OrderId }
 import ./round
 import ./fixtures {
   available, estimate, offer, order, pick, picked, ready, refuse, timed_order, withdrawn,
@@ -74,4 +77,125 @@ test "an outbox that's never emptied overflows, and other gateways carry on" {
   expect state.outboxes[slow].has_overflowed
   expect state.outboxes[slow].messages.size == 50_000
   expect state.outboxes[other].messages.size == 1
+}
+
+// ## Nobody stands idle who could deliver ready food
+// The rules here are written from README.md, and share none with the code.
+
+type Town {
+  calls: Map<OrderId, OrderCall> = Map(),  // the longest wait first
+  couriers: Map<CourierId, Point> = Map(),
+  refusals: List<Match> = [],
+}
+
+// With so few places and times, there are many ties, and rides that take exactly the time left.
+fn street_corner(edit rng: random.Rng) -> Point {
+  Point { x: 500 * rng.below(4), y: 500 * rng.below(2) }
+}
+
+fn random_town(edit rng: random.Rng) -> Town {
+  var town = Town {}
+  for n in 0..1 + rng.below(4) { town.couriers["courier {n}"] = street_corner(edit rng) }
+  for n in 0..1 + rng.below(9) {
+    is_ready = rng.below(9) < n
+    town.calls["order {n}"] = OrderCall {
+      order: "order {n}",
+      kitchen: street_corner(edit rng),
+      customer: street_corner(edit rng),
+      ready_in: if is_ready { 0 } else { 100 + 100 * rng.below(12) - rng.below(2) },
+      waited: 4000 - 400 * n,
+      slack: if rng.below(6) == 0 { none } else { 100 * rng.below(3) },
+    }
+
+    for courier, _ in town.couriers {
+      if is_ready and rng.below(5) == 0 {
+        town.refusals.push(Match { order: "order {n}", courier })
+      }
+    }
+  }
+
+  town
+}
+
+fn ride(a: Point, b: Point) -> Int { ((a.x - b.x).abs() + (a.y - b.y).abs() + 4) / 5 }
+
+fn Town.pickup_ride(self, pair: Match) -> Int {
+  ride(@couriers[pair.courier], @calls[pair.order].kitchen)
+}
+
+fn Town.holds(self, pair: Match) -> Bool {
+  call = @calls[pair.order]
+  call.slack is some(slack) and @pickup_ride(pair) + slack < call.ready_in
+}
+
+fn Town.can_lend(self, plan: [Match], loan: Match) -> Bool {
+  held = plan.first_where(pair => pair.courier == loan.courier and @holds(pair)) else return false
+  (mine, theirs) = (@calls[loan.order], @calls[held.order])
+  rides =
+    @pickup_ride(loan) + ride(mine.kitchen, mine.customer) + ride(mine.customer, theirs.kitchen)
+  mine.ready_in == 0
+    and plan.all(pair => pair.order != loan.order)
+    and not @refusals.has(loan)
+    and rides <= theirs.ready_in
+}
+
+// The lowest is the best: the most loans, then the least cost, then the longest waits, and then the
+// nearest couriers for the longest of those.
+fn Town.score(self, loans: [Match]) -> (Int, Int, List<Int>, List<Int>) {
+  line = loans.sorted_by(loan => -@calls[loan.order].waited)
+  waits = line.map(loan => -Int(@calls[loan.order].waited))
+  rides = line.map(loan => @pickup_ride(loan))
+  (-loans.size, 4 * rides.sum() + 3 * waits.sum(), waits, rides)
+}
+
+fn Town.every_way_to_lend(self, plan: [Match]) -> List<List<Match>> {
+  var ways: List<List<Match>> = [[]]
+  for order, _ in @calls {
+    for way in copy ways {
+      for courier, _ in @couriers {
+        loan = Match { order, courier }
+        if @can_lend(plan, loan) and way.all(other => other.courier != courier) {
+          ways.push(way + [loan])
+        }
+      }
+    }
+  }
+
+  ways
+}
+
+test "a round lends every courier that it can, in the best way, and no others" {
+  var rng = random.new(1), loan_counts = Set<Int>()
+  for _ in 0..3_000 {
+    town = random_town(edit rng)
+    var state = new(), calls = town.calls.values()
+    north = state.join()
+    rng.shuffle(edit calls)
+    for call in calls { state.handle(north, :order(call), 20s) }
+    for courier, at in town.couriers {
+      state.handle(north, :available(Availability { courier, at }), 20s)
+    }
+
+    for pair in town.refusals {
+      for request in [Request.pick(pair), Request.refuse(pair)] {
+        state.handle(north, request, 20s)
+      }
+    }
+
+    _ = state.take_outbox(north)
+    plan = round.plan(state.begin_round())
+    state.hold_round(north)
+    offers = state.outboxes[north].messages.filter_map(message => {
+      :offer(job) = message else return none
+      some(Match { order: job.order, courier: job.courier })
+    })
+
+    loans = offers.filter(pair => not plan.has(pair))
+    expect offers.filter(pair => plan.has(pair)) == plan.filter(pair => not town.holds(pair))
+    expect loans.all(loan => town.can_lend(plan, loan))
+    expect town.every_way_to_lend(plan).all(rival => town.score(loans) <= town.score(rival))
+    loan_counts.add(loans.size)
+  }
+
+  expect loan_counts.has_all(Set.of([0, 1, 2, 3]))
 }
