@@ -8,9 +8,10 @@ None.
 2. As a courier, I never have two offers at once. I get no offer between accepting a job and being
    reported as having delivered it, for as long as its order is remembered, whatever else a gateway
    sends or repeats.
-3. Each round finds couriers for as many orders as it can, and no way of serving that many costs
+3. Each round plans couriers for as many orders as it can, and no way of serving that many costs
    less. An order with `slack` takes part once it has 1,200 s or less left to cook, and may be held
-   though a courier was found for it.
+   though a courier was found for it. The round then lends as many of those couriers as it can to
+   ready food that has none, at the least cost.
 4. If I cancel just as a courier accepts, only one of us wins, and we're both told the same thing.
 5. My order's call finishes exactly once, and asking again doesn't change how it ended.
 6. A job that I refused, or let expire, doesn't come back to me while its call is open.
@@ -25,6 +26,8 @@ None.
 13. If a pick of somebody else races my acceptance, I either have the job or have the offer withdrawn,
     and never both.
 14. If my `order` gets `assigned`, its courier was offered the kitchen and customer that I sent.
+15. My held order's courier is lent only if they could be back when my food is ready, by the times and
+    places when the round began.
 
 ## Other rules
 - No courier is too far away, and no order without `slack` is too early. A courier 1,000 km away is
@@ -59,7 +62,13 @@ None.
 - The 1,200 s are whole seconds, as an offer gives them. An order that had more left when a round
   began, by the kitchen's latest word, is held by that round however long it takes to solve.
 - If an order or a courier goes while a round is being solved, or a pick has it on offer when the
-  round ends, its partner waits for the next round.
+  round ends, its partner waits for the next round. But a courier who was to be lent still is.
+- A held order that comes due while its round is solved gets its courier, and their loan isn't made.
+  Any other new time or place that's read meanwhile only stops a loan as it would any offer.
+- A plan takes no account of loans, even where it could hold either of two couriers for the same cost.
+  An order that it serves keeps that courier, even if a loan would have been nearer.
+- A loan reserves nobody. While the courier is deciding or away, the held order loses its estimate
+  unless a round finds it another.
 - Where a round could serve either of two orders for the same total cost, the longer wait wins, even
   by less than a second. Where the orders that it serves could trade couriers for the same total, the
   longest wait gets the nearest that it can, then the next longest, and so on. Waits within a

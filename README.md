@@ -88,12 +88,21 @@ for the cooking time that's left, in whole seconds, less their ride.
 - While it has more than 1,200 s left to cook, it takes no part in rounds. A courier who is over 20
   minutes away will therefore be late, unless they're picked.
 - After that, it's planned with all the others. If the courier that a round chooses would stand for
-  longer than the `slack`, no offer is made. They get no other offer in that round, but stay free,
-  and the next round plans afresh.
+  longer than the `slack`, it isn't offered. They stay free, and the next round plans afresh.
 - A held order is open. Its estimate is its cooking time left plus the ride to the customer, and is
   taken back after a round that leaves it neither held nor on offer.
 - Its `timeout` runs from when its food is ready, by the kitchen's latest word. Without `slack`, a
   `timeout` runs from the call.
+
+**A held order's courier may be lent.** Once a round has its plan, it lends the couriers of the orders
+that it holds to orders that got no courier and have no cooking time left.
+
+- A courier is lent only if they could be back in time. Their rides to that kitchen, on to its
+  customer, and on to the held order's kitchen must total no more than the held order's cooking time
+  left, by the times and places when the round began.
+- The round makes as many loans as it can, by the same cost, ties and refusals as its plan. Each is an
+  ordinary offer.
+- The held order is still held in that round, and the next plans afresh.
 
 **Any gateway may send `ready`,** for an order with or without `slack`. A 0 for food that's already
 ready leaves the moment when it was ready as it is. If the order is on offer, and that courier would
@@ -144,7 +153,7 @@ or falls 50,000 messages behind. Its calls and offers then end with no message o
 
 ## The cost
 
-A round serves as many of its orders as it can, counting those that it then holds. Of the ways to do
+A round's plan serves as many of its orders as it can, counting those that it then holds. Of the ways to do
 that, it picks one with the least total of
 
     ride + 3 × max(ride, cooking time left) − 3 × time the customer has waited
@@ -229,7 +238,7 @@ open for 22 years, which is too long to price.
 
 **Being served isn't always getting an offer.** A held order counts as served. It reserves nobody,
 but it can win the same courier in round after round, for up to 20 minutes before its food is ready.
-That courier is then idle, even if other food is ready and has nobody.
+That courier is then idle, unless they can be lent.
 
 **Only tested:**
 - that the solver's answer passes its check, that the longer wait wins a tie, and that waiting

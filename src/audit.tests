@@ -8,7 +8,7 @@ import ./protocol {
   Availability, CourierRef, GatewayId, Job, Match, Message, OrderCall, OrderId, OrderRef, Readiness,
   Request, Seconds, Sighting, Slack, Unassigned, Withdrawn, WithdrawnReason,
 }
-import ./round
+import ./round { Decision }
 
 const offer_seconds = 20
 const memory_seconds = 3600
@@ -470,7 +470,7 @@ fn random_request(edit rng: random.Rng, auditor: Auditor) -> Request {
 
 test "whatever gateways do, every call, offer and round keeps the rules" {
   var rng = random.new(each(0..100))
-  var dispatch = Dispatch(), auditor = Auditor {}, plan: List<Match>? = none, began = 0
+  var dispatch = Dispatch(), auditor = Auditor {}, decided: Decision? = none, began = 0
   start = Clock.monotonic()
   for _ in 0..2_000 {
     now = start + auditor.now * 1s
@@ -492,19 +492,19 @@ test "whatever gateways do, every call, offer and round keeps the rules" {
       }
 
       // A round is planned in one step and carried out in a later one, as in the server.
-      13..=32 => if plan.take() is some(matches) {
-        for chosen in matches {
+      13..=32 => if decided.take() is some(Decision { plan, loans }) {
+        for chosen in plan + loans {
           letters = dispatch.offer(chosen, now, offer_seconds * 1s)
           expect letters.is_empty() != auditor.can_offer(chosen)
           auditor.hear(letters)
         }
 
-        estimates = dispatch.revise_estimates(matches, start + began * 1s, now)
-        auditor.hear_estimates(matches, began, estimates)
+        estimates = dispatch.revise_estimates(plan, start + began * 1s, now)
+        auditor.hear_estimates(plan, began, estimates)
       } else {
-        matches = round.plan(dispatch.snapshot(now))
-        auditor.hear_plan(matches)
-        plan = matches
+        decision = round.decide(dispatch.snapshot(now))
+        auditor.hear_plan(decision.plan)
+        decided = decision
         began = auditor.now
       }
 

@@ -11,7 +11,7 @@ import ./protocol {
   OrderCall, OrderId, OrderRef, Readiness, Request, Seconds, Sighting, Slack, Status, Unassigned,
   UnassignedReason, Update, Withdrawn, WithdrawnReason,
 }
-import ./round { Snapshot, WaitingOrder }
+import ./round { FreeCourier, Snapshot, WaitingOrder, riding_time }
 
 pub const max_orders = 2_000
 pub const max_couriers = 5_000
@@ -49,7 +49,7 @@ fn Order.is_too_early(self, now: MonotonicTime) -> Bool {
 
 // Whether a courier who set out now would stand at the kitchen for longer than the slack.
 fn Order.exceeds_slack(self, from: Point, now: MonotonicTime) -> Bool {
-  @slack is some(slack) and @ready_in(now) - city.ride(from, @kitchen) > slack
+  round.exceeds_slack(city.ride(from, @kitchen), @ready_in(now), @slack)
 }
 
 // Food that's already ready keeps the moment when it was, unless there's more cooking to do.
@@ -545,8 +545,10 @@ fn Dispatch.waiting_orders(self, now: MonotonicTime) -> Map<OrderId, WaitingOrde
     if @offers.by_order.has(id) or now >= order.deadline or order.is_too_early(now) { continue }
     orders[id] = WaitingOrder {
       kitchen: order.kitchen,
+      customer: order.customer,
       ready_in: Seconds(order.ready_in(now)),
       waited: pricing.Wait((now - order.placed_at).seconds()),
+      slack: order.slack,
       declined_by: order.declined_by,
     }
   }
@@ -554,14 +556,16 @@ fn Dispatch.waiting_orders(self, now: MonotonicTime) -> Map<OrderId, WaitingOrde
   orders
 }
 
-fn Dispatch.free_couriers(self) -> Map<CourierId, Point> {
+fn Dispatch.free_couriers(self) -> Map<CourierId, FreeCourier> {
   claim shows_couriers(self, result)
 
-  var couriers = Map<CourierId, Point>()
+  var couriers = Map<CourierId, FreeCourier>()
   for id, courier in @couriers {
-    invariant every key, at in couriers { is_free(self, key) and at == @couriers[key].at }
+    invariant every key, shown in couriers {
+      is_free(self, key) and shown == FreeCourier { at: @couriers[key].at }
+    }
 
-    if not @offers.by_courier.has(id) { couriers[id] = courier.at }
+    if not @offers.by_courier.has(id) { couriers[id] = FreeCourier { at: courier.at } }
   }
 
   couriers

@@ -17,7 +17,8 @@ fn Dispatch.ask(edit self, from: GatewayId, request: Request) -> List<Letter> {
 fn Dispatch.hold_round(edit self) -> List<Letter> {
   now = Clock.monotonic()
   var letters = List<Letter>()
-  for chosen in round.plan(@snapshot(now)) { letters += @offer(chosen, now, 20s) }
+  decision = round.decide(@snapshot(now))
+  for chosen in decision.plan + decision.loans { letters += @offer(chosen, now, 20s) }
   letters
 }
 
@@ -450,11 +451,11 @@ test "with over 1,200 s to cook, an order takes no courier from a round, however
   expect dispatch.hold_round() == tell(south, message)
 }
 
-test "a held order's courier gets nothing else in that round, and is promised to nobody" {
+test "a held order's courier gets no other food that's cooking, and is promised to nobody" {
   var dispatch = Dispatch()
   call = OrderCall { ..fixtures.call("soup", 0), ready_in: 600, waited: 600, slack: 120 }
   _ = dispatch.ask(north, :order(call))
-  _ = dispatch.ask(north, order("pie", 0))
+  _ = dispatch.ask(north, timed_order("pie", 1, slack: none))
   _ = dispatch.ask(south, available("ann", 500))
   expect dispatch.hold_round() == []
   _ = dispatch.ask(north, :order(OrderCall { ..fixtures.call("tea", 0), waited: 3_000 }))

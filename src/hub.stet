@@ -6,8 +6,8 @@
 // proved of plain Maps. A panic in an edit would end the process, so each one claims to have none.
 import tasks
 import ./dispatch { Dispatch, Letter }
-import ./protocol { GatewayId, Match, Message, Request }
-import ./round { Snapshot }
+import ./protocol { GatewayId, Message, Request }
+import ./round { Decision, Snapshot }
 
 // A round sends a gateway two messages for each order at most, so this is many rounds' worth.
 const max_outbox_size = 50_000
@@ -71,21 +71,23 @@ fn State.handle(edit self, from: GatewayId, request: Request, offer_timeout: Dur
 
 fn State.begin_round(self) -> Snapshot { @dispatch.snapshot(Clock.monotonic()) }
 
-fn State.end_round(edit self, matches: [Match], began: MonotonicTime, offer_timeout: Duration) {
+fn State.end_round(edit self, decision: Decision, began: MonotonicTime, offer_timeout: Duration) {
   claim never panics
   claim after Dispatch.offer returned due { State.post(letters: due) called }
   claim after Dispatch.revise_estimates returned due { State.post(letters: due) called }
 
   // Every pair is put forward, and `Dispatch.offer` says when that makes an offer.
-  claim every pair in matches { Dispatch.offer(chosen: pair) called }
+  claim every pair in decision.plan + decision.loans { Dispatch.offer(chosen: pair) called }
 
+  // The loans come last, so an order that has come due while the round was solved keeps its
+  // courier.
   now = Clock.monotonic()
-  for chosen in matches {
+  for chosen in decision.plan + decision.loans {
     letters = @dispatch.offer(chosen, now, offer_timeout)
     @post(letters)
   }
 
-  estimates = @dispatch.revise_estimates(matches, began, now)
+  estimates = @dispatch.revise_estimates(decision.plan, began, now)
   @post(estimates)
 }
 

@@ -1,6 +1,6 @@
 import random
 import ./city { Point }
-import ./protocol { Availability, CourierId, OrderCall, OrderId }
+import ./protocol { Availability, CourierId, Match, OrderCall, OrderId }
 import ./round
 import ./fixtures {
   available, estimate, offer, order, pick, picked, ready, refuse, timed_order, withdrawn,
@@ -9,9 +9,9 @@ import ./fixtures {
 // Holds a round, and handles these requests while it's being solved.
 fn State.hold_round(edit self, from: GatewayId, meanwhile: [Request] = []) {
   began = Clock.monotonic()
-  matches = round.plan(@begin_round())
+  decision = round.decide(@begin_round())
   for request in meanwhile { @handle(from, request, 20s) }
-  @end_round(matches, began, 20s)
+  @end_round(decision, began, 20s)
 }
 
 test "a delay that's read while a round is solved holds the order, which keeps its refusals" {
@@ -63,6 +63,23 @@ test "a round offers nothing to a courier who was picked, or refused a pick, whi
     expect state.take_outbox(north)?.messages
       == [offer("soup", 0, "ann"), withdrawn("soup", "ann", :refused)]
   }
+}
+
+test "a loan is made by the times when its round began, unless the held order has come due" {
+  var state = new()
+  north = state.join()
+  south = state.join()
+  cake = OrderCall { ..fixtures.call("cake", 0), ready_in: 1200, slack: 60, waited: 2400 }
+  for request in [Request.order(cake), order("soup", 0)] { state.handle(north, request, 20s) }
+  state.handle(south, available("ann", 0), 20s)
+
+  (request, message) = each(
+    (ready("cake", 60), offer("cake", 0, "ann", 60)),
+    (ready("cake", 61), offer("soup", 0, "ann")),
+    (fixtures.cancel("cake"), offer("soup", 0, "ann")),
+  )
+  state.hold_round(north, meanwhile: [request])
+  expect state.take_outbox(south)?.messages == [message]
 }
 
 test "an outbox that's never emptied overflows, and other gateways carry on" {

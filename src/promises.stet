@@ -636,10 +636,6 @@ spec fn is_booked_ahead(order: Order, now: MonotonicTime) -> Bool {
   order.slack is not none and cooking_left(order, now) > 1_200
 }
 
-spec fn riding_time(from: Point, to: Point) -> Int {
-  ((from.x - to.x).abs() + (from.y - to.y).abs() + 4) / 5
-}
-
 spec fn stands_too_long(order: Order, courier_at: Point, now: MonotonicTime) -> Bool {
   order.slack is some(slack)
     and cooking_left(order, now) > riding_time(courier_at, order.kitchen) + slack
@@ -700,7 +696,7 @@ spec fn sends_offer(
 // ## Rounds
 
 spec fn describes(order: Order, now: MonotonicTime, shown: WaitingOrder) -> Bool {
-  shown.kitchen == order.kitchen
+  (shown.kitchen, shown.customer, shown.slack) == (order.kitchen, order.customer, order.slack)
     and shown.ready_in == cooking_left(order, now)
     and shown.waited == (now - order.placed_at).seconds()
     and identical(shown.declined_by, order.declined_by)
@@ -719,10 +715,13 @@ spec fn shows_orders(
     }
 }
 
-spec fn shows_couriers(state: Dispatch, couriers: Map<CourierId, Point>) -> Bool {
+spec fn shows_couriers(state: Dispatch, couriers: Map<CourierId, FreeCourier>) -> Bool {
   (every id, _ in state.couriers {
     if is_free(state, id) { couriers.has(id) }
-  }) and every id, at in couriers { is_free(state, id) and at == state.couriers[id].at }
+  })
+    and every id, shown in couriers {
+      is_free(state, id) and shown == FreeCourier { at: state.couriers[id].at }
+    }
 }
 
 // A round is given every order that's waiting and every courier who is free, as they are now, and

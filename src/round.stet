@@ -1,49 +1,82 @@
 // Plans one round, from a snapshot of who is waiting and who is free.
 part round_proofs
 
-import ./city { Point }
+import ./city { Point, Ride }
 import ./matching { Cost, Costs, Pair }
 import ./pricing
-import ./protocol { CourierId, Match, OrderId, Seconds }
+import ./protocol { CourierId, Match, OrderId, Seconds, Slack }
 
 pub data WaitingOrder {
   kitchen: Point,
+  customer: Point,
   ready_in: Seconds,
   waited: pricing.Wait,
+  slack: Slack? = none,
   declined_by: Set<CourierId> = Set(),
 }
 
+// Only a courier who is being lent is due anywhere.
+pub data FreeCourier { at: Point, due: Pickup? = none }
+pub data Pickup { kitchen: Point, ready_in: Seconds }
+
 // Where plans tie, the order that comes first here is served first, and gets the nearer courier.
-pub data Snapshot { orders: Map<OrderId, WaitingOrder>, couriers: Map<CourierId, Point> }
+pub data Snapshot { orders: Map<OrderId, WaitingOrder>, couriers: Map<CourierId, FreeCourier> }
+
+// Each loan has the courier of an order that the plan holds.
+pub data Decision { plan: List<Match>, loans: List<Match> }
+
+// Whether a courier with this ride would stand at the kitchen for longer than the slack.
+pub fn exceeds_slack(ride: Ride, ready_in: Int, slack: Slack?) -> Bool {
+  slack is some(longest) and ready_in > ride + longest
+}
 
 // ## What a best plan is
 
-pub spec fn can_pair(snapshot: Snapshot, pair: Match) -> Bool {
-  snapshot.orders.get(pair.order) is some(order)
-    and snapshot.couriers.has(pair.courier)
-    and not order.declined_by.has(pair.courier)
+// This and `price` are README.md's formulas. They call neither `city` nor `pricing`, so that they
+// check them both.
+pub spec fn riding_time(from: Point, to: Point) -> Int {
+  ((from.x - to.x).abs() + (from.y - to.y).abs() + 4) / 5
 }
 
-// Every pair is allowed, and no order or courier is in two.
+// How long it takes to deliver the order, and then get to another kitchen.
+spec fn detour(from: Point, order: WaitingOrder, next_kitchen: Point) -> Int {
+  riding_time(from, order.kitchen)
+    + riding_time(order.kitchen, order.customer)
+    + riding_time(order.customer, next_kitchen)
+}
+
+spec fn can_take(order: WaitingOrder, id: CourierId, courier: FreeCourier) -> Bool {
+  not order.declined_by.has(id)
+    and if courier.due is some(due) { detour(courier.at, order, due.kitchen) <= due.ready_in }
+}
+
+pub spec fn can_pair(snapshot: Snapshot, pair: Match) -> Bool {
+  snapshot.orders.get(pair.order) is some(order)
+    and snapshot.couriers.get(pair.courier) is some(courier)
+    and can_take(order, pair.courier, courier)
+}
+
 pub spec fn is_plan(snapshot: Snapshot, pairs: [Match]) -> Bool {
-  (every pair in pairs { can_pair(snapshot, pair) }) and every i in 0..pairs.size {
+  (every pair in pairs { can_pair(snapshot, pair) }) and has_nobody_twice(pairs)
+}
+
+spec fn has_nobody_twice(pairs: [Match]) -> Bool {
+  every i in 0..pairs.size {
     every j in 0..i {
       pairs[i].order != pairs[j].order and pairs[i].courier != pairs[j].courier
     }
   }
 }
 
-// README.md's formula. It calls neither `city` nor `pricing`, so that it checks them both.
 spec fn price(order: WaitingOrder, at: Point) -> Int {
-  meters = (at.x - order.kitchen.x).abs() + (at.y - order.kitchen.y).abs()
-  ride = (meters + 4) / 5
+  ride = riding_time(at, order.kitchen)
   ride + 3 * max(ride, order.ready_in) - 3 * order.waited
 }
 
 spec fn pair_price(snapshot: Snapshot, pair: Match) -> Int {
   order = snapshot.orders.get(pair.order) else return 0
-  at = snapshot.couriers.get(pair.courier) else return 0
-  price(order, at)
+  courier = snapshot.couriers.get(pair.courier) else return 0
+  price(order, courier.at)
 }
 
 spec fn total_price(snapshot: Snapshot, pairs: [Match]) -> Int {
@@ -63,6 +96,37 @@ pub spec fn is_best_plan(snapshot: Snapshot, pairs: [Match]) -> Bool {
 
 // ## Planning
 
+pub fn decide(snapshot: Snapshot) -> Decision {
+  claim is_best_plan(snapshot, result.plan)
+
+  planned = plan(snapshot)
+  leftovers = Snapshot { orders: borrowers(snapshot, planned), couriers: held(snapshot, planned) }
+  Decision { plan: planned, loans: plan(leftovers) }
+}
+
+// The orders that have no courier and no cooking time left.
+fn borrowers(snapshot: Snapshot, planned: [Match]) -> Map<OrderId, WaitingOrder> {
+  served = Set.of(planned.map(pair => pair.order))
+  var orders = snapshot.orders
+  orders.retain((id, order) => order.ready_in == 0 and not served.has(id))
+  orders
+}
+
+// The couriers whose orders are held, each of whom is due at that order's kitchen.
+fn held(snapshot: Snapshot, planned: [Match]) -> Map<CourierId, FreeCourier> {
+  var couriers = snapshot.couriers
+  for pair in planned {
+    WaitingOrder { kitchen, ready_in, slack, .. } = snapshot.orders[pair.order]
+    edit courier = couriers[pair.courier]
+    if exceeds_slack(city.ride(courier.at, kitchen), ready_in, slack) {
+      courier.due = Pickup { kitchen, ready_in }
+    }
+  }
+
+  couriers.retain((_, courier) => courier.due is not none)
+  couriers
+}
+
 pub fn plan(snapshot: Snapshot) -> List<Match> {
   claim is_best_plan(snapshot, result)
 
@@ -81,15 +145,21 @@ fn cost_table(snapshot: Snapshot) -> Costs {
   claim tabulates(snapshot, result)
 
   Snapshot { orders, couriers } = snapshot
-  rows = orders.map((_, order) => couriers.map((courier, at) => cost_of(order, courier, at)))
+  rows = orders.map((_, order) => couriers.map((id, courier) => cost_of(order, id, courier)))
   Costs { courier_count: couriers.size, rows }
 }
 
-fn cost_of(order: WaitingOrder, courier: CourierId, at: Point) -> Cost? {
-  claim is_priced(order, courier, at, result)
+fn cost_of(order: WaitingOrder, id: CourierId, courier: FreeCourier) -> Cost? {
+  claim is_priced(order, id, courier, result)
 
-  if order.declined_by.has(courier) { return none }
-  pricing.cost(city.ride(at, order.kitchen), order.ready_in, order.waited)
+  if order.declined_by.has(id) { return none }
+  ride = city.ride(courier.at, order.kitchen)
+  if courier.due is some(due) {
+    delivered_in = ride + city.ride(order.kitchen, order.customer)
+    if delivered_in + city.ride(order.customer, due.kitchen) > due.ready_in { return none }
+  }
+
+  pricing.cost(ride, order.ready_in, order.waited)
 }
 
 // ## Who is served
@@ -99,23 +169,22 @@ spec fn serves(pairs: [Match], id: OrderId) -> Bool {
 }
 
 // Nobody is passed over for an order from the same kitchen that has waited less and is ready no
-// sooner, unless its courier has declined them.
+// sooner, unless its courier has declined them, or is on loan and couldn't be back in time.
 pub proof fn nobody_jumps_the_line(snapshot: Snapshot, pairs: [Match], at: Size, id: OrderId) {
   require is_best_plan(snapshot, pairs) and at < pairs.size and snapshot.orders.has(id)
 
   spec mine = snapshot.orders[id]
   spec theirs = snapshot.orders[pairs[at].order]
+  spec instead = Match { order: id, courier: pairs[at].courier }
   claim if mine.kitchen == theirs.kitchen
       and mine.ready_in <= theirs.ready_in
       and mine.waited > theirs.waited
-      and not mine.declined_by.has(pairs[at].courier) {
+      and can_pair(snapshot, instead) {
     serves(pairs, id)
   }
 
-  spec swapped = pairs.with_item_at(at, Match { order: id, courier: pairs[at].courier })
-  prove if not serves(pairs, id) and not mine.declined_by.has(pairs[at].courier) {
-    is_plan(snapshot, swapped)
-  }
+  spec swapped = pairs.with_item_at(at, instead)
+  prove if not serves(pairs, id) and can_pair(snapshot, instead) { is_plan(snapshot, swapped) }
 }
 
 // The two are the same, except that one order has waited longer in the second.

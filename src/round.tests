@@ -7,14 +7,16 @@ fn waiting(
   ready_in: Seconds = 0,
   waited: pricing.Wait = 0,
 ) -> (OrderId, WaitingOrder) {
-  (id, WaitingOrder { kitchen: east(x), ready_in, waited })
+  (id, WaitingOrder { kitchen: east(x), customer: east(x), ready_in, waited })
 }
 
-fn free(id: CourierId, x: Coordinate) -> (CourierId, Point) { (id, east(x)) }
+fn free(id: CourierId, x: Coordinate) -> (CourierId, FreeCourier) {
+  (id, FreeCourier { at: east(x) })
+}
 
 fn planned(
   take orders: List<(OrderId, WaitingOrder)>,
-  take couriers: List<(CourierId, Point)>,
+  take couriers: List<(CourierId, FreeCourier)>,
 ) -> List<Text> {
   snapshot = Snapshot { orders: Map.of_pairs(orders), couriers: Map.of_pairs(couriers) }
   plan(snapshot).map(each => "{each.order}: {each.courier}")

@@ -1,11 +1,11 @@
 // Why the best matching of a round's table is its best plan.
 part of round
 
-spec fn is_priced(order: WaitingOrder, courier: CourierId, at: Point, cell: Cost?) -> Bool {
+spec fn is_priced(order: WaitingOrder, id: CourierId, courier: FreeCourier, cell: Cost?) -> Bool {
   if cell is some(cost) {
-    not order.declined_by.has(courier) and cost == price(order, at)
+    can_take(order, id, courier) and cost == price(order, courier.at)
   } else {
-    order.declined_by.has(courier)
+    not can_take(order, id, courier)
   }
 }
 

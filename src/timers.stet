@@ -22,12 +22,12 @@ fn repeat(pause: Duration, job: concurrent fn()) {
 // Gateways are still served while the round is solved on another thread.
 fn hold_round(offer_timeout: Duration) {
   claim before Hub.end_round(chosen, _, _) {
-    last Hub.begin_round returned given and round.is_best_plan(given, chosen)
+    last Hub.begin_round returned given and round.is_best_plan(given, chosen.plan)
   }
 
   Hub.expire()  // An offer that has only just run out shouldn't keep its order from this round.
   began = Clock.monotonic()
   snapshot = Hub.begin_round()
-  matches = cores.compute(() => round.plan(snapshot)) else return
-  Hub.end_round(matches, began, offer_timeout)
+  decision = cores.compute(() => round.decide(snapshot)) else return
+  Hub.end_round(decision, began, offer_timeout)
 }
