@@ -176,7 +176,7 @@ limits:
 The rules are:
 
 - **One offer each.** An order has at most one live offer, and so does a courier. Only a round or a
-  `pick` makes one. A round offers each pair that it chose, unless the order is held or no longer
+  `pick` makes one. A round offers each pair that it chose or lent, unless the order is held or no longer
   waiting, or the courier is no longer free or has declined it. An `offer` has the order's places and
   the cooking time that's left. Only `available` makes a courier free.
 - **No standing about.** No offer is made that would have its courier stand for longer than the
@@ -219,10 +219,15 @@ The rules are:
 - **A round weighs everyone.** The list that's drawn up for a round has every waiting order and free
   courier, and no others, and each pair is priced by the formula above. An order with `slack` and
   over 1,200 s left to cook isn't waiting yet.
+- **Back in time.** A round only lends the courier of an order that it holds, to one that got no
+  courier, has no cooking time left and wasn't declined by them. Their three rides fit in the held
+  order's cooking time, by the times and places when the round began. The time that they take to
+  answer, or spend at a door, isn't counted.
 - **Waiting never costs an order its turn.** An open order's waiting time is never reset. An order
-  that a round serves would also be served if it had waited longer, with all else the same. No
-  order in a round is left without a courier while one goes to an order from the same kitchen that
-  has waited fewer seconds and is ready no sooner, unless that courier has declined it.
+  that a round's plan serves would also be served if it had waited longer, with all else the same. No
+  order in a plan is left without a courier while one goes to an order from the same kitchen that
+  has waited fewer seconds and is ready no sooner, unless that courier has declined it. Both hold among
+  a plan's loans too, of couriers who could be back in time.
 - **Limits.** The limits on open orders, free couriers and known orders are never passed. An `order`
   or an `available` is always taken if there's room, unless the order has ended, its id is in use,
   or the courier is still out.
@@ -231,10 +236,10 @@ The rules are:
 - **No strangers.** No connection is served without a valid token.
 - **No crash from the rules.** No change to the orders, couriers, offers or queues can panic.
 
-**Checked in every round:** no order or courier is chosen twice, no plan serves more of the round's
-orders, and none that serves as many costs less. The solver isn't proved, but the check is. A round
-that failed the check would make no offers, and so would one with an order that its kitchen had kept
-open for 22 years, which is too long to price.
+**Checked in every round:** no order or courier is in the plan twice, no plan serves more of the round's
+orders, and none that serves as many costs less. The same goes for its loans. The solver isn't proved,
+but the check is. A round that failed the check would make no offers, and so would one with an order
+that its kitchen had kept open for 22 years, which is too long to price.
 
 **Being served isn't always getting an offer.** A held order counts as served. It reserves nobody,
 but it can win the same courier in round after round, for up to 20 minutes before its food is ready.
@@ -242,7 +247,7 @@ That courier is then idle, unless they can be lent.
 
 **Only tested:**
 - that the solver's answer passes its check, that the longer wait wins a tie, and that waiting
-  longer never gets an order a farther courier
+  longer never gets an order a farther courier in a plan
 - that rounds and expiry run on time, that a round is handed its list and goes on to make its
   offers, and that a connection's end reaches the rules
 - that each request reaches the rules with the right time, sender and `--offer-timeout`, that queued
@@ -268,6 +273,6 @@ orders and unsent messages.
 | hub | The state that those share, with an outbox for each gateway |
 | dispatch, offers | The rules for orders, couriers and offers |
 | promises, round_proofs | The terms that dispatch's claims use, and the lemmas behind round's |
-| round, pricing, city | Turn who is waiting into a table of costs |
+| round, pricing, city | Turn who is waiting into tables of costs, for a plan and then its loans |
 | hungarian, ties, matching | Solve that table, choose among equal answers, and check the answer |
 | protocol | The messages |

@@ -94,18 +94,73 @@ pub spec fn is_best_plan(snapshot: Snapshot, pairs: [Match]) -> Bool {
   }
 }
 
+// ## What the best loans are
+
+spec fn holds(snapshot: Snapshot, pair: Match) -> Bool {
+  snapshot.orders.get(pair.order) is some(order)
+    and snapshot.couriers.get(pair.courier) is some(courier)
+    and order.slack is some(slack)
+    and order.ready_in - riding_time(courier.at, order.kitchen) > slack
+}
+
+// The courier could deliver the other order, and be back when the planned one's food is ready.
+spec fn is_back_in_time(snapshot: Snapshot, pair: Match, other: OrderId) -> Bool {
+  snapshot.orders.get(pair.order) is some(mine)
+    and snapshot.orders.get(other) is some(theirs)
+    and snapshot.couriers.get(pair.courier) is some(courier)
+    and detour(courier.at, theirs, mine.kitchen) <= mine.ready_in
+}
+
+spec fn can_lend(snapshot: Snapshot, planned: [Match], loan: Match) -> Bool {
+  snapshot.orders.get(loan.order) is some(order)
+    and order.ready_in == 0
+    and not serves(planned, loan.order)
+    and not order.declined_by.has(loan.courier)
+    and any pair in planned {
+      pair.courier == loan.courier
+        and holds(snapshot, pair)
+        and is_back_in_time(snapshot, pair, loan.order)
+    }
+}
+
+spec fn are_loans(snapshot: Snapshot, planned: [Match], loans: [Match]) -> Bool {
+  (every loan in loans { can_lend(snapshot, planned, loan) }) and has_nobody_twice(loans)
+}
+
+pub spec fn are_best_loans(snapshot: Snapshot, planned: [Match], loans: [Match]) -> Bool {
+  are_loans(snapshot, planned, loans) and every rival: List<Match> {
+    if are_loans(snapshot, planned, rival) { is_no_better(snapshot, rival, loans) }
+  }
+}
+
 // ## Planning
 
 pub fn decide(snapshot: Snapshot) -> Decision {
   claim is_best_plan(snapshot, result.plan)
+  claim are_best_loans(snapshot, result.plan, result.loans)
+
+  // Whichever order a lent courier was planned for, they could be back when its food is ready.
+  claim every pair in result.plan {
+    every loan in result.loans {
+      if loan.courier == pair.courier { is_back_in_time(snapshot, pair, loan.order) }
+    }
+  }
 
   planned = plan(snapshot)
-  leftovers = Snapshot { orders: borrowers(snapshot, planned), couriers: held(snapshot, planned) }
-  Decision { plan: planned, loans: plan(leftovers) }
+  leftovers = Snapshot {
+    orders: borrowers(snapshot, planned),
+    couriers: held_couriers(snapshot, planned),
+  }
+
+  loans = plan(leftovers)
+  proof best_plan_of_leftovers(snapshot, planned, leftovers, loans)
+  Decision { plan: planned, loans }
 }
 
 // The orders that have no courier and no cooking time left.
 fn borrowers(snapshot: Snapshot, planned: [Match]) -> Map<OrderId, WaitingOrder> {
+  claim lists_borrowers(snapshot, planned, result)
+
   served = Set.of(planned.map(pair => pair.order))
   var orders = snapshot.orders
   orders.retain((id, order) => order.ready_in == 0 and not served.has(id))
@@ -113,17 +168,21 @@ fn borrowers(snapshot: Snapshot, planned: [Match]) -> Map<OrderId, WaitingOrder>
 }
 
 // The couriers whose orders are held, each of whom is due at that order's kitchen.
-fn held(snapshot: Snapshot, planned: [Match]) -> Map<CourierId, FreeCourier> {
-  var couriers = snapshot.couriers
-  for pair in planned {
+fn held_couriers(snapshot: Snapshot, planned: [Match]) -> Map<CourierId, FreeCourier> {
+  proved require is_plan(snapshot, planned)
+  claim lists_held_couriers(snapshot, planned, result)
+
+  var couriers = Map<CourierId, FreeCourier>()
+  for n, pair in planned {
+    invariant lists_held_couriers(snapshot, planned[..n], couriers)
+
     WaitingOrder { kitchen, ready_in, slack, .. } = snapshot.orders[pair.order]
-    edit courier = couriers[pair.courier]
-    if exceeds_slack(city.ride(courier.at, kitchen), ready_in, slack) {
-      courier.due = Pickup { kitchen, ready_in }
+    at = snapshot.couriers[pair.courier].at
+    if exceeds_slack(city.ride(at, kitchen), ready_in, slack) {
+      couriers[pair.courier] = FreeCourier { at, due: Pickup { kitchen, ready_in } }
     }
   }
 
-  couriers.retain((_, courier) => courier.due is not none)
   couriers
 }
 

@@ -1,4 +1,4 @@
-// Why the best matching of a round's table is its best plan.
+// Why the best matching of a round's table is its best plan, and why that gives the best loans too.
 part of round
 
 spec fn is_priced(order: WaitingOrder, id: CourierId, courier: FreeCourier, cell: Cost?) -> Bool {
@@ -82,5 +82,79 @@ proof fn longer_wait_is_cheaper(first: Snapshot, second: Snapshot, id: OrderId, 
     } else {
       total_price(second, pairs) == total_price(first, pairs)
     }
+  }
+}
+
+// ## Loans
+
+spec fn lists_borrowers(
+  snapshot: Snapshot,
+  planned: [Match],
+  orders: Map<OrderId, WaitingOrder>,
+) -> Bool {
+  every id: OrderId {
+    if snapshot.orders.get(id) is some(order) and order.ready_in == 0 and not serves(planned, id) {
+      identical(orders.get(id), some(order))
+    } else {
+      not orders.has(id)
+    }
+  }
+}
+
+spec fn lists_held_couriers(
+  snapshot: Snapshot,
+  planned: [Match],
+  couriers: Map<CourierId, FreeCourier>,
+) -> Bool {
+  (every id, _ in couriers {
+    any pair in planned { pair.courier == id and holds(snapshot, pair) }
+  })
+    and every pair in planned {
+      if holds(snapshot, pair) {
+        order = snapshot.orders[pair.order]
+        due = Pickup { kitchen: order.kitchen, ready_in: order.ready_in }
+        couriers.get(pair.courier) == FreeCourier { at: snapshot.couriers[pair.courier].at, due }
+      }
+    }
+}
+
+proof fn leftovers_agree(
+  snapshot: Snapshot,
+  planned: [Match],
+  leftovers: Snapshot,
+  loans: [Match],
+) {
+  require lists_borrowers(snapshot, planned, leftovers.orders)
+  require lists_held_couriers(snapshot, planned, leftovers.couriers)
+  claim is_plan(leftovers, loans) == are_loans(snapshot, planned, loans)
+  claim if is_plan(leftovers, loans) {
+    total_price(leftovers, loans) == total_price(snapshot, loans)
+  }
+
+  prove every loan: Match {
+    can_pair(leftovers, loan) == can_lend(snapshot, planned, loan)
+  }
+
+  prove every loan: Match {
+    if can_pair(leftovers, loan) { pair_price(leftovers, loan) == pair_price(snapshot, loan) }
+  }
+}
+
+proof fn best_plan_of_leftovers(
+  snapshot: Snapshot,
+  planned: [Match],
+  leftovers: Snapshot,
+  loans: [Match],
+) {
+  require lists_borrowers(snapshot, planned, leftovers.orders)
+  require lists_held_couriers(snapshot, planned, leftovers.couriers)
+  require is_best_plan(leftovers, loans)
+  claim are_best_loans(snapshot, planned, loans)
+
+  leftovers_agree(snapshot, planned, leftovers, loans)
+  prove every rival: List<Match> {
+    if are_loans(snapshot, planned, rival) { is_no_better(snapshot, rival, loans) }
+  } by {
+    leftovers_agree(snapshot, planned, leftovers, rival)
   }
 }

@@ -22,7 +22,9 @@ fn repeat(pause: Duration, job: concurrent fn()) {
 // Gateways are still served while the round is solved on another thread.
 fn hold_round(offer_timeout: Duration) {
   claim before Hub.end_round(chosen, _, _) {
-    last Hub.begin_round returned given and round.is_best_plan(given, chosen.plan)
+    last Hub.begin_round returned given
+      and round.is_best_plan(given, chosen.plan)
+      and round.are_best_loans(given, chosen.plan, chosen.loans)
   }
 
   Hub.expire()  // An offer that has only just run out shouldn't keep its order from this round.
