@@ -444,6 +444,57 @@ test "a job is forgotten with its own order, and not with an earlier one" with s
   })
 }
 
+// South's Ann accepts north's cake at second 3, though it has two hours to cook. These requests
+// come just before that. Returns when the server began.
+fn send_ann_out_for_cake(first: [Request] = []) -> scenarios.Checkpoint {
+  start = checkpoint()
+  _ = send("south", available("ann", 0))
+  _ = send("north", timed_order("cake", 7200, slack: none))
+  _ = listen_until(start, 3)
+  expect send_each("south", first + [accept("cake", "ann")]).last() == confirmed("cake", "ann")
+  expect receive("north").last() == assigned("cake", "ann")
+  start
+}
+
+fn expect_cake_is_remembered() {
+  expect send("north", cancel("cake")) == [assigned("cake", "ann")]
+  expect send("south", available("ann", 0)) == [on_a_job("ann", "cake")]
+}
+
+fn expect_cake_is_forgotten() {
+  expect send("north", cancel("cake")) == [no_such_order("cake")]
+  expect send_each("south", [available("ann", 0), :status]) == [status(0, 1)]
+}
+
+test "a job is remembered for an hour from when its food is ready" with scenarios {
+  with_server(() => {
+    start = send_ann_out_for_cake()
+    late_words: List<Seconds?> = [none, 0, 86_400]
+    if late_words[each(0..3)] is some(ready_in) {
+      expect send("north", ready("cake", ready_in)) == [assigned("cake", "ann")]
+    }
+
+    for minute in [62, 179] {
+      expect listen_until(start, 60 * minute) == []
+      expect_cake_is_remembered()
+    }
+
+    expect listen_until(start, 60 * 182) == []
+    expect_cake_is_forgotten()
+  })
+}
+
+test "a job's hour goes by the kitchen's last word before the acceptance" with scenarios {
+  with_server(() => {
+    minutes = each(0, 150)
+    start = send_ann_out_for_cake(first: [ready("cake", Seconds(60 * minutes))])
+    expect listen_until(start, 60 * (minutes + 59)) == []
+    expect_cake_is_remembered()
+    expect listen_until(start, 60 * (minutes + 62)) == []
+    expect_cake_is_forgotten()
+  })
+}
+
 test "an acceptance races a repeated `available`, and the courier gets one job" with scenarios {
   with_server(() => {
     offer_soup_to_ann()
