@@ -33,7 +33,7 @@ type Auditor {
   riders: Map<Text, Rider> = Map(),
   callbacks: Map<Text, Callback> = Map(),  // by order
   outcomes: Map<Text, Message> = Map(),
-  ended_at: Map<Text, Int> = Map(),
+  remembered_from: Map<Text, Int> = Map(),
   dropped_at: Map<Text, Int> = Map(),   // the latest time, even if it was sent again since
   jobs: Map<Text, Text> = Map(),        // by courier
   held: Set<Text> = Set(),              // by the latest round
@@ -116,15 +116,22 @@ fn Auditor.expect_offered(self, sent: OrderCall, courier: Str) {
 // Nobody ever hears of two outcomes for one order.
 fn Auditor.settle(edit self, order: Str, outcome: Message) {
   expect @outcomes.get_or_insert(order, outcome) == outcome
-  if not @ended_at.has(order) { @ended_at[order] = @now }
+  if @remembered_from.has(order) { return }
+  @remembered_from[order] = if outcome is :assigned(_) {
+    max(@now, @calls[order].cooked)
+  } else {
+    @now
+  }
 }
 
 fn Auditor.forget(edit self) {
-  @ended_at.retain((_, at) => @now < at + memory_seconds)
+  @remembered_from.retain((_, at) => @now < at + memory_seconds)
   @dropped_at.retain((_, at) => @now < at + memory_seconds)
-  @outcomes.retain((order, _) => @ended_at.has(order))
-  @jobs.retain((_, order) => @ended_at.has(order))
-  @taken.retain((order, _) => @calls.has(order) or @ended_at.has(order) or @dropped_at.has(order))
+  @outcomes.retain((order, _) => @remembered_from.has(order))
+  @jobs.retain((_, order) => @remembered_from.has(order))
+  @taken.retain(
+    (order, _) => @calls.has(order) or @remembered_from.has(order) or @dropped_at.has(order)
+  )
 }
 
 fn Auditor.end_call(edit self, order: Str, to: GatewayId) {

@@ -191,6 +191,15 @@ pub type Dispatch {
     every courier, id in @jobs { (old @jobs).get(courier) == id or not (old @endings).has(id) }
   }
 
+  // **No job is forgotten before its pickup.** Its hour doesn't begin until the food is ready.
+  claim every method {
+    every id, order in old @orders {
+      if @endings.get(id) is some(ending) and ending.outcome is :assigned(_) {
+        ending.at >= order.ready_at
+      }
+    }
+  }
+
   // While its order is remembered, only a request ends a job. `handle` says which.
   claim every method except [handle, add_courier] {
     every courier, id in old @jobs {
