@@ -7,7 +7,7 @@ None.
 1. My dinner is never on offer to two couriers at once.
 2. As a courier, I never have two offers at once. I get no offer between accepting a job and being
    reported as having delivered it, for as long as its order is remembered, whatever else a gateway
-   sends or repeats.
+   sends or repeats. That's an hour from my acceptance, or from when the food was then due if later.
 3. Each round plans couriers for as many orders as it can, and no way of serving that many costs
    less. An order with `slack` takes part once it has 1,200 s or less left to cook, and may be held
    though a courier was found for it. The round then lends as many of those couriers as it can to

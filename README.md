@@ -128,11 +128,13 @@ without waiting for a round and whatever the cost. Estimates still follow after 
 `delivered` names that order. If that gets `no_room`, they're still out, so send it again later. Any
 other `available` for them gets `on_a_job`, even if there's no room. For a courier who isn't out,
 `delivered` is ignored, so it's safe to repeat. A job is forgotten with its order, an hour after it
-was accepted, and a plain `available` is then believed.
+was accepted or its food is ready, whichever is later, and a plain `available` is then believed. That
+goes by the kitchen's last word before the acceptance, so food that's put off by an hour or more
+after that is forgotten before its pickup.
 
 **If a connection is lost,** its open orders and its couriers are dropped. But an order that was
-assigned, was canceled or timed out is remembered for an hour, and repeating its `order`, its
-`cancel` or its winning `accept` gets that outcome again. So after reconnecting, first repeat each
+assigned, was canceled or timed out is remembered for an hour, or for as long as its job, and
+repeating its `order`, its `cancel` or its winning `accept` gets that outcome again. So after reconnecting, first repeat each
 `accept` and `cancel` that had no reply, then send the unfinished orders, and report only the
 couriers who are still free, each with their last delivery. If the old connection is still open,
 they move to the new one, and the old one is told `moved`.
@@ -142,7 +144,7 @@ A dropped order isn't open, but it's remembered for an hour from its latest drop
 outcome. A `cancel` of an id that the server doesn't know gets `no_such_order`, and isn't remembered.
 
 **Limits.** There's room for 2,000 open orders, 5,000 free couriers and 500,000 known orders, which
-are those that are open, or that ended or were dropped in the last hour. A line may have 4,096
+are those that are open, or that ended or were dropped and are still remembered. A line may have 4,096
 bytes. With the first two full, a round took 0.4 s, or up to 8 s if every order came from one
 kitchen or one small district. Requests are still answered meanwhile. A held order is planned again
 in every round of its last 20 minutes.
@@ -168,7 +170,7 @@ These hold whatever the order of requests, rounds, expiries and lost connections
 limits:
 
 - They last only until a restart. An order is also forgotten an hour after it ends or is dropped,
-  even if its food is still cooking.
+  or if it was assigned while cooking, an hour after its food was then due.
 - A request counts from when the server reads it, which may be long after it was sent if its gateway
   has stopped reading.
 - "Told" and "gets" mean that a message is addressed to the gateway. Its arrival is only tested.
@@ -195,7 +197,8 @@ The rules are:
   courier's, and no others. One that had time left is `overruled`, which is no refusal.
 - **No second job.** A courier who wins an order is out on it, and is neither free nor on offer
   until an `available` names it as delivered, or the order is forgotten. Any other `available` for
-  them changes nothing, and gets `on_a_job`. Nobody is out on a job that they didn't win.
+  them changes nothing, and gets `on_a_job`. Nobody is out on a job that they didn't win. An assigned
+  order isn't forgotten until an hour after its acceptance, or after its food was then due if that's later.
 - **A race has one winner.** Accepting a live offer in time always wins the order, and the sender
   and the gateways that hold the offer and the call are each told. Canceling an open order always
   succeeds, and the sender, the caller and a courier who was deciding are each told. Whichever comes

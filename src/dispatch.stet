@@ -67,9 +67,10 @@ fn Order.arrival(self, from: Point, now: MonotonicTime) -> MonotonicTime {
 // A courier who accepts a job is removed, until a gateway says that they've delivered it.
 data Courier { gateway: GatewayId, at: Point }
 
-// How an order ended. It's remembered, so that a gateway that missed it can ask again.
+// How an order ended. It's remembered, so that a gateway that missed it can ask again. Its hour
+// runs from when it ended, unless it was assigned before its food was ready.
 type Outcome = assigned(CourierId) | canceled | timed_out
-data Ending { outcome: Outcome, route: Route, at: MonotonicTime }
+data Ending { outcome: Outcome, route: Route, remembered_from: MonotonicTime }
 
 // What's kept of an order that was lost with its connection.
 data Dropped { route: Route, at: MonotonicTime }
@@ -121,7 +122,7 @@ pub type Dispatch {
       if order.slack is not none
           and @endings.get(id) is some(ending)
           and ending.outcome is :timed_out {
-        ending.at >= order.ready_at
+        ending.remembered_from >= order.ready_at
       }
     }
   }
@@ -195,7 +196,7 @@ pub type Dispatch {
   claim every method {
     every id, order in old @orders {
       if @endings.get(id) is some(ending) and ending.outcome is :assigned(_) {
-        ending.at >= order.ready_at
+        ending.remembered_from >= order.ready_at
       }
     }
   }
@@ -395,13 +396,13 @@ fn Dispatch.cancel(edit self, from: GatewayId, id: OrderId, now: MonotonicTime) 
 
   // Its own gateway hears of this when it sends the order again.
   if @dropped.swap_remove(id) is some(lost) {
-    @endings[id] = Ending { outcome: :canceled, route: lost.route, at: now }
+    @endings[id] = Ending { outcome: :canceled, route: lost.route, remembered_from: now }
     return tell(from, announcement(id, :canceled))
   }
 
   withdrawal = @withdraw(id, :canceled)
   order = @orders.swap_remove(id) else return tell(from, :no_such_order(OrderRef { order: id }))
-  @endings[id] = Ending { outcome: :canceled, route: order.route(), at: now }
+  @endings[id] = Ending { outcome: :canceled, route: order.route(), remembered_from: now }
   withdrawal + tell_both(order.gateway, from, announcement(id, :canceled))
 }
 
@@ -789,7 +790,8 @@ fn Dispatch.accept(edit self, from: GatewayId, answer: Match, now: MonotonicTime
   _ = @offers.remove(id)
   order = @orders.swap_remove(id) else panic("only an open order has an offer")
   @couriers.swap_remove(courier)
-  @endings[id] = Ending { outcome: :assigned(courier), route: order.route(), at: now }
+  remembered_from = max(now, order.ready_at)
+  @endings[id] = Ending { outcome: :assigned(courier), route: order.route(), remembered_from }
   @jobs[courier] = id
   tell_both(offer.gateway, from, :confirmed(answer)) + tell(order.gateway, :assigned(answer))
 }
@@ -892,7 +894,7 @@ pub fn Dispatch.expire(edit self, now: MonotonicTime) -> List<Letter> {
     }
 
     if not @offers.by_order.has(id) and @orders.swap_remove(id) is some(order) {
-      @endings[id] = Ending { outcome: :timed_out, route: order.route(), at: now }
+      @endings[id] = Ending { outcome: :timed_out, route: order.route(), remembered_from: now }
       letters += tell(order.gateway, announcement(id, :timed_out))
     }
   }
@@ -902,12 +904,16 @@ pub fn Dispatch.expire(edit self, now: MonotonicTime) -> List<Letter> {
 
 pub fn Dispatch.forget_old_orders(edit self, now: MonotonicTime) {
   claim every id, ending in old @endings {
-    if now - ending.at < 1h { @endings.get(id) == ending }
+    if now - ending.remembered_from < 1h {
+      @endings.get(id) == ending
+    } else {
+      not @endings.has(id)
+    }
   }
 
   claim every id, lost in old @dropped { @dropped.has(id) == (now - lost.at < 1h) }
 
-  @endings.retain((_, ending) => now - ending.at < memory_span)
+  @endings.retain((_, ending) => now - ending.remembered_from < memory_span)
   @jobs.retain((_, id) => @endings.has(id))
   @dropped.retain((_, lost) => now - lost.at < memory_span)
 }

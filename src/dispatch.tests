@@ -70,7 +70,12 @@ test "an order that finds no room can be sent again" {
 // Makes it remember 499,999 canceled orders, whose ids are numbers.
 fn Dispatch.fill_all_but_one_place(edit self) {
   OrderCall { kitchen, customer, .. } = fixtures.call("0", 0)
-  ending = Ending { outcome: :canceled, route: Route { kitchen, customer }, at: Clock.monotonic() }
+  ending = Ending {
+    outcome: :canceled,
+    route: Route { kitchen, customer },
+    remembered_from: Clock.monotonic(),
+  }
+
   @endings = Map.of(List.filled_by(499_999, n => n), n => (OrderId("{n}"), ending))
 }
 

@@ -147,8 +147,10 @@ spec fn records_lapses(was: Dispatch, after: Dispatch, now: MonotonicTime) -> Bo
 
 // ## Outcomes
 
-spec fn has_ended(state: Dispatch, id: OrderId, outcome: Outcome, at: MonotonicTime) -> Bool {
-  state.endings.get(id) is some(ending) and ending.outcome == outcome and ending.at == at
+spec fn has_ended(state: Dispatch, id: OrderId, outcome: Outcome, since: MonotonicTime) -> Bool {
+  state.endings.get(id) is some(ending)
+    and ending.outcome == outcome
+    and ending.remembered_from == since
 }
 
 // Whether a message that says how an order ended agrees with the record.
@@ -192,7 +194,8 @@ spec fn settles_acceptance(
     return identical(after, was) and is_told(letters, from, late_reply(was, answer))
   }
 
-  has_ended(after, answer.order, :assigned(answer.courier), now)
+  ready_at = was.orders[answer.order].ready_at
+  has_ended(after, answer.order, :assigned(answer.courier), max(now, ready_at))
     and not after.couriers.has(answer.courier)
     and is_told(letters, from, :confirmed(answer))
     and is_told(letters, was.offers.by_order[answer.order].gateway, :confirmed(answer))
