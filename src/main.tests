@@ -1280,6 +1280,72 @@ test "the longest waits borrow the couriers, and the longest gets the nearer" wi
   })
 }
 
+// North loses its connection at second 20, and sends the same line again at second 30. The kitchen
+// puts soup off before or between those.
+test "a reconnection forgets neither a refusal nor a delay" with scenarios {
+  with_server(() => {
+    start = checkpoint()
+    soup = timed_order("soup", 0, slack: 60)
+    _ = send_each("south", [available("ann", 0), available("bo", 500)])
+    _ = send("north", soup)
+    expect listen_until(start, 3).has(offer("soup", 0, "ann"))
+    _ = send("south", refuse("soup", "ann"))
+    expect listen_until(start, 10).has(offer("soup", 0, "bo"))
+
+    delayed_at = each(10, 25)
+    if delayed_at == 10 {
+      expect send("south", ready("soup", 900)) == [withdrawn("soup", "bo", :delayed)]
+    }
+
+    _ = listen_until(start, 20)
+    close("north")
+    sign_in("north")
+    _ = listen_until(start, 25)
+    if delayed_at == 25 { expect send("south", ready("soup", 900)) == [] }
+    expect listen_until(start, 30) == []
+    expect send("north", soup) == []
+
+    // The next round is at second 32.
+    expect listen_until(start, 33) == [estimate("soup", delayed_at + 1000 - 32)]
+    expect listen_until(start, delayed_at + 738) == []
+    expect listen_until(start, delayed_at + 742) is [:offer(job)] and job.courier == "bo"
+    expect listen_until(start, 1200).all(message => message is not :offer(_))
+  })
+}
+
+test "a reconnection forgets an offer that only expired, and the old line's cooking time"
+    with scenarios {
+  with_server(() => {
+    start = checkpoint()
+    _ = send("south", available("ann", 0))
+    _ = send("north", timed_order("soup", 0, slack: 60))
+    expect listen_until(start, 30).last() == withdrawn("soup", "ann", :expired)
+    close("north")
+    sign_in("north")
+    expect send("north", timed_order("soup", 30, slack: 60)) == []
+    wait(2s)
+    expect receive("south") == [offer("soup", 0, "ann", 28)]
+  })
+}
+
+test "a delay races a reconnection, and stands along with a refusal" with scenarios {
+  with_server(() => {
+    offer_soup_to_ann()
+    _ = send_each("south", [refuse("soup", "ann"), available("bo", 500)])
+    sign_in("west")
+    (reply, _, _) = simulate(
+      only: [],
+      () => tasks.all(
+        () => send("south", ready("soup", 900)),
+        () => send("west", order("soup", 0)),
+        () => close("north"),
+      ),
+    )
+    wait(2s)
+    expect reply + receive("south") is [:offer(job)] and job.courier == "bo" and job.ready_in >= 897
+  })
+}
+
 test "a gateway that stops reading delays nobody else, and is cut off" with scenarios {
   with_server(() => {
     for gateway in ["north", "south"] {
