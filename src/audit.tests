@@ -39,6 +39,8 @@ type Auditor {
   held: Set<Text> = Set(),              // by the latest round
   last_offers: Map<Text, Job> = Map(),  // by order
   taken: Map<Text, OrderCall> = Map(),  // the line that last opened each order that's known
+  refusals: List<Match> = [],           // of each order that's known, whichever calls it has had
+  delays: Map<Text, Int> = Map(),       // when each of those is ready, if it has had a `ready`
   has_seen_assignment: Bool = false,
   has_seen_pick: Bool = false,
 }
@@ -53,6 +55,7 @@ fn Auditor.hear(edit self, letters: [Letter]) {
         expect @can_be_offered(job.order) and @is_free(job.courier)
         expect not @jobs.has(job.courier)
         expect not @calls[job.order].declined_by.has(job.courier)
+        expect not @refusals.has(Match { order: job.order, courier: job.courier })
         expect not @would_stand_too_long(job.order, job.courier)
         expect to == @riders[job.courier].gateway
         expect job == @job(job.order, job.courier)
@@ -62,6 +65,10 @@ fn Auditor.hear(edit self, letters: [Letter]) {
       :withdrawn(end) => {
         was_in_time = @is_in_time(Match { order: end.order, courier: end.courier })
         if end.reason is :expired { expect not was_in_time }
+        if end.reason is :refused {
+          @refusals.push(Match { order: end.order, courier: end.courier })
+        }
+
         if @end_callback(end.order, end.courier, to)
             and (end.reason is :refused or not was_in_time) {
           @calls[end.order].declined_by.add(end.courier)
@@ -132,6 +139,8 @@ fn Auditor.forget(edit self) {
   @taken.retain(
     (order, _) => @calls.has(order) or @remembered_from.has(order) or @dropped_at.has(order)
   )
+  @refusals.retain(refusal => @taken.has(refusal.order))
+  @delays.retain((order, _) => @taken.has(order))
 }
 
 fn Auditor.end_call(edit self, order: Str, to: GatewayId) {
@@ -163,8 +172,9 @@ fn Auditor.is_in_time(self, answer: Match) -> Bool {
   callback.courier == answer.courier and @now < callback.made + offer_seconds
 }
 
-// A customer can cancel any order that was taken and has no outcome, wherever its call has gone.
-fn Auditor.can_cancel(self, order: Str) -> Bool {
+// An order that was taken and has no outcome can be canceled or put off, wherever its call has
+// gone.
+fn Auditor.is_unsettled(self, order: Str) -> Bool {
   (@calls.has(order) or @dropped_at.has(order)) and not @outcomes.has(order)
 }
 
@@ -178,9 +188,9 @@ fn Auditor.reply(self, request: Request) -> Message? {
   match request {
     :order(sent) if @is_other_order(sent) => :id_in_use(OrderRef { order: sent.order })
     :order(OrderCall { order, .. }) => @outcomes.get(order)
-    :cancel(OrderRef { order }) if @can_cancel(order) => canceled(order)
+    :cancel(OrderRef { order }) if @is_unsettled(order) => canceled(order)
     :cancel(target) => @outcomes.get(target.order) else :no_such_order(target)
-    :ready(Readiness { order, .. }) if @calls.has(order) => none
+    :ready(Readiness { order, .. }) if @is_unsettled(order) => none
     :ready(Readiness { order, .. }) => @outcomes.get(order) else fixtures.no_such_order(order)
     :accept(answer) if @is_in_time(answer) => :confirmed(answer)
     :refuse(answer) if @is_in_time(answer) => {
@@ -209,11 +219,11 @@ fn Auditor.hear_request(edit self, from: GatewayId, request: Request, letters: [
 
   must_settle: Message? = match request {
     :accept(answer) if @is_in_time(answer) => :assigned(answer)
-    :cancel(target) if @can_cancel(target.order) => canceled(target.order)
+    :cancel(target) if @is_unsettled(target.order) => canceled(target.order)
     else => none
   }
 
-  if request is :ready(word) and @calls.has(word.order) { @hear_kitchen(word, letters) }
+  if request is :ready(word) and @is_unsettled(word.order) { @hear_kitchen(word, letters) }
   if request is :pick(choice) {
     @hear_dispatcher(from, choice, letters)
   } else {
@@ -249,7 +259,10 @@ fn Auditor.hear_request(edit self, from: GatewayId, request: Request, letters: [
 
 // An `order` that has no reply opens a call, or moves it to the sender.
 fn Auditor.hear_caller(edit self, from: GatewayId, sent: OrderCall) {
-  call = Call { gateway: from, details: sent, sent, opened: @now, cooked: @now + sent.ready_in }
+  cooked = max(@delays.get(sent.order) else @now + sent.ready_in, @now)
+  refusals = @refusals.filter(refusal => refusal.order == sent.order)
+  declined_by = Set.of(refusals.map(refusal => Text(refusal.courier)))
+  call = Call { gateway: from, details: sent, sent, opened: @now, cooked, declined_by }
   edit open = @calls.get_or_insert(sent.order, call)
   if open.gateway != from { open.arrival = none }
   open.gateway = from
@@ -257,10 +270,14 @@ fn Auditor.hear_caller(edit self, from: GatewayId, sent: OrderCall) {
   @taken[sent.order] = open.details
 }
 
-// Takes an open order's new time, which only a courier who is still deciding hears of.
+// Takes an open or dropped order's new time, which only a courier who is still deciding hears of.
 fn Auditor.hear_kitchen(edit self, word: Readiness, letters: [Letter]) {
   Readiness { order, ready_in } = word
-  if ready_in > 0 or @calls[order].cooked > @now { @calls[order].cooked = @now + ready_in }
+  @delays[order] = @now + ready_in
+  if edit @calls.get(order) is some(call) and (ready_in > 0 or call.cooked > @now) {
+    call.cooked = @now + ready_in
+  }
+
   if @callbacks.get(order) is some(Callback { courier, gateway, made })
       and @now < made + offer_seconds {
     message = if @would_stand_too_long(order, courier) {
