@@ -14,7 +14,8 @@ None.
    ready food that has none, at the least cost.
 4. If I cancel just as a courier accepts, only one of us wins, and we're both told the same thing.
 5. My order's call finishes exactly once, and asking again doesn't change how it ended.
-6. A job that I refused, or let expire, doesn't come back to me while its call is open.
+6. A job that I refused never comes back while its order is remembered, whichever connections come
+   and go. One that I let expire doesn't come back while its call is open.
 7. Waiting longer never puts me further back in line.
 8. If I cancel an order that the server has taken and still remembers, and no courier has won it,
    none ever does while it's remembered, whichever connections come and go.
@@ -37,11 +38,12 @@ None.
 - Sending an open order again doesn't change its cooking time, its wait, its `slack` or its timeout.
 - A `cancel` that loses the race gets `assigned` as its reply, after the one that finished the call.
 - An answer that comes too late gets `no_such_offer`, and the offer's `withdrawn` says why it ended.
+  A `refuse` that gets that is no refusal, so the job may come back.
 - A courier who leaves, reconnects or is overruled once an offer's time is up has let it expire. So
   its `withdrawn` says `expired`, and they can't be picked for that order.
 - A courier can't back out here. A `refuse` after their `confirmed` gets `confirmed` again.
 - A call outlasts its timeout while a courier is deciding, and they may still accept.
-- A `ready` counts until the call is finished, even once its timeout is up. So it can still save an
+- A `ready` counts until the order has an outcome, even once its timeout is up. So it can still save an
   order with `slack`, and a kitchen can keep one open by putting it off again and again.
 - Each `ready` that leaves a live offer standing brings an `updated`, even if the time is the same.
   One that would have the courier stand too long withdraws it, even if the time is sooner.
@@ -53,9 +55,9 @@ None.
 - A pick may take a courier from an order whose timeout is up, which then times out.
 - A gateway that sends a pick and also holds its couriers hears the `withdrawn` of the picked order
   first, then that of the picked courier, then the `offer`, and then `picked`.
-- An order that's dropped with its connection starts afresh when it's sent again uncanceled. Its
-  refusals and any time that `ready` gave it are forgotten, and `waited` keeps its place in line. If
-  that gets `full`, its hour still runs from the drop.
+- When a dropped order is sent again, only `waited` keeps its place in line. If that gets `full`, its
+  hour still runs from the drop. With `slack`, and a `ready` whose time has passed, its timeout runs
+  from when it's sent again.
 - An order has an estimate only while it's on offer or held. An offer's supposes that the courier
   accepts at once. Either is revised after a round if it has moved by 10 s or more. It's also only
   taken back after a round, so it outlasts its offer or its hold until then.

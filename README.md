@@ -51,7 +51,7 @@ seconds, and a gateway may send 0 to 86,400.
 |-|-|-|
 | `hello` | `token` | The first line. The reply is `welcome`. |
 | `order` | `order`, `kitchen`, `customer`, `ready_in`, and optionally `waited` (0), `timeout` (1800) and `slack` | Opens a call. `waited` is how long the customer has waited already. `slack`, from 0 to 1,200, is the longest that a courier should stand at the kitchen. |
-| `ready` | `order`, `ready_in` | The kitchen's new time, counted from now. There's no reply if the order is open, and the reply is its outcome if it has ended. |
+| `ready` | `order`, `ready_in` | The kitchen's new time, counted from now. There's no reply if the order is open or dropped, and the reply is its outcome if it has ended. |
 | `cancel` | `order` | The reply is the order's outcome, which is `assigned` if a courier got there first. |
 | `available` | `courier`, `at`, and optionally `delivered` | The courier is free. Send it when a shift begins, and after each delivery, with that order's id in `delivered`. |
 | `position` | `courier`, `at` | The courier has moved. It's ignored if they aren't free. |
@@ -108,8 +108,8 @@ that it holds to orders that got no courier and have no cooking time left.
 ready leaves the moment when it was ready as it is. If the order is on offer, and that courier would
 now stand for longer than its `slack`, the offer is `withdrawn` as `delayed`, and they may be offered
 it again. Otherwise the offer is `updated`, and expires when it would have. One whose time is already
-up gets neither, and a courier's moving never withdraws one. A `ready` for a dropped or unknown order
-gets `no_such_order`.
+up gets neither, and a courier's moving never withdraws one. A `ready` for an unknown order gets
+`no_such_order`.
 
 **Any gateway may send `pick`.** The courier gets an ordinary `offer`, with the full time to answer,
 without waiting for a round and whatever the cost. Estimates still follow after rounds.
@@ -134,14 +134,24 @@ after that is forgotten before its pickup.
 
 **If a connection is lost,** its open orders and its couriers are dropped. But an order that was
 assigned, was canceled or timed out is remembered for an hour, or for as long as its job, and
-repeating its `order`, its `cancel` or its winning `accept` gets that outcome again. So after reconnecting, first repeat each
-`accept` and `cancel` that had no reply, then send the unfinished orders, and report only the
-couriers who are still free, each with their last delivery. If the old connection is still open,
-they move to the new one, and the old one is told `moved`.
+repeating its `order`, its `cancel` or its winning `accept` gets that outcome again. So after reconnecting:
+
+1. Repeat each `accept` and `cancel` that had no reply.
+2. Send the unfinished orders. After each, repeat its latest `ready`, if it had one, with the time
+   that's now left. A `ready` has no reply, so it may have been lost.
+3. Report only the couriers who are still free, each with their last delivery.
+
+If the old connection is still open, its orders and couriers move to the new one, and it's told
+`moved`.
 
 A dropped order isn't open, but it's remembered for an hour from its latest drop. Any gateway can
 `cancel` it in that time, even if it was sent again and got `full`, and `canceled` is then its
 outcome. A `cancel` of an id that the server doesn't know gets `no_such_order`, and isn't remembered.
+
+A dropped order that's sent again keeps its refusals. If it has had a `ready`, before or since the
+drop, the time left by the latest one, or 0 if that has passed, replaces the line's `ready_in`. The
+rest starts afresh, so an offer that only expired is forgotten, since it may never have arrived. A
+`ready` doesn't start a dropped order's hour again.
 
 **Limits.** There's room for 2,000 open orders, 5,000 free couriers and 500,000 known orders, which
 are those that are open, or that ended or were dropped and are still remembered. A line may have 4,096
@@ -162,7 +172,7 @@ that, it picks one with the least total of
 
 in seconds, where `ride` takes the courier to the kitchen along a grid of streets at 5 m/s. If
 several ways cost the same, the longer wait is served first, and gets the nearer courier. A courier
-who refused an order, or let its offer expire, isn't considered for it again.
+who refused an order, or let its offer expire in this call, isn't considered for it again.
 
 ## What's proved
 
@@ -188,8 +198,9 @@ The rules are:
   its `timeout` runs from then.
 - **A new time.** A `ready` sets an open order's cooking time, which nothing else changes, and leaves
   its gateway, its wait and its refusals alone. An offer with time left is withdrawn as `delayed`
-  exactly when its courier would now stand too long, and otherwise stands and is `updated`. A `ready`
-  for an order that isn't open changes nothing, and gets its outcome or `no_such_order`.
+  exactly when its courier would now stand too long, and otherwise stands and is `updated`. A dropped
+  order keeps the time of its latest `ready`, or takes a new one, and has what's left of it when it's
+  sent again. A `ready` for any other order changes nothing, and gets its outcome or `no_such_order`.
 - **A pick.** A `pick` gets exactly one `picked` or `not_picked`, and one that gets `not_picked`
   changes nothing. A pick of the courier who is still deciding on that order gets `picked`, and
   changes nothing either. Any other makes its offer, with the full time to answer, except in the
@@ -218,7 +229,8 @@ The rules are:
   the offers that are overdue, and the overdue calls that have no offer left. A lost connection ends
   its own calls and no others.
 - **A declined job stays away.** A courier who refuses an offer in time, or lets it expire, gets no
-  other offer of that order while it stays open. One that's dropped and sent again starts afresh.
+  other offer of that order while it stays open. After a refusal, they get none while it's remembered,
+  however often it's dropped and sent again.
 - **A round weighs everyone.** The list that's drawn up for a round has every waiting order and free
   courier, and no others, and each pair is priced by the formula above. An order with `slack` and
   over 1,200 s left to cook isn't waiting yet.

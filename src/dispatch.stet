@@ -34,8 +34,10 @@ data Order {
   deadline: MonotonicTime,
   timeout: Seconds,
   slack: Slack?,
-  declined_by: Set<CourierId> = Set(),  // those who refused it, or let its offer expire
-  estimate: MonotonicTime? = none,      // the arrival that its gateway was last told
+  has_had_ready: Bool,  // whether `ready_at` comes from a `ready`
+  refused_by: Set<CourierId>,
+  declined_by: Set<CourierId>,      // those who refused it, or let this call's offer expire
+  estimate: MonotonicTime? = none,  // the arrival that its gateway was last told
 }
 
 fn Order.route(self) -> Route { Route { kitchen: @kitchen, customer: @customer } }
@@ -56,6 +58,7 @@ fn Order.exceeds_slack(self, from: Point, now: MonotonicTime) -> Bool {
 fn Order.set_ready_in(edit self, ready_in: Seconds, now: MonotonicTime) {
   @ready_at = if ready_in == 0 { min(@ready_at, now) } else { now + ready_in * 1s }
   if @slack is not none { @deadline = @ready_at + @timeout * 1s }
+  @has_had_ready = true
 }
 
 // When the food would reach the customer, if a courier set out now.
@@ -72,8 +75,14 @@ data Courier { gateway: GatewayId, at: Point }
 type Outcome = assigned(CourierId) | canceled | timed_out
 data Ending { outcome: Outcome, route: Route, remembered_from: MonotonicTime }
 
-// What's kept of an order that was lost with its connection.
-data Dropped { route: Route, at: MonotonicTime }
+// What's kept of an order that was lost with its connection. An offer that only expired isn't,
+// since it may never have arrived.
+data Dropped {
+  route: Route,
+  at: MonotonicTime,
+  refused_by: Set<CourierId>,
+  ready_at: MonotonicTime?,  // by the latest `ready`, if it has had one
+}
 
 pub type Dispatch {
   orders: Map<OrderId, Order> = Map(),
@@ -90,11 +99,26 @@ pub type Dispatch {
       and not @orders[id].declined_by.has(offer.courier)
   }
 
-  // A refusal stands for as long as its order is open.
+  // A job that was declined stays away for as long as its order is open.
   claim every method {
     every id, order in old @orders {
       if @orders.has(id) {
         every courier in order.declined_by { @orders[id].declined_by.has(courier) }
+      }
+    }
+  }
+
+  // **A refusal outlasts any connection.** It stands until its order has ended or is forgotten.
+  claim every _, order in @orders {
+    every courier in order.refused_by { order.declined_by.has(courier) }
+  }
+
+  claim every method {
+    every id: OrderId {
+      every courier: CourierId {
+        if has_refused(old self, id, courier) and (@orders.has(id) or @dropped.has(id)) {
+          has_refused(self, id, courier)
+        }
       }
     }
   }
@@ -134,6 +158,10 @@ pub type Dispatch {
     }
   }
 
+  claim every method except [handle, reschedule] {
+    every id, lost in @dropped { lost.ready_at == kitchens_word(old self, id) }
+  }
+
   claim every method except [disconnect, drop_order] {
     every id, _ in old @orders { @orders.has(id) or @endings.has(id) }
   }
@@ -149,7 +177,7 @@ pub type Dispatch {
 
   // An order's hour runs from its latest drop, and nothing but that starts it again.
   claim every method except [disconnect, drop_order] {
-    every id, lost in @dropped { (old @dropped).get(id) == lost }
+    every id, lost in @dropped { (old @dropped).get(id)?.at == lost.at }
   }
 
   // **No lost dinner.** While an id is known, it stands for one kitchen and one customer.
@@ -282,6 +310,10 @@ pub fn Dispatch.handle(
     }
   }
 
+  claim every id, lost in @dropped {
+    lost.ready_at == kitchens_word(old self, id) or (request is :ready(word) and word.order == id)
+  }
+
   // A courier's moving never withdraws an offer.
   claim if request is :position(_) { identical(@offers, old @offers) }
 
@@ -364,8 +396,9 @@ fn Dispatch.open(edit self, from: GatewayId, call: OrderCall, now: MonotonicTime
     return tell(from, unassigned(id, :full))
   }
 
-  @dropped.swap_remove(id)
-  ready_at = now + call.ready_in * 1s
+  lost = @dropped.swap_remove(id)
+  refused_by = lost?.refused_by else Set()
+  ready_at = if lost?.ready_at is some(time) { max(time, now) } else { now + call.ready_in * 1s }
   timeout_start = if call.slack is none { now } else { ready_at }
   @orders[id] = Order {
     gateway: from,
@@ -376,6 +409,9 @@ fn Dispatch.open(edit self, from: GatewayId, call: OrderCall, now: MonotonicTime
     deadline: timeout_start + call.timeout * 1s,
     timeout: call.timeout,
     slack: call.slack,
+    has_had_ready: lost?.ready_at is not none,
+    refused_by,
+    declined_by: refused_by,
   }
 
   []
@@ -417,6 +453,11 @@ fn Dispatch.reschedule(
 
   Readiness { order: id, ready_in } = word
   if @endings.get(id) is some(ending) { return tell(from, announcement(id, ending.outcome)) }
+
+  if edit @dropped.get(id) is some(lost) {
+    lost.ready_at = now + ready_in * 1s
+    return []
+  }
 
   edit order = @orders.get(id) else return tell(from, :no_such_order(OrderRef { order: id }))
   order.set_ready_in(ready_in, now)
@@ -492,7 +533,7 @@ pub fn Dispatch.disconnect(edit self, gateway: GatewayId, now: MonotonicTime) ->
   claim every id, courier in old @couriers { @couriers.has(id) == (courier.gateway != gateway) }
 
   // They're remembered from now, and earlier drops keep their times.
-  claim every id, lost in old @dropped { @dropped.get(id) == lost }
+  claim every id, lost in old @dropped { @dropped.get(id)?.at == lost.at }
   claim every id, order in old @orders {
     if order.gateway == gateway { @dropped.get(id)?.at == now }
   }
@@ -528,7 +569,13 @@ fn Dispatch.drop_order(edit self, id: OrderId, now: MonotonicTime) -> List<Lette
 
   withdrawal = @withdraw(id, :disconnected)
   order = @orders.swap_remove(id) else return []
-  @dropped[id] = Dropped { route: order.route(), at: now }
+  @dropped[id] = Dropped {
+    route: order.route(),
+    at: now,
+    refused_by: order.refused_by,
+    ready_at: if order.has_had_ready { order.ready_at } else { none },
+  }
+
   withdrawal + tell(order.gateway, unassigned(id, :disconnected))
 }
 
@@ -826,6 +873,7 @@ fn Dispatch.withdraw(edit self, id: OrderId, reason: WithdrawnReason) -> List<Le
 
   offer = @offers.remove(id) else return []
   if reason is :refused | :expired { @orders[id].declined_by.add(offer.courier) }
+  if reason is :refused { @orders[id].refused_by.add(offer.courier) }
   tell(offer.gateway, withdrawn(id, offer.courier, reason))
 }
 

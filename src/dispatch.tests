@@ -126,6 +126,31 @@ test "a dropped order is remembered for an hour from its latest drop" {
   expect dispatch.ask(south, cancel("soup")) == tell(south, reply)
 }
 
+test "a `ready` for a dropped order doesn't start its hour again" {
+  var dispatch = Dispatch()
+  dispatch.drop_soup()
+  _ = tasks.sleep(59m)
+  expect dispatch.ask(south, ready("soup", 7_200)) == []
+  dispatch.forget_old_orders(Clock.monotonic() + 1m)
+  expect dispatch.ask(south, ready("soup", 7_200)) == tell(south, no_such_order("soup"))
+}
+
+test "a refusal and a `ready` outlast any number of drops, and a passed time counts as 0" {
+  var dispatch = soup_offered_to_ann()
+  _ = dispatch.ask(south, refuse("soup", "ann"))
+  (ready_in, left) = each((Seconds(900), 600), (Seconds(200), 0), (Seconds(0), 0))
+  _ = dispatch.ask(south, ready("soup", ready_in))
+  for _ in 0..3 {
+    _ = dispatch.disconnect(north, Clock.monotonic())
+    _ = tasks.sleep(100s)
+    expect dispatch.ask(north, timed_order("soup", 5_000, slack: 1_200, timeout: 60)) == []
+  }
+
+  _ = dispatch.ask(south, available("bo", 9_000))
+  expect dispatch.hold_round() == tell(south, fixtures.offer("soup", 0, "bo", Seconds(left)))
+  expect dispatch.orders["soup"].deadline == Clock.monotonic() + (left + 60) * 1s
+}
+
 test "a full fleet refuses a new courier, but not one that it has" {
   var dispatch = Dispatch()
   for n in 0..5_000 { expect dispatch.ask(north, available("{n}", 0)) == [] }

@@ -774,7 +774,8 @@ test "without `slack`, a delay only updates the offer and the estimate" with sce
   })
 }
 
-test "a `ready` for an order that isn't open changes nothing, and says why" with scenarios {
+test "a `ready` for an order that has ended or isn't known changes nothing, and says why"
+    with scenarios {
   with_server(() => {
     send_ann_out_with_soup()
     expect send("north", ready("soup", 600)) == [assigned("soup", "ann")]
@@ -784,7 +785,7 @@ test "a `ready` for an order that isn't open changes nothing, and says why" with
     expect send("south", ready("pie", 600)) == [unassigned("pie", :canceled)]
     close("north")
     expect send("south", :status) == [status(0, 0)]
-    expect send("south", ready("tea", 600)) == [no_such_order("tea")]
+    expect send("south", ready("tea", 600)) == []  // It was only dropped.
     expect send("south", cancel("tea")) == [unassigned("tea", :canceled)]
     expect send("south", ready("stew", 600)) == [no_such_order("stew")]
     expect to_messages(send_text("south", `{"type":"ready","order":"soup"}` + "\n"))

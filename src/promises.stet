@@ -28,12 +28,26 @@ spec fn has_same_details(order: Order, later: Order) -> Bool {
 }
 
 spec fn has_same_times(order: Order, later: Order) -> Bool {
-  later.ready_at == order.ready_at and later.deadline == order.deadline
+  (later.ready_at, later.has_had_ready) == (order.ready_at, order.has_had_ready)
+    and later.deadline == order.deadline
+}
+
+// Whether the courier has refused this order, which is open or dropped.
+spec fn has_refused(state: Dispatch, id: OrderId, courier: CourierId) -> Bool {
+  (state.orders.get(id) is some(order) and order.refused_by.has(courier))
+    or (state.dropped.get(id) is some(lost) and lost.refused_by.has(courier))
+}
+
+// When an open or dropped order's food is ready, if it has had a `ready`.
+spec fn kitchens_word(state: Dispatch, id: OrderId) -> MonotonicTime? {
+  order = state.orders.get(id) else return state.dropped.get(id)?.ready_at
+  if order.has_had_ready { order.ready_at } else { none }
 }
 
 // A known id with other places changes nothing. Otherwise an order that has ended gets the same
 // outcome again, and one that's open is now the sender's. A new or dropped one is taken just as it
-// was sent, unless a quota is full. A dropped one has been counted already.
+// was sent, unless a quota is full. A dropped one has been counted already, and keeps its refusals
+// and the time that's left by its latest `ready`.
 spec fn admits_order(
   was: Dispatch,
   after: Dispatch,
@@ -62,14 +76,18 @@ spec fn admits_order(
   after.orders.get(id) is some(order)
     and (order.gateway, order.kitchen, order.customer) == (from, call.kitchen, call.customer)
     and order.placed_at == now - call.waited * 1s
-    and order.ready_at == now + call.ready_in * 1s
+    and order.ready_at == max(kitchens_word(was, id) else now + call.ready_in * 1s, now)
+    and order.has_had_ready == (kitchens_word(was, id) is not none)
     and (order.timeout, order.slack) == (call.timeout, call.slack)
     and (if call.slack is none { order.deadline == now + call.timeout * 1s })
-    and order.declined_by.is_empty()
+    and every courier: CourierId {
+      order.declined_by.has(courier) == has_refused(was, id, courier)
+    }
 }
 
 // An open order gets the kitchen's new time, and keeps its gateway and its refusals. A courier who
-// is deciding hears of it. For any other order nothing changes, and the sender hears how it ended.
+// is deciding hears of it. A dropped order gets it too, and nobody hears. For any other order
+// nothing changes, and the sender hears how it ended.
 spec fn takes_new_time(
   was: Dispatch,
   after: Dispatch,
@@ -79,11 +97,15 @@ spec fn takes_new_time(
   letters: [Letter],
 ) -> Bool {
   id = word.order
+  if was.dropped.has(id) {
+    return kitchens_word(after, id) == now + word.ready_in * 1s and letters.is_empty()
+  }
+
   order = was.orders.get(id)
     else return identical(after, was) and is_told(letters, from, recalled(was, id))
   later = after.orders.get(id) else return false
   stays_ready = word.ready_in == 0 and order.ready_at <= now
-  later.ready_at == (if stays_ready { order.ready_at } else { now + word.ready_in * 1s })
+  kitchens_word(after, id) == (if stays_ready { order.ready_at } else { now + word.ready_in * 1s })
     and (if order.slack is none { later.deadline == order.deadline })
     and later.gateway == order.gateway
     and identical(later.declined_by, order.declined_by)
@@ -218,7 +240,7 @@ spec fn settles_refusal(
 
   refused = Withdrawn { order: answer.order, courier: answer.courier, reason: :refused }
   after.orders.get(answer.order) is some(order)
-    and order.declined_by.has(answer.courier)
+    and order.refused_by.has(answer.courier)
     and is_told(letters, from, :withdrawn(refused))
     and is_told(letters, was.offers.by_order[answer.order].gateway, :withdrawn(refused))
 }
@@ -603,7 +625,8 @@ spec fn takes_back(
     and was.orders.get(id) is some(order)
     and after.orders.get(id) is some(later)
     and if why is :refused | :expired {
-      identical(later, Order { ..order, declined_by: later.declined_by })
+      refused_by = if why is :refused { later.refused_by } else { order.refused_by }
+      identical(later, Order { ..order, refused_by, declined_by: later.declined_by })
         and every courier: CourierId {
           later.declined_by.has(courier)
             == (order.declined_by.has(courier) or courier == offer.courier)
