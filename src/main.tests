@@ -995,6 +995,30 @@ test "a picked courier is offered the order at once, whatever the cost" with sce
   })
 }
 
+test "a call ends with the estimate of the courier who won it, if that's news" with scenarios {
+  with_server(() => {
+    start = checkpoint()
+    _ = send_each("south", [available("ann", 500), available("bo", 20_000)])
+    _ = send("north", order("soup", 0))
+    expect listen_until(start, 3) == [estimate("soup", 200), offer("soup", 0, "ann")]
+
+    winner = each("ann", "bo")
+    _ = send_each("south", [pick("soup", winner), accept("soup", winner)])
+    news = if winner == "bo" { [estimate("soup", 4100)][..] } else { [] }
+    expect receive("north") == news + [assigned("soup", winner)]
+    expect send("south", accept("soup", winner)) == [confirmed("soup", winner)]
+    expect receive("north") == []
+  })
+}
+
+test "a call that's finished before its first round still gets an estimate" with scenarios {
+  with_server(() => {
+    _ = send("north", order("soup", 0))
+    _ = send_each("south", [available("ann", 500), pick("soup", "ann"), accept("soup", "ann")])
+    expect receive("north") == [estimate("soup", 200), assigned("soup", "ann")]
+  })
+}
+
 test "a pick overrules an offer, which is no refusal" with scenarios {
   with_server(() => {
     _ = offer_soup_to_ann_over_bo()
