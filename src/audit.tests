@@ -21,7 +21,8 @@ data Call {
   opened: Int,
   cooked: Int,  // by the kitchen's latest word
   declined_by: Set<Text> = Set(),
-  arrival: Int? = none,  // by the last estimate that its gateway heard
+  arrival: Int? = none,      // by the last estimate that its gateway heard
+  delivery_in: Int? = none,  // once a courier has won it, how long they need
 }
 
 data Rider { gateway: GatewayId, at: Point }
@@ -76,6 +77,7 @@ fn Auditor.hear(edit self, letters: [Letter]) {
       }
       :confirmed(end) => {
         if @end_callback(end.order, end.courier, to) {
+          @calls[end.order].delivery_in = @delivery_in(@calls[end.order], end.courier)
           @riders.swap_remove(end.courier)
           @jobs[end.courier] = end.order
         }
@@ -85,6 +87,7 @@ fn Auditor.hear(edit self, letters: [Letter]) {
       :assigned(end) => {
         if @calls.get(end.order) is some(call) and call.gateway == to {
           @expect_offered(call.sent, end.courier)
+          expect not @needs_estimate(end.order)
         }
 
         @settle(end.order, message)
@@ -102,6 +105,7 @@ fn Auditor.hear(edit self, letters: [Letter]) {
       }
       :estimate(estimate) => {
         expect @calls[estimate.order].gateway == to
+        expect @needs_estimate(estimate.order)
         expect estimate.arrives_in == @arrives_in(estimate.order)
         @calls[estimate.order].arrival = estimate.arrives_in.map(seconds => @now + seconds)
       }
@@ -363,13 +367,16 @@ fn Auditor.pickup_in(self, call: Call, courier: Str) -> Int {
   max(ride(@riders[courier].at, call.details.kitchen), call.cooked - @now)
 }
 
+fn Auditor.delivery_in(self, call: Call, courier: Str) -> Int {
+  @pickup_in(call, courier) + ride(call.details.kitchen, call.details.customer)
+}
+
 fn Auditor.arrives_in(self, order: Str) -> Int? {
   call = @calls[order]
-  delivery = ride(call.details.kitchen, call.details.customer)
-  if @callbacks.get(order) is some(callback) {
-    return @pickup_in(call, callback.courier) + delivery
-  }
+  if call.delivery_in is not none { return call.delivery_in }
+  if @callbacks.get(order) is some(callback) { return @delivery_in(call, callback.courier) }
 
+  delivery = ride(call.details.kitchen, call.details.customer)
   if @held.has(order) { max(call.cooked - @now, 0) + delivery } else { none }
 }
 
@@ -387,13 +394,13 @@ fn Auditor.hear_estimates(edit self, plan: [Match], began: Int, letters: [Letter
   }
 
   @hear(letters)
-  for order, call in @calls {
-    if @arrives_in(order) is some(seconds) {
-      expect call.arrival is some(told) and (@now + seconds - told).abs() < 10
-    } else {
-      expect call.arrival is none
-    }
-  }
+  for order, _ in @calls { expect not @needs_estimate(order) }
+}
+
+fn Auditor.needs_estimate(self, order: Str) -> Bool {
+  told = @calls[order].arrival else return @arrives_in(order) is not none
+  seconds = @arrives_in(order) else return true
+  (@now + seconds - told).abs() >= 10
 }
 
 fn Auditor.cost(self, order: Str, courier: Str) -> Int {
