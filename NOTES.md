@@ -58,7 +58,7 @@ None.
 - When a dropped order is sent again, only `waited` keeps its place in line. If that gets `full`, its
   hour still runs from the drop. With `slack`, and a `ready` whose time has passed, its timeout runs
   from when it's sent again.
-- An order has an estimate only while it's on offer or held. An offer's supposes that the courier
+- An open order has an estimate only while it's on offer or held. An offer's supposes that the courier
   accepts at once. Either is revised after a round if it has moved by 10 s or more. It's also only
   taken back after a round, so it outlasts its offer or its hold until then.
 - The 1,200 s are whole seconds, as an offer gives them. An order that had more left when a round

@@ -112,7 +112,7 @@ up gets neither, and a courier's moving never withdraws one. A `ready` for an un
 `no_such_order`.
 
 **Any gateway may send `pick`.** The courier gets an ordinary `offer`, with the full time to answer,
-without waiting for a round and whatever the cost. Estimates still follow after rounds.
+without waiting for a round and whatever the cost. Its estimate follows after a round, or with the acceptance.
 
 - If the order is on offer to someone else, or the courier is deciding on another order, each such
   offer is first `withdrawn` as `overruled`. That's no refusal, and whoever lost an offer is in the
@@ -123,6 +123,10 @@ without waiting for a round and whatever the cost. Estimates still follow after 
 - The reply is `not_picked` if the order isn't open, its `timeout` is up, or the courier isn't free.
   So it is if they refused that order or let its offer expire, or would stand for longer than its
   `slack`.
+
+**A call ends with its courier's estimate.** When an acceptance finishes a call, its gateway gets an
+`estimate` just before `assigned`, for that courier setting out now. It's left out if the one that the
+gateway holds is less than 10 s off.
 
 **A courier is out on a job** from their `confirmed`, until any gateway sends an `available` whose
 `delivered` names that order. If that gets `no_room`, they're still out, so send it again later. Any
@@ -215,6 +219,8 @@ The rules are:
   succeeds, and the sender, the caller and a courier who was deciding are each told. Whichever comes
   second changes nothing, and gets `assigned` or `no_such_offer`. If a delay or a pick races an
   acceptance that's in time, the courier has the job or has the offer withdrawn, and never both.
+- **A last estimate.** An acceptance that finishes a call brings that courier's estimate, unless the
+  last one on record is less than 10 s off. That the record is what the gateway holds is only tested.
 - **One outcome.** An order's outcome never changes while it's remembered, and sending the order
   again gets that outcome. No `assigned` or `confirmed`, and no reason of `canceled` or `timed_out`,
   ever disagrees with it.
@@ -272,7 +278,7 @@ That courier is then idle, unless they can be lent.
 - that no offer is withdrawn without cause (this is proved only of expiry, `ready`, `pick` and
   `position`)
 - the reason that a message gives, other than those named above; the `detail` of a `not_picked`,
-  even where it says how an order ended; `status`; and estimates, including those of held orders
+  even where it says how an order ended; `status`; and a round's estimates, including those of held orders
 - shutdown, the goodbye of a full server, the flags and the JSON
 
 The tests compare rounds with brute force and audit random traffic. In the simulated server, they

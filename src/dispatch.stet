@@ -67,6 +67,19 @@ fn Order.arrival(self, from: Point, now: MonotonicTime) -> MonotonicTime {
   pickup + city.ride(@kitchen, @customer) * 1s
 }
 
+// Tells its gateway of this arrival, if that's news.
+fn Order.revise_estimate(
+  edit self,
+  id: OrderId,
+  arrival: MonotonicTime?,
+  now: MonotonicTime,
+) -> List<Letter> {
+  if not is_news(@estimate, arrival) { return [] }
+  @estimate = arrival
+  estimate = Estimate { order: id, arrives_in: arrival.map(time => (time - now).seconds()) }
+  tell(@gateway, :estimate(estimate))
+}
+
 // A courier who accepts a job is removed, until a gateway says that they've delivered it.
 data Courier { gateway: GatewayId, at: Point }
 
@@ -326,6 +339,7 @@ pub fn Dispatch.handle(
     settles_acceptance(old self, self, from, answer, now, result)
   }
 
+  claim if request is :accept(answer) { gives_last_estimate(old self, answer, now, result) }
   claim if request is :refuse(answer) { settles_refusal(old self, self, from, answer, now, result) }
   claim if request is :cancel(target) {
     settles_cancellation(old self, self, from, target.order, now, result)
@@ -669,12 +683,7 @@ pub fn Dispatch.revise_estimates(
   chosen = Map.of(plan, pair => (pair.order, pair.courier))
   for id in @orders.keys() {
     arrival = @expected_arrival(id, chosen.get(id), began, now)
-    edit order = @orders[id]
-    if is_news(order.estimate, arrival) {
-      order.estimate = arrival
-      estimate = Estimate { order: id, arrives_in: arrival.map(time => (time - now).seconds()) }
-      letters += tell(order.gateway, :estimate(estimate))
-    }
+    letters += @orders[id].revise_estimate(id, arrival, now)
   }
 
   letters
@@ -835,12 +844,15 @@ fn Dispatch.accept(edit self, from: GatewayId, answer: Match, now: MonotonicTime
 
   offer = @live_offer(answer, now) else return tell(from, :no_such_offer(answer))
   _ = @offers.remove(id)
-  order = @orders.swap_remove(id) else panic("only an open order has an offer")
+  var order = @orders.swap_remove(id) else panic("only an open order has an offer")
+  estimate = order.revise_estimate(id, order.arrival(@couriers[courier].at, now), now)
   @couriers.swap_remove(courier)
   remembered_from = max(now, order.ready_at)
   @endings[id] = Ending { outcome: :assigned(courier), route: order.route(), remembered_from }
   @jobs[courier] = id
-  tell_both(offer.gateway, from, :confirmed(answer)) + tell(order.gateway, :assigned(answer))
+  tell_both(offer.gateway, from, :confirmed(answer))
+    + estimate
+    + tell(order.gateway, :assigned(answer))
 }
 
 fn Dispatch.refuse(edit self, from: GatewayId, answer: Match, now: MonotonicTime) -> List<Letter> {

@@ -174,6 +174,7 @@ test "an acceptance from a third gateway is told to all three" {
   expect dispatch.ask(west, accept("soup", "ann"))
     == tell(south, confirmed("soup", "ann"))
       + tell(west, confirmed("soup", "ann"))
+      + tell(north, estimate("soup", 120))
       + tell(north, assigned("soup", "ann"))
 }
 
@@ -335,7 +336,10 @@ test "an offer can be accepted until the instant that it expires" {
   expect dispatch.handle(south, accept("soup", "ann"), expiry, 20s)
     == tell(south, no_such_offer("soup", "ann"))
   expect dispatch.expire(expiry - 1us) == []
-  expect dispatch.handle(south, accept("soup", "ann"), expiry - 1us, 20s).size == 2
+  expect dispatch.handle(south, accept("soup", "ann"), expiry - 1us, 20s)
+    == tell(south, confirmed("soup", "ann"))
+      + tell(north, estimate("soup", 120))
+      + tell(north, assigned("soup", "ann"))
 }
 
 test "a call outlasts its timeout only while a courier is deciding" {
@@ -423,6 +427,15 @@ test "an estimate is revised once it has moved by 10 s either way" {
   expect dispatch.estimates_at(now) == []
   _ = dispatch.ask(south, position("ann", Coordinate(far_enough)))
   expect dispatch.estimates_at(now) == tell(north, estimate("soup", arrives_in))
+}
+
+test "an acceptance brings an estimate once the last has slipped by 10 s" {
+  var dispatch = soup_offered_to_ann()
+  _ = dispatch.estimates_at(Clock.monotonic())
+  pause = each(10s - 1us, 10s)
+  news = if pause == 10s { tell(north, estimate("soup", 120)) } else { [] }
+  expect dispatch.handle(south, accept("soup", "ann"), Clock.monotonic() + pause, 20s)
+    == tell(south, confirmed("soup", "ann")) + news + tell(north, assigned("soup", "ann"))
 }
 
 test "an estimate waits for the kitchen, and is sent again when its call moves" {

@@ -224,6 +224,29 @@ spec fn settles_acceptance(
     and is_told(letters, was.orders[answer.order].gateway, :assigned(answer))
 }
 
+// An acceptance that finishes a call brings an estimate just before its `assigned`, for that
+// courier setting out now, unless the last one is less than 10 s off. No other acceptance brings
+// one.
+spec fn gives_last_estimate(
+  was: Dispatch,
+  answer: Match,
+  now: MonotonicTime,
+  letters: [Letter],
+) -> Bool {
+  has_none = every letter in letters { letter.message is not :estimate(_) }
+  if not is_in_time(was, answer, now) { return has_none }
+
+  order = was.orders[answer.order]
+  at_kitchen = now + riding_time(was.couriers[answer.courier].at, order.kitchen) * 1s
+  arrival = max(at_kitchen, order.ready_at) + riding_time(order.kitchen, order.customer) * 1s
+  if order.estimate is some(told) and told - 10s < arrival < told + 10s { return has_none }
+
+  estimate = Estimate { order: answer.order, arrives_in: (arrival - now).seconds() }
+  letters.size >= 2
+    and letters[letters.size - 2] == Letter { to: order.gateway, message: :estimate(estimate) }
+    and letters.last() == Letter { to: order.gateway, message: :assigned(answer) }
+}
+
 // A refusal in time is put on record, and the order stays open. The sender is told, and so is the
 // gateway that holds the offer. Any other refusal changes nothing.
 spec fn settles_refusal(
