@@ -63,6 +63,8 @@ fn Order.set_ready_in(edit self, ready_in: Seconds, now: MonotonicTime) {
 
 // When the food would reach the customer, if a courier set out now.
 fn Order.arrival(self, from: Point, now: MonotonicTime) -> MonotonicTime {
+  claim result == delivery_time(self, from, now)
+
   pickup = max(now + city.ride(from, @kitchen) * 1s, @ready_at)
   pickup + city.ride(@kitchen, @customer) * 1s
 }
@@ -270,14 +272,7 @@ pub fn Dispatch.handle(
       and every id, offer in @offers.by_order { (old @offers.by_order).get(id) == offer }
   }
 
-  claim every gateway: GatewayId {
-    every pair: Match {
-      offer_endings(result, gateway, pair) + live_offers(self, gateway, pair)
-        == live_offers(old self, gateway, pair)
-          + (if request == Request.pick(pair) { offers_sent(result, gateway, pair) } else { 0 })
-          + if gateway == from { answers(old self, from, request, now, pair) } else { 0 }
-    }
-  }
+  claim settles_offers(old self, self, from, request, now, result)
 
   // Whatever a dispatcher asks for, nobody is sent to stand about, or back to a job they declined.
   claim every letter in result {
@@ -285,8 +280,7 @@ pub fn Dispatch.handle(
   }
 
   // **One reply to a pick.**
-  claim result.count(letter => answers_pick(letter.message))
-    == if request is :pick(_) { 1 } else { 0 }
+  claim pick_replies(result) == if request is :pick(_) { 1 } else { 0 }
   claim every letter in result {
     if letter.message is :not_picked(_) { identical(self, old self) and result.size == 1 }
   }
@@ -388,6 +382,9 @@ fn Dispatch.status(self) -> Status {
 
 fn Dispatch.open(edit self, from: GatewayId, call: OrderCall, now: MonotonicTime) -> List<Letter> {
   claim settles_calls(old self, self, from, :order(call), result)
+  claim pick_replies(result) == 0
+  claim admits_order(old self, self, from, call, now, result)
+  claim changes_no_other(old self, self, call.order) and records_lapses(old self, self, now)
   claim balances_offers(old self, self, result)
 
   id = call.order
@@ -440,6 +437,9 @@ fn Dispatch.route(self, id: OrderId) -> Route? {
 fn Dispatch.cancel(edit self, from: GatewayId, id: OrderId, now: MonotonicTime) -> List<Letter> {
   claim every letter in result { is_truthful(@endings, letter.message) }
   claim settles_calls(old self, self, from, :cancel(OrderRef { order: id }), result)
+  claim pick_replies(result) == 0
+  claim settles_cancellation(old self, self, from, id, now, result)
+  claim changes_no_other(old self, self, id) and records_lapses(old self, self, now)
   claim balances_offers(old self, self, result)
 
   if @endings.get(id) is some(ending) { return tell(from, announcement(id, ending.outcome)) }
@@ -463,6 +463,9 @@ fn Dispatch.reschedule(
   now: MonotonicTime,
 ) -> List<Letter> {
   claim settles_calls(old self, self, from, :ready(word), result)
+  claim pick_replies(result) == 0
+  claim takes_new_time(old self, self, from, word, now, result)
+  claim changes_no_other(old self, self, word.order) and records_lapses(old self, self, now)
   claim balances_offers(old self, self, result)
 
   Readiness { order: id, ready_in } = word
@@ -494,6 +497,7 @@ fn Dispatch.add_courier(
   claim every letter in result { is_truthful(@endings, letter.message) }
   claim balances_calls(old self, self, result)
   claim balances_offers(old self, self, result)
+  claim pick_replies(result) == 0
 
   id = report.courier
   if @jobs.get(id) is some(order) and report.delivered != order {
@@ -527,6 +531,7 @@ fn Dispatch.remove_courier(
   claim balances_calls(old self, self, result)
   claim balances_offers(old self, self, result)
   claim records_lapses(old self, self, now)
+  claim pick_replies(result) == 0
 
   letters = @interrupt_courier(id, reason, now)
   @couriers.swap_remove(id)
@@ -565,7 +570,7 @@ pub fn Dispatch.disconnect(edit self, gateway: GatewayId, now: MonotonicTime) ->
   its_orders = keys_where(@orders, order => order.gateway == gateway)
   for at, id in its_orders {
     invariant every key, _ in old @orders { @orders.has(key) != its_orders[..at].has(key) }
-    invariant every key in its_orders[..at] { @dropped.get(key)?.at == now }
+    invariant every key, _ in old @orders { @orders.has(key) or @dropped.get(key)?.at == now }
     invariant balances_calls(old self, self, letters) and balances_offers(old self, self, letters)
     invariant records_lapses(old self, self, now)
 
@@ -580,6 +585,7 @@ fn Dispatch.drop_order(edit self, id: OrderId, now: MonotonicTime) -> List<Lette
   claim balances_calls(old self, self, result)
   claim balances_offers(old self, self, result)
   claim not @orders.has(id) and changes_no_other(old self, self, id)
+  claim @dropped.get(id)?.at == if (old @orders).has(id) { now } else { (old @dropped).get(id)?.at }
 
   withdrawal = @withdraw(id, :disconnected)
   order = @orders.swap_remove(id) else return []
@@ -732,19 +738,12 @@ fn Dispatch.pick(
   claim every letter in result { is_truthful(@endings, letter.message) }
   claim balances_calls(old self, self, result)
   claim records_lapses(old self, self, now)
-  claim every gateway: GatewayId {
-    every pair: Match {
-      offer_endings(result, gateway, pair) + live_offers(self, gateway, pair)
-        == live_offers(old self, gateway, pair)
-          + if pair == choice { offers_sent(result, gateway, pair) } else { 0 }
-    }
-  }
-
+  claim settles_offers(old self, self, from, :pick(choice), now, result)
   claim every letter in result {
     if letter.message is :offer(job) { is_fair_offer(old self, job) }
   }
 
-  claim result.count(letter => answers_pick(letter.message)) == 1
+  claim pick_replies(result) == 1
   claim every letter in result {
     if letter.message is :not_picked(_) { identical(self, old self) and result.size == 1 }
   }
@@ -835,6 +834,11 @@ fn Dispatch.send_offer(
 fn Dispatch.accept(edit self, from: GatewayId, answer: Match, now: MonotonicTime) -> List<Letter> {
   claim every letter in result { is_truthful(@endings, letter.message) }
   claim balances_calls(old self, self, result)
+  claim settles_offers(old self, self, from, :accept(answer), now, result)
+  claim pick_replies(result) == 0
+  claim settles_acceptance(old self, self, from, answer, now, result)
+  claim gives_last_estimate(old self, answer, now, result)
+  claim changes_no_other(old self, self, answer.order) and records_lapses(old self, self, now)
   claim every letter in result { letter.message is not :offer(_) }
 
   Match { order: id, courier } = answer
@@ -857,6 +861,10 @@ fn Dispatch.accept(edit self, from: GatewayId, answer: Match, now: MonotonicTime
 
 fn Dispatch.refuse(edit self, from: GatewayId, answer: Match, now: MonotonicTime) -> List<Letter> {
   claim balances_calls(old self, self, result)
+  claim settles_offers(old self, self, from, :refuse(answer), now, result)
+  claim pick_replies(result) == 0
+  claim settles_refusal(old self, self, from, answer, now, result)
+  claim changes_no_other(old self, self, answer.order) and records_lapses(old self, self, now)
   claim every letter in result { letter.message is not :offer(_) }
 
   Match { order: id, courier } = answer

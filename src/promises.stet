@@ -224,6 +224,11 @@ spec fn settles_acceptance(
     and is_told(letters, was.orders[answer.order].gateway, :assigned(answer))
 }
 
+spec fn delivery_time(order: Order, from: Point, now: MonotonicTime) -> MonotonicTime {
+  at_kitchen = now + riding_time(from, order.kitchen) * 1s
+  max(at_kitchen, order.ready_at) + riding_time(order.kitchen, order.customer) * 1s
+}
+
 // An acceptance that finishes a call brings an estimate just before its `assigned`, for that
 // courier setting out now, unless the last one is less than 10 s off. No other acceptance brings
 // one.
@@ -237,9 +242,8 @@ spec fn gives_last_estimate(
   if not is_in_time(was, answer, now) { return has_none }
 
   order = was.orders[answer.order]
-  at_kitchen = now + riding_time(was.couriers[answer.courier].at, order.kitchen) * 1s
-  arrival = max(at_kitchen, order.ready_at) + riding_time(order.kitchen, order.customer) * 1s
-  if order.estimate is some(told) and told - 10s < arrival < told + 10s { return has_none }
+  arrival = delivery_time(order, was.couriers[answer.courier].at, now)
+  if order.estimate is some(told) and (arrival - told).abs() < 10s { return has_none }
 
   estimate = Estimate { order: answer.order, arrives_in: (arrival - now).seconds() }
   letters.size >= 2
@@ -387,6 +391,10 @@ pub fn delay_has_one_outcome(
 // ## Picks
 
 spec fn answers_pick(message: Message) -> Bool { message is :picked(_) | :not_picked(_) }
+
+spec fn pick_replies(letters: [Letter]) -> Int {
+  letters.count(letter => answers_pick(letter.message))
+}
 
 // Whether a pick can make a new offer. Neither its cost nor anybody else's offer comes into it.
 spec fn can_pick(state: Dispatch, choice: Match, now: MonotonicTime) -> Bool {
@@ -610,6 +618,25 @@ pub spec fn answers(
   if is_about_it and counts { 1 - live_offers(state, from, pair) } else { 0 }
 }
 
+// A gateway gets one last word for each offer that it's sent, and for each answer that earns one.
+pub spec fn settles_offers(
+  was: Dispatch,
+  after: Dispatch,
+  from: GatewayId,
+  request: Request,
+  now: MonotonicTime,
+  letters: [Letter],
+) -> Bool {
+  every gateway: GatewayId {
+    every pair: Match {
+      offer_endings(letters, gateway, pair) + live_offers(after, gateway, pair)
+        == live_offers(was, gateway, pair)
+          + (if request == Request.pick(pair) { offers_sent(letters, gateway, pair) } else { 0 })
+          + if gateway == from { answers(was, from, request, now, pair) } else { 0 }
+    }
+  }
+}
+
 // An offer that has ended was finished by exactly one letter, and no other was finished or made.
 pub spec fn balances_offers(was: Dispatch, after: Dispatch, letters: [Letter]) -> Bool {
   (every letter in letters { letter.message is not :offer(_) }) and every gateway: GatewayId {
@@ -625,7 +652,8 @@ spec fn changes_no_other(was: Dispatch, after: Dispatch, id: OrderId) -> Bool {
   every other: OrderId {
     other == id
       or (after.offers.by_order.get(other) == was.offers.by_order.get(other)
-        and identical(after.orders.get(other), was.orders.get(other)))
+        and identical(after.orders.get(other), was.orders.get(other))
+        and identical(after.dropped.get(other), was.dropped.get(other)))
   }
 }
 
