@@ -9,8 +9,8 @@ import ./support/gateway { Heard, hear, say, sign_in }
 const order_count = 2_000
 const courier_count = 5_000
 
-fn somewhere(edit rng: random.Rng) -> Text {
-  "\{\"x\":{rng.below(20_000)},\"y\":{rng.below(20_000)}}"
+fn somewhere(edit rng: random.Rng, width: Int = 20_000) -> Text {
+  "\{\"x\":{rng.below(width)},\"y\":{rng.below(width)}}"
 }
 
 fn fill(
@@ -151,7 +151,42 @@ fn finish_calls(
   jobs
 }
 
+// The most that can be lent: half the orders are held and have every courier, and the rest are
+// ready. The district is small enough for any courier to be back in time.
+fn lend_all() {
+  (server, port) = gateway.start_server([])
+  sockets = [net.connect("127.0.0.1", port), net.connect("127.0.0.1", port)]
+  var orders = sign_in(sockets[0]), fleet = sign_in(sockets[1]), rng = random.new(1)
+  loan_count = order_count / 2
+  for (batch, times) in [
+    ("held", `"ready_in":1200,"waited":86400,"slack":0`),
+    ("ready", `"ready_in":0`),
+  ] {
+    for n in 0..loan_count {
+      places = "\"kitchen\":{somewhere(edit rng, 800)},\"customer\":{somewhere(edit rng, 800)}"
+      say(edit orders, "order", ",\"order\":\"{batch} {n}\",{places},{times}")
+    }
+  }
+
+  // This reply shows that all the orders have been read.
+  say(edit orders, "status", "")
+  while hear(edit orders).kind != "status" {}
+  for n in 0..loan_count {
+    say(edit fleet, "available", ",\"courier\":\"{n}\",\"at\":{somewhere(edit rng, 800)}")
+  }
+
+  for _ in 0..loan_count {
+    heard = hear(edit fleet)
+    if heard.kind != "offer" or not heard.order.starts_with("ready") {
+      panic("a courier wasn't lent")
+    }
+  }
+
+  if exec.stop(server, :term, 10s) is not :exited(0) { panic("the server didn't stop cleanly") }
+}
+
 fn main() {
+  lend_all()
   (server, port) = gateway.start_server([])
   sockets = [net.connect("127.0.0.1", port), net.connect("127.0.0.1", port)]
   var orders = sign_in(sockets[0]), fleet = sign_in(sockets[1]), jobs = Map<Text, Text>()
