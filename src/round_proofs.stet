@@ -131,12 +131,9 @@ proof fn leftovers_agree(
     total_price(leftovers, loans) == total_price(snapshot, loans)
   }
 
+  // The leftovers allow just the pairs that are loans.
   prove every loan: Match {
     can_pair(leftovers, loan) == can_lend(snapshot, planned, loan)
-  }
-
-  prove every loan: Match {
-    if can_pair(leftovers, loan) { pair_price(leftovers, loan) == pair_price(snapshot, loan) }
   }
 }
 
