@@ -88,20 +88,21 @@ for the cooking time that's left, in whole seconds, less their ride.
 - While it has more than 1,200 s left to cook, it takes no part in rounds. A courier who is over 20
   minutes away will therefore be late, unless they're picked.
 - After that, it's planned with all the others. If the courier that a round chooses would stand for
-  longer than the `slack`, it isn't offered. They stay free, and the next round plans afresh.
+  longer than the `slack`, it isn't offered. They stay free, and may be lent. The next round plans
+  afresh.
 - A held order is open. Its estimate is its cooking time left plus the ride to the customer, and is
   taken back after a round that leaves it neither held nor on offer.
 - Its `timeout` runs from when its food is ready, by the kitchen's latest word. Without `slack`, a
   `timeout` runs from the call.
 
-**A held order's courier may be lent.** Once a round has its plan, it lends the couriers of the orders
-that it holds to orders that got no courier and have no cooking time left.
+**A held order's courier may be lent.** Once a round has its plan, it lends the couriers of the
+orders that it holds to orders that got no courier and have no cooking time left.
 
 - A courier is lent only if they could be back in time. Their rides to that kitchen, on to its
   customer, and on to the held order's kitchen must total no more than the held order's cooking time
   left, by the times and places when the round began.
-- The round makes as many loans as it can, by the same cost, ties and refusals as its plan. Each is an
-  ordinary offer.
+- The round makes as many loans as it can, by the same cost, ties and refusals as its plan. Each is
+  an ordinary offer.
 - The held order is still held in that round, and the next plans afresh.
 
 **Any gateway may send `ready`,** for an order with or without `slack`. A 0 for food that's already
@@ -112,7 +113,8 @@ up gets neither, and a courier's moving never withdraws one. A `ready` for an un
 `no_such_order`.
 
 **Any gateway may send `pick`.** The courier gets an ordinary `offer`, with the full time to answer,
-without waiting for a round and whatever the cost. Its estimate follows after a round, or with the acceptance.
+without waiting for a round and whatever the cost. Its estimate follows after a round, or with the
+acceptance.
 
 - If the order is on offer to someone else, or the courier is deciding on another order, each such
   offer is first `withdrawn` as `overruled`. That's no refusal, and whoever lost an offer is in the
@@ -125,20 +127,21 @@ without waiting for a round and whatever the cost. Its estimate follows after a 
   `slack`.
 
 **A call ends with its courier's estimate.** When an acceptance finishes a call, its gateway gets an
-`estimate` just before `assigned`, for that courier setting out now. It's left out if the one that the
-gateway holds is less than 10 s off.
+`estimate` just before `assigned`, for that courier setting out now. It's left out if the one that
+the gateway holds is less than 10 s off.
 
 **A courier is out on a job** from their `confirmed`, until any gateway sends an `available` whose
 `delivered` names that order. If that gets `no_room`, they're still out, so send it again later. Any
 other `available` for them gets `on_a_job`, even if there's no room. For a courier who isn't out,
 `delivered` is ignored, so it's safe to repeat. A job is forgotten with its order, an hour after it
 was accepted or its food is ready, whichever is later, and a plain `available` is then believed. That
-goes by the kitchen's last word before the acceptance, so food that's put off by an hour or more
-after that is forgotten before its pickup.
+goes by the kitchen's last word before the acceptance, so a job whose food is then put off by over
+an hour can be forgotten before its pickup.
 
 **If a connection is lost,** its open orders and its couriers are dropped. But an order that was
-assigned, was canceled or timed out is remembered for an hour, or for as long as its job, and
-repeating its `order`, its `cancel` or its winning `accept` gets that outcome again. So after reconnecting:
+assigned, was canceled or timed out is remembered for an hour, which for an assigned one begins no
+sooner than its food is ready, and repeating its `order`, its `cancel` or its winning `accept` gets
+that outcome again. So after reconnecting:
 
 1. Repeat each `accept` and `cancel` that had no reply.
 2. Send the unfinished orders. After each, repeat its latest `ready`, if it had one, with the time
@@ -158,8 +161,8 @@ rest starts afresh, so an offer that only expired is forgotten, since it may nev
 `ready` doesn't start a dropped order's hour again.
 
 **Limits.** There's room for 2,000 open orders, 5,000 free couriers and 500,000 known orders, which
-are those that are open, or that ended or were dropped and are still remembered. A line may have 4,096
-bytes. With the first two full, a round took 0.4 s, or up to 8 s if every order came from one
+are those that are open, or that ended or were dropped and are still remembered. A line may have
+4,096 bytes. With the first two full, a round took 0.4 s, or up to 8 s if every order came from one
 kitchen or one small district. Requests are still answered meanwhile. A held order is planned again
 in every round of its last 20 minutes.
 
@@ -169,8 +172,8 @@ or falls 50,000 messages behind. Its calls and offers then end with no message o
 
 ## The cost
 
-A round's plan serves as many of its orders as it can, counting those that it then holds. Of the ways to do
-that, it picks one with the least total of
+A round's plan serves as many of its orders as it can, counting those that it then holds. Of the
+ways to do that, it picks one with the least total of
 
     ride + 3 × max(ride, cooking time left) − 3 × time the customer has waited
 
@@ -192,9 +195,9 @@ limits:
 The rules are:
 
 - **One offer each.** An order has at most one live offer, and so does a courier. Only a round or a
-  `pick` makes one. A round offers each pair that it chose or lent, unless the order is held or no longer
-  waiting, or the courier is no longer free or has declined it. An `offer` has the order's places and
-  the cooking time that's left. Only `available` makes a courier free.
+  `pick` makes one. A round offers each pair that it chose or lent, unless the order is held or no
+  longer waiting, or the courier is no longer free or has declined it. An `offer` has the order's
+  places and the cooking time that's left. Only `available` makes a courier free.
 - **No standing about.** No offer is made that would have its courier stand for longer than the
   order's `slack`, by the cooking time and position on record, even by a `pick`. No round makes one
   while such an order has over 1,200 s left to cook. An open order's `slack` never changes.
@@ -213,7 +216,8 @@ The rules are:
 - **No second job.** A courier who wins an order is out on it, and is neither free nor on offer
   until an `available` names it as delivered, or the order is forgotten. Any other `available` for
   them changes nothing, and gets `on_a_job`. Nobody is out on a job that they didn't win. An assigned
-  order isn't forgotten until an hour after its acceptance, or after its food was then due if that's later.
+  order isn't forgotten until an hour after its acceptance, or after its food was then due if that's
+  later.
 - **A race has one winner.** Accepting a live offer in time always wins the order, and the sender
   and the gateways that hold the offer and the call are each told. Canceling an open order always
   succeeds, and the sender, the caller and a courier who was deciding are each told. Whichever comes
@@ -235,8 +239,8 @@ The rules are:
   the offers that are overdue, and the overdue calls that have no offer left. A lost connection ends
   its own calls and no others.
 - **A declined job stays away.** A courier who refuses an offer in time, or lets it expire, gets no
-  other offer of that order while it stays open. After a refusal, they get none while it's remembered,
-  however often it's dropped and sent again.
+  other offer of that order while it stays open. After a refusal, they get none while it's
+  remembered, however often it's dropped and sent again.
 - **A round weighs everyone.** The list that's drawn up for a round has every waiting order and free
   courier, and no others, and each pair is priced by the formula above. An order with `slack` and
   over 1,200 s left to cook isn't waiting yet.
@@ -247,8 +251,8 @@ The rules are:
 - **Waiting never costs an order its turn.** An open order's waiting time is never reset. An order
   that a round's plan serves would also be served if it had waited longer, with all else the same. No
   order in a plan is left without a courier while one goes to an order from the same kitchen that
-  has waited fewer seconds and is ready no sooner, unless that courier has declined it. Both hold among
-  a plan's loans too, of couriers who could be back in time.
+  has waited fewer seconds and is ready no sooner, unless that courier has declined it. Both hold
+  among a plan's loans too, of couriers who could be back in time.
 - **Limits.** The limits on open orders, free couriers and known orders are never passed. An `order`
   or an `available` is always taken if there's room, unless the order has ended, its id is in use,
   or the courier is still out.
@@ -257,10 +261,10 @@ The rules are:
 - **No strangers.** No connection is served without a valid token.
 - **No crash from the rules.** No change to the orders, couriers, offers or queues can panic.
 
-**Checked in every round:** no order or courier is in the plan twice, no plan serves more of the round's
-orders, and none that serves as many costs less. The same goes for its loans. The solver isn't proved,
-but the check is. A round that failed the check would make no offers, and so would one with an order
-that its kitchen had kept open for 22 years, which is too long to price.
+**Checked in every round:** no order or courier is in the plan twice, no plan serves more of the
+round's orders, and none that serves as many costs less. The same goes for its loans. The solver
+isn't proved, but the check is. A round that failed the check would make no offers, and so would one
+with an order that its kitchen had kept open for 22 years, which is too long to price.
 
 **Being served isn't always getting an offer.** A held order counts as served. It reserves nobody,
 but it can win the same courier in round after round, for up to 20 minutes before its food is ready.
@@ -275,16 +279,18 @@ That courier is then idle, unless they can be lent.
   messages are sent, and that old orders are forgotten
 - that `position` is recorded, and that no courier is moved, dropped or marked as declining without
   cause
+- that a round makes its plan's offers before its loans, and makes no others
 - that no offer is withdrawn without cause (this is proved only of expiry, `ready`, `pick` and
   `position`)
 - the reason that a message gives, other than those named above; the `detail` of a `not_picked`,
-  even where it says how an order ended; `status`; and a round's estimates, including those of held orders
+  even where it says how an order ended; `status`; and a round's estimates, including those of held
+  orders
 - shutdown, the goodbye of a full server, the flags and the JSON
 
-The tests compare rounds with brute force and audit random traffic. In the simulated server, they
-race acceptances, cancellations, delays, picks and reconnections, and shut down in the middle of a
-send. Scripts run the real one at its quotas of orders and couriers, and past its limits on known
-orders and unsent messages.
+The tests compare plans and loans with brute force, and audit random traffic. In the simulated
+server, they race acceptances, cancellations, delays, picks and reconnections, and shut down in the
+middle of a send. Scripts run the real one at its quotas of orders and couriers, with 1,000 loans in
+a round, and past its limits on known orders and unsent messages.
 
 ## The code
 

@@ -1,5 +1,9 @@
 # Reviews
 
+Since these were written, gaps 1, 2, 5, 9 and 12 have been fixed, and the owner has chosen to keep 4.
+README.md now tells a gateway what to do about 14 and 15. Gap 13 ends if the order is dropped and sent
+again.
+
 ## 2027-01-09, after `pick`
 
 **No bug found.**
