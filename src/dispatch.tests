@@ -410,6 +410,20 @@ test "a courier who leaves once their time is up has let the offer expire" {
   expect letters == tell(south, withdrawn("soup", "ann", :expired))
 }
 
+test "an offer whose time is up says that its order was canceled or dropped, and not expired" {
+  var dispatch = soup_offered_to_ann()
+  _ = tasks.sleep(20s)
+  if each(false, true) {
+    expect dispatch.ask(north, cancel("soup"))
+      == tell(south, withdrawn("soup", "ann", :canceled))
+        + tell(north, unassigned("soup", :canceled))
+  } else {
+    expect dispatch.disconnect(north, Clock.monotonic())
+      == tell(south, withdrawn("soup", "ann", :disconnected))
+        + tell(north, unassigned("soup", :disconnected))
+  }
+}
+
 test "an offer follows its courier to a new connection, which outlives the old one" {
   var dispatch = soup_offered_to_ann()
   expect dispatch.ask(south, available("ann", 50)) == []

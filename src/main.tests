@@ -1240,12 +1240,7 @@ fn booked(id: OrderId, ready_in: Seconds) -> Request {
 
 test "a held order's courier delivers ready food meanwhile, and comes back" with scenarios {
   with_server(() => {
-    start = checkpoint()
-    _ = send("south", available("ann", 0))
-    _ = send_each("north", [booked("cake", 1200), order("soup", 0)])
-    heard = listen_until(start, 2)
-    expect heard[1..] == [estimate("soup", 100), offer("soup", 0, "ann")]
-    expect_estimate(heard[..1], "cake", 1300)
+    start = lend_ann_to_soup()
     expect send("south", accept("soup", "ann")) == [confirmed("soup", "ann")]
     expect listen_until(start, 110) == [assigned("soup", "ann"), estimate("cake", none)]
 
@@ -1458,5 +1453,113 @@ test "README.md's example, as it is on the wire" with scenarios {
         `{"type":"confirmed","order":"soup","courier":"ann"}`,
         `{"type":"assigned","order":"soup","courier":"ann"}`,
       ]
+  })
+}
+
+// ## The ticket's cases
+
+test "after a reconnection, a refusal still stops a pick, and an offer that expired is made again"
+    with scenarios {
+  with_server(() => {
+    start = checkpoint()
+    _ = send_each("south", [available("ann", 0), available("bo", 500)])
+    _ = send("north", order("soup", 0))
+    expect listen_until(start, 3).last() == offer("soup", 0, "ann")
+    expect send("south", refuse("soup", "ann")) == [withdrawn("soup", "ann", :refused)]
+    expect listen_until(start, 27).last_items(2)
+      == [offer("soup", 0, "bo"), withdrawn("soup", "bo", :expired)]
+    close("north")
+    sign_in("north")
+    expect listen_until(start, 29) == []
+    expect send("north", order("soup", 0)) == []
+    expect send("north", pick("soup", "ann"))
+      == [not_picked("soup", "ann", "the courier refused this order, or let its offer expire")]
+    expect listen_until(start, 31) == [estimate("soup", 200), offer("soup", 0, "bo")]
+  })
+}
+
+test "an order that's canceled while it's dropped keeps its places and its outcome" with scenarios {
+  with_server(() => {
+    _ = send("north", order("soup", 0))
+    close("north")
+    sign_in("north")
+    expect send("south", cancel("soup")) == [unassigned("soup", :canceled)]
+    expect_id_in_use("north", distant_soup)
+    expect send("north", ready("soup", 60)) == [unassigned("soup", :canceled)]
+    expect send("north", order("soup", 0)) == [unassigned("soup", :canceled)]
+  })
+}
+
+test "a dropped order whose `ready` has passed times out from when it's sent again" with scenarios {
+  with_server(() => {
+    start = checkpoint()
+    _ = send("north", :order(OrderCall { ..fixtures.call("soup", 0), timeout: 600 }))
+    expect listen_until(start, 1) == []
+    close("north")
+    sign_in("north")
+    expect listen_until(start, 2) == []
+    expect send("south", ready("soup", 3)) == []
+    expect listen_until(start, 9) == []
+    expect send("north", timed_order("soup", 900, slack: 60, timeout: 5)) == []
+    expect listen_until(start, 13) == []
+    expect listen_until(start, 15) == [unassigned("soup", :timed_out)]
+  })
+}
+
+// The first round holds north's cake, and lends south's Ann to soup. Returns when they were sent.
+fn lend_ann_to_soup() -> scenarios.Checkpoint {
+  start = checkpoint()
+  _ = send("south", available("ann", 0))
+  _ = send_each("north", [booked("cake", 1200), order("soup", 0)])
+  heard = listen_until(start, 2)
+  expect heard[1..] == [estimate("soup", 100), offer("soup", 0, "ann")]
+  expect_estimate(heard[..1], "cake", 1300)
+  start
+}
+
+test "a lent courier who refuses goes back to the held order" with scenarios {
+  with_server(() => {
+    start = lend_ann_to_soup()
+    expect listen_until(start, 5) == [estimate("cake", none)]
+    expect send("south", refuse("soup", "ann")) == [withdrawn("soup", "ann", :refused)]
+
+    // The third round is at second 6.
+    expect listen_until(start, 7) == [estimate("cake", 1300 - 6), estimate("soup", none)]
+  })
+}
+
+test "a lent courier can be picked for the held order only once it's nearly ready" with scenarios {
+  with_server(() => {
+    start = lend_ann_to_soup()
+    expect listen_until(start, 3) == []
+    would_stand = "the courier would stand at the kitchen for longer than the order's slack"
+    expect send("north", pick("cake", "ann")) == [not_picked("cake", "ann", would_stand)]
+    expect send("south", :status) == [status(2, 1, offers: 1)]
+    expect send_each("north", [ready("cake", 60), pick("cake", "ann")]) == [picked("cake", "ann")]
+    expect receive("south") == [withdrawn("soup", "ann", :overruled), offer("cake", 0, "ann", 60)]
+  })
+}
+
+test "a canceled order's hour doesn't wait for its food" with scenarios {
+  with_server(() => {
+    expect send_each("north", [timed_order("cake", 7200, slack: 60), cancel("cake")])
+      == [unassigned("cake", :canceled)]
+    come_back_after(59m, "north")
+    expect send("north", cancel("cake")) == [unassigned("cake", :canceled)]
+    come_back_after(3m, "north")
+    expect send("north", cancel("cake")) == [no_such_order("cake")]
+  })
+}
+
+test "a bad setting is named, and the server exits with 2 without listening" with scenarios {
+  scenarios.run(main, autostart: false, () => {
+    (arguments, setting) = each(
+      ("{settings.join(" ")} --round-interval 0s", "--round-interval"),
+      ("{settings.join(" ")} --offer-timeout 0s", "--offer-timeout"),
+      (settings[1..].join(" "), "TOKENS"),
+    )
+    ending = scenarios.run_command(arguments)
+    expect ending.exit_code == 2 and ending.stdout == ""
+    expect ending.stderr.contains(setting)
   })
 }
