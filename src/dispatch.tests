@@ -2,8 +2,8 @@ import random
 import tasks
 import ./city { Coordinate }
 import ./fixtures {
-  accept, assigned, available, cancel, confirmed, estimate, no_such_offer, no_such_order, on_a_job,
-  order, pick, picked, position, ready, refuse, timed_order, unavailable, updated,
+  accept, assigned, available, cancel, confirmed, estimate, no_room, no_such_offer, no_such_order,
+  on_a_job, order, pick, picked, position, ready, refuse, unavailable, updated,
 }
 
 const north = 0
@@ -47,8 +47,7 @@ test "a canceled order stays canceled, however it's asked about" {
 
 test "an unknown order can't be canceled" {
   var dispatch = Dispatch()
-  expect dispatch.ask(north, cancel("soup"))
-    == tell(north, :no_such_order(OrderRef { order: "soup" }))
+  expect dispatch.ask(north, cancel("soup")) == tell(north, no_such_order("soup"))
 }
 
 test "a repeated order is still one call, which moves to the gateway that sent it last" {
@@ -143,7 +142,7 @@ test "a refusal and a `ready` outlast any number of drops, and a passed time cou
   for _ in 0..3 {
     _ = dispatch.disconnect(north, Clock.monotonic())
     _ = tasks.sleep(100s)
-    expect dispatch.ask(north, timed_order("soup", 5_000, slack: 1_200, timeout: 60)) == []
+    expect dispatch.ask(north, order("soup", 0, ready_in: 5_000, timeout: 60, slack: 1_200)) == []
   }
 
   _ = dispatch.ask(south, available("bo", 9_000))
@@ -154,8 +153,7 @@ test "a refusal and a `ready` outlast any number of drops, and a passed time cou
 test "a full fleet refuses a new courier, but not one that it has" {
   var dispatch = Dispatch()
   for n in 0..5_000 { expect dispatch.ask(north, available("{n}", 0)) == [] }
-  expect dispatch.ask(north, available("ann", 0))
-    == tell(north, :no_room(CourierRef { courier: "ann" }))
+  expect dispatch.ask(north, available("ann", 0)) == tell(north, no_room("ann"))
   expect dispatch.ask(north, available("0", 9)) == []
 }
 
@@ -186,7 +184,7 @@ test "a refusal from another gateway is told to it, and to the one that holds th
 
 test "an offer says how long the food has left to cook" {
   var dispatch = Dispatch()
-  _ = dispatch.ask(north, :order(OrderCall { ..fixtures.call("roast", 0), ready_in: 600 }))
+  _ = dispatch.ask(north, order("roast", 0, ready_in: 600))
   _ = dispatch.ask(south, available("ann", 0))
   (elapsed, left) = each((0s, 600), (45s, 555), (600s, 0), (900s, 0))
   _ = tasks.sleep(elapsed)
@@ -215,8 +213,7 @@ test "a full fleet doesn't hide a job, or end one" {
   _ = dispatch.ask(south, accept("soup", "ann"))
   for n in 0..5_000 { expect dispatch.ask(north, available("{n}", 0)) == [] }
   expect dispatch.ask(south, available("ann", 0)) == tell(south, on_a_job("ann", "soup"))
-  expect dispatch.ask(south, available("ann", 0, delivered: "soup"))
-    == tell(south, :no_room(CourierRef { courier: "ann" }))
+  expect dispatch.ask(south, available("ann", 0, delivered: "soup")) == tell(south, no_room("ann"))
 
   _ = dispatch.ask(north, unavailable("0"))
   expect dispatch.ask(south, available("ann", 0)) == tell(south, on_a_job("ann", "soup"))
@@ -245,8 +242,7 @@ test "an order that's canceled while its round is solved isn't offered" {
 test "between orders of equal cost, the longer wait wins" {
   var dispatch = Dispatch()
   for seconds in each([10, 20, 30], [30, 20, 10], [10, 30, 20]) {
-    call = OrderCall { ..fixtures.call("{seconds}", 0), ready_in: seconds, waited: seconds }
-    _ = dispatch.ask(north, :order(call))
+    _ = dispatch.ask(north, order("{seconds}", 0, ready_in: seconds, waited: seconds))
   }
 
   _ = dispatch.ask(south, available("ann", 0))
@@ -268,7 +264,7 @@ test "an order that came a moment earlier stays ahead when another is canceled" 
 // Soup and stew come from one kitchen, so it costs the same whichever of them gets Bo.
 test "of two orders from one kitchen, the longer wait gets the nearer courier" {
   var dispatch = Dispatch()
-  _ = dispatch.ask(north, :order(OrderCall { ..fixtures.call("soup", 0), waited: 3000 }))
+  _ = dispatch.ask(north, order("soup", 0, waited: 3000))
   _ = dispatch.ask(north, order("stew", 0))
   _ = dispatch.ask(north, order("pie", 1000))
   for (courier, x) in [("ann", 400), ("bo", -500), ("cy", -9000)] {
@@ -344,7 +340,7 @@ test "an offer can be accepted until the instant that it expires" {
 
 test "a call outlasts its timeout only while a courier is deciding" {
   var dispatch = Dispatch()
-  _ = dispatch.ask(north, :order(OrderCall { ..fixtures.call("soup", 0), timeout: 5 }))
+  _ = dispatch.ask(north, order("soup", 0, timeout: 5))
   _ = dispatch.ask(south, available("ann", 0))
   _ = dispatch.hold_round()
   expect dispatch.expire(Clock.monotonic() + 19s) == []
@@ -354,14 +350,8 @@ test "a call outlasts its timeout only while a courier is deciding" {
 
 test "the longest waits and rides that can be asked for are priced" {
   var dispatch = Dispatch()
-  call = OrderCall {
-    ..fixtures.call("soup", -1_000_000),
-    ready_in: 86_400,
-    waited: 86_400,
-    timeout: 86_400,
-  }
-
-  _ = dispatch.ask(north, :order(call))
+  soup = order("soup", -1_000_000, ready_in: 86_400, waited: 86_400, timeout: 86_400)
+  _ = dispatch.ask(north, soup)
   _ = dispatch.ask(south, available("ann", 1_000_000))
   _ = tasks.sleep(each(0s, 86_399s))
   expect dispatch.hold_round().size == 1
@@ -454,7 +444,7 @@ test "an acceptance brings an estimate once the last has slipped by 10 s" {
 
 test "an estimate waits for the kitchen, and is sent again when its call moves" {
   var dispatch = Dispatch()
-  roast: Request = :order(OrderCall { ..fixtures.call("roast", 0), ready_in: 600 })
+  roast = order("roast", 0, ready_in: 600)
   _ = dispatch.ask(north, roast)
   _ = dispatch.ask(south, available("ann", 100))
   _ = dispatch.hold_round()
@@ -468,7 +458,7 @@ test "an estimate waits for the kitchen, and is sent again when its call moves" 
 
 test "a kitchen's new time counts from now, and outlasts a repeated order" {
   var dispatch = Dispatch()
-  roast: Request = :order(OrderCall { ..fixtures.call("roast", 0), ready_in: 600 })
+  roast = order("roast", 0, ready_in: 600)
   _ = dispatch.ask(north, roast)
   _ = tasks.sleep(100s)
   (ready_in, left) = each((Seconds(0), 0), (Seconds(50), 40), (Seconds(86_400), 86_390))
@@ -489,7 +479,7 @@ test "an updated offer expires when it would have" {
 test "a courier may stand for exactly the slack, in whole seconds" {
   var dispatch = Dispatch()
   slack = Slack(each(0, 120, 1_000))
-  _ = dispatch.ask(north, timed_order("soup", slack + 101, slack))
+  _ = dispatch.ask(north, order("soup", 0, ready_in: slack + 101, slack: slack))
   _ = dispatch.ask(south, available("ann", 500))
   expect dispatch.hold_round() == []
   _ = tasks.sleep(1ms)
@@ -498,8 +488,7 @@ test "a courier may stand for exactly the slack, in whole seconds" {
 
 test "with over 1,200 s to cook, an order takes no courier from a round, however far away" {
   var dispatch = Dispatch()
-  call = OrderCall { ..fixtures.call("soup", 0), ready_in: 1_201, waited: 86_400, slack: 0 }
-  _ = dispatch.ask(north, :order(call))
+  _ = dispatch.ask(north, order("soup", 0, ready_in: 1_201, waited: 86_400, slack: 0))
   _ = dispatch.ask(north, order("pie", 0))
   _ = dispatch.ask(south, available("ann", 10_000))
   (elapsed, message) =
@@ -510,18 +499,17 @@ test "with over 1,200 s to cook, an order takes no courier from a round, however
 
 test "a held order's courier gets no other food that's cooking, and is promised to nobody" {
   var dispatch = Dispatch()
-  call = OrderCall { ..fixtures.call("soup", 0), ready_in: 600, waited: 600, slack: 120 }
-  _ = dispatch.ask(north, :order(call))
-  _ = dispatch.ask(north, timed_order("pie", 1, slack: none))
+  _ = dispatch.ask(north, order("soup", 0, ready_in: 600, waited: 600, slack: 120))
+  _ = dispatch.ask(north, order("pie", 0, ready_in: 1))
   _ = dispatch.ask(south, available("ann", 500))
   expect dispatch.hold_round() == []
-  _ = dispatch.ask(north, :order(OrderCall { ..fixtures.call("tea", 0), waited: 3_000 }))
+  _ = dispatch.ask(north, order("tea", 0, waited: 3_000))
   expect dispatch.hold_round() == tell(south, fixtures.offer("tea", 0, "ann"))
 }
 
 test "an offer goes by what was read while its round was solved" {
   var dispatch = Dispatch()
-  _ = dispatch.ask(north, timed_order("soup", 600))
+  _ = dispatch.ask(north, order("soup", 0, ready_in: 600, slack: 120))
   _ = dispatch.ask(south, available("ann", 10_000))
   matches = round.plan(dispatch.snapshot(Clock.monotonic()))
   _ = dispatch.ask(south, each(position("ann", 500), ready("soup", 1_201)))
@@ -530,18 +518,18 @@ test "an offer goes by what was read while its round was solved" {
 
 test "sending an order again neither gives it a slack nor takes one away" {
   var dispatch = Dispatch()
-  _ = dispatch.ask(north, timed_order("soup", 600))
-  _ = dispatch.ask(north, timed_order("pie", 600, slack: none))
+  _ = dispatch.ask(north, order("soup", 0, ready_in: 600, slack: 120))
+  _ = dispatch.ask(north, order("pie", 0, ready_in: 600))
   for courier in ["ann", "bo"] { _ = dispatch.ask(south, available(courier, 0)) }
   sender = each(north, west)
-  _ = dispatch.ask(sender, timed_order("soup", 600, slack: none))
-  _ = dispatch.ask(sender, timed_order("pie", 600))
+  _ = dispatch.ask(sender, order("soup", 0, ready_in: 600))
+  _ = dispatch.ask(sender, order("pie", 0, ready_in: 600, slack: 120))
   expect dispatch.hold_round() is [Letter { message: :offer(job), .. }] and job.order == "pie"
 }
 
 test "an order with slack and no time to spare lasts until the instant that it's cooked" {
   var dispatch = Dispatch()
-  _ = dispatch.ask(north, timed_order("soup", 600, timeout: 0))
+  _ = dispatch.ask(north, order("soup", 0, ready_in: 600, timeout: 0, slack: 120))
   cooked = Clock.monotonic() + 600s
   expect dispatch.expire(cooked - 1us) == []
   expect dispatch.expire(cooked) == tell(north, unassigned("soup", :timed_out))
@@ -549,7 +537,7 @@ test "an order with slack and no time to spare lasts until the instant that it's
 
 test "food that's ready sooner times out sooner" {
   var dispatch = Dispatch()
-  _ = dispatch.ask(north, timed_order("soup", 600, timeout: 60))
+  _ = dispatch.ask(north, order("soup", 0, ready_in: 600, timeout: 60, slack: 120))
   ready_in = Seconds(each(0, 30))
   _ = dispatch.ask(south, ready("soup", ready_in))
   deadline = Clock.monotonic() + (ready_in + 60) * 1s
@@ -559,7 +547,7 @@ test "food that's ready sooner times out sooner" {
 
 test "a delay saves a call whose time is up, if it has yet to be finished" {
   var dispatch = Dispatch()
-  _ = dispatch.ask(north, timed_order("soup", 0, timeout: 60))
+  _ = dispatch.ask(north, order("soup", 0, timeout: 60, slack: 120))
   _ = tasks.sleep(60s)
   expect dispatch.ask(south, ready("soup", 100)) == []
   expect dispatch.expire(Clock.monotonic()) == []
@@ -567,7 +555,7 @@ test "a delay saves a call whose time is up, if it has yet to be finished" {
 
 test "an order that's put off every day for a year is still offered" {
   var dispatch = Dispatch()
-  _ = dispatch.ask(north, timed_order("soup", 86_400))
+  _ = dispatch.ask(north, order("soup", 0, ready_in: 86_400, slack: 120))
   _ = dispatch.ask(south, available("ann", 0))
   for _ in 0..365 {
     _ = tasks.sleep(24h)
@@ -582,7 +570,7 @@ test "an order that's put off every day for a year is still offered" {
 // North's soup has a slack of 120, and is on offer to south's Ann, whose ride takes 100 s.
 fn timed_soup_offered_to_ann(ready_in: Seconds) -> Dispatch {
   var dispatch = Dispatch()
-  _ = dispatch.ask(north, timed_order("soup", ready_in))
+  _ = dispatch.ask(north, order("soup", 0, ready_in: ready_in, slack: 120))
   _ = dispatch.ask(south, available("ann", 500))
   expect dispatch.hold_round() == tell(south, fixtures.offer("soup", 0, "ann", ready_in))
   dispatch
@@ -613,20 +601,21 @@ test "an offer to a distant courier stands, even with over 1,200 s to cook" {
 test "a held order's estimate follows the kitchen, and its call" {
   var dispatch = Dispatch()
   now = Clock.monotonic()
-  _ = dispatch.ask(north, timed_order("soup", 7_200))
+  _ = dispatch.ask(north, order("soup", 0, ready_in: 7_200, slack: 120))
   expect dispatch.estimates_at(now) == tell(north, estimate("soup", 7_300))
   _ = dispatch.ask(west, ready("soup", 7_209))
   expect dispatch.estimates_at(now) == []
   _ = dispatch.ask(west, ready("soup", 7_210))
   expect dispatch.estimates_at(now) == tell(north, estimate("soup", 7_310))
-  expect dispatch.ask(south, timed_order("soup", 0)) == tell(north, unassigned("soup", :moved))
+  expect dispatch.ask(south, order("soup", 0, slack: 120))
+    == tell(north, unassigned("soup", :moved))
   expect dispatch.estimates_at(now) == tell(south, estimate("soup", 7_310))
 }
 
 test "an order that comes due during a slow round keeps its estimate until the next" {
   var dispatch = Dispatch()
   began = Clock.monotonic()
-  _ = dispatch.ask(north, timed_order("soup", 1_201))
+  _ = dispatch.ask(north, order("soup", 0, ready_in: 1_201, slack: 120))
   expect dispatch.estimates_at(began) == tell(north, estimate("soup", 1_301))
   expect dispatch.revise_estimates([], began, began + 8s) == []
   expect dispatch.estimates_at(began + 10s) == tell(north, estimate("soup", none))
@@ -644,7 +633,7 @@ test "a dispatcher is told why an order isn't open" {
   var dispatch = Dispatch()
   dispatch.drop_soup()
   _ = dispatch.ask(south, available("ann", 0))
-  _ = dispatch.ask(north, timed_order("pie", 0, timeout: 0))
+  _ = dispatch.ask(north, order("pie", 0, timeout: 0, slack: 120))
   _ = dispatch.ask(north, order("tea", 0))
   _ = dispatch.ask(north, cancel("tea"))
   dispatch.expect_not_picked("pie", "ann", "the order's timeout is up")
@@ -672,7 +661,7 @@ test "a pick doesn't bring back a job that was refused or let expire" {
 test "a picked courier may stand for exactly the slack, and no longer" {
   var dispatch = Dispatch()
   (x, ready_in) = each((Coordinate(500), Seconds(220)), (Coordinate(10_000), Seconds(2_120)))
-  _ = dispatch.ask(north, timed_order("soup", ready_in + 1))
+  _ = dispatch.ask(north, order("soup", 0, ready_in: ready_in + 1, slack: 120))
   _ = dispatch.ask(south, available("ann", x))
   dispatch.expect_not_picked("soup", "ann", would_stand)
   _ = tasks.sleep(1ms)
@@ -683,7 +672,7 @@ test "a picked courier may stand for exactly the slack, and no longer" {
 test "a courier who is still deciding is picked, even if no new offer could be made" {
   var dispatch = Dispatch()
   (ready_in, timeout) = each((Seconds(0), Seconds(10)), (Seconds(220), Seconds(1_800)))
-  _ = dispatch.ask(north, timed_order("soup", ready_in, timeout: timeout))
+  _ = dispatch.ask(north, order("soup", 0, ready_in: ready_in, timeout: timeout, slack: 120))
   _ = dispatch.ask(south, available("ann", 500))
   expect dispatch.hold_round().size == 1
   _ = dispatch.ask(south, position("ann", 0))
@@ -695,7 +684,7 @@ test "a courier who is still deciding is picked, even if no new offer could be m
 
 test "a pick is good for one offer" {
   var dispatch = Dispatch()
-  _ = dispatch.ask(north, timed_order("soup", 0))
+  _ = dispatch.ask(north, order("soup", 0, slack: 120))
   _ = dispatch.ask(south, available("ann", 500))
   _ = dispatch.ask(south, available("bo", 2000))
   _ = dispatch.ask(west, pick("soup", "bo"))
@@ -714,7 +703,7 @@ test "a pick is good for one offer" {
 // South's Ann is deciding on soup, and north's Bo on pie.
 fn both_deciding() -> Dispatch {
   var dispatch = soup_offered_to_ann()
-  _ = dispatch.ask(north, timed_order("pie", 0, timeout: 10))
+  _ = dispatch.ask(north, order("pie", 0, timeout: 10, slack: 120))
   _ = dispatch.ask(north, available("bo", 0))
   expect dispatch.hold_round() == tell(north, fixtures.offer("pie", 0, "bo"))
   dispatch
@@ -742,7 +731,7 @@ test "a pick doesn't renew an offer whose time is up" {
 
 test "a pick that's turned down overrules nobody" {
   var dispatch = both_deciding()
-  _ = dispatch.ask(north, timed_order("roast", 600))
+  _ = dispatch.ask(north, order("roast", 0, ready_in: 600, slack: 120))
   _ = dispatch.ask(south, refuse("soup", "ann"))
   _ = dispatch.ask(west, pick("soup", "bo"))
   expect dispatch.hold_round() == tell(south, fixtures.offer("pie", 0, "ann"))

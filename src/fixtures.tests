@@ -1,29 +1,36 @@
 // Short ways for tests to write requests and messages.
 import ./city { Coordinate, Point }
 import ./protocol {
-  Availability, Busy, CourierId, CourierRef, Estimate, Job, Match, Message, NotPicked, OrderCall,
-  OrderId, OrderRef, Readiness, Request, Seconds, Sighting, Slack, Status, Unassigned,
-  UnassignedReason, Update, Withdrawn, WithdrawnReason,
+  Availability, Busy, CourierId, CourierRef, Estimate, Goodbye, Job, Match, Message, NotPicked,
+  OrderCall, OrderId, OrderRef, Parting, Readiness, Request, Seconds, Sighting, Slack, Status,
+  Unassigned, UnassignedReason, Update, Withdrawn, WithdrawnReason,
 }
 
 // Most tests happen along one street.
 pub fn east(x: Coordinate) -> Point { Point { x, y: 0 } }
 
-// An order whose food is ready, and whose customer lives 500 meters north of the kitchen.
+// ## Requests
+
+// An order whose customer lives 500 meters north of the kitchen.
+pub fn order(
+  id: OrderId,
+  x: Coordinate,
+  ready_in: Seconds = 0,
+  waited: Seconds = 0,
+  timeout: Seconds = 1800,
+  slack: Slack? = none,
+) -> Request {
+  :order(OrderCall { ..call(id, x), ready_in, waited, timeout, slack })
+}
+
+// What's in `order(id, x)`, for a test that needs other places.
 pub fn call(id: OrderId, x: Coordinate) -> OrderCall {
   OrderCall { order: id, kitchen: east(x), customer: Point { x, y: 500 }, ready_in: 0 }
 }
 
-pub fn order(id: OrderId, x: Coordinate) -> Request { :order(call(id, x)) }
-
-// An order from the kitchen at 0, whose courier is to be sent just in time.
-pub fn timed_order(
-  id: OrderId,
-  ready_in: Seconds,
-  slack: Slack? = 120,
-  timeout: Seconds = 1800,
-) -> Request {
-  :order(OrderCall { ..call(id, 0), ready_in, slack, timeout })
+// An order that was booked so long ago that a plan prefers it to ready food.
+pub fn booked(id: OrderId, ready_in: Seconds) -> Request {
+  order(id, 0, ready_in, waited: 2400, slack: 60)
 }
 
 pub fn cancel(id: OrderId) -> Request { :cancel(OrderRef { order: id }) }
@@ -47,6 +54,8 @@ pub fn accept(id: OrderId, courier: CourierId) -> Request { :accept(Match { orde
 pub fn refuse(id: OrderId, courier: CourierId) -> Request { :refuse(Match { order: id, courier }) }
 
 pub fn pick(id: OrderId, courier: CourierId) -> Request { :pick(Match { order: id, courier }) }
+
+// ## Messages
 
 pub fn status(orders: Size, couriers: Size, offers: Size = 0) -> Message {
   :status(Status { orders, couriers, offers })
@@ -82,6 +91,10 @@ pub fn no_such_offer(id: OrderId, courier: CourierId) -> Message {
 
 pub fn no_such_order(id: OrderId) -> Message { :no_such_order(OrderRef { order: id }) }
 
+pub fn id_in_use(id: OrderId) -> Message { :id_in_use(OrderRef { order: id }) }
+
+pub fn no_room(courier: CourierId) -> Message { :no_room(CourierRef { courier }) }
+
 pub fn on_a_job(courier: CourierId, id: OrderId) -> Message {
   :on_a_job(Busy { courier, order: id })
 }
@@ -97,3 +110,5 @@ pub fn assigned(id: OrderId, courier: CourierId) -> Message {
 pub fn unassigned(id: OrderId, reason: UnassignedReason) -> Message {
   :unassigned(Unassigned { order: id, reason })
 }
+
+pub fn goodbye(reason: Parting) -> Message { :goodbye(Goodbye { reason }) }

@@ -3,7 +3,7 @@ import ./city { Point }
 import ./protocol { Availability, CourierId, Match, OrderCall, OrderId }
 import ./round
 import ./fixtures {
-  available, estimate, offer, order, pick, picked, ready, refuse, timed_order, withdrawn,
+  available, booked, cancel, estimate, offer, order, pick, picked, ready, refuse, withdrawn,
 }
 
 // Holds a round, and handles these requests while it's being solved.
@@ -17,7 +17,7 @@ fn State.hold_round(edit self, from: GatewayId, meanwhile: [Request] = []) {
 test "a delay that's read while a round is solved holds the order, which keeps its refusals" {
   var state = new()
   north = state.join()
-  for request in [timed_order("soup", 0), available("ann", 500), available("bo", 50)] {
+  for request in [order("soup", 0, slack: 120), available("ann", 500), available("bo", 50)] {
     state.handle(north, request, 20s)
   }
 
@@ -69,14 +69,13 @@ test "a loan is made by the times when its round began, unless the held order ha
   var state = new()
   north = state.join()
   south = state.join()
-  cake = OrderCall { ..fixtures.call("cake", 0), ready_in: 1200, slack: 60, waited: 2400 }
-  for request in [Request.order(cake), order("soup", 0)] { state.handle(north, request, 20s) }
+  for request in [booked("cake", 1200), order("soup", 0)] { state.handle(north, request, 20s) }
   state.handle(south, available("ann", 0), 20s)
 
   (request, message) = each(
     (ready("cake", 60), offer("cake", 0, "ann", 60)),
     (ready("cake", 61), offer("soup", 0, "ann")),
-    (fixtures.cancel("cake"), offer("soup", 0, "ann")),
+    (cancel("cake"), offer("soup", 0, "ann")),
   )
   state.hold_round(north, meanwhile: [request])
   expect state.take_outbox(south)?.messages == [message]

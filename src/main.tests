@@ -5,13 +5,11 @@ import server/listener
 import server/scenarios { checkpoint, close, send_sigterm, wait, write_bytes, write_bytes_until }
 import ./city { Coordinate, Point }
 import ./fixtures {
-  accept, assigned, available, cancel, confirmed, estimate, no_such_offer, no_such_order,
-  not_picked, offer, on_a_job, order, pick, picked, position, ready, refuse, status, timed_order,
-  unassigned, unavailable, updated, withdrawn,
+  accept, assigned, available, booked, cancel, confirmed, estimate, goodbye, id_in_use,
+  no_such_offer, no_such_order, not_picked, offer, on_a_job, order, pick, picked, position, ready,
+  refuse, status, unassigned, unavailable, updated, withdrawn,
 }
-import ./protocol {
-  Availability, Goodbye, Message, OrderCall, OrderId, Parting, Request, Seconds, Slack,
-}
+import ./protocol { Availability, Message, OrderCall, Parting, Request, Seconds, Slack }
 
 const hello = `{"type":"hello","token":"0123456789abcdef"}`
 
@@ -58,7 +56,7 @@ fn receive(gateway: Str) -> List<Message> { to_messages(send_text(gateway, "")) 
 // Lets this much time pass, in which the gateway is closed as idle, and signs it in again.
 fn come_back_after(pause: Duration, gateway: Str) {
   wait(pause)
-  expect receive(gateway) == [:goodbye(Goodbye { reason: :idle })]
+  expect receive(gateway) == [goodbye(:idle)]
   sign_in(gateway)
 }
 
@@ -101,7 +99,7 @@ test "a stranger is turned away, and changes nothing" with scenarios {
   with_server(() => {
     first_line = each(`{"type":"hello","token":"guess"}`, `{"type":"status"}`, "")
     reply = write_bytes("stranger", "{first_line}\n{json.encode(available("ann", 0))}\n", 1s)
-    expect to_messages(reply.bytes().utf8_lossy()) == [:goodbye(Goodbye { reason: :unauthorized })]
+    expect to_messages(reply.bytes().utf8_lossy()) == [goodbye(:unauthorized)]
     expect reply.is_closed()
     expect send("north", :status) == [status(0, 0)]
   })
@@ -124,17 +122,15 @@ test "a line may have 4,096 bytes, and no more" with scenarios {
   with_server(() => {
     line = `{"type":"status"}`
     expect to_messages(send_text("north", line.pad_end(4096) + "\n")) == [status(0, 0)]
-    expect to_messages(send_text("north", line.pad_end(4097) + "\n"))
-      == [:goodbye(Goodbye { reason: :line_too_long })]
+    expect to_messages(send_text("north", line.pad_end(4097) + "\n")) == [goodbye(:line_too_long)]
   })
 }
 
 test "a gateway is told why it's cut off" with scenarios {
   with_server(() => {
-    expect to_messages(send_text("north", "x".repeat(5000)))
-      == [:goodbye(Goodbye { reason: :line_too_long })]
+    expect to_messages(send_text("north", "x".repeat(5000))) == [goodbye(:line_too_long)]
     wait(61s)
-    expect receive("south") == [:goodbye(Goodbye { reason: :idle })]
+    expect receive("south") == [goodbye(:idle)]
   })
 }
 
@@ -269,7 +265,7 @@ test "flags set when rounds are held and when offers expire" with scenarios {
 test "a call is finished within half a second of its timeout" with scenarios {
   with_server(() => {
     wait(each(0ms, 400ms, 800ms))
-    call: Request = :order(OrderCall { ..fixtures.call("soup", 0), timeout: 1 })
+    call = order("soup", 0, timeout: 1)
     reply = write_bytes("north", "{json.encode(call)}\n", 1500ms)
     expect to_messages(reply.bytes().utf8_lossy()) == [unassigned("soup", :timed_out)]
   })
@@ -277,7 +273,7 @@ test "a call is finished within half a second of its timeout" with scenarios {
 
 test "a call with no courier times out, and is forgotten an hour later" with scenarios {
   with_server(() => {
-    _ = send("north", :order(OrderCall { ..fixtures.call("soup", 0), timeout: 10 }))
+    _ = send("north", order("soup", 0, timeout: 10))
     wait(9s)
     expect receive("north") == []
     wait(2s)
@@ -449,7 +445,7 @@ test "a job is forgotten with its own order, and not with an earlier one" with s
 fn send_ann_out_for_cake(first: [Request] = []) -> scenarios.Checkpoint {
   start = checkpoint()
   _ = send("south", available("ann", 0))
-  _ = send("north", timed_order("cake", 7200, slack: none))
+  _ = send("north", order("cake", 0, ready_in: 7200))
   _ = listen_until(start, 3)
   expect send_each("south", first + [accept("cake", "ann")]).last() == confirmed("cake", "ann")
   expect receive("north").last() == assigned("cake", "ann")
@@ -525,9 +521,8 @@ test "a shutdown finishes every call and offer, without delay" with scenarios {
     expect since.exit_codes() == [0]
     expect checkpoint().at - since.at < 1000
 
-    goodbye: Message = :goodbye(Goodbye { reason: :shutting_down })
-    expect receive("north") == [unassigned("soup", :disconnected), goodbye]
-    expect receive("south") == [withdrawn("soup", "ann", :disconnected), goodbye]
+    expect receive("north") == [unassigned("soup", :disconnected), goodbye(:shutting_down)]
+    expect receive("south") == [withdrawn("soup", "ann", :disconnected), goodbye(:shutting_down)]
   })
 }
 
@@ -537,8 +532,7 @@ test "a shutdown finishes more calls than one write holds" with scenarios {
     _ = send_each("north", ids.map(id => order(id, 0)))
     send_sigterm()
     expect receive("north")
-      == ids.map(id => unassigned(id, :disconnected))
-        + [Message.goodbye(Goodbye { reason: :shutting_down })]
+      == ids.map(id => unassigned(id, :disconnected)) + [goodbye(:shutting_down)]
   })
 }
 
@@ -550,7 +544,7 @@ test "a gateway that's cut off hears the end of each of its calls and offers" wi
     expect to_messages(send_text("south", "x".repeat(5000)))
       == [withdrawn("soup", "ann", :disconnected)]
         + ids.map(id => unassigned(id, :disconnected))
-        + [Message.goodbye(Goodbye { reason: :line_too_long })]
+        + [goodbye(:line_too_long)]
   })
 }
 
@@ -574,7 +568,7 @@ fn expect_no_loose_ends(heard: [Message], calls: [Text], offers: [Text], parting
   }
 
   expect open_calls.is_empty() and open_offers.is_empty()
-  expect heard.last() == Message.goodbye(Goodbye { reason: parting })
+  expect heard.last() == goodbye(parting)
 }
 
 // The most here is more than a socket holds, so the server has to wait for the gateway to read.
@@ -711,14 +705,17 @@ test "a shutdown that lands while `confirmed` is being sent loses nothing" with 
   with_server(() => {
     unread = stall_while_confirming()
     (north, south) = shut_down_with_south_stalled()
-    goodbye: Message = :goodbye(Goodbye { reason: :shutting_down })
-    expect north == [unassigned("pie", :disconnected), unassigned("tea", :disconnected), goodbye]
+    expect north == [
+      unassigned("pie", :disconnected),
+      unassigned("tea", :disconnected),
+      goodbye(:shutting_down),
+    ]
     expect south.size == unread.size + 4 and south[..unread.size] == unread
     expect south.last_items(4) == [
       confirmed("soup", "ann"),
       withdrawn("pie", "bo", :disconnected),
       withdrawn("tea", "cy", :disconnected),
-      goodbye,
+      goodbye(:shutting_down),
     ]
   })
 }
@@ -806,7 +803,7 @@ fn expect_estimate(heard: [Message], id: Str, second: Int) {
 fn hold_soup_for_ann() -> scenarios.Checkpoint {
   _ = send("south", available("ann", 500))
   start = checkpoint()
-  expect send("north", timed_order("soup", 600)) == []
+  expect send("north", order("soup", 0, ready_in: 600, slack: 120)) == []
   expect_estimate(listen_until(start, 2), "soup", 700)
   expect send("north", :status) == [status(1, 1)]
   start
@@ -825,7 +822,7 @@ test "a courier is sent just in time, and the first estimate holds" with scenari
 test "without `slack`, a courier is sent at once" with scenarios {
   with_server(() => {
     _ = send("south", available("ann", 500))
-    _ = send("north", timed_order("soup", 600, slack: none))
+    _ = send("north", order("soup", 0, ready_in: 600))
     wait(2s)
     expect receive("south") == [offer("soup", 0, "ann", 598)]
   })
@@ -863,7 +860,7 @@ test "a held order loses its courier and its estimate to food that's ready" with
 test "a held order can be canceled, moved or dropped" with scenarios {
   with_server(() => {
     start = hold_soup_for_ann()
-    expect send("south", timed_order("soup", 0)) == []
+    expect send("south", order("soup", 0, slack: 120)) == []
     expect receive("north") == [unassigned("soup", :moved)]
     expect listen_until(start, 5) is [:estimate(_)]
     if each(false, true) {
@@ -880,8 +877,8 @@ test "an order that's booked ahead ties nobody up, and outlasts its cooking" wit
   with_server(() => {
     _ = send("south", available("ann", 500))
     start = checkpoint()
-    soup = OrderCall { ..fixtures.call("soup", 0), ready_in: 7200, waited: 86_400, slack: 120 }
-    expect send_each("north", [:order(soup), order("pie", 0)]) == []
+    soup = order("soup", 0, ready_in: 7200, waited: 86_400, slack: 120)
+    expect send_each("north", [soup, order("pie", 0)]) == []
     heard = listen_until(start, 2)
     expect_estimate(heard[..1], "soup", 7300)
     expect heard[1..] == [estimate("pie", 200), offer("pie", 0, "ann")]
@@ -896,7 +893,7 @@ test "an order that's booked ahead ties nobody up, and outlasts its cooking" wit
 
 test "a slack of over 1,200 s makes an order invalid" with scenarios {
   with_server(() => {
-    line = json.encode(timed_order("soup", 0, slack: 1200)).replace("1200", "1201")
+    line = json.encode(order("soup", 0, slack: 1200)).replace("1200", "1201")
     expect to_messages(send_text("north", "{line}\n")) is [:invalid(invalid)]
       and invalid.order == "soup"
     expect send("north", :status) == [status(0, 0)]
@@ -913,7 +910,7 @@ test "with `slack`, a timeout runs from the kitchen's latest time" with scenario
     ]
     (slack, ready_in, timeout_at) = cases[each(0..cases.size)]
     start = checkpoint()
-    soup = timed_order("soup", 0, slack, timeout: 60)
+    soup = order("soup", 0, timeout: 60, slack: slack)
     expect send("north", soup) == []
     expect listen_until(start, 30) == []
     expect send("south", ready("soup", ready_in)) == []
@@ -928,7 +925,7 @@ test "with `slack`, a timeout runs from the kitchen's latest time" with scenario
 // South's soup is ready, and on offer to north's Ann, whose ride takes 100 s.
 fn offer_timed_soup_to_ann() {
   _ = send("north", available("ann", 500))
-  _ = send("south", timed_order("soup", 0))
+  _ = send("south", order("soup", 0, slack: 120))
   wait(2s)
   expect receive("north") == [offer("soup", 0, "ann")]
   expect receive("south") == [estimate("soup", 200)]
@@ -978,7 +975,7 @@ fn send_with_ann_and_bo(orders: [Request]) {
 // The first round offers north's soup to Ann, and leaves Bo free. Returns when the server began.
 fn offer_soup_to_ann_over_bo(timeout: Seconds = 1800) -> scenarios.Checkpoint {
   start = checkpoint()
-  send_with_ann_and_bo([timed_order("soup", 0, slack: none, timeout: timeout)])
+  send_with_ann_and_bo([order("soup", 0, timeout: timeout)])
   expect listen_until(start, 2) == [offer("soup", 0, "ann"), estimate("soup", 200)]
   start
 }
@@ -1156,24 +1153,19 @@ const distant_soup: OrderCall = OrderCall {
   kitchen: fixtures.east(9000),
 }
 
-fn expect_id_in_use(gateway: Str, call: OrderCall) {
-  expect send_text(gateway, to_text([:order(call)]))
-    == "\{\"type\":\"id_in_use\",\"order\":\"{call.order}\"}\n"
-}
-
 test "an open order's id can't be used for other places" with scenarios {
   with_server(() => {
-    soup = fixtures.call("soup", 0)
-    expect send("north", :order(soup)) == []
-    expect_id_in_use("south", distant_soup)
+    expect send("north", order("soup", 0)) == []
+    expect send("south", :order(distant_soup)) == [id_in_use("soup")]
     expect receive("north") == []
-    expect_id_in_use("north", OrderCall { ..soup, customer: Point { x: 0, y: 600 } })
+    next_door = OrderCall { ..fixtures.call("soup", 0), customer: Point { x: 0, y: 600 } }
+    expect send("north", :order(next_door)) == [id_in_use("soup")]
     expect send("north", :status) == [status(1, 0)]
 
     _ = send("south", available("ann", 0))
     wait(2s)
     expect receive("south") == [offer("soup", 0, "ann")]
-    expect send("south", :order(OrderCall { ..soup, ready_in: 900 })) == []
+    expect send("south", order("soup", 0, ready_in: 900)) == []
     expect receive("north") == [estimate("soup", 100), unassigned("soup", :moved)]
   })
 }
@@ -1190,7 +1182,7 @@ fn close_soup_in_each_way() -> Message? {
       unassigned("soup", :canceled)
     }
     2 => {
-      _ = send("north", timed_order("soup", 0, timeout: 0))
+      _ = send("north", order("soup", 0, timeout: 0, slack: 120))
       wait(1s)
       unassigned("soup", :timed_out)
     }
@@ -1208,7 +1200,7 @@ test "an ended or dropped order's id can't be used for other places, even with n
     outcome = close_soup_in_each_way()
     others = each(0, 2_000)
     expect send_each("south", List.filled_by(others, n => order("{n}", 0))) == []
-    expect_id_in_use("south", distant_soup)
+    expect send("south", :order(distant_soup)) == [id_in_use("soup")]
 
     reply = send("south", order("soup", 0))
     if outcome is some(message) {
@@ -1225,17 +1217,12 @@ test "once an order is forgotten, its id can be used for other places" with scen
   with_server(() => {
     _ = close_soup_in_each_way()
     come_back_after(59m, "south")
-    expect_id_in_use("south", distant_soup)
+    expect send("south", :order(distant_soup)) == [id_in_use("soup")]
     come_back_after(3m, "south")
     expect send_each("south", [:order(distant_soup), available("bo", 0)]) == []
     wait(2s)
     expect receive("south") is [:offer(job), _] and job.kitchen == distant_soup.kitchen
   })
-}
-
-// An order that was booked long ago, from the kitchen at 0.
-fn booked(id: OrderId, ready_in: Seconds) -> Request {
-  :order(OrderCall { ..fixtures.call(id, 0), ready_in, slack: 60, waited: 2400 })
 }
 
 test "a held order's courier delivers ready food meanwhile, and comes back" with scenarios {
@@ -1286,7 +1273,7 @@ test "the longest waits borrow the couriers, and the longest gets the nearer" wi
     _ = send_each("south", [available("ann", 0), available("bo", 500)])
     _ = send_each("north", [booked("cake", 1200), booked("tart", 1200)])
     for (id, waited) in [("pie", 0), ("tea", 100), ("soup", 300)] {
-      _ = send("north", :order(OrderCall { ..fixtures.call(id, 0), waited: Seconds(waited) }))
+      _ = send("north", order(id, 0, waited: Seconds(waited)))
     }
 
     wait(2s)
@@ -1305,7 +1292,7 @@ test "the longest waits borrow the couriers, and the longest gets the nearer" wi
 test "a reconnection forgets neither a refusal nor a delay" with scenarios {
   with_server(() => {
     start = checkpoint()
-    soup = timed_order("soup", 0, slack: 60)
+    soup = order("soup", 0, slack: 60)
     _ = send_each("south", [available("ann", 0), available("bo", 500)])
     _ = send("north", soup)
     expect listen_until(start, 3).has(offer("soup", 0, "ann"))
@@ -1338,11 +1325,11 @@ test "a reconnection forgets an offer that only expired, and the old line's cook
   with_server(() => {
     start = checkpoint()
     _ = send("south", available("ann", 0))
-    _ = send("north", timed_order("soup", 0, slack: 60))
+    _ = send("north", order("soup", 0, slack: 60))
     expect listen_until(start, 30).last() == withdrawn("soup", "ann", :expired)
     close("north")
     sign_in("north")
-    expect send("north", timed_order("soup", 30, slack: 60)) == []
+    expect send("north", order("soup", 0, ready_in: 30, slack: 60)) == []
     wait(2s)
     expect receive("south") == [offer("soup", 0, "ann", 28)]
   })
@@ -1404,11 +1391,8 @@ test "a gateway whose outbox overflows gets what fitted, and is told" with scena
 
     wait(2s)
     reply = write_bytes("south", "", 5s)
-    expect to_messages(reply.bytes().utf8_lossy()) == [
-      offer("soup", 0, "near soup"),
-      offer("pie", 1000, "near pie"),
-      :goodbye(Goodbye { reason: :too_far_behind }),
-    ]
+    expect to_messages(reply.bytes().utf8_lossy())
+      == [offer("soup", 0, "near soup"), offer("pie", 1000, "near pie"), goodbye(:too_far_behind)]
     expect reply.is_closed()
 
     // North's outbox was just full, which is allowed.
@@ -1484,7 +1468,7 @@ test "an order that's canceled while it's dropped keeps its places and its outco
     close("north")
     sign_in("north")
     expect send("south", cancel("soup")) == [unassigned("soup", :canceled)]
-    expect_id_in_use("north", distant_soup)
+    expect send("north", :order(distant_soup)) == [id_in_use("soup")]
     expect send("north", ready("soup", 60)) == [unassigned("soup", :canceled)]
     expect send("north", order("soup", 0)) == [unassigned("soup", :canceled)]
   })
@@ -1493,14 +1477,14 @@ test "an order that's canceled while it's dropped keeps its places and its outco
 test "a dropped order whose `ready` has passed times out from when it's sent again" with scenarios {
   with_server(() => {
     start = checkpoint()
-    _ = send("north", :order(OrderCall { ..fixtures.call("soup", 0), timeout: 600 }))
+    _ = send("north", order("soup", 0, timeout: 600))
     expect listen_until(start, 1) == []
     close("north")
     sign_in("north")
     expect listen_until(start, 2) == []
     expect send("south", ready("soup", 3)) == []
     expect listen_until(start, 9) == []
-    expect send("north", timed_order("soup", 900, slack: 60, timeout: 5)) == []
+    expect send("north", order("soup", 0, ready_in: 900, timeout: 5, slack: 60)) == []
     expect listen_until(start, 13) == []
     expect listen_until(start, 15) == [unassigned("soup", :timed_out)]
   })
@@ -1542,7 +1526,7 @@ test "a lent courier can be picked for the held order only once it's nearly read
 
 test "a canceled order's hour doesn't wait for its food" with scenarios {
   with_server(() => {
-    expect send_each("north", [timed_order("cake", 7200, slack: 60), cancel("cake")])
+    expect send_each("north", [order("cake", 0, ready_in: 7200, slack: 60), cancel("cake")])
       == [unassigned("cake", :canceled)]
     come_back_after(59m, "north")
     expect send("north", cancel("cake")) == [unassigned("cake", :canceled)]

@@ -1,8 +1,9 @@
 // The other tests write and read JSON with the server's own types, so they'd pass if a name on the
 // wire changed. These lines are from README.md.
 import ./fixtures {
-  accept, assigned, available, cancel, confirmed, estimate, no_such_offer, not_picked, on_a_job,
-  pick, picked, position, ready, refuse, status, unassigned, unavailable, updated, withdrawn,
+  accept, assigned, available, cancel, confirmed, estimate, goodbye, id_in_use, no_room,
+  no_such_offer, no_such_order, not_picked, on_a_job, pick, picked, position, ready, refuse, status,
+  unassigned, unavailable, updated, withdrawn,
 }
 
 const soup = `"order":"soup","kitchen":{"x":0,"y":0},"customer":{"x":0,"y":500}`
@@ -84,11 +85,10 @@ test "each message is written as its line" {
     == `{"type":"not_picked","order":"soup","courier":"bo","detail":"why"}`
   expect wire(no_such_offer("soup", "ann"))
     == `{"type":"no_such_offer","order":"soup","courier":"ann"}`
-  expect wire(:no_such_order(OrderRef { order: "soup" }))
-    == `{"type":"no_such_order","order":"soup"}`
-  expect wire(:no_room(CourierRef { courier: "ann" })) == `{"type":"no_room","courier":"ann"}`
+  expect wire(no_such_order("soup")) == `{"type":"no_such_order","order":"soup"}`
+  expect wire(id_in_use("soup")) == `{"type":"id_in_use","order":"soup"}`
+  expect wire(no_room("ann")) == `{"type":"no_room","courier":"ann"}`
   expect wire(on_a_job("ann", "soup")) == `{"type":"on_a_job","courier":"ann","order":"soup"}`
   expect wire(status(3, 2, 1)) == `{"type":"status","orders":3,"couriers":2,"offers":1}`
-  expect wire(:goodbye(Goodbye { reason: :too_far_behind }))
-    == `{"type":"goodbye","reason":"too_far_behind"}`
+  expect wire(goodbye(:too_far_behind)) == `{"type":"goodbye","reason":"too_far_behind"}`
 }
