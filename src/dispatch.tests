@@ -27,12 +27,12 @@ fn Dispatch.estimates_at(edit self, now: MonotonicTime) -> List<Letter> {
   @revise_estimates([], now, now)
 }
 
-// North's soup is on offer to south's Ann.
-fn soup_offered_to_ann() -> Dispatch {
+// North's soup is on offer to south's Ann, whose ride takes 100 s.
+fn soup_offered_to_ann(ready_in: Seconds = 0, slack: Slack? = none) -> Dispatch {
   var dispatch = Dispatch()
-  _ = dispatch.ask(north, order("soup", 0))
-  _ = dispatch.ask(south, available("ann", 100))
-  expect dispatch.hold_round() == tell(south, fixtures.offer("soup", 0, "ann"))
+  _ = dispatch.ask(north, order("soup", 0, ready_in, slack: slack))
+  _ = dispatch.ask(south, available("ann", 500))
+  expect dispatch.hold_round() == tell(south, fixtures.offer("soup", 0, "ann", ready_in))
   dispatch
 }
 
@@ -172,7 +172,7 @@ test "an acceptance from a third gateway is told to all three" {
   expect dispatch.ask(west, accept("soup", "ann"))
     == tell(south, confirmed("soup", "ann"))
       + tell(west, confirmed("soup", "ann"))
-      + tell(north, estimate("soup", 120))
+      + tell(north, estimate("soup", 200))
       + tell(north, assigned("soup", "ann"))
 }
 
@@ -334,7 +334,7 @@ test "an offer can be accepted until the instant that it expires" {
   expect dispatch.expire(expiry - 1us) == []
   expect dispatch.handle(south, accept("soup", "ann"), expiry - 1us, 20s)
     == tell(south, confirmed("soup", "ann"))
-      + tell(north, estimate("soup", 120))
+      + tell(north, estimate("soup", 200))
       + tell(north, assigned("soup", "ann"))
 }
 
@@ -425,8 +425,8 @@ test "an offer follows its courier to a new connection, which outlives the old o
 test "an estimate is revised once it has moved by 10 s either way" {
   var dispatch = soup_offered_to_ann()
   now = Clock.monotonic()
-  expect dispatch.estimates_at(now) == tell(north, estimate("soup", 120))
-  (too_near, far_enough, arrives_in) = each((145, 150, 130), (55, 50, 110))
+  expect dispatch.estimates_at(now) == tell(north, estimate("soup", 200))
+  (too_near, far_enough, arrives_in) = each((545, 550, 210), (455, 450, 190))
   _ = dispatch.ask(south, position("ann", Coordinate(too_near)))
   expect dispatch.estimates_at(now) == []
   _ = dispatch.ask(south, position("ann", Coordinate(far_enough)))
@@ -437,7 +437,7 @@ test "an acceptance brings an estimate once the last has slipped by 10 s" {
   var dispatch = soup_offered_to_ann()
   _ = dispatch.estimates_at(Clock.monotonic())
   pause = each(10s - 1us, 10s)
-  news = if pause == 10s { tell(north, estimate("soup", 120)) } else { [] }
+  news = if pause == 10s { tell(north, estimate("soup", 200)) } else { [] }
   expect dispatch.handle(south, accept("soup", "ann"), Clock.monotonic() + pause, 20s)
     == tell(south, confirmed("soup", "ann")) + news + tell(north, assigned("soup", "ann"))
 }
@@ -567,17 +567,8 @@ test "an order that's put off every day for a year is still offered" {
   expect dispatch.hold_round() == tell(south, fixtures.offer("soup", 0, "ann"))
 }
 
-// North's soup has a slack of 120, and is on offer to south's Ann, whose ride takes 100 s.
-fn timed_soup_offered_to_ann(ready_in: Seconds) -> Dispatch {
-  var dispatch = Dispatch()
-  _ = dispatch.ask(north, order("soup", 0, ready_in: ready_in, slack: 120))
-  _ = dispatch.ask(south, available("ann", 500))
-  expect dispatch.hold_round() == tell(south, fixtures.offer("soup", 0, "ann", ready_in))
-  dispatch
-}
-
 test "an offer whose time is up is neither updated nor delayed, and doesn't come back" {
-  var dispatch = timed_soup_offered_to_ann(0)
+  var dispatch = soup_offered_to_ann(slack: 120)
   _ = tasks.sleep(20s)
   expect dispatch.ask(north, ready("soup", Seconds(each(100, 600)))) == []
   expect dispatch.expire(Clock.monotonic()) == tell(south, withdrawn("soup", "ann", :expired))
@@ -586,13 +577,13 @@ test "an offer whose time is up is neither updated nor delayed, and doesn't come
 }
 
 test "moving closer withdraws no offer, but the kitchen's next word goes by it" {
-  var dispatch = timed_soup_offered_to_ann(220)
+  var dispatch = soup_offered_to_ann(ready_in: 220, slack: 120)
   expect dispatch.ask(south, each(position("ann", 0), available("ann", 0))) == []
   expect dispatch.ask(north, ready("soup", 121)) == tell(south, withdrawn("soup", "ann", :delayed))
 }
 
 test "an offer to a distant courier stands, even with over 1,200 s to cook" {
-  var dispatch = timed_soup_offered_to_ann(0)
+  var dispatch = soup_offered_to_ann(slack: 120)
   _ = dispatch.ask(south, position("ann", 10_000))
   expect dispatch.ask(north, ready("soup", 2_120)) == tell(south, updated("soup", "ann", 2_120))
   expect dispatch.estimates_at(Clock.monotonic()) == tell(north, estimate("soup", 2_220))

@@ -168,13 +168,19 @@ test "orders are held, matched together, and finished by their couriers" with sc
   })
 }
 
-// North's soup is on offer to south's Ann.
-fn offer_soup_to_ann() {
-  _ = send("south", available("ann", 100))
-  _ = send("north", order("soup", 0))
+// The first round offers north's soup to south's Ann, whose ride takes 100 s. Returns when they
+// were sent.
+fn offer_soup_to_ann(
+  timeout: Seconds = 1800,
+  slack: Slack? = none,
+) -> ignorable scenarios.Checkpoint {
+  start = checkpoint()
+  expect send("south", available("ann", 500)) == []
+  expect send("north", order("soup", 0, timeout: timeout, slack: slack)) == []
   wait(2s)
   expect receive("south") == [offer("soup", 0, "ann")]
-  expect receive("north") == [estimate("soup", 120)]
+  expect receive("north") == [estimate("soup", 200)]
+  start
 }
 
 test "an acceptance races a cancellation, and both sides are told the same" with scenarios {
@@ -746,13 +752,13 @@ test "a gateway that's slow to read at a shutdown still hears every call end" wi
 test "an estimate follows the courier, and is taken back if they refuse" with scenarios {
   with_server(() => {
     offer_soup_to_ann()
-    _ = send("south", position("ann", 110))
+    _ = send("south", position("ann", 510))
     wait(2s)
     expect receive("north") == []
 
-    _ = send("south", position("ann", 600))
+    _ = send("south", position("ann", 1000))
     wait(2s)
-    expect receive("north") == [estimate("soup", 220)]
+    expect receive("north") == [estimate("soup", 300)]
 
     _ = send("south", refuse("soup", "ann"))
     wait(4s)
@@ -922,62 +928,52 @@ test "with `slack`, a timeout runs from the kitchen's latest time" with scenario
   })
 }
 
-// South's soup is ready, and on offer to north's Ann, whose ride takes 100 s.
-fn offer_timed_soup_to_ann() {
-  _ = send("north", available("ann", 500))
-  _ = send("south", order("soup", 0, slack: 120))
-  wait(2s)
-  expect receive("north") == [offer("soup", 0, "ann")]
-  expect receive("south") == [estimate("soup", 200)]
-}
-
 test "a delay past the slack withdraws the offer, which may be made again" with scenarios {
   with_server(() => {
-    offer_timed_soup_to_ann()
-    expect send("south", ready("soup", 220)) == []
-    expect receive("north") == [updated("soup", "ann", 220)]
-    expect send("south", ready("soup", Seconds(each(600, 221)))) == []
-    expect receive("north") == [withdrawn("soup", "ann", :delayed)]
-    expect send("north", accept("soup", "ann")) == [no_such_offer("soup", "ann")]
-    expect send("south", ready("soup", 0)) == []
+    offer_soup_to_ann(slack: 120)
+    expect send("north", ready("soup", 220)) == []
+    expect receive("south") == [updated("soup", "ann", 220)]
+    expect send("north", ready("soup", Seconds(each(600, 221)))) == []
+    expect receive("south") == [withdrawn("soup", "ann", :delayed)]
+    expect send("south", accept("soup", "ann")) == [no_such_offer("soup", "ann")]
+    expect send("north", ready("soup", 0)) == []
     wait(2s)
-    expect receive("north") == [offer("soup", 0, "ann")]
+    expect receive("south") == [offer("soup", 0, "ann")]
   })
 }
 
 test "a delay races an acceptance, and the courier has the job or loses the offer" with scenarios {
   with_server(() => {
-    offer_timed_soup_to_ann()
+    offer_soup_to_ann(slack: 120)
     (kitchen, courier) = simulate(
       only: [],
       () => tasks.all(
-        () => send("south", ready("soup", 600)),
-        () => send("north", accept("soup", "ann")),
+        () => send("north", ready("soup", 600)),
+        () => send("south", accept("soup", "ann")),
       ),
     )
     if courier == [confirmed("soup", "ann")] {
       // One finishes the call, and the other answers the kitchen.
       expect kitchen == [assigned("soup", "ann"), assigned("soup", "ann")]
-      expect send("north", :status) == [status(0, 0)]
+      expect send("south", :status) == [status(0, 0)]
     } else {
       expect courier == [withdrawn("soup", "ann", :delayed), no_such_offer("soup", "ann")]
       expect kitchen == []
-      expect send("north", :status) == [status(1, 1)]
+      expect send("south", :status) == [status(1, 1)]
     }
   })
 }
 
-// North sends these orders, and reports Ann, who is near their kitchen, and Bo, who isn't.
-fn send_with_ann_and_bo(orders: [Request]) {
-  expect send_each("north", orders + [available("ann", 500), available("bo", 2000)]) == []
+// South reports Bo, who is too far away for a round to prefer him to Ann. West, which holds
+// nothing, signs in to play the dispatcher.
+fn add_bo_and_a_dispatcher() {
+  expect send("south", available("bo", 2000)) == []
+  sign_in("west")
 }
 
-// The first round offers north's soup to Ann, and leaves Bo free. Returns when the server began.
-fn offer_soup_to_ann_over_bo(timeout: Seconds = 1800) -> scenarios.Checkpoint {
-  start = checkpoint()
-  send_with_ann_and_bo([order("soup", 0, timeout: timeout)])
-  expect listen_until(start, 2) == [offer("soup", 0, "ann"), estimate("soup", 200)]
-  start
+// North sends these orders and reports both couriers, so that it hears all messages in their order.
+fn send_with_ann_and_bo(orders: [Request]) {
+  expect send_each("north", orders + [available("ann", 500), available("bo", 2000)]) == []
 }
 
 test "a picked courier is offered the order at once, whatever the cost" with scenarios {
@@ -1018,13 +1014,15 @@ test "a call that's finished before its first round still gets an estimate" with
 
 test "a pick overrules an offer, which is no refusal" with scenarios {
   with_server(() => {
-    _ = offer_soup_to_ann_over_bo()
-    expect send("south", pick("soup", "bo")) == [picked("soup", "bo")]
-    expect receive("north") == [withdrawn("soup", "ann", :overruled), offer("soup", 0, "bo")]
-    expect send("north", accept("soup", "ann")) == [no_such_offer("soup", "ann")]
-    expect send("north", refuse("soup", "bo")) == [withdrawn("soup", "bo", :refused)]
+    add_bo_and_a_dispatcher()
+    offer_soup_to_ann()
+    expect send("west", pick("soup", "bo")) == [picked("soup", "bo")]
+    expect receive("south") == [withdrawn("soup", "ann", :overruled), offer("soup", 0, "bo")]
+    expect send("south", accept("soup", "ann")) == [no_such_offer("soup", "ann")]
+    expect send("south", refuse("soup", "bo")) == [withdrawn("soup", "bo", :refused)]
     wait(2s)
-    expect receive("north") == [offer("soup", 0, "ann")]
+    expect receive("south") == [offer("soup", 0, "ann")]
+    expect receive("north") == []
   })
 }
 
@@ -1052,12 +1050,13 @@ test "a pick overrules two offers, and their losers are in the next round" with 
 
 test "a pick races an acceptance, and the courier has the job or loses the offer" with scenarios {
   with_server(() => {
-    _ = offer_soup_to_ann_over_bo()
+    add_bo_and_a_dispatcher()
+    offer_soup_to_ann()
     (dispatcher, couriers) = simulate(
       only: [],
       () => tasks.all(
-        () => send("south", pick("soup", "bo")),
-        () => send("north", accept("soup", "ann")),
+        () => send("west", pick("soup", "bo")),
+        () => send("south", accept("soup", "ann")),
       ),
     )
     if dispatcher == [picked("soup", "bo")] {
@@ -1066,11 +1065,13 @@ test "a pick races an acceptance, and the courier has the job or loses the offer
         offer("soup", 0, "bo"),
         no_such_offer("soup", "ann"),
       ]
-      expect send("south", :status) == [status(1, 2, offers: 1)]
+      expect receive("north") == []
+      expect send("west", :status) == [status(1, 2, offers: 1)]
     } else {
       expect dispatcher == [not_picked("soup", "bo", "the order has been assigned")]
-      expect couriers == [confirmed("soup", "ann"), assigned("soup", "ann")]
-      expect send("south", :status) == [status(0, 1)]
+      expect couriers == [confirmed("soup", "ann")]
+      expect receive("north") == [assigned("soup", "ann")]
+      expect send("west", :status) == [status(0, 1)]
     }
   })
 }
@@ -1109,28 +1110,31 @@ test "a picked courier has the time to answer that the flag sets" with scenarios
 
 test "a pick of the courier who is deciding gives them no more time" with scenarios {
   with_server(() => {
-    start = offer_soup_to_ann_over_bo()
+    add_bo_and_a_dispatcher()
+    start = offer_soup_to_ann()
     expect listen_until(start, 15) == [estimate("soup", 200)]
-    expect send("south", pick("soup", "ann")) == [picked("soup", "ann")]
+    expect send("west", pick("soup", "ann")) == [picked("soup", "ann")]
     expect listen_until(start, 21) == []
-    expect listen_until(start, 23).first() == withdrawn("soup", "ann", :expired)
+    wait(2s)
+    expect receive("south").first() == withdrawn("soup", "ann", :expired)
   })
 }
 
 test "a pick that can't be done says why, and leaves the offer alone" with scenarios {
   with_server(() => {
-    _ = offer_soup_to_ann_over_bo()
-    expect send("south", pick("soup", "cy"))
+    add_bo_and_a_dispatcher()
+    offer_soup_to_ann()
+    expect send("west", pick("soup", "cy"))
       == [not_picked("soup", "cy", "the courier isn't reported as available")]
-    expect send("north", accept("soup", "ann"))
-      == [confirmed("soup", "ann"), assigned("soup", "ann")]
-    expect send("south", pick("soup", "bo"))
+    expect send("south", accept("soup", "ann")) == [confirmed("soup", "ann")]
+    expect receive("north") == [assigned("soup", "ann")]
+    expect send("west", pick("soup", "bo"))
       == [not_picked("soup", "bo", "the order has been assigned")]
 
     expect send("north", order("pie", 0)) == []
-    expect send("south", pick("pie", "ann"))
+    expect send("west", pick("pie", "ann"))
       == [not_picked("pie", "ann", "the courier is out on a job")]
-    expect to_messages(send_text("south", `{"type":"pick","order":"pie"}` + "\n"))
+    expect to_messages(send_text("west", `{"type":"pick","order":"pie"}` + "\n"))
         is [:invalid(invalid)]
       and invalid.order == "pie"
   })
@@ -1138,13 +1142,14 @@ test "a pick that can't be done says why, and leaves the offer alone" with scena
 
 test "once an order's timeout is up, its last offer can't be overruled" with scenarios {
   with_server(() => {
-    start = offer_soup_to_ann_over_bo(timeout: 10)
+    add_bo_and_a_dispatcher()
+    start = offer_soup_to_ann(timeout: 10)
     expect listen_until(start, 15) == [estimate("soup", 200)]
-    expect send("south", pick("soup", "bo"))
+    expect send("west", pick("soup", "bo"))
       == [not_picked("soup", "bo", "the order's timeout is up")]
     expect listen_until(start, 16) == []
-    expect send("north", accept("soup", "ann"))
-      == [confirmed("soup", "ann"), assigned("soup", "ann")]
+    expect send("south", accept("soup", "ann")) == [confirmed("soup", "ann")]
+    expect receive("north") == [assigned("soup", "ann")]
   })
 }
 
