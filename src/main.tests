@@ -1,4 +1,5 @@
-// These tests run the real main on a simulated network and clock.
+// The settings, and the limits that main gives the listener and the hub. The rest of the tests of
+// the whole server are in scenes/.
 import json
 import tasks
 import server/listener
@@ -10,71 +11,13 @@ import ./fixtures {
   refuse, status, unassigned, unavailable, updated, withdrawn,
 }
 import ./protocol { Availability, Message, OrderCall, Parting, Request, Seconds, Slack }
-
-const hello = `{"type":"hello","token":"0123456789abcdef"}`
-
-const settings: List<Text> = ["TOKENS=gateway:0123456789abcdef", "--listen", "127.0.0.1:8090"]
+import ./scenes/support {
+  come_back_after, expect_estimate, hear_out, hello, listen_until, offer_soup_to_ann, receive, send,
+  send_ann_out_with_soup, send_each, send_text, settings, sign_in, to_messages, to_text,
+  with_server,
+}
 
 const socket_size = 65_536  // How much a simulated gateway can leave unread before a send waits.
-
-// Runs a scenario in which two gateways, "north" and "south", have signed in.
-fn with_server(scenario: fn()) {
-  scenarios.run(main, settings: settings, () => {
-    sign_in("north")
-    sign_in("south")
-    scenario()
-  })
-}
-
-fn sign_in(gateway: Str) {
-  expect to_messages(send_text(gateway, "{hello}\n")) == [:welcome]
-}
-
-// Sends text on the named connection, and returns what arrives at once.
-fn send_text(gateway: Str, text: Str) -> Text {
-  write_bytes(gateway, text, 50ms).bytes().utf8_lossy()
-}
-
-fn to_messages(text: Str) -> List<Message> {
-  text.lines().map(line => json.try_decode<Message>(line) else panic("not a message"))
-}
-
-fn send(gateway: Str, request: Request) -> List<Message> {
-  to_messages(send_text(gateway, "{json.encode(request)}\n"))
-}
-
-fn to_text(requests: [Request]) -> Text {
-  requests.map(request => "{json.encode(request)}\n").join("")
-}
-
-fn send_each(gateway: Str, requests: [Request]) -> List<Message> {
-  to_messages(send_text(gateway, to_text(requests)))
-}
-
-fn receive(gateway: Str) -> List<Message> { to_messages(send_text(gateway, "")) }
-
-// Lets this much time pass, in which the gateway is closed as idle, and signs it in again.
-fn come_back_after(pause: Duration, gateway: Str) {
-  wait(pause)
-  expect receive(gateway) == [goodbye(:idle)]
-  sign_in(gateway)
-}
-
-// Keeps the gateways alive until this many seconds after `start`, and returns all else that they
-// hear meanwhile, with north's first.
-fn listen_until(start: scenarios.Checkpoint, second: Int) -> List<Message> {
-  var north = List<Message>(), south = List<Message>()
-  loop {
-    left = Duration.from_ms(start.at + second * 1000 - checkpoint().at)
-    if left <= 0s {
-      return (north + south).filter(message => message is not :status(_))
-    }
-
-    wait(min(left, 50s))
-    north += send("north", :status)
-    south += send("south", :status)
-  }
-}
 
 test "gateways share their couriers, and each counts once" with scenarios {
   with_server(() => {
@@ -166,21 +109,6 @@ test "orders are held, matched together, and finished by their couriers" with sc
     expect receive("north") == [assigned("pie", "ann")]
     expect send("north", :status) == [status(1, 1, offers: 1)]
   })
-}
-
-// The first round offers north's soup to south's Ann, whose ride takes 100 s. Returns when they
-// were sent.
-fn offer_soup_to_ann(
-  timeout: Seconds = 1800,
-  slack: Slack? = none,
-) -> ignorable scenarios.Checkpoint {
-  start = checkpoint()
-  expect send("south", available("ann", 500)) == []
-  expect send("north", order("soup", 0, timeout: timeout, slack: slack)) == []
-  wait(2s)
-  expect receive("south") == [offer("soup", 0, "ann")]
-  expect receive("north") == [estimate("soup", 200)]
-  start
 }
 
 test "an acceptance races a cancellation, and both sides are told the same" with scenarios {
@@ -380,13 +308,6 @@ test "a gateway that missed an acceptance doesn't get a second courier" with sce
   })
 }
 
-// South's Ann has accepted north's soup.
-fn send_ann_out_with_soup() {
-  offer_soup_to_ann()
-  expect send("south", accept("soup", "ann")) == [confirmed("soup", "ann")]
-  expect receive("north") == [assigned("soup", "ann")]
-}
-
 test "a repeated `available` doesn't get a busy courier a second job" with scenarios {
   with_server(() => {
     send_ann_out_with_soup()
@@ -552,11 +473,6 @@ test "a gateway that's cut off hears the end of each of its calls and offers" wi
         + ids.map(id => unassigned(id, :disconnected))
         + [goodbye(:line_too_long)]
   })
-}
-
-// Sends text, and returns all that arrives from then until the connection closes.
-fn hear_out(gateway: Str, text: Str) -> List<Message> {
-  to_messages(write_bytes_until(gateway, text, 2m, _ => false).bytes().utf8_lossy())
 }
 
 // Each of these calls and offers is finished once, and so is each offer that's made meanwhile.
@@ -794,14 +710,6 @@ test "a `ready` for an order that has ended or isn't known changes nothing, and 
     expect to_messages(send_text("south", `{"type":"ready","order":"soup"}` + "\n"))
       is [:invalid(_)]
   })
-}
-
-// The first round, which comes within 2 s of the order, expects it to arrive at this second.
-fn expect_estimate(heard: [Message], id: Str, second: Int) {
-  expect heard is [:estimate(told)]
-    and told.order == id
-    and told.arrives_in is some(seconds)
-    and second - 2 <= seconds <= second
 }
 
 // North's soup has 600 s to cook, and is held for south's Ann, whose ride takes 100 s. Returns when
@@ -1444,8 +1352,6 @@ test "README.md's example, as it is on the wire" with scenarios {
       ]
   })
 }
-
-// ## The ticket's cases
 
 test "after a reconnection, a refusal still stops a pick, and an offer that expired is made again"
     with scenarios {
