@@ -1,153 +1,34 @@
 // The settings, and the limits that main gives the listener and the hub. The rest of the tests of
 // the whole server are in scenes/.
-import json
 import tasks
 import server/listener
 import server/scenarios { checkpoint, close, wait, write_bytes, write_bytes_until }
 import ./city { Point }
 import ./fixtures {
-  accept, assigned, available, booked, cancel, confirmed, estimate, goodbye, id_in_use,
-  no_such_offer, no_such_order, not_picked, offer, on_a_job, order, pick, picked, position, ready,
-  refuse, status, unassigned, unavailable, updated, withdrawn,
+  accept, assigned, available, booked, cancel, confirmed, estimate, goodbye, no_such_offer,
+  no_such_order, not_picked, offer, on_a_job, order, pick, picked, position, ready, refuse, status,
+  unassigned, unavailable, updated, withdrawn,
 }
-import ./protocol { Availability, Message, OrderCall, Request, Seconds, Slack }
+import ./protocol { Availability, OrderCall, Request, Seconds }
 import ./scenes/support {
   come_back_after, expect_estimate, hello, listen_until, offer_soup_to_ann, receive, send,
   send_ann_out_with_soup, send_each, send_text, settings, sign_in, to_messages, with_server,
 }
 
-test "a call stays open until it's canceled, from any gateway" with scenarios {
-  with_server(() => {
-    expect send("north", order("soup", 0)) == []
-    expect send("south", :status) == [status(1, 0)]
-    expect send("south", cancel("soup")) == [unassigned("soup", :canceled)]
-    expect receive("north") == [unassigned("soup", :canceled)]
-  })
-}
-
-test "orders are held, matched together, and finished by their couriers" with scenarios {
-  with_server(() => {
-    _ = send("south", available("ann", 400))
-    _ = send("south", available("bo", -600))
-    _ = send("north", order("soup", 0))
-    _ = send("north", order("pie", 1000))
-    expect receive("south") == []
-
-    wait(2s)
-    expect receive("south") == [offer("soup", 0, "bo"), offer("pie", 1000, "ann")]
-    expect receive("north") == [estimate("soup", 220), estimate("pie", 220)]
-    expect send("south", accept("pie", "ann")) == [confirmed("pie", "ann")]
-    expect receive("north") == [assigned("pie", "ann")]
-    expect send("north", :status) == [status(1, 1, offers: 1)]
-  })
-}
-
-test "an acceptance races a cancellation, and both sides are told the same" with scenarios {
-  with_server(() => {
-    offer_soup_to_ann()
-    (customer, courier) = simulate(
-      only: [],
-      () => tasks.all(
-        () => send("north", cancel("soup")),
-        () => send("south", accept("soup", "ann")),
-      ),
-    )
-    if courier == [confirmed("soup", "ann")] {
-      // One finishes the call, and the other answers the cancellation.
-      expect customer == [assigned("soup", "ann"), assigned("soup", "ann")]
-    } else {
-      expect courier == [withdrawn("soup", "ann", :canceled), no_such_offer("soup", "ann")]
-      expect customer == [unassigned("soup", :canceled)]
-    }
-  })
-}
-
-test "an order moves on after a refusal, and again after silence" with scenarios {
-  with_server(() => {
-    offer_soup_to_ann()
-    _ = send("south", available("bo", 200))
-    _ = send("south", available("cy", 300))
-    expect send("south", refuse("soup", "ann")) == [withdrawn("soup", "ann", :refused)]
-    wait(2s)
-    expect receive("south") == [offer("soup", 0, "bo")]
-
-    wait(18s)
-    expect receive("south") == []
-    wait(4s)
-    expect receive("south") == [withdrawn("soup", "bo", :expired), offer("soup", 0, "cy")]
-    expect send("south", accept("soup", "bo")) == [no_such_offer("soup", "bo")]
-    expect send("south", accept("soup", "cy")) == [confirmed("soup", "cy")]
-
-    // Bo's estimate slipped while he stood still.
-    expect receive("north") == [
-      estimate("soup", 140),
-      estimate("soup", 140),
-      estimate("soup", 160),
-      assigned("soup", "cy"),
-    ]
-  })
-}
-
-test "one round makes 2,000 offers" with scenarios {
-  scenarios.run(main, settings: settings + ["--round-interval", "10s"], () => {
-    sign_in("north")
-    sign_in("south")
-    ids = List.filled_by(2_000, n => "{n}")
-    expect send_each("north", ids.map(id => order(id, 0))) == []
-    expect send_each("south", ids.map(id => available(id, 0))) == []
-    wait(10s)
-
-    // The next round is still some seconds away.
-    heard = send("south", :status)
-    expect heard.count(message => message is :offer(_)) == 2_000
-    expect heard.last() == status(2_000, 2_000, offers: 2_000)
-  })
-}
-
 test "flags set when rounds are held and when offers expire" with scenarios {
-  scenarios.run(
-    main,
-    settings: settings + ["--round-interval", "10s", "--offer-timeout", "3s"],
-    () => {
-      sign_in("north")
-      sign_in("south")
-      _ = send("south", available("ann", 100))
-      _ = send("north", order("soup", 0))
-      wait(8s)
-      expect receive("south") == []
-      wait(2s)
-      expect receive("south") is [:offer(job)] and job.expires_in_ms == 3000
-      wait(1s)
-      expect receive("south") == []
-
-      // This doesn't wait for the next round.
-      wait(2s)
-      expect receive("south") == [withdrawn("soup", "ann", :expired)]
-    },
-  )
-}
-
-test "a call is finished within half a second of its timeout" with scenarios {
-  with_server(() => {
-    wait(each(0ms, 400ms, 800ms))
-    call = order("soup", 0, timeout: 1)
-    reply = write_bytes("north", "{json.encode(call)}\n", 1500ms)
-    expect to_messages(reply.bytes().utf8_lossy()) == [unassigned("soup", :timed_out)]
-  })
-}
-
-test "a call with no courier times out, and is forgotten an hour later" with scenarios {
-  with_server(() => {
-    _ = send("north", order("soup", 0, timeout: 10))
-    wait(9s)
-    expect receive("north") == []
+  with_server(flags: ["--round-interval", "10s", "--offer-timeout", "3s"], () => {
+    _ = send("south", available("ann", 100))
+    _ = send("north", order("soup", 0))
+    wait(8s)
+    expect receive("south") == []
     wait(2s)
-    expect receive("north") == [unassigned("soup", :timed_out)]
-    expect send("north", order("soup", 0)) == [unassigned("soup", :timed_out)]
+    expect receive("south") is [:offer(job)] and job.expires_in_ms == 3000
+    wait(1s)
+    expect receive("south") == []
 
-    wait(62m)
-    sign_in("later")
-    expect send("later", order("soup", 0)) == []
+    // This doesn't wait for the next round.
+    wait(2s)
+    expect receive("south") == [withdrawn("soup", "ann", :expired)]
   })
 }
 
@@ -371,23 +252,6 @@ test "an acceptance races a repeated `available`, and the courier gets one job" 
   })
 }
 
-test "an estimate follows the courier, and is taken back if they refuse" with scenarios {
-  with_server(() => {
-    offer_soup_to_ann()
-    _ = send("south", position("ann", 510))
-    wait(2s)
-    expect receive("north") == []
-
-    _ = send("south", position("ann", 1000))
-    wait(2s)
-    expect receive("north") == [estimate("soup", 300)]
-
-    _ = send("south", refuse("soup", "ann"))
-    wait(4s)
-    expect receive("north") == [estimate("soup", none)]
-  })
-}
-
 test "without `slack`, a delay only updates the offer and the estimate" with scenarios {
   with_server(() => {
     offer_soup_to_ann()
@@ -511,28 +375,6 @@ test "an order that's booked ahead ties nobody up, and outlasts its cooking" wit
   })
 }
 
-test "with `slack`, a timeout runs from the kitchen's latest time" with scenarios {
-  with_server(() => {
-    cases: List<(Slack?, Seconds, Int)> = [
-      (120, 0, 60),
-      (120, 100, 190),
-      (none, 0, 60),
-      (none, 100, 60),
-    ]
-    (slack, ready_in, timeout_at) = cases[each(0..cases.size)]
-    start = checkpoint()
-    soup = order("soup", 0, timeout: 60, slack: slack)
-    expect send("north", soup) == []
-    expect listen_until(start, 30) == []
-    expect send("south", ready("soup", ready_in)) == []
-    expect listen_until(start, 40) == []
-    expect send("north", soup) == []
-    expect listen_until(start, timeout_at - 1) == []
-    expect listen_until(start, timeout_at + 1) == [unassigned("soup", :timed_out)]
-    expect send("south", ready("soup", 600)) == [unassigned("soup", :timed_out)]
-  })
-}
-
 test "a delay past the slack withdraws the offer, which may be made again" with scenarios {
   with_server(() => {
     offer_soup_to_ann(slack: 120)
@@ -590,30 +432,6 @@ test "a picked courier is offered the order at once, whatever the cost" with sce
     expect receive("north") == [estimate("soup", 500)]
     expect send("north", accept("soup", "bo")) == [confirmed("soup", "bo"), assigned("soup", "bo")]
     expect receive("south") == []
-  })
-}
-
-test "a call ends with the estimate of the courier who won it, if that's news" with scenarios {
-  with_server(() => {
-    start = checkpoint()
-    _ = send_each("south", [available("ann", 500), available("bo", 20_000)])
-    _ = send("north", order("soup", 0))
-    expect listen_until(start, 3) == [estimate("soup", 200), offer("soup", 0, "ann")]
-
-    winner = each("ann", "bo")
-    _ = send_each("south", [pick("soup", winner), accept("soup", winner)])
-    news = if winner == "bo" { [estimate("soup", 4100)][..] } else { [] }
-    expect receive("north") == news + [assigned("soup", winner)]
-    expect send("south", accept("soup", winner)) == [confirmed("soup", winner)]
-    expect receive("north") == []
-  })
-}
-
-test "a call that's finished before its first round still gets an estimate" with scenarios {
-  with_server(() => {
-    _ = send("north", order("soup", 0))
-    _ = send_each("south", [available("ann", 500), pick("soup", "ann"), accept("soup", "ann")])
-    expect receive("north") == [estimate("soup", 200), assigned("soup", "ann")]
   })
 }
 
@@ -701,8 +519,7 @@ test "two dispatchers pick at once, and the later one stands" with scenarios {
 }
 
 test "a picked courier has the time to answer that the flag sets" with scenarios {
-  scenarios.run(main, settings: settings + ["--offer-timeout", "3s"], () => {
-    sign_in("north")
+  with_server(flags: ["--offer-timeout", "3s"], () => {
     send_with_ann_and_bo([order("soup", 0)])
     expect send("north", pick("soup", "bo")) is [:offer(job), :picked(_)]
       and job.expires_in_ms == 3000
@@ -755,83 +572,6 @@ test "once an order's timeout is up, its last offer can't be overruled" with sce
     expect listen_until(start, 16) == []
     expect send("south", accept("soup", "ann")) == [confirmed("soup", "ann")]
     expect receive("north") == [assigned("soup", "ann")]
-  })
-}
-
-const distant_soup: OrderCall = OrderCall {
-  ..fixtures.call("soup", 0),
-  kitchen: fixtures.east(9000),
-}
-
-test "an open order's id can't be used for other places" with scenarios {
-  with_server(() => {
-    expect send("north", order("soup", 0)) == []
-    expect send("south", :order(distant_soup)) == [id_in_use("soup")]
-    expect receive("north") == []
-    next_door = OrderCall { ..fixtures.call("soup", 0), customer: Point { x: 0, y: 600 } }
-    expect send("north", :order(next_door)) == [id_in_use("soup")]
-    expect send("north", :status) == [status(1, 0)]
-
-    _ = send("south", available("ann", 0))
-    wait(2s)
-    expect receive("south") == [offer("soup", 0, "ann")]
-    expect send("south", order("soup", 0, ready_in: 900)) == []
-    expect receive("north") == [estimate("soup", 100), unassigned("soup", :moved)]
-  })
-}
-
-// North's soup is assigned, is canceled, times out or is dropped. Returns its outcome, if any.
-fn close_soup_in_each_way() -> Message? {
-  match each(0..4) {
-    0 => {
-      send_ann_out_with_soup()
-      assigned("soup", "ann")
-    }
-    1 => {
-      _ = send_each("north", [order("soup", 0), cancel("soup")])
-      unassigned("soup", :canceled)
-    }
-    2 => {
-      _ = send("north", order("soup", 0, timeout: 0, slack: 120))
-      wait(1s)
-      unassigned("soup", :timed_out)
-    }
-    else => {
-      _ = send("north", order("soup", 0))
-      close("north")
-      none
-    }
-  }
-}
-
-test "an ended or dropped order's id can't be used for other places, even with no room"
-    with scenarios {
-  with_server(() => {
-    outcome = close_soup_in_each_way()
-    others = each(0, 2_000)
-    expect send_each("south", List.filled_by(others, n => order("{n}", 0))) == []
-    expect send("south", :order(distant_soup)) == [id_in_use("soup")]
-
-    reply = send("south", order("soup", 0))
-    if outcome is some(message) {
-      expect reply == [message]
-    } else if others == 2_000 {
-      expect reply == [unassigned("soup", :full)]
-    } else {
-      expect reply == [] and send("south", :status) == [status(1, 0)]
-    }
-  })
-}
-
-test "once an order is forgotten, its id can be used for other places" with scenarios {
-  with_server(() => {
-    _ = close_soup_in_each_way()
-    come_back_after(59m, "south")
-    expect send("south", :order(distant_soup)) == [id_in_use("soup")]
-    come_back_after(3m, "south")
-    expect send_each("south", [:order(distant_soup), available("bo", 0)]) == []
-    wait(2s)
-    expect receive("south") is [:offer(job), _] and job.kitchen == distant_soup.kitchen
   })
 }
 
@@ -1047,18 +787,6 @@ test "after a reconnection, a refusal still stops a pick, and an offer that expi
   })
 }
 
-test "an order that's canceled while it's dropped keeps its places and its outcome" with scenarios {
-  with_server(() => {
-    _ = send("north", order("soup", 0))
-    close("north")
-    sign_in("north")
-    expect send("south", cancel("soup")) == [unassigned("soup", :canceled)]
-    expect send("north", :order(distant_soup)) == [id_in_use("soup")]
-    expect send("north", ready("soup", 60)) == [unassigned("soup", :canceled)]
-    expect send("north", order("soup", 0)) == [unassigned("soup", :canceled)]
-  })
-}
-
 test "a dropped order whose `ready` has passed times out from when it's sent again" with scenarios {
   with_server(() => {
     start = checkpoint()
@@ -1106,17 +834,6 @@ test "a lent courier can be picked for the held order only once it's nearly read
     expect send("south", :status) == [status(2, 1, offers: 1)]
     expect send_each("north", [ready("cake", 60), pick("cake", "ann")]) == [picked("cake", "ann")]
     expect receive("south") == [withdrawn("soup", "ann", :overruled), offer("cake", 0, "ann", 60)]
-  })
-}
-
-test "a canceled order's hour doesn't wait for its food" with scenarios {
-  with_server(() => {
-    expect send_each("north", [order("cake", 0, ready_in: 7200, slack: 60), cancel("cake")])
-      == [unassigned("cake", :canceled)]
-    come_back_after(59m, "north")
-    expect send("north", cancel("cake")) == [unassigned("cake", :canceled)]
-    come_back_after(3m, "north")
-    expect send("north", cancel("cake")) == [no_such_order("cake")]
   })
 }
 

@@ -11,8 +11,8 @@ pub const hello = `{"type":"hello","token":"0123456789abcdef"}`
 pub const settings: List<Text> = ["TOKENS=gateway:0123456789abcdef", "--listen", "127.0.0.1:8090"]
 
 // Runs a scenario in which two gateways, "north" and "south", have signed in.
-pub fn with_server(scenario: fn()) {
-  scenarios.run(main.main, settings: settings, () => {
+pub fn with_server(flags: [Text] = [], scenario: fn()) {
+  scenarios.run(main.main, settings: settings + flags, () => {
     sign_in("north")
     sign_in("south")
     scenario()
