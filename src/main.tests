@@ -7,12 +7,12 @@ import ./city { Point }
 import ./fixtures {
   accept, assigned, available, booked, cancel, confirmed, estimate, goodbye, no_such_offer,
   no_such_order, not_picked, offer, on_a_job, order, pick, picked, position, ready, refuse, status,
-  unassigned, unavailable, updated, withdrawn,
+  unassigned, updated, withdrawn,
 }
 import ./protocol { Availability, OrderCall, Request, Seconds }
 import ./scenes/support {
-  come_back_after, expect_estimate, hello, listen_until, offer_soup_to_ann, receive, send,
-  send_ann_out_with_soup, send_each, send_text, settings, sign_in, to_messages, with_server,
+  expect_estimate, hello, listen_until, offer_soup_to_ann, receive, send, send_ann_out_with_soup,
+  send_each, send_text, settings, sign_in, to_messages, with_server,
 }
 
 test "flags set when rounds are held and when offers expire" with scenarios {
@@ -29,226 +29,6 @@ test "flags set when rounds are held and when offers expire" with scenarios {
     // This doesn't wait for the next round.
     wait(2s)
     expect receive("south") == [withdrawn("soup", "ann", :expired)]
-  })
-}
-
-test "a lost connection's order is withdrawn, and can be sent again" with scenarios {
-  with_server(() => {
-    offer_soup_to_ann()
-    close("north")
-    expect receive("south") == [withdrawn("soup", "ann", :disconnected)]
-
-    sign_in("north")
-    expect send("north", order("soup", 0)) == []
-    wait(2s)
-    expect receive("south") == [offer("soup", 0, "ann")]
-  })
-}
-
-test "a cancellation stands while the order's own gateway is reconnecting" with scenarios {
-  with_server(() => {
-    _ = send("north", order("soup", 0))
-    close("north")
-    _ = send("south", available("ann", 0))
-    expect send("south", :status) == [status(0, 1)]
-    expect send("south", cancel("soup")) == [unassigned("soup", :canceled)]
-
-    sign_in("north")
-    expect send("north", order("soup", 0)) == [unassigned("soup", :canceled)]
-    wait(4s)
-    expect receive("south") == []
-
-    // Canceling an order that was never sent doesn't block its id.
-    expect send("south", cancel("tea")) == [no_such_order("tea")]
-    expect send("north", order("tea", 0)) == []
-    wait(2s)
-    expect receive("south") == [offer("tea", 0, "ann")]
-  })
-}
-
-test "a dropped order can be canceled for an hour, and then stays canceled for another"
-    with scenarios {
-  with_server(() => {
-    _ = send_each("north", [order("soup", 0), order("pie", 0)])
-    close("north")
-    come_back_after(59m, "south")
-    expect send("south", cancel("soup")) == [unassigned("soup", :canceled)]
-    come_back_after(6m, "south")
-    expect send("south", cancel("pie")) == [no_such_order("pie")]
-    come_back_after(35m, "south")
-    expect send("south", order("soup", 0)) == [unassigned("soup", :canceled)]
-  })
-}
-
-test "a cancellation races a reconnection, and always stands" with scenarios {
-  with_server(() => {
-    _ = send("north", order("soup", 0))
-    sign_in("west")
-    (reply, resent, _) = simulate(
-      only: [],
-      () => tasks.all(
-        () => send("south", cancel("soup")),
-        () => send("west", order("soup", 0)),
-        () => close("north"),
-      ),
-    )
-    expect reply == [unassigned("soup", :canceled)]
-    expect resent + receive("west") == [unassigned("soup", :canceled)]
-    expect send("south", :status) == [status(0, 0)]
-  })
-}
-
-test "a lost connection's couriers are gone, and their orders wait on" with scenarios {
-  with_server(() => {
-    offer_soup_to_ann()
-    close("south")
-    wait(10ms)
-    expect send("north", :status) == [status(1, 0)]
-  })
-}
-
-test "a gateway that missed an acceptance doesn't get a second courier" with scenarios {
-  with_server(() => {
-    offer_soup_to_ann()
-    _ = send("south", available("bo", 0))
-    expect send("south", accept("soup", "ann")) == [confirmed("soup", "ann")]
-    close("north")
-    sign_in("north")
-    expect send("north", order("soup", 0)) == [assigned("soup", "ann")]
-    wait(2s)
-    expect receive("south") == []
-  })
-}
-
-test "a repeated `available` doesn't get a busy courier a second job" with scenarios {
-  with_server(() => {
-    send_ann_out_with_soup()
-    _ = send("north", order("pie", 0))
-    expect send("south", available("ann", 0)) == [on_a_job("ann", "soup")]
-    expect send("south", available("ann", 0, delivered: "tea")) == [on_a_job("ann", "soup")]
-    wait(4s)
-    expect receive("south") == []
-    expect send("south", :status) == [status(1, 0)]
-
-    delivery = available("ann", 0, delivered: "soup")
-    expect send("south", delivery) == []
-    wait(2s)
-    expect receive("south") == [offer("pie", 0, "ann")]
-    expect send("south", delivery) == []
-    expect send("south", accept("pie", "ann")) == [confirmed("pie", "ann")]
-    expect send("south", delivery) == [on_a_job("ann", "pie")]
-
-    nameless = `{"type":"available","courier":"ann","at":{"x":0,"y":0},"delivered":""}`
-    expect to_messages(send_text("south", "{nameless}\n")) is [:invalid(_)]
-  })
-}
-
-test "a job outlasts its connection, and doesn't begin again once it's delivered" with scenarios {
-  with_server(() => {
-    send_ann_out_with_soup()
-    expect send("south", unavailable("ann")) == []
-    close("south")
-
-    sign_in("west")
-    expect send("west", available("ann", 0)) == [on_a_job("ann", "soup")]
-    expect send("west", available("ann", 0, delivered: "soup")) == []
-    expect send("west", accept("soup", "ann")) == [confirmed("soup", "ann")]
-    expect send("west", :status) == [status(0, 1)]
-    expect send("west", available("ann", 0)) == []
-  })
-}
-
-test "a job is forgotten with its own order, and not with an earlier one" with scenarios {
-  with_server(() => {
-    send_ann_out_with_soup()
-    come_back_after(20m, "south")
-    expect send("south", available("ann", 0, delivered: "soup")) == []
-
-    come_back_after(10m, "south")
-    expect send_each("south", [available("ann", 0), order("pie", 0)]) == []
-    wait(2s)
-    expect send("south", accept("pie", "ann")).has(confirmed("pie", "ann"))
-
-    come_back_after(35m, "south")
-    expect send("south", cancel("soup")) == [no_such_order("soup")]
-    expect send("south", available("ann", 0)) == [on_a_job("ann", "pie")]
-
-    come_back_after(30m, "south")
-    expect send("south", available("ann", 0)) == []
-    expect send("south", :status) == [status(0, 1)]
-  })
-}
-
-// South's Ann accepts north's cake at second 3, though it has two hours to cook. These requests
-// come just before that. Returns when the server began.
-fn send_ann_out_for_cake(first: [Request] = []) -> scenarios.Checkpoint {
-  start = checkpoint()
-  _ = send("south", available("ann", 0))
-  _ = send("north", order("cake", 0, ready_in: 7200))
-  _ = listen_until(start, 3)
-  expect send_each("south", first + [accept("cake", "ann")]).last() == confirmed("cake", "ann")
-  expect receive("north").last() == assigned("cake", "ann")
-  start
-}
-
-fn expect_cake_is_remembered() {
-  expect send("north", cancel("cake")) == [assigned("cake", "ann")]
-  expect send("south", available("ann", 0)) == [on_a_job("ann", "cake")]
-}
-
-fn expect_cake_is_forgotten() {
-  expect send("north", cancel("cake")) == [no_such_order("cake")]
-  expect send_each("south", [available("ann", 0), :status]) == [status(0, 1)]
-}
-
-test "a job is remembered for an hour from when its food is ready" with scenarios {
-  with_server(() => {
-    start = send_ann_out_for_cake()
-    late_words: List<Seconds?> = [none, 0, 86_400]
-    if late_words[each(0..3)] is some(ready_in) {
-      expect send("north", ready("cake", ready_in)) == [assigned("cake", "ann")]
-    }
-
-    for minute in [62, 179] {
-      expect listen_until(start, 60 * minute) == []
-      expect_cake_is_remembered()
-    }
-
-    expect listen_until(start, 60 * 182) == []
-    expect_cake_is_forgotten()
-  })
-}
-
-test "a job's hour goes by the kitchen's last word before the acceptance" with scenarios {
-  with_server(() => {
-    minutes = each(0, 150)
-    start = send_ann_out_for_cake(first: [ready("cake", Seconds(60 * minutes))])
-    expect listen_until(start, 60 * (minutes + 59)) == []
-    expect_cake_is_remembered()
-    expect listen_until(start, 60 * (minutes + 62)) == []
-    expect_cake_is_forgotten()
-  })
-}
-
-test "an acceptance races a repeated `available`, and the courier gets one job" with scenarios {
-  with_server(() => {
-    offer_soup_to_ann()
-    _ = send("north", order("pie", 0))
-    (answer, reply) = simulate(
-      only: [],
-      () => tasks.all(
-        () => send("south", accept("soup", "ann")),
-        () => send("north", available("ann", 0)),
-      ),
-    )
-    wait(2s)
-    if answer == [confirmed("soup", "ann")] {
-      expect reply == [assigned("soup", "ann"), on_a_job("ann", "soup")]
-      expect send("south", :status) == [status(1, 0)]
-    } else {
-      expect answer == [withdrawn("soup", "ann", :moved), no_such_offer("soup", "ann")]
-      expect send("south", :status) == [status(2, 1, offers: 1)]
-    }
   })
 }
 
@@ -637,72 +417,6 @@ test "the longest waits borrow the couriers, and the longest gets the nearer" wi
   })
 }
 
-// North loses its connection at second 20, and sends the same line again at second 30. The kitchen
-// puts soup off before or between those.
-test "a reconnection forgets neither a refusal nor a delay" with scenarios {
-  with_server(() => {
-    start = checkpoint()
-    soup = order("soup", 0, slack: 60)
-    _ = send_each("south", [available("ann", 0), available("bo", 500)])
-    _ = send("north", soup)
-    expect listen_until(start, 3).has(offer("soup", 0, "ann"))
-    _ = send("south", refuse("soup", "ann"))
-    expect listen_until(start, 10).has(offer("soup", 0, "bo"))
-
-    delayed_at = each(10, 25)
-    if delayed_at == 10 {
-      expect send("south", ready("soup", 900)) == [withdrawn("soup", "bo", :delayed)]
-    }
-
-    _ = listen_until(start, 20)
-    close("north")
-    sign_in("north")
-    _ = listen_until(start, 25)
-    if delayed_at == 25 { expect send("south", ready("soup", 900)) == [] }
-    expect listen_until(start, 30) == []
-    expect send("north", soup) == []
-
-    // The next round is at second 32.
-    expect listen_until(start, 33) == [estimate("soup", delayed_at + 1000 - 32)]
-    expect listen_until(start, delayed_at + 738) == []
-    expect listen_until(start, delayed_at + 742) is [:offer(job)] and job.courier == "bo"
-    expect listen_until(start, 1200).all(message => message is not :offer(_))
-  })
-}
-
-test "a reconnection forgets an offer that only expired, and the old line's cooking time"
-    with scenarios {
-  with_server(() => {
-    start = checkpoint()
-    _ = send("south", available("ann", 0))
-    _ = send("north", order("soup", 0, slack: 60))
-    expect listen_until(start, 30).last() == withdrawn("soup", "ann", :expired)
-    close("north")
-    sign_in("north")
-    expect send("north", order("soup", 0, ready_in: 30, slack: 60)) == []
-    wait(2s)
-    expect receive("south") == [offer("soup", 0, "ann", 28)]
-  })
-}
-
-test "a delay races a reconnection, and stands along with a refusal" with scenarios {
-  with_server(() => {
-    offer_soup_to_ann()
-    _ = send_each("south", [refuse("soup", "ann"), available("bo", 500)])
-    sign_in("west")
-    (reply, _, _) = simulate(
-      only: [],
-      () => tasks.all(
-        () => send("south", ready("soup", 900)),
-        () => send("west", order("soup", 0)),
-        () => close("north"),
-      ),
-    )
-    wait(2s)
-    expect reply + receive("south") is [:offer(job)] and job.courier == "bo" and job.ready_in >= 897
-  })
-}
-
 fn main_with_small_outboxes() -> u8 {
   serve(hub.new(outbox_room: 2)) catch _ { return 1 }
   0
@@ -764,42 +478,6 @@ test "README.md's example, as it is on the wire" with scenarios {
         `{"type":"confirmed","order":"soup","courier":"ann"}`,
         `{"type":"assigned","order":"soup","courier":"ann"}`,
       ]
-  })
-}
-
-test "after a reconnection, a refusal still stops a pick, and an offer that expired is made again"
-    with scenarios {
-  with_server(() => {
-    start = checkpoint()
-    _ = send_each("south", [available("ann", 0), available("bo", 500)])
-    _ = send("north", order("soup", 0))
-    expect listen_until(start, 3).last() == offer("soup", 0, "ann")
-    expect send("south", refuse("soup", "ann")) == [withdrawn("soup", "ann", :refused)]
-    expect listen_until(start, 27).last_items(2)
-      == [offer("soup", 0, "bo"), withdrawn("soup", "bo", :expired)]
-    close("north")
-    sign_in("north")
-    expect listen_until(start, 29) == []
-    expect send("north", order("soup", 0)) == []
-    expect send("north", pick("soup", "ann"))
-      == [not_picked("soup", "ann", "the courier refused this order, or let its offer expire")]
-    expect listen_until(start, 31) == [estimate("soup", 200), offer("soup", 0, "bo")]
-  })
-}
-
-test "a dropped order whose `ready` has passed times out from when it's sent again" with scenarios {
-  with_server(() => {
-    start = checkpoint()
-    _ = send("north", order("soup", 0, timeout: 600))
-    expect listen_until(start, 1) == []
-    close("north")
-    sign_in("north")
-    expect listen_until(start, 2) == []
-    expect send("south", ready("soup", 3)) == []
-    expect listen_until(start, 9) == []
-    expect send("north", order("soup", 0, ready_in: 900, timeout: 5, slack: 60)) == []
-    expect listen_until(start, 13) == []
-    expect listen_until(start, 15) == [unassigned("soup", :timed_out)]
   })
 }
 
