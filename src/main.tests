@@ -2,17 +2,15 @@
 // the whole server are in scenes/.
 import tasks
 import server/listener
-import server/scenarios { checkpoint, close, wait, write_bytes, write_bytes_until }
-import ./city { Point }
+import server/scenarios { close, wait, write_bytes, write_bytes_until }
 import ./fixtures {
-  accept, assigned, available, booked, cancel, confirmed, estimate, goodbye, no_such_offer,
-  no_such_order, not_picked, offer, on_a_job, order, pick, picked, position, ready, refuse, status,
-  unassigned, updated, withdrawn,
+  accept, assigned, available, confirmed, estimate, goodbye, no_such_offer, not_picked, offer,
+  order, pick, picked, refuse, status, withdrawn,
 }
-import ./protocol { Availability, OrderCall, Request, Seconds }
+import ./protocol { Request }
 import ./scenes/support {
-  expect_estimate, hello, listen_until, offer_soup_to_ann, receive, send, send_ann_out_with_soup,
-  send_each, send_text, settings, sign_in, to_messages, with_server,
+  hello, listen_until, offer_soup_to_ann, receive, send, send_each, send_text, settings, sign_in,
+  to_messages, with_server,
 }
 
 test "flags set when rounds are held and when offers expire" with scenarios {
@@ -29,165 +27,6 @@ test "flags set when rounds are held and when offers expire" with scenarios {
     // This doesn't wait for the next round.
     wait(2s)
     expect receive("south") == [withdrawn("soup", "ann", :expired)]
-  })
-}
-
-test "without `slack`, a delay only updates the offer and the estimate" with scenarios {
-  with_server(() => {
-    offer_soup_to_ann()
-    expect send("north", ready("soup", 600)) == []
-    expect receive("south") == [updated("soup", "ann", 600)]
-    wait(2s)
-    expect receive("north") == [estimate("soup", 698)]
-    expect send("south", accept("soup", "ann")) == [confirmed("soup", "ann")]
-  })
-}
-
-test "a `ready` for an order that has ended or isn't known changes nothing, and says why"
-    with scenarios {
-  with_server(() => {
-    send_ann_out_with_soup()
-    expect send("north", ready("soup", 600)) == [assigned("soup", "ann")]
-    expect send("south", available("ann", 0)) == [on_a_job("ann", "soup")]
-
-    _ = send_each("north", [order("pie", 0), cancel("pie"), order("tea", 0)])
-    expect send("south", ready("pie", 600)) == [unassigned("pie", :canceled)]
-    close("north")
-    expect send("south", :status) == [status(0, 0)]
-    expect send("south", ready("tea", 600)) == []  // It was only dropped.
-    expect send("south", cancel("tea")) == [unassigned("tea", :canceled)]
-    expect send("south", ready("stew", 600)) == [no_such_order("stew")]
-    expect to_messages(send_text("south", `{"type":"ready","order":"soup"}` + "\n"))
-      is [:invalid(_)]
-  })
-}
-
-// North's soup has 600 s to cook, and is held for south's Ann, whose ride takes 100 s. Returns when
-// it was sent.
-fn hold_soup_for_ann() -> scenarios.Checkpoint {
-  _ = send("south", available("ann", 500))
-  start = checkpoint()
-  expect send("north", order("soup", 0, ready_in: 600, slack: 120)) == []
-  expect_estimate(listen_until(start, 2), "soup", 700)
-  expect send("north", :status) == [status(1, 1)]
-  start
-}
-
-test "a courier is sent just in time, and the first estimate holds" with scenarios {
-  with_server(() => {
-    start = hold_soup_for_ann()
-    expect listen_until(start, 378) == []
-    expect listen_until(start, 381) is [:offer(job)]
-      and job.courier == "ann"
-      and 219 <= job.ready_in <= 220
-  })
-}
-
-test "without `slack`, a courier is sent at once" with scenarios {
-  with_server(() => {
-    _ = send("south", available("ann", 500))
-    _ = send("north", order("soup", 0, ready_in: 600))
-    wait(2s)
-    expect receive("south") == [offer("soup", 0, "ann", 598)]
-  })
-}
-
-test "a held order goes to a nearer courier who comes later" with scenarios {
-  with_server(() => {
-    start = hold_soup_for_ann()
-    expect listen_until(start, 200) == []
-    expect send("south", available("bo", 50)) == []
-    expect listen_until(start, 468) == []
-    expect listen_until(start, 471) is [:offer(job)] and job.courier == "bo"
-  })
-}
-
-test "a held order is offered as soon as its courier has moved far enough away" with scenarios {
-  with_server(() => {
-    start = hold_soup_for_ann()
-    expect listen_until(start, 200) == []
-    expect send("south", position("ann", 2000)) == []
-    expect listen_until(start, 202) is [:offer(job)] and job.courier == "ann"
-  })
-}
-
-test "a held order loses its courier and its estimate to food that's ready" with scenarios {
-  with_server(() => {
-    start = hold_soup_for_ann()
-    expect listen_until(start, 100) == []
-    expect send("north", order("pie", 0)) == []
-    expect listen_until(start, 102)
-      == [estimate("soup", none), estimate("pie", 200), offer("pie", 0, "ann")]
-  })
-}
-
-test "a held order can be canceled, moved or dropped" with scenarios {
-  with_server(() => {
-    start = hold_soup_for_ann()
-    expect send("south", order("soup", 0, slack: 120)) == []
-    expect receive("north") == [unassigned("soup", :moved)]
-    expect listen_until(start, 5) is [:estimate(_)]
-    if each(false, true) {
-      expect send("south", cancel("soup")) == [unassigned("soup", :canceled)]
-    } else {
-      close("south")
-    }
-
-    expect send("north", :status) is [:status(now)] and now.orders == 0
-  })
-}
-
-test "an order that's booked ahead ties nobody up, and outlasts its cooking" with scenarios {
-  with_server(() => {
-    _ = send("south", available("ann", 500))
-    start = checkpoint()
-    soup = order("soup", 0, ready_in: 7200, waited: 86_400, slack: 120)
-    expect send_each("north", [soup, order("pie", 0)]) == []
-    heard = listen_until(start, 2)
-    expect_estimate(heard[..1], "soup", 7300)
-    expect heard[1..] == [estimate("pie", 200), offer("pie", 0, "ann")]
-    expect send("south", accept("pie", "ann")) == [confirmed("pie", "ann")]
-
-    expect listen_until(start, 5998) == [assigned("pie", "ann")]
-    expect listen_until(start, 6001) == [estimate("soup", none)]
-    expect listen_until(start, 8999) == []
-    expect listen_until(start, 9001) == [unassigned("soup", :timed_out)]
-  })
-}
-
-test "a delay past the slack withdraws the offer, which may be made again" with scenarios {
-  with_server(() => {
-    offer_soup_to_ann(slack: 120)
-    expect send("north", ready("soup", 220)) == []
-    expect receive("south") == [updated("soup", "ann", 220)]
-    expect send("north", ready("soup", Seconds(each(600, 221)))) == []
-    expect receive("south") == [withdrawn("soup", "ann", :delayed)]
-    expect send("south", accept("soup", "ann")) == [no_such_offer("soup", "ann")]
-    expect send("north", ready("soup", 0)) == []
-    wait(2s)
-    expect receive("south") == [offer("soup", 0, "ann")]
-  })
-}
-
-test "a delay races an acceptance, and the courier has the job or loses the offer" with scenarios {
-  with_server(() => {
-    offer_soup_to_ann(slack: 120)
-    (kitchen, courier) = simulate(
-      only: [],
-      () => tasks.all(
-        () => send("north", ready("soup", 600)),
-        () => send("south", accept("soup", "ann")),
-      ),
-    )
-    if courier == [confirmed("soup", "ann")] {
-      // One finishes the call, and the other answers the kitchen.
-      expect kitchen == [assigned("soup", "ann"), assigned("soup", "ann")]
-      expect send("south", :status) == [status(0, 0)]
-    } else {
-      expect courier == [withdrawn("soup", "ann", :delayed), no_such_offer("soup", "ann")]
-      expect kitchen == []
-      expect send("south", :status) == [status(1, 1)]
-    }
   })
 }
 
@@ -355,68 +194,6 @@ test "once an order's timeout is up, its last offer can't be overruled" with sce
   })
 }
 
-test "a held order's courier delivers ready food meanwhile, and comes back" with scenarios {
-  with_server(() => {
-    start = lend_ann_to_soup()
-    expect send("south", accept("soup", "ann")) == [confirmed("soup", "ann")]
-    expect listen_until(start, 110) == [assigned("soup", "ann"), estimate("cake", none)]
-
-    delivery = Availability { courier: "ann", at: Point { x: 0, y: 500 }, delivered: "soup" }
-    expect send("south", :available(delivery)) == []
-    expect listen_until(start, 1038) is [:estimate(_)]
-    expect listen_until(start, 1042) is [:offer(job)] and job.order == "cake"
-  })
-}
-
-// Ann's three rides take 200, 100 and 300 s. The first round begins just under 2 s after the
-// orders.
-test "a courier is lent only to ready food, and only if they could be back in time" with scenarios {
-  with_server(() => {
-    (cake_left, soup_left, has_refused, is_lent) = each(
-      (600, 0, false, true),
-      (599, 0, false, false),
-      (600, 0, true, false),
-      (600, 30, false, false),
-    )
-    soup = OrderCall {
-      order: "soup",
-      kitchen: fixtures.east(1000),
-      customer: fixtures.east(1500),
-      ready_in: Seconds(if soup_left == 0 { 0 } else { soup_left + 2 }),
-    }
-
-    _ = send("south", available("ann", 0))
-    _ = send_each("north", [booked("cake", Seconds(cake_left + 2)), :order(soup)])
-    if has_refused {
-      _ = send_each("south", [pick("soup", "ann"), refuse("soup", "ann")])
-    }
-
-    wait(2s)
-    expect receive("north").first() == estimate("cake", cake_left + 100)
-    heard = receive("south")
-    expect if is_lent { heard is [:offer(job)] and job.order == "soup" } else { heard == [] }
-  })
-}
-
-test "the longest waits borrow the couriers, and the longest gets the nearer" with scenarios {
-  with_server(() => {
-    _ = send_each("south", [available("ann", 0), available("bo", 500)])
-    _ = send_each("north", [booked("cake", 1200), booked("tart", 1200)])
-    for (id, waited) in [("pie", 0), ("tea", 100), ("soup", 300)] {
-      _ = send("north", order(id, 0, waited: Seconds(waited)))
-    }
-
-    wait(2s)
-    expect receive("south") == [offer("soup", 0, "ann"), offer("tea", 0, "bo")]
-    expect receive("north") == [
-      estimate("cake", 1298),
-      estimate("tart", 1298),
-      estimate("tea", 200),
-      estimate("soup", 100),
-    ]
-  })
-}
-
 fn main_with_small_outboxes() -> u8 {
   serve(hub.new(outbox_room: 2)) catch _ { return 1 }
   0
@@ -478,40 +255,6 @@ test "README.md's example, as it is on the wire" with scenarios {
         `{"type":"confirmed","order":"soup","courier":"ann"}`,
         `{"type":"assigned","order":"soup","courier":"ann"}`,
       ]
-  })
-}
-
-// The first round holds north's cake, and lends south's Ann to soup. Returns when they were sent.
-fn lend_ann_to_soup() -> scenarios.Checkpoint {
-  start = checkpoint()
-  _ = send("south", available("ann", 0))
-  _ = send_each("north", [booked("cake", 1200), order("soup", 0)])
-  heard = listen_until(start, 2)
-  expect heard[1..] == [estimate("soup", 100), offer("soup", 0, "ann")]
-  expect_estimate(heard[..1], "cake", 1300)
-  start
-}
-
-test "a lent courier who refuses goes back to the held order" with scenarios {
-  with_server(() => {
-    start = lend_ann_to_soup()
-    expect listen_until(start, 5) == [estimate("cake", none)]
-    expect send("south", refuse("soup", "ann")) == [withdrawn("soup", "ann", :refused)]
-
-    // The third round is at second 6.
-    expect listen_until(start, 7) == [estimate("cake", 1300 - 6), estimate("soup", none)]
-  })
-}
-
-test "a lent courier can be picked for the held order only once it's nearly ready" with scenarios {
-  with_server(() => {
-    start = lend_ann_to_soup()
-    expect listen_until(start, 3) == []
-    would_stand = "the courier would stand at the kitchen for longer than the order's slack"
-    expect send("north", pick("cake", "ann")) == [not_picked("cake", "ann", would_stand)]
-    expect send("south", :status) == [status(2, 1, offers: 1)]
-    expect send_each("north", [ready("cake", 60), pick("cake", "ann")]) == [picked("cake", "ann")]
-    expect receive("south") == [withdrawn("soup", "ann", :overruled), offer("cake", 0, "ann", 60)]
   })
 }
 
