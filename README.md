@@ -300,6 +300,6 @@ a round, and past its limits on known orders and unsent messages.
 | hub | The state that those share, with an outbox for each gateway |
 | dispatch, offers | The rules for orders, couriers and offers |
 | promises, round_proofs | The terms that dispatch's claims use, and the lemmas behind round's |
-| round, pricing, city | Turn who is waiting into tables of costs, for a plan and then its loans |
+| round, costing, city | Turn who is waiting into tables of costs, for a plan and then its loans |
 | hungarian, ties, matching | Solve that table, choose among equal answers, and check the answer |
 | protocol | The messages |

@@ -5,8 +5,8 @@ import ./city { Point }
 import ./dispatch { Dispatch, Letter }
 import ./fixtures
 import ./protocol {
-  Availability, CourierRef, GatewayId, Job, Match, Message, OrderCall, OrderId, OrderRef, Readiness,
-  Request, Seconds, Sighting, Slack, Unassigned, Withdrawn, WithdrawnReason,
+  Availability, CourierRef, GatewayId, OfferDetails, Match, Message, OrderCall, OrderId, OrderRef,
+  Readiness, Request, Seconds, Sighting, Slack, Unassigned, Withdrawn, WithdrawnReason,
 }
 import ./round { Decision }
 
@@ -35,13 +35,13 @@ type Auditor {
   callbacks: Map<Text, Callback> = Map(),  // by order
   outcomes: Map<Text, Message> = Map(),
   remembered_from: Map<Text, Int> = Map(),
-  dropped_at: Map<Text, Int> = Map(),   // the latest time, even if it was sent again since
-  jobs: Map<Text, Text> = Map(),        // by courier
-  held: Set<Text> = Set(),              // by the latest round
-  last_offers: Map<Text, Job> = Map(),  // by order
+  dropped_at: Map<Text, Int> = Map(),  // the latest time, even if it was sent again since
+  jobs: Map<Text, Text> = Map(),  // by courier
+  held: Set<Text> = Set(),  // by the latest round
+  last_offers: Map<Text, OfferDetails> = Map(),  // by order
   taken: Map<Text, OrderCall> = Map(),  // the line that last opened each order that's known
-  refusals: List<Match> = [],           // of each order that's known, whichever calls it has had
-  delays: Map<Text, Int> = Map(),       // when each of those is ready, if it has had a `ready`
+  refusals: List<Match> = [],  // of each order that's known, whichever calls it has had
+  delays: Map<Text, Int> = Map(),  // when each of those is ready, if it has had a `ready`
   has_seen_assignment: Bool = false,
   has_seen_pick: Bool = false,
 }
@@ -52,16 +52,16 @@ type Auditor {
 fn Auditor.hear(edit self, letters: [Letter]) {
   for Letter { to, message } in letters {
     match message {
-      :offer(job) => {
-        expect @can_be_offered(job.order) and @is_free(job.courier)
-        expect not @jobs.has(job.courier)
-        expect not @calls[job.order].declined_by.has(job.courier)
-        expect not @refusals.has(Match { order: job.order, courier: job.courier })
-        expect not @would_stand_too_long(job.order, job.courier)
-        expect to == @riders[job.courier].gateway
-        expect job == @job(job.order, job.courier)
-        @callbacks[job.order] = Callback { courier: job.courier, gateway: to, made: @now }
-        @last_offers[job.order] = job
+      :offer(offered) => {
+        expect @can_be_offered(offered.order) and @is_free(offered.courier)
+        expect not @jobs.has(offered.courier)
+        expect not @calls[offered.order].declined_by.has(offered.courier)
+        expect not @refusals.has(Match { order: offered.order, courier: offered.courier })
+        expect not @would_stand_too_long(offered.order, offered.courier)
+        expect to == @riders[offered.courier].gateway
+        expect offered == @offer_details(offered.order, offered.courier)
+        @callbacks[offered.order] = Callback { courier: offered.courier, gateway: to, made: @now }
+        @last_offers[offered.order] = offered
       }
       :withdrawn(end) => {
         was_in_time = @is_in_time(Match { order: end.order, courier: end.courier })
@@ -120,8 +120,9 @@ fn Auditor.hear(edit self, letters: [Letter]) {
 
 // If my `order` gets `assigned`, its courier was offered the kitchen and customer that I sent.
 fn Auditor.expect_offered(self, sent: OrderCall, courier: Str) {
-  job = @last_offers[sent.order]
-  expect job.courier == courier and (job.kitchen, job.customer) == (sent.kitchen, sent.customer)
+  offered = @last_offers[sent.order]
+  expect offered.courier == courier
+    and (offered.kitchen, offered.customer) == (sent.kitchen, sent.customer)
 }
 
 // Nobody ever hears of two outcomes for one order.
@@ -159,9 +160,9 @@ fn Auditor.end_callback(edit self, order: Str, courier: Str, to: GatewayId) -> B
   true
 }
 
-fn Auditor.job(self, order: Str, courier: Str) -> Job {
+fn Auditor.offer_details(self, order: Str, courier: Str) -> OfferDetails {
   Call { details, cooked, .. } = @calls[order]
-  Job {
+  OfferDetails {
     order,
     courier,
     kitchen: details.kitchen,
@@ -321,7 +322,7 @@ fn Auditor.hear_dispatcher(edit self, from: GatewayId, choice: Match, letters: [
   its_own = @callbacks.keys().filter(id => id == order)
   others = @callbacks.keys().filter(id => @callbacks[id].courier == courier)
   withdrawals = (its_own + others).map(id => @overruling(id))
-  offer = Letter { to: @riders[courier].gateway, message: :offer(@job(order, courier)) }
+  offer = Letter { to: @riders[courier].gateway, message: :offer(@offer_details(order, courier)) }
   expect letters == withdrawals + [offer, reply]
   @has_seen_pick = true
 }

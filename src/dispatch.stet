@@ -5,11 +5,11 @@ part promises
 
 import ./city { Point }
 import ./offers { Offer, Offers }
-import ./pricing
+import ./costing
 import ./protocol {
-  Availability, Busy, CourierId, CourierRef, Estimate, GatewayId, Job, Match, Message, NotPicked,
-  OrderCall, OrderId, OrderRef, Readiness, Request, Seconds, Sighting, Slack, Status, Unassigned,
-  UnassignedReason, Update, Withdrawn, WithdrawnReason,
+  Availability, Busy, CourierId, CourierRef, Estimate, GatewayId, OfferDetails, Match, Message,
+  NotPicked, OrderCall, OrderId, OrderRef, Readiness, Request, Seconds, Sighting, Slack, Status,
+  Unassigned, UnassignedReason, Update, Withdrawn, WithdrawnReason,
 }
 import ./round { FreeCourier, Snapshot, WaitingOrder, riding_time }
 
@@ -276,7 +276,7 @@ pub fn Dispatch.handle(
 
   // Whatever a dispatcher asks for, nobody is sent to stand about, or back to a job they declined.
   claim every letter in result {
-    if letter.message is :offer(job) { is_fair_offer(old self, job) }
+    if letter.message is :offer(offered) { is_fair_offer(old self, offered) }
   }
 
   // **One reply to a pick.**
@@ -624,7 +624,7 @@ fn Dispatch.waiting_orders(self, now: MonotonicTime) -> Map<OrderId, WaitingOrde
       kitchen: order.kitchen,
       customer: order.customer,
       ready_in: Seconds(order.ready_in(now)),
-      waited: pricing.Wait((now - order.placed_at).seconds()),
+      waited: costing.Wait((now - order.placed_at).seconds()),
       slack: order.slack,
       declined_by: order.declined_by,
     }
@@ -662,8 +662,8 @@ pub fn Dispatch.offer(
 
   // **No standing about.** This goes by the cooking time in the message itself.
   claim every letter in result {
-    if letter.message is :offer(job) and @orders[job.order].slack is some(slack) {
-      job.ready_in - riding_time(@couriers[job.courier].at, job.kitchen) <= slack
+    if letter.message is :offer(offered) and @orders[offered.order].slack is some(slack) {
+      offered.ready_in - riding_time(@couriers[offered.courier].at, offered.kitchen) <= slack
     }
   }
 
@@ -740,7 +740,7 @@ fn Dispatch.pick(
   claim records_lapses(old self, self, now)
   claim settles_offers(old self, self, from, :pick(choice), now, result)
   claim every letter in result {
-    if letter.message is :offer(job) { is_fair_offer(old self, job) }
+    if letter.message is :offer(offered) { is_fair_offer(old self, offered) }
   }
 
   claim pick_replies(result) == 1
@@ -819,7 +819,7 @@ fn Dispatch.send_offer(
   if not @offers.add(pair.order, offer) { return [] }
 
   order = @orders[pair.order]
-  job = Job {
+  offered = OfferDetails {
     order: pair.order,
     courier: pair.courier,
     kitchen: order.kitchen,
@@ -828,7 +828,7 @@ fn Dispatch.send_offer(
     expires_in_ms: timeout.ms(),
   }
 
-  tell(gateway, :offer(job))
+  tell(gateway, :offer(offered))
 }
 
 fn Dispatch.accept(edit self, from: GatewayId, answer: Match, now: MonotonicTime) -> List<Letter> {

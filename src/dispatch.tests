@@ -188,7 +188,8 @@ test "an offer says how long the food has left to cook" {
   _ = dispatch.ask(south, available("ann", 0))
   (elapsed, left) = each((0s, 600), (45s, 555), (600s, 0), (900s, 0))
   _ = tasks.sleep(elapsed)
-  expect dispatch.hold_round() is [Letter { message: :offer(job), .. }] and job.ready_in == left
+  expect dispatch.hold_round() is [Letter { message: :offer(offered), .. }]
+    and offered.ready_in == left
 }
 
 test "only the courier who was asked can accept" {
@@ -246,7 +247,8 @@ test "between orders of equal cost, the longer wait wins" {
   }
 
   _ = dispatch.ask(south, available("ann", 0))
-  expect dispatch.hold_round() is [Letter { message: :offer(job), .. }] and job.order == "30"
+  expect dispatch.hold_round() is [Letter { message: :offer(offered), .. }]
+    and offered.order == "30"
 }
 
 test "an order that came a moment earlier stays ahead when another is canceled" {
@@ -348,7 +350,7 @@ test "a call outlasts its timeout only while a courier is deciding" {
     == tell(south, withdrawn("soup", "ann", :expired)) + tell(north, unassigned("soup", :timed_out))
 }
 
-test "the longest waits and rides that can be asked for are priced" {
+test "the longest waits and rides that can be asked for still have a cost" {
   var dispatch = Dispatch()
   soup = order("soup", -1_000_000, ready_in: 86_400, waited: 86_400, timeout: 86_400)
   _ = dispatch.ask(north, soup)
@@ -466,7 +468,8 @@ test "a kitchen's new time counts from now, and outlasts a repeated order" {
   _ = tasks.sleep(10s)
   expect dispatch.ask(north, roast) == []
   _ = dispatch.ask(south, available("ann", 0))
-  expect dispatch.hold_round() is [Letter { message: :offer(job), .. }] and job.ready_in == left
+  expect dispatch.hold_round() is [Letter { message: :offer(offered), .. }]
+    and offered.ready_in == left
 }
 
 test "an updated offer expires when it would have" {
@@ -524,7 +527,8 @@ test "sending an order again neither gives it a slack nor takes one away" {
   sender = each(north, west)
   _ = dispatch.ask(sender, order("soup", 0, ready_in: 600))
   _ = dispatch.ask(sender, order("pie", 0, ready_in: 600, slack: 120))
-  expect dispatch.hold_round() is [Letter { message: :offer(job), .. }] and job.order == "pie"
+  expect dispatch.hold_round() is [Letter { message: :offer(offered), .. }]
+    and offered.order == "pie"
 }
 
 test "an order with slack and no time to spare lasts until the instant that it's cooked" {

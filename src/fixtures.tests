@@ -1,9 +1,9 @@
 // Short ways for tests to write requests and messages.
 import ./city { Coordinate, Point }
 import ./protocol {
-  Availability, Busy, CourierId, CourierRef, Estimate, Goodbye, Job, Match, Message, NotPicked,
-  OrderCall, OrderId, OrderRef, Parting, Readiness, Request, Seconds, Sighting, Slack, Status,
-  Unassigned, UnassignedReason, Update, Withdrawn, WithdrawnReason,
+  Availability, Busy, CourierId, CourierRef, Estimate, Goodbye, OfferDetails, Match, Message,
+  NotPicked, OrderCall, OrderId, OrderRef, Parting, Readiness, Request, Seconds, Sighting, Slack,
+  Status, Unassigned, UnassignedReason, Update, Withdrawn, WithdrawnReason,
 }
 
 // Most tests happen along one street.
@@ -64,7 +64,7 @@ pub fn status(orders: Size, couriers: Size, offers: Size = 0) -> Message {
 // The offer for `order(id, x)`.
 pub fn offer(id: OrderId, x: Coordinate, courier: CourierId, ready_in: Seconds = 0) -> Message {
   OrderCall { kitchen, customer, .. } = call(id, x)
-  :offer(Job { order: id, courier, kitchen, customer, ready_in, expires_in_ms: 20_000 })
+  :offer(OfferDetails { order: id, courier, kitchen, customer, ready_in, expires_in_ms: 20_000 })
 }
 
 pub fn updated(id: OrderId, courier: CourierId, ready_in: Seconds) -> Message {

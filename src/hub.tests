@@ -202,8 +202,8 @@ test "a round lends every courier that it can, in the best way, and no others" {
     plan = round.plan(state.begin_round())
     state.hold_round(north)
     offers = state.outboxes[north].messages.filter_map(message => {
-      :offer(job) = message else return none
-      some(Match { order: job.order, courier: job.courier })
+      :offer(offered) = message else return none
+      some(Match { order: offered.order, courier: offered.courier })
     })
 
     loans = offers.filter(pair => not plan.has(pair))

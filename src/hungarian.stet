@@ -2,7 +2,7 @@
 // orders × the square of the number of pairs at worst, once each order's couriers are sorted.
 //
 // A pair earns the reward less its cost. Each order and courier has a price, which is never
-// negative, and is zero for one that's left out. A pair's slack is its two prices less what it
+// negative, and is zero for one that's left out. A pair's excess is its two prices less what it
 // earns. That's never negative either, and is zero for a chosen pair. Orders are added one at a
 // time, and all of this stays true of those added so far.
 //
@@ -25,7 +25,7 @@ type Solver {
   choices: List<List<u32>>,
 }
 
-// The best way found so far to take a busy courier from their order. `distance` is the total slack
+// The best way found so far to take a busy courier from their order. `distance` is the total excess
 // of the chain of swaps that leads to it.
 data Lead { courier: Size, price: Int, distance: Int, taken_by: Size }
 
@@ -73,7 +73,7 @@ fn Solver.add_order(edit self, costs: Costs, newcomer: Size) {
   @order_prices[newcomer] = @reward + matching.max_cost  // No pair earns more than this.
   (end, followed) = @shortest_chain(costs, newcomer)
 
-  // These prices leave no slack anywhere along the chain.
+  // These prices leave no excess anywhere along the chain.
   @order_prices[newcomer] -= end.length
   for lead in followed {
     @order_prices[@holder(lead.courier)] -= end.length - lead.distance
@@ -97,7 +97,7 @@ fn Solver.holder(self, courier: Size) -> Size {
   @order_of[courier] else panic("a lead is to a busy courier")
 }
 
-// Finds the chain of swaps that makes room for the newcomer with the least slack, by Dijkstra's
+// Finds the chain of swaps that makes room for the newcomer with the least excess, by Dijkstra's
 // algorithm. Returns its end, and the leads that were followed, nearest first.
 fn Solver.shortest_chain(edit self, costs: Costs, newcomer: Size) -> (ChainEnd, List<Lead>) {
   var leads = List<Lead>(), followed = List<Lead>()

@@ -44,7 +44,7 @@ test "flags set when rounds are held and when offers expire" with scenarios {
     wait(8s)
     expect receive("south") == []
     wait(2s)
-    expect receive("south") is [:offer(job)] and job.expires_in_ms == 3000
+    expect receive("south") is [:offer(offered)] and offered.expires_in_ms == 3000
     wait(1s)
     expect receive("south") == []
 

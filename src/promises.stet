@@ -579,7 +579,7 @@ pub spec fn balances_calls(was: Dispatch, after: Dispatch, letters: [Letter]) ->
 // ## Offers
 
 pub spec fn begins_offer(message: Message, pair: Match) -> Bool {
-  message is :offer(job) and job.order == pair.order and job.courier == pair.courier
+  message is :offer(offered) and offered.order == pair.order and offered.courier == pair.courier
 }
 
 pub spec fn ends_offer(message: Message, pair: Match) -> Bool {
@@ -720,14 +720,14 @@ spec fn stands_too_long(order: Order, courier_at: Point, now: MonotonicTime) -> 
 
 // The courier isn't out on a job, hasn't declined this one, and holds no offer of it, even a lapsed
 // one. By the cooking time in the message itself, they won't stand for longer than its slack.
-spec fn is_fair_offer(state: Dispatch, job: Job) -> Bool {
-  state.orders.get(job.order) is some(order)
-    and state.couriers.get(job.courier) is some(courier)
-    and not state.jobs.has(job.courier)
-    and not order.declined_by.has(job.courier)
-    and state.offers.by_order.get(job.order)?.courier != job.courier
+spec fn is_fair_offer(state: Dispatch, offered: OfferDetails) -> Bool {
+  state.orders.get(offered.order) is some(order)
+    and state.couriers.get(offered.courier) is some(courier)
+    and not state.jobs.has(offered.courier)
+    and not order.declined_by.has(offered.courier)
+    and state.offers.by_order.get(offered.order)?.courier != offered.courier
     and if order.slack is some(slack) {
-      job.ready_in - riding_time(courier.at, job.kitchen) <= slack
+      offered.ready_in - riding_time(courier.at, offered.kitchen) <= slack
     }
 }
 
@@ -762,12 +762,12 @@ spec fn sends_offer(
   gateway = was.couriers.get(pair.courier)?.gateway else return false
   after.offers.by_order.get(pair.order)
       == Offer { courier: pair.courier, gateway, expires_at: now + timeout }
-    and letter is Letter { to, message: :offer(job) }
+    and letter is Letter { to, message: :offer(offered) }
     and to == gateway
-    and (job.order, job.courier) == (pair.order, pair.courier)
-    and (job.kitchen, job.customer) == (order.kitchen, order.customer)
-    and job.ready_in == cooking_left(order, now)
-    and job.expires_in_ms == timeout.ms()
+    and (offered.order, offered.courier) == (pair.order, pair.courier)
+    and (offered.kitchen, offered.customer) == (order.kitchen, order.customer)
+    and offered.ready_in == cooking_left(order, now)
+    and offered.expires_in_ms == timeout.ms()
 }
 
 // ## Rounds

@@ -35,7 +35,7 @@ pub type Request =
   | order(OrderCall)  // opens a call, which `assigned` or `unassigned` finishes
   | cancel(OrderRef)
   | ready(Readiness)         // the kitchen has a new time
-  | available(Availability)  // the courier is free for a job
+  | available(Availability)  // the courier is free for a offered
   | position(Sighting)       // the courier has moved, and may or may not be free
   | unavailable(CourierRef)
   | accept(Match)
@@ -73,7 +73,7 @@ pub type Message =
   | estimate(Estimate)
   | assigned(Match)         // finishes an order's call
   | unassigned(Unassigned)  // finishes an order's call
-  | offer(Job)              // a callback, which `confirmed` or `withdrawn` finishes
+  | offer(OfferDetails)     // a callback, which `confirmed` or `withdrawn` finishes
   | updated(Update)         // doesn't finish the offer
   | confirmed(Match)
   | withdrawn(Withdrawn)
@@ -100,7 +100,7 @@ pub type UnassignedReason =
   | moved         // another connection sent the same order, and has the call now
   | disconnected  // this connection is ending
 
-pub data Job {
+pub data OfferDetails {
   order: OrderId,
   courier: CourierId,
   kitchen: Point,

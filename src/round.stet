@@ -3,14 +3,14 @@ part round_proofs
 
 import ./city { Point, Ride }
 import ./matching { Cost, Costs, Pair }
-import ./pricing
+import ./costing
 import ./protocol { CourierId, Match, OrderId, Seconds, Slack }
 
 pub data WaitingOrder {
   kitchen: Point,
   customer: Point,
   ready_in: Seconds,
-  waited: pricing.Wait,
+  waited: costing.Wait,
   slack: Slack? = none,
   declined_by: Set<CourierId> = Set(),
 }
@@ -32,8 +32,8 @@ pub fn exceeds_slack(ride: Ride, ready_in: Int, slack: Slack?) -> Bool {
 
 // ## What a best plan is
 
-// This and `price` are README.md's formulas. They call neither `city` nor `pricing`, so that they
-// check them both.
+// This and `exact_cost` are README.md's formulas. They call neither `city` nor `costing`, so that
+// they check them both.
 pub spec fn riding_time(from: Point, to: Point) -> Int {
   ((from.x - to.x).abs() + (from.y - to.y).abs() + 4) / 5
 }
@@ -68,24 +68,24 @@ spec fn has_nobody_twice(pairs: [Match]) -> Bool {
   }
 }
 
-spec fn price(order: WaitingOrder, at: Point) -> Int {
+spec fn exact_cost(order: WaitingOrder, at: Point) -> Int {
   ride = riding_time(at, order.kitchen)
   ride + 3 * max(ride, order.ready_in) - 3 * order.waited
 }
 
-spec fn pair_price(snapshot: Snapshot, pair: Match) -> Int {
+spec fn pair_cost(snapshot: Snapshot, pair: Match) -> Int {
   order = snapshot.orders.get(pair.order) else return 0
   courier = snapshot.couriers.get(pair.courier) else return 0
-  price(order, courier.at)
+  exact_cost(order, courier.at)
 }
 
-spec fn total_price(snapshot: Snapshot, pairs: [Match]) -> Int {
-  pairs.sum(pair => pair_price(snapshot, pair))
+spec fn total_cost(snapshot: Snapshot, pairs: [Match]) -> Int {
+  pairs.sum(pair => pair_cost(snapshot, pair))
 }
 
 spec fn is_no_better(snapshot: Snapshot, rival: [Match], pairs: [Match]) -> Bool {
   rival.size < pairs.size
-    or (rival.size == pairs.size and total_price(snapshot, rival) >= total_price(snapshot, pairs))
+    or (rival.size == pairs.size and total_cost(snapshot, rival) >= total_cost(snapshot, pairs))
 }
 
 pub spec fn is_best_plan(snapshot: Snapshot, pairs: [Match]) -> Bool {
@@ -209,7 +209,7 @@ fn cost_table(snapshot: Snapshot) -> Costs {
 }
 
 fn cost_of(order: WaitingOrder, id: CourierId, courier: FreeCourier) -> Cost? {
-  claim is_priced(order, id, courier, result)
+  claim is_right_cell(order, id, courier, result)
 
   if order.declined_by.has(id) { return none }
   ride = city.ride(courier.at, order.kitchen)
@@ -218,7 +218,7 @@ fn cost_of(order: WaitingOrder, id: CourierId, courier: FreeCourier) -> Cost? {
     if delivered_in + city.ride(order.customer, due.kitchen) > due.ready_in { return none }
   }
 
-  pricing.cost(ride, order.ready_in, order.waited)
+  costing.cost(ride, order.ready_in, order.waited)
 }
 
 // ## Who is served

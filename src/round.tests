@@ -5,7 +5,7 @@ fn waiting(
   id: OrderId,
   x: Coordinate,
   ready_in: Seconds = 0,
-  waited: pricing.Wait = 0,
+  waited: costing.Wait = 0,
 ) -> (OrderId, WaitingOrder) {
   (id, WaitingOrder { kitchen: east(x), customer: east(x), ready_in, waited })
 }

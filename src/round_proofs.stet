@@ -1,9 +1,14 @@
 // Why the best matching of a round's table is its best plan, and why that gives the best loans too.
 part of round
 
-spec fn is_priced(order: WaitingOrder, id: CourierId, courier: FreeCourier, cell: Cost?) -> Bool {
+spec fn is_right_cell(
+  order: WaitingOrder,
+  id: CourierId,
+  courier: FreeCourier,
+  cell: Cost?,
+) -> Bool {
   if cell is some(cost) {
-    can_take(order, id, courier) and cost == price(order, courier.at)
+    can_take(order, id, courier) and cost == exact_cost(order, courier.at)
   } else {
     not can_take(order, id, courier)
   }
@@ -15,7 +20,7 @@ spec fn tabulates(snapshot: Snapshot, costs: Costs) -> Bool {
     and costs.courier_count == snapshot.couriers.size
     and every row in 0..costs.rows.size {
       every column in 0..costs.courier_count {
-        is_priced(
+        is_right_cell(
           snapshot.orders.value_at(row),
           snapshot.couriers.key_at(column),
           snapshot.couriers.value_at(column),
@@ -46,7 +51,7 @@ proof fn table_agrees(snapshot: Snapshot, costs: Costs, pairs: [Pair], matches: 
   require tabulates(snapshot, costs) and corresponds(snapshot, pairs, matches)
   claim matching.is_matching(costs, pairs) == is_plan(snapshot, matches)
   claim if is_plan(snapshot, matches) {
-    matching.total_cost(costs, pairs) == total_price(snapshot, matches)
+    matching.total_cost(costs, pairs) == total_cost(snapshot, matches)
   }
 }
 
@@ -72,15 +77,15 @@ proof fn best_matching_is_best_plan(
   }
 }
 
-// A longer wait allows the same plans, and lowers the price of just those that serve that order.
+// A longer wait allows the same plans, and lowers the cost of just those that serve that order.
 proof fn longer_wait_is_cheaper(first: Snapshot, second: Snapshot, id: OrderId, pairs: [Match]) {
   require has_waited_longer(first, second, id)
   claim is_plan(first, pairs) == is_plan(second, pairs)
   claim if is_plan(first, pairs) {
     if serves(pairs, id) {
-      total_price(second, pairs) < total_price(first, pairs)
+      total_cost(second, pairs) < total_cost(first, pairs)
     } else {
-      total_price(second, pairs) == total_price(first, pairs)
+      total_cost(second, pairs) == total_cost(first, pairs)
     }
   }
 }
@@ -127,9 +132,7 @@ proof fn leftovers_agree(
   require lists_borrowers(snapshot, planned, leftovers.orders)
   require lists_held_couriers(snapshot, planned, leftovers.couriers)
   claim is_plan(leftovers, loans) == are_loans(snapshot, planned, loans)
-  claim if is_plan(leftovers, loans) {
-    total_price(leftovers, loans) == total_price(snapshot, loans)
-  }
+  claim if is_plan(leftovers, loans) { total_cost(leftovers, loans) == total_cost(snapshot, loans) }
 
   // The leftovers allow just the pairs that are loans.
   prove every loan: Match {

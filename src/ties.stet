@@ -2,8 +2,8 @@
 // one kitchen can share out their couriers in any way for the same total.
 //
 // The solver's prices say which they are. A matching is as good as the solver's if none of its
-// pairs has slack, and it leaves out no courier who has a price. And of two couriers that an order
-// has no slack with, the one with the higher price costs it less.
+// pairs has any excess, and it leaves out no courier who has a price. And of two couriers that an
+// order has no excess with, the one with the higher price costs it less.
 import bitset { BitSet }
 import ./hungarian { Solution }
 import ./matching { Costs, Pair }

@@ -28,9 +28,9 @@ test "a courier is sent just in time, and the first estimate holds" with scenari
   with_server(() => {
     start = hold_soup_for_ann()
     expect listen_until(start, 378) == []
-    expect listen_until(start, 381) is [:offer(job)]
-      and job.courier == "ann"
-      and 219 <= job.ready_in <= 220
+    expect listen_until(start, 381) is [:offer(offered)]
+      and offered.courier == "ann"
+      and 219 <= offered.ready_in <= 220
   })
 }
 
@@ -49,7 +49,7 @@ test "a held order goes to a nearer courier who comes later" with scenarios {
     expect listen_until(start, 200) == []
     expect send("south", available("bo", 50)) == []
     expect listen_until(start, 468) == []
-    expect listen_until(start, 471) is [:offer(job)] and job.courier == "bo"
+    expect listen_until(start, 471) is [:offer(offered)] and offered.courier == "bo"
   })
 }
 
@@ -58,7 +58,7 @@ test "a held order is offered as soon as its courier has moved far enough away" 
     start = hold_soup_for_ann()
     expect listen_until(start, 200) == []
     expect send("south", position("ann", 2000)) == []
-    expect listen_until(start, 202) is [:offer(job)] and job.courier == "ann"
+    expect listen_until(start, 202) is [:offer(offered)] and offered.courier == "ann"
   })
 }
 

@@ -47,7 +47,11 @@ test "a courier is lent only to ready food, and only if they could be back in ti
     wait(2s)
     expect receive("north").first() == estimate("cake", cake_left + 100)
     heard = receive("south")
-    expect if is_lent { heard is [:offer(job)] and job.order == "soup" } else { heard == [] }
+    expect if is_lent {
+      heard is [:offer(offered)] and offered.order == "soup"
+    } else {
+      heard == []
+    }
   })
 }
 
@@ -81,7 +85,7 @@ test "a held order's courier delivers ready food meanwhile, and comes back" with
     delivery = Availability { courier: "ann", at: Point { x: 0, y: 500 }, delivered: "soup" }
     expect send("south", :available(delivery)) == []
     expect listen_until(start, 1038) is [:estimate(_)]
-    expect listen_until(start, 1042) is [:offer(job)] and job.order == "cake"
+    expect listen_until(start, 1042) is [:offer(offered)] and offered.order == "cake"
   })
 }
 

@@ -167,6 +167,6 @@ test "once an order is forgotten, its id can be used for other places" with scen
     come_back_after(3m, "south")
     expect send_each("south", [:order(distant_soup), available("bo", 0)]) == []
     wait(2s)
-    expect receive("south") is [:offer(job), _] and job.kitchen == distant_soup.kitchen
+    expect receive("south") is [:offer(offered), _] and offered.kitchen == distant_soup.kitchen
   })
 }

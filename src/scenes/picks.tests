@@ -40,8 +40,8 @@ test "a picked courier is offered the order at once, whatever the cost" with sce
 test "a picked courier has the time to answer that the flag sets" with scenarios {
   with_server(flags: ["--offer-timeout", "3s"], () => {
     send_with_ann_and_bo([order("soup", 0)])
-    expect send("north", pick("soup", "bo")) is [:offer(job), :picked(_)]
-      and job.expires_in_ms == 3000
+    expect send("north", pick("soup", "bo")) is [:offer(offered), :picked(_)]
+      and offered.expires_in_ms == 3000
     wait(2.5s)
     expect receive("north") == [estimate("soup", 500)]
     wait(800ms)

@@ -131,7 +131,7 @@ test "a reconnection forgets neither a refusal nor a delay" with scenarios {
     // The next round is at second 32.
     expect listen_until(start, 33) == [estimate("soup", delayed_at + 1000 - 32)]
     expect listen_until(start, delayed_at + 738) == []
-    expect listen_until(start, delayed_at + 742) is [:offer(job)] and job.courier == "bo"
+    expect listen_until(start, delayed_at + 742) is [:offer(offered)] and offered.courier == "bo"
     expect listen_until(start, 1200).all(message => message is not :offer(_))
   })
 }
@@ -201,6 +201,8 @@ test "a delay races a reconnection, and stands along with a refusal" with scenar
       ),
     )
     wait(2s)
-    expect reply + receive("south") is [:offer(job)] and job.courier == "bo" and job.ready_in >= 897
+    expect reply + receive("south") is [:offer(offered)]
+      and offered.courier == "bo"
+      and offered.ready_in >= 897
   })
 }

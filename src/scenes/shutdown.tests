@@ -19,7 +19,7 @@ fn expect_no_loose_ends(heard: [Message], calls: [Text], offers: [Text], parting
   var open_calls = Set.of(calls), open_offers = Set.of(offers)
   for message in heard {
     match message {
-      :offer(job) => expect open_offers.add(job.order)
+      :offer(offered) => expect open_offers.add(offered.order)
       :withdrawn(end) => expect open_offers.swap_remove(end.order)
       :confirmed(end) => expect open_offers.swap_remove(end.order)
       :unassigned(end) => expect open_calls.swap_remove(end.order)
