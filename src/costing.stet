@@ -20,12 +20,10 @@ expect cost(100, 0, 0) == 400
 expect cost(100, 600, 0) == 1900
 expect cost(100, 600, 1000) == -1100
 
-// When couriers are short, the cheaper order is served first. So these say who is never passed
-// over.
-pub proof fn waiting_moves_an_order_up(ride: Ride, ready_in: Seconds, shorter: Wait, longer: Wait) {
-  claim if shorter < longer { cost(ride, ready_in, longer) < cost(ride, ready_in, shorter) }
-}
+// Nothing calls these two lemmas. They guard against a change to the formula, in ways that round's
+// lemmas don't, since those are all about orders whose waits differ.
 
+// Of two orders that have waited as long, it's never cheaper to serve the one that's ready later.
 pub proof fn readier_food_never_costs_more(
   ride: Ride,
   sooner: Seconds,
@@ -35,6 +33,7 @@ pub proof fn readier_food_never_costs_more(
   claim if sooner < later { cost(ride, sooner, waited) <= cost(ride, later, waited) }
 }
 
+// Ties give the longest wait its cheapest courier. This is why that's also its nearest.
 pub proof fn nearer_courier_costs_less(
   nearer: Ride,
   farther: Ride,
