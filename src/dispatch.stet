@@ -533,7 +533,7 @@ fn Dispatch.remove_courier(
   claim records_lapses(old self, self, now)
   claim pick_replies(result) == 0
 
-  letters = @interrupt_courier(id, reason, now)
+  letters = @withdraw_from_courier(id, reason, now)
   @couriers.swap_remove(id)
   letters
 }
@@ -765,8 +765,8 @@ fn Dispatch.overrule(edit self, choice: Match, now: MonotonicTime) -> List<Lette
   claim records_lapses(old self, self, now)
   claim if can_pick(old self, choice, now) { can_pick(self, choice, now) }
 
-  withdrawal = @interrupt(choice.order, :overruled, now)
-  withdrawal + @interrupt_courier(choice.courier, :overruled, now)
+  withdrawal = @withdraw_or_expire(choice.order, :overruled, now)
+  withdrawal + @withdraw_from_courier(choice.courier, :overruled, now)
 }
 
 // Why a pick can't make a new offer. A dispatcher overrules the cost, but not what couriers are
@@ -841,12 +841,8 @@ fn Dispatch.accept(edit self, from: GatewayId, answer: Match, now: MonotonicTime
   claim changes_no_other(old self, self, answer.order) and records_lapses(old self, self, now)
   claim every letter in result { letter.message is not :offer(_) }
 
+  offer = @live_offer(answer, now) else return tell(from, @reply_without_offer(answer))
   Match { order: id, courier } = answer
-  if @endings.get(id)?.outcome == Outcome.assigned(courier) {
-    return tell(from, :confirmed(answer))
-  }
-
-  offer = @live_offer(answer, now) else return tell(from, :no_such_offer(answer))
   _ = @offers.remove(id)
   var order = @orders.swap_remove(id) else panic("only an open order has an offer")
   estimate = order.revise_estimate(id, order.arrival(@couriers[courier].at, now), now)
@@ -867,16 +863,19 @@ fn Dispatch.refuse(edit self, from: GatewayId, answer: Match, now: MonotonicTime
   claim changes_no_other(old self, self, answer.order) and records_lapses(old self, self, now)
   claim every letter in result { letter.message is not :offer(_) }
 
-  Match { order: id, courier } = answer
+  if @live_offer(answer, now) is none { return tell(from, @reply_without_offer(answer)) }
+  [Letter { to: holder, message }] =
+    @withdraw(answer.order, :refused) else panic("a live offer can be withdrawn")
+  tell_both(holder, from, message)
+}
 
-  // A courier can't back out of a job here, since its call has finished.
-  if @endings.get(id)?.outcome == Outcome.assigned(courier) {
-    return tell(from, :confirmed(answer))
+// A courier who has won the order is told so again, even if they refuse. They can't back out of a
+// job here, since its call has finished.
+fn Dispatch.reply_without_offer(self, answer: Match) -> Message {
+  match @endings.get(answer.order)?.outcome {
+    some(:assigned(winner)) if winner == answer.courier => :confirmed(answer)
+    else => :no_such_offer(answer)
   }
-
-  offer = @live_offer(answer, now) else return tell(from, :no_such_offer(answer))
-  _ = @withdraw(id, :refused)
-  tell_both(offer.gateway, from, withdrawn(id, courier, :refused))
 }
 
 // An offer can't be answered once its time is up, even if `expire` has yet to withdraw it.
@@ -885,7 +884,7 @@ fn Dispatch.live_offer(self, answer: Match, now: MonotonicTime) -> Offer? {
   if offer.courier == answer.courier and now < offer.expires_at { offer } else { none }
 }
 
-// Takes back the order's offer, if it has one.
+// Takes back the order's offer, if it has one, for this reason even if its time is up.
 fn Dispatch.withdraw(edit self, id: OrderId, reason: WithdrawnReason) -> List<Letter> {
   claim if (old @offers.by_order).get(id) is some(offer) and reason is :refused | :expired {
     @orders[id].declined_by.has(offer.courier)
@@ -897,8 +896,9 @@ fn Dispatch.withdraw(edit self, id: OrderId, reason: WithdrawnReason) -> List<Le
   tell(offer.gateway, withdrawn(id, offer.courier, reason))
 }
 
-// The same, but an offer whose time is up has expired, even if `expire` has yet to get to it.
-fn Dispatch.interrupt(
+// The same, but an offer whose time is up has expired, even if `expire` has yet to get to it. This
+// is for an order that stays open, whose courier would otherwise be offered it again.
+fn Dispatch.withdraw_or_expire(
   edit self,
   id: OrderId,
   reason: WithdrawnReason,
@@ -911,7 +911,8 @@ fn Dispatch.interrupt(
   @withdraw(id, if now < offer.expires_at { reason } else { :expired })
 }
 
-fn Dispatch.interrupt_courier(
+// Finds the offer by its courier, and then does as `withdraw_or_expire` does.
+fn Dispatch.withdraw_from_courier(
   edit self,
   id: CourierId,
   reason: WithdrawnReason,
@@ -921,7 +922,7 @@ fn Dispatch.interrupt_courier(
   claim balances_offers(old self, self, result)
 
   order = @offers.by_courier.get(id) else return []
-  @interrupt(order, reason, now)
+  @withdraw_or_expire(order, reason, now)
 }
 
 // ## Time
