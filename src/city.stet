@@ -7,6 +7,8 @@ pub type Coordinate = Int where -1_000_000 <= it <= 1_000_000
 pub data Point { x: Coordinate, y: Coordinate }
 pub Point is Json
 
+pub data Route { kitchen: Point, customer: Point }
+
 const meters_per_second = 5
 
 // The seconds that a ride takes. The longest is from one corner of the map to the other.

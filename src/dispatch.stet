@@ -3,7 +3,7 @@
 // the claims use are in promises.stet.
 part promises
 
-import ./city { Point }
+import ./city { Point, Route }
 import ./offers { Offer, Offers }
 import ./costing
 import ./protocol {
@@ -22,28 +22,67 @@ const least_revision = 10s  // A smaller change to an estimate isn't worth a mes
 
 pub data Letter { to: GatewayId, message: Message }
 
-// What tells an order that's sent again from another with the same id.
-data Route { kitchen: Point, customer: Point }
-
-data Order {
-  gateway: GatewayId,
-  kitchen: Point,
-  customer: Point,
-  placed_at: MonotonicTime,
+// What's known of an order until it ends, whichever connections come and go.
+data Facts {
+  route: Route,  // This tells an order that's sent again from another with the same id.
   ready_at: MonotonicTime,
+  has_had_ready: Bool = false,  // whether `ready_at` comes from a `ready`
+  refused_by: Set<CourierId> = Set(),
+}
+
+// Food that's already ready keeps the moment when it was, unless there's more cooking to do.
+fn Facts.set_ready_in(edit self, ready_in: Seconds, now: MonotonicTime) {
+  @ready_at = if ready_in == 0 { min(@ready_at, now) } else { now + ready_in * 1s }
+  @has_had_ready = true
+}
+
+// An open order. All but its facts belong to its call, and are lost with its connection.
+data Order {
+  facts: Facts,
+  gateway: GatewayId,
+  placed_at: MonotonicTime,
   deadline: MonotonicTime,
   timeout: Seconds,
   slack: Slack?,
-  has_had_ready: Bool,  // whether `ready_at` comes from a `ready`
-  refused_by: Set<CourierId>,
-  declined_by: Set<CourierId>,      // those who refused it, or let this call's offer expire
+  // those who let its offer expire, which may never have arrived
+  missed_by: Set<CourierId> = Set(),
   estimate: MonotonicTime? = none,  // the arrival that its gateway was last told
 }
 
-fn Order.route(self) -> Route { Route { kitchen: @kitchen, customer: @customer } }
+// `kept` has the facts of an order that was dropped, whose latest `ready` outranks the call's time.
+fn Order.new(gateway: GatewayId, call: OrderCall, take kept: Facts?, now: MonotonicTime) -> Order {
+  quoted = now + call.ready_in * 1s
+  var facts = kept else Facts { route: call.route(), ready_at: quoted }
+  facts.ready_at = if facts.has_had_ready { max(facts.ready_at, now) } else { quoted }
+  timeout_start = if call.slack is none { now } else { facts.ready_at }
+  Order {
+    facts,
+    gateway,
+    placed_at: now - call.waited * 1s,
+    deadline: timeout_start + call.timeout * 1s,
+    timeout: call.timeout,
+    slack: call.slack,
+  }
+}
+
+// A gateway may reconnect before its old connection is known to be dead.
+fn Order.move_call(edit self, id: OrderId, to: GatewayId) -> List<Letter> {
+  if @gateway == to { return [] }
+  @estimate = none
+  tell(replace(edit @gateway, to), unassigned(id, :moved))
+}
+
+fn Order.is_declined_by(self, courier: CourierId) -> Bool {
+  @facts.refused_by.has(courier) or @missed_by.has(courier)
+}
 
 // The cooking time that's left, in seconds.
-fn Order.ready_in(self, now: MonotonicTime) -> Int { max(@ready_at - now, 0s).seconds() }
+fn Order.ready_in(self, now: MonotonicTime) -> Int { max(@facts.ready_at - now, 0s).seconds() }
+
+fn Order.set_ready_in(edit self, ready_in: Seconds, now: MonotonicTime) {
+  @facts.set_ready_in(ready_in, now)
+  if @slack is not none { @deadline = @facts.ready_at + @timeout * 1s }
+}
 
 fn Order.is_too_early(self, now: MonotonicTime) -> Bool {
   @slack is not none and @ready_in(now) > horizon
@@ -51,22 +90,16 @@ fn Order.is_too_early(self, now: MonotonicTime) -> Bool {
 
 // Whether a courier who set out now would stand at the kitchen for longer than the slack.
 fn Order.exceeds_slack(self, from: Point, now: MonotonicTime) -> Bool {
-  round.exceeds_slack(city.ride(from, @kitchen), @ready_in(now), @slack)
-}
-
-// Food that's already ready keeps the moment when it was, unless there's more cooking to do.
-fn Order.set_ready_in(edit self, ready_in: Seconds, now: MonotonicTime) {
-  @ready_at = if ready_in == 0 { min(@ready_at, now) } else { now + ready_in * 1s }
-  if @slack is not none { @deadline = @ready_at + @timeout * 1s }
-  @has_had_ready = true
+  round.exceeds_slack(city.ride(from, @facts.route.kitchen), @ready_in(now), @slack)
 }
 
 // When the food would reach the customer, if a courier set out now.
 fn Order.arrival(self, from: Point, now: MonotonicTime) -> MonotonicTime {
   claim result == delivery_time(self, from, now)
 
-  pickup = max(now + city.ride(from, @kitchen) * 1s, @ready_at)
-  pickup + city.ride(@kitchen, @customer) * 1s
+  Route { kitchen, customer } = @facts.route
+  pickup = max(now + city.ride(from, kitchen) * 1s, @facts.ready_at)
+  pickup + city.ride(kitchen, customer) * 1s
 }
 
 // Tells its gateway of this arrival, if that's news.
@@ -85,18 +118,17 @@ fn Order.revise_estimate(
 // A courier who accepts a job is removed, until a gateway says that they've delivered it.
 data Courier { gateway: GatewayId, at: Point }
 
-// How an order ended. It's remembered, so that a gateway that missed it can ask again. Its hour
-// runs from when it ended, unless it was assigned before its food was ready.
+// An order that was lost with its connection.
+data Dropped { facts: Facts, at: MonotonicTime }
+
+// How an order ended. It's remembered, so that a gateway that missed it can ask again.
 type Outcome = assigned(CourierId) | canceled | timed_out
 data Ending { outcome: Outcome, route: Route, remembered_from: MonotonicTime }
 
-// What's kept of an order that was lost with its connection. An offer that only expired isn't,
-// since it may never have arrived.
-data Dropped {
-  route: Route,
-  at: MonotonicTime,
-  refused_by: Set<CourierId>,
-  ready_at: MonotonicTime?,  // by the latest `ready`, if it has had one
+// Its hour runs from now, unless it's assigned before its food is ready.
+fn Ending.new(outcome: Outcome, facts: Facts, now: MonotonicTime) -> Ending {
+  remembered_from = if outcome is :assigned(_) { max(now, facts.ready_at) } else { now }
+  Ending { outcome, route: facts.route, remembered_from }
 }
 
 pub type Dispatch {
@@ -111,23 +143,21 @@ pub type Dispatch {
   claim every id, offer in @offers.by_order {
     @orders.has(id)
       and @couriers.has(offer.courier)
-      and not @orders[id].declined_by.has(offer.courier)
+      and not has_declined(@orders[id], offer.courier)
   }
 
   // A job that was declined stays away for as long as its order is open.
   claim every method {
     every id, order in old @orders {
       if @orders.has(id) {
-        every courier in order.declined_by { @orders[id].declined_by.has(courier) }
+        every courier: CourierId {
+          if has_declined(order, courier) { has_declined(@orders[id], courier) }
+        }
       }
     }
   }
 
   // **A refusal outlasts any connection.** It stands until its order has ended or is forgotten.
-  claim every _, order in @orders {
-    every courier in order.refused_by { order.declined_by.has(courier) }
-  }
-
   claim every method {
     every id: OrderId {
       every courier: CourierId {
@@ -152,7 +182,7 @@ pub type Dispatch {
 
   // With slack, an order's timeout runs from when its food is ready.
   claim every _, order in @orders {
-    if order.slack is not none { order.deadline == order.ready_at + order.timeout * 1s }
+    if order.slack is not none { order.deadline == order.facts.ready_at + order.timeout * 1s }
   }
 
   // **No timeout while it cooks.**
@@ -161,7 +191,7 @@ pub type Dispatch {
       if order.slack is not none
           and @endings.get(id) is some(ending)
           and ending.outcome is :timed_out {
-        ending.remembered_from >= order.ready_at
+        ending.remembered_from >= order.facts.ready_at
       }
     }
   }
@@ -174,7 +204,7 @@ pub type Dispatch {
   }
 
   claim every method except [handle, reschedule] {
-    every id, lost in @dropped { lost.ready_at == kitchens_word(old self, id) }
+    every id, _ in @dropped { kitchens_word(self, id) == kitchens_word(old self, id) }
   }
 
   claim every method except [disconnect, drop_order] {
@@ -239,7 +269,7 @@ pub type Dispatch {
   claim every method {
     every id, order in old @orders {
       if @endings.get(id) is some(ending) and ending.outcome is :assigned(_) {
-        ending.remembered_from >= order.ready_at
+        ending.remembered_from >= order.facts.ready_at
       }
     }
   }
@@ -288,8 +318,7 @@ pub fn Dispatch.handle(
   // A gateway only gets a call, or an outcome in place of one, for the places that it sent.
   claim if request is :order(call)
       and open_calls(self, from, call.order) > open_calls(old self, from, call.order) {
-    order = @orders[call.order]
-    (order.kitchen, order.customer) == (call.kitchen, call.customer)
+    places(self, call.order) == (call.kitchen, call.customer)
   }
 
   claim if request is :order(call)
@@ -317,8 +346,9 @@ pub fn Dispatch.handle(
     }
   }
 
-  claim every id, lost in @dropped {
-    lost.ready_at == kitchens_word(old self, id) or (request is :ready(word) and word.order == id)
+  claim every id, _ in @dropped {
+    kitchens_word(self, id) == kitchens_word(old self, id)
+      or (request is :ready(word) and word.order == id)
   }
 
   // A courier's moving never withdraws an offer.
@@ -388,50 +418,28 @@ fn Dispatch.open(edit self, from: GatewayId, call: OrderCall, now: MonotonicTime
   claim balances_offers(old self, self, result)
 
   id = call.order
-  if @route(id) is some(known)
-      and known != Route { kitchen: call.kitchen, customer: call.customer } {
-    return tell(from, :id_in_use(OrderRef { order: id }))
-  }
-
+  if @is_id_in_use(call) { return tell(from, :id_in_use(OrderRef { order: id })) }
   if @endings.get(id) is some(ending) { return tell(from, announcement(id, ending.outcome)) }
+  if edit @orders.get(id) is some(order) { return order.move_call(id, from) }
+  if not @has_room_to_open(id) { return tell(from, unassigned(id, :full)) }
 
-  // A gateway may reconnect before its old connection is known to be dead.
-  if edit @orders.get(id) is some(order) {
-    if order.gateway == from { return [] }
-    order.estimate = none
-    return tell(replace(edit order.gateway, from), unassigned(id, :moved))
-  }
-
-  known_orders = @orders.size + @endings.size + @dropped.size
-  if @orders.size >= max_orders or (known_orders >= max_known_orders and not @dropped.has(id)) {
-    return tell(from, unassigned(id, :full))
-  }
-
-  lost = @dropped.swap_remove(id)
-  refused_by = lost?.refused_by else Set()
-  ready_at = if lost?.ready_at is some(time) { max(time, now) } else { now + call.ready_in * 1s }
-  timeout_start = if call.slack is none { now } else { ready_at }
-  @orders[id] = Order {
-    gateway: from,
-    kitchen: call.kitchen,
-    customer: call.customer,
-    placed_at: now - call.waited * 1s,
-    ready_at,
-    deadline: timeout_start + call.timeout * 1s,
-    timeout: call.timeout,
-    slack: call.slack,
-    has_had_ready: lost?.ready_at is not none,
-    refused_by,
-    declined_by: refused_by,
-  }
-
+  kept = @dropped.swap_remove(id)?.facts
+  @orders[id] = Order(from, call, kept, now)
   []
 }
 
-// Returns none if the order isn't known.
-fn Dispatch.route(self, id: OrderId) -> Route? {
-  if @orders.get(id) is some(order) { return order.route() }
-  @endings.get(id)?.route else @dropped.get(id)?.route
+// Whether the call's id belongs to a known order with other places.
+fn Dispatch.is_id_in_use(self, call: OrderCall) -> Bool {
+  id = call.order
+  known =
+    @orders.get(id)?.facts.route else @endings.get(id)?.route else @dropped.get(id)?.facts.route
+  known is some(route) and route != call.route()
+}
+
+// A dropped order is already counted among those that are known.
+fn Dispatch.has_room_to_open(self, id: OrderId) -> Bool {
+  known_orders = @orders.size + @endings.size + @dropped.size
+  @orders.size < max_orders and (known_orders < max_known_orders or @dropped.has(id))
 }
 
 fn Dispatch.cancel(edit self, from: GatewayId, id: OrderId, now: MonotonicTime) -> List<Letter> {
@@ -446,13 +454,13 @@ fn Dispatch.cancel(edit self, from: GatewayId, id: OrderId, now: MonotonicTime) 
 
   // Its own gateway hears of this when it sends the order again.
   if @dropped.swap_remove(id) is some(lost) {
-    @endings[id] = Ending { outcome: :canceled, route: lost.route, remembered_from: now }
+    @endings[id] = Ending(:canceled, lost.facts, now)
     return tell(from, announcement(id, :canceled))
   }
 
   withdrawal = @withdraw(id, :canceled)
   order = @orders.swap_remove(id) else return tell(from, :no_such_order(OrderRef { order: id }))
-  @endings[id] = Ending { outcome: :canceled, route: order.route(), remembered_from: now }
+  @endings[id] = Ending(:canceled, order.facts, now)
   withdrawal + tell_both(order.gateway, from, announcement(id, :canceled))
 }
 
@@ -472,7 +480,7 @@ fn Dispatch.reschedule(
   if @endings.get(id) is some(ending) { return tell(from, announcement(id, ending.outcome)) }
 
   if edit @dropped.get(id) is some(lost) {
-    lost.ready_at = now + ready_in * 1s
+    lost.facts.set_ready_in(ready_in, now)
     return []
   }
 
@@ -589,13 +597,7 @@ fn Dispatch.drop_order(edit self, id: OrderId, now: MonotonicTime) -> List<Lette
 
   withdrawal = @withdraw(id, :disconnected)
   order = @orders.swap_remove(id) else return []
-  @dropped[id] = Dropped {
-    route: order.route(),
-    at: now,
-    refused_by: order.refused_by,
-    ready_at: if order.has_had_ready { order.ready_at } else { none },
-  }
-
+  @dropped[id] = Dropped { facts: take order.facts, at: now }
   withdrawal + tell(order.gateway, unassigned(id, :disconnected))
 }
 
@@ -621,12 +623,11 @@ fn Dispatch.waiting_orders(self, now: MonotonicTime) -> Map<OrderId, WaitingOrde
     order = @orders[id]
     if @offers.by_order.has(id) or now >= order.deadline or order.is_too_early(now) { continue }
     orders[id] = WaitingOrder {
-      kitchen: order.kitchen,
-      customer: order.customer,
+      route: order.facts.route,
       ready_in: Seconds(order.ready_in(now)),
       waited: costing.Wait((now - order.placed_at).seconds()),
       slack: order.slack,
-      declined_by: order.declined_by,
+      declined_by: order.facts.refused_by.union(order.missed_by),
     }
   }
 
@@ -669,7 +670,7 @@ pub fn Dispatch.offer(
 
   order = @orders.get(chosen.order) else return []
   courier = @couriers.get(chosen.courier) else return []
-  if now >= order.deadline or order.declined_by.has(chosen.courier) { return [] }
+  if now >= order.deadline or order.is_declined_by(chosen.courier) { return [] }
   if order.is_too_early(now) or order.exceeds_slack(courier.at, now) { return [] }
   @send_offer(chosen, now, timeout)
 }
@@ -714,7 +715,7 @@ fn Dispatch.expected_arrival(
     or (chosen is some(name)
       and @couriers.get(name) is some(courier)
       and order.exceeds_slack(courier.at, now))
-  if is_held { order.arrival(order.kitchen, now) } else { none }
+  if is_held { order.arrival(order.facts.route.kitchen, now) } else { none }
 }
 
 fn is_news(told: MonotonicTime?, latest: MonotonicTime?) -> Bool {
@@ -781,7 +782,7 @@ fn Dispatch.obstacle(self, choice: Match, now: MonotonicTime) -> Text? {
   has_lapsed = @offers.by_order.get(choice.order) is some(offer)
     and offer.courier == choice.courier
     and now >= offer.expires_at
-  if has_lapsed or order.declined_by.has(choice.courier) {
+  if has_lapsed or order.is_declined_by(choice.courier) {
     return "the courier refused this order, or let its offer expire"
   }
 
@@ -812,7 +813,7 @@ fn Dispatch.send_offer(
   timeout: Duration,
 ) -> List<Letter> {
   proved require @orders.has(pair.order) and @couriers.has(pair.courier)
-  proved require not @orders[pair.order].declined_by.has(pair.courier)
+  proved require not has_declined(@orders[pair.order], pair.courier)
 
   gateway = @couriers[pair.courier].gateway
   offer = Offer { courier: pair.courier, gateway, expires_at: now + timeout }
@@ -822,8 +823,8 @@ fn Dispatch.send_offer(
   offered = OfferDetails {
     order: pair.order,
     courier: pair.courier,
-    kitchen: order.kitchen,
-    customer: order.customer,
+    kitchen: order.facts.route.kitchen,
+    customer: order.facts.route.customer,
     ready_in: order.ready_in(now),
     expires_in_ms: timeout.ms(),
   }
@@ -847,8 +848,7 @@ fn Dispatch.accept(edit self, from: GatewayId, answer: Match, now: MonotonicTime
   var order = @orders.swap_remove(id) else panic("only an open order has an offer")
   estimate = order.revise_estimate(id, order.arrival(@couriers[courier].at, now), now)
   @couriers.swap_remove(courier)
-  remembered_from = max(now, order.ready_at)
-  @endings[id] = Ending { outcome: :assigned(courier), route: order.route(), remembered_from }
+  @endings[id] = Ending(:assigned(courier), order.facts, now)
   @jobs[courier] = id
   tell_both(offer.gateway, from, :confirmed(answer))
     + estimate
@@ -887,12 +887,12 @@ fn Dispatch.live_offer(self, answer: Match, now: MonotonicTime) -> Offer? {
 // Takes back the order's offer, if it has one, for this reason even if its time is up.
 fn Dispatch.withdraw(edit self, id: OrderId, reason: WithdrawnReason) -> List<Letter> {
   claim if (old @offers.by_order).get(id) is some(offer) and reason is :refused | :expired {
-    @orders[id].declined_by.has(offer.courier)
+    has_declined(@orders[id], offer.courier)
   }
 
   offer = @offers.remove(id) else return []
-  if reason is :refused | :expired { @orders[id].declined_by.add(offer.courier) }
-  if reason is :refused { @orders[id].refused_by.add(offer.courier) }
+  if reason is :refused { @orders[id].facts.refused_by.add(offer.courier) }
+  if reason is :expired { @orders[id].missed_by.add(offer.courier) }
   tell(offer.gateway, withdrawn(id, offer.courier, reason))
 }
 
@@ -963,7 +963,7 @@ pub fn Dispatch.expire(edit self, now: MonotonicTime) -> List<Letter> {
     }
 
     if not @offers.by_order.has(id) and @orders.swap_remove(id) is some(order) {
-      @endings[id] = Ending { outcome: :timed_out, route: order.route(), remembered_from: now }
+      @endings[id] = Ending(:timed_out, order.facts, now)
       letters += tell(order.gateway, announcement(id, :timed_out))
     }
   }

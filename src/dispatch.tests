@@ -68,13 +68,8 @@ test "an order that finds no room can be sent again" {
 
 // Makes it remember 499,999 canceled orders, whose ids are numbers.
 fn Dispatch.fill_all_but_one_place(edit self) {
-  OrderCall { kitchen, customer, .. } = fixtures.call("0", 0)
-  ending = Ending {
-    outcome: :canceled,
-    route: Route { kitchen, customer },
-    remembered_from: Clock.monotonic(),
-  }
-
+  route = fixtures.call("0", 0).route()
+  ending = Ending { outcome: :canceled, route, remembered_from: Clock.monotonic() }
   @endings = Map.of(List.filled_by(499_999, n => n), n => (OrderId("{n}"), ending))
 }
 
@@ -290,7 +285,7 @@ fn ride_for(id: OrderId, calls: [OrderCall], places: [Point]) -> Int? {
 
   _ = dispatch.hold_round()
   offer = try dispatch.offers.by_order.get(id)
-  city.ride(dispatch.couriers[offer.courier].at, dispatch.orders[id].kitchen)
+  city.ride(dispatch.couriers[offer.courier].at, dispatch.orders[id].facts.route.kitchen)
 }
 
 // A town this small is full of ties.
@@ -714,7 +709,7 @@ test "an offer is overruled until the instant that it expires, and from then has
       + tell(west, picked("soup", "bo"))
 
   for (order, courier) in [("soup", "ann"), ("pie", "bo")] {
-    expect dispatch.orders[order].declined_by.has(courier) == (reason is :expired)
+    expect dispatch.orders[order].is_declined_by(courier) == (reason is :expired)
   }
 }
 

@@ -9,12 +9,15 @@ pub spec fn knows(state: Dispatch, id: OrderId) -> Bool {
   state.orders.has(id) or state.endings.has(id) or state.dropped.has(id)
 }
 
+// Returns none unless the order is open or dropped.
+spec fn facts_of(state: Dispatch, id: OrderId) -> Facts? {
+  state.orders.get(id)?.facts else state.dropped.get(id)?.facts
+}
+
 // The kitchen and the customer of an order that the server knows.
 spec fn places(state: Dispatch, id: OrderId) -> (Point, Point)? {
-  if state.orders.get(id) is some(order) { return (order.kitchen, order.customer) }
-  if state.endings.get(id) is some(ending) { return (ending.route.kitchen, ending.route.customer) }
-  lost = try state.dropped.get(id)
-  (lost.route.kitchen, lost.route.customer)
+  route = try (state.endings.get(id)?.route else facts_of(state, id)?.route)
+  (route.kitchen, route.customer)
 }
 
 pub spec fn reuses_id(state: Dispatch, call: OrderCall) -> Bool {
@@ -22,26 +25,31 @@ pub spec fn reuses_id(state: Dispatch, call: OrderCall) -> Bool {
 }
 
 spec fn has_same_details(order: Order, later: Order) -> Bool {
-  (later.kitchen, later.customer) == (order.kitchen, order.customer)
+  later.facts.route == order.facts.route
     and later.placed_at == order.placed_at
     and (later.timeout, later.slack) == (order.timeout, order.slack)
 }
 
 spec fn has_same_times(order: Order, later: Order) -> Bool {
-  (later.ready_at, later.has_had_ready) == (order.ready_at, order.has_had_ready)
+  later.facts.ready_at == order.facts.ready_at
+    and later.facts.has_had_ready == order.facts.has_had_ready
     and later.deadline == order.deadline
 }
 
 // Whether the courier has refused this order, which is open or dropped.
 spec fn has_refused(state: Dispatch, id: OrderId, courier: CourierId) -> Bool {
-  (state.orders.get(id) is some(order) and order.refused_by.has(courier))
-    or (state.dropped.get(id) is some(lost) and lost.refused_by.has(courier))
+  facts_of(state, id) is some(facts) and facts.refused_by.has(courier)
+}
+
+// Whether the courier has refused this order, or let its offer expire in this call.
+spec fn has_declined(order: Order, courier: CourierId) -> Bool {
+  order.facts.refused_by.has(courier) or order.missed_by.has(courier)
 }
 
 // When an open or dropped order's food is ready, if it has had a `ready`.
 spec fn kitchens_word(state: Dispatch, id: OrderId) -> MonotonicTime? {
-  order = state.orders.get(id) else return state.dropped.get(id)?.ready_at
-  if order.has_had_ready { order.ready_at } else { none }
+  facts = try facts_of(state, id)
+  if facts.has_had_ready { facts.ready_at } else { none }
 }
 
 // A known id with other places changes nothing. Otherwise an order that has ended gets the same
@@ -74,14 +82,15 @@ spec fn admits_order(
   }
 
   after.orders.get(id) is some(order)
-    and (order.gateway, order.kitchen, order.customer) == (from, call.kitchen, call.customer)
+    and order.gateway == from
+    and order.facts.route == Route { kitchen: call.kitchen, customer: call.customer }
     and order.placed_at == now - call.waited * 1s
-    and order.ready_at == max(kitchens_word(was, id) else now + call.ready_in * 1s, now)
-    and order.has_had_ready == (kitchens_word(was, id) is not none)
+    and order.facts.ready_at == max(kitchens_word(was, id) else now + call.ready_in * 1s, now)
+    and order.facts.has_had_ready == (kitchens_word(was, id) is not none)
     and (order.timeout, order.slack) == (call.timeout, call.slack)
     and (if call.slack is none { order.deadline == now + call.timeout * 1s })
     and every courier: CourierId {
-      order.declined_by.has(courier) == has_refused(was, id, courier)
+      has_declined(order, courier) == has_refused(was, id, courier)
     }
 }
 
@@ -97,18 +106,18 @@ spec fn takes_new_time(
   letters: [Letter],
 ) -> Bool {
   id = word.order
-  if was.dropped.has(id) {
-    return kitchens_word(after, id) == now + word.ready_in * 1s and letters.is_empty()
-  }
-
-  order = was.orders.get(id)
+  facts = facts_of(was, id)
     else return identical(after, was) and is_told(letters, from, recalled(was, id))
-  later = after.orders.get(id) else return false
-  stays_ready = word.ready_in == 0 and order.ready_at <= now
-  kitchens_word(after, id) == (if stays_ready { order.ready_at } else { now + word.ready_in * 1s })
+  stays_ready = word.ready_in == 0 and facts.ready_at <= now
+  ready_at = if stays_ready { facts.ready_at } else { now + word.ready_in * 1s }
+  if kitchens_word(after, id) != ready_at { return false }
+
+  order = was.orders.get(id) else return letters.is_empty()
+  after.orders.get(id) is some(later)
     and (if order.slack is none { later.deadline == order.deadline })
     and later.gateway == order.gateway
-    and identical(later.declined_by, order.declined_by)
+    and identical(later.facts.refused_by, order.facts.refused_by)
+    and identical(later.missed_by, order.missed_by)
     and passes_on_new_time(was, after, word, now, letters)
 }
 
@@ -162,7 +171,7 @@ spec fn admits_courier(
 spec fn records_lapses(was: Dispatch, after: Dispatch, now: MonotonicTime) -> Bool {
   every id, offer in was.offers.by_order {
     if now >= offer.expires_at and after.orders.get(id) is some(order) {
-      after.offers.by_order.get(id) == offer or order.declined_by.has(offer.courier)
+      after.offers.by_order.get(id) == offer or has_declined(order, offer.courier)
     }
   }
 }
@@ -216,7 +225,7 @@ spec fn settles_acceptance(
     return identical(after, was) and is_told(letters, from, late_reply(was, answer))
   }
 
-  ready_at = was.orders[answer.order].ready_at
+  ready_at = was.orders[answer.order].facts.ready_at
   has_ended(after, answer.order, :assigned(answer.courier), max(now, ready_at))
     and not after.couriers.has(answer.courier)
     and is_told(letters, from, :confirmed(answer))
@@ -225,8 +234,9 @@ spec fn settles_acceptance(
 }
 
 spec fn delivery_time(order: Order, from: Point, now: MonotonicTime) -> MonotonicTime {
-  at_kitchen = now + riding_time(from, order.kitchen) * 1s
-  max(at_kitchen, order.ready_at) + riding_time(order.kitchen, order.customer) * 1s
+  Route { kitchen, customer } = order.facts.route
+  at_kitchen = now + riding_time(from, kitchen) * 1s
+  max(at_kitchen, order.facts.ready_at) + riding_time(kitchen, customer) * 1s
 }
 
 // An acceptance that finishes a call brings an estimate just before its `assigned`, for that
@@ -267,7 +277,7 @@ spec fn settles_refusal(
 
   refused = Withdrawn { order: answer.order, courier: answer.courier, reason: :refused }
   after.orders.get(answer.order) is some(order)
-    and order.refused_by.has(answer.courier)
+    and order.facts.refused_by.has(answer.courier)
     and is_told(letters, from, :withdrawn(refused))
     and is_told(letters, was.offers.by_order[answer.order].gateway, :withdrawn(refused))
 }
@@ -401,7 +411,7 @@ spec fn can_pick(state: Dispatch, choice: Match, now: MonotonicTime) -> Bool {
   state.orders.get(choice.order) is some(order)
     and state.couriers.get(choice.courier) is some(courier)
     and now < order.deadline
-    and not order.declined_by.has(choice.courier)
+    and not has_declined(order, choice.courier)
     and state.offers.by_order.get(choice.order)?.courier != choice.courier
     and not stands_too_long(order, courier.at, now)
 }
@@ -676,11 +686,11 @@ spec fn takes_back(
     and was.orders.get(id) is some(order)
     and after.orders.get(id) is some(later)
     and if why is :refused | :expired {
-      refused_by = if why is :refused { later.refused_by } else { order.refused_by }
-      identical(later, Order { ..order, refused_by, declined_by: later.declined_by })
+      refused_by = if why is :refused { later.facts.refused_by } else { order.facts.refused_by }
+      facts = Facts { ..order.facts, refused_by }
+      identical(later, Order { ..order, facts, missed_by: later.missed_by })
         and every courier: CourierId {
-          later.declined_by.has(courier)
-            == (order.declined_by.has(courier) or courier == offer.courier)
+          has_declined(later, courier) == (has_declined(order, courier) or courier == offer.courier)
         }
     } else {
       identical(later, order)
@@ -701,12 +711,12 @@ spec fn is_free(state: Dispatch, id: CourierId) -> Bool {
 spec fn can_offer(state: Dispatch, pair: Match, now: MonotonicTime) -> Bool {
   is_waiting(state, pair.order, now)
     and is_free(state, pair.courier)
-    and not state.orders[pair.order].declined_by.has(pair.courier)
+    and not has_declined(state.orders[pair.order], pair.courier)
     and not stands_too_long(state.orders[pair.order], state.couriers[pair.courier].at, now)
 }
 
 spec fn cooking_left(order: Order, now: MonotonicTime) -> Int {
-  if now < order.ready_at { (order.ready_at - now).seconds() } else { 0 }
+  if now < order.facts.ready_at { (order.facts.ready_at - now).seconds() } else { 0 }
 }
 
 spec fn is_booked_ahead(order: Order, now: MonotonicTime) -> Bool {
@@ -715,7 +725,7 @@ spec fn is_booked_ahead(order: Order, now: MonotonicTime) -> Bool {
 
 spec fn stands_too_long(order: Order, courier_at: Point, now: MonotonicTime) -> Bool {
   order.slack is some(slack)
-    and cooking_left(order, now) > riding_time(courier_at, order.kitchen) + slack
+    and cooking_left(order, now) > riding_time(courier_at, order.facts.route.kitchen) + slack
 }
 
 // The courier isn't out on a job, hasn't declined this one, and holds no offer of it, even a lapsed
@@ -724,7 +734,7 @@ spec fn is_fair_offer(state: Dispatch, offered: OfferDetails) -> Bool {
   state.orders.get(offered.order) is some(order)
     and state.couriers.get(offered.courier) is some(courier)
     and not state.jobs.has(offered.courier)
-    and not order.declined_by.has(offered.courier)
+    and not has_declined(order, offered.courier)
     and state.offers.by_order.get(offered.order)?.courier != offered.courier
     and if order.slack is some(slack) {
       offered.ready_in - riding_time(courier.at, offered.kitchen) <= slack
@@ -765,7 +775,7 @@ spec fn sends_offer(
     and letter is Letter { to, message: :offer(offered) }
     and to == gateway
     and (offered.order, offered.courier) == (pair.order, pair.courier)
-    and (offered.kitchen, offered.customer) == (order.kitchen, order.customer)
+    and Route { kitchen: offered.kitchen, customer: offered.customer } == order.facts.route
     and offered.ready_in == cooking_left(order, now)
     and offered.expires_in_ms == timeout.ms()
 }
@@ -773,10 +783,12 @@ spec fn sends_offer(
 // ## Rounds
 
 spec fn describes(order: Order, now: MonotonicTime, shown: WaitingOrder) -> Bool {
-  (shown.kitchen, shown.customer, shown.slack) == (order.kitchen, order.customer, order.slack)
+  (shown.route, shown.slack) == (order.facts.route, order.slack)
     and shown.ready_in == cooking_left(order, now)
     and shown.waited == (now - order.placed_at).seconds()
-    and identical(shown.declined_by, order.declined_by)
+    and every courier: CourierId {
+      shown.declined_by.has(courier) == has_declined(order, courier)
+    }
 }
 
 spec fn shows_orders(

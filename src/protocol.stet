@@ -1,7 +1,7 @@
 // The messages on the wire. Each is a JSON object on a line of its own, whose "type" names its
 // case.
 import json { Json }
-import ./city { Point }
+import ./city { Point, Route }
 
 pub type OrderId = Text where 1 <= it.size <= 64
 pub type CourierId = Text where 1 <= it.size <= 64
@@ -52,6 +52,8 @@ pub data OrderCall {
   timeout: Seconds = 1800,  // how long to look for a courier
   slack: Slack? = none,     // the longest that a courier should stand at the kitchen
 }
+
+pub fn OrderCall.route(self) -> Route { Route { kitchen: @kitchen, customer: @customer } }
 
 // The cooking time that's left, counted from now.
 pub data Readiness { order: OrderId, ready_in: Seconds }

@@ -1,14 +1,13 @@
 // Plans one round, from a snapshot of who is waiting and who is free.
 part round_proofs
 
-import ./city { Point, Ride }
+import ./city { Point, Ride, Route }
 import ./matching { Cost, Costs, Pair }
 import ./costing
 import ./protocol { CourierId, Match, OrderId, Seconds, Slack }
 
 pub data WaitingOrder {
-  kitchen: Point,
-  customer: Point,
+  route: Route,
   ready_in: Seconds,
   waited: costing.Wait,
   slack: Slack? = none,
@@ -40,9 +39,9 @@ pub spec fn riding_time(from: Point, to: Point) -> Int {
 
 // How long it takes to deliver the order, and then get to another kitchen.
 spec fn detour(from: Point, order: WaitingOrder, next_kitchen: Point) -> Int {
-  riding_time(from, order.kitchen)
-    + riding_time(order.kitchen, order.customer)
-    + riding_time(order.customer, next_kitchen)
+  riding_time(from, order.route.kitchen)
+    + riding_time(order.route.kitchen, order.route.customer)
+    + riding_time(order.route.customer, next_kitchen)
 }
 
 spec fn can_take(order: WaitingOrder, id: CourierId, courier: FreeCourier) -> Bool {
@@ -69,7 +68,7 @@ spec fn has_nobody_twice(pairs: [Match]) -> Bool {
 }
 
 spec fn exact_cost(order: WaitingOrder, at: Point) -> Int {
-  ride = riding_time(at, order.kitchen)
+  ride = riding_time(at, order.route.kitchen)
   ride + 3 * max(ride, order.ready_in) - 3 * order.waited
 }
 
@@ -100,7 +99,7 @@ spec fn holds(snapshot: Snapshot, pair: Match) -> Bool {
   snapshot.orders.get(pair.order) is some(order)
     and snapshot.couriers.get(pair.courier) is some(courier)
     and order.slack is some(slack)
-    and order.ready_in - riding_time(courier.at, order.kitchen) > slack
+    and order.ready_in - riding_time(courier.at, order.route.kitchen) > slack
 }
 
 // The courier could deliver the other order, and be back when the planned one's food is ready.
@@ -108,7 +107,7 @@ spec fn is_back_in_time(snapshot: Snapshot, pair: Match, other: OrderId) -> Bool
   snapshot.orders.get(pair.order) is some(mine)
     and snapshot.orders.get(other) is some(theirs)
     and snapshot.couriers.get(pair.courier) is some(courier)
-    and detour(courier.at, theirs, mine.kitchen) <= mine.ready_in
+    and detour(courier.at, theirs, mine.route.kitchen) <= mine.ready_in
 }
 
 spec fn can_lend(snapshot: Snapshot, planned: [Match], loan: Match) -> Bool {
@@ -176,7 +175,7 @@ fn held_couriers(snapshot: Snapshot, planned: [Match]) -> Map<CourierId, FreeCou
   for n, pair in planned {
     invariant lists_held_couriers(snapshot, planned[..n], couriers)
 
-    WaitingOrder { kitchen, ready_in, slack, .. } = snapshot.orders[pair.order]
+    WaitingOrder { route: Route { kitchen, .. }, ready_in, slack, .. } = snapshot.orders[pair.order]
     at = snapshot.couriers[pair.courier].at
     if exceeds_slack(city.ride(at, kitchen), ready_in, slack) {
       couriers[pair.courier] = FreeCourier { at, due: Pickup { kitchen, ready_in } }
@@ -212,10 +211,10 @@ fn cost_of(order: WaitingOrder, id: CourierId, courier: FreeCourier) -> Cost? {
   claim is_right_cell(order, id, courier, result)
 
   if order.declined_by.has(id) { return none }
-  ride = city.ride(courier.at, order.kitchen)
+  ride = city.ride(courier.at, order.route.kitchen)
   if courier.due is some(due) {
-    delivered_in = ride + city.ride(order.kitchen, order.customer)
-    if delivered_in + city.ride(order.customer, due.kitchen) > due.ready_in { return none }
+    delivered_in = ride + city.ride(order.route.kitchen, order.route.customer)
+    if delivered_in + city.ride(order.route.customer, due.kitchen) > due.ready_in { return none }
   }
 
   costing.cost(ride, order.ready_in, order.waited)
@@ -235,7 +234,7 @@ pub proof fn nobody_jumps_the_line(snapshot: Snapshot, pairs: [Match], at: Size,
   spec mine = snapshot.orders[id]
   spec theirs = snapshot.orders[pairs[at].order]
   spec instead = Match { order: id, courier: pairs[at].courier }
-  claim if mine.kitchen == theirs.kitchen
+  claim if mine.route.kitchen == theirs.route.kitchen
       and mine.ready_in <= theirs.ready_in
       and mine.waited > theirs.waited
       and can_pair(snapshot, instead) {

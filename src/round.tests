@@ -7,7 +7,7 @@ fn waiting(
   ready_in: Seconds = 0,
   waited: costing.Wait = 0,
 ) -> (OrderId, WaitingOrder) {
-  (id, WaitingOrder { kitchen: east(x), customer: east(x), ready_in, waited })
+  (id, WaitingOrder { route: Route { kitchen: east(x), customer: east(x) }, ready_in, waited })
 }
 
 fn free(id: CourierId, x: Coordinate) -> (CourierId, FreeCourier) {

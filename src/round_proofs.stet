@@ -117,7 +117,7 @@ spec fn lists_held_couriers(
     and every pair in planned {
       if holds(snapshot, pair) {
         order = snapshot.orders[pair.order]
-        due = Pickup { kitchen: order.kitchen, ready_in: order.ready_in }
+        due = Pickup { kitchen: order.route.kitchen, ready_in: order.ready_in }
         couriers.get(pair.courier) == FreeCourier { at: snapshot.couriers[pair.courier].at, due }
       }
     }
