@@ -4,6 +4,7 @@
 part promises
 
 import ./city { Point, Route }
+import ./holds
 import ./offers { Offer, Offers }
 import ./costing
 import ./protocol {
@@ -17,7 +18,6 @@ pub const max_orders = 2_000
 pub const max_couriers = 5_000
 const max_known_orders = 500_000  // This counts the open ones, and those that are remembered.
 const memory_span = 1h  // How long an order is remembered once it has ended or been dropped.
-const horizon = 1_200  // An order with slack joins the rounds with this many seconds left to cook.
 const least_revision = 10s  // A smaller change to an estimate isn't worth a message.
 
 pub data Letter { to: GatewayId, message: Message }
@@ -84,13 +84,17 @@ fn Order.set_ready_in(edit self, ready_in: Seconds, now: MonotonicTime) {
   if @slack is not none { @deadline = @facts.ready_at + @timeout * 1s }
 }
 
-fn Order.is_too_early(self, now: MonotonicTime) -> Bool {
-  @slack is not none and @ready_in(now) > horizon
+// These three are explained in holds.stet. `from` is where the courier would set out from now.
+fn Order.is_held(self, from: Point, now: MonotonicTime) -> Bool {
+  holds.is_held(@slack, @ready_in(now), city.ride(from, @facts.route.kitchen))
 }
 
-// Whether a courier who set out now would stand at the kitchen for longer than the slack.
+fn Order.is_booked_ahead(self, now: MonotonicTime) -> Bool {
+  holds.is_booked_ahead(@slack, @ready_in(now))
+}
+
 fn Order.exceeds_slack(self, from: Point, now: MonotonicTime) -> Bool {
-  round.exceeds_slack(city.ride(from, @facts.route.kitchen), @ready_in(now), @slack)
+  holds.exceeds_slack(@slack, @ready_in(now), city.ride(from, @facts.route.kitchen))
 }
 
 // When the food would reach the customer, if a courier set out now.
@@ -621,7 +625,7 @@ fn Dispatch.waiting_orders(self, now: MonotonicTime) -> Map<OrderId, WaitingOrde
     }
 
     order = @orders[id]
-    if @offers.by_order.has(id) or now >= order.deadline or order.is_too_early(now) { continue }
+    if @offers.by_order.has(id) or now >= order.deadline or order.is_booked_ahead(now) { continue }
     orders[id] = WaitingOrder {
       route: order.facts.route,
       ready_in: Seconds(order.ready_in(now)),
@@ -671,7 +675,7 @@ pub fn Dispatch.offer(
   order = @orders.get(chosen.order) else return []
   courier = @couriers.get(chosen.courier) else return []
   if now >= order.deadline or order.is_declined_by(chosen.courier) { return [] }
-  if order.is_too_early(now) or order.exceeds_slack(courier.at, now) { return [] }
+  if order.is_held(courier.at, now) { return [] }
   @send_offer(chosen, now, timeout)
 }
 
@@ -710,11 +714,11 @@ fn Dispatch.expected_arrival(
     return order.arrival(@couriers[offer.courier].at, now)
   }
 
-  // One that only came due while the round was solved is still held, so that it keeps its estimate.
-  is_held = order.is_too_early(began)
+  // holds.stet says why one of these goes by the round's start.
+  is_held = order.is_booked_ahead(began)
     or (chosen is some(name)
       and @couriers.get(name) is some(courier)
-      and order.exceeds_slack(courier.at, now))
+      and order.is_held(courier.at, now))
   if is_held { order.arrival(order.facts.route.kitchen, now) } else { none }
 }
 

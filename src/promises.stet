@@ -701,7 +701,7 @@ spec fn is_waiting(state: Dispatch, id: OrderId, now: MonotonicTime) -> Bool {
   state.orders.get(id) is some(order)
     and now < order.deadline
     and not state.offers.by_order.has(id)
-    and not is_booked_ahead(order, now)
+    and not is_too_early(order, now)
 }
 
 spec fn is_free(state: Dispatch, id: CourierId) -> Bool {
@@ -719,7 +719,7 @@ spec fn cooking_left(order: Order, now: MonotonicTime) -> Int {
   if now < order.facts.ready_at { (order.facts.ready_at - now).seconds() } else { 0 }
 }
 
-spec fn is_booked_ahead(order: Order, now: MonotonicTime) -> Bool {
+spec fn is_too_early(order: Order, now: MonotonicTime) -> Bool {
   order.slack is not none and cooking_left(order, now) > 1_200
 }
 

@@ -2,6 +2,7 @@
 part round_proofs
 
 import ./city { Point, Ride, Route }
+import ./holds
 import ./matching { Cost, Costs, Pair }
 import ./costing
 import ./protocol { CourierId, Match, OrderId, Seconds, Slack }
@@ -23,11 +24,6 @@ pub data Snapshot { orders: Map<OrderId, WaitingOrder>, couriers: Map<CourierId,
 
 // Each loan has the courier of an order that the plan holds.
 pub data Decision { plan: List<Match>, loans: List<Match> }
-
-// Whether a courier with this ride would stand at the kitchen for longer than the slack.
-pub fn exceeds_slack(ride: Ride, ready_in: Int, slack: Slack?) -> Bool {
-  slack is some(longest) and ready_in > ride + longest
-}
 
 // ## What a best plan is
 
@@ -95,11 +91,12 @@ pub spec fn is_best_plan(snapshot: Snapshot, pairs: [Match]) -> Bool {
 
 // ## What the best loans are
 
-spec fn holds(snapshot: Snapshot, pair: Match) -> Bool {
+spec fn is_held_pair(snapshot: Snapshot, pair: Match) -> Bool {
   snapshot.orders.get(pair.order) is some(order)
     and snapshot.couriers.get(pair.courier) is some(courier)
     and order.slack is some(slack)
-    and order.ready_in - riding_time(courier.at, order.route.kitchen) > slack
+    and (order.ready_in - riding_time(courier.at, order.route.kitchen) > slack
+      or order.ready_in > 1_200)
 }
 
 // The courier could deliver the other order, and be back when the planned one's food is ready.
@@ -117,7 +114,7 @@ spec fn can_lend(snapshot: Snapshot, planned: [Match], loan: Match) -> Bool {
     and not order.declined_by.has(loan.courier)
     and any pair in planned {
       pair.courier == loan.courier
-        and holds(snapshot, pair)
+        and is_held_pair(snapshot, pair)
         and is_back_in_time(snapshot, pair, loan.order)
     }
 }
@@ -177,7 +174,7 @@ fn held_couriers(snapshot: Snapshot, planned: [Match]) -> Map<CourierId, FreeCou
 
     WaitingOrder { route: Route { kitchen, .. }, ready_in, slack, .. } = snapshot.orders[pair.order]
     at = snapshot.couriers[pair.courier].at
-    if exceeds_slack(city.ride(at, kitchen), ready_in, slack) {
+    if holds.is_held(slack, ready_in, city.ride(at, kitchen)) {
       couriers[pair.courier] = FreeCourier { at, due: Pickup { kitchen, ready_in } }
     }
   }

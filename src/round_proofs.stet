@@ -112,10 +112,10 @@ spec fn lists_held_couriers(
   couriers: Map<CourierId, FreeCourier>,
 ) -> Bool {
   (every id, _ in couriers {
-    any pair in planned { pair.courier == id and holds(snapshot, pair) }
+    any pair in planned { pair.courier == id and is_held_pair(snapshot, pair) }
   })
     and every pair in planned {
-      if holds(snapshot, pair) {
+      if is_held_pair(snapshot, pair) {
         order = snapshot.orders[pair.order]
         due = Pickup { kitchen: order.route.kitchen, ready_in: order.ready_in }
         couriers.get(pair.courier) == FreeCourier { at: snapshot.couriers[pair.courier].at, due }
