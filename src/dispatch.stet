@@ -12,7 +12,7 @@ import ./protocol {
   NotPicked, OrderCall, OrderId, OrderRef, Readiness, Request, Seconds, Sighting, Slack, Status,
   Unassigned, UnassignedReason, Update, Withdrawn, WithdrawnReason,
 }
-import ./round { FreeCourier, Snapshot, WaitingOrder, riding_time }
+import ./round { Snapshot, WaitingOrder, riding_time }
 
 pub const max_orders = 2_000
 pub const max_couriers = 5_000
@@ -638,16 +638,14 @@ fn Dispatch.waiting_orders(self, now: MonotonicTime) -> Map<OrderId, WaitingOrde
   orders
 }
 
-fn Dispatch.free_couriers(self) -> Map<CourierId, FreeCourier> {
+fn Dispatch.free_couriers(self) -> Map<CourierId, Point> {
   claim shows_couriers(self, result)
 
-  var couriers = Map<CourierId, FreeCourier>()
+  var couriers = Map<CourierId, Point>()
   for id, courier in @couriers {
-    invariant every key, shown in couriers {
-      is_free(self, key) and shown == FreeCourier { at: @couriers[key].at }
-    }
+    invariant every key, shown in couriers { is_free(self, key) and shown == @couriers[key].at }
 
-    if not @offers.by_courier.has(id) { couriers[id] = FreeCourier { at: courier.at } }
+    if not @offers.by_courier.has(id) { couriers[id] = courier.at }
   }
 
   couriers

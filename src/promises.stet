@@ -804,13 +804,10 @@ spec fn shows_orders(
     }
 }
 
-spec fn shows_couriers(state: Dispatch, couriers: Map<CourierId, FreeCourier>) -> Bool {
+spec fn shows_couriers(state: Dispatch, couriers: Map<CourierId, Point>) -> Bool {
   (every id, _ in state.couriers {
     if is_free(state, id) { couriers.has(id) }
-  })
-    and every id, shown in couriers {
-      is_free(state, id) and shown == FreeCourier { at: state.couriers[id].at }
-    }
+  }) and every id, shown in couriers { is_free(state, id) and shown == state.couriers[id].at }
 }
 
 // A round is given every order that's waiting and every courier who is free, as they are now, and

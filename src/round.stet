@@ -1,11 +1,11 @@
-// Plans one round, from a snapshot of who is waiting and who is free. The terms that the claims use
-// are in round/promises.stet, and the lemmas behind them are in round/proofs.stet.
+// Decides one round, from a snapshot of who is waiting and who is free. The terms that the claims
+// use are in round/promises.stet, and the lemmas behind them are in round/proofs.stet.
 part round/promises, round/proofs
 
-import ./city { Point, Ride, Route }
+import ./city { Point, Route }
+import ./costing
 import ./holds
 import ./matching { Cost, Costs, Pair }
-import ./costing
 import ./protocol { CourierId, Match, OrderId, Seconds, Slack }
 
 pub data WaitingOrder {
@@ -16,12 +16,9 @@ pub data WaitingOrder {
   declined_by: Set<CourierId> = Set(),
 }
 
-// Only a courier who is being lent is due anywhere.
-pub data FreeCourier { at: Point, due: Pickup? = none }
-pub data Pickup { kitchen: Point, ready_in: Seconds }
-
-// Where plans tie, the order that comes first here is served first, and gets the nearer courier.
-pub data Snapshot { orders: Map<OrderId, WaitingOrder>, couriers: Map<CourierId, FreeCourier> }
+// Who was waiting when the round began, and where each free courier was. In a tie, the order that
+// comes first here is served first, and gets the nearer courier.
+pub data Snapshot { orders: Map<OrderId, WaitingOrder>, couriers: Map<CourierId, Point> }
 
 // Each loan has the courier of an order that the plan holds.
 pub data Decision { plan: List<Match>, loans: List<Match> }
@@ -38,14 +35,63 @@ pub fn decide(snapshot: Snapshot) -> Decision {
   }
 
   planned = plan(snapshot)
-  leftovers = Snapshot {
-    orders: borrowers(snapshot, planned),
-    couriers: held_couriers(snapshot, planned),
-  }
+  Decision { plan: planned, loans: lend(snapshot, planned) }
+}
 
-  loans = plan(leftovers)
-  proof best_plan_of_leftovers(snapshot, planned, leftovers, loans)
-  Decision { plan: planned, loans }
+// ## The plan
+
+pub fn plan(snapshot: Snapshot) -> List<Match> {
+  claim is_best_plan(snapshot, result)
+
+  plan_table(snapshot).best_matches()
+}
+
+fn plan_table(snapshot: Snapshot) -> Table {
+  claim tabulates(snapshot, :planning, result)
+
+  Snapshot { orders, couriers } = snapshot
+  rows = orders.map((_, order) => couriers.map((id, at) => cost_of(order, id, at)))
+  Table(orders.keys(), couriers.keys(), rows)
+}
+
+fn cost_of(order: WaitingOrder, courier: CourierId, at: Point) -> Cost? {
+  claim (result is none) == order.declined_by.has(courier)
+  claim if result is some(cost) { cost == exact_cost(order, at) }
+
+  if order.declined_by.has(courier) { return none }
+  costing.cost(city.ride(at, order.route.kitchen), order.ready_in, order.waited)
+}
+
+// ## The loans
+
+// A held order's courier, who is due at its kitchen when its food is ready.
+data HeldCourier { at: Point, due_at: Point, due_in: Seconds }
+
+fn HeldCourier.has_time_for(self, route: Route) -> Bool {
+  claim result == (detour(@at, route, @due_at) <= @due_in)
+
+  delivered_in = city.ride(@at, route.kitchen) + city.ride(route.kitchen, route.customer)
+  delivered_in + city.ride(route.customer, @due_at) <= @due_in
+}
+
+fn lend(snapshot: Snapshot, planned: [Match]) -> List<Match> {
+  proved require is_choice(snapshot, :planning, planned)
+  claim are_best_loans(snapshot, planned, result)
+
+  loan_table(snapshot, planned).best_matches()
+}
+
+fn loan_table(snapshot: Snapshot, planned: [Match]) -> Table {
+  proved require is_choice(snapshot, :planning, planned)
+  claim tabulates(snapshot, :lending(planned), result)
+
+  orders = borrowers(snapshot, planned)
+  couriers = held_couriers(snapshot, planned)
+  rows = orders.map((_, order) => couriers.map((id, held) => {
+    if held.has_time_for(order.route) { cost_of(order, id, held.at) } else { none }
+  }))
+
+  Table(orders.keys(), couriers.keys(), rows)
 }
 
 // The orders that have no courier and no cooking time left.
@@ -58,56 +104,55 @@ fn borrowers(snapshot: Snapshot, planned: [Match]) -> Map<OrderId, WaitingOrder>
   orders
 }
 
-// The couriers whose orders are held, each of whom is due at that order's kitchen.
-fn held_couriers(snapshot: Snapshot, planned: [Match]) -> Map<CourierId, FreeCourier> {
-  proved require is_plan(snapshot, planned)
+fn held_couriers(snapshot: Snapshot, planned: [Match]) -> Map<CourierId, HeldCourier> {
+  proved require is_choice(snapshot, :planning, planned)
   claim lists_held_couriers(snapshot, planned, result)
 
-  var couriers = Map<CourierId, FreeCourier>()
+  var couriers = Map<CourierId, HeldCourier>()
   for n, pair in planned {
     invariant lists_held_couriers(snapshot, planned[..n], couriers)
 
-    WaitingOrder { route: Route { kitchen, .. }, ready_in, slack, .. } = snapshot.orders[pair.order]
-    at = snapshot.couriers[pair.courier].at
-    if holds.is_held(slack, ready_in, city.ride(at, kitchen)) {
-      couriers[pair.courier] = FreeCourier { at, due: Pickup { kitchen, ready_in } }
+    WaitingOrder { route, ready_in, slack, .. } = snapshot.orders[pair.order]
+    at = snapshot.couriers[pair.courier]
+    if holds.is_held(slack, ready_in, city.ride(at, route.kitchen)) {
+      couriers[pair.courier] = HeldCourier { at, due_at: route.kitchen, due_in: ready_in }
     }
   }
 
   couriers
 }
 
-pub fn plan(snapshot: Snapshot) -> List<Match> {
-  claim is_best_plan(snapshot, result)
+// ## Solving either
 
-  costs = cost_table(snapshot)
-  pairs = matching.best_matching(costs)
-  matches = pairs.map(pair => Match {
-    order: snapshot.orders.key_at(pair.order),
-    courier: snapshot.couriers.key_at(pair.courier),
-  })
+// Costs for the solver, with the ids that their rows and columns stand for.
+data Table { orders: List<OrderId>, couriers: List<CourierId>, costs: Costs }
 
-  proof best_matching_is_best_plan(snapshot, costs, pairs, matches)
-  matches
+fn Table.new(
+  take orders: List<OrderId>,
+  take couriers: List<CourierId>,
+  take rows: List<List<Cost?>>,
+) -> Table {
+  costs = Costs { courier_count: couriers.size, rows }
+  Table { orders, couriers, costs }
 }
 
-fn cost_table(snapshot: Snapshot) -> Costs {
-  claim tabulates(snapshot, result)
-
-  Snapshot { orders, couriers } = snapshot
-  rows = orders.map((_, order) => couriers.map((id, courier) => cost_of(order, id, courier)))
-  Costs { courier_count: couriers.size, rows }
-}
-
-fn cost_of(order: WaitingOrder, id: CourierId, courier: FreeCourier) -> Cost? {
-  claim is_right_cell(order, id, courier, result)
-
-  if order.declined_by.has(id) { return none }
-  ride = city.ride(courier.at, order.route.kitchen)
-  if courier.due is some(due) {
-    delivered_in = ride + city.ride(order.route.kitchen, order.route.customer)
-    if delivered_in + city.ride(order.route.customer, due.kitchen) > due.ready_in { return none }
+fn Table.best_matches(self) -> List<Match> {
+  claim every snapshot: Snapshot {
+    every stage: Stage {
+      if tabulates(snapshot, stage, self) { is_best(snapshot, stage, result) }
+    }
   }
 
-  costing.cost(ride, order.ready_in, order.waited)
+  pairs = matching.best_matching(@costs)
+  matches =
+    pairs.map(pair => Match { order: @orders[pair.order], courier: @couriers[pair.courier] })
+  prove every snapshot: Snapshot {
+    every stage: Stage {
+      if tabulates(snapshot, stage, self) { is_best(snapshot, stage, matches) }
+    }
+  } by {
+    best_matching_is_best(snapshot, stage, self, pairs, matches)
+  }
+
+  matches
 }

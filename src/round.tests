@@ -10,13 +10,11 @@ fn waiting(
   (id, WaitingOrder { route: Route { kitchen: east(x), customer: east(x) }, ready_in, waited })
 }
 
-fn free(id: CourierId, x: Coordinate) -> (CourierId, FreeCourier) {
-  (id, FreeCourier { at: east(x) })
-}
+fn free(id: CourierId, x: Coordinate) -> (CourierId, Point) { (id, east(x)) }
 
 fn planned(
   take orders: List<(OrderId, WaitingOrder)>,
-  take couriers: List<(CourierId, FreeCourier)>,
+  take couriers: List<(CourierId, Point)>,
 ) -> List<Text> {
   snapshot = Snapshot { orders: Map.of_pairs(orders), couriers: Map.of_pairs(couriers) }
   plan(snapshot).map(each => "{each.order}: {each.courier}")

@@ -1,42 +1,12 @@
 // What a round's claims mean, and what follows from them. The server runs none of this.
 part of round
 
-// ## What a best plan is
+// ## Costs
 
 // This and `exact_cost` are README.md's formulas. They call neither `city` nor `costing`, so that
 // they check them both.
 pub spec fn riding_time(from: Point, to: Point) -> Int {
   ((from.x - to.x).abs() + (from.y - to.y).abs() + 4) / 5
-}
-
-// How long it takes to deliver the order, and then get to another kitchen.
-spec fn detour(from: Point, order: WaitingOrder, next_kitchen: Point) -> Int {
-  riding_time(from, order.route.kitchen)
-    + riding_time(order.route.kitchen, order.route.customer)
-    + riding_time(order.route.customer, next_kitchen)
-}
-
-spec fn can_take(order: WaitingOrder, id: CourierId, courier: FreeCourier) -> Bool {
-  not order.declined_by.has(id)
-    and if courier.due is some(due) { detour(courier.at, order, due.kitchen) <= due.ready_in }
-}
-
-pub spec fn can_pair(snapshot: Snapshot, pair: Match) -> Bool {
-  snapshot.orders.get(pair.order) is some(order)
-    and snapshot.couriers.get(pair.courier) is some(courier)
-    and can_take(order, pair.courier, courier)
-}
-
-pub spec fn is_plan(snapshot: Snapshot, pairs: [Match]) -> Bool {
-  (every pair in pairs { can_pair(snapshot, pair) }) and has_nobody_twice(pairs)
-}
-
-spec fn has_nobody_twice(pairs: [Match]) -> Bool {
-  every i in 0..pairs.size {
-    every j in 0..i {
-      pairs[i].order != pairs[j].order and pairs[i].courier != pairs[j].courier
-    }
-  }
 }
 
 spec fn exact_cost(order: WaitingOrder, at: Point) -> Int {
@@ -46,48 +16,33 @@ spec fn exact_cost(order: WaitingOrder, at: Point) -> Int {
 
 spec fn pair_cost(snapshot: Snapshot, pair: Match) -> Int {
   order = snapshot.orders.get(pair.order) else return 0
-  courier = snapshot.couriers.get(pair.courier) else return 0
-  exact_cost(order, courier.at)
+  at = snapshot.couriers.get(pair.courier) else return 0
+  exact_cost(order, at)
 }
 
 spec fn total_cost(snapshot: Snapshot, pairs: [Match]) -> Int {
   pairs.sum(pair => pair_cost(snapshot, pair))
 }
 
-spec fn is_no_better(snapshot: Snapshot, rival: [Match], pairs: [Match]) -> Bool {
-  rival.size < pairs.size
-    or (rival.size == pairs.size and total_cost(snapshot, rival) >= total_cost(snapshot, pairs))
+// ## Who may be paired
+
+// A round chooses twice, in the same way. The two stages differ only in the pairs that they allow.
+pub spec type Stage = planning | lending(planned: List<Match>)
+
+pub spec fn allows(snapshot: Snapshot, stage: Stage, pair: Match) -> Bool {
+  can_pair(snapshot, pair) and if stage is :lending(planned) { can_lend(snapshot, planned, pair) }
 }
 
-pub spec fn is_best_plan(snapshot: Snapshot, pairs: [Match]) -> Bool {
-  is_plan(snapshot, pairs) and every rival: List<Match> {
-    if is_plan(snapshot, rival) { is_no_better(snapshot, rival, pairs) }
-  }
-}
-
-// ## What the best loans are
-
-spec fn is_held_pair(snapshot: Snapshot, pair: Match) -> Bool {
+spec fn can_pair(snapshot: Snapshot, pair: Match) -> Bool {
   snapshot.orders.get(pair.order) is some(order)
-    and snapshot.couriers.get(pair.courier) is some(courier)
-    and order.slack is some(slack)
-    and (order.ready_in - riding_time(courier.at, order.route.kitchen) > slack
-      or order.ready_in > 1_200)
-}
-
-// The courier could deliver the other order, and be back when the planned one's food is ready.
-spec fn is_back_in_time(snapshot: Snapshot, pair: Match, other: OrderId) -> Bool {
-  snapshot.orders.get(pair.order) is some(mine)
-    and snapshot.orders.get(other) is some(theirs)
-    and snapshot.couriers.get(pair.courier) is some(courier)
-    and detour(courier.at, theirs, mine.route.kitchen) <= mine.ready_in
+    and snapshot.couriers.has(pair.courier)
+    and not order.declined_by.has(pair.courier)
 }
 
 spec fn can_lend(snapshot: Snapshot, planned: [Match], loan: Match) -> Bool {
   snapshot.orders.get(loan.order) is some(order)
     and order.ready_in == 0
     and not serves(planned, loan.order)
-    and not order.declined_by.has(loan.courier)
     and any pair in planned {
       pair.courier == loan.courier
         and is_held_pair(snapshot, pair)
@@ -95,26 +50,75 @@ spec fn can_lend(snapshot: Snapshot, planned: [Match], loan: Match) -> Bool {
     }
 }
 
-spec fn are_loans(snapshot: Snapshot, planned: [Match], loans: [Match]) -> Bool {
-  (every loan in loans { can_lend(snapshot, planned, loan) }) and has_nobody_twice(loans)
-}
-
-pub spec fn are_best_loans(snapshot: Snapshot, planned: [Match], loans: [Match]) -> Bool {
-  are_loans(snapshot, planned, loans) and every rival: List<Match> {
-    if are_loans(snapshot, planned, rival) { is_no_better(snapshot, rival, loans) }
-  }
-}
-
-// ## Who is served
-
 spec fn serves(pairs: [Match], id: OrderId) -> Bool {
   any pair in pairs { pair.order == id }
 }
 
+spec fn is_held_pair(snapshot: Snapshot, pair: Match) -> Bool {
+  snapshot.orders.get(pair.order) is some(order)
+    and snapshot.couriers.get(pair.courier) is some(at)
+    and order.slack is some(slack)
+    and (order.ready_in - riding_time(at, order.route.kitchen) > slack or order.ready_in > 1_200)
+}
+
+// The courier could deliver the other order, and be back when the planned one's food is ready.
+spec fn is_back_in_time(snapshot: Snapshot, pair: Match, other: OrderId) -> Bool {
+  snapshot.orders.get(pair.order) is some(mine)
+    and snapshot.orders.get(other) is some(theirs)
+    and snapshot.couriers.get(pair.courier) is some(at)
+    and detour(at, theirs.route, mine.route.kitchen) <= mine.ready_in
+}
+
+// How long it takes to make a delivery, and then get to another kitchen.
+spec fn detour(from: Point, route: Route, next_kitchen: Point) -> Int {
+  riding_time(from, route.kitchen)
+    + riding_time(route.kitchen, route.customer)
+    + riding_time(route.customer, next_kitchen)
+}
+
+// ## What's best
+
+pub spec fn is_best_plan(snapshot: Snapshot, pairs: [Match]) -> Bool {
+  is_best(snapshot, :planning, pairs)
+}
+
+pub spec fn are_best_loans(snapshot: Snapshot, planned: [Match], loans: [Match]) -> Bool {
+  is_best(snapshot, :lending(planned), loans)
+}
+
+pub spec fn is_best(snapshot: Snapshot, stage: Stage, pairs: [Match]) -> Bool {
+  is_choice(snapshot, stage, pairs) and every rival: List<Match> {
+    if is_choice(snapshot, stage, rival) { is_no_better(snapshot, rival, pairs) }
+  }
+}
+
+// Every pair is allowed, and nobody is in two.
+spec fn is_choice(snapshot: Snapshot, stage: Stage, pairs: [Match]) -> Bool {
+  (every pair in pairs { allows(snapshot, stage, pair) }) and every i in 0..pairs.size {
+    every j in 0..i {
+      pairs[i].order != pairs[j].order and pairs[i].courier != pairs[j].courier
+    }
+  }
+}
+
+spec fn is_no_better(snapshot: Snapshot, rival: [Match], pairs: [Match]) -> Bool {
+  rival.size < pairs.size
+    or (rival.size == pairs.size and total_cost(snapshot, rival) >= total_cost(snapshot, pairs))
+}
+
+// ## Who is served
+// Both of these hold of a plan, and of any one plan's loans.
+
 // Nobody is passed over for an order from the same kitchen that has waited less and is ready no
-// sooner, unless its courier has declined them, or is on loan and couldn't be back in time.
-pub proof fn nobody_jumps_the_line(snapshot: Snapshot, pairs: [Match], at: Size, id: OrderId) {
-  require is_best_plan(snapshot, pairs) and at < pairs.size and snapshot.orders.has(id)
+// sooner, unless they aren't allowed its courier.
+pub proof fn nobody_jumps_the_line(
+  snapshot: Snapshot,
+  stage: Stage,
+  pairs: [Match],
+  at: Size,
+  id: OrderId,
+) {
+  require is_best(snapshot, stage, pairs) and at < pairs.size and snapshot.orders.has(id)
 
   spec mine = snapshot.orders[id]
   spec theirs = snapshot.orders[pairs[at].order]
@@ -122,12 +126,14 @@ pub proof fn nobody_jumps_the_line(snapshot: Snapshot, pairs: [Match], at: Size,
   claim if mine.route.kitchen == theirs.route.kitchen
       and mine.ready_in <= theirs.ready_in
       and mine.waited > theirs.waited
-      and can_pair(snapshot, instead) {
+      and allows(snapshot, stage, instead) {
     serves(pairs, id)
   }
 
   spec swapped = pairs.with_item_at(at, instead)
-  prove if not serves(pairs, id) and can_pair(snapshot, instead) { is_plan(snapshot, swapped) }
+  prove if not serves(pairs, id) and allows(snapshot, stage, instead) {
+    is_choice(snapshot, stage, swapped)
+  }
 }
 
 // The two are the same, except that one order has waited longer in the second.
@@ -142,18 +148,19 @@ spec fn has_waited_longer(first: Snapshot, second: Snapshot, id: OrderId) -> Boo
     }
 }
 
-// An order that a round serves would also be served if it had waited longer, whoever else waits.
+// An order that's served would also be served if it had waited longer, whoever else waits.
 pub proof fn waiting_never_loses_a_courier(
   first: Snapshot,
   second: Snapshot,
+  stage: Stage,
   id: OrderId,
-  first_plan: [Match],
-  second_plan: [Match],
+  first_pairs: [Match],
+  second_pairs: [Match],
 ) {
   require has_waited_longer(first, second, id)
-  require is_best_plan(first, first_plan) and is_best_plan(second, second_plan)
-  claim if serves(first_plan, id) { serves(second_plan, id) }
+  require is_best(first, stage, first_pairs) and is_best(second, stage, second_pairs)
+  claim if serves(first_pairs, id) { serves(second_pairs, id) }
 
-  longer_wait_is_cheaper(first, second, id, first_plan)
-  longer_wait_is_cheaper(first, second, id, second_plan)
+  longer_wait_is_cheaper(first, second, stage, id, first_pairs)
+  longer_wait_is_cheaper(first, second, stage, id, second_pairs)
 }
