@@ -1,7 +1,7 @@
 // The open orders, the free couriers, and the rules for changing them. Nothing here waits or uses a
 // port: each method is told the time, and returns the messages that are to be sent. The terms that
 // the claims use are in promises.stet.
-part promises
+part dispatch/promises, dispatch/races
 
 import ./city { Point, Route }
 import ./holds
