@@ -1,7 +1,8 @@
 // The open orders, the free couriers, and the rules for changing them. Nothing here waits or uses a
 // port: each method is told the time, and returns the messages that are to be sent. The terms that
 // the claims use are in promises.stet.
-part dispatch/letters, dispatch/orders, dispatch/couriers
+part dispatch/letters, dispatch/orders, dispatch/couriers, dispatch/offering
+part dispatch/picks
 part dispatch/promises, dispatch/races
 
 import ./city { Point, Route }
@@ -496,205 +497,6 @@ fn is_news(told: MonotonicTime?, latest: MonotonicTime?) -> Bool {
   }
 
   told != latest
-}
-
-// ## Picks
-
-fn Dispatch.pick(
-  edit self,
-  from: GatewayId,
-  choice: Match,
-  now: MonotonicTime,
-  timeout: Duration,
-) -> List<Letter> {
-  claim settles_pick(old self, self, from, choice, now, timeout, result)
-  claim every letter in result { is_truthful(@endings, letter.message) }
-  claim balances_calls(old self, self, result)
-  claim records_lapses(old self, self, now)
-  claim settles_offers(old self, self, from, :pick(choice), now, result)
-  claim every letter in result {
-    if letter.message is :offer(offered) { is_fair_offer(old self, offered) }
-  }
-
-  claim pick_replies(result) == 1
-  claim every letter in result {
-    if letter.message is :not_picked(_) { identical(self, old self) and result.size == 1 }
-  }
-
-  if @live_offer(choice, now) is not none { return tell(from, :picked(choice)) }
-  if @obstacle(choice, now) is some(detail) { return tell(from, not_picked(choice, detail)) }
-
-  withdrawals = @overrule(choice, now)
-  offer = @send_offer(choice, now, timeout)
-  withdrawals + offer + tell(from, :picked(choice))
-}
-
-// Takes back the order's offer and the courier's.
-fn Dispatch.overrule(edit self, choice: Match, now: MonotonicTime) -> List<Letter> {
-  claim clears_way(old self, self, choice, now, result)
-  claim not @offers.by_order.has(choice.order) and not @offers.by_courier.has(choice.courier)
-  claim balances_calls(old self, self, result)
-  claim balances_offers(old self, self, result)
-  claim records_lapses(old self, self, now)
-  claim if can_pick(old self, choice, now) { can_pick(self, choice, now) }
-
-  withdrawal = @withdraw_or_expire(choice.order, :overruled, now)
-  withdrawal + @withdraw_from_courier(choice.courier, :overruled, now)
-}
-
-// Why a pick can't make a new offer. A dispatcher overrules the cost, but not what couriers are
-// promised: that a job which they declined stays away, and that they won't stand too long.
-fn Dispatch.obstacle(self, choice: Match, now: MonotonicTime) -> Text? {
-  claim if not is_in_time(self, choice, now) { (result is none) == can_pick(self, choice, now) }
-
-  order = @orders.get(choice.order) else return @why_not_open(choice.order)
-  if now >= order.deadline { return "the order's timeout is up" }
-  if @jobs.has(choice.courier) { return "the courier is out on a job" }
-  courier = @couriers.get(choice.courier) else return "the courier isn't reported as available"
-  has_lapsed = @offers.by_order.get(choice.order) is some(offer)
-    and offer.courier == choice.courier
-    and now >= offer.expires_at
-  if has_lapsed or order.is_declined_by(choice.courier) {
-    return "the courier refused this order, or let its offer expire"
-  }
-
-  if order.exceeds_slack(courier.at, now) {
-    return "the courier would stand at the kitchen for longer than the order's slack"
-  }
-
-  none
-}
-
-fn Dispatch.why_not_open(self, id: OrderId) -> Text {
-  match @endings.get(id)?.outcome {
-    some(:assigned(_)) => "the order has been assigned"
-    some(:canceled) => "the order was canceled"
-    some(:timed_out) => "the order has timed out"
-    none if @dropped.has(id) => "the order was dropped with its connection"
-    none => "the order isn't known"
-  }
-}
-
-// ## Offers
-
-// Does nothing if the order or the courier already has an offer.
-fn Dispatch.send_offer(
-  edit self,
-  pair: Match,
-  now: MonotonicTime,
-  timeout: Duration,
-) -> List<Letter> {
-  proved require @orders.has(pair.order) and @couriers.has(pair.courier)
-  proved require not has_declined(@orders[pair.order], pair.courier)
-
-  gateway = @couriers[pair.courier].gateway
-  offer = Offer { courier: pair.courier, gateway, expires_at: now + timeout }
-  if not @offers.add(pair.order, offer) { return [] }
-
-  order = @orders[pair.order]
-  offered = OfferDetails {
-    order: pair.order,
-    courier: pair.courier,
-    kitchen: order.facts.route.kitchen,
-    customer: order.facts.route.customer,
-    ready_in: order.ready_in(now),
-    expires_in_ms: timeout.ms(),
-  }
-
-  tell(gateway, :offer(offered))
-}
-
-fn Dispatch.accept(edit self, from: GatewayId, answer: Match, now: MonotonicTime) -> List<Letter> {
-  claim every letter in result { is_truthful(@endings, letter.message) }
-  claim balances_calls(old self, self, result)
-  claim settles_offers(old self, self, from, :accept(answer), now, result)
-  claim pick_replies(result) == 0
-  claim settles_acceptance(old self, self, from, answer, now, result)
-  claim gives_last_estimate(old self, answer, now, result)
-  claim changes_no_other(old self, self, answer.order) and records_lapses(old self, self, now)
-  claim every letter in result { letter.message is not :offer(_) }
-
-  offer = @live_offer(answer, now) else return tell(from, @reply_without_offer(answer))
-  Match { order: id, courier } = answer
-  _ = @offers.remove(id)
-  var order = @orders.swap_remove(id) else panic("only an open order has an offer")
-  estimate = order.revise_estimate(id, order.arrival(@couriers[courier].at, now), now)
-  @couriers.swap_remove(courier)
-  @endings[id] = Ending(:assigned(courier), order.facts, now)
-  @jobs[courier] = id
-  tell_both(offer.gateway, from, :confirmed(answer))
-    + estimate
-    + tell(order.gateway, :assigned(answer))
-}
-
-fn Dispatch.refuse(edit self, from: GatewayId, answer: Match, now: MonotonicTime) -> List<Letter> {
-  claim balances_calls(old self, self, result)
-  claim settles_offers(old self, self, from, :refuse(answer), now, result)
-  claim pick_replies(result) == 0
-  claim settles_refusal(old self, self, from, answer, now, result)
-  claim changes_no_other(old self, self, answer.order) and records_lapses(old self, self, now)
-  claim every letter in result { letter.message is not :offer(_) }
-
-  if @live_offer(answer, now) is none { return tell(from, @reply_without_offer(answer)) }
-  [Letter { to: holder, message }] =
-    @withdraw(answer.order, :refused) else panic("a live offer can be withdrawn")
-  tell_both(holder, from, message)
-}
-
-// A courier who has won the order is told so again, even if they refuse. They can't back out of a
-// job here, since its call has finished.
-fn Dispatch.reply_without_offer(self, answer: Match) -> Message {
-  match @endings.get(answer.order)?.outcome {
-    some(:assigned(winner)) if winner == answer.courier => :confirmed(answer)
-    else => :no_such_offer(answer)
-  }
-}
-
-// An offer can't be answered once its time is up, even if `expire` has yet to withdraw it.
-fn Dispatch.live_offer(self, answer: Match, now: MonotonicTime) -> Offer? {
-  offer = try @offers.by_order.get(answer.order)
-  if offer.courier == answer.courier and now < offer.expires_at { offer } else { none }
-}
-
-// Takes back the order's offer, if it has one, for this reason even if its time is up.
-fn Dispatch.withdraw(edit self, id: OrderId, reason: WithdrawnReason) -> List<Letter> {
-  claim if (old @offers.by_order).get(id) is some(offer) and reason is :refused | :expired {
-    has_declined(@orders[id], offer.courier)
-  }
-
-  offer = @offers.remove(id) else return []
-  if reason is :refused { @orders[id].facts.refused_by.add(offer.courier) }
-  if reason is :expired { @orders[id].missed_by.add(offer.courier) }
-  tell(offer.gateway, withdrawn(id, offer.courier, reason))
-}
-
-// The same, but an offer whose time is up has expired, even if `expire` has yet to get to it. This
-// is for an order that stays open, whose courier would otherwise be offered it again.
-fn Dispatch.withdraw_or_expire(
-  edit self,
-  id: OrderId,
-  reason: WithdrawnReason,
-  now: MonotonicTime,
-) -> List<Letter> {
-  claim takes_back(old self, self, id, reason, now, result)
-  claim balances_offers(old self, self, result)
-
-  offer = @offers.by_order.get(id) else return []
-  @withdraw(id, if now < offer.expires_at { reason } else { :expired })
-}
-
-// Finds the offer by its courier, and then does as `withdraw_or_expire` does.
-fn Dispatch.withdraw_from_courier(
-  edit self,
-  id: CourierId,
-  reason: WithdrawnReason,
-  now: MonotonicTime,
-) -> List<Letter> {
-  claim not @offers.by_courier.has(id)
-  claim balances_offers(old self, self, result)
-
-  order = @offers.by_courier.get(id) else return []
-  @withdraw_or_expire(order, reason, now)
 }
 
 // ## Time
