@@ -1,8 +1,8 @@
 // The open orders, the free couriers, and the rules for changing them. Nothing here waits or uses a
-// port: each method is told the time, and returns the messages that are to be sent. The terms that
-// the claims use are in promises.stet.
+// port: each method is told the time, and returns the messages that are to be sent. This file has
+// the state and what's always true of it. The rules and the claims' terms are in dispatch/.
 part dispatch/letters, dispatch/orders, dispatch/couriers, dispatch/offering
-part dispatch/picks
+part dispatch/picks, dispatch/rounds, dispatch/lapses
 part dispatch/promises, dispatch/races
 
 import ./city { Point, Route }
@@ -21,28 +21,6 @@ pub const max_couriers = 5_000
 const max_known_orders = 500_000  // This counts the open ones, and those that are remembered.
 const memory_span = 1h  // How long an order is remembered once it has ended or been dropped.
 const least_revision = 10s  // A smaller change to an estimate isn't worth a message.
-
-// When the food would reach the customer, if a courier set out now.
-fn Order.arrival(self, from: Point, now: MonotonicTime) -> MonotonicTime {
-  claim result == delivery_time(self, from, now)
-
-  Route { kitchen, customer } = @facts.route
-  pickup = max(now + city.ride(from, kitchen) * 1s, @facts.ready_at)
-  pickup + city.ride(kitchen, customer) * 1s
-}
-
-// Tells its gateway of this arrival, if that's news.
-fn Order.revise_estimate(
-  edit self,
-  id: OrderId,
-  arrival: MonotonicTime?,
-  now: MonotonicTime,
-) -> List<Letter> {
-  if not is_news(@estimate, arrival) { return [] }
-  @estimate = arrival
-  estimate = Estimate { order: id, arrives_in: arrival.map(time => (time - now).seconds()) }
-  tell(@gateway, :estimate(estimate))
-}
 
 pub type Dispatch {
   orders: Map<OrderId, Order> = Map(),
@@ -319,253 +297,4 @@ pub fn Dispatch.handle(
 
 fn Dispatch.status(self) -> Status {
   Status { orders: @orders.size, couriers: @couriers.size, offers: @offers.by_order.size }
-}
-
-// ## Gateways
-
-// Drops all that a gateway held. Its orders haven't ended, so they can be sent again or canceled.
-pub fn Dispatch.disconnect(edit self, gateway: GatewayId, now: MonotonicTime) -> List<Letter> {
-  claim every letter in result { is_truthful(@endings, letter.message) }
-  claim balances_calls(old self, self, result)
-  claim balances_offers(old self, self, result)
-  claim records_lapses(old self, self, now)
-
-  // Its calls are all finished, and nobody else's is.
-  claim every id, order in old @orders { @orders.has(id) == (order.gateway != gateway) }
-  claim every id, courier in old @couriers { @couriers.has(id) == (courier.gateway != gateway) }
-
-  // They're remembered from now, and earlier drops keep their times.
-  claim every id, lost in old @dropped { @dropped.get(id)?.at == lost.at }
-  claim every id, order in old @orders {
-    if order.gateway == gateway { @dropped.get(id)?.at == now }
-  }
-
-  var letters = List<Letter>()
-  its_couriers = keys_where(@couriers, courier => courier.gateway == gateway)
-  for at, id in its_couriers {
-    invariant every key, _ in old @couriers { @couriers.has(key) != its_couriers[..at].has(key) }
-    invariant balances_calls(old self, self, letters) and balances_offers(old self, self, letters)
-    invariant records_lapses(old self, self, now)
-
-    letters += @remove_courier(id, :disconnected, now)
-  }
-
-  its_orders = keys_where(@orders, order => order.gateway == gateway)
-  for at, id in its_orders {
-    invariant every key, _ in old @orders { @orders.has(key) != its_orders[..at].has(key) }
-    invariant every key, _ in old @orders { @orders.has(key) or @dropped.get(key)?.at == now }
-    invariant balances_calls(old self, self, letters) and balances_offers(old self, self, letters)
-    invariant records_lapses(old self, self, now)
-
-    letters += @drop_order(id, now)
-  }
-
-  letters
-}
-
-fn Dispatch.drop_order(edit self, id: OrderId, now: MonotonicTime) -> List<Letter> {
-  claim every letter in result { is_truthful(@endings, letter.message) }
-  claim balances_calls(old self, self, result)
-  claim balances_offers(old self, self, result)
-  claim not @orders.has(id) and changes_no_other(old self, self, id)
-  claim @dropped.get(id)?.at == if (old @orders).has(id) { now } else { (old @dropped).get(id)?.at }
-
-  withdrawal = @withdraw(id, :disconnected)
-  order = @orders.swap_remove(id) else return []
-  @dropped[id] = Dropped { facts: take order.facts, at: now }
-  withdrawal + tell(order.gateway, unassigned(id, :disconnected))
-}
-
-// ## Rounds
-
-pub fn Dispatch.snapshot(self, now: MonotonicTime) -> Snapshot {
-  claim shows_who_waits(self, now, result)
-
-  Snapshot { orders: @waiting_orders(now), couriers: @free_couriers() }
-}
-
-// The longest wait comes first, so it wins a tie.
-fn Dispatch.waiting_orders(self, now: MonotonicTime) -> Map<OrderId, WaitingOrder> {
-  claim shows_orders(self, now, result)
-
-  var orders = Map<OrderId, WaitingOrder>()
-  line = @orders.keys().sorted_by(id => @orders[id].placed_at)
-  for at, id in line {
-    invariant every key in line[..at] {
-      if is_waiting(self, key, now) { orders.has(key) }
-    }
-
-    order = @orders[id]
-    if @offers.by_order.has(id) or now >= order.deadline or order.is_booked_ahead(now) { continue }
-    orders[id] = WaitingOrder {
-      route: order.facts.route,
-      ready_in: Seconds(order.ready_in(now)),
-      waited: costing.Wait((now - order.placed_at).seconds()),
-      slack: order.slack,
-      declined_by: order.facts.refused_by.union(order.missed_by),
-    }
-  }
-
-  orders
-}
-
-fn Dispatch.free_couriers(self) -> Map<CourierId, Point> {
-  claim shows_couriers(self, result)
-
-  var couriers = Map<CourierId, Point>()
-  for id, courier in @couriers {
-    invariant every key, shown in couriers { is_free(self, key) and shown == @couriers[key].at }
-
-    if not @offers.by_courier.has(id) { couriers[id] = courier.at }
-  }
-
-  couriers
-}
-
-// Makes an offer that a round chose, unless it's too soon, or its order or courier has gone. That's
-// judged afresh, since requests are handled while a round is solved.
-pub fn Dispatch.offer(
-  edit self,
-  chosen: Match,
-  now: MonotonicTime,
-  timeout: Duration,
-) -> List<Letter> {
-  claim every letter in result { is_truthful(@endings, letter.message) }
-  claim balances_calls(old self, self, result)
-  claim makes_offer(old self, self, chosen, now, timeout, result)
-
-  // **No standing about.** This goes by the cooking time in the message itself.
-  claim every letter in result {
-    if letter.message is :offer(offered) and @orders[offered.order].slack is some(slack) {
-      offered.ready_in - riding_time(@couriers[offered.courier].at, offered.kitchen) <= slack
-    }
-  }
-
-  order = @orders.get(chosen.order) else return []
-  courier = @couriers.get(chosen.courier) else return []
-  if now >= order.deadline or order.is_declined_by(chosen.courier) { return [] }
-  if order.is_held(courier.at, now) { return [] }
-  @send_offer(chosen, now, timeout)
-}
-
-// Ends the round that began at `began` and chose `plan`, once its offers have been made.
-pub fn Dispatch.revise_estimates(
-  edit self,
-  plan: [Match],
-  began: MonotonicTime,
-  now: MonotonicTime,
-) -> List<Letter> {
-  claim every letter in result { is_truthful(@endings, letter.message) }
-  claim balances_calls(old self, self, result)
-  claim balances_offers(old self, self, result)
-
-  var letters = List<Letter>()
-  chosen = Map.of(plan, pair => (pair.order, pair.courier))
-  for id in @orders.keys() {
-    arrival = @expected_arrival(id, chosen.get(id), began, now)
-    letters += @orders[id].revise_estimate(id, arrival, now)
-  }
-
-  letters
-}
-
-// An order has an estimate while it's on offer, which supposes that the courier accepts now, or
-// while it's held, which supposes that one is at the kitchen in time.
-fn Dispatch.expected_arrival(
-  self,
-  id: OrderId,
-  chosen: CourierId?,
-  began: MonotonicTime,
-  now: MonotonicTime,
-) -> MonotonicTime? {
-  order = @orders[id]
-  if @offers.by_order.get(id) is some(offer) {
-    return order.arrival(@couriers[offer.courier].at, now)
-  }
-
-  // holds.stet says why one of these goes by the round's start.
-  is_held = order.is_booked_ahead(began)
-    or (chosen is some(name)
-      and @couriers.get(name) is some(courier)
-      and order.is_held(courier.at, now))
-  if is_held { order.arrival(order.facts.route.kitchen, now) } else { none }
-}
-
-fn is_news(told: MonotonicTime?, latest: MonotonicTime?) -> Bool {
-  if told is some(before) and latest is some(after) {
-    return (after - before).abs() >= least_revision
-  }
-
-  told != latest
-}
-
-// ## Time
-
-// Withdraws the offers whose time is up, and then finishes the calls whose time is. A courier who
-// is still deciding gets to finish, even past the order's deadline.
-pub fn Dispatch.expire(edit self, now: MonotonicTime) -> List<Letter> {
-  claim every letter in result { is_truthful(@endings, letter.message) }
-  claim balances_calls(old self, self, result)
-  claim balances_offers(old self, self, result)
-  claim records_lapses(old self, self, now)
-
-  // All that's overdue ends, and nothing else does.
-  claim every id, offer in old @offers.by_order {
-    @offers.by_order.has(id) == (now < offer.expires_at)
-  }
-
-  claim every id, order in old @orders {
-    if now < order.deadline or @offers.by_order.has(id) {
-      @orders.has(id)
-    } else {
-      has_ended(self, id, :timed_out, now)
-    }
-  }
-
-  var letters = List<Letter>()
-  lapsed = keys_where(@offers.by_order, offer => now >= offer.expires_at)
-  for id in lapsed { letters += @withdraw(id, :expired) }
-
-  overdue = keys_where(@orders, order => now >= order.deadline)
-  for at, id in overdue {
-    invariant every key, _ in old @orders {
-      if overdue[..at].has(key) and not @offers.by_order.has(key) {
-        has_ended(self, key, :timed_out, now)
-      } else {
-        @orders.has(key)
-      }
-    }
-
-    if not @offers.by_order.has(id) and @orders.swap_remove(id) is some(order) {
-      @endings[id] = Ending(:timed_out, order.facts, now)
-      letters += tell(order.gateway, announcement(id, :timed_out))
-    }
-  }
-
-  letters
-}
-
-pub fn Dispatch.forget_old_orders(edit self, now: MonotonicTime) {
-  claim every id, ending in old @endings {
-    if now - ending.remembered_from < 1h {
-      @endings.get(id) == ending
-    } else {
-      not @endings.has(id)
-    }
-  }
-
-  claim every id, lost in old @dropped { @dropped.has(id) == (now - lost.at < 1h) }
-
-  @endings.retain((_, ending) => now - ending.remembered_from < memory_span)
-  @jobs.retain((_, id) => @endings.has(id))
-  @dropped.retain((_, lost) => now - lost.at < memory_span)
-}
-
-fn keys_where<K: Key + Copy + Owned, V>(map: Map<K, V>, matches: fn(V) -> Bool) -> List<K> {
-  claim every key in result { map.get(key) is some(value) and matches(value) }
-  claim every key, value in map {
-    if matches(value) { result.has(key) }
-  }
-
-  map.filter_map((key, value) => if matches(value) { some(copy key) } else { none })
 }
