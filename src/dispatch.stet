@@ -3,7 +3,7 @@
 // the state and what's always true of it. The rules and the claims' terms are in dispatch/.
 part dispatch/letters, dispatch/orders, dispatch/couriers, dispatch/offering
 part dispatch/picks, dispatch/rounds, dispatch/lapses
-part dispatch/promises, dispatch/races
+part dispatch/promises, dispatch/effects, dispatch/accounts, dispatch/races
 
 import ./city { Point, Route }
 import ./holds
@@ -185,7 +185,7 @@ pub fn Dispatch.handle(
   claim every letter in result { is_truthful(@endings, letter.message) }
 
   // **Each call finishes once.**
-  claim settles_calls(old self, self, from, request, result)
+  claim request_balances_calls(old self, self, from, request, result)
 
   // The same goes for each offer, and no request but a pick causes a new one.
   claim if request is not :pick(_) {
@@ -193,7 +193,7 @@ pub fn Dispatch.handle(
       and every id, offer in @offers.by_order { (old @offers.by_order).get(id) == offer }
   }
 
-  claim settles_offers(old self, self, from, request, now, result)
+  claim request_balances_offers(old self, self, from, request, now, result)
 
   // Whatever a dispatcher asks for, nobody is sent to stand about, or back to a job they declined.
   claim every letter in result {
@@ -201,7 +201,7 @@ pub fn Dispatch.handle(
   }
 
   // **One reply to a pick.**
-  claim pick_replies(result) == if request is :pick(_) { 1 } else { 0 }
+  claim pick_replies_sent(result) == if request is :pick(_) { 1 } else { 0 }
   claim every letter in result {
     if letter.message is :not_picked(_) { identical(self, old self) and result.size == 1 }
   }
@@ -246,22 +246,25 @@ pub fn Dispatch.handle(
   claim if request is :position(_) { identical(@offers, old @offers) }
 
   claim records_lapses(old self, self, now)
-  claim if request is :ready(word) { takes_new_time(old self, self, from, word, now, result) }
-  claim if request is :order(call) { admits_order(old self, self, from, call, now, result) }
-  claim if request is :available(seen) { admits_courier(old self, self, from, seen, result) }
+  claim if request is :ready(word) { carries_out_ready(old self, self, from, word, now, result) }
+  claim if request is :order(call) { carries_out_order(old self, self, from, call, now, result) }
+  claim if request is :available(seen) { carries_out_available(old self, self, from, seen, result) }
   claim if request is :unavailable(target) { not @couriers.has(target.courier) }
   claim if request is :accept(answer) {
-    settles_acceptance(old self, self, from, answer, now, result)
+    carries_out_accept(old self, self, from, answer, now, result)
   }
 
   claim if request is :accept(answer) { gives_last_estimate(old self, answer, now, result) }
-  claim if request is :refuse(answer) { settles_refusal(old self, self, from, answer, now, result) }
+  claim if request is :refuse(answer) {
+    carries_out_refuse(old self, self, from, answer, now, result)
+  }
+
   claim if request is :cancel(target) {
-    settles_cancellation(old self, self, from, target.order, now, result)
+    carries_out_cancel(old self, self, from, target.order, now, result)
   }
 
   claim if request is :pick(choice) {
-    settles_pick(old self, self, from, choice, now, offer_timeout, result)
+    carries_out_pick(old self, self, from, choice, now, offer_timeout, result)
   }
 
   // Once an order that the server knows has been canceled, it has ended, and it has no courier

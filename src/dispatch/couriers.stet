@@ -13,7 +13,7 @@ fn Dispatch.add_courier(
   claim every letter in result { is_truthful(@endings, letter.message) }
   claim balances_calls(old self, self, result)
   claim balances_offers(old self, self, result)
-  claim pick_replies(result) == 0
+  claim pick_replies_sent(result) == 0
 
   id = report.courier
   if @jobs.get(id) is some(order) and report.delivered != order {
@@ -47,7 +47,7 @@ fn Dispatch.remove_courier(
   claim balances_calls(old self, self, result)
   claim balances_offers(old self, self, result)
   claim records_lapses(old self, self, now)
-  claim pick_replies(result) == 0
+  claim pick_replies_sent(result) == 0
 
   letters = @withdraw_from_courier(id, reason, now)
   @couriers.swap_remove(id)

@@ -33,9 +33,9 @@ fn Dispatch.send_offer(
 fn Dispatch.accept(edit self, from: GatewayId, answer: Match, now: MonotonicTime) -> List<Letter> {
   claim every letter in result { is_truthful(@endings, letter.message) }
   claim balances_calls(old self, self, result)
-  claim settles_offers(old self, self, from, :accept(answer), now, result)
-  claim pick_replies(result) == 0
-  claim settles_acceptance(old self, self, from, answer, now, result)
+  claim request_balances_offers(old self, self, from, :accept(answer), now, result)
+  claim pick_replies_sent(result) == 0
+  claim carries_out_accept(old self, self, from, answer, now, result)
   claim gives_last_estimate(old self, answer, now, result)
   claim changes_no_other(old self, self, answer.order) and records_lapses(old self, self, now)
   claim every letter in result { letter.message is not :offer(_) }
@@ -55,9 +55,9 @@ fn Dispatch.accept(edit self, from: GatewayId, answer: Match, now: MonotonicTime
 
 fn Dispatch.refuse(edit self, from: GatewayId, answer: Match, now: MonotonicTime) -> List<Letter> {
   claim balances_calls(old self, self, result)
-  claim settles_offers(old self, self, from, :refuse(answer), now, result)
-  claim pick_replies(result) == 0
-  claim settles_refusal(old self, self, from, answer, now, result)
+  claim request_balances_offers(old self, self, from, :refuse(answer), now, result)
+  claim pick_replies_sent(result) == 0
+  claim carries_out_refuse(old self, self, from, answer, now, result)
   claim changes_no_other(old self, self, answer.order) and records_lapses(old self, self, now)
   claim every letter in result { letter.message is not :offer(_) }
 

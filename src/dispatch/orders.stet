@@ -93,9 +93,9 @@ fn Ending.new(outcome: Outcome, facts: Facts, now: MonotonicTime) -> Ending {
 // ## Requests
 
 fn Dispatch.open(edit self, from: GatewayId, call: OrderCall, now: MonotonicTime) -> List<Letter> {
-  claim settles_calls(old self, self, from, :order(call), result)
-  claim pick_replies(result) == 0
-  claim admits_order(old self, self, from, call, now, result)
+  claim request_balances_calls(old self, self, from, :order(call), result)
+  claim pick_replies_sent(result) == 0
+  claim carries_out_order(old self, self, from, call, now, result)
   claim changes_no_other(old self, self, call.order) and records_lapses(old self, self, now)
   claim balances_offers(old self, self, result)
 
@@ -126,9 +126,9 @@ fn Dispatch.has_room_to_open(self, id: OrderId) -> Bool {
 
 fn Dispatch.cancel(edit self, from: GatewayId, id: OrderId, now: MonotonicTime) -> List<Letter> {
   claim every letter in result { is_truthful(@endings, letter.message) }
-  claim settles_calls(old self, self, from, :cancel(OrderRef { order: id }), result)
-  claim pick_replies(result) == 0
-  claim settles_cancellation(old self, self, from, id, now, result)
+  claim request_balances_calls(old self, self, from, :cancel(OrderRef { order: id }), result)
+  claim pick_replies_sent(result) == 0
+  claim carries_out_cancel(old self, self, from, id, now, result)
   claim changes_no_other(old self, self, id) and records_lapses(old self, self, now)
   claim balances_offers(old self, self, result)
 
@@ -152,9 +152,9 @@ fn Dispatch.reschedule(
   word: Readiness,
   now: MonotonicTime,
 ) -> List<Letter> {
-  claim settles_calls(old self, self, from, :ready(word), result)
-  claim pick_replies(result) == 0
-  claim takes_new_time(old self, self, from, word, now, result)
+  claim request_balances_calls(old self, self, from, :ready(word), result)
+  claim pick_replies_sent(result) == 0
+  claim carries_out_ready(old self, self, from, word, now, result)
   claim changes_no_other(old self, self, word.order) and records_lapses(old self, self, now)
   claim balances_offers(old self, self, result)
 

@@ -8,16 +8,16 @@ fn Dispatch.pick(
   now: MonotonicTime,
   timeout: Duration,
 ) -> List<Letter> {
-  claim settles_pick(old self, self, from, choice, now, timeout, result)
+  claim carries_out_pick(old self, self, from, choice, now, timeout, result)
   claim every letter in result { is_truthful(@endings, letter.message) }
   claim balances_calls(old self, self, result)
   claim records_lapses(old self, self, now)
-  claim settles_offers(old self, self, from, :pick(choice), now, result)
+  claim request_balances_offers(old self, self, from, :pick(choice), now, result)
   claim every letter in result {
     if letter.message is :offer(offered) { is_fair_offer(old self, offered) }
   }
 
-  claim pick_replies(result) == 1
+  claim pick_replies_sent(result) == 1
   claim every letter in result {
     if letter.message is :not_picked(_) { identical(self, old self) and result.size == 1 }
   }

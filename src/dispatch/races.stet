@@ -69,7 +69,7 @@ pub fn delay_has_one_outcome(
   has_job = state.jobs.get(answer.courier) == answer.order
   delayed = Withdrawn { order: answer.order, courier: answer.courier, reason: :delayed }
   proof_only(
-    offer_endings(letters, holder, answer) == 1
+    offer_endings_sent(letters, holder, answer) == 1
       and is_told(letters, holder, if has_job { :confirmed(answer) } else { :withdrawn(delayed) })
       and is_told(
         letters,
@@ -104,25 +104,25 @@ pub fn pick_has_one_outcome(
   var letters = List<Letter>()
   if accepts_first {
     letters += state.handle(courier_side, acceptance, earlier, offer_timeout)
-    prove offer_endings(letters, holder, answer) == 1
+    prove offer_endings_sent(letters, holder, answer) == 1
     letters += state.handle(dispatcher_side, pick, later, offer_timeout)
     prove state.jobs.get(answer.courier) == answer.order
-    prove offer_endings(letters, holder, answer) == 1
+    prove offer_endings_sent(letters, holder, answer) == 1
   } else {
     letters += state.handle(dispatcher_side, pick, earlier, offer_timeout)
     prove state.orders.has(answer.order) and state.couriers.has(answer.courier)
     prove is_in_time(state, answer, later) or is_told(letters, holder, :withdrawn(overruled))
     prove is_in_time(state, answer, later) == (live_offers(state, holder, answer) == 1)
-    prove offer_endings(letters, holder, answer) + live_offers(state, holder, answer) == 1
+    prove offer_endings_sent(letters, holder, answer) + live_offers(state, holder, answer) == 1
     spec is_live = is_in_time(state, answer, later)
     letters += state.handle(courier_side, acceptance, later, offer_timeout)
     prove (state.jobs.get(answer.courier) == answer.order) == is_live
-    prove offer_endings(letters, holder, answer) == 1
+    prove offer_endings_sent(letters, holder, answer) == 1
   }
 
   has_job = state.jobs.get(answer.courier) == answer.order
   proof_only(
-    offer_endings(letters, holder, answer) == 1
+    offer_endings_sent(letters, holder, answer) == 1
       and is_told(letters, holder, if has_job { :confirmed(answer) } else { :withdrawn(overruled) })
       and is_told(
         letters,
