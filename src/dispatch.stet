@@ -37,13 +37,11 @@ pub type Dispatch {
       and not has_declined(@orders[id], offer.courier)
   }
 
-  // A job that was declined stays away for as long as its order is open.
+  // An offer that expired stays away for as long as its order is open.
   claim every method {
     every id, order in old @orders {
       if @orders.has(id) {
-        every courier: CourierId {
-          if has_declined(order, courier) { has_declined(@orders[id], courier) }
-        }
+        every courier in order.missed_by { @orders[id].missed_by.has(courier) }
       }
     }
   }
@@ -87,7 +85,7 @@ pub type Dispatch {
     }
   }
 
-  // Only a request changes an order's times. `handle` says which.
+  // Only a request changes an order's times. `does_nothing_else` says which.
   claim every method except [handle, reschedule] {
     every id, order in old @orders {
       if @orders.get(id) is some(later) { has_same_times(order, later) }
@@ -165,7 +163,7 @@ pub type Dispatch {
     }
   }
 
-  // While its order is remembered, only a request ends a job. `handle` says which.
+  // While its order is remembered, only a request ends a job. `does_nothing_else` says which.
   claim every method except [handle, add_courier] {
     every courier, id in old @jobs {
       if @endings.has(id) { @jobs.get(courier) == id }
@@ -174,6 +172,8 @@ pub type Dispatch {
 
 pub fn Dispatch.new() -> Dispatch { Dispatch {} }
 
+// Each request's helper claims its own share of these, most often by `accounts_for`. Without that,
+// the prover would have to work through every helper at once, and would run out of time.
 pub fn Dispatch.handle(
   edit self,
   from: GatewayId,
@@ -181,108 +181,13 @@ pub fn Dispatch.handle(
   now: MonotonicTime,
   offer_timeout: Duration,
 ) -> List<Letter> {
-  // Whatever is asked, and in whatever order, nobody is told of an outcome but the one on record.
-  claim every letter in result { is_truthful(@endings, letter.message) }
+  claim carries_out(old self, self, from, request, now, offer_timeout, result)
+  claim does_nothing_else(old self, self, request)
+  claim accounts_for(old self, self, from, request, now, result)
 
-  // **Each call finishes once.**
-  claim request_balances_calls(old self, self, from, request, result)
-
-  // The same goes for each offer, and no request but a pick causes a new one.
-  claim if request is not :pick(_) {
-    (every letter in result { letter.message is not :offer(_) })
-      and every id, offer in @offers.by_order { (old @offers.by_order).get(id) == offer }
-  }
-
-  claim request_balances_offers(old self, self, from, request, now, result)
-
-  // Whatever a dispatcher asks for, nobody is sent to stand about, or back to a job they declined.
-  claim every letter in result {
-    if letter.message is :offer(offered) { is_fair_offer(old self, offered) }
-  }
-
-  // **One reply to a pick.**
-  claim pick_replies_sent(result) == if request is :pick(_) { 1 } else { 0 }
-  claim every letter in result {
-    if letter.message is :not_picked(_) { identical(self, old self) and result.size == 1 }
-  }
-
-  // A gateway only gets a call, or an outcome in place of one, for the places that it sent.
-  claim if request is :order(call)
-      and open_calls(self, from, call.order) > open_calls(old self, from, call.order) {
-    places(self, call.order) == (call.kitchen, call.customer)
-  }
-
-  claim if request is :order(call)
-      and result.any(letter => letter.to == from and letter.message is :assigned(_)) {
-    places(self, call.order) == (call.kitchen, call.customer)
-  }
-
-  // A request ends no order but the one that it cancels or accepts.
-  claim every id, _ in old @orders {
-    @orders.has(id)
-      or (request is :cancel(target) and target.order == id)
-      or (request is :accept(answer) and answer.order == id)
-  }
-
-  claim every id, _ in old @dropped {
-    @dropped.has(id)
-      or (request is :cancel(target) and target.order == id)
-      or (request is :order(call) and call.order == id)
-  }
-
-  // Nor does it change an order's times, unless it's a `ready` for that order.
-  claim every id, order in old @orders {
-    if @orders.get(id) is some(later) {
-      has_same_times(order, later) or (request is :ready(word) and word.order == id)
-    }
-  }
-
-  claim every id, _ in @dropped {
-    kitchens_word(self, id) == kitchens_word(old self, id)
-      or (request is :ready(word) and word.order == id)
-  }
-
-  // A courier's moving never withdraws an offer.
-  claim if request is :position(_) { identical(@offers, old @offers) }
-
-  claim records_lapses(old self, self, now)
-  claim if request is :ready(word) { carries_out_ready(old self, self, from, word, now, result) }
-  claim if request is :order(call) { carries_out_order(old self, self, from, call, now, result) }
-  claim if request is :available(seen) { carries_out_available(old self, self, from, seen, result) }
-  claim if request is :unavailable(target) { not @couriers.has(target.courier) }
-  claim if request is :accept(answer) {
-    carries_out_accept(old self, self, from, answer, now, result)
-  }
-
-  claim if request is :accept(answer) { gives_last_estimate(old self, answer, now, result) }
-  claim if request is :refuse(answer) {
-    carries_out_refuse(old self, self, from, answer, now, result)
-  }
-
-  claim if request is :cancel(target) {
-    carries_out_cancel(old self, self, from, target.order, now, result)
-  }
-
-  claim if request is :pick(choice) {
-    carries_out_pick(old self, self, from, choice, now, offer_timeout, result)
-  }
-
-  // Once an order that the server knows has been canceled, it has ended, and it has no courier
-  // unless it had one already.
-  claim if request is :cancel(target) and knows(old self, target.order) {
-    @endings.get(target.order) is some(ending)
-      and (ending.outcome is not :assigned(_) or (old @endings).get(target.order) == ending)
-  }
-
-  // Only `available` frees a courier, and one who is out stays out unless it names their order.
-  claim every id, _ in @couriers {
-    (old @couriers).has(id) or (request is :available(report) and report.courier == id)
-  }
-
-  claim every courier, id in old @jobs {
-    @jobs.get(courier) == id
-      or (request is :available(report) and report.courier == courier and report.delivered == id)
-  }
+  // Two harms that must never happen, whatever those rules say.
+  claim makes_only_fair_offers(old self, result)
+  claim if request is :order(call) { is_for_places_sent(old self, self, from, call, result) }
 
   match request {
     :order(call) => @open(from, call, now)

@@ -3,7 +3,44 @@
 // promises.stet, the server runs none of this.
 part of dispatch
 
+// **Each call and offer finishes once.** This is owed by every request, which may earn its sender a
+// reply. A pick gets exactly one, and no other request sends an offer.
+spec fn accounts_for(
+  was: Dispatch,
+  after: Dispatch,
+  from: GatewayId,
+  request: Request,
+  now: MonotonicTime,
+  letters: [Letter],
+) -> Bool {
+  tells_truth(after, letters)
+    and request_balances_calls(was, after, from, request, letters)
+    and request_balances_offers(was, after, from, request, now, letters)
+    and records_lapses(was, after, now)
+    and pick_replies_sent(letters) == (if request is :pick(_) { 1 } else { 0 })
+    and if request is not :pick(_) { sends_no_offer(letters) }
+}
+
+// The same, for a step that opens no call, makes no offer and owes nobody a reply.
+spec fn keeps_accounts(
+  was: Dispatch,
+  after: Dispatch,
+  now: MonotonicTime,
+  letters: [Letter],
+) -> Bool {
+  tells_truth(after, letters)
+    and balances_calls(was, after, letters)
+    and balances_offers(was, after, letters)
+    and records_lapses(was, after, now)
+    and pick_replies_sent(letters) == 0
+}
+
 // ## Outcomes
+
+// Nobody is told of an outcome but the one on record.
+spec fn tells_truth(state: Dispatch, letters: [Letter]) -> Bool {
+  every letter in letters { is_truthful(state.endings, letter.message) }
+}
 
 // Whether a message that says how an order ended agrees with the record.
 spec fn is_truthful(endings: Map<OrderId, Ending>, message: Message) -> Bool {
@@ -95,6 +132,10 @@ pub spec fn ends_offer(message: Message, pair: Match) -> Bool {
   }
 }
 
+spec fn sends_no_offer(letters: [Letter]) -> Bool {
+  every letter in letters { letter.message is not :offer(_) }
+}
+
 pub spec fn offers_sent(letters: [Letter], gateway: GatewayId, pair: Match) -> Int {
   letters.count(letter => letter.to == gateway and begins_offer(letter.message, pair))
 }
@@ -125,7 +166,7 @@ pub spec fn offer_endings_earned(
 
 // An offer that has ended was finished by exactly one letter, and no other was finished or made.
 pub spec fn balances_offers(was: Dispatch, after: Dispatch, letters: [Letter]) -> Bool {
-  (every letter in letters { letter.message is not :offer(_) }) and every gateway: GatewayId {
+  sends_no_offer(letters) and every gateway: GatewayId {
     every pair: Match {
       offer_endings_sent(letters, gateway, pair) + live_offers(after, gateway, pair)
         == live_offers(was, gateway, pair)
@@ -150,6 +191,18 @@ pub spec fn request_balances_offers(
           + if gateway == from { offer_endings_earned(was, from, request, now, pair) } else { 0 }
     }
   }
+}
+
+// An offer that has begun was sent in exactly one letter, and all that there were still stand.
+spec fn only_adds_offers(was: Dispatch, after: Dispatch, letters: [Letter]) -> Bool {
+  (every letter in letters { letter.message is :offer(_) })
+    and (every id, offer in was.offers.by_order { after.offers.by_order.get(id) == offer })
+    and every gateway: GatewayId {
+      every pair: Match {
+        live_offers(after, gateway, pair)
+          == live_offers(was, gateway, pair) + offers_sent(letters, gateway, pair)
+      }
+    }
 }
 
 // However an offer goes once its time is up, it counts as declined while its order stays open.

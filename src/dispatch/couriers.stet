@@ -10,10 +10,8 @@ fn Dispatch.add_courier(
   report: Availability,
   now: MonotonicTime,
 ) -> List<Letter> {
-  claim every letter in result { is_truthful(@endings, letter.message) }
-  claim balances_calls(old self, self, result)
-  claim balances_offers(old self, self, result)
-  claim pick_replies_sent(result) == 0
+  claim carries_out_available(old self, self, from, report, result)
+  claim keeps_accounts(old self, self, now, result)
 
   id = report.courier
   if @jobs.get(id) is some(order) and report.delivered != order {
@@ -43,11 +41,8 @@ fn Dispatch.remove_courier(
   reason: WithdrawnReason,
   now: MonotonicTime,
 ) -> List<Letter> {
-  claim every letter in result { reason is :canceled or is_truthful(@endings, letter.message) }
-  claim balances_calls(old self, self, result)
-  claim balances_offers(old self, self, result)
-  claim records_lapses(old self, self, now)
-  claim pick_replies_sent(result) == 0
+  proved require reason is not :canceled
+  claim keeps_accounts(old self, self, now, result)
 
   letters = @withdraw_from_courier(id, reason, now)
   @couriers.swap_remove(id)

@@ -1,6 +1,81 @@
 // The terms that say what each request does. As in promises.stet, the server runs none of this.
 part of dispatch
 
+spec fn carries_out(
+  was: Dispatch,
+  after: Dispatch,
+  from: GatewayId,
+  request: Request,
+  now: MonotonicTime,
+  offer_timeout: Duration,
+  letters: [Letter],
+) -> Bool {
+  match request {
+    :order(call) => carries_out_order(was, after, from, call, now, letters)
+    :cancel(target) => carries_out_cancel(was, after, from, target.order, now, letters)
+    :ready(word) => carries_out_ready(was, after, from, word, now, letters)
+    :available(report) => carries_out_available(was, after, from, report, letters)
+    :position(_) => identical(after.offers, was.offers)  // Moving never withdraws an offer.
+    :unavailable(target) => not after.couriers.has(target.courier)
+    :accept(answer) => {
+      carries_out_accept(was, after, from, answer, now, letters)
+        and gives_last_estimate(was, answer, now, letters)
+    }
+    :refuse(answer) => carries_out_refuse(was, after, from, answer, now, letters)
+    :pick(choice) => carries_out_pick(was, after, from, choice, now, offer_timeout, letters)
+    :status => true
+  }
+}
+
+// ## What a request leaves alone
+
+spec fn does_nothing_else(was: Dispatch, after: Dispatch, request: Request) -> Bool {
+  ends_no_other_order(was, after, request)
+    and changes_no_other_time(was, after, request)
+    and frees_no_other_courier(was, after, request)
+    and if request is not :pick(_) {
+      every id, offer in after.offers.by_order { was.offers.by_order.get(id) == offer }
+    }
+}
+
+// An order stays open unless it's canceled or accepted, and dropped unless it's canceled or sent.
+spec fn ends_no_other_order(was: Dispatch, after: Dispatch, request: Request) -> Bool {
+  (every id, _ in was.orders {
+    after.orders.has(id)
+      or (request is :cancel(target) and target.order == id)
+      or (request is :accept(answer) and answer.order == id)
+  })
+    and every id, _ in was.dropped {
+      after.dropped.has(id)
+        or (request is :cancel(target) and target.order == id)
+        or (request is :order(call) and call.order == id)
+    }
+}
+
+// Only a `ready` for an order changes its times.
+spec fn changes_no_other_time(was: Dispatch, after: Dispatch, request: Request) -> Bool {
+  (every id, order in was.orders {
+    if after.orders.get(id) is some(later) {
+      has_same_times(order, later) or (request is :ready(word) and word.order == id)
+    }
+  })
+    and every id, _ in after.dropped {
+      kitchens_word(after, id) == kitchens_word(was, id)
+        or (request is :ready(word) and word.order == id)
+    }
+}
+
+// Only `available` frees a courier, and one who is out stays out unless it names their order.
+spec fn frees_no_other_courier(was: Dispatch, after: Dispatch, request: Request) -> Bool {
+  (every id, _ in after.couriers {
+    was.couriers.has(id) or (request is :available(report) and report.courier == id)
+  })
+    and every courier, id in was.jobs {
+      after.jobs.get(courier) == id
+        or (request is :available(report) and report.courier == courier and report.delivered == id)
+    }
+}
+
 // ## Orders
 
 // A known id with other places changes nothing. Otherwise an order that has ended gets the same
@@ -43,6 +118,20 @@ spec fn carries_out_order(
     and every courier: CourierId {
       has_declined(order, courier) == has_refused(was, id, courier)
     }
+}
+
+// A gateway only gets a call, or a courier in place of one, for the places that it sent.
+spec fn is_for_places_sent(
+  was: Dispatch,
+  after: Dispatch,
+  from: GatewayId,
+  call: OrderCall,
+  letters: [Letter],
+) -> Bool {
+  if open_calls(after, from, call.order) > open_calls(was, from, call.order)
+      or letters.any(letter => letter.to == from and letter.message is :assigned(_)) {
+    places(after, call.order) == (call.kitchen, call.customer)
+  }
 }
 
 // An open order can always be canceled. The sender is told, and so are its caller and a courier who

@@ -5,10 +5,7 @@ part of dispatch
 
 // Drops all that a gateway held. Its orders haven't ended, so they can be sent again or canceled.
 pub fn Dispatch.disconnect(edit self, gateway: GatewayId, now: MonotonicTime) -> List<Letter> {
-  claim every letter in result { is_truthful(@endings, letter.message) }
-  claim balances_calls(old self, self, result)
-  claim balances_offers(old self, self, result)
-  claim records_lapses(old self, self, now)
+  claim keeps_accounts(old self, self, now, result)
 
   // Its calls are all finished, and nobody else's is.
   claim every id, order in old @orders { @orders.has(id) == (order.gateway != gateway) }
@@ -24,8 +21,7 @@ pub fn Dispatch.disconnect(edit self, gateway: GatewayId, now: MonotonicTime) ->
   its_couriers = keys_where(@couriers, courier => courier.gateway == gateway)
   for at, id in its_couriers {
     invariant every key, _ in old @couriers { @couriers.has(key) != its_couriers[..at].has(key) }
-    invariant balances_calls(old self, self, letters) and balances_offers(old self, self, letters)
-    invariant records_lapses(old self, self, now)
+    invariant keeps_accounts(old self, self, now, letters)
 
     letters += @remove_courier(id, :disconnected, now)
   }
@@ -34,8 +30,7 @@ pub fn Dispatch.disconnect(edit self, gateway: GatewayId, now: MonotonicTime) ->
   for at, id in its_orders {
     invariant every key, _ in old @orders { @orders.has(key) != its_orders[..at].has(key) }
     invariant every key, _ in old @orders { @orders.has(key) or @dropped.get(key)?.at == now }
-    invariant balances_calls(old self, self, letters) and balances_offers(old self, self, letters)
-    invariant records_lapses(old self, self, now)
+    invariant keeps_accounts(old self, self, now, letters)
 
     letters += @drop_order(id, now)
   }
@@ -44,11 +39,9 @@ pub fn Dispatch.disconnect(edit self, gateway: GatewayId, now: MonotonicTime) ->
 }
 
 fn Dispatch.drop_order(edit self, id: OrderId, now: MonotonicTime) -> List<Letter> {
-  claim every letter in result { is_truthful(@endings, letter.message) }
-  claim balances_calls(old self, self, result)
-  claim balances_offers(old self, self, result)
   claim not @orders.has(id) and changes_no_other(old self, self, id)
   claim @dropped.get(id)?.at == if (old @orders).has(id) { now } else { (old @dropped).get(id)?.at }
+  claim keeps_accounts(old self, self, now, result)
 
   withdrawal = @withdraw(id, :disconnected)
   order = @orders.swap_remove(id) else return []
@@ -61,10 +54,7 @@ fn Dispatch.drop_order(edit self, id: OrderId, now: MonotonicTime) -> List<Lette
 // Withdraws the offers whose time is up, and then finishes the calls whose time is. A courier who
 // is still deciding gets to finish, even past the order's deadline.
 pub fn Dispatch.expire(edit self, now: MonotonicTime) -> List<Letter> {
-  claim every letter in result { is_truthful(@endings, letter.message) }
-  claim balances_calls(old self, self, result)
-  claim balances_offers(old self, self, result)
-  claim records_lapses(old self, self, now)
+  claim keeps_accounts(old self, self, now, result)
 
   // All that's overdue ends, and nothing else does.
   claim every id, offer in old @offers.by_order {
@@ -81,7 +71,15 @@ pub fn Dispatch.expire(edit self, now: MonotonicTime) -> List<Letter> {
 
   var letters = List<Letter>()
   lapsed = keys_where(@offers.by_order, offer => now >= offer.expires_at)
-  for id in lapsed { letters += @withdraw(id, :expired) }
+  for at, id in lapsed {
+    invariant every key, _ in old @offers.by_order {
+      @offers.by_order.has(key) != lapsed[..at].has(key)
+    }
+
+    invariant keeps_accounts(old self, self, now, letters)
+
+    letters += @withdraw(id, :expired)
+  }
 
   overdue = keys_where(@orders, order => now >= order.deadline)
   for at, id in overdue {
@@ -92,6 +90,8 @@ pub fn Dispatch.expire(edit self, now: MonotonicTime) -> List<Letter> {
         @orders.has(key)
       }
     }
+
+    invariant keeps_accounts(old self, self, now, letters)
 
     if not @offers.by_order.has(id) and @orders.swap_remove(id) is some(order) {
       @endings[id] = Ending(:timed_out, order.facts, now)

@@ -10,6 +10,7 @@ fn Dispatch.send_offer(
 ) -> List<Letter> {
   proved require @orders.has(pair.order) and @couriers.has(pair.courier)
   proved require not has_declined(@orders[pair.order], pair.courier)
+  claim only_adds_offers(old self, self, result)
 
   gateway = @couriers[pair.courier].gateway
   offer = Offer { courier: pair.courier, gateway, expires_at: now + timeout }
@@ -31,14 +32,10 @@ fn Dispatch.send_offer(
 // ## Answers
 
 fn Dispatch.accept(edit self, from: GatewayId, answer: Match, now: MonotonicTime) -> List<Letter> {
-  claim every letter in result { is_truthful(@endings, letter.message) }
-  claim balances_calls(old self, self, result)
-  claim request_balances_offers(old self, self, from, :accept(answer), now, result)
-  claim pick_replies_sent(result) == 0
   claim carries_out_accept(old self, self, from, answer, now, result)
   claim gives_last_estimate(old self, answer, now, result)
-  claim changes_no_other(old self, self, answer.order) and records_lapses(old self, self, now)
-  claim every letter in result { letter.message is not :offer(_) }
+  claim changes_no_other(old self, self, answer.order)
+  claim accounts_for(old self, self, from, :accept(answer), now, result)
 
   offer = @live_offer(answer, now) else return tell(from, @reply_without_offer(answer))
   Match { order: id, courier } = answer
@@ -54,12 +51,9 @@ fn Dispatch.accept(edit self, from: GatewayId, answer: Match, now: MonotonicTime
 }
 
 fn Dispatch.refuse(edit self, from: GatewayId, answer: Match, now: MonotonicTime) -> List<Letter> {
-  claim balances_calls(old self, self, result)
-  claim request_balances_offers(old self, self, from, :refuse(answer), now, result)
-  claim pick_replies_sent(result) == 0
   claim carries_out_refuse(old self, self, from, answer, now, result)
-  claim changes_no_other(old self, self, answer.order) and records_lapses(old self, self, now)
-  claim every letter in result { letter.message is not :offer(_) }
+  claim changes_no_other(old self, self, answer.order)
+  claim accounts_for(old self, self, from, :refuse(answer), now, result)
 
   if @live_offer(answer, now) is none { return tell(from, @reply_without_offer(answer)) }
   [Letter { to: holder, message }] =
@@ -118,6 +112,10 @@ fn Dispatch.withdraw_from_courier(
   reason: WithdrawnReason,
   now: MonotonicTime,
 ) -> List<Letter> {
+  claim if (old @offers.by_courier).get(id) is some(order) {
+    takes_back(old self, self, order, reason, now, result)
+  }
+
   claim not @offers.by_courier.has(id)
   claim balances_offers(old self, self, result)
 

@@ -93,11 +93,9 @@ fn Ending.new(outcome: Outcome, facts: Facts, now: MonotonicTime) -> Ending {
 // ## Requests
 
 fn Dispatch.open(edit self, from: GatewayId, call: OrderCall, now: MonotonicTime) -> List<Letter> {
-  claim request_balances_calls(old self, self, from, :order(call), result)
-  claim pick_replies_sent(result) == 0
   claim carries_out_order(old self, self, from, call, now, result)
-  claim changes_no_other(old self, self, call.order) and records_lapses(old self, self, now)
-  claim balances_offers(old self, self, result)
+  claim changes_no_other(old self, self, call.order)
+  claim accounts_for(old self, self, from, :order(call), now, result)
 
   id = call.order
   if @is_id_in_use(call) { return tell(from, :id_in_use(OrderRef { order: id })) }
@@ -125,12 +123,9 @@ fn Dispatch.has_room_to_open(self, id: OrderId) -> Bool {
 }
 
 fn Dispatch.cancel(edit self, from: GatewayId, id: OrderId, now: MonotonicTime) -> List<Letter> {
-  claim every letter in result { is_truthful(@endings, letter.message) }
-  claim request_balances_calls(old self, self, from, :cancel(OrderRef { order: id }), result)
-  claim pick_replies_sent(result) == 0
   claim carries_out_cancel(old self, self, from, id, now, result)
-  claim changes_no_other(old self, self, id) and records_lapses(old self, self, now)
-  claim balances_offers(old self, self, result)
+  claim changes_no_other(old self, self, id)
+  claim accounts_for(old self, self, from, :cancel(OrderRef { order: id }), now, result)
 
   if @endings.get(id) is some(ending) { return tell(from, announcement(id, ending.outcome)) }
 
@@ -152,11 +147,9 @@ fn Dispatch.reschedule(
   word: Readiness,
   now: MonotonicTime,
 ) -> List<Letter> {
-  claim request_balances_calls(old self, self, from, :ready(word), result)
-  claim pick_replies_sent(result) == 0
   claim carries_out_ready(old self, self, from, word, now, result)
-  claim changes_no_other(old self, self, word.order) and records_lapses(old self, self, now)
-  claim balances_offers(old self, self, result)
+  claim changes_no_other(old self, self, word.order)
+  claim accounts_for(old self, self, from, :ready(word), now, result)
 
   Readiness { order: id, ready_in } = word
   if @endings.get(id) is some(ending) { return tell(from, announcement(id, ending.outcome)) }

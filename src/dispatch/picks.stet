@@ -9,24 +9,24 @@ fn Dispatch.pick(
   timeout: Duration,
 ) -> List<Letter> {
   claim carries_out_pick(old self, self, from, choice, now, timeout, result)
-  claim every letter in result { is_truthful(@endings, letter.message) }
-  claim balances_calls(old self, self, result)
-  claim records_lapses(old self, self, now)
-  claim request_balances_offers(old self, self, from, :pick(choice), now, result)
-  claim every letter in result {
-    if letter.message is :offer(offered) { is_fair_offer(old self, offered) }
-  }
-
-  claim pick_replies_sent(result) == 1
-  claim every letter in result {
-    if letter.message is :not_picked(_) { identical(self, old self) and result.size == 1 }
-  }
+  claim makes_only_fair_offers(old self, result)
+  claim accounts_for(old self, self, from, :pick(choice), now, result)
 
   if @live_offer(choice, now) is not none { return tell(from, :picked(choice)) }
   if @obstacle(choice, now) is some(detail) { return tell(from, not_picked(choice, detail)) }
 
   withdrawals = @overrule(choice, now)
   offer = @send_offer(choice, now, timeout)
+
+  // The withdrawals balance already, so all that's left to count is this one offer.
+  prove offer is [letter] and begins_offer(letter.message, choice)
+  prove every gateway: GatewayId {
+    every pair: Match {
+      offer_endings_sent(withdrawals, gateway, pair) + live_offers(self, gateway, pair)
+        == live_offers(old self, gateway, pair) + offers_sent(offer, gateway, pair)
+    }
+  }
+
   withdrawals + offer + tell(from, :picked(choice))
 }
 
@@ -34,10 +34,8 @@ fn Dispatch.pick(
 fn Dispatch.overrule(edit self, choice: Match, now: MonotonicTime) -> List<Letter> {
   claim clears_way(old self, self, choice, now, result)
   claim not @offers.by_order.has(choice.order) and not @offers.by_courier.has(choice.courier)
-  claim balances_calls(old self, self, result)
-  claim balances_offers(old self, self, result)
-  claim records_lapses(old self, self, now)
   claim if can_pick(old self, choice, now) { can_pick(self, choice, now) }
+  claim keeps_accounts(old self, self, now, result)
 
   withdrawal = @withdraw_or_expire(choice.order, :overruled, now)
   withdrawal + @withdraw_from_courier(choice.courier, :overruled, now)

@@ -137,6 +137,13 @@ spec fn can_offer(state: Dispatch, pair: Match, now: MonotonicTime) -> Bool {
     and not stands_too_long(state.orders[pair.order], state.couriers[pair.courier].at, now)
 }
 
+// Nobody is sent to stand about, or back to a job that they declined.
+spec fn makes_only_fair_offers(was: Dispatch, letters: [Letter]) -> Bool {
+  every letter in letters {
+    if letter.message is :offer(offered) { is_fair_offer(was, offered) }
+  }
+}
+
 // The courier isn't out on a job, hasn't declined this one, and holds no offer of it, even a lapsed
 // one. By the cooking time in the message itself, they won't stand for longer than its slack.
 spec fn is_fair_offer(state: Dispatch, offered: OfferDetails) -> Bool {

@@ -20,16 +20,22 @@ fn Dispatch.waiting_orders(self, now: MonotonicTime) -> Map<OrderId, WaitingOrde
 
     order = @orders[id]
     if @offers.by_order.has(id) or now >= order.deadline or order.is_booked_ahead(now) { continue }
-    orders[id] = WaitingOrder {
-      route: order.facts.route,
-      ready_in: Seconds(order.ready_in(now)),
-      waited: costing.Wait((now - order.placed_at).seconds()),
-      slack: order.slack,
-      declined_by: order.facts.refused_by.union(order.missed_by),
-    }
+    orders[id] = order.as_waiting(now)
   }
 
   orders
+}
+
+fn Order.as_waiting(self, now: MonotonicTime) -> WaitingOrder {
+  claim describes(self, now, result)
+
+  WaitingOrder {
+    route: @facts.route,
+    ready_in: Seconds(@ready_in(now)),
+    waited: costing.Wait((now - @placed_at).seconds()),
+    slack: @slack,
+    declined_by: @facts.refused_by.union(@missed_by),
+  }
 }
 
 fn Dispatch.free_couriers(self) -> Map<CourierId, Point> {
@@ -55,9 +61,8 @@ pub fn Dispatch.offer(
   now: MonotonicTime,
   timeout: Duration,
 ) -> List<Letter> {
-  claim every letter in result { is_truthful(@endings, letter.message) }
-  claim balances_calls(old self, self, result)
   claim makes_offer(old self, self, chosen, now, timeout, result)
+  claim tells_truth(self, result) and balances_calls(old self, self, result)
 
   // **No standing about.** This goes by the cooking time in the message itself.
   claim every letter in result {
@@ -82,9 +87,7 @@ pub fn Dispatch.revise_estimates(
   began: MonotonicTime,
   now: MonotonicTime,
 ) -> List<Letter> {
-  claim every letter in result { is_truthful(@endings, letter.message) }
-  claim balances_calls(old self, self, result)
-  claim balances_offers(old self, self, result)
+  claim keeps_accounts(old self, self, now, result)
 
   var letters = List<Letter>()
   chosen = Map.of(plan, pair => (pair.order, pair.courier))
