@@ -14,7 +14,7 @@ import ./protocol {
   NotPicked, OrderCall, OrderId, OrderRef, Readiness, Request, Seconds, Sighting, Slack, Status,
   Unassigned, UnassignedReason, Update, Withdrawn, WithdrawnReason,
 }
-import ./round { Snapshot, WaitingOrder, riding_time }
+import ./round { Decision, Snapshot, WaitingOrder, riding_time }
 
 pub const max_orders = 2_000
 pub const max_couriers = 5_000
@@ -126,7 +126,7 @@ pub type Dispatch {
     every id, _ in @couriers { (old @couriers).has(id) }
   }
 
-  claim every method except [offer, handle, pick, send_offer] {
+  claim every method except [make_offers, offer, handle, pick, send_offer] {
     every id, offer in @offers.by_order { (old @offers.by_order).get(id) == offer }
   }
 

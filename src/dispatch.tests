@@ -14,12 +14,11 @@ fn Dispatch.ask(edit self, from: GatewayId, request: Request) -> List<Letter> {
   @handle(from, request, Clock.monotonic(), 20s)
 }
 
-fn Dispatch.hold_round(edit self) -> List<Letter> {
+// The offers of a round that takes no time. Its estimates are a step of their own, below, and
+// hub.tests has whole rounds.
+fn Dispatch.round_offers(edit self) -> List<Letter> {
   now = Clock.monotonic()
-  var letters = List<Letter>()
-  decision = round.decide(@snapshot(now))
-  for chosen in decision.plan + decision.loans { letters += @offer(chosen, now, 20s) }
-  letters
+  @make_offers(round.decide(@snapshot(now)), now, 20s)
 }
 
 // The estimates after a round that took no time, and chose nobody.
@@ -32,7 +31,7 @@ fn soup_offered_to_ann(ready_in: Seconds = 0, slack: Slack? = none) -> Dispatch 
   var dispatch = Dispatch()
   _ = dispatch.ask(north, order("soup", 0, ready_in, slack: slack))
   _ = dispatch.ask(south, available("ann", 500))
-  expect dispatch.hold_round() == tell(south, fixtures.offer("soup", 0, "ann", ready_in))
+  expect dispatch.round_offers() == tell(south, fixtures.offer("soup", 0, "ann", ready_in))
   dispatch
 }
 
@@ -141,7 +140,7 @@ test "a refusal and a `ready` outlast any number of drops, and a passed time cou
   }
 
   _ = dispatch.ask(south, available("bo", 9_000))
-  expect dispatch.hold_round() == tell(south, fixtures.offer("soup", 0, "bo", Seconds(left)))
+  expect dispatch.round_offers() == tell(south, fixtures.offer("soup", 0, "bo", Seconds(left)))
   expect dispatch.orders["soup"].deadline == Clock.monotonic() + (left + 60) * 1s
 }
 
@@ -183,7 +182,7 @@ test "an offer says how long the food has left to cook" {
   _ = dispatch.ask(south, available("ann", 0))
   (elapsed, left) = each((0s, 600), (45s, 555), (600s, 0), (900s, 0))
   _ = tasks.sleep(elapsed)
-  expect dispatch.hold_round() is [Letter { message: :offer(offered), .. }]
+  expect dispatch.round_offers() is [Letter { message: :offer(offered), .. }]
     and offered.ready_in == left
 }
 
@@ -191,17 +190,17 @@ test "only the courier who was asked can accept" {
   var dispatch = soup_offered_to_ann()
   _ = dispatch.ask(south, available("bo", 0))
   expect dispatch.ask(south, accept("soup", "bo")) == tell(south, no_such_offer("soup", "bo"))
-  expect dispatch.hold_round() == []
+  expect dispatch.round_offers() == []
 }
 
 test "a courier gets no offer while deciding, or while out on a job" {
   var dispatch = soup_offered_to_ann()
   _ = dispatch.ask(north, order("pie", 0))
-  expect dispatch.hold_round() == []
+  expect dispatch.round_offers() == []
   _ = dispatch.ask(south, accept("soup", "ann"))
-  expect dispatch.hold_round() == []
+  expect dispatch.round_offers() == []
   _ = dispatch.ask(south, available("ann", 0, delivered: "soup"))
-  expect dispatch.hold_round() == tell(south, fixtures.offer("pie", 0, "ann"))
+  expect dispatch.round_offers() == tell(south, fixtures.offer("pie", 0, "ann"))
 }
 
 test "a full fleet doesn't hide a job, or end one" {
@@ -242,7 +241,7 @@ test "between orders of equal cost, the longer wait wins" {
   }
 
   _ = dispatch.ask(south, available("ann", 0))
-  expect dispatch.hold_round() is [Letter { message: :offer(offered), .. }]
+  expect dispatch.round_offers() is [Letter { message: :offer(offered), .. }]
     and offered.order == "30"
 }
 
@@ -255,7 +254,7 @@ test "an order that came a moment earlier stays ahead when another is canceled" 
 
   _ = dispatch.ask(north, cancel("tea"))
   _ = dispatch.ask(south, available("ann", 0))
-  expect dispatch.hold_round() == tell(south, fixtures.offer("soup", 0, "ann"))
+  expect dispatch.round_offers() == tell(south, fixtures.offer("soup", 0, "ann"))
 }
 
 // Soup and stew come from one kitchen, so it costs the same whichever of them gets Bo.
@@ -268,7 +267,7 @@ test "of two orders from one kitchen, the longer wait gets the nearer courier" {
     _ = dispatch.ask(south, available(courier, Coordinate(x)))
   }
 
-  expect dispatch.hold_round().map(letter => letter.message) == [
+  expect dispatch.round_offers().map(letter => letter.message) == [
     fixtures.offer("soup", 0, "bo"),
     fixtures.offer("stew", 0, "cy"),
     fixtures.offer("pie", 1000, "ann"),
@@ -283,7 +282,7 @@ fn ride_for(id: OrderId, calls: [OrderCall], places: [Point]) -> Int? {
     _ = dispatch.ask(south, :available(Availability { courier: "{n}", at }))
   }
 
-  _ = dispatch.hold_round()
+  _ = dispatch.round_offers()
   offer = try dispatch.offers.by_order.get(id)
   city.ride(dispatch.couriers[offer.courier].at, dispatch.orders[id].facts.route.kitchen)
 }
@@ -318,9 +317,9 @@ test "a courier who refuses an order isn't asked again, but gets others" {
   var dispatch = soup_offered_to_ann()
   expect dispatch.ask(south, refuse("soup", "ann"))
     == tell(south, withdrawn("soup", "ann", :refused))
-  expect dispatch.hold_round() == []
+  expect dispatch.round_offers() == []
   _ = dispatch.ask(north, order("pie", 0))
-  expect dispatch.hold_round() == tell(south, fixtures.offer("pie", 0, "ann"))
+  expect dispatch.round_offers() == tell(south, fixtures.offer("pie", 0, "ann"))
 }
 
 test "an offer can be accepted until the instant that it expires" {
@@ -339,7 +338,7 @@ test "a call outlasts its timeout only while a courier is deciding" {
   var dispatch = Dispatch()
   _ = dispatch.ask(north, order("soup", 0, timeout: 5))
   _ = dispatch.ask(south, available("ann", 0))
-  _ = dispatch.hold_round()
+  _ = dispatch.round_offers()
   expect dispatch.expire(Clock.monotonic() + 19s) == []
   expect dispatch.expire(Clock.monotonic() + 20s)
     == tell(south, withdrawn("soup", "ann", :expired)) + tell(north, unassigned("soup", :timed_out))
@@ -351,7 +350,7 @@ test "the longest waits and rides that can be asked for still have a cost" {
   _ = dispatch.ask(north, soup)
   _ = dispatch.ask(south, available("ann", 1_000_000))
   _ = tasks.sleep(each(0s, 86_399s))
-  expect dispatch.hold_round().size == 1
+  expect dispatch.round_offers().size == 1
 }
 
 test "an order is remembered for an hour" {
@@ -371,16 +370,16 @@ test "a position moves a free courier, and doesn't free a busy one" {
   _ = dispatch.ask(south, position("ann", 0))
   _ = dispatch.ask(south, position("cy", 100))
   _ = dispatch.ask(north, order("pie", 0))
-  expect dispatch.hold_round() == tell(south, fixtures.offer("pie", 0, "cy"))
+  expect dispatch.round_offers() == tell(south, fixtures.offer("pie", 0, "cy"))
 }
 
 test "a courier who leaves loses the offer, and may get it again" {
   var dispatch = soup_offered_to_ann()
   expect dispatch.ask(south, unavailable("ann"))
     == tell(south, withdrawn("soup", "ann", :unavailable))
-  expect dispatch.hold_round() == []
+  expect dispatch.round_offers() == []
   _ = dispatch.ask(south, available("ann", 0))
-  expect dispatch.hold_round() == tell(south, fixtures.offer("soup", 0, "ann"))
+  expect dispatch.round_offers() == tell(south, fixtures.offer("soup", 0, "ann"))
 }
 
 test "a courier who leaves once their time is up has let the offer expire" {
@@ -393,7 +392,7 @@ test "a courier who leaves once their time is up has let the offer expire" {
   }
 
   _ = dispatch.ask(south, available("ann", 0))
-  expect dispatch.hold_round() == []
+  expect dispatch.round_offers() == []
   expect letters == tell(south, withdrawn("soup", "ann", :expired))
 }
 
@@ -416,7 +415,7 @@ test "an offer follows its courier to a new connection, which outlives the old o
   expect dispatch.ask(south, available("ann", 50)) == []
   expect dispatch.ask(north, available("ann", 0)) == tell(south, withdrawn("soup", "ann", :moved))
   expect dispatch.disconnect(south, Clock.monotonic()) == []
-  expect dispatch.hold_round() == tell(north, fixtures.offer("soup", 0, "ann"))
+  expect dispatch.round_offers() == tell(north, fixtures.offer("soup", 0, "ann"))
 }
 
 test "an estimate is revised once it has moved by 10 s either way" {
@@ -444,7 +443,7 @@ test "an estimate waits for the kitchen, and is sent again when its call moves" 
   roast = order("roast", 0, ready_in: 600)
   _ = dispatch.ask(north, roast)
   _ = dispatch.ask(south, available("ann", 100))
-  _ = dispatch.hold_round()
+  _ = dispatch.round_offers()
   now = Clock.monotonic()
   expect dispatch.estimates_at(now) == tell(north, estimate("roast", 700))
   expect dispatch.estimates_at(now + 15s) == []
@@ -463,7 +462,7 @@ test "a kitchen's new time counts from now, and outlasts a repeated order" {
   _ = tasks.sleep(10s)
   expect dispatch.ask(north, roast) == []
   _ = dispatch.ask(south, available("ann", 0))
-  expect dispatch.hold_round() is [Letter { message: :offer(offered), .. }]
+  expect dispatch.round_offers() is [Letter { message: :offer(offered), .. }]
     and offered.ready_in == left
 }
 
@@ -479,9 +478,9 @@ test "a courier may stand for exactly the slack, in whole seconds" {
   slack = Slack(each(0, 120, 1_000))
   _ = dispatch.ask(north, order("soup", 0, ready_in: slack + 101, slack: slack))
   _ = dispatch.ask(south, available("ann", 500))
-  expect dispatch.hold_round() == []
+  expect dispatch.round_offers() == []
   _ = tasks.sleep(1ms)
-  expect dispatch.hold_round() == tell(south, fixtures.offer("soup", 0, "ann", slack + 100))
+  expect dispatch.round_offers() == tell(south, fixtures.offer("soup", 0, "ann", slack + 100))
 }
 
 test "with over 1,200 s to cook, an order takes no courier from a round, however far away" {
@@ -492,7 +491,7 @@ test "with over 1,200 s to cook, an order takes no courier from a round, however
   (elapsed, message) =
     each((0s, fixtures.offer("pie", 0, "ann")), (1s, fixtures.offer("soup", 0, "ann", 1_200)))
   _ = tasks.sleep(elapsed)
-  expect dispatch.hold_round() == tell(south, message)
+  expect dispatch.round_offers() == tell(south, message)
 }
 
 test "a held order's courier gets no other food that's cooking, and is promised to nobody" {
@@ -500,9 +499,9 @@ test "a held order's courier gets no other food that's cooking, and is promised 
   _ = dispatch.ask(north, order("soup", 0, ready_in: 600, waited: 600, slack: 120))
   _ = dispatch.ask(north, order("pie", 0, ready_in: 1))
   _ = dispatch.ask(south, available("ann", 500))
-  expect dispatch.hold_round() == []
+  expect dispatch.round_offers() == []
   _ = dispatch.ask(north, order("tea", 0, waited: 3_000))
-  expect dispatch.hold_round() == tell(south, fixtures.offer("tea", 0, "ann"))
+  expect dispatch.round_offers() == tell(south, fixtures.offer("tea", 0, "ann"))
 }
 
 test "an offer goes by what was read while its round was solved" {
@@ -522,7 +521,7 @@ test "sending an order again neither gives it a slack nor takes one away" {
   sender = each(north, west)
   _ = dispatch.ask(sender, order("soup", 0, ready_in: 600))
   _ = dispatch.ask(sender, order("pie", 0, ready_in: 600, slack: 120))
-  expect dispatch.hold_round() is [Letter { message: :offer(offered), .. }]
+  expect dispatch.round_offers() is [Letter { message: :offer(offered), .. }]
     and offered.order == "pie"
 }
 
@@ -563,7 +562,7 @@ test "an order that's put off every day for a year is still offered" {
   }
 
   _ = tasks.sleep(24h)
-  expect dispatch.hold_round() == tell(south, fixtures.offer("soup", 0, "ann"))
+  expect dispatch.round_offers() == tell(south, fixtures.offer("soup", 0, "ann"))
 }
 
 test "an offer whose time is up is neither updated nor delayed, and doesn't come back" {
@@ -572,7 +571,7 @@ test "an offer whose time is up is neither updated nor delayed, and doesn't come
   expect dispatch.ask(north, ready("soup", Seconds(each(100, 600)))) == []
   expect dispatch.expire(Clock.monotonic()) == tell(south, withdrawn("soup", "ann", :expired))
   _ = dispatch.ask(north, ready("soup", 0))
-  expect dispatch.hold_round() == []
+  expect dispatch.round_offers() == []
 }
 
 test "moving closer withdraws no offer, but the kitchen's next word goes by it" {
@@ -664,7 +663,7 @@ test "a courier who is still deciding is picked, even if no new offer could be m
   (ready_in, timeout) = each((Seconds(0), Seconds(10)), (Seconds(220), Seconds(1_800)))
   _ = dispatch.ask(north, order("soup", 0, ready_in: ready_in, timeout: timeout, slack: 120))
   _ = dispatch.ask(south, available("ann", 500))
-  expect dispatch.hold_round().size == 1
+  expect dispatch.round_offers().size == 1
   _ = dispatch.ask(south, position("ann", 0))
   _ = tasks.sleep(15s)
   var after = copy dispatch
@@ -678,7 +677,7 @@ test "a pick is good for one offer" {
   _ = dispatch.ask(south, available("ann", 500))
   _ = dispatch.ask(south, available("bo", 2000))
   _ = dispatch.ask(west, pick("soup", "bo"))
-  expect dispatch.hold_round() == []
+  expect dispatch.round_offers() == []
   (ending, reason) = match each(0..3) {
     0 => (dispatch.expire(Clock.monotonic() + 20s), WithdrawnReason.expired)
     1 => (dispatch.ask(west, available("bo", 2000)), WithdrawnReason.moved)
@@ -687,7 +686,7 @@ test "a pick is good for one offer" {
 
   expect ending == tell(south, withdrawn("soup", "bo", reason))
   _ = dispatch.ask(north, ready("soup", 0))
-  expect dispatch.hold_round() == tell(south, fixtures.offer("soup", 0, "ann"))
+  expect dispatch.round_offers() == tell(south, fixtures.offer("soup", 0, "ann"))
 }
 
 // South's Ann is deciding on soup, and north's Bo on pie.
@@ -695,7 +694,7 @@ fn both_deciding() -> Dispatch {
   var dispatch = soup_offered_to_ann()
   _ = dispatch.ask(north, order("pie", 0, timeout: 10, slack: 120))
   _ = dispatch.ask(north, available("bo", 0))
-  expect dispatch.hold_round() == tell(north, fixtures.offer("pie", 0, "bo"))
+  expect dispatch.round_offers() == tell(north, fixtures.offer("pie", 0, "bo"))
   dispatch
 }
 
@@ -724,7 +723,7 @@ test "a pick that's turned down overrules nobody" {
   _ = dispatch.ask(north, order("roast", 0, ready_in: 600, slack: 120))
   _ = dispatch.ask(south, refuse("soup", "ann"))
   _ = dispatch.ask(west, pick("soup", "bo"))
-  expect dispatch.hold_round() == tell(south, fixtures.offer("pie", 0, "ann"))
+  expect dispatch.round_offers() == tell(south, fixtures.offer("pie", 0, "ann"))
   dispatch.expect_not_picked("soup", "ann", declined)
   dispatch.expect_not_picked("roast", "bo", would_stand)
 }

@@ -73,20 +73,13 @@ fn State.begin_round(self) -> Snapshot { @dispatch.snapshot(Clock.monotonic()) }
 
 fn State.end_round(edit self, decision: Decision, began: MonotonicTime, offer_timeout: Duration) {
   claim never panics
-  claim after Dispatch.offer returned due { State.post(letters: due) called }
+  claim Dispatch.make_offers(decision: decision) called
+  claim after Dispatch.make_offers returned due { State.post(letters: due) called }
   claim after Dispatch.revise_estimates returned due { State.post(letters: due) called }
 
-  // Every pair is put forward, and `Dispatch.offer` says when that makes an offer.
-  claim every pair in decision.plan + decision.loans { Dispatch.offer(chosen: pair) called }
-
-  // The loans come last, so an order that has come due while the round was solved keeps its
-  // courier.
   now = Clock.monotonic()
-  for chosen in decision.plan + decision.loans {
-    letters = @dispatch.offer(chosen, now, offer_timeout)
-    @post(letters)
-  }
-
+  offers = @dispatch.make_offers(decision, now, offer_timeout)
+  @post(offers)
   estimates = @dispatch.revise_estimates(decision.plan, began, now)
   @post(estimates)
 }

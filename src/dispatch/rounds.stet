@@ -53,6 +53,31 @@ fn Dispatch.free_couriers(self) -> Map<CourierId, Point> {
 
 // ## Offers
 
+// The loans come last, so an order that has come due while the round was solved keeps its courier.
+pub fn Dispatch.make_offers(
+  edit self,
+  decision: Decision,
+  now: MonotonicTime,
+  timeout: Duration,
+) -> List<Letter> {
+  // Every pair is put forward, and `offer` says when that makes an offer. None goes unsent.
+  claim every pair in decision.plan + decision.loans { Dispatch.offer(chosen: pair) called }
+  claim every Dispatch.offer(_) returned due {
+    every letter in due { result.has(letter) }
+  }
+
+  claim only_adds_offers(old self, self, result)
+
+  var letters = List<Letter>()
+  for chosen in decision.plan + decision.loans {
+    invariant only_adds_offers(old self, self, letters)
+
+    letters += @offer(chosen, now, timeout)
+  }
+
+  letters
+}
+
 // Makes an offer that a round chose, unless it's too soon, or its order or courier has gone. That's
 // judged afresh, since requests are handled while a round is solved.
 pub fn Dispatch.offer(
@@ -62,6 +87,7 @@ pub fn Dispatch.offer(
   timeout: Duration,
 ) -> List<Letter> {
   claim makes_offer(old self, self, chosen, now, timeout, result)
+  claim only_adds_offers(old self, self, result)
   claim tells_truth(self, result) and balances_calls(old self, self, result)
 
   // **No standing about.** This goes by the cooking time in the message itself.
