@@ -98,8 +98,9 @@ fn Dispatch.withdraw_or_expire(
   reason: WithdrawnReason,
   now: MonotonicTime,
 ) -> List<Letter> {
+  proved require reason is not :canceled
   claim takes_back(old self, self, id, reason, now, result)
-  claim balances_offers(old self, self, result)
+  claim keeps_accounts(old self, self, now, result)
 
   offer = @offers.by_order.get(id) else return []
   @withdraw(id, if now < offer.expires_at { reason } else { :expired })
@@ -112,12 +113,13 @@ fn Dispatch.withdraw_from_courier(
   reason: WithdrawnReason,
   now: MonotonicTime,
 ) -> List<Letter> {
+  proved require reason is not :canceled
   claim if (old @offers.by_courier).get(id) is some(order) {
     takes_back(old self, self, order, reason, now, result)
   }
 
   claim not @offers.by_courier.has(id)
-  claim balances_offers(old self, self, result)
+  claim keeps_accounts(old self, self, now, result)
 
   order = @offers.by_courier.get(id) else return []
   @withdraw_or_expire(order, reason, now)

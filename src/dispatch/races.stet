@@ -56,18 +56,27 @@ pub fn delay_has_one_outcome(
 
   holder = state.offers.by_order[answer.order].gateway
   delay: Request = :ready(Readiness { order: answer.order, ready_in })
+  delayed = Withdrawn { order: answer.order, courier: answer.courier, reason: :delayed }
   var letters = List<Letter>()
   if not accepts_first {
     letters += state.handle(kitchen_side, delay, ready_time, offer_timeout)
   }
 
+  // The offer is still live, or else the delay has ended it, once.
+  spec is_live = is_in_time(state, answer, accept_time)
+  prove is_live or is_told(letters, holder, :withdrawn(delayed))
+  prove live_offers(state, holder, answer) == if is_live { 1 } else { 0 }
+  prove offer_endings_sent(letters, holder, answer) + live_offers(state, holder, answer) == 1
+
+  // The acceptance wins the job and ends the offer just if it's still live.
   letters += state.handle(courier_side, :accept(answer), accept_time, offer_timeout)
+  prove (state.jobs.get(answer.courier) == answer.order) == is_live
+  prove offer_endings_sent(letters, holder, answer) == 1
   if accepts_first {
     letters += state.handle(kitchen_side, delay, ready_time, offer_timeout)
   }
 
   has_job = state.jobs.get(answer.courier) == answer.order
-  delayed = Withdrawn { order: answer.order, courier: answer.courier, reason: :delayed }
   proof_only(
     offer_endings_sent(letters, holder, answer) == 1
       and is_told(letters, holder, if has_job { :confirmed(answer) } else { :withdrawn(delayed) })
@@ -103,17 +112,25 @@ pub fn pick_has_one_outcome(
   overruled = Withdrawn { order: answer.order, courier: answer.courier, reason: :overruled }
   var letters = List<Letter>()
   if accepts_first {
+    // The acceptance ends the offer.
     letters += state.handle(courier_side, acceptance, earlier, offer_timeout)
     prove offer_endings_sent(letters, holder, answer) == 1
+
+    // The pick can neither take the job away nor end that offer again.
     letters += state.handle(dispatcher_side, pick, later, offer_timeout)
     prove state.jobs.get(answer.courier) == answer.order
     prove offer_endings_sent(letters, holder, answer) == 1
   } else {
+    // The pick removes nobody, and leaves the offer live unless it overrules it.
     letters += state.handle(dispatcher_side, pick, earlier, offer_timeout)
     prove state.orders.has(answer.order) and state.couriers.has(answer.courier)
     prove is_in_time(state, answer, later) or is_told(letters, holder, :withdrawn(overruled))
+
+    // So it has been ended once, or else it's still to be.
     prove is_in_time(state, answer, later) == (live_offers(state, holder, answer) == 1)
     prove offer_endings_sent(letters, holder, answer) + live_offers(state, holder, answer) == 1
+
+    // The acceptance wins the job and ends the offer just if it's still live.
     spec is_live = is_in_time(state, answer, later)
     letters += state.handle(courier_side, acceptance, later, offer_timeout)
     prove (state.jobs.get(answer.courier) == answer.order) == is_live
