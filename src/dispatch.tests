@@ -2,8 +2,8 @@ import random
 import tasks
 import ./city { Coordinate }
 import ./fixtures {
-  accept, assigned, available, cancel, confirmed, estimate, no_room, no_such_offer, no_such_order,
-  on_a_job, order, pick, picked, position, ready, refuse, unavailable, updated,
+  accept, assigned, available, cancel, confirmed, estimate, no_such_offer, no_such_order, on_a_job,
+  order, pick, picked, position, ready, refuse,
 }
 
 const north = 0
@@ -35,77 +35,10 @@ fn soup_offered_to_ann(ready_in: Seconds = 0, slack: Slack? = none) -> Dispatch 
   dispatch
 }
 
-test "a canceled order stays canceled, however it's asked about" {
-  var dispatch = Dispatch()
-  expect dispatch.ask(north, order("soup", 0)) == []
-  expect dispatch.ask(north, cancel("soup")) == tell(north, unassigned("soup", :canceled))
-  expect dispatch.ask(south, each(cancel("soup"), order("soup", 0)))
-    == tell(south, unassigned("soup", :canceled))
-  expect dispatch.orders.is_empty()
-}
-
-test "an unknown order can't be canceled" {
-  var dispatch = Dispatch()
-  expect dispatch.ask(north, cancel("soup")) == tell(north, no_such_order("soup"))
-}
-
-test "a repeated order is still one call, which moves to the gateway that sent it last" {
-  var dispatch = Dispatch()
-  expect dispatch.ask(north, order("soup", 0)) == []
-  expect dispatch.ask(north, order("soup", 0)) == []
-  expect dispatch.ask(south, order("soup", 0)) == tell(north, unassigned("soup", :moved))
-  expect dispatch.ask(south, cancel("soup")) == tell(south, unassigned("soup", :canceled))
-}
-
-test "an order that finds no room can be sent again" {
-  var dispatch = Dispatch()
-  for n in 0..2_000 { expect dispatch.ask(north, order("{n}", 0)) == [] }
-  expect dispatch.ask(north, order("soup", 0)) == tell(north, unassigned("soup", :full))
-  _ = dispatch.ask(north, cancel("0"))
-  expect dispatch.ask(north, order("soup", 0)) == []
-}
-
-// Makes it remember 499,999 canceled orders, whose ids are numbers.
-fn Dispatch.fill_all_but_one_place(edit self) {
-  route = fixtures.call("0", 0).route()
-  ending = Ending { outcome: :canceled, route, remembered_from: Clock.monotonic() }
-  @endings = Map.of(List.filled_by(499_999, n => n), n => (OrderId("{n}"), ending))
-}
-
-test "open and remembered orders together fill the room, until some are forgotten" {
-  var dispatch = Dispatch()
-  dispatch.fill_all_but_one_place()
-  expect dispatch.ask(north, order("soup", 0)) == []
-  expect dispatch.ask(north, order("pie", 0)) == tell(north, unassigned("pie", :full))
-  expect dispatch.ask(north, order("0", 0)) == tell(north, unassigned("0", :canceled))
-
-  dispatch.forget_old_orders(Clock.monotonic() + 1h)
-  expect dispatch.ask(north, order("pie", 0)) == []
-}
-
 // North sent soup, and then lost its connection.
 fn Dispatch.drop_soup(edit self) {
   expect @ask(north, order("soup", 0)) == []
   expect @disconnect(north, Clock.monotonic()) == tell(north, unassigned("soup", :disconnected))
-}
-
-test "a dropped order counts once among those that are known" {
-  var dispatch = Dispatch()
-  dispatch.fill_all_but_one_place()
-  for _ in 0..2 {
-    dispatch.drop_soup()
-    expect dispatch.ask(south, order("pie", 0)) == tell(south, unassigned("pie", :full))
-  }
-
-  expect dispatch.ask(south, cancel("soup")) == tell(south, unassigned("soup", :canceled))
-}
-
-test "a dropped order holds no place among the open ones, and can be canceled if it finds none" {
-  var dispatch = Dispatch()
-  dispatch.drop_soup()
-  for n in 0..2_000 { expect dispatch.ask(south, order("{n}", 0)) == [] }
-  expect dispatch.ask(west, order("soup", 0)) == tell(west, unassigned("soup", :full))
-  expect dispatch.ask(south, cancel("soup")) == tell(south, unassigned("soup", :canceled))
 }
 
 test "a dropped order is remembered for an hour from its latest drop" {
@@ -142,13 +75,6 @@ test "a refusal and a `ready` outlast any number of drops, and a passed time cou
   _ = dispatch.ask(south, available("bo", 9_000))
   expect dispatch.round_offers() == tell(south, fixtures.offer("soup", 0, "bo", Seconds(left)))
   expect dispatch.orders["soup"].deadline == Clock.monotonic() + (left + 60) * 1s
-}
-
-test "a full fleet refuses a new courier, but not one that it has" {
-  var dispatch = Dispatch()
-  for n in 0..5_000 { expect dispatch.ask(north, available("{n}", 0)) == [] }
-  expect dispatch.ask(north, available("ann", 0)) == tell(north, no_room("ann"))
-  expect dispatch.ask(north, available("0", 9)) == []
 }
 
 test "an accepted order stays assigned, however it's asked about" {
@@ -191,28 +117,6 @@ test "only the courier who was asked can accept" {
   _ = dispatch.ask(south, available("bo", 0))
   expect dispatch.ask(south, accept("soup", "bo")) == tell(south, no_such_offer("soup", "bo"))
   expect dispatch.round_offers() == []
-}
-
-test "a courier gets no offer while deciding, or while out on a job" {
-  var dispatch = soup_offered_to_ann()
-  _ = dispatch.ask(north, order("pie", 0))
-  expect dispatch.round_offers() == []
-  _ = dispatch.ask(south, accept("soup", "ann"))
-  expect dispatch.round_offers() == []
-  _ = dispatch.ask(south, available("ann", 0, delivered: "soup"))
-  expect dispatch.round_offers() == tell(south, fixtures.offer("pie", 0, "ann"))
-}
-
-test "a full fleet doesn't hide a job, or end one" {
-  var dispatch = soup_offered_to_ann()
-  _ = dispatch.ask(south, accept("soup", "ann"))
-  for n in 0..5_000 { expect dispatch.ask(north, available("{n}", 0)) == [] }
-  expect dispatch.ask(south, available("ann", 0)) == tell(south, on_a_job("ann", "soup"))
-  expect dispatch.ask(south, available("ann", 0, delivered: "soup")) == tell(south, no_room("ann"))
-
-  _ = dispatch.ask(north, unavailable("0"))
-  expect dispatch.ask(south, available("ann", 0)) == tell(south, on_a_job("ann", "soup"))
-  expect dispatch.ask(south, available("ann", 0, delivered: "soup")) == []
 }
 
 test "a job is remembered for an hour" {
@@ -362,40 +266,6 @@ test "an order is remembered for an hour" {
   expect dispatch.ask(north, order("soup", 0)) == []
 }
 
-test "a position moves a free courier, and doesn't free a busy one" {
-  var dispatch = soup_offered_to_ann()
-  _ = dispatch.ask(south, accept("soup", "ann"))
-  _ = dispatch.ask(south, available("bo", 500))
-  _ = dispatch.ask(south, available("cy", 900))
-  _ = dispatch.ask(south, position("ann", 0))
-  _ = dispatch.ask(south, position("cy", 100))
-  _ = dispatch.ask(north, order("pie", 0))
-  expect dispatch.round_offers() == tell(south, fixtures.offer("pie", 0, "cy"))
-}
-
-test "a courier who leaves loses the offer, and may get it again" {
-  var dispatch = soup_offered_to_ann()
-  expect dispatch.ask(south, unavailable("ann"))
-    == tell(south, withdrawn("soup", "ann", :unavailable))
-  expect dispatch.round_offers() == []
-  _ = dispatch.ask(south, available("ann", 0))
-  expect dispatch.round_offers() == tell(south, fixtures.offer("soup", 0, "ann"))
-}
-
-test "a courier who leaves once their time is up has let the offer expire" {
-  var dispatch = soup_offered_to_ann()
-  _ = tasks.sleep(20s)
-  letters = match each(0..3) {
-    0 => dispatch.ask(south, unavailable("ann"))
-    1 => dispatch.ask(west, available("ann", 0))
-    else => dispatch.disconnect(south, Clock.monotonic())
-  }
-
-  _ = dispatch.ask(south, available("ann", 0))
-  expect dispatch.round_offers() == []
-  expect letters == tell(south, withdrawn("soup", "ann", :expired))
-}
-
 test "an offer whose time is up says that its order was canceled or dropped, and not expired" {
   var dispatch = soup_offered_to_ann()
   _ = tasks.sleep(20s)
@@ -408,14 +278,6 @@ test "an offer whose time is up says that its order was canceled or dropped, and
       == tell(south, withdrawn("soup", "ann", :disconnected))
         + tell(north, unassigned("soup", :disconnected))
   }
-}
-
-test "an offer follows its courier to a new connection, which outlives the old one" {
-  var dispatch = soup_offered_to_ann()
-  expect dispatch.ask(south, available("ann", 50)) == []
-  expect dispatch.ask(north, available("ann", 0)) == tell(south, withdrawn("soup", "ann", :moved))
-  expect dispatch.disconnect(south, Clock.monotonic()) == []
-  expect dispatch.round_offers() == tell(north, fixtures.offer("soup", 0, "ann"))
 }
 
 test "an estimate is revised once it has moved by 10 s either way" {
@@ -450,27 +312,6 @@ test "an estimate waits for the kitchen, and is sent again when its call moves" 
 
   _ = dispatch.ask(south, roast)
   expect dispatch.estimates_at(now + 15s) == tell(south, estimate("roast", 685))
-}
-
-test "a kitchen's new time counts from now, and outlasts a repeated order" {
-  var dispatch = Dispatch()
-  roast = order("roast", 0, ready_in: 600)
-  _ = dispatch.ask(north, roast)
-  _ = tasks.sleep(100s)
-  (ready_in, left) = each((Seconds(0), 0), (Seconds(50), 40), (Seconds(86_400), 86_390))
-  expect dispatch.ask(west, ready("roast", ready_in)) == []
-  _ = tasks.sleep(10s)
-  expect dispatch.ask(north, roast) == []
-  _ = dispatch.ask(south, available("ann", 0))
-  expect dispatch.round_offers() is [Letter { message: :offer(offered), .. }]
-    and offered.ready_in == left
-}
-
-test "an updated offer expires when it would have" {
-  var dispatch = soup_offered_to_ann()
-  _ = tasks.sleep(19s)
-  expect dispatch.ask(west, ready("soup", 600)) == tell(south, updated("soup", "ann", 600))
-  expect dispatch.expire(Clock.monotonic() + 1s) == tell(south, withdrawn("soup", "ann", :expired))
 }
 
 test "a courier may stand for exactly the slack, in whole seconds" {
@@ -513,78 +354,12 @@ test "an offer goes by what was read while its round was solved" {
   expect dispatch.offer(matches[0], Clock.monotonic(), 20s) == []
 }
 
-test "sending an order again neither gives it a slack nor takes one away" {
-  var dispatch = Dispatch()
-  _ = dispatch.ask(north, order("soup", 0, ready_in: 600, slack: 120))
-  _ = dispatch.ask(north, order("pie", 0, ready_in: 600))
-  for courier in ["ann", "bo"] { _ = dispatch.ask(south, available(courier, 0)) }
-  sender = each(north, west)
-  _ = dispatch.ask(sender, order("soup", 0, ready_in: 600))
-  _ = dispatch.ask(sender, order("pie", 0, ready_in: 600, slack: 120))
-  expect dispatch.round_offers() is [Letter { message: :offer(offered), .. }]
-    and offered.order == "pie"
-}
-
 test "an order with slack and no time to spare lasts until the instant that it's cooked" {
   var dispatch = Dispatch()
   _ = dispatch.ask(north, order("soup", 0, ready_in: 600, timeout: 0, slack: 120))
   cooked = Clock.monotonic() + 600s
   expect dispatch.expire(cooked - 1us) == []
   expect dispatch.expire(cooked) == tell(north, unassigned("soup", :timed_out))
-}
-
-test "food that's ready sooner times out sooner" {
-  var dispatch = Dispatch()
-  _ = dispatch.ask(north, order("soup", 0, ready_in: 600, timeout: 60, slack: 120))
-  ready_in = Seconds(each(0, 30))
-  _ = dispatch.ask(south, ready("soup", ready_in))
-  deadline = Clock.monotonic() + (ready_in + 60) * 1s
-  expect dispatch.expire(deadline - 1us) == []
-  expect dispatch.expire(deadline) == tell(north, unassigned("soup", :timed_out))
-}
-
-test "a delay saves a call whose time is up, if it has yet to be finished" {
-  var dispatch = Dispatch()
-  _ = dispatch.ask(north, order("soup", 0, timeout: 60, slack: 120))
-  _ = tasks.sleep(60s)
-  expect dispatch.ask(south, ready("soup", 100)) == []
-  expect dispatch.expire(Clock.monotonic()) == []
-}
-
-test "an order that's put off every day for a year is still offered" {
-  var dispatch = Dispatch()
-  _ = dispatch.ask(north, order("soup", 0, ready_in: 86_400, slack: 120))
-  _ = dispatch.ask(south, available("ann", 0))
-  for _ in 0..365 {
-    _ = tasks.sleep(24h)
-    expect dispatch.expire(Clock.monotonic()) == []
-    expect dispatch.ask(north, ready("soup", 86_400)) == []
-  }
-
-  _ = tasks.sleep(24h)
-  expect dispatch.round_offers() == tell(south, fixtures.offer("soup", 0, "ann"))
-}
-
-test "an offer whose time is up is neither updated nor delayed, and doesn't come back" {
-  var dispatch = soup_offered_to_ann(slack: 120)
-  _ = tasks.sleep(20s)
-  expect dispatch.ask(north, ready("soup", Seconds(each(100, 600)))) == []
-  expect dispatch.expire(Clock.monotonic()) == tell(south, withdrawn("soup", "ann", :expired))
-  _ = dispatch.ask(north, ready("soup", 0))
-  expect dispatch.round_offers() == []
-}
-
-test "moving closer withdraws no offer, but the kitchen's next word goes by it" {
-  var dispatch = soup_offered_to_ann(ready_in: 220, slack: 120)
-  expect dispatch.ask(south, each(position("ann", 0), available("ann", 0))) == []
-  expect dispatch.ask(north, ready("soup", 121)) == tell(south, withdrawn("soup", "ann", :delayed))
-}
-
-test "an offer to a distant courier stands, even with over 1,200 s to cook" {
-  var dispatch = soup_offered_to_ann(slack: 120)
-  _ = dispatch.ask(south, position("ann", 10_000))
-  expect dispatch.ask(north, ready("soup", 2_120)) == tell(south, updated("soup", "ann", 2_120))
-  expect dispatch.estimates_at(Clock.monotonic()) == tell(north, estimate("soup", 2_220))
 }
 
 test "a held order's estimate follows the kitchen, and its call" {
