@@ -5,7 +5,7 @@ import ./city { Point }
 import ./dispatch { Dispatch, Letter }
 import ./fixtures
 import ./protocol {
-  Availability, CourierRef, GatewayId, OfferDetails, Match, Message, OrderCall, OrderId, OrderRef,
+  Availability, CourierRef, GatewayId, Match, Message, OfferDetails, OrderCall, OrderId, OrderRef,
   Readiness, Request, Seconds, Sighting, Slack, Unassigned, Withdrawn, WithdrawnReason,
 }
 import ./round { Decision }

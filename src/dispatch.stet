@@ -6,12 +6,12 @@ part dispatch/picks, dispatch/rounds, dispatch/lapses
 part dispatch/promises, dispatch/effects, dispatch/accounts, dispatch/races
 
 import ./city { Point, Route }
+import ./costing
 import ./holds
 import ./offers { Offer, Offers }
-import ./costing
 import ./protocol {
-  Availability, Busy, CourierId, CourierRef, Estimate, GatewayId, OfferDetails, Match, Message,
-  NotPicked, OrderCall, OrderId, OrderRef, Readiness, Request, Seconds, Sighting, Slack, Status,
+  Availability, Busy, CourierId, CourierRef, Estimate, GatewayId, Match, Message, NotPicked,
+  OfferDetails, OrderCall, OrderId, OrderRef, Readiness, Request, Seconds, Sighting, Slack, Status,
   Unassigned, UnassignedReason, Update, Withdrawn, WithdrawnReason,
 }
 import ./round { Decision, Snapshot, WaitingOrder, riding_time }

@@ -1,8 +1,8 @@
 // Short ways for tests to write requests and messages.
 import ./city { Coordinate, Point }
 import ./protocol {
-  Availability, Busy, CourierId, CourierRef, Estimate, Goodbye, OfferDetails, Match, Message,
-  NotPicked, OrderCall, OrderId, OrderRef, Parting, Readiness, Request, Seconds, Sighting, Slack,
+  Availability, Busy, CourierId, CourierRef, Estimate, Goodbye, Match, Message, NotPicked,
+  OfferDetails, OrderCall, OrderId, OrderRef, Parting, Readiness, Request, Seconds, Sighting, Slack,
   Status, Unassigned, UnassignedReason, Update, Withdrawn, WithdrawnReason,
 }
 

@@ -98,7 +98,7 @@ fn Dispatch.withdraw_or_expire(
   reason: WithdrawnReason,
   now: MonotonicTime,
 ) -> List<Letter> {
-  proved require reason is not :canceled
+  proved require reason is not :canceled  // That would be untrue, as the order stays open.
   claim takes_back(old self, self, id, reason, now, result)
   claim keeps_accounts(old self, self, now, result)
 
