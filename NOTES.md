@@ -14,7 +14,7 @@ None.
    ready food that has none, at the least cost, and only if they could be back when the held food is
    ready, by the times and places when the round began.
 4. If a cancellation, a delay or a pick of somebody else races my acceptance, I either have the job
-   or have the offer withdrawn, and never both. Both sides are told the same thing.
+   or have the offer withdrawn, and never both. Whoever canceled is told the same outcome as I am.
 5. My order's call finishes exactly once, and asking again doesn't change how it ended.
 6. A job that I refused never comes back while its order is remembered, whichever connections come
    and go. One that I let expire doesn't come back while its call is open.
@@ -29,16 +29,14 @@ None.
 
 ## Other rules
 **Requests**
-- Any gateway may cancel an order or answer an offer, and then both it and the gateway that holds the
-  call or the offer are told. So a `cancel` from the caller that loses a race brings a second
-  `assigned`, after the one that finished the call.
+- A `cancel` from the caller that loses a race brings a second `assigned`, after the one that finished
+  the call.
 - A misspelled or unknown field makes a line invalid.
 - What's an hour old is forgotten once a minute, so it may be remembered for a minute longer.
 - At a shutdown, each gateway hears the end of all its calls and offers before its `goodbye`. One that
   won't read them is reset instead, and can hold the shutdown up for 9 s at most.
 
 **Orders**
-- Sending an open order again doesn't change its cooking time, its wait, its `slack` or its timeout.
 - When a dropped order is sent again, only `waited` keeps its place in line. If that gets `full`, its
   hour still runs from the drop. With `slack`, and a `ready` whose time has passed, its timeout runs
   from when it's sent again.
@@ -46,9 +44,6 @@ None.
   them for another order, it then times out.
 - A `ready` counts until the order has an outcome, even once its timeout is up. So it can still save an
   order with `slack`, and a kitchen can keep one open by putting it off again and again.
-- An open order has an estimate only while it's on offer or held. An offer's supposes that the courier
-  accepts at once. Either is revised after a round if it has moved by 10 s or more. It's also only
-  taken back after a round, so it outlasts its offer or its hold until then.
 
 **Offers and picks**
 - An answer that comes too late gets `no_such_offer`, and the offer's `withdrawn` says why it ended.

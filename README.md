@@ -1,24 +1,26 @@
 # Finding each dinner a courier
 
-A dispatch server for a delivery company. A gateway opens a call for each order, and reports where
-its couriers are. Every two seconds, the server matches all the waiting orders with free couriers at
-once. It offers each job by a callback, streams arrival estimates, and finishes the call when a
-courier accepts. It can hold an order that's still cooking, so that its courier comes just in time.
-A dispatcher who knows better can pick the courier.
+This is a dispatch server for a food delivery company. Sending the nearest courier to each order can
+leave the next customer's dinner going cold. So every two seconds, the server holds a *round*, in
+which it matches all the waiting orders with all the free couriers at once.
+
+The company's own systems talk to it through *gateways*. A gateway opens a *call* for each order, and
+reports where its couriers are. The server offers each order to a courier, streams estimates of when
+the food will arrive, and finishes the call when a courier accepts. It can hold back an order that's
+still cooking, so that its courier comes just in time, and a dispatcher who knows better can pick
+the courier.
 
 ## Running it
 
-    stet build
-    TOKENS=gateway:0123456789abcdef tmp/main --listen 127.0.0.1:7400
+Build the server and start it:
 
-`TOKENS` has a `name:token` pair for each gateway, separated by commas. Make real ones from 16
-random bytes. `--round-interval 2s` sets the pause between rounds, and `--offer-timeout 20s` sets
-how long a courier has to answer. There's no TLS, so keep it on a private network.
+```bash
+stet build
+TOKENS=gateway:0123456789abcdef tmp/main --listen 127.0.0.1:7400
+```
 
-Nothing survives a restart. An order that's sent again after one may get a second courier, and a
-plain `available` is believed of a courier who was out on a job.
-
-To play the gateway, in bash:
+Then play a gateway, in bash in a second terminal. This reports that Ann is free, orders soup, waits
+for the next round, and accepts its offer.
 
 ```bash
 exec 3<>/dev/tcp/127.0.0.1/7400
@@ -40,12 +42,29 @@ That prints:
     {"type":"confirmed","order":"soup","courier":"ann"}
     {"type":"assigned","order":"soup","courier":"ann"}
 
+`TOKENS` has a `name:token` pair for each gateway, separated by commas. Make real tokens from 16
+random bytes. `--round-interval 2s` sets the pause between rounds, and `--offer-timeout 20s` sets
+how long a courier has to answer. If a setting is missing or wrong, the program names it on standard
+error and exits with 2. There's no TLS, so keep the server on a private network.
+
+## The life of an order
+
+- An order is **open** while a gateway has a call for it. It may be waiting for a round, **on offer**
+  to a courier, or **held** because it's too soon to send one.
+- It has **ended** once it's assigned to a courier, is canceled or times out. That's its **outcome**.
+- It's **dropped** if its gateway's connection is lost while it's open. It's then no longer open, but
+  it has no outcome, so it can be sent again or canceled.
+
+An order that has ended or been dropped is remembered for an hour, and then forgotten. The hour runs
+from its end or its latest drop, except that an assigned order's begins no sooner than its food is
+ready. An order is **known** while it's open or remembered.
+
 ## The protocol
 
 Each message is a JSON object on one line, over TCP, and its `type` says what it is. A connection
 carries any number of calls, and all connections share the same orders and couriers. An id is 1 to
 64 bytes of text. A place is `x` and `y` in whole meters, within ±1,000,000. A time is in whole
-seconds, and a gateway may send 0 to 86,400.
+seconds, and a gateway may send 0 to 86,400. The finer points that aren't here are in NOTES.md.
 
 | A gateway sends | With | Meaning |
 |-|-|-|
@@ -77,42 +96,72 @@ seconds, and a gateway may send 0 to 86,400.
 | `invalid` | `detail`, and `order` if the line was JSON with a valid id there | A line wasn't understood, and did nothing. |
 | `goodbye` | `reason` | The connection is closing: `unauthorized`, `try_later`, `idle`, `line_too_long`, `too_far_behind` or `shutting_down`. |
 
-**An order's id must be unique across gateways.** An `order` whose id is open, dropped or ended is
-taken for that order again if it has the same `kitchen` and `customer`, and nothing else is compared.
-With other places, it gets `id_in_use`, and not an outcome or `full`. Any other request with that id,
-such as a `cancel`, is about the first order. Trying an ended order again takes a new id.
+### Calls and offers
+Each call and each offer is finished by exactly one message, to the gateway that holds it. Any other
+message of those kinds is the one reply to that gateway's own request.
 
-**An order with `slack` is held** until it's time to send its courier, who would stand at the kitchen
-for the cooking time that's left, in whole seconds, less their ride.
+An order has at most one live offer, and so does a courier. Only a round or a `pick` makes one, and
+it gives the order's places and the cooking time that's left. A courier who refuses an offer isn't
+offered that order again while it's known. One who lets it expire isn't offered it again in that call.
+
+Any gateway may cancel an order or answer an offer, and then both it and the gateways that hold the
+call and the offer are told. A request counts from when the server reads it. Accepting a live offer
+in time always wins the order, and canceling an open one always succeeds. If the two race, the one
+that's read second changes nothing, and gets `assigned` or `no_such_offer`. A `cancel` of an id that
+the server doesn't know gets `no_such_order`, and isn't remembered.
+
+### Ids
+An order's id must be unique across gateways. An `order` with a known id is taken for that order
+again if it has the same `kitchen` and `customer`, and nothing else is compared. If the order is
+open, its cooking time, its wait, its `slack` and its timeout stay as they were. If it has ended, the
+reply is its outcome, so trying it again takes a new id.
+
+With other places, the `order` gets `id_in_use`, and not an outcome or `full`. Any other request with
+that id, such as a `cancel`, is about the first order.
+
+### Estimates
+An open order has an estimate while it's on offer or held. An offer's supposes that the courier
+accepts at once, and a held order's is its cooking time left plus the ride to the customer. After each
+round, an estimate is revised if it has moved by 10 s or more, and is taken back if its order is
+neither held nor on offer.
+
+When an acceptance finishes a call, its gateway gets an `estimate` just before `assigned`, for that
+courier setting out now. It's left out if the one that the gateway holds is less than 10 s off.
+
+### Couriers and their jobs
+Only `available` makes a courier free. They're out on a job from their `confirmed`, until any gateway
+sends an `available` whose `delivered` names that order. If that gets `no_room`, they're still out, so
+send it again later. Any other `available` for them gets `on_a_job`, even if there's no room. For a
+courier who isn't out, `delivered` is ignored, so it's safe to repeat.
+
+A job is forgotten with its order, and a plain `available` is then believed. That goes by the
+kitchen's last word before the acceptance, so a job whose food is then put off by over an hour can be
+forgotten before its pickup.
+
+### Held orders
+An order with `slack` is held until it's time to send its courier, who would stand at the kitchen for
+the cooking time that's left, in whole seconds, less their ride.
 
 - While it has more than 1,200 s left to cook, it takes no part in rounds. A courier who is over 20
   minutes away will therefore be late, unless they're picked.
 - After that, it's planned with all the others. If the courier that a round chooses would stand for
-  longer than the `slack`, it isn't offered. They stay free, and may be lent. The next round plans
-  afresh.
-- A held order is open. Its estimate is its cooking time left plus the ride to the customer, and is
-  taken back after a round that leaves it neither held nor on offer.
+  longer than the `slack`, it isn't offered. They stay free, and the next round plans afresh.
 - Its `timeout` runs from when its food is ready, by the kitchen's latest word. Without `slack`, a
   `timeout` runs from the call.
 
-**A held order's courier may be lent.** Once a round has its plan, it lends the couriers of the
-orders that it holds to orders that got no courier and have no cooking time left.
-
-- A courier is lent only if they could be back in time. Their rides to that kitchen, on to its
-  customer, and on to the held order's kitchen must total no more than the held order's cooking time
-  left, by the times and places when the round began.
-- The round makes as many loans as it can, by the same cost, ties and refusals as its plan. Each is
-  an ordinary offer.
-- The held order is still held in that round, and the next plans afresh.
-
-**Any gateway may send `ready`,** for an order with or without `slack`. A 0 for food that's already
-ready leaves the moment when it was ready as it is. If the order is on offer, and that courier would
-now stand for longer than its `slack`, the offer is `withdrawn` as `delayed`, and they may be offered
-it again. Otherwise the offer is `updated`, and expires when it would have. One whose time is already
-up gets neither, and a courier's moving never withdraws one. A `ready` for an unknown order gets
+### New cooking times
+Any gateway may send `ready`, for an order with or without `slack`. Nothing else changes an open
+order's cooking time, and it leaves the order's gateway, wait and refusals alone. A 0 for food that's
+already ready leaves the moment when it was ready as it is. A `ready` for an unknown order gets
 `no_such_order`.
 
-**Any gateway may send `pick`.** The courier gets an ordinary `offer`, with the full time to answer,
+If the order is on offer, and that courier would now stand for longer than its `slack`, the offer is
+`withdrawn` as `delayed`, and they may be offered it again. Otherwise the offer is `updated`, and
+expires when it would have. One whose time is already up gets neither, and a courier's moving never
+withdraws one.
+
+### Picks
+Any gateway may send `pick`. The courier gets an ordinary `offer`, with the full time to answer,
 without waiting for a round and whatever the cost. Its estimate follows after a round, or with the
 acceptance.
 
@@ -126,22 +175,10 @@ acceptance.
   So it is if they refused that order or let its offer expire, or would stand for longer than its
   `slack`.
 
-**A call ends with its courier's estimate.** When an acceptance finishes a call, its gateway gets an
-`estimate` just before `assigned`, for that courier setting out now. It's left out if the one that
-the gateway holds is less than 10 s off.
-
-**A courier is out on a job** from their `confirmed`, until any gateway sends an `available` whose
-`delivered` names that order. If that gets `no_room`, they're still out, so send it again later. Any
-other `available` for them gets `on_a_job`, even if there's no room. For a courier who isn't out,
-`delivered` is ignored, so it's safe to repeat. A job is forgotten with its order, an hour after it
-was accepted or its food is ready, whichever is later, and a plain `available` is then believed. That
-goes by the kitchen's last word before the acceptance, so a job whose food is then put off by over
-an hour can be forgotten before its pickup.
-
-**If a connection is lost,** its open orders and its couriers are dropped. But an order that was
-assigned, was canceled or timed out is remembered for an hour, which for an assigned one begins no
-sooner than its food is ready, and repeating its `order`, its `cancel` or its winning `accept` gets
-that outcome again. So after reconnecting:
+### Lost connections
+When a connection is lost, its open orders are dropped, and its couriers are no longer free. Repeating
+an ended order's `order`, its `cancel` or its winning `accept` gets its outcome again. So after
+reconnecting:
 
 1. Repeat each `accept` and `cancel` that had no reply.
 2. Send the unfinished orders. After each, repeat its latest `ready`, if it had one, with the time
@@ -151,155 +188,138 @@ that outcome again. So after reconnecting:
 If the old connection is still open, its orders and couriers move to the new one, and it's told
 `moved`.
 
-A dropped order isn't open, but it's remembered for an hour from its latest drop. Any gateway can
-`cancel` it in that time, even if it was sent again and got `full`, and `canceled` is then its
-outcome. A `cancel` of an id that the server doesn't know gets `no_such_order`, and isn't remembered.
+Any gateway can `cancel` a dropped order while it's remembered, even if it was sent again and got
+`full`, and `canceled` is then its outcome.
 
 A dropped order that's sent again keeps its refusals. If it has had a `ready`, before or since the
 drop, the time left by the latest one, or 0 if that has passed, replaces the line's `ready_in`. The
 rest starts afresh, so an offer that only expired is forgotten, since it may never have arrived. A
 `ready` doesn't start a dropped order's hour again.
 
-**Limits.** There's room for 2,000 open orders, 5,000 free couriers and 500,000 known orders, which
-are those that are open, or that ended or were dropped and are still remembered. A line may have
+### Room and pace
+There's room for 2,000 open orders, 5,000 free couriers and 500,000 known orders, and a line may have
 4,096 bytes. With the first two full, a round took 0.4 s, or up to 8 s if every order came from one
-kitchen or one small district. Requests are still answered meanwhile. A held order is planned again
-in every round of its last 20 minutes.
+kitchen or one small district. Requests are still answered meanwhile.
 
-**Keep reading while you send.** Once a gateway's socket is full of unread messages, which can take
-just a few thousand, its own requests wait until it reads. It's cut off if it reads nothing for 60 s,
-or falls 50,000 messages behind. Its calls and offers then end with no message of their own.
+Keep reading while you send. Once a gateway's socket is full of unread messages, which can take just
+a few thousand, its own requests wait until it reads. It's cut off if it falls 50,000 messages behind,
+or if its socket has no room for more for 60 s. Its calls and offers then end with no message of
+their own. A gateway that reads slowly can be cut off too, heartbeats or not, since a full socket only
+makes room in steps of up to about 360 KB. With thousands of messages due, one that read 20 a second
+was cut off after about 70 s, and one that read 50 a second wasn't.
 
-## The cost
+## How a round chooses
 
-A round's plan serves as many of its orders as it can, counting those that it then holds. Of the
-ways to do that, it picks one with the least total of
+A round's *plan* serves as many of the waiting orders as it can. Of the ways to do that, it picks one
+with the least total of
 
     ride + 3 × max(ride, cooking time left) − 3 × time the customer has waited
 
 in seconds, where `ride` takes the courier to the kitchen along a grid of streets at 5 m/s. If
-several ways cost the same, the longer wait is served first, and gets the nearer courier. A courier
-who refused an order, or let its offer expire in this call, isn't considered for it again.
+several ways cost the same, the longer wait is served first, and gets the nearer courier.
 
-## What's proved
+An order that's then held counts as served. It reserves nobody, but it's planned again in every round
+of its last 20 minutes, and can win the same courier each time. So that they aren't idle, the round
+*lends* the couriers of the orders that it holds to orders that got no courier and have no cooking
+time left.
 
-These hold whatever the order of requests, rounds, expiries and lost connections. They share three
-limits:
+- A courier is lent only if they could be back in time. Their rides to that kitchen, on to its
+  customer, and on to the held order's kitchen must total no more than the held order's cooking time
+  left, by the times and places when the round began. The time that they take to answer, or spend at
+  a door, isn't counted.
+- The round makes as many loans as it can, by the same cost, ties and refusals as its plan. Each is
+  an ordinary offer.
+- The held order is still held in that round, and the next plans afresh.
 
-- They last only until a restart. An order is also forgotten an hour after it ends or is dropped,
-  or if it was assigned while cooking, an hour after its food was then due.
-- A request counts from when the server reads it, which may be long after it was sent if its gateway
-  has stopped reading.
-- "Told" and "gets" mean that a message is addressed to the gateway. Its arrival is only tested.
+## Known limits
 
-The rules are:
+- **Nothing survives a restart.** An order that's sent again after one may get a second courier, and
+  a plain `available` is believed of a courier who was out on a job.
+- **A late answer counts for a newer offer,** if the same courier has been offered the same order
+  again, even with another cooking time.
+- **A courier can go missing unannounced.** If a second gateway reports them and is then lost, they're
+  no longer free. The first isn't told, since `moved` is only sent about a call or an offer.
+- **A courier isn't told of a delay once they've accepted.** The `ready` just gets `assigned`.
+- **A late line on an old connection takes a call back.** The new connection hears `moved`, and
+  nothing more when the old one closes and the order is dropped.
+- **A held order can time out beside idle couriers,** if its `slack` and `timeout` are so short that
+  the time in which it could be offered falls between two rounds.
+- **An estimate can be promised with no courier in reach.** An order that's held with over 1,200 s
+  left to cook is expected on time, and that's only corrected once it joins the rounds.
+- **`invalid` doesn't say which request it's about.** One that names an order may answer a bad `ready`
+  or `accept`, and then that order's call is still open.
 
-- **One offer each.** An order has at most one live offer, and so does a courier. Only a round or a
-  `pick` makes one. A round offers each pair that it chose or lent, unless the order is held or no
-  longer waiting, or the courier is no longer free or has declined it. An `offer` has the order's
-  places and the cooking time that's left. Only `available` makes a courier free.
-- **No standing about.** No offer is made that would have its courier stand for longer than the
-  order's `slack`, by the cooking time and position on record, even by a `pick`. No round makes one
-  while such an order has over 1,200 s left to cook. An open order's `slack` never changes.
-- **No timeout while it cooks.** An order with `slack` never times out before its food is ready, and
-  its `timeout` runs from then.
-- **A new time.** A `ready` sets an open order's cooking time, which nothing else changes, and leaves
-  its gateway, its wait and its refusals alone. An offer with time left is withdrawn as `delayed`
-  exactly when its courier would now stand too long, and otherwise stands and is `updated`. A dropped
-  order keeps the time of its latest `ready`, or takes a new one, and has what's left of it when it's
-  sent again. A `ready` for any other order changes nothing, and gets its outcome or `no_such_order`.
-- **A pick.** A `pick` gets exactly one `picked` or `not_picked`, and one that gets `not_picked`
-  changes nothing. A pick of the courier who is still deciding on that order gets `picked`, and
-  changes nothing either. Any other makes its offer, with the full time to answer, except in the
-  cases listed under "Any gateway may send `pick`". It first withdraws the order's offer and the
-  courier's, and no others. One that had time left is `overruled`, which is no refusal.
-- **No second job.** A courier who wins an order is out on it, and is neither free nor on offer
-  until an `available` names it as delivered, or the order is forgotten. Any other `available` for
-  them changes nothing, and gets `on_a_job`. Nobody is out on a job that they didn't win. An assigned
-  order isn't forgotten until an hour after its acceptance, or after its food was then due if that's
-  later.
-- **A race has one winner.** Accepting a live offer in time always wins the order, and the sender
-  and the gateways that hold the offer and the call are each told. Canceling an open order always
-  succeeds, and the sender, the caller and a courier who was deciding are each told. Whichever comes
-  second changes nothing, and gets `assigned` or `no_such_offer`. If a delay or a pick races an
-  acceptance that's in time, the courier has the job or has the offer withdrawn, and never both.
-- **A last estimate.** An acceptance that finishes a call brings that courier's estimate, unless the
-  last one on record is less than 10 s off. That the record is what the gateway holds is only tested.
-- **One outcome.** An order's outcome never changes while it's remembered, and sending the order
-  again gets that outcome. No `assigned` or `confirmed`, and no reason of `canceled` or `timed_out`,
-  ever disagrees with it.
-- **No lost dinner.** A known order's kitchen and customer never change, and an `order` with its id
-  and other places changes nothing, and gets just `id_in_use`. So if an `order` gets `assigned`, its
-  courier was offered the places that it gave.
-- **No lost cancellation.** An order that was taken stays known until at least an hour after it has
-  ended or was last dropped. Canceling one that has no outcome, open or dropped, makes `canceled` its
-  outcome, and the sender is told. So no courier wins it while it's remembered.
-- **Each call and offer finishes once.** When one ends, its gateway gets exactly one message that
-  finishes it. Any other such message is the one reply to a gateway's own request. Expiry ends just
-  the offers that are overdue, and the overdue calls that have no offer left. A lost connection ends
+## What's proved, and what's only tested
+
+`stet prove` proves the rules below, whatever the order of requests, rounds, expiries and lost
+connections. Each holds until a restart, and for as long as its order is known. "Told" and "gets"
+mean that a message is addressed to the gateway, and its arrival is only tested.
+
+- **One offer each.** An order has at most one live offer, and so does a courier. A courier who wins
+  an order gets no other offer until it's reported as delivered, or is forgotten.
+- **One outcome.** Each call and each offer is finished exactly once. An order's outcome never changes,
+  and no `assigned`, `confirmed`, `canceled` or `timed_out` disagrees with it.
+- **A race has one winner.** If a cancellation, a delay or a pick races an acceptance that's in time,
+  the courier has the job or has the offer withdrawn, and never both. Their gateway is told which,
+  and so is whoever canceled.
+- **Nothing is lost.** An order stays known for its full hour, and a courier who wins it was offered
+  the places that its gateway sent. If it's canceled first, even while it's dropped, nobody wins it.
+- **No unfair offer.** No offer would have its courier stand for longer than the `slack`, by the time
+  and place on record, or is for an order that they refused, or let expire in that call.
+- **Nothing ends early.** Expiry ends just the offers that are overdue, and the overdue calls that
+  have no offer left. An order with `slack` never times out while it cooks. A lost connection ends
   its own calls and no others.
-- **A declined job stays away.** A courier who refuses an offer in time, or lets it expire, gets no
-  other offer of that order while it stays open. After a refusal, they get none while it's
-  remembered, however often it's dropped and sent again.
-- **A round weighs everyone.** The list that's drawn up for a round has every waiting order and free
-  courier, and no others, and each pair is priced by the formula above. An order with `slack` and
-  over 1,200 s left to cook isn't waiting yet.
-- **Back in time.** A round only lends the courier of an order that it holds, to one that got no
-  courier, has no cooking time left and wasn't declined by them. Their three rides fit in the held
-  order's cooking time, by the times and places when the round began. The time that they take to
-  answer, or spend at a door, isn't counted.
-- **Waiting never costs an order its turn.** An open order's waiting time is never reset. An order
-  that a round's plan serves would also be served if it had waited longer, with all else the same. No
-  order in a plan is left without a courier while one goes to an order from the same kitchen that
-  has waited fewer seconds and is ready no sooner, unless that courier has declined it. Both hold
-  among a plan's loans too, of couriers who could be back in time.
-- **Limits.** The limits on open orders, free couriers and known orders are never passed. An `order`
-  or an `available` is always taken if there's room, unless the order has ended, its id is in use,
-  or the courier is still out.
-- **No gaps in the queue.** A connected gateway's messages are queued in order, and none is left out
-  unless the queue is full. Once its connection finds that one was, it handles no further request.
-- **No strangers.** No connection is served without a valid token.
-- **No crash from the rules.** No change to the orders, couriers, offers or queues can panic.
+- **Requests do their jobs.** An `order`, `cancel`, `ready`, `available`, `accept`, `refuse` or `pick`
+  is carried out or turned down as the protocol says, apart from what's listed below as only tested.
+  That includes the estimate before `assigned`. The limits on orders and couriers are never passed,
+  and nobody is turned away as `full` or `no_room` while there's room.
+- **A round weighs everyone.** Its list has every waiting order and free courier, and no others, and
+  each pair has the cost above. It lends only as described above, and offers each pair that it chose
+  or lent, unless the order is held or no longer waiting, or the courier can no longer take it.
+- **Waiting never costs an order its turn.** An open order's wait is never reset, and one that a plan
+  serves would also be served if it had waited longer, with all else the same. No order goes without
+  while a courier who could take it goes to one from the same kitchen that has waited fewer seconds
+  and is ready no sooner. Both hold among a plan's loans too.
+- **The server is safe to share.** No connection is served without a valid token, and no change to the
+  orders, couriers, offers or queues can panic. A gateway's messages are queued in order, and none is
+  left out unless its queue is full. Once its connection finds that one was, it handles no further
+  request.
 
-**Checked in every round:** no order or courier is in the plan twice, no plan serves more of the
-round's orders, and none that serves as many costs less. The same goes for its loans. The solver
-isn't proved, but the check is. A round that failed the check would make no offers, and so would one
-with an order that its kitchen had kept open for 22 years, which is too long to price.
+**That a round is the best is checked in every round.** No order or courier is in its plan twice, no
+plan serves more of its orders, and none that serves as many costs less. The same goes for its loans.
+The solver isn't proved, but the check is. A round that failed the check would make no offers, and so
+would one with an order that its kitchen had kept open for 22 years, whose cost wouldn't fit.
 
-**Being served isn't always getting an offer.** A held order counts as served. It reserves nobody,
-but it can win the same courier in round after round, for up to 20 minutes before its food is ready.
-That courier is then idle, unless they can be lent.
+**These are only tested:**
+- The solver's answer passes its check, the longer wait wins a tie, and waiting longer never gets an
+  order a farther courier in a plan.
+- Rounds and expiry run on time, a round is handed its list and goes on to make its offers, and it
+  makes its plan's offers before its loans, and no others.
+- Each request reaches the rules with the right time, sender and `--offer-timeout`, and so does a
+  connection's end. Queued messages are sent, and old orders are forgotten.
+- `position` is recorded, and no courier is moved, removed or marked as declining without cause.
+- No offer is withdrawn without cause. That's proved only of expiry, `ready`, `pick` and `position`.
+- A round's estimates are right, and the last estimate on record is the one that the gateway holds.
+- An offer is withdrawn when its courier moves to another connection.
+- `status` is right, and so are the `detail` of a `not_picked`, and the reason that a message gives
+  for an expiry, a timeout, a move, a lost connection or an `unavailable`.
+- Shutdown, the goodbye of a full server, the flags and the JSON all work as described.
 
-**Only tested:**
-- that the solver's answer passes its check, that the longer wait wins a tie, and that waiting
-  longer never gets an order a farther courier in a plan
-- that rounds and expiry run on time, that a round is handed its list and goes on to make its
-  offers, and that a connection's end reaches the rules
-- that each request reaches the rules with the right time, sender and `--offer-timeout`, that queued
-  messages are sent, and that old orders are forgotten
-- that `position` is recorded, and that no courier is moved, dropped or marked as declining without
-  cause
-- that a round makes its plan's offers before its loans, and makes no others
-- that no offer is withdrawn without cause (this is proved only of expiry, `ready`, `pick` and
-  `position`)
-- the reason that a message gives, other than those named above; the `detail` of a `not_picked`,
-  even where it says how an order ended; `status`; and a round's estimates, including those of held
-  orders
-- shutdown, the goodbye of a full server, the flags and the JSON
-
-The tests compare plans and loans with brute force, and audit random traffic. In the simulated
-server, they race acceptances, cancellations, delays, picks and reconnections, and shut down in the
-middle of a send. Scripts run the real one at its quotas of orders and couriers, with 1,000 loans in
-a round, and past its limits on known orders and unsent messages.
+`stet test --scripts` runs the tests. They compare plans and loans with brute force, and audit random
+traffic. In a simulated server, they race acceptances, cancellations, delays, picks and reconnections,
+and shut down in the middle of a send. Scripts run the real server at its quotas of orders and
+couriers, with 1,000 loans in a round, and past its limits on known orders and unsent messages.
 
 ## The code
 
-| In src/ | |
+| In src/ | What it does |
 |-|-|
 | main, talk, timers | Start the server, serve each connection, and run rounds and expiry |
-| hub | The state that those share, with an outbox for each gateway |
-| dispatch, offers | The rules for orders, couriers and offers |
-| promises, round_proofs | The terms that dispatch's claims use, and the lemmas behind round's |
-| round, costing, city | Turn who is waiting into tables of costs, for a plan and then its loans |
-| hungarian, ties, matching | Solve that table, choose among equal answers, and check the answer |
-| protocol | The messages |
+| hub | Holds the state that those share, with an outbox for each gateway |
+| protocol | Defines the messages |
+| dispatch, dispatch/, offers | Hold the orders, couriers and offers, and the rules for changing them |
+| holds | Says when an order is held |
+| round, round/, costing, city | Turn who is waiting into tables of costs, for a plan and then its loans |
+| hungarian, ties, matching | Solve such a table, choose among equal answers, and check the answer |
+
+AGENTS.md says where a new rule, claim or test goes.
